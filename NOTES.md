@@ -1,0 +1,30 @@
+# Notes
+
+## Open questions
+- **Does changing an order cost a reader their place?** We say no, since they've followed the series just as long. So an old follower who adds back issues, or extends an order that had run out, goes ahead of newer followers who were already waiting.
+- **May the shop take back a copy that's never picked up?** The brief says that a reader keeps what's set aside, so it stays in their folder, even if their account is disabled.
+- **Should a new follower get copies that are already on the shelf?** The app can't see the till, so it doesn't know that they're still there. A clerk looks, and enters the ones they find.
+
+## Rules that always hold
+Copies
+- Nobody is given the same issue twice, even if they drop the series and follow it again.
+- A copy only goes to a reader whose order covers that issue, and who still lacks it.
+- Scarce copies go to the longest-standing followers who still lack them.
+- No copy goes to the shelf while a follower still lacks that issue.
+- Every copy of a delivery is counted once, in a folder or for the shelf.
+- A reader who drops a series keeps the copies already set aside. A copy is only taken back when a clerk undoes the delivery that it came in, and never once it's been picked up.
+- A new follower joins the back of the line, and nobody's place is changed afterward.
+
+People
+- A visitor can only join, sign in or reset a password.
+- A reader sees the catalog, their own orders and their own folder. They can't see anyone else's folder, or who else follows a series.
+- Only a reader can start or change their own order.
+- Only a clerk can change the catalog, enter a delivery or mark a copy as picked up. A clerk sees every folder.
+- The owner can do what a clerk can, and gives out the roles.
+
+## Other rules
+- Issues are numbered from 0 to 9,999, and a delivery has 1 to 999 copies. A reprint is the same issue.
+- Standing is for each series, and goes by who followed first, whatever the clock says. Dropping a series gives it up.
+- An issue is missing once the shop has received it or a later number. Until then it's still to come.
+- Clerks may follow series too, and wait in line like anyone else.
+- No two series have the same title, whatever its capitals or spacing.
