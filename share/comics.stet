@@ -1,0 +1,36 @@
+// The values that people type in. A form shows the message that follows each `where`.
+import json { Json }
+
+pub type Title = Text
+  where not it.is_blank() and it.char_count() <= 80, "Enter a title of up to 80 characters."
+
+pub type Publisher = Text where it.char_count() <= 60, "Keep the publisher to 60 characters."
+pub type Blurb = Text where it.char_count() <= 300, "Keep the description to 300 characters."
+
+// The shop has no scans, so the page draws each series' cover from a color and an emblem.
+pub type Ink = red | orange | yellow | green | teal | blue | violet | pink | black
+
+pub type Emblem =
+  | bolt
+  | rocket
+  | skull
+  | ghost
+  | swords
+  | cat
+  | ship
+  | flame
+  | heart
+  | eye
+  | leaf
+  | robot
+
+pub data Series {
+  title: Title,
+  publisher: Publisher = "",
+  blurb: Blurb = "",
+  ink: Ink = :red,
+  emblem: Emblem = :bolt,
+}
+
+// A series is saved just as it's shown, so don't give it a field that readers shouldn't see.
+pub Series is Json
