@@ -8,7 +8,7 @@ with scenarios
 test "a reader sees the series in the order of their titles" with test_tabs {
   play(() => {
     for title in ["Zero Hour", "ash & ember", "Night Ferry"] {
-      _ = signed_in("admin").send(Server.catalog.add(Series { title }))
+      _ = signed_in("owner").send(Server.catalog.add(Series { title }))
     }
 
     tab = joined("ann").open_tab("/")
@@ -18,7 +18,7 @@ test "a reader sees the series in the order of their titles" with test_tabs {
 
 test "a title is only carried once, however it's typed" {
   play(() => {
-    clerk = signed_in("admin")
+    clerk = signed_in("owner")
     _ = clerk.send(Server.catalog.add(Series { title: "Night Ferry" }))
     expect clerk.send(Server.catalog.add(Series { title: " night  FERRY" })) fails e
       and e.message == "The shop already carries Night Ferry."

@@ -35,6 +35,6 @@ pub const store_options: saved_state.Options = saved_state.Options {
   members: members.Options {
     token_transport: :cookie,
     names: :confirmed_emails,
-    top_role: Role.admin.rank(),  // so that one who leaves can be removed by another
+    top_role: Role.owner.rank(),  // so that one who leaves can be removed by another
   },
 }

@@ -11,7 +11,7 @@ fn sample_shop() -> State {
 // shop. Sam is the clerk.
 fn broken_by(user_id: Str, make_edit: fn(edit State)) -> Text? {
   before = sample_shop()
-  role = if user_id == "sam" { Role.staff } else { Role.member }
+  role = if user_id == "sam" { Role.clerk } else { Role.reader }
   var after = copy before, tx = saved_state.fake_tx(user_id, Moment.epoch(), role.rank())
   make_edit(edit after)
   saved_state.run_rules(before, after, edit tx)
