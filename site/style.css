@@ -42,6 +42,18 @@ main.flow > section { border-top: 0; padding-top: 0 }
   box-shadow: 4px 4px 0 light-dark(var(--ink), #000);
 }
 
+/* A cover, a header and then the rest, which goes under both on a phone. */
+.with-cover { display: grid; grid-template: auto 1fr / 14rem minmax(0, 1fr); gap: 1rem 2.5rem; align-items: start }
+.with-cover > .cover { grid-row: span 2 }
+.with-cover > header { display: flex; flex-wrap: wrap; gap: 0.75rem; align-items: center; justify-content: space-between }
+.with-cover > .stack { gap: 1.5rem; overflow-wrap: anywhere }
+
+@media (max-width: 48rem) {
+  .with-cover { grid-template-columns: 5.5rem minmax(0, 1fr); column-gap: 1.25rem; align-items: center }
+  .with-cover > .cover { grid-row: auto }
+  .with-cover > .stack { grid-column: span 2 }
+}
+
 .sign-in { width: 100%; max-width: 24rem; margin-inline: auto }
 .signed-out { visibility: hidden }
 .sign-in-again { width: 26rem; border: 0; background: none; box-shadow: none }

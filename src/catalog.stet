@@ -1,5 +1,5 @@
 // The series that the shop carries. Everyone who is signed in sees them, and clerks keep the list.
-import calls
+import calls { Edit, Seen }
 import extra/text_order
 import server/backend { Staff, Tx, User }
 import ../share/comics { Series }
@@ -13,6 +13,8 @@ export query list(_: User, db: State) -> List<Listing> {
   listings
 }
 
+export query one(_: User, db: State, id: Text) -> Listing { Listing { id, series: db.series(id) } }
+
 // Returns the new series' id.
 // allow(mass-assignment): A clerk may set every field of a series.
 export mutation add(_: Staff, edit db: State, edit tx: Tx, series: Series) -> Text {
@@ -20,6 +22,21 @@ export mutation add(_: Staff, edit db: State, edit tx: Tx, series: Series) -> Te
   check_title_is_free(db, id, series.title)
   db.catalog.insert(id, series)
   id
+}
+
+// allow(mass-assignment): A clerk may set every field of a series.
+export mutation update(_: Staff, edit db: State, id: Text, change: Edit<Series>) -> Series {
+  series = change.over(db.series(id))
+  check_title_is_free(db, id, series.title)
+  db.catalog.put(id, series)
+  series
+}
+
+// allow(mass-assignment): The series that is sent is only compared.
+export mutation remove(_: Staff, edit db: State, seen: Seen<Listing>) {
+  id = seen.value.id
+  seen.check_unchanged(Listing { id, series: db.series(id) })
+  db.catalog.remove(id)
 }
 
 fn check_title_is_free(db: State, id: Str, title: Str) {

@@ -1,6 +1,7 @@
 // What the server saves. rules.stet says how it may change.
 part rules
 
+import calls
 import unicode
 import server/members
 import server/saved_state
@@ -27,6 +28,10 @@ pub type State {
 }
 
 pub State is store.Tables
+
+pub fn State.series(self, id: Str) -> Series {
+  @catalog.get(id) else fail calls.not_found("The shop doesn't carry that series.")
+}
 
 pub const database = saved_state.Database<State>.new()
 

@@ -1,14 +1,20 @@
 // The page. Each screen is a view with an address, in one of the files that's imported here.
 import calls { CallError }
+import router
 import site
-import ./layout { Brand, Layout }
+import ./layout { Brand, Layout, Shop }
 import ./account_screen
 import ./catalog_screen
 import ./people_screen
 import ./reset_screens
+import ./series_screen
 import ./welcome { Welcome }
 
 const config = site.Config {}
+
+view Home() at "/" in Shop {
+  task forward { router.replace("/series") }
+}
 
 // This takes a screen's place if there's no such address, or if a query that the screen awaits is
 // refused.
