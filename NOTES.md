@@ -28,3 +28,5 @@ People
 - An issue is missing once the shop has received it or a later number. Until then it's still to come.
 - Clerks may follow series too, and wait in line like anyone else.
 - No two series have the same title, whatever its capitals or spacing.
+- A series can't be removed while it has followers or deliveries.
+- Disabling an account ends its orders, and enabling it doesn't bring them back.

@@ -34,3 +34,13 @@ pub data Series {
 
 // A series is saved just as it's shown, so don't give it a field that readers shouldn't see.
 pub Series is Json
+
+pub type IssueNumber = Int where 0 <= it <= 9_999, "Enter an issue number from 0 to 9,999."
+
+// The issues that a reader has ordered. With no last issue, the order goes on until it's dropped.
+pub data Span { first: IssueNumber, last: IssueNumber? = none }
+  where first <= (last else first), "The last issue can't come before the first."
+
+pub Span is Json
+
+pub fn Span.covers(self, issue: Int) -> Bool { @first <= issue <= (@last else issue) }

@@ -4,6 +4,7 @@ import server/two_worlds
 import ./account { joined, signed_in }
 import ./main { play }
 import ./people { invited }
+import ./shop { add_series, drop_series, follow }
 
 // This fails if a user can see or change what's another's, or use what's only for staff. It finds
 // each export by itself, so keep it when you replace the example. If the app is meant to share
@@ -46,6 +47,10 @@ fn set_up_users(name: Str) -> Customer {
   expect signed_out.post("/_calls/sign_out", "").status() == 204
   ((clerk, _), (leaver, leaver_id)) =
     (invited("clerk-{name}", :clerk), invited("left-{name}", :clerk))
+  series_id = add_series(owner, "The {name}")
+  follow(user, series_id)
+  drop_series(user, series_id)
+  follow(user, series_id)
   Customer {
     people: [user],
     staff: [copy owner, copy clerk],  // They may see every user's data.

@@ -36,6 +36,10 @@ export mutation update(_: Staff, edit db: State, id: Text, change: Edit<Series>)
 export mutation remove(_: Staff, edit db: State, seen: Seen<Listing>) {
   id = seen.value.id
   seen.check_unchanged(Listing { id, series: db.series(id) })
+  if db.is_in_use(id) {
+    fail calls.invalid("That series has followers or deliveries, so it stays in the catalog.")
+  }
+
   db.catalog.remove(id)
 }
 

@@ -36,6 +36,7 @@ test "an owner invites someone as a clerk, demotes them, and disables them"
     office.click("Make ann@example.com reader")
     expect ann.send(Server.people.list()) fails e and e.kind is :forbidden
     office.click("Disable ann@example.com")
+    office.click("Disable it")
     expect ann.send(Server.people.list()) fails e and e.kind is :signed_out
   })
 }

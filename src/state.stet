@@ -1,12 +1,15 @@
-// What the server saves. rules.stet says how it may change.
+// What the server saves. rules.stet says how it may change, and access.stet who may see it.
+part access
+part ordering
 part rules
 
 import calls
 import unicode
+import server/backend { Staff, User }
 import server/members
-import server/saved_state
+import server/saved_state { Tx }
 import server/store
-import ../share/comics { Series }
+import ../share/comics { Series, Span }
 import ./roles { Role }
 
 // A form shows the message that follows the `where`.
@@ -22,9 +25,23 @@ pub SeriesIndexes is store.Indexes<Text, Series> {
   fn add_keys(edit self, _id: Text, series: Series) { @title.add_unique(title_key(series.title)) }
 }
 
+// A standing order. As at a deli counter, the lowest ticket is served first. Going by `since` would
+// allow ties, and would let a clock that's set back reorder the line.
+pub data Order { span: Span, ticket: Int, since: Moment }
+
+pub type OrderKey = (Text, Text)  // the series and the reader
+
+pub data OrderIndexes { reader: store.Index<Text> }
+
+pub OrderIndexes is store.Indexes<OrderKey, Order> {
+  fn add_keys(edit self, key: OrderKey, _order: Order) { @reader.add(key.1) }
+}
+
 pub type State {
   pub names: store.Table<Text, UserName> = store.Table(),  // by account id
   pub catalog: store.Table<Text, Series, store.InMemory, SeriesIndexes> = store.Table(),
+  orders: store.Table<OrderKey, Order, store.InMemory, OrderIndexes> = store.Table(),
+  last_ticket: Int = 0,
 }
 
 pub State is store.Tables
@@ -32,6 +49,8 @@ pub State is store.Tables
 pub fn State.series(self, id: Str) -> Series {
   @catalog.get(id) else fail calls.not_found("The shop doesn't carry that series.")
 }
+
+pub fn State.is_in_use(self, series_id: Str) -> Bool { @orders.count_under(series_id) > 0 }
 
 pub const database = saved_state.Database<State>.new()
 

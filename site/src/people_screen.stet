@@ -1,4 +1,5 @@
 // The clerks' list of accounts. For anyone else the query is refused, and they get the error page.
+import widgets/dialog
 import ../../src/account
 import ../../src/people { Person }
 import ../../src/roles { Role }
@@ -68,7 +69,7 @@ view PersonRow(person: Person, is_owner: Bool) {
       <button
         class="small ghost"
         aria-label="{verb} {person.email}"
-        on.click={await Server.people.set_disabled(person.id, not person.is_disabled)}
+        on.click={await set_disabled(person, not person.is_disabled)}
       >
         {verb}
       </button>
@@ -83,4 +84,18 @@ view PersonRow(person: Person, is_owner: Bool) {
       }
     }
   </li>
+}
+
+fn set_disabled(person: Person, is_disabled: Bool) {
+  if is_disabled {
+    is_sure = await dialog.confirm(
+      "Disable {person.name}'s account?",
+      detail: "Their orders end, and they lose their place in every line for good.",
+      accept: "Disable it",
+      is_destructive: true,
+    )
+    if not is_sure { return }
+  }
+
+  await Server.people.set_disabled(person.id, is_disabled)
 }

@@ -1,0 +1,28 @@
+// Who may see what. The tables about readers are private to this module, keys and all, so a query
+// can only get at their rows through these functions.
+part of state
+
+// The right to read one reader's rows. Only the two functions below make one.
+pub check Folder { pub readonly reader_id: Text }
+
+pub fn own_folder(user: User) -> Folder {
+  claim result.reader_id == user.id
+
+  Folder { reader_id: user.id }
+}
+
+pub fn State.folder_of(self, _clerk: Staff, reader_id: Str) -> Folder {
+  if not @names.has(reader_id) { fail calls.not_found("There's no such reader.") }
+  Folder { reader_id }
+}
+
+// ## One folder
+
+pub fn State.order_in(self, folder: Folder, series_id: Str) -> Order? {
+  @orders.get((series_id, folder.reader_id))
+}
+
+// Counts from 1, for the longest-standing follower. This is all that a reader learns of the others.
+pub fn State.place_in_line(self, series_id: Str, order: Order) -> Int {
+  @orders.all().under(series_id).values().count(other => other.ticket <= order.ticket)
+}
