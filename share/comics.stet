@@ -44,3 +44,12 @@ pub data Span { first: IssueNumber, last: IssueNumber? = none }
 pub Span is Json
 
 pub fn Span.covers(self, issue: Int) -> Bool { @first <= issue <= (@last else issue) }
+
+pub type Quantity = Int where 1 <= it <= 999, "Enter from 1 to 999 copies."
+
+// Where copies came from makes no difference to who gets them.
+pub table Source | label: Str {
+  shipment       | "Shipment"
+  reprint        | "Reprint"
+  shelf          | "From the shelf"
+}

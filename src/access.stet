@@ -26,3 +26,17 @@ pub fn State.order_in(self, folder: Folder, series_id: Str) -> Order? {
 pub fn State.place_in_line(self, series_id: Str, order: Order) -> Int {
   @orders.all().under(series_id).values().count(other => other.ticket <= order.ticket)
 }
+
+// ## The whole shop, which only clerks see
+
+pub fn State.delivery(self, _clerk: Staff, id: Str) -> Delivery {
+  @deliveries.get(id) else fail calls.not_found("There's no such delivery.")
+}
+
+pub fn State.readers_served_by(self, _clerk: Staff, delivery_id: Str) -> List<Text> {
+  @pulls.all_with_key(it => it.delivery, delivery_id).keys().map(key => key.0)
+}
+
+pub fn State.readers_in_line(self, _clerk: Staff, series_id: Str, issue: Int) -> List<Text> {
+  @line_for(series_id, issue).map(((key, _)) => key.1)
+}

@@ -4,7 +4,7 @@ import server/two_worlds
 import ./account { joined, signed_in }
 import ./main { play }
 import ./people { invited }
-import ./shop { add_series, drop_series, follow }
+import ./shop { add_series, deliver, drop_series, follow }
 
 // This fails if a user can see or change what's another's, or use what's only for staff. It finds
 // each export by itself, so keep it when you replace the example. If the app is meant to share
@@ -51,11 +51,14 @@ fn set_up_users(name: Str) -> Customer {
   follow(user, series_id)
   drop_series(user, series_id)
   follow(user, series_id)
+  _ = deliver(owner, series_id, 1, 1)
+  _ = add_series(owner, "A spare for {name}")
   Customer {
     people: [user],
     staff: [copy owner, copy clerk],  // They may see every user's data.
     staff_only: [
       "/_calls/people/*",
+      "/_calls/deliveries/*",
       "/_calls/catalog/* except /_calls/catalog/list /_calls/catalog/one",
     ],
     refused: [(signed_out, "/_calls/account/me"), (clerk, only_for_owners)],

@@ -12,6 +12,11 @@ pub fn name_of(db: State, user_id: Str) -> UserName {
   db.names.get(user_id) else panic("every account has a name")
 }
 
+// Someone with a folder, as a clerk is shown them.
+pub data Reader { key id: Text, name: Text }
+
+pub fn Reader.new(db: State, id: Str) -> Reader { Reader { id, name: name_of(db, id) } }
+
 pub data Me { name: UserName, is_clerk: Bool, is_owner: Bool }
 
 export query me(user: User, db: State) -> Me {

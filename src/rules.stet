@@ -9,7 +9,7 @@ pub State is saved_state.Stored {
 
   fn rules(before: State, after: State, edit tx: Tx) {
     // A new table won't compile until it's listed here.
-    State { names, catalog, orders: _, last_ticket: _ } = after
+    State { names, catalog, orders: _, last_ticket: _, deliveries, pulls } = after
     is_clerk = tx.role >= Role.clerk.rank()
 
     only_own_name = names.all_changes(before.names, (id, _, _) => id == tx.user_id)
@@ -27,6 +27,39 @@ pub State is saved_state.Stored {
 
     kept_line = tx.keeps_rule("nobody cuts the line", line_is_kept(before, after))
     proved require kept_line
+
+    same_stock = deliveries.all_changes(before.deliveries, (_, _, _) => false)
+      and pulls.all_changes(before.pulls, (_, _, _) => false)
+    kept_stock = tx.keeps_rule("only a clerk can handle copies", is_clerk or same_stock)
+    proved require kept_stock
+
+    kept_lack =
+      tx.keeps_rule("a copy only goes to a follower who lacks it", pulls_were_lacked(before, after))
+    proved require kept_lack
+
+    kept_turns =
+      tx.keeps_rule("the longest-standing followers come first", nobody_is_skipped(before, after))
+    proved require kept_turns
+
+    kept_shelf = tx.keeps_rule("followers come before the shelf", shelf_comes_last(before, after))
+    proved require kept_shelf
+
+    kept_pulls = tx.keeps_rule("a reader keeps what's set aside", pulls_are_kept(before, after))
+    proved require kept_pulls
+  }
+
+  // A new release also tests this on the rows that it starts with.
+  fn invariants(before: State, after: State, edit checks: saved_state.Checks) {
+    adds_up = after.pulls.totals_match(
+      before.pulls,
+      key: pull => pull.delivery_id,
+      amount: _ => 1,
+      totals: after.deliveries,
+      totals_before: before.deliveries,
+      total: delivery => delivery.pulled,
+    )
+    kept_count = checks.keeps_rule("every copy is counted once", adds_up)
+    proved require kept_count
   }
 }
 
@@ -49,4 +82,39 @@ fn line_is_kept(before: State, after: State) -> Bool {
         (some(was), some(order)) => order.ticket == was.ticket
       },
     )
+}
+
+// A folder has room for one copy of each issue, so a second could only replace the first. That
+// would change its delivery, which counts here as a new copy.
+fn pulls_were_lacked(before: State, after: State) -> Bool {
+  after.pulls.all_changes(before.pulls, (key, was, pull) => {
+    pull is none or was?.delivery_id == pull?.delivery_id or before.lacks(key.0, key.1, key.2)
+  })
+}
+
+// Once a reader is given an issue, nobody with an earlier ticket still lacks it.
+fn nobody_is_skipped(before: State, after: State) -> Bool {
+  after.pulls.all_changes(before.pulls, (key, was, _) => {
+    if was is not none { return true }
+    (reader_id, series_id, issue) = key
+    served = after.orders.get((series_id, reader_id)) else return false
+    after.orders.all().under(series_id).to_list().all(((other, order)) => {
+      order.ticket >= served.ticket or not after.lacks(other.1, series_id, issue)
+    })
+  })
+}
+
+fn shelf_comes_last(before: State, after: State) -> Bool {
+  after.deliveries.all_changes(before.deliveries, (_, _, delivery) => {
+    Delivery { series_id, issue, copies, pulled, .. } = delivery else return true
+    pulled == copies
+      or after.orders.all()
+        .under(series_id)
+        .keys()
+        .all(key => not after.lacks(key.1, series_id, issue))
+  })
+}
+
+fn pulls_are_kept(before: State, after: State) -> Bool {
+  after.pulls.all_changes(before.pulls, (_, _, pull) => pull is not none)
 }

@@ -1,9 +1,10 @@
 // Steps that many scenes take. Each calls the server as the page would.
 import calls { Seen }
 import server/scenarios { TestClient }
-import ../share/comics { IssueNumber, Series, Span }
+import ../share/comics { IssueNumber, Quantity, Series, Span }
 import ./account { joined, signed_in }
 import ./catalog
+import ./deliveries { Arrival }
 import ./orders { Standing }
 
 // Returns someone who can act as a clerk, and the id of Night Ferry, the shop's one series.
@@ -43,4 +44,9 @@ pub fn standing(reader: TestClient, series_id: Str) -> Standing {
 
 pub fn drop_series(reader: TestClient, series_id: Str) {
   reader.send(Server.orders.drop(Seen.of(standing(reader, series_id).order)))
+}
+
+// Returns the delivery's id.
+pub fn deliver(clerk: TestClient, series_id: Str, issue: IssueNumber, copies: Quantity) -> Text {
+  clerk.send(Server.deliveries.receive(Arrival { series_id, issue, copies }))
 }

@@ -2,6 +2,7 @@
 part access
 part ordering
 part rules
+part setting_aside
 
 import calls
 import unicode
@@ -9,7 +10,7 @@ import server/backend { Staff, User }
 import server/members
 import server/saved_state { Tx }
 import server/store
-import ../share/comics { Series, Span }
+import ../share/comics { IssueNumber, Quantity, Series, Source, Span }
 import ./roles { Role }
 
 // A form shows the message that follows the `where`.
@@ -37,11 +38,46 @@ pub OrderIndexes is store.Indexes<OrderKey, Order> {
   fn add_keys(edit self, key: OrderKey, _order: Order) { @reader.add(key.1) }
 }
 
+// Copies of one issue that arrived together. `pulled` of them went into folders.
+pub data Delivery {
+  series_id: Text,
+  issue: IssueNumber,
+  copies: Quantity,
+  source: Source,
+  pulled: Int,
+  clerk_id: Text,
+  received_at: Moment,
+} where 0 <= pulled <= copies
+
+pub fn Delivery.for_shelf(self) -> Int { @copies - @pulled }
+
+pub data DeliveryIndexes { issue: store.Index<(Text, Int)> }
+
+pub DeliveryIndexes is store.Indexes<Text, Delivery> {
+  fn add_keys(edit self, _id: Text, delivery: Delivery) {
+    @issue.add((delivery.series_id, delivery.issue))
+  }
+}
+
+// A copy that was set aside for a reader. It stays on record once it's picked up, so that they
+// aren't given that issue again.
+pub data Pull { delivery_id: Text, set_aside_at: Moment, picked_up_at: Moment? = none }
+
+pub type PullKey = (Text, Text, Int)  // the reader, the series and the issue
+
+pub data PullIndexes { delivery: store.Index<Text> }
+
+pub PullIndexes is store.Indexes<PullKey, Pull> {
+  fn add_keys(edit self, _key: PullKey, pull: Pull) { @delivery.add(pull.delivery_id) }
+}
+
 pub type State {
   pub names: store.Table<Text, UserName> = store.Table(),  // by account id
   pub catalog: store.Table<Text, Series, store.InMemory, SeriesIndexes> = store.Table(),
   orders: store.Table<OrderKey, Order, store.InMemory, OrderIndexes> = store.Table(),
   last_ticket: Int = 0,
+  deliveries: store.Table<Text, Delivery, store.InMemory, DeliveryIndexes> = store.Table(),
+  pulls: store.Table<PullKey, Pull, store.InMemory, PullIndexes> = store.Table(),
 }
 
 pub State is store.Tables
@@ -50,7 +86,15 @@ pub fn State.series(self, id: Str) -> Series {
   @catalog.get(id) else fail calls.not_found("The shop doesn't carry that series.")
 }
 
-pub fn State.is_in_use(self, series_id: Str) -> Bool { @orders.count_under(series_id) > 0 }
+// The highest number that the shop has received.
+pub fn State.latest_issue(self, series_id: Str) -> IssueNumber? {
+  highest = @deliveries.all_by(it => it.issue).under(series_id).reversed().limit(1).values()
+  highest.first()?.issue
+}
+
+pub fn State.is_in_use(self, series_id: Str) -> Bool {
+  @orders.count_under(series_id) > 0 or @latest_issue(series_id) is not none
+}
 
 pub const database = saved_state.Database<State>.new()
 

@@ -1,7 +1,7 @@
 // These tests break each rule in rules.stet on purpose. The mutations never do, so nothing else
 // would notice if a rule were weakened or removed.
 
-// Ann, Bo and Cy follow Night Ferry, in that order.
+// Ann, Bo and Cy follow Night Ferry, in that order. Ann has the only copy of #1.
 fn sample_shop() -> State {
   var shop = State {}
   shop.catalog.insert("ferry", Series { title: "Night Ferry" })
@@ -9,7 +9,26 @@ fn sample_shop() -> State {
     shop.follow(tx_for(reader_id), "ferry", Span { first: 1 })
   }
 
+  force_delivery(edit shop, "first", 1, 1, ["ann"])
   shop
+}
+
+// Records a delivery, and gives copies to these readers whether or not it's their turn.
+fn force_delivery(edit shop: State, id: Str, issue: IssueNumber, copies: Quantity, readers: [Str]) {
+  now = Moment.epoch()
+  shop.deliveries.put(id, Delivery {
+    series_id: "ferry",
+    issue,
+    copies,
+    source: :shipment,
+    pulled: readers.size,
+    clerk_id: "sam",
+    received_at: now,
+  })
+
+  for reader_id in readers {
+    shop.pulls.put((reader_id, "ferry", issue), Pull { delivery_id: id, set_aside_at: now })
+  }
 }
 
 // Sam is the clerk.
@@ -18,7 +37,7 @@ fn tx_for(user_id: Str) -> Tx {
   saved_state.fake_tx(user_id, Moment.epoch(), role.rank())
 }
 
-fn put_order(edit shop: State, reader_id: Str, ticket: Int, first: comics.IssueNumber = 1) {
+fn put_order(edit shop: State, reader_id: Str, ticket: Int, first: IssueNumber = 1) {
   shop.orders.put(("ferry", reader_id), Order {
     span: Span { first },
     ticket,
@@ -61,4 +80,48 @@ test "nobody cuts the line" {
   expect broken_by("cy", shop => put_order(edit shop, "cy", 0)) == rule
   expect broken_by("di", shop => put_order(edit shop, "di", each(0, 3, 4))) == rule
   expect broken_by("sam", shop => { shop.last_ticket = 0 }) == rule
+}
+
+fn broken_by_delivery(issue: IssueNumber, copies: Quantity, readers: [Str]) -> Text? {
+  broken_by("sam", shop => force_delivery(edit shop, "second", issue, copies, readers))
+}
+
+test "only a clerk can handle copies" {
+  rule = "only a clerk can handle copies"
+  expect broken_by("bo", shop => force_delivery(edit shop, "second", 0, 1, [])) == rule
+  expect broken_by("ann", shop => {
+    _ = shop.pulls.update(("ann", "ferry", 1), pull => { pull.picked_up_at = Moment.epoch() })
+  }) == rule
+}
+
+test "a copy only goes to a follower who lacks it" {
+  rule = "a copy only goes to a follower who lacks it"
+  expect broken_by_delivery(1, 1, ["bo"]) is none
+  expect broken_by_delivery(1, 1, ["ann"]) == rule
+  expect broken_by_delivery(0, 1, ["ann"]) == rule
+  expect broken_by_delivery(1, 3, ["bo", "cy", "di"]) == rule
+}
+
+test "the longest-standing followers come first" {
+  rule = "the longest-standing followers come first"
+  expect broken_by_delivery(1, 1, ["cy"]) == rule
+  expect broken_by_delivery(2, 2, ["ann", "cy"]) == rule
+}
+
+test "followers come before the shelf" {
+  expect broken_by_delivery(1, 3, ["bo", "cy"]) is none
+  expect broken_by_delivery(1, 2, ["bo"]) == "followers come before the shelf"
+}
+
+test "a reader keeps what's set aside" {
+  expect broken_by("sam", shop => {
+    shop.orders.remove(("ferry", "ann"))
+    shop.pulls.remove(("ann", "ferry", 1))
+  }) == "a reader keeps what's set aside"
+}
+
+test "every copy is counted once" {
+  extra = Pull { delivery_id: "first", set_aside_at: Moment.epoch() }
+  expect broken_by("sam", shop => shop.pulls.put(("bo", "ferry", 1), extra))
+    == "every copy is counted once"
 }

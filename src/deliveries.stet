@@ -1,0 +1,46 @@
+// Clerks enter copies as they arrive, and are told where each one goes.
+import extra/text_order
+import server/backend { Staff, Tx }
+import ../share/comics { IssueNumber, Quantity, Series, Source }
+import ./account { Reader }
+import ./state { State }
+
+pub data Arrival {
+  series_id: Text,
+  issue: IssueNumber,
+  copies: Quantity,
+  source: Source = :shipment,
+}
+
+// How to sort a delivery.
+pub data Slip {
+  arrival: Arrival,
+  series: Series,
+  clerk: Text,
+  received_at: Moment,
+  folders: List<Reader>,  // by name, as they stand in the shop
+  for_shelf: Int,
+  still_in_line: List<Reader>,  // as of now, with whoever is next first
+}
+
+// Returns the delivery's id.
+export mutation receive(_: Staff, edit db: State, edit tx: Tx, arrival: Arrival) -> Text {
+  db.receive(edit tx, arrival.series_id, arrival.issue, arrival.copies, arrival.source)
+}
+
+export query slip(clerk: Staff, db: State, id: Text) -> Slip {
+  delivery = db.delivery(clerk, id)
+  state.Delivery { series_id, issue, copies, source, .. } = delivery
+  var folders = db.readers_served_by(clerk, id).map(reader_id => Reader(db, reader_id))
+  text_order.sort_by(edit folders, reader => reader.name)
+  Slip {
+    arrival: Arrival { series_id, issue, copies, source },
+    series: db.series(series_id),
+    clerk: account.name_of(db, delivery.clerk_id),
+    received_at: delivery.received_at,
+    folders,
+    for_shelf: delivery.for_shelf(),
+    still_in_line: db.readers_in_line(clerk, series_id, issue)
+      .map(reader_id => Reader(db, reader_id)),
+  }
+}
