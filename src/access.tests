@@ -4,7 +4,7 @@ import server/two_worlds
 import ./account { joined, signed_in }
 import ./main { play }
 import ./people { invited }
-import ./shop { add_series, deliver, drop_series, follow }
+import ./shop { add_series, deliver, follow }
 
 // This fails if a user can see or change what's another's, or use what's only for staff. It finds
 // each export by itself, so keep it when you replace the example. If the app is meant to share
@@ -15,6 +15,7 @@ test "each route keeps users apart" with scenarios {
     :shared("/_calls/account/join"),
     :shared("/_calls/reset/*"),
     :shared("/_calls/catalog/list /_calls/catalog/one"),
+    :shared_input("/_calls/orders/follow", "series_id"),
   ])
 }
 
@@ -48,8 +49,6 @@ fn set_up_users(name: Str) -> Customer {
   ((clerk, _), (leaver, leaver_id)) =
     (invited("clerk-{name}", :clerk), invited("left-{name}", :clerk))
   series_id = add_series(owner, "The {name}")
-  follow(user, series_id)
-  drop_series(user, series_id)
   follow(user, series_id)
   _ = deliver(owner, series_id, 1, 1)
   _ = add_series(owner, "A spare for {name}")

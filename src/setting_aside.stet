@@ -14,16 +14,36 @@ fn State.lacks(self, reader_id: Str, series_id: Str, issue: Int) -> Bool {
   order.span.covers(issue) and not @pulls.has((reader_id, series_id, issue))
 }
 
-// The orders of the followers who lack an issue, longest-standing first.
-fn State.line_for(self, series_id: Str, issue: Int) -> List<(OrderKey, Order)> {
-  @orders.all()
-    .under(series_id)
-    .to_list()
-    .filter(((key, _)) => @lacks(key.1, series_id, issue))
-    .sorted_by(((_, order)) => order.ticket)
+fn State.orders_for(self, series_id: Str) -> List<(OrderKey, Order)> {
+  claim every (key, order) in result { key.0 == series_id and @orders.row(key) == order }
+  claim every key: OrderKey {
+    if key.0 == series_id and @orders.row(key) is some(order) { result.has((key, order)) }
+  }
+
+  @orders.all().under(series_id).to_list()
 }
 
-// Sets a copy aside for each reader in line until they run out, and returns the delivery's id.
+// The orders of the followers who lack an issue, with the longest-standing first.
+fn State.line_for(self, series_id: Str, issue: Int) -> List<(OrderKey, Order)> {
+  claim every (key, order) in result {
+    key.0 == series_id and @orders.row(key) == order and @lacks(key.1, series_id, issue)
+  }
+
+  claim every key: OrderKey {
+    if key.0 == series_id and @orders.row(key) is some(order) and @lacks(key.1, series_id, issue) {
+      result.has((key, order))
+    }
+  }
+
+  claim every j in 0..result.size {
+    every i in 0..j { result[i].1.ticket <= result[j].1.ticket }
+  }
+
+  unfilled = @orders_for(series_id).filter(((key, _)) => @lacks(key.1, series_id, issue))
+  unfilled.sorted_by(((_, order)) => order.ticket)
+}
+
+// Records a delivery, sets its copies aside, and returns its id.
 pub fn State.receive(
   edit self,
   edit tx: Tx,
@@ -33,24 +53,43 @@ pub fn State.receive(
   source: Source,
 ) -> Text {
   _ = @series(series_id)
-  line = @line_for(series_id, issue)
-  pulled = min(copies, line.size)
-  delivery_id = tx.new_id()
-  for place in 0..pulled {
-    (_, reader_id) = line[place].0
-    @pulls.insert((reader_id, series_id, issue), Pull { delivery_id, set_aside_at: tx.now })
-  }
-
-  delivery = Delivery {
+  id = tx.new_id()
+  @deliveries.insert(id, Delivery {
     series_id,
     issue,
     copies,
     source,
-    pulled,
+    pulled: 0,
     clerk_id: tx.user_id,
     received_at: tx.now,
-  }
+  })
 
-  @deliveries.insert(delivery_id, delivery)
-  delivery_id
+  @set_aside(series_id, issue, copies, Pull { delivery_id: id, set_aside_at: tx.now })
+  id
+}
+
+// Gives each reader in line a copy, until they run out.
+fn State.set_aside(edit self, series_id: Str, issue: Int, copies: Quantity, pull: Pull) {
+  line = @line_for(series_id, issue)
+  for place in 0..min(copies, line.size) {
+    // Everyone ahead of `place` has been served and counted, and nobody else has.
+    invariant every i in 0..place { @pulls.row((line[i].0.1, series_id, issue)) is not none }
+    invariant every key: PullKey {
+      @pulls.row(key) == (old @pulls).row(key)
+        or ((old @pulls).row(key) is none
+          and any i in 0..place { key == (line[i].0.1, series_id, issue) })
+    }
+
+    invariant @deliveries.differs_only_at(old @deliveries, pull.delivery_id)
+    invariant if (old @deliveries).row(pull.delivery_id) is some(was) {
+      @deliveries.row(pull.delivery_id) is some(now)
+        and now.pulled == was.pulled + place
+        and (now.series_id, now.issue, now.copies) == (was.series_id, was.issue, was.copies)
+    }
+
+    (_, reader_id) = line[place].0
+    @pulls.insert((reader_id, series_id, issue), pull)
+    is_counted = @deliveries.update(pull.delivery_id, delivery => { delivery.pulled += 1 })
+    if not is_counted { panic("the delivery is saved first") }
+  }
 }
