@@ -22,6 +22,26 @@ pub fn State.order_in(self, folder: Folder, series_id: Str) -> Order? {
   @orders.get((series_id, folder.reader_id))
 }
 
+// The ids of the series that the reader follows, or has been given issues of.
+pub fn State.series_in(self, folder: Folder) -> List<Text> {
+  var ids = Set<Text>()
+  for key in @orders.all_with_key(it => it.reader, folder.reader_id).keys() { ids.add(key.0) }
+  for key in @pulls.all().under(folder.reader_id).keys() { ids.add(key.1) }
+  ids.keys()
+}
+
+pub fn State.pulls_in(self, folder: Folder, series_id: Str) -> List<(PullKey, Pull)> {
+  claim every (key, _) in result { key.0 == folder.reader_id }
+
+  @pulls.all().under((folder.reader_id, series_id)).to_list()
+}
+
+pub fn State.waiting_in(self, folder: Folder) -> List<(PullKey, Pull)> {
+  claim every (key, pull) in result { key.0 == folder.reader_id and pull.picked_up_at is none }
+
+  @pulls.all_with_key(it => it.waiting, folder.reader_id).to_list()
+}
+
 // Counts from 1, for the longest-standing follower. This is all that a reader learns of the others.
 pub fn State.place_in_line(self, series_id: Str, order: Order) -> Int {
   @orders.all().under(series_id).values().count(other => other.ticket <= order.ticket)

@@ -1,10 +1,12 @@
 import server/access_test { Customer }
 import server/scenarios { anonymous }
 import server/two_worlds
+import ../share/comics { Span }
 import ./account { joined, signed_in }
 import ./main { play }
+import ./orders
 import ./people { invited }
-import ./shop { add_series, deliver, follow }
+import ./shop { add_series, deliver, drop_series, follow, open_shop }
 
 // This fails if a user can see or change what's another's, or use what's only for staff. It finds
 // each export by itself, so keep it when you replace the example. If the app is meant to share
@@ -15,7 +17,7 @@ test "each route keeps users apart" with scenarios {
     :shared("/_calls/account/join"),
     :shared("/_calls/reset/*"),
     :shared("/_calls/catalog/list /_calls/catalog/one"),
-    :shared_input("/_calls/orders/follow", "series_id"),
+    :shared_input("/_calls/orders/follow /_calls/folders/my_run", "series_id"),
   ])
 }
 
@@ -32,6 +34,25 @@ test "only staff can tell what a member's email address is" with scenarios {
       () => owner.post_call(Server.people.invite("Ann", "ann@example.com", :reader)),
       () => owner.post_call(Server.people.invite("Ann", "amy@example.com", :reader)),
     )
+  })
+}
+
+// Ann is ahead of Bo, and Cy follows nothing. The one copy goes to her or to the shelf, depending
+// on what she has ordered.
+test "no reader can tell what's in another's order or folder" with scenarios {
+  set_time_limit(5m)
+  two_worlds.run(play, worlds => {
+    ((clerk, ferry), ann, bo, cy) = (open_shop(), joined("ann"), joined("bo"), joined("cy"))
+    _ = worlds.secretly_either(
+      owner: ann,
+      outsiders: [bo, cy, anonymous()],
+      () => ann.post_call(Server.orders.follow(ferry, Span { first: 1 })),
+      () => ann.post_call(Server.orders.follow(ferry, Span { first: 2, last: 4 })),
+    )
+    follow(bo, ferry, first: 2)
+    _ = deliver(clerk, ferry, 1, 1)
+    drop_series(bo, ferry)
+    follow(bo, ferry, first: 1)
   })
 }
 

@@ -2,7 +2,7 @@
 import calls { Edit, Seen }
 import server/backend { Tx, User }
 import ../share/comics { Span }
-import ./state { own_folder, State }
+import ./state { Folder, own_folder, State }
 
 // `since` tells an order from a later one for the same issues, so a late Drop can't end that one.
 pub data OwnOrder { series_id: Text, span: Span, since: Moment }
@@ -13,8 +13,8 @@ pub fn OwnOrder.new(series_id: Str, order: state.Order) -> OwnOrder {
 
 pub data Standing { order: OwnOrder, place: Int }
 
-export query standing(user: User, db: State, series_id: Text) -> Standing? {
-  order = try db.order_in(own_folder(user), series_id)
+pub fn standing_in(db: State, folder: Folder, series_id: Str) -> Standing? {
+  order = try db.order_in(folder, series_id)
   Standing { order: OwnOrder(series_id, order), place: db.place_in_line(series_id, order) }
 }
 

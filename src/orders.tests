@@ -1,9 +1,10 @@
 import server/scenarios { move_clock, wait }
 import ./account { joined }
 import ./catalog
+import ./folders
 import ./main { play }
 import ./people { invited }
-import ./shop { add_series, drop_series, follower, open_shop }
+import ./shop { add_series, drop_series, follower, open_shop, standing }
 
 with scenarios
 
@@ -14,7 +15,7 @@ test "readers stand in the order that they followed, even if the clock is set ba
     bo = follower("bo", ferry)
     move_clock(-1h)
     shop.follow(ann, ferry)
-    expect shop.standing(bo, ferry).place == 1 and shop.standing(ann, ferry).place == 2
+    expect standing(bo, ferry).place == 1 and standing(ann, ferry).place == 2
   })
 }
 
@@ -24,11 +25,11 @@ test "changing an order keeps its place, and dropping it gives that up" {
     (ann, bo) = (follower("ann", ferry), follower("bo", ferry))
     shorter = Span { first: 3, last: 6 }
     _ = ann.send(Server.orders.change(ferry, Edit.of(Span { first: 1 }, shorter)))
-    expect shop.standing(ann, ferry).order.span == shorter and shop.standing(ann, ferry).place == 1
+    expect standing(ann, ferry).order.span == shorter and standing(ann, ferry).place == 1
 
     drop_series(ann, ferry)
     shop.follow(ann, ferry)
-    expect shop.standing(bo, ferry).place == 1 and shop.standing(ann, ferry).place == 2
+    expect standing(bo, ferry).place == 1 and standing(ann, ferry).place == 2
   })
 }
 
@@ -38,7 +39,7 @@ test "a screen that's out of date can't follow twice, or drop a newer order" {
     ann = follower("ann", ferry)
     expect shop.follow(ann, ferry) fails e and e.message == "You already follow Night Ferry."
 
-    late_drop = Server.orders.drop(Seen.of(shop.standing(ann, ferry).order))
+    late_drop = Server.orders.drop(Seen.of(standing(ann, ferry).order))
     drop_series(ann, ferry)
     expect ann.send(late_drop) fails e and e.message == "You aren't following that series."
     wait(1s)
@@ -58,11 +59,11 @@ test "the server refuses an order that makes no sense" {
       `{"first":10000}`,
       `{"first":5,"last":5}`,
     ] {
-      expect ann.send(Server.orders.standing(ferry)) is none
+      expect ann.send(Server.folders.my_run(ferry)).standing is none
       _ = ann.post("/_calls/orders/follow", "\{\"series_id\":\"{ferry}\",\"span\":{span}}")
     }
 
-    expect shop.standing(ann, ferry).order.span == Span { first: 5, last: 5 }
+    expect standing(ann, ferry).order.span == Span { first: 5, last: 5 }
   })
 }
 
@@ -72,7 +73,7 @@ test "a reader whose account is disabled leaves the line" {
     shop.follow(ann, ferry)
     bo = follower("bo", ferry)
     clerk.send(Server.people.set_disabled(ann_id, true))
-    expect shop.standing(bo, ferry).place == 1
+    expect standing(bo, ferry).place == 1
   })
 }
 

@@ -5,6 +5,7 @@ import ./account
 import ./account_mail
 import ./catalog
 import ./deliveries
+import ./folders
 import ./orders
 import ./people
 import ./reset
@@ -22,6 +23,7 @@ pub fn add(edit router: backend.Router) {
   account.add_routes(edit router)
   catalog.add_routes(edit router)
   deliveries.add_routes(edit router)
+  folders.add_routes(edit router)
   orders.add_routes(edit router)
   people.add_routes(edit router)
   reset.add_routes(edit router)

@@ -5,6 +5,7 @@ import ../share/comics { IssueNumber, Quantity, Series, Span }
 import ./account { joined, signed_in }
 import ./catalog
 import ./deliveries { Arrival }
+import ./folders
 import ./orders { Standing }
 
 // Returns someone who can act as a clerk, and the id of Night Ferry, the shop's one series.
@@ -39,7 +40,7 @@ pub fn follow(
 }
 
 pub fn standing(reader: TestClient, series_id: Str) -> Standing {
-  reader.send(Server.orders.standing(series_id)) else panic("they don't follow it")
+  reader.send(Server.folders.my_run(series_id)).standing else panic("they don't follow it")
 }
 
 pub fn drop_series(reader: TestClient, series_id: Str) {
@@ -49,4 +50,13 @@ pub fn drop_series(reader: TestClient, series_id: Str) {
 // Returns the delivery's id.
 pub fn deliver(clerk: TestClient, series_id: Str, issue: IssueNumber, copies: Quantity) -> Text {
   clerk.send(Server.deliveries.receive(Arrival { series_id, issue, copies }))
+}
+
+pub fn waiting_for(reader: TestClient) -> List<Text> {
+  reader.send(Server.folders.mine()).waiting.map(comic => "{comic.series.title} #{comic.issue}")
+}
+
+pub fn run_of(reader: TestClient, series_id: Str) -> Text {
+  run = reader.send(Server.folders.my_run(series_id))
+  run.stretches.map(it => "{it.first}-{it.last} {it.status.name}").join(", ")
 }

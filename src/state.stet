@@ -65,10 +65,16 @@ pub data Pull { delivery_id: Text, set_aside_at: Moment, picked_up_at: Moment? =
 
 pub type PullKey = (Text, Text, Int)  // the reader, the series and the issue
 
-pub data PullIndexes { delivery: store.Index<Text> }
+pub data PullIndexes {
+  delivery: store.Index<Text>,
+  waiting: store.Index<Text>,  // by reader
+}
 
 pub PullIndexes is store.Indexes<PullKey, Pull> {
-  fn add_keys(edit self, _key: PullKey, pull: Pull) { @delivery.add(pull.delivery_id) }
+  fn add_keys(edit self, key: PullKey, pull: Pull) {
+    @delivery.add(pull.delivery_id)
+    if pull.picked_up_at is none { @waiting.add(key.0) }
+  }
 }
 
 pub type State {

@@ -1,0 +1,52 @@
+// What's in a reader's folder, and how each of their runs stands.
+import extra/text_order
+import server/backend { User }
+import ../share/comics { Series }
+import ./account { Reader }
+import ./orders { Standing }
+import ./runs { Status, Stretch }
+import ./state { Folder, own_folder, State }
+
+// A series that a reader follows, or has issues of.
+pub data Run { key series_id: Text, series: Series, standing: Standing?, stretches: List<Stretch> }
+
+// `id` is the delivery that the copy came in, which gave this reader no other.
+pub data Comic { key id: Text, series_id: Text, series: Series, issue: Int, set_aside_at: Moment }
+
+pub data Contents { reader: Reader, waiting: List<Comic>, runs: List<Run> }
+
+export query mine(user: User, db: State) -> Contents { contents_of(db, own_folder(user)) }
+
+export query my_run(user: User, db: State, series_id: Text) -> Run {
+  run_in(db, own_folder(user), series_id)
+}
+
+fn contents_of(db: State, folder: Folder) -> Contents {
+  var all_runs = db.series_in(folder).map(series_id => run_in(db, folder, series_id))
+  text_order.sort_by(edit all_runs, run => run.series.title)
+  var waiting = db.waiting_in(folder).map(((key, pull)) => Comic(db, key, pull))
+  text_order.sort_by(edit waiting, comic => comic.series.title)
+  Contents { reader: Reader(db, folder.reader_id), waiting, runs: all_runs }
+}
+
+fn Comic.new(db: State, key: state.PullKey, pull: state.Pull) -> Comic {
+  (_, series_id, issue) = key
+  Comic {
+    id: pull.delivery_id,
+    series_id,
+    series: db.series(series_id),
+    issue,
+    set_aside_at: pull.set_aside_at,
+  }
+}
+
+fn run_in(db: State, folder: Folder, series_id: Str) -> Run {
+  var held = Map<Int, Status>()
+  for ((_, _, issue), pull) in db.pulls_in(folder, series_id) {
+    held[issue] = if pull.picked_up_at is none { :waiting } else { :picked_up }
+  }
+
+  standing = orders.standing_in(db, folder, series_id)
+  facts = runs.Facts { span: standing?.order.span, held, latest: db.latest_issue(series_id) }
+  Run { series_id, series: db.series(series_id), standing, stretches: facts.stretches() }
+}

@@ -1,0 +1,65 @@
+// Works out a reader's run of a series: what they have, where the gaps are, and what's to come.
+import ../share/comics { IssueNumber, Span }
+
+pub table Status | label: Str {
+  picked_up      | "Picked up"
+  waiting        | "Waiting"
+  missing        | "Missing"
+  to_come        | "To come"
+}
+
+// Issues in a row that have the same status. An old series can have a thousand of them.
+pub data Stretch { key first: Int, last: Int, status: Status }
+
+pub data Facts {
+  span: Span?,             // none if they've dropped the series
+  held: Map<Int, Status>,  // the issues that they have, at home or in their folder
+  latest: IssueNumber?,    // the highest number that the shop has received
+}
+
+// Returns none for an issue that's no part of the run.
+fn Facts.status(self, issue: Int) -> Status? {
+  claim if @held.has(issue) { result == @held.get(issue) }
+  claim if not @held.has(issue) {
+    (result == :missing)
+      == (@span is some(span)
+        and span.covers(issue)
+        and @latest is some(latest)
+        and issue <= latest)
+  }
+
+  if @held.get(issue) is some(status) { return status }
+  ordered = try @span
+  if not ordered.covers(issue) { return none }
+  next = (@latest else -1) + 1
+  if issue < next { return :missing }
+
+  // An order with no end only shows its next issue.
+  if ordered.last is not none or issue == max(ordered.first, next) { :to_come } else { none }
+}
+
+// No issue outside this range has a status.
+fn Facts.bounds(self) -> (Int, Int) {
+  var ends = @held.keys()
+  if @span is some(span) {
+    ends.push(span.first)
+    ends.push(span.last else ((@latest else -1) + 1))
+  }
+
+  (ends.min() else 0, ends.max() else 0)
+}
+
+pub fn Facts.stretches(self) -> List<Stretch> {
+  (lowest, highest) = @bounds()
+  var found = List<Stretch>()
+  for issue in lowest..=highest {
+    status = @status(issue) else continue
+    if found.last() is some(previous) and previous.status == status and previous.last == issue - 1 {
+      found[found.size - 1].last = issue
+    } else {
+      found.push(Stretch { first: issue, last: issue, status })
+    }
+  }
+
+  found
+}
