@@ -42,6 +42,12 @@ main.flow > section { border-top: 0; padding-top: 0 }
   box-shadow: 4px 4px 0 light-dark(var(--ink), #000);
 }
 
+/* A few large numbers, each over its name. */
+.figures { display: flex; gap: 2rem; margin: 0 }
+.figures > div { display: flex; flex-direction: column-reverse; justify-content: start }
+.figures dt { color: var(--muted-foreground); font-size: 0.8rem }
+.figures dd { margin: 0; font: 800 1.9rem/1.1 var(--font-heading) }
+
 /* A cover, a header and then the rest, which goes under both on a phone. */
 .with-cover { display: grid; grid-template: auto 1fr / 14rem minmax(0, 1fr); gap: 1rem 2.5rem; align-items: start }
 .with-cover > .cover { grid-row: span 2 }

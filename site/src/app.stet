@@ -5,6 +5,7 @@ import site
 import ./layout { Brand, Layout, Shop }
 import ./account_screen
 import ./catalog_screen
+import ./folder_screen
 import ./people_screen
 import ./reset_screens
 import ./series_screen
@@ -13,7 +14,7 @@ import ./welcome { Welcome }
 const config = site.Config {}
 
 view Home() at "/" in Shop {
-  task forward { router.replace("/series") }
+  task forward { router.replace("/folder") }
 }
 
 // This takes a screen's place if there's no such address, or if a query that the screen awaits is

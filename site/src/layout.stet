@@ -5,6 +5,7 @@ import router
 import widgets/dialog
 import widgets/menus
 import widgets/toasts
+import widgets/tooltips
 import ../../src/account { Me }
 import ./sign_in { SignInAgain }
 
@@ -18,6 +19,7 @@ pub view Layout(children: view()) {
     children()
     <dialog.ConfirmDialog/>
     <toasts.ToastList/>
+    <tooltips.Tooltips/>
   </div>
 
   // The last title wins, and the screen's may be private.
@@ -34,6 +36,7 @@ pub view Shop(children: view()) in Layout {
     <header>
       <Brand/>
       <nav aria-label="Main">
+        <NavLink to="folder"><Icon name={icons.folder_open}/>"My folder"</NavLink>
         <NavLink to="series"><Icon name={icons.library_big}/>"Series"</NavLink>
       </nav>
       <div class="row"><AccountMenu me={@me}/></div>

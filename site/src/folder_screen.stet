@@ -1,0 +1,54 @@
+// A reader's own folder: what's waiting for them, and what they're still missing.
+import locale
+import ../../src/folders { Comic }
+import ./cover { Cover }
+import ./layout { Shop }
+import ./run_list { RunList }
+import ./run_strip { Legend, missing_count }
+
+view FolderScreen() at "/folder" in Shop {
+  live folder = await Server.folders.mine()
+
+  <title>"My folder"</title>
+  <header>
+    <h1>"My folder"</h1>
+    <dl class="figures">
+      <div><dt>"Waiting"</dt><dd>{@folder.waiting.size}</dd></div>
+      <div><dt>"Missing"</dt><dd>{@folder.runs.sum(run => missing_count(run.stretches))}</dd></div>
+      <div><dt>"Following"</dt><dd>{@folder.runs.count(run => run.standing is not none)}</dd></div>
+    </dl>
+  </header>
+  <section class="folder">
+    <h2>"Waiting for {@folder.reader.name}"</h2>
+    if @folder.waiting.is_empty() {
+      <p class="pocket">
+        "Nothing to pick up right now. Copies show up here as they're set aside for you."
+      </p>
+    } else {
+      <ul class="pocket">
+        for comic in @folder.waiting { <WaitingComic comic={comic}/> }
+      </ul>
+    }
+  </section>
+  <section>
+    <header>
+      <h2>"My runs"</h2>
+      if not @folder.runs.is_empty() { <Legend/> }
+    </header>
+    if @folder.runs.is_empty() {
+      <div class="empty">
+        <p>"You don't follow any series yet."</p>
+        <a class="button primary" href="/series">"Find a series"</a>
+      </div>
+    }
+    <RunList runs={@folder.runs}/>
+  </section>
+}
+
+view WaitingComic(comic: Comic) {
+  <li>
+    <Cover series={comic.series} issue={comic.issue}/>
+    <b>"{comic.series.title} #{comic.issue}"</b>
+    <small>"Since {locale.moment_date(comic.set_aside_at)}"</small>
+  </li>
+}

@@ -1,0 +1,29 @@
+// Phrases that several screens use.
+import ../../share/comics { Span }
+
+pub fn copies(count: Int) -> Text { count.with_noun("copy", "copies") }
+
+pub fn numbers(first: Int, last: Int) -> Text {
+  if first == last { "{first}" } else { "{first}–{last}" }
+}
+
+pub fn ordered(span: Span) -> Text {
+  match span.last {
+    none => "From #{span.first} on"
+    some(last) if last == span.first => "Only #{last}"
+    some(last) => "From #{span.first} to #{last}"
+  }
+}
+
+pub fn ordinal(number: Int) -> Text { "{number}{ordinal_ending(number / 10 % 10, number % 10)}" }
+
+table ordinal_ending(tens: Int, units: Int) -> Str {
+  1 | _ => "th"
+  _ | 1 => "st"
+  _ | 2 => "nd"
+  _ | 3 => "rd"
+  _ | _ => "th"
+}
+
+expect [1, 2, 3, 4, 11, 12, 21, 113].map(ordinal).join(" ")
+  == "1st 2nd 3rd 4th 11th 12th 21st 113th"
