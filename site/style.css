@@ -8,6 +8,7 @@
   --font-heading: "Avenir Next", "Arial Black", "Helvetica Neue", Arial, sans-serif;
   --ink: light-dark(#1d1916, #6f665e);
   --newsprint: light-dark(#fbf6ea, #171412);
+  --manila: light-dark(#f3d9a0, #4a3a1c);
   --yellow: #ffd93b;
   --black: #1d1916;
   --halftone: radial-gradient(#0000001f 1px, #0000 1.4px) 0 0 / 6px 6px;
@@ -41,6 +42,9 @@ main.flow > section { border-top: 0; padding-top: 0 }
   background: var(--card);
   box-shadow: 4px 4px 0 light-dark(var(--ink), #000);
 }
+
+/* Short fields, side by side. */
+.fields { display: grid; grid-auto-flow: column; grid-auto-columns: minmax(0, 14rem); gap: 1rem; align-items: start }
 
 /* A few large numbers, each over its name. */
 .figures { display: flex; gap: 2rem; margin: 0 }

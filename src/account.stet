@@ -22,7 +22,7 @@ pub data Me { name: UserName, is_clerk: Bool, is_owner: Bool }
 export query me(user: User, db: State) -> Me {
   Me {
     name: name_of(db, user.id),
-    is_clerk: user.role >= Role.clerk.rank(),
+    is_clerk: roles.is_clerk(user.role),
     is_owner: user.role >= Role.owner.rank(),
   }
 }

@@ -3,17 +3,38 @@ import calls { Edit, Seen }
 import extra/text_order
 import server/backend { Staff, Tx, User }
 import ../share/comics { Series }
-import ./state { State }
+import ./roles { is_clerk }
+import ./state { own_folder, State }
 
 pub data Listing { key id: Text, series: Series }
 
-export query list(_: User, db: State) -> List<Listing> {
-  var listings = db.catalog.all().map(row => Listing { id: row.key(), series: row.value() })
-  text_order.sort_by(edit listings, listing => listing.series.title)
-  listings
+// A series, with what can change about it as the shop goes about its day.
+pub data Entry {
+  listing: Listing,
+  latest_issue: Int?,
+  next_issue: Int,
+  is_followed: Bool,
+  may_remove: Bool,
 }
 
-export query one(_: User, db: State, id: Text) -> Listing { Listing { id, series: db.series(id) } }
+fn Entry.new(db: State, user: User, id: Str) -> Entry {
+  latest_issue = db.latest_issue(id)
+  Entry {
+    listing: Listing { id, series: db.series(id) },
+    latest_issue,
+    next_issue: (latest_issue else 0) + 1,
+    is_followed: db.order_in(own_folder(user), id) is not none,
+    may_remove: is_clerk(user.role) and not db.is_in_use(id),
+  }
+}
+
+export query list(user: User, db: State) -> List<Entry> {
+  var entries = db.catalog.all().keys().map(id => Entry(db, user, id))
+  text_order.sort_by(edit entries, entry => entry.listing.series.title)
+  entries
+}
+
+export query one(user: User, db: State, id: Text) -> Entry { Entry(db, user, id) }
 
 // Returns the new series' id.
 // allow(mass-assignment): A clerk may set every field of a series.

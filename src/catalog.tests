@@ -57,7 +57,7 @@ test "a reader can't change the catalog, and a visitor can't see it" {
   play(() => {
     (ann, ferry, moth) = (joined("ann"), Series { title: "Night Ferry" }, Series { title: "Moth" })
     id = signed_in("owner").send(Server.catalog.add(ferry))
-    seen = Seen.of(ann.send(Server.catalog.one(id)))
+    seen = Seen.of(ann.send(Server.catalog.one(id)).listing)
     expect ann.send(Server.catalog.add(moth)) fails e and e.kind is :forbidden
     expect ann.send(Server.catalog.update(id, Edit.of(ferry, moth))) fails e
       and e.kind is :forbidden

@@ -1,10 +1,11 @@
+import test_tabs { css }
 import server/scenarios { move_clock, wait }
 import ./account { joined }
 import ./catalog
 import ./folders
 import ./main { play }
 import ./people { invited }
-import ./shop { add_series, drop_series, follower, open_shop, standing }
+import ./shop { add_series, deliver, drop_series, follower, open_shop, standing }
 
 with scenarios
 
@@ -80,8 +81,54 @@ test "a reader whose account is disabled leaves the line" {
 test "a series can't be removed while someone follows it" {
   play(() => {
     (clerk, ferry) = open_shop()
-    seen = Seen.of(clerk.send(Server.catalog.one(ferry)))
+    seen = Seen.of(clerk.send(Server.catalog.one(ferry)).listing)
     _ = follower("ann", ferry)
     expect clerk.send(Server.catalog.remove(seen)) fails e and e.message.contains("has followers")
+  })
+}
+
+// ## Through the page
+
+test "a reader follows a series, changes the order, and drops it" with test_tabs {
+  play(() => {
+    (clerk, ferry) = open_shop()
+    _ = (add_series(clerk, "Moth"), follower("bo", ferry), deliver(clerk, ferry, 3, 1))
+    tab = joined("ann").open_tab("/series/{ferry}")
+    expect tab.is_visible("Up to #3") and tab.value("From issue") == "4"
+    expect not tab.is_visible("Edit")
+    tab.type("From issue", "2")
+    tab.type("Last issue", "1")
+    tab.click("Follow")
+    expect tab.is_visible("The last issue can't come before the first.")
+    tab.type("Last issue", "5")
+    tab.click("Follow")
+    expect tab.is_visible("From #2 to #5 · 2nd in line") and tab.is_visible("Missing #2–3")
+    expect tab.has_text(css(".standing"), "since Mar 1, 2027. Any delivery of 2 or more copies")
+
+    tab.click("Change issues")
+    tab.type("From issue", "3")
+    tab.type("Last issue", "")
+    tab.click("Save my order")
+    expect tab.is_visible("From #3 on · 2nd in line") and tab.is_visible("Missing #3")
+    tab.click("Series")
+    expect tab.texts(css("li:has(.badge) b")) == ["Night Ferry"]
+
+    _ = deliver(clerk, ferry, 4, 2)
+    tab.click("Night Ferry")
+    tab.click("Drop this series")
+    tab.click("Drop it")
+    expect tab.is_visible("Follow") and tab.texts(css(".strip li")) == ["4"]
+  })
+}
+
+test "a lost reply doesn't make following fail" with test_tabs {
+  play(() => {
+    (_, ferry) = open_shop()
+    tab = joined("ann").open_tab("/series/{ferry}")
+    tab.set_network(:lost_reply(1))
+    tab.click("Follow")
+    wait(45s)
+    expect tab.is_visible("From #1 on · 1st in line")
+    expect not tab.has_text(css("body"), "already follow")
   })
 }

@@ -10,7 +10,7 @@ pub State is saved_state.Stored {
   fn rules(before: State, after: State, edit tx: Tx) {
     // A new table won't compile until it's listed here.
     State { names, catalog, orders: _, last_ticket: _, deliveries, pulls } = after
-    is_clerk = tx.role >= Role.clerk.rank()
+    is_clerk = roles.is_clerk(tx.role)
 
     only_own_name = names.all_changes(before.names, (id, _, _) => id == tx.user_id)
     tx.guard_rule("only a clerk can set someone else's name", is_clerk or only_own_name)

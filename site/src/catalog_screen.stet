@@ -1,19 +1,17 @@
 // Every series that the shop carries, as a rack of covers.
 import icons { Icon }
 import text_search
+import ../../share/comics { Series }
 import ../../src/account
-import ../../src/catalog { Listing }
+import ../../src/catalog { Entry }
 import ./cover { Cover }
 import ./layout { Shop }
 import ./series_forms { NewSeriesDialog }
 
 view CatalogScreen(edit search: Text = "") at "/series" in Shop {
   live me = await Server.account.me()
-  live listings = await Server.catalog.list()
-  live found = @listings.filter(it => {
-    text_search.contains("{it.series.title} {it.series.publisher}", @search.trim())
-  })
-
+  live entries = await Server.catalog.list()
+  live found = @entries.filter(entry => matches(entry.listing.series, @search))
   var is_adding = false
 
   <title>"Series"</title>
@@ -36,23 +34,30 @@ view CatalogScreen(edit search: Text = "") at "/series" in Shop {
       }
     </div>
   </header>
-  if @listings.is_empty() {
+  if @entries.is_empty() {
     <p class="empty">"The shop hasn't listed any series yet."</p>
   } else if @found.is_empty() {
     <p class="empty">"No series matches “{@search}”."</p>
   }
   <ul class="rack">
-    for listing in @found { <RackItem listing={listing}/> }
+    for entry in @found key entry.listing.id { <RackItem entry={entry}/> }
   </ul>
   if @is_adding { <NewSeriesDialog on.close={@is_adding = false}/> }
 }
 
-view RackItem(listing: Listing) {
+fn matches(series: Series, search: Str) -> Bool {
+  text_search.contains("{series.title} {series.publisher}", search.trim())
+}
+
+view RackItem(entry: Entry) {
+  live series = entry.listing.series
+
   <li>
-    <a href="/series/{listing.id}">
-      <Cover series={listing.series}/>
-      <b>{listing.series.title}</b>
+    <a href="/series/{entry.listing.id}">
+      <Cover series={@series} issue={entry.latest_issue}/>
+      <b>{@series.title}</b>
     </a>
-    <small class="muted">{listing.series.publisher}</small>
+    <small class="muted">{@series.publisher}</small>
+    if entry.is_followed { <span class="badge success">"Following"</span> }
   </li>
 }

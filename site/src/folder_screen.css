@@ -1,5 +1,5 @@
 /* A manila folder, with the reader's name on its tab. */
-section.folder { --manila: light-dark(#f3d9a0, #4a3a1c); display: grid; gap: 0 }
+section.folder { display: grid; gap: 0 }
 
 .folder h2 {
   z-index: 1;

@@ -1,17 +1,21 @@
-// One series.
+// One series, with the reader's own order and run.
 import calls
 import router
 import widgets/dialog
 import ../../src/account
-import ../../src/catalog { Listing }
+import ../../src/catalog { Entry, Listing }
+import ../../src/folders { Run }
 import ./cover { Cover }
 import ./layout { Shop }
+import ./order_panel { OrderPanel }
+import ./run_strip { Legend, MissingNumbers, RunStrip }
 import ./series_forms { EditSeriesDialog }
 
 view SeriesScreen(id: Text) at "/series/{id}" in Shop {
   live me = await Server.account.me()
-  live listing = await Server.catalog.one(id)
-  live series = @listing.series
+  live entry = await Server.catalog.one(id)
+  live run = await Server.folders.my_run(id)
+  live series = @entry.listing.series
 
   <title>{@series.title}</title>
   <div class="with-cover">
@@ -19,17 +23,36 @@ view SeriesScreen(id: Text) at "/series/{id}" in Shop {
     <header>
       <hgroup>
         <h1>{@series.title}</h1>
-        <p>{@series.publisher}</p>
+        <p>{byline(@entry)}</p>
       </hgroup>
-      if @me.is_clerk { <ClerkButtons listing={@listing}/> }
+      if @me.is_clerk {
+        <ClerkButtons listing={@entry.listing} may_remove={@entry.may_remove}/>
+      }
     </header>
     <div class="stack">
       if not @series.blurb.is_blank() { <p>{@series.blurb}</p> }
+      <OrderPanel run={@run} next_issue={@entry.next_issue}/>
+      if not @run.stretches.is_empty() { <OwnRun run={@run}/> }
     </div>
   </div>
 }
 
-view ClerkButtons(listing: Listing) {
+fn byline(entry: Entry) -> Text {
+  publisher = entry.listing.series.publisher
+  progress = if entry.latest_issue is some(issue) { "Up to #{issue}" } else { "No issues in yet" }
+  if publisher.is_blank() { progress } else { "{publisher} · {progress}" }
+}
+
+view OwnRun(run: Run) {
+  <section class="panel stack">
+    <h2>"Your run"</h2>
+    <RunStrip stretches={run.stretches}/>
+    <MissingNumbers stretches={run.stretches}/>
+    <Legend/>
+  </section>
+}
+
+view ClerkButtons(listing: Listing, may_remove: Bool) {
   live decision = calls.deciding_on(listing)
   var is_editing = false
 
@@ -43,7 +66,9 @@ view ClerkButtons(listing: Listing) {
 
   <div class="row">
     <button class="small" on.click={@is_editing = true}>"Edit"</button>
-    <button class="small ghost" on.click={await remove()}>"Remove"</button>
+    if may_remove {
+      <button class="small ghost" on.click={await remove()}>"Remove"</button>
+    }
   </div>
   if @is_editing {
     <EditSeriesDialog listing={listing} on.close={@is_editing = false}/>
