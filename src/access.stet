@@ -60,3 +60,13 @@ pub fn State.readers_served_by(self, _clerk: Staff, delivery_id: Str) -> List<Te
 pub fn State.readers_in_line(self, _clerk: Staff, series_id: Str, issue: Int) -> List<Text> {
   @line_for(series_id, issue).map(((key, _)) => key.1)
 }
+
+// Oldest first, with their ids.
+pub fn State.all_deliveries(self, _clerk: Staff) -> List<(Text, Delivery)> {
+  @deliveries.all().to_list()
+}
+
+// Oldest first.
+pub fn State.deliveries_of(self, _clerk: Staff, series_id: Str, issue: Int) -> List<Delivery> {
+  @deliveries.all_with_key(it => it.issue, (series_id, issue)).values()
+}

@@ -1,4 +1,7 @@
 // Clerks enter copies as they arrive, and are told where each one goes.
+import fields
+import text_search
+import extra/data_table { Query, ServerPage }
 import extra/text_order
 import server/backend { Staff, Tx }
 import ../share/comics { IssueNumber, Quantity, Series, Source }
@@ -43,4 +46,48 @@ export query slip(clerk: Staff, db: State, id: Text) -> Slip {
     still_in_line: db.readers_in_line(clerk, series_id, issue)
       .map(reader_id => Reader(db, reader_id)),
   }
+}
+
+// The followers who lack an issue, with whoever is next first.
+pub data Line { readers: List<Reader>, last_received: Moment? }
+
+export query line(clerk: Staff, db: State, series_id: Text, issue: Int) -> Line {
+  Line {
+    readers: db.readers_in_line(clerk, series_id, issue).map(id => Reader(db, id)),
+    last_received: db.deliveries_of(clerk, series_id, issue).last()?.received_at,
+  }
+}
+
+pub data Logged {
+  id: Text,
+  comic: Text,
+  received_at: Moment,
+  source: Source,
+  copies: Int,
+  pulled: Int,
+  for_shelf: Int,
+}
+
+pub Logged is fields.Fields
+
+export query log(clerk: Staff, db: State, query: Query) -> ServerPage<Logged> {
+  words = query.search_words()
+  var rows = List<Logged>()
+  for (id, delivery) in reverse db.all_deliveries(clerk) {
+    state.Delivery { series_id, issue, received_at, source, copies, pulled, .. } = delivery
+    comic = "{db.series(series_id).title} #{issue}"
+    if words.all(word => text_search.contains(comic, word)) {
+      rows.push(Logged {
+        id,
+        comic,
+        received_at,
+        source,
+        copies,
+        pulled,
+        for_shelf: delivery.for_shelf(),
+      })
+    }
+  }
+
+  query.page_of(rows)
 }

@@ -1,5 +1,6 @@
 import tasks
-import server/scenarios { TestClient, kill, start }
+import test_tabs { css }
+import server/scenarios { TestClient, kill, start, wait }
 import ./main { play }
 import ./shop { add_series, deliver, drop_series, follow, follower, open_shop }
 
@@ -75,5 +76,73 @@ test "a reader can't enter a delivery, or read its slip" {
     expect deliver(ann, ferry, 1, 1) fails e and e.kind is :forbidden
     expect ann.send(Server.deliveries.slip(deliver(clerk, ferry, 1, 1))) fails e
       and e.kind is :forbidden
+  })
+}
+
+// ## Through the page
+
+test "a clerk sees how far the copies will go, and then gets a slip" with test_tabs {
+  play(() => {
+    (clerk, ferry) = open_shop()
+    for name in ["cy", "bo", "ann"] { _ = follower(name, ferry) }
+    _ = deliver(clerk, ferry, 6, 9)
+    tab = clerk.open_tab("/deliveries")
+    tab.type("Title", "ferry")
+    tab.press("enter")
+    expect tab.value("Issue") == "7"
+    tab.type("Copies", "2")
+    expect tab.texts(css(".preview li div")) == ["1. cy", "2. bo", "3. ann"]
+    expect tab.texts(css(".preview .badge")) == ["Gets one", "Gets one", "Has to wait"]
+    expect tab.texts(css(".outcome")) == ["1 copy short"]
+    tab.click("Sort into folders")
+    expect tab.texts(css(".figures dd")) == ["2", "0", "1"]
+    expect tab.texts(css(".folders li")) == ["bo", "cy"]
+    expect tab.is_visible("The next copies go to ann.")
+
+    tab.click("Enter another")
+    expect tab.value("Title") == "" and tab.value("Copies") == ""
+    tab.type("Title", "night ferry")
+    tab.type("Issue", "7")
+    tab.type("Copies", "5")
+    tab.type("Source", "Reprint")
+    expect tab.has_text(css(".preview"), "This issue was already entered")
+    expect tab.texts(css(".outcome")) == ["4 copies left for the shelf"]
+    tab.click("Sort into folders")
+    expect tab.texts(css(".figures dd")) == ["1", "4", "0"]
+      and tab.texts(css(".folders li")) == ["ann"]
+
+    tab.click("Enter another")
+    expect tab.texts(css("td a")) == ["Night Ferry #7", "Night Ferry #7", "Night Ferry #6"]
+    expect tab.texts(css("td"))[2..6] == ["Reprint", "5", "1", "4"]
+    tab.visit("/deliveries?search=6")
+    expect tab.texts(css("td a")) == ["Night Ferry #6"]
+  })
+}
+
+test "a clerk's mistakes are explained, and nothing is entered" with test_tabs {
+  play(() => {
+    (clerk, _) = open_shop()
+    tab = clerk.open_tab("/deliveries")
+    tab.type("Title", "Moth")
+    tab.type("Copies", "0")
+    tab.click("Sort into folders")
+    expect tab.is_visible("Enter from 1 to 999 copies.")
+    tab.type("Copies", "3")
+    tab.click("Sort into folders")
+    expect tab.is_visible("Choose a series from the catalog.")
+    expect clerk.send(Server.deliveries.log(Query {})).total == 0
+  })
+}
+
+test "a delivery is entered once, whatever the network does" with test_tabs {
+  play(() => {
+    (clerk, ferry) = open_shop()
+    for name in ["ann", "bo"] { _ = follower(name, ferry) }
+    tab = clerk.open_tab("/deliveries?series={ferry}")
+    tab.type("Copies", "1")
+    tab.set_network(each(:lost_request(1), :lost_reply(1), :repeat(5s)))
+    tab.click("Sort into folders")
+    wait(45s)
+    expect tab.texts(css(".folders li")) == ["ann"] and tab.is_visible("The next copies go to bo.")
   })
 }

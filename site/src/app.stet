@@ -5,10 +5,12 @@ import site
 import ./layout { Brand, Layout, Shop }
 import ./account_screen
 import ./catalog_screen
+import ./deliveries_screen
 import ./folder_screen
 import ./people_screen
 import ./reset_screens
 import ./series_screen
+import ./slip_screen
 import ./welcome { Welcome }
 
 const config = site.Config {}

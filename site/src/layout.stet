@@ -36,6 +36,9 @@ pub view Shop(children: view()) in Layout {
     <header>
       <Brand/>
       <nav aria-label="Main">
+        if @me.is_clerk {
+          <NavLink to="deliveries"><Icon name={icons.package_open}/>"Deliveries"</NavLink>
+        }
         <NavLink to="folder"><Icon name={icons.folder_open}/>"My folder"</NavLink>
         <NavLink to="series"><Icon name={icons.library_big}/>"Series"</NavLink>
       </nav>

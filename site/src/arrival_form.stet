@@ -1,0 +1,79 @@
+// The form for copies that have just arrived, and beside it where they would go.
+import calls
+import router
+import text_search
+import widgets/combobox { Combobox }
+import ../../share/comics { IssueNumber, Quantity, Source }
+import ../../src/catalog { Entry }
+import ../../src/deliveries { Arrival }
+import ./arrival_preview { ArrivalPreview }
+import ./layout { Field }
+
+// A link can suggest the series and the issue.
+pub view ArrivalForm(entries: [Entry], suggested: Entry?, suggested_issue: Int?) {
+  var title: Text = suggested?.listing.series.title else ""
+  var typed_issue: IssueNumber? =
+    IssueNumber.of(suggested_issue else (suggested?.next_issue else 1))
+  var typed_copies: Quantity? = none
+
+  live titles = entries.map(entry => Text(entry.listing.series.title))
+  live chosen = entries.first_where(
+    it => text_search.equals_no_case(it.listing.series.title.trim(), @title.trim())
+  )
+
+  fn pick(picked: Str) {
+    @title = picked
+    if @chosen is some(entry) { @typed_issue = IssueNumber.of(entry.next_issue) }
+  }
+
+  fn receive(issue: IssueNumber, copies: Quantity, source: Source) {
+    series_id = @chosen?.listing.id else fail calls.invalid("Choose a series from the catalog.")
+    id = await Server.deliveries.receive(Arrival { series_id, issue, copies, source })
+    router.push("/deliveries/{id}")
+  }
+
+  <div class="panel arrival">
+    <form on.submit={await receive(form)}>
+      <h2>"What came in?"</h2>
+      <label>
+        "Title"
+        <Combobox
+          text={@title}
+          options={@titles.filter(it => text_search.contains(it, @title.trim()))}
+          mode={:auto_highlight}
+          no_options="The catalog has no such series."
+          placeholder="Start typing a title"
+          required
+          autofocus={suggested is none}
+          on.input={@title = value}
+          on.pick={pick(value)}
+        >
+          view row(option) { {option} }
+        </Combobox>
+      </label>
+      <div class="fields">
+        <Field label="Issue" name="issue" inputmode="numeric" value={edit @typed_issue} required/>
+        <Field
+          label="Copies"
+          name="copies"
+          inputmode="numeric"
+          value={edit @typed_copies}
+          required
+          autofocus={suggested is not none}
+        />
+      </div>
+      <label>
+        "Source"
+        <select name="source">
+          for choice in Source.all { <option value={choice.name}>{choice.label}</option> }
+        </select>
+      </label>
+      <footer><button class="primary">"Sort into folders"</button></footer>
+    </form>
+    if @chosen is some(entry) and @typed_issue is some(issue) {
+      <ArrivalPreview listing={entry.listing} issue={issue} copies={@typed_copies}/>
+    } else {
+      <p class="empty wide-only">"Choose an issue to see who is in line for it."</p>
+    }
+  </div>
+}

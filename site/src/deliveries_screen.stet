@@ -1,0 +1,69 @@
+// Where a clerk enters what has arrived, and looks up what came before.
+import locale
+import extra/data_table { column, DataTable, Query }
+import ../../src/catalog
+import ../../src/deliveries { Logged }
+import ./arrival_form { ArrivalForm }
+import ./layout { Shop }
+
+view DeliveriesScreen(
+  series: Text = "",
+  issue: Int? = none,
+  edit search: Text = "",
+  edit page: Int = 1,
+  edit page_size: Int = 10,
+) at "/deliveries" in Shop {
+  live entries = await Server.catalog.list()
+  live log =
+    await Server.deliveries.log(Query { search: @search, page: @page, page_size: @page_size })
+  live query = Query { search: @search, page: @page, page_size: @page_size }
+  live table = data_table.table(
+    @log.rows,
+    row => row.id,
+    log_columns(),
+    @query,
+    server_total: @log.total,
+    is_loading: @log.query != @query,
+    on.query: (@search, @page, @page_size) = (value.search, value.page, value.page_size),
+  )
+
+  <title>"Deliveries"</title>
+  <h1>"Deliveries"</h1>
+  if @entries.is_empty() {
+    <div class="empty">
+      <p>"Add a series to the catalog before you enter its issues."</p>
+      <a class="button primary" href="/series">"Open the catalog"</a>
+    </div>
+  } else {
+    <ArrivalForm
+      entries={@entries}
+      suggested={@entries.first_where(it => it.listing.id == series)}
+      suggested_issue={issue}
+    />
+    <section>
+      <h2>"Already entered"</h2>
+      <DataTable table={@table} label="Past deliveries" empty="Nothing has come in yet.">
+        view cell(row, field) {
+          match field {
+            "comic" => <a class="row-link" href="/deliveries/{row.id}">{row.comic}</a>
+            "received_at" => "{locale.date_time(row.received_at)}"
+            "source" => "{row.source.label}"
+            else => "{@table.cell_text(row, field)}"
+          }
+        }
+      </DataTable>
+    </section>
+  }
+}
+
+// The log always has the newest first.
+fn log_columns() -> List<data_table.Column> {
+  [
+    column("comic", "Comic", sortable: false),
+    column("received_at", "Entered", sortable: false),
+    column("source", "Came as", sortable: false),
+    column("copies", "Received", sortable: false, numeric: true),
+    column("pulled", "To folders", sortable: false, numeric: true),
+    column("for_shelf", "To the shelf", sortable: false, numeric: true),
+  ]
+}

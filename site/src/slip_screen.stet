@@ -1,0 +1,57 @@
+// A delivery's sorting slip: whose folder each copy goes into, and how many are left for the shelf.
+import icons { Icon }
+import locale
+import ../../src/account { Reader }
+import ../../src/deliveries
+import ./cover { Cover }
+import ./layout { Shop }
+import ./wording
+
+view SlipScreen(id: Text) at "/deliveries/{id}" in Shop {
+  live slip = await Server.deliveries.slip(id)
+  live arrival = @slip.arrival
+  live comic = "{@slip.series.title} #{@arrival.issue}"
+
+  <title>"Sorting {@comic}"</title>
+  <div class="with-cover">
+    <Cover series={@slip.series} issue={@arrival.issue}/>
+    <header>
+      <hgroup>
+        <h1>{@comic}</h1>
+        <p>
+          "{wording.copies(@arrival.copies)} · {@arrival.source.label} · Entered by {@slip.clerk}, {locale.date_time(@slip.received_at)}"
+        </p>
+      </hgroup>
+    </header>
+    <div class="stack">
+      <section class="panel stack">
+        <dl class="figures">
+          <div><dt>"Into folders"</dt><dd>{@slip.folders.size}</dd></div>
+          <div><dt>"For the shelf"</dt><dd>{@slip.for_shelf}</dd></div>
+          <div><dt>"Still in line"</dt><dd>{@slip.still_in_line.size}</dd></div>
+        </dl>
+        <Folders readers={@slip.folders}/>
+        if not @slip.still_in_line.is_empty() {
+          <p class="alert warning">
+            "The next copies go to {locale.list(@slip.still_in_line.map(reader => reader.name))}."
+          </p>
+        }
+      </section>
+      <div class="row buttons">
+        <a class="button primary" href="/deliveries" autofocus>"Enter another"</a>
+        <button on.click={Window.print()}><Icon name={icons.printer}/>"Print"</button>
+      </div>
+    </div>
+  </div>
+}
+
+view Folders(readers: [Reader]) {
+  if readers.is_empty() {
+    <p>"No follower needed this issue, so it goes straight to the shelf."</p>
+  } else {
+    <h2>"Put one copy in each of these folders"</h2>
+    <ul class="folders">
+      for reader in readers { <li><Icon name={icons.folder}/><b>{reader.name}</b></li> }
+    </ul>
+  }
+}
