@@ -30,3 +30,4 @@ People
 - No two series have the same title, whatever its capitals or spacing.
 - A series can't be removed while it has followers or deliveries.
 - Disabling an account ends its orders, and enabling it doesn't bring them back.
+- A clerk can put back a copy that they marked as picked up by mistake. The page offers that for the reader's latest pickup, and any others from the 24 hours before it.

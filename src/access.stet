@@ -22,6 +22,10 @@ pub fn State.order_in(self, folder: Folder, series_id: Str) -> Order? {
   @orders.get((series_id, folder.reader_id))
 }
 
+pub fn State.order_count(self, folder: Folder) -> Int {
+  @orders.count_by(it => it.reader, folder.reader_id)
+}
+
 // The ids of the series that the reader follows, or has been given issues of.
 pub fn State.series_in(self, folder: Folder) -> List<Text> {
   var ids = Set<Text>()
@@ -42,12 +46,25 @@ pub fn State.waiting_in(self, folder: Folder) -> List<(PullKey, Pull)> {
   @pulls.all_with_key(it => it.waiting, folder.reader_id).to_list()
 }
 
+pub fn State.picked_up_from(self, folder: Folder) -> List<(PullKey, Pull)> {
+  claim every (key, _) in result { key.0 == folder.reader_id }
+
+  @pulls.all()
+    .under(folder.reader_id)
+    .to_list()
+    .filter(((_, pull)) => pull.picked_up_at is not none)
+}
+
 // Counts from 1, for the longest-standing follower. This is all that a reader learns of the others.
 pub fn State.place_in_line(self, series_id: Str, order: Order) -> Int {
   @orders.all().under(series_id).values().count(other => other.ticket <= order.ticket)
 }
 
 // ## The whole shop, which only clerks see
+
+pub fn State.pull(self, _clerk: Staff, key: PullKey) -> Pull {
+  @pulls.get(key) else fail calls.not_found("That copy is no longer in the folder.")
+}
 
 pub fn State.delivery(self, _clerk: Staff, id: Str) -> Delivery {
   @deliveries.get(id) else fail calls.not_found("There's no such delivery.")

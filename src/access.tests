@@ -6,7 +6,7 @@ import ./account { joined, signed_in }
 import ./main { play }
 import ./orders
 import ./people { invited }
-import ./shop { add_series, deliver, drop_series, follow, open_shop }
+import ./shop { add_series, deliver, drop_series, follow, open_shop, picking_up_all }
 
 // This fails if a user can see or change what's another's, or use what's only for staff. It finds
 // each export by itself, so keep it when you replace the example. If the app is meant to share
@@ -72,12 +72,15 @@ fn set_up_users(name: Str) -> Customer {
   series_id = add_series(owner, "The {name}")
   follow(user, series_id)
   _ = deliver(owner, series_id, 1, 1)
+  owner.send(picking_up_all(user))
+  _ = deliver(owner, series_id, 3, 1)
   _ = add_series(owner, "A spare for {name}")
   Customer {
     people: [user],
     staff: [copy owner, copy clerk],  // They may see every user's data.
     staff_only: [
       "/_calls/people/*",
+      "/_calls/counter/*",
       "/_calls/deliveries/*",
       "/_calls/catalog/* except /_calls/catalog/list /_calls/catalog/one",
     ],

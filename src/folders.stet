@@ -5,13 +5,22 @@ import ../share/comics { Series }
 import ./account { Reader }
 import ./orders { Standing }
 import ./runs { Status, Stretch }
-import ./state { Folder, own_folder, State }
+import ./state { Folder, own_folder, Pull, PullKey, State }
 
 // A series that a reader follows, or has issues of.
 pub data Run { key series_id: Text, series: Series, standing: Standing?, stretches: List<Stretch> }
 
-// `id` is the delivery that the copy came in, which gave this reader no other.
-pub data Comic { key id: Text, series_id: Text, series: Series, issue: Int, set_aside_at: Moment }
+// One reader's copy of an issue. A clerk's page sends this back to say which copy they saw.
+pub data PulledCopy {
+  reader_id: Text,
+  series_id: Text,
+  issue: Int,
+  delivery_id: Text,
+  picked_up_at: Moment?,
+}
+
+// A copy, with the rest of what's shown for it.
+pub data Comic { pulled: PulledCopy, name: Text, series: Series, set_aside_at: Moment }
 
 pub data Contents { reader: Reader, waiting: List<Comic>, runs: List<Run> }
 
@@ -21,7 +30,7 @@ export query my_run(user: User, db: State, series_id: Text) -> Run {
   run_in(db, own_folder(user), series_id)
 }
 
-fn contents_of(db: State, folder: Folder) -> Contents {
+pub fn contents_of(db: State, folder: Folder) -> Contents {
   var all_runs = db.series_in(folder).map(series_id => run_in(db, folder, series_id))
   text_order.sort_by(edit all_runs, run => run.series.title)
   var waiting = db.waiting_in(folder).map(((key, pull)) => Comic(db, key, pull))
@@ -29,15 +38,16 @@ fn contents_of(db: State, folder: Folder) -> Contents {
   Contents { reader: Reader(db, folder.reader_id), waiting, runs: all_runs }
 }
 
-fn Comic.new(db: State, key: state.PullKey, pull: state.Pull) -> Comic {
-  (_, series_id, issue) = key
-  Comic {
-    id: pull.delivery_id,
-    series_id,
-    series: db.series(series_id),
-    issue,
-    set_aside_at: pull.set_aside_at,
-  }
+pub fn PulledCopy.new(key: PullKey, pull: Pull) -> PulledCopy {
+  (reader_id, series_id, issue) = key
+  Pull { delivery_id, picked_up_at, .. } = pull
+  PulledCopy { reader_id, series_id, issue, delivery_id, picked_up_at }
+}
+
+pub fn Comic.new(db: State, key: PullKey, pull: Pull) -> Comic {
+  pulled = PulledCopy(key, pull)
+  series = db.series(pulled.series_id)
+  Comic { pulled, name: "{series.title} #{pulled.issue}", series, set_aside_at: pull.set_aside_at }
 }
 
 fn run_in(db: State, folder: Folder, series_id: Str) -> Run {

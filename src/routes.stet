@@ -4,6 +4,7 @@ import server/http
 import ./account
 import ./account_mail
 import ./catalog
+import ./counter
 import ./deliveries
 import ./folders
 import ./orders
@@ -22,6 +23,7 @@ pub fn config() -> http.Config {
 pub fn add(edit router: backend.Router) {
   account.add_routes(edit router)
   catalog.add_routes(edit router)
+  counter.add_routes(edit router)
   deliveries.add_routes(edit router)
   folders.add_routes(edit router)
   orders.add_routes(edit router)

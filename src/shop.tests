@@ -1,9 +1,10 @@
 // Steps that many scenes take. Each calls the server as the page would.
-import calls { Seen }
+import calls { ExportCall, Seen }
 import server/scenarios { TestClient }
 import ../share/comics { IssueNumber, Quantity, Series, Span }
 import ./account { joined, signed_in }
 import ./catalog
+import ./counter
 import ./deliveries { Arrival }
 import ./folders
 import ./orders { Standing }
@@ -53,10 +54,16 @@ pub fn deliver(clerk: TestClient, series_id: Str, issue: IssueNumber, copies: Qu
 }
 
 pub fn waiting_for(reader: TestClient) -> List<Text> {
-  reader.send(Server.folders.mine()).waiting.map(comic => "{comic.series.title} #{comic.issue}")
+  reader.send(Server.folders.mine()).waiting.map(comic => comic.name)
 }
 
 pub fn run_of(reader: TestClient, series_id: Str) -> Text {
   run = reader.send(Server.folders.my_run(series_id))
   run.stretches.map(it => "{it.first}-{it.last} {it.status.name}").join(", ")
+}
+
+// The call with which a clerk would hand over all that's in this reader's folder now.
+pub fn picking_up_all(reader: TestClient) -> ExportCall<()> {
+  waiting = reader.send(Server.folders.mine()).waiting.map(comic => comic.pulled)
+  Server.counter.pick_up(Seen.of(waiting), waiting.map(it => it.delivery_id))
 }

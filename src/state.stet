@@ -1,5 +1,6 @@
 // What the server saves. rules.stet says how it may change, and access.stet who may see it.
 part access
+part handing_over
 part ordering
 part rules
 part setting_aside

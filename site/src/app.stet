@@ -2,12 +2,15 @@
 import calls { CallError }
 import router
 import site
+import ../../src/account
 import ./layout { Brand, Layout, Shop }
 import ./account_screen
 import ./catalog_screen
+import ./counter_screen
 import ./deliveries_screen
 import ./folder_screen
 import ./people_screen
+import ./pickup_screen
 import ./reset_screens
 import ./series_screen
 import ./slip_screen
@@ -16,7 +19,11 @@ import ./welcome { Welcome }
 const config = site.Config {}
 
 view Home() at "/" in Shop {
-  task forward { router.replace("/folder") }
+  live me = await Server.account.me()
+
+  task forward {
+    router.replace(if @me.is_clerk { "/counter" } else { "/folder" })
+  }
 }
 
 // This takes a screen's place if there's no such address, or if a query that the screen awaits is

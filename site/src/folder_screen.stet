@@ -26,7 +26,7 @@ view FolderScreen() at "/folder" in Shop {
       </p>
     } else {
       <ul class="pocket">
-        for comic in @folder.waiting { <WaitingComic comic={comic}/> }
+        for comic in @folder.waiting key comic.pulled.delivery_id { <WaitingComic comic={comic}/> }
       </ul>
     }
   </section>
@@ -47,8 +47,8 @@ view FolderScreen() at "/folder" in Shop {
 
 view WaitingComic(comic: Comic) {
   <li>
-    <Cover series={comic.series} issue={comic.issue}/>
-    <b>"{comic.series.title} #{comic.issue}"</b>
+    <Cover series={comic.series} issue={comic.pulled.issue}/>
+    <b>{comic.name}</b>
     <small>"Since {locale.moment_date(comic.set_aside_at)}"</small>
   </li>
 }

@@ -37,6 +37,7 @@ pub view Shop(children: view()) in Layout {
       <Brand/>
       <nav aria-label="Main">
         if @me.is_clerk {
+          <NavLink to="counter"><Icon name={icons.store}/>"Counter"</NavLink>
           <NavLink to="deliveries"><Icon name={icons.package_open}/>"Deliveries"</NavLink>
         }
         <NavLink to="folder"><Icon name={icons.folder_open}/>"My folder"</NavLink>

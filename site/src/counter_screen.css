@@ -1,0 +1,1 @@
+.waiting { padding: 0.15rem 0.55rem; border-radius: 1rem; background: var(--yellow); color: var(--black); font-weight: 700 }

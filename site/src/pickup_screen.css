@@ -1,0 +1,4 @@
+.line { display: flex; flex: 1; gap: 0.9rem; align-items: center }
+.line input { margin: 0 }
+.thumbnail { flex: 0 0 2.4rem }
+.words { display: grid; overflow-wrap: anywhere }

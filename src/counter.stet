@@ -1,0 +1,73 @@
+// At the counter, a clerk finds a reader's folder and hands over what's in it.
+import calls { Seen }
+import fields
+import server/backend { Staff, Tx }
+import ./folders { Comic, Contents, PulledCopy }
+import ./state { PullKey, State }
+
+pub data FolderSummary {
+  reader_id: Text,
+  name: Text,
+  waiting: Int,
+  waiting_since: Moment?,
+  following: Int,
+}
+
+pub FolderSummary is fields.Fields
+
+export query list(clerk: Staff, db: State) -> List<FolderSummary> {
+  db.names.all().to_list().map(((reader_id, name)) => {
+    folder = db.folder_of(clerk, reader_id)
+    times = db.waiting_in(folder).map(((_, pull)) => pull.set_aside_at)
+    FolderSummary {
+      reader_id,
+      name,
+      waiting: times.size,
+      waiting_since: times.min(),
+      following: db.order_count(folder),
+    }
+  })
+}
+
+export query open(clerk: Staff, db: State, reader_id: Text) -> Contents {
+  folders.contents_of(db, db.folder_of(clerk, reader_id))
+}
+
+// The last copy that the reader picked up, and any others from the 24 hours before that.
+export query last_visit(clerk: Staff, db: State, reader_id: Text) -> List<Comic> {
+  var picked_up = db.picked_up_from(db.folder_of(clerk, reader_id))
+  latest = picked_up.filter_map(((_, pull)) => pull.picked_up_at).max() else return []
+  picked_up.retain(((_, pull)) => pull.picked_up_at is some(at) and latest - at < 24h)
+  picked_up.map(((key, pull)) => Comic(db, key, pull))
+}
+
+// `seen` is the folder as the clerk was shown it, and `ticked` names the copies that are leaving,
+// by their deliveries. Either all of those are marked or none.
+export mutation pick_up(
+  clerk: Staff,
+  edit db: State,
+  edit tx: Tx,
+  seen: Seen<List<PulledCopy>>,
+  ticked: List<Text>,
+) {
+  current = seen.value.map(shown => as_saved(db, clerk, shown))
+  if current.any(it => it.picked_up_at is not none) {
+    fail calls.invalid("One of those copies has already been picked up. Check the folder again.")
+  }
+
+  seen.check_unchanged(current)
+  for pulled in current.filter(it => ticked.has(it.delivery_id)) {
+    db.mark_picked_up(clerk, key_of(pulled), tx.now)
+  }
+}
+
+export mutation put_back(clerk: Staff, edit db: State, seen: Seen<PulledCopy>) {
+  seen.check_unchanged(as_saved(db, clerk, seen.value))
+  db.mark_picked_up(clerk, key_of(seen.value), none)
+}
+
+fn key_of(pulled: PulledCopy) -> PullKey { (pulled.reader_id, pulled.series_id, pulled.issue) }
+
+fn as_saved(db: State, clerk: Staff, shown: PulledCopy) -> PulledCopy {
+  PulledCopy(key_of(shown), db.pull(clerk, key_of(shown)))
+}
