@@ -31,3 +31,4 @@ People
 - A series can't be removed while it has followers or deliveries.
 - Disabling an account ends its orders, and enabling it doesn't bring them back.
 - A clerk can put back a copy that they marked as picked up by mistake. The page offers that for the reader's latest pickup, and any others from the 24 hours before it.
+- Each folder has a number, in the order that people joined, since two readers may have the same name.

@@ -12,7 +12,7 @@ pub fn own_folder(user: User) -> Folder {
 }
 
 pub fn State.folder_of(self, _clerk: Staff, reader_id: Str) -> Folder {
-  if not @names.has(reader_id) { fail calls.not_found("There's no such reader.") }
+  if not @labels.has(reader_id) { fail calls.not_found("There's no such reader.") }
   Folder { reader_id }
 }
 

@@ -8,28 +8,27 @@ import ./state { database, State }
 
 pub type UserName = state.UserName
 
-pub fn name_of(db: State, user_id: Str) -> UserName {
-  db.names.get(user_id) else panic("every account has a name")
+// Everyone who has an account has a folder, so a clerk is a reader too.
+pub data Reader { key id: Text, name: UserName, folder_number: Int }
+
+pub fn Reader.new(db: State, id: Str) -> Reader {
+  label = db.labels.get(id) else panic("every account has a folder")
+  Reader { id, name: label.name, folder_number: label.number }
 }
-
-// Someone with a folder, as a clerk is shown them.
-pub data Reader { key id: Text, name: Text }
-
-pub fn Reader.new(db: State, id: Str) -> Reader { Reader { id, name: name_of(db, id) } }
 
 pub data Me { name: UserName, is_clerk: Bool, is_owner: Bool }
 
 export query me(user: User, db: State) -> Me {
   Me {
-    name: name_of(db, user.id),
+    name: Reader(db, user.id).name,
     is_clerk: roles.is_clerk(user.role),
     is_owner: user.role >= Role.owner.rank(),
   }
 }
 
 export mutation rename(user: User, edit db: State, name: Edit<UserName>) -> UserName {
-  new_name = name.over(name_of(db, user.id))
-  db.names.put(user.id, new_name)
+  new_name = name.over(Reader(db, user.id).name)
+  db.set_name(user.id, new_name)
   new_name
 }
 
@@ -49,7 +48,7 @@ export mutation join(
   if not anyone_may_join { fail calls.forbidden("You need an invitation to join.") }
   account_mail.check_can_send()
   backend.sign_up_with_code(edit session, email, password, code, database, (draft, user) => {
-    draft.state.names.insert(user.id, name)
+    draft.state.set_name(user.id, name)
   })
 }
 

@@ -8,6 +8,7 @@ import ./state { PullKey, State }
 pub data FolderSummary {
   reader_id: Text,
   name: Text,
+  number: Int,
   waiting: Int,
   waiting_since: Moment?,
   following: Int,
@@ -16,12 +17,13 @@ pub data FolderSummary {
 pub FolderSummary is fields.Fields
 
 export query list(clerk: Staff, db: State) -> List<FolderSummary> {
-  db.names.all().to_list().map(((reader_id, name)) => {
+  db.labels.all().to_list().map(((reader_id, label)) => {
     folder = db.folder_of(clerk, reader_id)
     times = db.waiting_in(folder).map(((_, pull)) => pull.set_aside_at)
     FolderSummary {
       reader_id,
-      name,
+      name: label.name,
+      number: label.number,
       waiting: times.size,
       waiting_since: times.min(),
       following: db.order_count(folder),

@@ -2,7 +2,6 @@
 import fields
 import text_search
 import extra/data_table { Query, ServerPage }
-import extra/text_order
 import server/backend { Staff, Tx }
 import ../share/comics { IssueNumber, Quantity, Series, Source }
 import ./account { Reader }
@@ -21,7 +20,7 @@ pub data Slip {
   series: Series,
   clerk: Text,
   received_at: Moment,
-  folders: List<Reader>,  // by name, as they stand in the shop
+  folders: List<Reader>,  // by number, as they stand in the shop
   for_shelf: Int,
   still_in_line: List<Reader>,  // as of now, with whoever is next first
 }
@@ -35,11 +34,11 @@ export query slip(clerk: Staff, db: State, id: Text) -> Slip {
   delivery = db.delivery(clerk, id)
   state.Delivery { series_id, issue, copies, source, .. } = delivery
   var folders = db.readers_served_by(clerk, id).map(reader_id => Reader(db, reader_id))
-  text_order.sort_by(edit folders, reader => reader.name)
+  folders.sort_by(reader => reader.folder_number)
   Slip {
     arrival: Arrival { series_id, issue, copies, source },
     series: db.series(series_id),
-    clerk: account.name_of(db, delivery.clerk_id),
+    clerk: Reader(db, delivery.clerk_id).name,
     received_at: delivery.received_at,
     folders,
     for_shelf: delivery.for_shelf(),

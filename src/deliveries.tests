@@ -1,6 +1,8 @@
+import calls { Edit }
 import tasks
 import test_tabs { css }
 import server/scenarios { TestClient, kill, start, wait }
+import ./account { joined }
 import ./main { play }
 import ./shop { add_series, deliver, drop_series, follow, follower, open_shop }
 
@@ -18,8 +20,8 @@ test "scarce copies go to the longest-standing followers, and reprints fill the 
   play(() => {
     (clerk, ferry) = open_shop()
     for name in ["di", "bo", "cy", "ann"] { _ = follower(name, ferry) }
-    expect sort_out(clerk, ferry, 1, 2) == "folders [bo di], shelf 0, in line [cy ann]"
-    expect sort_out(clerk, ferry, 2, 4) == "folders [ann bo cy di], shelf 0, in line []"
+    expect sort_out(clerk, ferry, 1, 2) == "folders [di bo], shelf 0, in line [cy ann]"
+    expect sort_out(clerk, ferry, 2, 4) == "folders [di bo cy ann], shelf 0, in line []"
     kill()
     start([])
     expect sort_out(clerk, ferry, 1, 1) == "folders [cy], shelf 0, in line [ann]"
@@ -96,7 +98,7 @@ test "a clerk sees how far the copies will go, and then gets a slip" with test_t
     expect tab.texts(css(".outcome")) == ["1 copy short"]
     tab.click("Sort into folders")
     expect tab.texts(css(".figures dd")) == ["2", "0", "1"]
-    expect tab.texts(css(".folders li")) == ["bo", "cy"]
+    expect tab.texts(css(".folders b")) == ["cy", "bo"]
     expect tab.is_visible("The next copies go to ann.")
 
     tab.click("Enter another")
@@ -109,7 +111,7 @@ test "a clerk sees how far the copies will go, and then gets a slip" with test_t
     expect tab.texts(css(".outcome")) == ["4 copies left for the shelf"]
     tab.click("Sort into folders")
     expect tab.texts(css(".figures dd")) == ["1", "4", "0"]
-      and tab.texts(css(".folders li")) == ["ann"]
+      and tab.texts(css(".folders b")) == ["ann"]
 
     tab.click("Enter another")
     expect tab.texts(css("td a")) == ["Night Ferry #7", "Night Ferry #7", "Night Ferry #6"]
@@ -143,6 +145,26 @@ test "a delivery is entered once, whatever the network does" with test_tabs {
     tab.set_network(each(:lost_request(1), :lost_reply(1), :repeat(5s)))
     tab.click("Sort into folders")
     wait(45s)
-    expect tab.texts(css(".folders li")) == ["ann"] and tab.is_visible("The next copies go to bo.")
+    expect tab.texts(css(".folders b")) == ["ann"] and tab.is_visible("The next copies go to bo.")
+  })
+}
+
+test "two readers with one name have different folders, which a slip lists by number"
+    with test_tabs {
+  play(() => {
+    ((clerk, ferry), ann) = (open_shop(), joined("ann"))
+    bo = follower("bo", ferry)
+    follow(ann, ferry)
+    _ = ann.send(Server.account.rename(Edit.of("ann", "bo")))
+    tab = clerk.open_tab("/deliveries/{deliver(clerk, ferry, 1, 2)}")
+    expect tab.texts(css(".folders span")) == ["No. 2", "No. 3"]
+    tab.visit("/deliveries/{deliver(clerk, ferry, 2, 1)}")
+    expect tab.texts(css(".folders span")) == ["No. 3"]
+    expect bo.open_tab("/folder").is_visible("No. 3 · Waiting for bo")
+    tab.click("Counter")
+    tab.type("Search", "3")
+    wait(1s)
+    tab.click("bo")
+    expect tab.is_visible("Folder no. 3")
   })
 }

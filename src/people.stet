@@ -21,7 +21,7 @@ pub fn add_first_admin() {
     "ADMIN_PASSWORD",
     database,
     Role.owner.rank(),
-    (draft, owner) => { draft.state.names.insert(owner.id, "Shop Owner") },
+    (draft, owner) => { draft.state.set_name(owner.id, "Shop Owner") },
   )
 }
 
@@ -38,7 +38,7 @@ pub data Person {
 export query list(staff: Staff) -> List<Person> {
   database.members().list().items.map(member => Person {
     id: member.id,
-    name: database.state().names.get(member.id) else "",
+    name: database.state().labels.get(member.id)?.name else "",
     email: member.name,
     role: roles.with_rank(member.role),
     is_invited: member.invited,
@@ -63,14 +63,14 @@ Invitation is backend.Change {
     if @role is not :reader { roles.check_at_least(staff.role, :owner) }
     member = password_reset.invite(edit tx, @email, members.as_staff(staff), database)
     members.set_role(edit tx, member.id, @role.rank(), members.as_staff(staff), database)
-    db.names.put(member.id, @name)
+    db.set_name(member.id, @name)
   }
 }
 
 // Removes someone who hasn't accepted, which ends their link and frees their address.
 export mutation withdraw(staff: Staff, edit db: State, edit tx: Tx, id: Text) {
   members.withdraw_invitation(edit tx, id, members.as_staff(staff), database)
-  db.names.remove(id)
+  db.labels.remove(id)
 }
 
 export mutation set_role(staff: Staff, edit _db: State, edit tx: Tx, id: Text, role: Role) {

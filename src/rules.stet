@@ -9,10 +9,10 @@ pub State is saved_state.Stored {
 
   fn rules(before: State, after: State, edit tx: Tx) {
     // A new table won't compile until it's listed here.
-    State { names, catalog, orders: _, last_ticket: _, deliveries, pulls } = after
+    State { labels, catalog, orders: _, last_ticket: _, deliveries, pulls } = after
     is_clerk = roles.is_clerk(tx.role)
 
-    only_own_name = names.all_changes(before.names, (id, _, _) => id == tx.user_id)
+    only_own_name = labels.all_changes(before.labels, (id, _, _) => id == tx.user_id)
     tx.guard_rule("only a clerk can set someone else's name", is_clerk or only_own_name)
 
     same_catalog = catalog.all_changes(before.catalog, (_, _, _) => false)

@@ -18,6 +18,15 @@ import ./roles { Role }
 pub type UserName = Text
   where not it.is_blank() and it.char_count() <= 100, "Enter a name of up to 100 characters."
 
+// What's written on a reader's folder. The number tells apart two readers who have the same name.
+pub data Label { name: UserName, number: Int }
+
+pub data LabelIndexes { number: store.Index<Int> }
+
+pub LabelIndexes is store.Indexes<Text, Label> {
+  fn add_keys(edit self, _id: Text, label: Label) { @number.add_unique(label.number) }
+}
+
 // Titles that differ only in their capitals or spacing have the same key.
 pub fn title_key(title: Str) -> Text { unicode.name_key(title).replace(" ", "") }
 
@@ -79,7 +88,7 @@ pub PullIndexes is store.Indexes<PullKey, Pull> {
 }
 
 pub type State {
-  pub names: store.Table<Text, UserName> = store.Table(),  // by account id
+  pub labels: store.Table<Text, Label, store.InMemory, LabelIndexes> = store.Table(),  // by reader
   pub catalog: store.Table<Text, Series, store.InMemory, SeriesIndexes> = store.Table(),
   orders: store.Table<OrderKey, Order, store.InMemory, OrderIndexes> = store.Table(),
   last_ticket: Int = 0,
@@ -88,6 +97,13 @@ pub type State {
 }
 
 pub State is store.Tables
+
+// A newcomer's folder gets the next number.
+pub fn State.set_name(edit self, reader_id: Str, name: UserName) {
+  highest = @labels.all_by(it => it.number).reversed().limit(1).values().first()?.number else 0
+  number = @labels.get(reader_id)?.number else (highest + 1)
+  @labels.put(reader_id, Label { name, number })
+}
 
 pub fn State.series(self, id: Str) -> Series {
   @catalog.get(id) else fail calls.not_found("The shop doesn't carry that series.")

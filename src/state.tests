@@ -56,8 +56,8 @@ fn broken_by(user_id: Str, make_edit: fn(edit State)) -> Text? {
 }
 
 test "only a clerk can set someone else's name" {
-  expect broken_by(each("ann", "sam"), shop => shop.names.put("ann", "Ann")) is none
-  expect broken_by("bo", shop => shop.names.put("ann", "Ann"))
+  expect broken_by(each("ann", "sam"), shop => shop.set_name("ann", "Ann")) is none
+  expect broken_by("bo", shop => shop.set_name("ann", "Ann"))
     == "only a clerk can set someone else's name"
 }
 

@@ -7,8 +7,7 @@ import ./layout { Shop }
 
 view CounterScreen() at "/counter" in Shop {
   live folders = await Server.counter.list()
-  live table =
-    data_table.table(@folders, it => it.reader_id, columns(), default_sort: "-waiting,name")
+  live table = data_table.table(@folders, it => it.reader_id, columns(), default_sort: "name")
 
   <title>"Counter"</title>
   <header>
@@ -27,6 +26,7 @@ view CounterScreen() at "/counter" in Shop {
 fn columns() -> List<data_table.Column> {
   [
     column("name", "Reader"),
+    column("number", "Folder"),
     column("waiting", "Waiting", searchable: false),
     column("waiting_since", "Oldest set aside", numeric: true, searchable: false),
     column("following", "Series followed", searchable: false),
@@ -38,6 +38,7 @@ view FolderCell(folder: FolderSummary, field: Text) {
     "name" => <a class="row-link row" href="/counter/{folder.reader_id}" aria-label={folder.name}>
       <Avatar name={folder.name}/><b>{folder.name}</b>
     </a>
+    "number" => "No. {folder.number}"
     "waiting" => <span class.waiting={folder.waiting > 0}>{folder.waiting}</span>
     "waiting_since" => if folder.waiting_since is some(since) {
       <RelativeTime at={since} is_past={true}/>

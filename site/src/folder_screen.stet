@@ -19,7 +19,7 @@ view FolderScreen() at "/folder" in Shop {
     </dl>
   </header>
   <section class="folder">
-    <h2>"Waiting for {@folder.reader.name}"</h2>
+    <h2>"No. {@folder.reader.folder_number} · Waiting for {@folder.reader.name}"</h2>
     if @folder.waiting.is_empty() {
       <p class="pocket">
         "Nothing to pick up right now. Copies show up here as they're set aside for you."

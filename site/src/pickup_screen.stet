@@ -15,7 +15,10 @@ view PickupScreen(reader_id: Text) at "/counter/{reader_id}" in Shop {
 
   <title>"{@folder.reader.name}'s folder"</title>
   <header>
-    <h1>{@folder.reader.name}</h1>
+    <hgroup>
+      <h1>{@folder.reader.name}</h1>
+      <p>"Folder no. {@folder.reader.folder_number}"</p>
+    </hgroup>
     <a class="button" href="/counter">"All folders"</a>
   </header>
   <div class="columns">

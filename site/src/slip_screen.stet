@@ -51,7 +51,9 @@ view Folders(readers: [Reader]) {
   } else {
     <h2>"Put one copy in each of these folders"</h2>
     <ul class="folders">
-      for reader in readers { <li><Icon name={icons.folder}/><b>{reader.name}</b></li> }
+      for reader in readers {
+        <li><span>"No. {reader.folder_number}"</span><b>{reader.name}</b></li>
+      }
     </ul>
   }
 }
