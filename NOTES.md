@@ -13,6 +13,7 @@ Copies
 - No copy goes to the shelf while a follower still lacks that issue.
 - Every copy of a delivery is counted once, in a folder or for the shelf.
 - A reader who drops a series keeps the copies already set aside. A copy is only taken back when a clerk undoes the delivery that it came in, and never once it's been picked up.
+- An issue's deliveries are undone newest first, so that an undo never leaves a newer follower served ahead of an older one.
 - A new follower joins the back of the line, and nobody's place is changed afterward.
 
 People

@@ -67,7 +67,8 @@ pub fn State.pull(self, _clerk: Staff, key: PullKey) -> Pull {
 }
 
 pub fn State.delivery(self, _clerk: Staff, id: Str) -> Delivery {
-  @deliveries.get(id) else fail calls.not_found("There's no such delivery.")
+  @deliveries.get(id)
+    else fail calls.not_found("There's no such delivery. It may have been undone.")
 }
 
 pub fn State.readers_served_by(self, _clerk: Staff, delivery_id: Str) -> List<Text> {

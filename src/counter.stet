@@ -58,14 +58,13 @@ export mutation pick_up(
   }
 
   seen.check_unchanged(current)
-  for pulled in current.filter(it => ticked.has(it.delivery_id)) {
-    db.mark_picked_up(clerk, key_of(pulled), tx.now)
-  }
+  leaving = current.filter(it => ticked.has(it.delivery_id))
+  db.mark_picked_up(clerk, leaving.map(key_of), tx.now)
 }
 
 export mutation put_back(clerk: Staff, edit db: State, seen: Seen<PulledCopy>) {
   seen.check_unchanged(as_saved(db, clerk, seen.value))
-  db.mark_picked_up(clerk, key_of(seen.value), none)
+  db.mark_picked_up(clerk, [key_of(seen.value)], none)
 }
 
 fn key_of(pulled: PulledCopy) -> PullKey { (pulled.reader_id, pulled.series_id, pulled.issue) }

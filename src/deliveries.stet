@@ -23,12 +23,16 @@ pub data Slip {
   folders: List<Reader>,  // by number, as they stand in the shop
   for_shelf: Int,
   still_in_line: List<Reader>,  // as of now, with whoever is next first
+  undo_refusal: Text?,
 }
 
 // Returns the delivery's id.
 export mutation receive(_: Staff, edit db: State, edit tx: Tx, arrival: Arrival) -> Text {
   db.receive(edit tx, arrival.series_id, arrival.issue, arrival.copies, arrival.source)
 }
+
+// A delivery never changes once it's entered, so its id is enough to say what the clerk saw.
+export mutation undo(clerk: Staff, edit db: State, id: Text) { db.undo_delivery(clerk, id) }
 
 export query slip(clerk: Staff, db: State, id: Text) -> Slip {
   delivery = db.delivery(clerk, id)
@@ -41,6 +45,7 @@ export query slip(clerk: Staff, db: State, id: Text) -> Slip {
     clerk: Reader(db, delivery.clerk_id).name,
     received_at: delivery.received_at,
     folders,
+    undo_refusal: db.undo_refusal(clerk, id),
     for_shelf: delivery.for_shelf(),
     still_in_line: db.readers_in_line(clerk, series_id, issue)
       .map(reader_id => Reader(db, reader_id)),

@@ -1,7 +1,13 @@
 // How a copy leaves the shop with its reader.
 part of state
 
-// With none, the copy is waiting again, for when a clerk has marked the wrong one.
-pub fn State.mark_picked_up(edit self, _clerk: Staff, key: PullKey, at: Moment?) {
-  _ = @pulls.update(key, pull => { pull.picked_up_at = at })
+// With none, the copies are waiting again, for when a clerk has marked the wrong ones.
+pub fn State.mark_picked_up(edit self, _clerk: Staff, keys: [PullKey], at: Moment?) {
+  for key in keys {
+    invariant every other: PullKey {
+      (@pulls.row(other) is none) == ((old @pulls).row(other) is none)
+    }
+
+    _ = @pulls.update(key, pull => { pull.picked_up_at = at })
+  }
 }

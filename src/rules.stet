@@ -46,6 +46,12 @@ pub State is saved_state.Stored {
 
     kept_pulls = tx.keeps_rule("a reader keeps what's set aside", pulls_are_kept(before, after))
     proved require kept_pulls
+
+    kept_undo = tx.keeps_rule(
+      "an issue's newest delivery is undone first",
+      newest_is_undone_first(before, after),
+    )
+    proved require kept_undo
   }
 
   // A new release also tests this on the rows that it starts with.
@@ -58,8 +64,7 @@ pub State is saved_state.Stored {
       totals_before: before.deliveries,
       total: delivery => delivery.pulled,
     )
-    kept_count = checks.keeps_rule("every copy is counted once", adds_up)
-    proved require kept_count
+    checks.guard_rule("every copy is counted once", adds_up)
   }
 }
 
@@ -115,6 +120,21 @@ fn shelf_comes_last(before: State, after: State) -> Bool {
   })
 }
 
+// A copy only leaves the record along with its delivery, and never once it's been picked up.
 fn pulls_are_kept(before: State, after: State) -> Bool {
-  after.pulls.all_changes(before.pulls, (_, _, pull) => pull is not none)
+  after.pulls.all_changes(before.pulls, (_, was, pull) => {
+    if pull is not none { return true }
+    Pull { delivery_id, picked_up_at, .. } = was else return true
+    picked_up_at is none and not after.deliveries.has(delivery_id)
+  })
+}
+
+fn newest_is_undone_first(before: State, after: State) -> Bool {
+  after.deliveries.all_changes(before.deliveries, (id, was, delivery) => {
+    if delivery is none and was is some(undone) {
+      not before.has_later_delivery(id, undone)
+    } else {
+      true
+    }
+  })
 }

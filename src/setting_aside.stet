@@ -54,42 +54,39 @@ pub fn State.receive(
 ) -> Text {
   _ = @series(series_id)
   id = tx.new_id()
+  pulled = @set_aside(series_id, issue, copies, Pull { delivery_id: id, set_aside_at: tx.now })
   @deliveries.insert(id, Delivery {
     series_id,
     issue,
     copies,
     source,
-    pulled: 0,
+    pulled,
     clerk_id: tx.user_id,
     received_at: tx.now,
   })
 
-  @set_aside(series_id, issue, copies, Pull { delivery_id: id, set_aside_at: tx.now })
   id
 }
 
-// Gives each reader in line a copy, until they run out.
-fn State.set_aside(edit self, series_id: Str, issue: Int, copies: Quantity, pull: Pull) {
+// Gives each reader in line a copy until they run out, and returns how many that took.
+fn State.set_aside(edit self, series_id: Str, issue: Int, copies: Quantity, pull: Pull) -> Int {
+  claim @pulls.size() == (old @pulls).size() + result and result <= copies
+
   line = @line_for(series_id, issue)
-  for place in 0..min(copies, line.size) {
-    // Everyone ahead of `place` has been served and counted, and nobody else has.
-    invariant every i in 0..place { @pulls.row((line[i].0.1, series_id, issue)) is not none }
+  var served = 0
+  while served < copies and served < line.size {
+    // The readers at the front of the line have been served, and nobody else has.
+    invariant every i in 0..served { @pulls.row((line[i].0.1, series_id, issue)) is not none }
     invariant every key: PullKey {
       @pulls.row(key) == (old @pulls).row(key)
         or ((old @pulls).row(key) is none
-          and any i in 0..place { key == (line[i].0.1, series_id, issue) })
+          and any i in 0..served { key == (line[i].0.1, series_id, issue) })
     }
 
-    invariant @deliveries.differs_only_at(old @deliveries, pull.delivery_id)
-    invariant if (old @deliveries).row(pull.delivery_id) is some(was) {
-      @deliveries.row(pull.delivery_id) is some(now)
-        and now.pulled == was.pulled + place
-        and (now.series_id, now.issue, now.copies) == (was.series_id, was.issue, was.copies)
-    }
-
-    (_, reader_id) = line[place].0
+    (_, reader_id) = line[served].0
     @pulls.insert((reader_id, series_id, issue), pull)
-    is_counted = @deliveries.update(pull.delivery_id, delivery => { delivery.pulled += 1 })
-    if not is_counted { panic("the delivery is saved first") }
+    served += 1
   }
+
+  served
 }

@@ -4,6 +4,7 @@ part handing_over
 part ordering
 part rules
 part setting_aside
+part undoing
 
 import calls
 import unicode

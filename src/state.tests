@@ -45,10 +45,12 @@ fn put_order(edit shop: State, reader_id: Str, ticket: Int, first: IssueNumber =
   })
 }
 
-// Returns the name of the first rule that `user_id` would break by making this edit to the sample
-// shop.
 fn broken_by(user_id: Str, make_edit: fn(edit State)) -> Text? {
-  before = sample_shop()
+  broken_in(sample_shop(), user_id, make_edit)
+}
+
+// Returns the name of the first rule that `user_id` would break by making this edit.
+fn broken_in(before: State, user_id: Str, make_edit: fn(edit State)) -> Text? {
   var after = copy before, tx = tx_for(user_id)
   make_edit(edit after)
   saved_state.run_rules(before, after, edit tx)
@@ -118,6 +120,24 @@ test "a reader keeps what's set aside" {
     shop.orders.remove(("ferry", "ann"))
     shop.pulls.remove(("ann", "ferry", 1))
   }) == "a reader keeps what's set aside"
+}
+
+fn force_undo(edit shop: State) {
+  shop.deliveries.remove("first")
+  shop.pulls.remove(("ann", "ferry", 1))
+}
+
+test "undoing a delivery can't take back a copy that's been picked up" {
+  expect broken_by("sam", force_undo) is none
+  var before = sample_shop()
+  _ = before.pulls.update(("ann", "ferry", 1), pull => { pull.picked_up_at = Moment.epoch() })
+  expect broken_in(before, "sam", force_undo) == "a reader keeps what's set aside"
+}
+
+test "an issue's newest delivery is undone first" {
+  var before = sample_shop()
+  force_delivery(edit before, "second", 1, 1, ["bo"])
+  expect broken_in(before, "sam", force_undo) == "an issue's newest delivery is undone first"
 }
 
 test "every copy is counted once" {

@@ -33,6 +33,7 @@ pub view ArrivalForm(entries: [Entry], suggested: Entry?, suggested_issue: Int?)
   }
 
   <div class="panel arrival">
+    // allow(unchecked-edit): It adds a delivery, and only suggests the issue.
     <form on.submit={await receive(form)}>
       <h2>"What came in?"</h2>
       <label>

@@ -19,6 +19,7 @@ pub view OrderPanel(run: Run, next_issue: Int) {
 }
 
 view FollowForm(series_id: Text, next_issue: Int) {
+  // allow(unchecked-edit): It adds an order, and only suggests the first issue.
   <form on.submit={await Server.orders.follow(series_id, form)}>
     <h2>"Start a standing order"</h2>
     <div class="fields">

@@ -1,8 +1,11 @@
 // A delivery's sorting slip: whose folder each copy goes into, and how many are left for the shelf.
 import icons { Icon }
 import locale
+import router
+import widgets/dialog
+import widgets/toasts
 import ../../src/account { Reader }
-import ../../src/deliveries
+import ../../src/deliveries { Slip }
 import ./cover { Cover }
 import ./layout { Shop }
 import ./wording
@@ -40,6 +43,13 @@ view SlipScreen(id: Text) at "/deliveries/{id}" in Shop {
       <div class="row buttons">
         <a class="button primary" href="/deliveries" autofocus>"Enter another"</a>
         <button on.click={Window.print()}><Icon name={icons.printer}/>"Print"</button>
+        if @slip.undo_refusal is some(reason) {
+          <small class="muted end">{reason}</small>
+        } else {
+          <button class="ghost end" on.click={await undo(id, @slip)}>
+            <Icon name={icons.undo_2}/>"Undo this delivery"
+          </button>
+        }
       </div>
     </div>
   </div>
@@ -56,4 +66,25 @@ view Folders(readers: [Reader]) {
       }
     </ul>
   }
+}
+
+// Afterward, the form is ready for the clerk to enter it properly.
+fn undo(id: Str, slip: Slip) {
+  is_sure = await dialog.confirm(
+    "Undo this delivery?",
+    detail: undo_advice(slip.folders),
+    accept: "Undo it",
+    is_destructive: true,
+  )
+  if not is_sure { return }
+
+  await Server.deliveries.undo(id)
+  toasts.show("{slip.series.title} #{slip.arrival.issue} has been undone.")
+  router.replace("/deliveries?series={slip.arrival.series_id}")
+}
+
+fn undo_advice(readers: [Reader]) -> Text {
+  if readers.is_empty() { return "None of its copies went into a folder." }
+  folders = readers.map(reader => "{reader.name} (no. {reader.folder_number})")
+  "If you've sorted its copies, take them back out of these folders: {locale.list(folders)}."
 }

@@ -1,0 +1,64 @@
+import test_tabs { css }
+import server/scenarios { move_clock }
+import ./deliveries
+import ./main { play }
+import ./shop { deliver, follower, open_shop, picking_up_all, run_of, waiting_for }
+
+with scenarios
+
+test "undoing a mistyped issue takes its copies back, and the gaps that it made" with test_tabs {
+  play(() => {
+    (clerk, ferry) = open_shop()
+    ann = follower("ann", ferry)
+    _ = deliver(clerk, ferry, 1, 3)
+    tab = clerk.open_tab("/deliveries/{deliver(clerk, ferry, 22, 3)}")
+    expect run_of(ann, ferry) == "1-1 waiting, 2-21 missing, 22-22 waiting, 23-23 to_come"
+    tab.click("Undo this delivery")
+    expect tab.has_text(css("dialog"), "take them back out of these folders: ann (no. 2).")
+    tab.click("Undo it")
+    expect run_of(ann, ferry) == "1-1 waiting, 2-2 to_come"
+    expect tab.value("Title") == "Night Ferry" and tab.value("Issue") == "2"
+  })
+}
+
+test "an issue's deliveries are undone newest first, so that nobody is passed over" {
+  play(() => {
+    (clerk, ferry) = open_shop()
+    (ann, bo) = (follower("ann", ferry), follower("bo", ferry))
+    undoing_first = Server.deliveries.undo(deliver(clerk, ferry, 1, 1))
+    move_clock(-1h)
+    undoing_second = Server.deliveries.undo(deliver(clerk, ferry, 1, 1))
+    expect clerk.send(undoing_first) fails e and e.message.contains("undo the later one first")
+    expect ann.send(undoing_second) fails e and e.kind is :forbidden
+    clerk.send(undoing_second)
+    expect waiting_for(ann) == ["Night Ferry #1"] and waiting_for(bo).is_empty()
+    expect clerk.send(undoing_second) fails e and e.message.contains("It may have been undone.")
+    clerk.send(undoing_first)
+    expect waiting_for(ann).is_empty()
+  })
+}
+
+test "a delivery can't be undone once a copy has left the shop" with test_tabs {
+  play(() => {
+    (clerk, ferry) = open_shop()
+    (ann, bo) = (follower("ann", ferry), follower("bo", ferry))
+    id = deliver(clerk, ferry, 1, 2)
+    clerk.send(picking_up_all(bo))
+    expect clerk.send(Server.deliveries.undo(id)) fails e and e.message.contains("picked up")
+    expect waiting_for(ann) == ["Night Ferry #1"]
+    tab = clerk.open_tab("/deliveries/{id}")
+    expect tab.has_text(css("main"), "can't be undone") and not tab.is_visible("Undo this delivery")
+  })
+}
+
+test "a copy can't be picked up from a screen that hasn't heard of an undo" {
+  play(() => {
+    (clerk, ferry) = open_shop()
+    ann = follower("ann", ferry)
+    (_, id) = (deliver(clerk, ferry, 1, 1), deliver(clerk, ferry, 2, 1))
+    late_call = picking_up_all(ann)
+    clerk.send(Server.deliveries.undo(id))
+    expect clerk.send(late_call) fails e and e.message == "That copy is no longer in the folder."
+    expect waiting_for(ann) == ["Night Ferry #1"]
+  })
+}

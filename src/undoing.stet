@@ -1,0 +1,44 @@
+// How a clerk takes back a delivery that was entered by mistake.
+part of state
+
+// Returns why this delivery can't be undone, or none if it can.
+pub fn State.undo_refusal(self, clerk: Staff, id: Str) -> Str? {
+  if @pulls
+      .all_with_key(it => it.delivery, id)
+      .values()
+      .any(pull => pull.picked_up_at is not none) {
+    return "This delivery can't be undone, since one of its copies has been picked up."
+  }
+
+  if @has_later_delivery(id, @delivery(clerk, id)) {
+    return "This issue has come in again since. To undo this delivery, undo the later one first."
+  }
+
+  none
+}
+
+// A later delivery passed over the readers whom this one served. If they lost their copies now,
+// newer followers would have been served ahead of them. Ids sort in the order that they were made.
+fn State.has_later_delivery(self, id: Str, delivery: Delivery) -> Bool {
+  same_issue = @deliveries.all_with_key(it => it.issue, (delivery.series_id, delivery.issue))
+  same_issue.keys().any(other_id => other_id > id)
+}
+
+pub fn State.undo_delivery(edit self, clerk: Staff, id: Str) {
+  if @undo_refusal(clerk, id) is some(reason) { fail calls.invalid(reason) }
+
+  for key in @pulls.all_with_key(it => it.delivery, id).keys() {
+    // Only this delivery's copies go, and none of them has been picked up.
+    invariant every other: PullKey {
+      @pulls.row(other) == (old @pulls).row(other)
+        or (@pulls.row(other) is none
+          and (old @pulls).row(other) is some(was)
+          and was.delivery_id == id
+          and was.picked_up_at is none)
+    }
+
+    @pulls.remove(key)
+  }
+
+  @deliveries.remove(id)
+}
