@@ -33,3 +33,4 @@ People
 - Disabling an account ends its orders, and enabling it doesn't bring them back.
 - A clerk can put back a copy that they marked as picked up by mistake. The page offers that for the reader's latest pickup, and any others from the 24 hours before it.
 - Each folder has a number, in the order that people joined, since two readers may have the same name.
+- A reader who says that they found an issue elsewhere no longer lacks it. They can take that back, but can't say it of a copy that's already set aside.

@@ -40,6 +40,10 @@ pub fn State.pulls_in(self, folder: Folder, series_id: Str) -> List<(PullKey, Pu
   @pulls.all().under((folder.reader_id, series_id)).to_list()
 }
 
+pub fn State.found_issues(self, folder: Folder, series_id: Str) -> List<Int> {
+  @finds.all().under((folder.reader_id, series_id)).keys().map(key => key.2)
+}
+
 pub fn State.waiting_in(self, folder: Folder) -> List<(PullKey, Pull)> {
   claim every (key, pull) in result { key.0 == folder.reader_id and pull.picked_up_at is none }
 

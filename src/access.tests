@@ -17,7 +17,10 @@ test "each route keeps users apart" with scenarios {
     :shared("/_calls/account/join"),
     :shared("/_calls/reset/*"),
     :shared("/_calls/catalog/list /_calls/catalog/one"),
-    :shared_input("/_calls/orders/follow /_calls/folders/my_run", "series_id"),
+    :shared_input(
+      "/_calls/orders/follow /_calls/orders/unmark_found /_calls/folders/my_run",
+      "series_id",
+    ),
   ])
 }
 
@@ -74,6 +77,7 @@ fn set_up_users(name: Str) -> Customer {
   _ = deliver(owner, series_id, 1, 1)
   owner.send(picking_up_all(user))
   _ = deliver(owner, series_id, 3, 1)
+  user.send(Server.orders.mark_found(series_id, 2))
   _ = add_series(owner, "A spare for {name}")
   Customer {
     people: [user],

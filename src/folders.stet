@@ -52,6 +52,7 @@ pub fn Comic.new(db: State, key: PullKey, pull: Pull) -> Comic {
 
 fn run_in(db: State, folder: Folder, series_id: Str) -> Run {
   var held = Map<Int, Status>()
+  for issue in db.found_issues(folder, series_id) { held[issue] = :found }
   for ((_, _, issue), pull) in db.pulls_in(folder, series_id) {
     held[issue] = if pull.picked_up_at is none { :waiting } else { :picked_up }
   }

@@ -21,3 +21,22 @@ pub fn State.drop_order(edit self, tx: Tx, series_id: Str) {
 pub fn State.drop_all_orders(edit self, _clerk: Staff, reader_id: Str) {
   for key in @orders.all_with_key(it => it.reader, reader_id).keys() { @orders.remove(key) }
 }
+
+// For an issue that the reader got somewhere else, so that they aren't given a second.
+pub fn State.mark_found(edit self, tx: Tx, series_id: Str, issue: IssueNumber) {
+  key: PullKey = (tx.user_id, series_id, issue)
+  if @finds.has(key) { return }
+  if @pulls.has(key) {
+    fail calls.invalid("The shop has already set #{issue} aside for you.")
+  }
+
+  if not @lacks(tx.user_id, series_id, issue) {
+    fail calls.invalid("#{issue} isn't part of your order.")
+  }
+
+  @finds.insert(key, tx.now)
+}
+
+pub fn State.unmark_found(edit self, tx: Tx, series_id: Str, issue: Int) {
+  @finds.remove((tx.user_id, series_id, issue))
+}

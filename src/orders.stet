@@ -1,7 +1,7 @@
 // A reader's own standing orders.
 import calls { Edit, Seen }
 import server/backend { Tx, User }
-import ../share/comics { Span }
+import ../share/comics { IssueNumber, Span }
 import ./state { Folder, own_folder, State }
 
 // `since` tells an order from a later one for the same issues, so a late Drop can't end that one.
@@ -38,6 +38,14 @@ export mutation drop(user: User, edit db: State, edit tx: Tx, seen: Seen<OwnOrde
   series_id = seen.value.series_id
   seen.check_unchanged(own_order(db, user, series_id))
   db.drop_order(tx, series_id)
+}
+
+export mutation mark_found(edit db: State, edit tx: Tx, series_id: Text, issue: IssueNumber) {
+  db.mark_found(tx, series_id, issue)
+}
+
+export mutation unmark_found(edit db: State, edit tx: Tx, series_id: Text, issue: Int) {
+  db.unmark_found(tx, series_id, issue)
 }
 
 fn own_order(db: State, user: User, series_id: Str) -> OwnOrder {

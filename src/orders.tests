@@ -5,7 +5,7 @@ import ./catalog
 import ./folders
 import ./main { play }
 import ./people { invited }
-import ./shop { add_series, deliver, drop_series, follower, open_shop, standing }
+import ./shop { add_series, deliver, drop_series, follower, open_shop, standing, waiting_for }
 
 with scenarios
 
@@ -130,5 +130,32 @@ test "a lost reply doesn't make following fail" with test_tabs {
     wait(45s)
     expect tab.is_visible("From #1 on · 1st in line")
     expect not tab.has_text(css("body"), "already follow")
+  })
+}
+
+test "an issue that a reader found elsewhere goes to the next in line" with test_tabs {
+  play(() => {
+    (clerk, ferry) = open_shop()
+    (ann, bo) = (follower("ann", ferry), follower("bo", ferry))
+    _ = deliver(clerk, ferry, 3, 1)
+    tab = ann.open_tab("/series/{ferry}")
+    for (issue, answer) in [
+      ("3", "The shop has already set #3 aside for you."),
+      ("0", "#0 isn't part of your order."),
+      ("2", "Missing #1"),
+    ] {
+      tab.type("Issue that you found", issue)
+      tab.click("I have this one")
+      expect tab.is_visible(answer)
+    }
+
+    expect tab.texts(css(".strip .found")) == ["2"]
+    _ = deliver(clerk, ferry, 2, 1)
+    expect waiting_for(ann) == ["Night Ferry #3"] and waiting_for(bo) == ["Night Ferry #2"]
+
+    tab.click("I still need #2")
+    expect tab.is_visible("Missing #1–2")
+    _ = deliver(clerk, ferry, 2, 1)
+    expect waiting_for(ann) == ["Night Ferry #2", "Night Ferry #3"]
   })
 }

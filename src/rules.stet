@@ -9,7 +9,7 @@ pub State is saved_state.Stored {
 
   fn rules(before: State, after: State, edit tx: Tx) {
     // A new table won't compile until it's listed here.
-    State { labels, catalog, orders: _, last_ticket: _, deliveries, pulls } = after
+    State { labels, catalog, orders: _, last_ticket: _, deliveries, pulls, finds: _ } = after
     is_clerk = roles.is_clerk(tx.role)
 
     only_own_name = labels.all_changes(before.labels, (id, _, _) => id == tx.user_id)
@@ -73,7 +73,7 @@ fn only_own_orders(before: State, after: State, user_id: Str, is_clerk: Bool) ->
   after.orders.all_changes(
     before.orders,
     (key, _, order) => key.1 == user_id or (is_clerk and order is none),
-  )
+  ) and after.finds.all_changes(before.finds, (key, _, _) => key.0 == user_id)
 }
 
 // An order keeps its ticket, and a new one gets a ticket that's later than any before it.

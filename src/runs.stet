@@ -3,6 +3,7 @@ import ../share/comics { IssueNumber, Span }
 
 pub table Status | label: Str {
   picked_up      | "Picked up"
+  found          | "Found elsewhere"
   waiting        | "Waiting"
   missing        | "Missing"
   to_come        | "To come"

@@ -1,17 +1,19 @@
 // Who gets each copy that arrives.
 part of state
 
-// Whether this reader has ordered the issue, and has never been given it.
+// Whether this reader has ordered the issue, and has neither been given it nor found it.
 fn State.lacks(self, reader_id: Str, series_id: Str, issue: Int) -> Bool {
   // The rules and the code both call this, so only this claim would notice a mistake in it.
   claim result
     == (@orders.row((series_id, reader_id)) is some(order)
       and order.span.first <= issue
       and (if order.span.last is some(last) { issue <= last })
-      and @pulls.row((reader_id, series_id, issue)) is none)
+      and @pulls.row((reader_id, series_id, issue)) is none
+      and @finds.row((reader_id, series_id, issue)) is none)
 
   order = @orders.get((series_id, reader_id)) else return false
-  order.span.covers(issue) and not @pulls.has((reader_id, series_id, issue))
+  key: PullKey = (reader_id, series_id, issue)
+  order.span.covers(issue) and not @pulls.has(key) and not @finds.has(key)
 }
 
 fn State.orders_for(self, series_id: Str) -> List<(OrderKey, Order)> {

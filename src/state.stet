@@ -95,6 +95,7 @@ pub type State {
   last_ticket: Int = 0,
   deliveries: store.Table<Text, Delivery, store.InMemory, DeliveryIndexes> = store.Table(),
   pulls: store.Table<PullKey, Pull, store.InMemory, PullIndexes> = store.Table(),
+  finds: store.Table<PullKey, Moment> = store.Table(),  // issues that readers got somewhere else
 }
 
 pub State is store.Tables

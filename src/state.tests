@@ -75,6 +75,8 @@ test "only a reader can start or change their own order" {
   expect broken_by("ann", shop => put_order(edit shop, "ann", 1, first: 5)) is none
   expect broken_by(each("bo", "sam"), shop => put_order(edit shop, "ann", 1, first: 5)) == rule
   expect broken_by("bo", shop => shop.orders.remove(("ferry", "ann"))) == rule
+  expect broken_by(each("bo", "sam"), shop => shop.finds.put(("ann", "ferry", 2), Moment.epoch()))
+    == rule
 }
 
 test "nobody cuts the line" {

@@ -8,7 +8,7 @@ import ../../src/folders { Run }
 import ./cover { Cover }
 import ./layout { Shop }
 import ./order_panel { OrderPanel }
-import ./run_strip { Legend, MissingNumbers, RunStrip }
+import ./own_run { OwnRun }
 import ./series_forms { EditSeriesDialog }
 
 view SeriesScreen(id: Text) at "/series/{id}" in Shop {
@@ -41,15 +41,6 @@ fn byline(entry: Entry) -> Text {
   publisher = entry.listing.series.publisher
   progress = if entry.latest_issue is some(issue) { "Up to #{issue}" } else { "No issues in yet" }
   if publisher.is_blank() { progress } else { "{publisher} · {progress}" }
-}
-
-view OwnRun(run: Run) {
-  <section class="panel stack">
-    <h2>"Your run"</h2>
-    <RunStrip stretches={run.stretches}/>
-    <MissingNumbers stretches={run.stretches}/>
-    <Legend/>
-  </section>
 }
 
 view ClerkButtons(listing: Listing, may_remove: Bool) {
