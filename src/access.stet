@@ -92,3 +92,15 @@ pub fn State.all_deliveries(self, _clerk: Staff) -> List<(Text, Delivery)> {
 pub fn State.deliveries_of(self, _clerk: Staff, series_id: Str, issue: Int) -> List<Delivery> {
   @deliveries.all_with_key(it => it.issue, (series_id, issue)).values()
 }
+
+// By issue, and then oldest first.
+pub fn State.deliveries_of_series(self, _clerk: Staff, series_id: Str) -> List<Delivery> {
+  @deliveries.all_by(it => it.issue).under(series_id).values()
+}
+
+// Each follower's id and order, with the longest-standing first.
+pub fn State.followers_of(self, _clerk: Staff, series_id: Str) -> List<(Text, Order)> {
+  @orders_for(series_id)
+    .sorted_by(((_, order)) => order.ticket)
+    .map(((key, order)) => (key.1, order))
+}

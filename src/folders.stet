@@ -51,13 +51,21 @@ pub fn Comic.new(db: State, key: PullKey, pull: Pull) -> Comic {
 }
 
 fn run_in(db: State, folder: Folder, series_id: Str) -> Run {
+  Run {
+    series_id,
+    series: db.series(series_id),
+    standing: orders.standing_in(db, folder, series_id),
+    stretches: stretches_in(db, folder, series_id),
+  }
+}
+
+pub fn stretches_in(db: State, folder: Folder, series_id: Str) -> List<Stretch> {
   var held = Map<Int, Status>()
   for issue in db.found_issues(folder, series_id) { held[issue] = :found }
   for ((_, _, issue), pull) in db.pulls_in(folder, series_id) {
     held[issue] = if pull.picked_up_at is none { :waiting } else { :picked_up }
   }
 
-  standing = orders.standing_in(db, folder, series_id)
-  facts = runs.Facts { span: standing?.order.span, held, latest: db.latest_issue(series_id) }
-  Run { series_id, series: db.series(series_id), standing, stretches: facts.stretches() }
+  span = db.order_in(folder, series_id)?.span
+  runs.Facts { span, held, latest: db.latest_issue(series_id) }.stretches()
 }

@@ -6,6 +6,7 @@ import ./account_mail
 import ./catalog
 import ./counter
 import ./deliveries
+import ./demand
 import ./folders
 import ./orders
 import ./people
@@ -25,6 +26,7 @@ pub fn add(edit router: backend.Router) {
   catalog.add_routes(edit router)
   counter.add_routes(edit router)
   deliveries.add_routes(edit router)
+  demand.add_routes(edit router)
   folders.add_routes(edit router)
   orders.add_routes(edit router)
   people.add_routes(edit router)

@@ -14,6 +14,7 @@ import ./pickup_screen
 import ./reset_screens
 import ./series_screen
 import ./slip_screen
+import ./wanted_screen
 import ./welcome { Welcome }
 
 const config = site.Config {}

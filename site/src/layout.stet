@@ -39,6 +39,7 @@ pub view Shop(children: view()) in Layout {
         if @me.is_clerk {
           <NavLink to="counter"><Icon name={icons.store}/>"Counter"</NavLink>
           <NavLink to="deliveries"><Icon name={icons.package_open}/>"Deliveries"</NavLink>
+          <NavLink to="wanted"><Icon name={icons.clipboard_list}/>"Wanted"</NavLink>
         }
         <NavLink to="folder"><Icon name={icons.folder_open}/>"My folder"</NavLink>
         <NavLink to="series"><Icon name={icons.library_big}/>"Series"</NavLink>

@@ -6,6 +6,7 @@ import ../../src/account
 import ../../src/catalog { Entry, Listing }
 import ../../src/folders { Run }
 import ./cover { Cover }
+import ./followers_panel { FollowersPanel }
 import ./layout { Shop }
 import ./order_panel { OrderPanel }
 import ./own_run { OwnRun }
@@ -31,6 +32,7 @@ view SeriesScreen(id: Text) at "/series/{id}" in Shop {
     </header>
     <div class="stack">
       if not @series.blurb.is_blank() { <p>{@series.blurb}</p> }
+      if @me.is_clerk { <FollowersPanel series_id={id}/> }
       <OrderPanel run={@run} next_issue={@entry.next_issue}/>
       if not @run.stretches.is_empty() { <OwnRun run={@run}/> }
     </div>
@@ -56,9 +58,10 @@ view ClerkButtons(listing: Listing, may_remove: Bool) {
   }
 
   <div class="row">
-    <button class="small" on.click={@is_editing = true}>"Edit"</button>
+    <a class="button" href="/deliveries?series={listing.id}">"Enter copies"</a>
+    <button on.click={@is_editing = true}>"Edit"</button>
     if may_remove {
-      <button class="small ghost" on.click={await remove()}>"Remove"</button>
+      <button class="ghost" on.click={await remove()}>"Remove"</button>
     }
   </div>
   if @is_editing {

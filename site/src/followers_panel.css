@@ -1,0 +1,1 @@
+.followers > li > div { flex: 0 1 16rem }

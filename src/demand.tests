@@ -1,0 +1,65 @@
+import test_tabs { css }
+import server/scenarios
+import ./deliveries { Arrival }
+import ./main { play }
+import ./shop { add_series, deliver, drop_series, follow, follower, open_shop }
+
+with scenarios
+
+test "the wanted list adds up the gaps, and leads to the form that fills one" with test_tabs {
+  play(() => {
+    (clerk, ferry) = open_shop()
+    (ann, _) = (follower("ann", ferry), follower("bo", ferry, first: 2, last: 6))
+    _ = (deliver(clerk, ferry, 4, 5), deliver(clerk, ferry, 6, 1))
+    _ = follower("cy", ferry, first: 4)
+    follow(ann, add_series(clerk, "Moth"))
+    _ = add_series(clerk, "Zero Hour")
+
+    tab = clerk.open_tab("/wanted")
+    expect tab.texts(css("td b")) == ["1", "2–3", "4", "5", "6"].map(it => "Night Ferry #{it}")
+    expect tab.texts(css("td:nth-child(3)")) == ["1", "2 of each", "1", "3", "2"]
+    expect tab.texts(css("td .badge")) == ["3 may be on the shelf"]
+    expect tab.texts(css(".figures dd")) == ["11", "3"]
+
+    tab.click("Next issues")
+    expect tab.texts(css("td b")) == ["Moth #1", "Night Ferry #7"]
+    expect tab.texts(css("td:nth-child(3)")) == ["1", "2"]
+
+    tab.click("Gaps to fill")
+    tab.click("Enter copies of Night Ferry #5")
+    expect tab.value("Title") == "Night Ferry" and tab.value("Issue") == "5"
+  })
+}
+
+test "copies that are taken from the shelf aren't counted there twice" {
+  play(() => {
+    (clerk, ferry) = open_shop()
+    _ = (deliver(clerk, ferry, 1, 2), deliver(clerk, ferry, 1, 3), follower("ann", ferry))
+    _ = clerk.send(Server.deliveries.receive(Arrival {
+      series_id: ferry,
+      issue: 1,
+      copies: 2,
+      source: :shelf,
+    }))
+
+    _ = follower("bo", ferry)
+    expect clerk.send(Server.demand.needs()).gaps.map(it => (it.copies, it.shelved)) == [(1, 4)]
+  })
+}
+
+test "a clerk sees a series' line and each follower's gaps, and a reader can't" with test_tabs {
+  play(() => {
+    (clerk, ferry) = open_shop()
+    (ann, _) = (follower("ann", ferry), follower("bo", ferry))
+    drop_series(ann, ferry)
+    follow(ann, ferry, first: 2)
+    _ = deliver(clerk, ferry, 2, 1)
+
+    tab = clerk.open_tab("/series/{ferry}")
+    expect tab.texts(css(".followers b")) == ["1. bo", "2. ann"]
+    expect tab.texts(css(".followers .missing")) == ["1", "2"] and not tab.is_visible("Remove")
+    expect not ann.open_tab("/series/{ferry}").has_text(css("main"), "Followers")
+    expect ann.send(Server.demand.followers(ferry)) fails e and e.kind is :forbidden
+    expect ann.send(Server.demand.needs()) fails e and e.kind is :forbidden
+  })
+}
