@@ -6,6 +6,7 @@
 :root {
   --radius: 6px;
   --font-heading: "Avenir Next", "Arial Black", "Helvetica Neue", Arial, sans-serif;
+  --background: var(--card);  /* Tables take this color, and each is on a panel. */
   --ink: light-dark(#1d1916, #6f665e);
   --newsprint: light-dark(#fbf6ea, #171412);
   --manila: light-dark(#f3d9a0, #4a3a1c);
@@ -20,6 +21,8 @@ h1 { font-size: clamp(1.6rem, 4vw, 2.2rem); overflow-wrap: anywhere }
 h2 { font-size: 1.25rem }
 main.flow > section { border-top: 0; padding-top: 0 }
 .shell > header { border-bottom: 2px solid var(--ink); background: var(--card) }
+.columns { --gap: 2rem }
+td a { color: inherit }
 .my-name { max-width: 10rem; overflow: hidden; text-overflow: ellipsis; white-space: nowrap }
 
 .logo {

@@ -26,8 +26,15 @@ test "the wanted list adds up the gaps, and leads to the form that fills one" wi
     expect tab.texts(css("td:nth-child(3)")) == ["1", "2"]
 
     tab.click("Gaps to fill")
-    tab.click("Enter copies of Night Ferry #5")
+    tab.click("Enter copies: Night Ferry #5")
     expect tab.value("Title") == "Night Ferry" and tab.value("Issue") == "5"
+
+    tab.click("Wanted")
+    tab.click("Take from shelf: Night Ferry #4")
+    tab.type("Copies", "1")
+    tab.click("Sort into folders")
+    expect tab.has_text(css("hgroup"), "1 copy · From the shelf")
+      and tab.texts(css(".folders b")) == ["cy"]
   })
 }
 

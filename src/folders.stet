@@ -33,6 +33,7 @@ export query my_run(user: User, db: State, series_id: Text) -> Run {
 pub fn contents_of(db: State, folder: Folder) -> Contents {
   var all_runs = db.series_in(folder).map(series_id => run_in(db, folder, series_id))
   text_order.sort_by(edit all_runs, run => run.series.title)
+  all_runs.sort_by(run => run.standing is none)  // Those that were dropped go last.
   var waiting = db.waiting_in(folder).map(((key, pull)) => Comic(db, key, pull))
   text_order.sort_by(edit waiting, comic => comic.series.title)
   Contents { reader: Reader(db, folder.reader_id), waiting, runs: all_runs }

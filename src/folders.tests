@@ -45,21 +45,20 @@ test "a newcomer's folder is empty, and leads to the catalog" with test_tabs {
 test "a reader sees what's waiting and what's missing, as it changes" with test_tabs {
   play(() => {
     (clerk, ferry) = open_shop()
-    (moth, zero) = (add_series(clerk, "Moth"), add_series(clerk, "Zero Hour"))
+    (moth, ash) = (add_series(clerk, "Moth"), add_series(clerk, "Ash"))
     (_, bo) = (follower("ann", ferry), follower("bo", ferry))
     follow(bo, moth, first: 7, last: 7)
-    follow(bo, zero)
+    follow(bo, ash)
     for (issue, copies) in [(1, 1), (4, 2), (2, 2), (18, 1)] {
       _ = deliver(clerk, ferry, issue, copies)
     }
 
-    _ = (deliver(clerk, moth, 7, 1), deliver(clerk, zero, 2, 1))
-    drop_series(bo, zero)
+    _ = (deliver(clerk, moth, 7, 1), deliver(clerk, ash, 2, 1))
+    drop_series(bo, ash)
 
     tab = bo.open_tab("/folder")
     expect tab.texts(css(".figures dd")) == ["4", "16", "2"]
-    expect tab.texts(css(".pocket b"))
-      == ["Moth #7", "Night Ferry #2", "Night Ferry #4", "Zero Hour #2"]
+    expect tab.texts(css(".pocket b")) == ["Ash #2", "Moth #7", "Night Ferry #2", "Night Ferry #4"]
     expect tab.texts(css(".summary"))
       == ["Only #7 · Complete", "From #1 on · 2nd in line", "Dropped"]
     expect tab.texts(css(".gaps")) == ["Missing #1, #3, #5–18"]

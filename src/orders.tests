@@ -97,17 +97,17 @@ test "a reader follows a series, changes the order, and drops it" with test_tabs
     expect tab.is_visible("Up to #3") and tab.value("From issue") == "4"
     expect not tab.is_visible("Edit")
     tab.type("From issue", "2")
-    tab.type("Last issue", "1")
+    tab.type("Last issue, if any", "1")
     tab.click("Follow")
     expect tab.is_visible("The last issue can't come before the first.")
-    tab.type("Last issue", "5")
+    tab.type("Last issue, if any", "5")
     tab.click("Follow")
     expect tab.is_visible("From #2 to #5 · 2nd in line") and tab.is_visible("Missing #2–3")
     expect tab.has_text(css(".standing"), "since Mar 1, 2027. Any delivery of 2 or more copies")
 
     tab.click("Change issues")
     tab.type("From issue", "3")
-    tab.type("Last issue", "")
+    tab.type("Last issue, if any", "")
     tab.click("Save my order")
     expect tab.is_visible("From #3 on · 2nd in line") and tab.is_visible("Missing #3")
     tab.click("Series")

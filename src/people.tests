@@ -33,9 +33,11 @@ test "an owner invites someone as a clerk, demotes them, and disables them"
 
     ann = signed_in("ann")
     expect ann.send(Server.people.list()).size == 2
-    office.click("Make ann@example.com reader")
+    office.click("Change ann@example.com")
+    office.click("Make reader")
     expect ann.send(Server.people.list()) fails e and e.kind is :forbidden
-    office.click("Disable ann@example.com")
+    office.click("Change ann@example.com")
+    office.click("Disable")
     office.click("Disable it")
     expect ann.send(Server.people.list()) fails e and e.kind is :signed_out
   })

@@ -9,8 +9,13 @@ import ../../src/deliveries { Arrival }
 import ./arrival_preview { ArrivalPreview }
 import ./layout { Field }
 
-// A link can suggest the series and the issue.
-pub view ArrivalForm(entries: [Entry], suggested: Entry?, suggested_issue: Int?) {
+// A link can suggest the series, the issue and the source.
+pub view ArrivalForm(
+  entries: [Entry],
+  suggested: Entry?,
+  suggested_issue: Int?,
+  suggested_source: Source,
+) {
   var title: Text = suggested?.listing.series.title else ""
   var typed_issue: IssueNumber? =
     IssueNumber.of(suggested_issue else (suggested?.next_issue else 1))
@@ -34,7 +39,7 @@ pub view ArrivalForm(entries: [Entry], suggested: Entry?, suggested_issue: Int?)
 
   <div class="panel arrival">
     // allow(unchecked-edit): It adds a delivery, and only suggests the issue.
-    <form on.submit={await receive(form)}>
+    <form data-never-store="" on.submit={await receive(form)}>
       <h2>"What came in?"</h2>
       <label>
         "Title"
@@ -65,7 +70,7 @@ pub view ArrivalForm(entries: [Entry], suggested: Entry?, suggested_issue: Int?)
       </div>
       <label>
         "Source"
-        <select name="source">
+        <select name="source" value={suggested_source.name}>
           for choice in Source.all { <option value={choice.name}>{choice.label}</option> }
         </select>
       </label>

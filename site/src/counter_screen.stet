@@ -28,8 +28,14 @@ fn columns() -> List<data_table.Column> {
     column("name", "Reader"),
     column("number", "Folder"),
     column("waiting", "Waiting", searchable: false),
-    column("waiting_since", "Oldest set aside", numeric: true, searchable: false),
-    column("following", "Series followed", searchable: false),
+    column(
+      "waiting_since",
+      "Oldest set aside",
+      numeric: true,
+      cell_class: "wide-only",
+      searchable: false,
+    ),
+    column("following", "Series followed", cell_class: "wide-only", searchable: false),
   ]
 }
 

@@ -1,6 +1,7 @@
 // Where a clerk enters what has arrived, and looks up what came before.
 import locale
 import extra/data_table { column, DataTable, Query }
+import ../../share/comics { Source }
 import ../../src/catalog
 import ../../src/deliveries { Logged }
 import ./arrival_form { ArrivalForm }
@@ -9,6 +10,7 @@ import ./layout { Shop }
 view DeliveriesScreen(
   series: Text = "",
   issue: Int? = none,
+  source: Source = :shipment,
   edit search: Text = "",
   edit page: Int = 1,
   edit page_size: Int = 10,
@@ -36,11 +38,13 @@ view DeliveriesScreen(
     </div>
   } else {
     <ArrivalForm
+      key={series}
       entries={@entries}
       suggested={@entries.first_where(it => it.listing.id == series)}
       suggested_issue={issue}
+      suggested_source={source}
     />
-    <section>
+    <div class="panel stack">
       <h2>"Already entered"</h2>
       <DataTable table={@table} label="Past deliveries" empty="Nothing has come in yet.">
         view cell(row, field) {
@@ -52,7 +56,7 @@ view DeliveriesScreen(
           }
         }
       </DataTable>
-    </section>
+    </div>
   }
 }
 

@@ -24,10 +24,15 @@ view FollowForm(series_id: Text, next_issue: Int) {
     <h2>"Start a standing order"</h2>
     <div class="fields">
       <Field label="From issue" name="first" inputmode="numeric" value="{next_issue}" required/>
-      <Field label="Last issue" name="last" inputmode="numeric" placeholder="Keep them coming"/>
+      <Field
+        label="Last issue, if any"
+        name="last"
+        inputmode="numeric"
+        placeholder="Keep them coming"
+      />
     </div>
     <p class="muted">"You can start from a back issue. We'll fill the gaps as copies come in."</p>
-    <footer><button class="primary">"Follow"</button></footer>
+    <button class="primary">"Follow"</button>
   </form>
 }
 
@@ -82,16 +87,16 @@ view OrderEditor(order: OwnOrder, on.close) {
     <div class="fields">
       <Field label="From issue" value={edit @draft.first} inputmode="numeric" required autofocus/>
       <Field
-        label="Last issue"
+        label="Last issue, if any"
         value={edit @draft.last}
         inputmode="numeric"
         placeholder="Keep them coming"
       />
     </div>
     <p class="muted">"You keep your place in line."</p>
-    <footer>
-      <button type="button" on.click={on.close()}>"Cancel"</button>
+    <div class="row">
       <button class="primary">"Save my order"</button>
-    </footer>
+      <button type="button" on.click={on.close()}>"Cancel"</button>
+    </div>
   </form>
 }

@@ -1,5 +1,8 @@
 // The clerks' list of accounts. For anyone else the query is refused, and they get the error page.
+import avatar { Avatar }
+import icons { Icon }
 import widgets/dialog
+import widgets/menus { Menu, MenuItem }
 import ../../src/account
 import ../../src/people { Person }
 import ../../src/roles { Role }
@@ -47,6 +50,7 @@ view InviteForm(is_owner: Bool) {
 
 view PersonRow(person: Person, is_owner: Bool) {
   <li tabindex="-1">
+    <Avatar name={person.name}/>
     <div>
       <b>{person.name}</b>
       <small>
@@ -55,35 +59,27 @@ view PersonRow(person: Person, is_owner: Bool) {
         if person.is_disabled { " · disabled" }
       </small>
     </div>
-    if person.may_change {
-      for role in Role.all.filter(it => is_owner and it != person.role) key role {
-        <button
-          class="small ghost"
-          aria-label="Make {person.email} {role.name}"
-          on.click={await Server.people.set_role(person.id, role)}
-        >
-          "Make {role.name}"
-        </button>
-      }
-      verb = if person.is_disabled { "Enable" } else { "Disable" }
-      <button
-        class="small ghost"
-        aria-label="{verb} {person.email}"
-        on.click={await set_disabled(person, not person.is_disabled)}
-      >
-        {verb}
-      </button>
-      if person.is_invited {
-        <button
-          class="small ghost"
-          aria-label="Delete {person.email}"
-          on.click={await Server.people.withdraw(person.id)}
-        >
-          "Delete"
-        </button>
-      }
-    }
+    if person.may_change { <PersonMenu person={person} is_owner={is_owner}/> }
   </li>
+}
+
+view PersonMenu(person: Person, is_owner: Bool) {
+  <Menu class="icon ghost" aria-label="Change {person.email}">
+    view label() { <Icon name={icons.ellipsis}/> }
+    for role in Role.all.filter(it => is_owner and it != person.role) key role {
+      <MenuItem on.click={await Server.people.set_role(person.id, role)}>
+        "Make {role.name}"
+      </MenuItem>
+    }
+    <MenuItem on.click={await set_disabled(person, not person.is_disabled)}>
+      if person.is_disabled { "Enable" } else { "Disable" }
+    </MenuItem>
+    if person.is_invited {
+      <MenuItem on.click={await Server.people.withdraw(person.id)}>
+        "Withdraw the invitation"
+      </MenuItem>
+    }
+  </Menu>
 }
 
 fn set_disabled(person: Person, is_disabled: Bool) {

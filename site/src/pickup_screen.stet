@@ -22,7 +22,7 @@ view PickupScreen(reader_id: Text) at "/counter/{reader_id}" in Shop {
     <a class="button" href="/counter">"All folders"</a>
   </header>
   <div class="columns">
-    <div class="wide"><Waiting comics={@folder.waiting}/></div>
+    <div><Waiting comics={@folder.waiting}/></div>
     if not @last_visit.is_empty() {
       <div class="stack">
         <h2>"Latest pickups"</h2>

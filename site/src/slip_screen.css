@@ -13,6 +13,7 @@
 }
 
 .figures { padding-bottom: 1rem; border-bottom: 1px dashed var(--ink) }
+.alert { max-width: none }
 
 @media print {
   .buttons { display: none }

@@ -1,6 +1,7 @@
 // What a clerk should order: copies to fill readers' gaps, and enough of each series' next issue.
 import extra/data_table { column, DataTable }
 import widgets/tabs
+import ../../share/comics { Source }
 import ../../src/demand { Need }
 import ./layout { Shop }
 import ./wording
@@ -72,12 +73,19 @@ view NeedCell(need: Need, field: Text) {
     </div>
     "publisher" => "{need.publisher}"
     "copies" => if need.first == need.last { "{need.copies}" } else { "{need.copies} of each" }
-    else => <a
-      class="button small"
-      aria-label="Enter copies of {name}"
-      href="/deliveries?series={need.series_id}&issue={need.first}"
-    >
-      "Enter copies"
-    </a>
+    else => <EnterLink need={need} name={name}/>
   }
+}
+
+view EnterLink(need: Need, name: Str) {
+  source: Source = if need.shelved > 0 { :shelf } else { :shipment }
+  words = if source is :shelf { "Take from shelf" } else { "Enter copies" }
+
+  <a
+    class="button small"
+    aria-label="{words}: {name}"
+    href="/deliveries?series={need.series_id}&issue={need.first}&source={source.name}"
+  >
+    {words}
+  </a>
 }
