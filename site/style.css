@@ -25,6 +25,10 @@ main.flow > section { border-top: 0; padding-top: 0 }
 td a { color: inherit }
 .my-name { max-width: 10rem; overflow: hidden; text-overflow: ellipsis; white-space: nowrap }
 
+@media (max-width: 62rem) {
+  .my-name { display: none }
+}
+
 .logo {
   display: inline-block;
   padding: 0.05em 0.5em;
@@ -34,6 +38,7 @@ td a { color: inherit }
   color: var(--black);
   font: italic 900 1.1rem/1.4 var(--font-heading);
   text-transform: uppercase;
+  white-space: nowrap;
   rotate: -2deg;
 }
 

@@ -63,11 +63,11 @@ view DeliveriesScreen(
 // The log always has the newest first.
 fn log_columns() -> List<data_table.Column> {
   [
-    column("comic", "Comic", sortable: false),
+    column("comic", "Comic", sortable: false, cell_class: "wrap"),
     column("received_at", "Entered", sortable: false),
     column("source", "Came as", sortable: false),
     column("copies", "Received", sortable: false, numeric: true),
     column("pulled", "To folders", sortable: false, numeric: true),
-    column("for_shelf", "To the shelf", sortable: false, numeric: true),
+    column("for_shelf", "To shelf", sortable: false, numeric: true),
   ]
 }

@@ -64,7 +64,7 @@ view AccountMenu(me: Me) {
   <menus.Menu class="ghost" aria-label="Account menu">
     view label() {
       <Avatar name={me.name}/>
-      <span class="my-name wide-only">{me.name}</span>
+      <span class="my-name">{me.name}</span>
     }
     <menus.MenuLink href="/account">"Your account"</menus.MenuLink>
     if me.is_clerk { <menus.MenuLink href="/people">"People"</menus.MenuLink> }

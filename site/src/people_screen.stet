@@ -15,7 +15,7 @@ view PeopleScreen() at "/people" in Shop {
   <title>"People"</title>
   <h1>"People"</h1>
   <div class="columns">
-    <ul class="list wide">
+    <ul class="list wide panel">
       for person in @everyone { <PersonRow person={person} is_owner={@me.is_owner}/> }
     </ul>
     <div><InviteForm is_owner={@me.is_owner}/></div>

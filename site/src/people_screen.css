@@ -1,0 +1,2 @@
+.list { align-self: start }
+.list > li { column-gap: 0.75rem }
