@@ -18,10 +18,11 @@ pub data Entry {
 }
 
 fn Entry.new(db: State, user: User, id: Str) -> Entry {
+  latest_issue = db.latest_issue(id)
   Entry {
     listing: Listing { id, series: db.series(id) },
-    latest_issue: db.latest_issue(id),
-    next_issue: db.next_issue(id),
+    latest_issue,
+    next_issue: (latest_issue else 0) + 1,
     is_followed: db.order_in(own_folder(user), id) is not none,
     may_remove: is_clerk(user.role) and not db.is_in_use(id),
   }

@@ -126,6 +126,8 @@ test "a clerk's mistakes are explained, and nothing is entered" with test_tabs {
     (clerk, _) = open_shop()
     tab = clerk.open_tab("/deliveries")
     tab.type("Title", "Moth")
+    expect tab.value("Issue") == ""
+    tab.type("Issue", "1")
     tab.type("Copies", "0")
     tab.click("Sort into folders")
     expect tab.is_visible("Enter from 1 to 999 copies.")

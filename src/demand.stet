@@ -2,7 +2,7 @@
 import fields
 import extra/text_order
 import server/backend { Staff }
-import ../share/comics { Span }
+import ../share/comics { Series, Span }
 import ./account { Reader }
 import ./folders
 import ./runs { Stretch }
@@ -34,6 +34,11 @@ pub data Need {
 
 pub Need is fields.Fields
 
+fn Need.new(series_id: Str, series: Series, issue: Int, copies: Int, shelved: Int = 0) -> Need {
+  Series { title, publisher, .. } = series
+  Need { series_id, title, publisher, first: issue, last: issue, copies, shelved }
+}
+
 pub data Needs { gaps: List<Need> = [], next_issues: List<Need> = [] }
 
 export query needs(clerk: Staff, db: State) -> Needs {
@@ -41,32 +46,22 @@ export query needs(clerk: Staff, db: State) -> Needs {
   text_order.sort_by(edit catalog, ((_, series)) => series.title)
   for (series_id, series) in catalog {
     shelf = shelf_counts(db.deliveries_of_series(clerk, series_id))
-    blank = Need {
-      series_id,
-      title: series.title,
-      publisher: series.publisher,
-      first: 0,
-      last: 0,
-      copies: 0,
-      shelved: 0,
-    }
-
     for issue, copies in gap_counts(db, clerk, series_id) {
-      add_need(edit found.gaps, Need {
-        ..blank,
-        first: issue,
-        last: issue,
-        copies,
-        shelved: shelf.get(issue) else 0,
-      })
+      add_need(edit found.gaps, Need(series_id, series, issue, copies, shelf.get(issue) else 0))
     }
 
-    next = db.next_issue(series_id)
+    next = awaited_issue(db, clerk, series_id)
     copies = db.readers_in_line(clerk, series_id, next).size
-    add_need(edit found.next_issues, Need { ..blank, first: next, last: next, copies })
+    add_need(edit found.next_issues, Need(series_id, series, next, copies))
   }
 
   found
+}
+
+// A series that's new to the shop needn't be at #1, so until a copy comes, this goes by the orders.
+fn awaited_issue(db: State, clerk: Staff, series_id: Str) -> Int {
+  if db.latest_issue(series_id) is some(latest) { return latest + 1 }
+  db.followers_of(clerk, series_id).map(((_, order)) => order.span.first).min() else 1
 }
 
 // How many followers are missing each issue, by its number.

@@ -38,6 +38,16 @@ test "the wanted list adds up the gaps, and leads to the form that fills one" wi
   })
 }
 
+test "a series that's new to the shop is wanted from the first issue that's been ordered" {
+  play(() => {
+    (clerk, ferry) = open_shop()
+    _ = (follower("ann", ferry, first: 151), follower("bo", ferry, first: 150))
+    wanted = clerk.send(Server.demand.needs())
+    expect wanted.gaps.is_empty()
+      and wanted.next_issues.map(it => (it.first, it.copies)) == [(150, 1)]
+  })
+}
+
 test "copies that are taken from the shelf aren't counted there twice" {
   play(() => {
     (clerk, ferry) = open_shop()

@@ -117,8 +117,6 @@ pub fn State.latest_issue(self, series_id: Str) -> IssueNumber? {
   highest.first()?.issue
 }
 
-pub fn State.next_issue(self, series_id: Str) -> Int { (@latest_issue(series_id) else 0) + 1 }
-
 pub fn State.is_in_use(self, series_id: Str) -> Bool {
   @orders.count_under(series_id) > 0 or @latest_issue(series_id) is not none
 }

@@ -17,8 +17,7 @@ pub view ArrivalForm(
   suggested_source: Source,
 ) {
   var title: Text = suggested?.listing.series.title else ""
-  var typed_issue: IssueNumber? =
-    IssueNumber.of(suggested_issue else (suggested?.next_issue else 1))
+  var typed_issue: IssueNumber? = first_issue(suggested, suggested_issue)
   var typed_copies: Quantity? = none
 
   live titles = entries.map(entry => Text(entry.listing.series.title))
@@ -82,4 +81,10 @@ pub view ArrivalForm(
       <p class="empty wide-only">"Choose an issue to see who is in line for it."</p>
     }
   </div>
+}
+
+// With no series to go by, the field starts blank, since any number would be a guess.
+fn first_issue(suggested: Entry?, suggested_issue: Int?) -> IssueNumber? {
+  entry = try suggested
+  IssueNumber.of(suggested_issue else entry.next_issue)
 }
