@@ -96,10 +96,10 @@ test "a clerk finds a folder, hands its copies over, and corrects a mistake" wit
 
     (tab, phone) = (clerk.open_tab("/"), ann.open_tab("/"))
     expect tab.texts(css(".figures dd")) == ["4", "2"]
-    expect tab.texts(css("td b")) == ["ann", "bo", "Shop Owner"]
+    expect tab.texts(css("td b")) == ["ann", "bo", "sam", "Shop Owner"]
     expect tab.texts(css("td .waiting")) == ["3", "1"]
     expect tab.texts(css("td time")) == ["3 days ago", "2 hours ago"]
-    expect tab.texts(css("td:last-child")) == ["0", "2", "0"]
+    expect tab.texts(css("td:last-child")) == ["0", "2", "0", "0"]
 
     tab.click("ann")
     tab.click("Take Night Ferry #2")

@@ -4,7 +4,7 @@ import test_tabs { css }
 import server/scenarios { TestClient, kill, start, wait }
 import ./account { joined }
 import ./main { play }
-import ./shop { add_series, deliver, drop_series, follow, follower, open_shop }
+import ./shop { add_series, deliver, drop_series, follow, follower, open_shop, waiting_for }
 
 with scenarios
 
@@ -68,6 +68,31 @@ test "three deliveries of one issue at once give each follower one copy" {
       expect slips.map(it => "{it.for_shelf}: {names(it.folders)}").sorted()
         == ["0: ann bo", "1: cy", "2: "]
     })
+  })
+}
+
+test "a reader who drops as the only copy arrives either keeps it or passes it on" {
+  play(() => {
+    (clerk, ferry) = open_shop()
+    (ann, bo) = (follower("ann", ferry), follower("bo", ferry))
+    simulate(only: [], () => {
+      _ = tasks.all(() => drop_series(ann, ferry), () => deliver(clerk, ferry, 1, 1))
+    })
+
+    expect waiting_for(ann) + waiting_for(bo) == ["Night Ferry #1"]
+  })
+}
+
+test "a delivery is saved whole and once, even if the server crashes or its disk fails" {
+  set_time_limit(5m)
+  play(() => {
+    (clerk, ferry) = open_shop()
+    readers = ["ann", "bo", "cy"].map(name => follower(name, ferry))
+    same_call = clerk.with_header("idempotency-key", "first-box")
+    receiving = Server.deliveries.receive(Arrival { series_id: ferry, issue: 1, copies: 2 })
+    _ = simulate(() => same_call.post_call(receiving))
+    _ = same_call.send(receiving)
+    expect readers.map(reader => waiting_for(reader).size) == [1, 1, 0]
   })
 }
 
@@ -159,14 +184,14 @@ test "two readers with one name have different folders, which a slip lists by nu
     follow(ann, ferry)
     _ = ann.send(Server.account.rename(Edit.of("ann", "bo")))
     tab = clerk.open_tab("/deliveries/{deliver(clerk, ferry, 1, 2)}")
-    expect tab.texts(css(".folders span")) == ["No. 2", "No. 3"]
+    expect tab.texts(css(".folders span")) == ["No. 3", "No. 4"]
     tab.visit("/deliveries/{deliver(clerk, ferry, 2, 1)}")
-    expect tab.texts(css(".folders span")) == ["No. 3"]
-    expect bo.open_tab("/folder").is_visible("No. 3 · Waiting for bo")
+    expect tab.texts(css(".folders span")) == ["No. 4"]
+    expect bo.open_tab("/folder").is_visible("No. 4 · Waiting for bo")
     tab.click("Counter")
-    tab.type("Search", "3")
+    tab.type("Search", "4")
     wait(1s)
     tab.click("bo")
-    expect tab.is_visible("Folder no. 3")
+    expect tab.is_visible("Folder no. 4")
   })
 }

@@ -2,16 +2,17 @@
 import calls { ExportCall, Seen }
 import server/scenarios { TestClient }
 import ../share/comics { IssueNumber, Quantity, Series, Span }
-import ./account { joined, signed_in }
+import ./account { joined }
 import ./catalog
 import ./counter
 import ./deliveries { Arrival }
 import ./folders
 import ./orders { Standing }
+import ./people { invited }
 
-// Returns someone who can act as a clerk, and the id of Night Ferry, the shop's one series.
+// Returns the clerk, and the id of Night Ferry, the shop's one series.
 pub fn open_shop() -> (TestClient, Text) {
-  clerk = signed_in("owner")
+  (clerk, _) = invited("sam", :clerk)
   (clerk, add_series(clerk, "Night Ferry"))
 }
 

@@ -14,7 +14,7 @@ test "undoing a mistyped issue takes its copies back, and the gaps that it made"
     tab = clerk.open_tab("/deliveries/{deliver(clerk, ferry, 22, 3)}")
     expect run_of(ann, ferry) == "1-1 waiting, 2-21 missing, 22-22 waiting, 23-23 to_come"
     tab.click("Undo this delivery")
-    expect tab.has_text(css("dialog"), "take them back out of these folders: ann (no. 2).")
+    expect tab.has_text(css("dialog"), "take them back out of these folders: ann (no. 3).")
     tab.click("Undo it")
     expect run_of(ann, ferry) == "1-1 waiting, 2-2 to_come"
     expect tab.value("Title") == "Night Ferry" and tab.value("Issue") == "2"
