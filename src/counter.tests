@@ -102,6 +102,7 @@ test "a clerk finds a folder, hands its copies over, and corrects a mistake" wit
     expect tab.texts(css("td:last-child")) == ["0", "2", "0", "0"]
 
     tab.click("ann")
+    expect tab.texts(css(".to-collect small")) == [1, 4, 4].map(day => "Set aside Mar {day}, 2027")
     tab.click("Take Night Ferry #2")
     tab.click("Mark 2 copies as picked up")
     expect tab.texts(css(".to-collect b")) == ["Night Ferry #2"]
@@ -110,6 +111,7 @@ test "a clerk finds a folder, hands its copies over, and corrects a mistake" wit
     expect tab.is_visible("This folder is empty.")
     tab.click("Put back Night Ferry #3")
     expect tab.texts(css(".picked-up b")) == ["Night Ferry #1", "Night Ferry #2"]
+    expect tab.texts(css(".picked-up small"))[0] == "Mar 4, 2027, 11:00 AM"
     expect becomes_true(5s, () => phone.texts(css(".strip .picked_up")) == ["1", "2"])
     expect phone.texts(css(".pocket b")) == ["Night Ferry #3"] and not phone.is_visible("Counter")
   })

@@ -135,6 +135,7 @@ test "a clerk sees how far the copies will go, and then gets a slip" with test_t
     expect tab.has_text(css(".preview"), "This issue was already entered")
     expect tab.texts(css(".outcome")) == ["4 copies left for the shelf"]
     tab.click("Sort into folders")
+    expect tab.is_visible("5 copies · Reprint · Entered by sam, Mar 1, 2027, 9:00 AM")
     expect tab.texts(css(".figures dd")) == ["1", "4", "0"]
       and tab.texts(css(".folders b")) == ["ann"]
 
@@ -193,5 +194,15 @@ test "two readers with one name have different folders, which a slip lists by nu
     wait(1s)
     tab.click("bo")
     expect tab.is_visible("Folder no. 4")
+  })
+}
+
+test "the log's second page goes on from its first" with test_tabs {
+  play(() => {
+    (clerk, ferry) = open_shop()
+    for issue in 1..=12 { _ = deliver(clerk, ferry, issue, 1) }
+    tab = clerk.open_tab("/deliveries")
+    tab.click(css("button", text: "2"))
+    expect tab.texts(css("td a")) == ["Night Ferry #2", "Night Ferry #1"]
   })
 }

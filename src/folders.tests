@@ -61,6 +61,8 @@ test "a reader sees what's waiting and what's missing, as it changes" with test_
     expect tab.texts(css(".pocket b")) == ["Ash #2", "Moth #7", "Night Ferry #2", "Night Ferry #4"]
     expect tab.texts(css(".summary"))
       == ["Only #7 · Complete", "From #1 on · 2nd in line", "Dropped"]
+    expect tab.texts(css(".pocket .corner")) == ["#2", "#7", "#2", "#4"]
+    expect tab.texts(css(".pocket small"))[0] == "Since Mar 1, 2027"
     expect tab.texts(css(".gaps")) == ["Missing #1, #3, #5–18"]
     expect tab.texts(css(".strip .missing")) == ["1", "3", "5–18"]
     expect tab.texts(css(".strip .to_come")) == ["19"]

@@ -78,11 +78,11 @@ test "a reader whose account is disabled leaves the line" {
   })
 }
 
-test "a series can't be removed while someone follows it" {
+test "a series can't be removed once it has a follower or a delivery" {
   play(() => {
     (clerk, ferry) = open_shop()
     seen = Seen.of(clerk.send(Server.catalog.one(ferry)).listing)
-    _ = follower("ann", ferry)
+    if each(true, false) { _ = follower("ann", ferry) } else { _ = deliver(clerk, ferry, 1, 1) }
     expect clerk.send(Server.catalog.remove(seen)) fails e and e.message.contains("has followers")
   })
 }
@@ -112,6 +112,7 @@ test "a reader follows a series, changes the order, and drops it" with test_tabs
     expect tab.is_visible("From #3 on · 2nd in line") and tab.is_visible("Missing #3")
     tab.click("Series")
     expect tab.texts(css("li:has(.badge) b")) == ["Night Ferry"]
+    expect tab.texts(css(".rack .corner")) == ["#3"]
 
     _ = deliver(clerk, ferry, 4, 2)
     tab.click("Night Ferry")

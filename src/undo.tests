@@ -60,5 +60,7 @@ test "a copy can't be picked up from a screen that hasn't heard of an undo" {
     clerk.send(Server.deliveries.undo(id))
     expect clerk.send(late_call) fails e and e.message == "That copy is no longer in the folder."
     expect waiting_for(ann) == ["Night Ferry #1"]
+    _ = deliver(clerk, ferry, 2, 1)
+    expect clerk.send(late_call) fails e and e.code == "changed_elsewhere"
   })
 }
