@@ -12,7 +12,7 @@ Copies
 - Scarce copies go to the longest-standing followers who still lack them.
 - No copy goes to the shelf while a follower still lacks that issue.
 - Every copy of a delivery is counted once, in a folder or for the shelf.
-- A reader who drops a series keeps the copies already set aside. A copy is only taken back when a clerk undoes the delivery that it came in, and never once it's been picked up.
+- A reader who drops a series keeps the copies already set aside. A copy is only taken back when a clerk undoes the delivery that it came in, and never while it's marked as picked up.
 - An issue's deliveries are undone newest first, so that an undo never leaves a newer follower served ahead of an older one.
 - A new follower joins the back of the line, and nobody's place is changed afterward.
 
@@ -20,7 +20,7 @@ People
 - A visitor can only join, sign in or reset a password.
 - A reader sees the catalog, their own orders and their own folder. They can't see anyone else's folder, or who else follows a series.
 - Only a reader can start or change their own order.
-- Only a clerk can change the catalog, enter a delivery or mark a copy as picked up. A clerk sees every folder.
+- Only a clerk can change the catalog, enter or undo a delivery, or mark a copy as picked up. A clerk sees every folder, and can invite readers and disable their accounts.
 - The owner can do what a clerk can, and gives out the roles.
 
 ## Other rules
@@ -34,3 +34,5 @@ People
 - A clerk can put back a copy that they marked as picked up by mistake. The page offers that for the reader's latest pickup, and any others from the 24 hours before it.
 - Each folder has a number, in the order that people joined, since two readers may have the same name.
 - A reader who says that they found an issue elsewhere no longer lacks it. They can take that back, but can't say it of a copy that's already set aside.
+- A reader's place in line counts every older order for that series, even one that's complete, so it says nothing of what others have.
+- The wanted list's count of copies that may be on the shelf is what was sent there, less what clerks have entered from it.
