@@ -47,6 +47,12 @@ pub State is saved_state.Stored {
     kept_pulls = tx.keeps_rule("a reader keeps what's set aside", pulls_are_kept(before, after))
     proved require kept_pulls
 
+    kept_deliveries = tx.keeps_rule(
+      "a delivery never changes once it's entered",
+      deliveries.all_changes(before.deliveries, (_, was, now) => was is none or now is none),
+    )
+    proved require kept_deliveries
+
     kept_undo = tx.keeps_rule(
       "an issue's newest delivery is undone first",
       newest_is_undone_first(before, after),
@@ -56,6 +62,12 @@ pub State is saved_state.Stored {
 
   // A new release also tests this on the rows that it starts with.
   fn invariants(before: State, after: State, edit checks: saved_state.Checks) {
+    kept_sources = checks.keeps_rule(
+      "a copy comes from a delivery of its own series and issue",
+      pulls_have_deliveries(before, after),
+    )
+    proved require kept_sources
+
     adds_up = after.pulls.totals_match(
       before.pulls,
       key: pull => pull.delivery_id,
@@ -137,4 +149,18 @@ fn newest_is_undone_first(before: State, after: State) -> Bool {
       true
     }
   })
+}
+
+// This could be broken from either end: by saving a copy, or by taking its delivery away.
+fn pulls_have_deliveries(before: State, after: State) -> Bool {
+  after.pulls.all_changes(before.pulls, (key, was, pull) => {
+    id = pull?.delivery_id else return true
+    was?.delivery_id == id
+      or (after.deliveries.get(id) is some(delivery)
+        and delivery.series_id == key.1
+        and delivery.issue == key.2)
+  })
+    and after.deliveries.all_changes(before.deliveries, (id, was, _) => {
+      was is none or after.pulls.count_by(it => it.delivery, id) == 0
+    })
 }

@@ -82,6 +82,7 @@ fn State.set_aside(edit self, series_id: Str, issue: Int, copies: Quantity, pull
     invariant every key: PullKey {
       @pulls.row(key) == (old @pulls).row(key)
         or ((old @pulls).row(key) is none
+          and @pulls.row(key) == pull
           and any i in 0..served { key == (line[i].0.1, series_id, issue) })
     }
 

@@ -142,6 +142,38 @@ test "an issue's newest delivery is undone first" {
   expect broken_in(before, "sam", force_undo) == "an issue's newest delivery is undone first"
 }
 
+test "a delivery never changes once it's entered" {
+  expect broken_by("sam", shop => {
+    _ = shop.deliveries.update("first", delivery => {
+      match each(0..4) {
+        0 => delivery.issue = 2
+        1 => delivery.series_id = "moth"
+        2 => delivery.source = :shelf
+        else => delivery.clerk_id = "ann"
+      }
+    })
+  }) == "a delivery never changes once it's entered"
+}
+
+test "a copy comes from a delivery of its own series and issue" {
+  rule = "a copy comes from a delivery of its own series and issue"
+  var before = sample_shop()
+  before.catalog.insert("moth", Series { title: "Moth" })
+  before.follow(tx_for("ann"), "moth", Span { first: 1 })
+
+  // One copy of Night Ferry #2 arrives, and Ann is given something else in its place.
+  expect broken_in(before, "sam", shop => {
+    force_delivery(edit shop, "second", 2, 1, ["ann"])
+    pull = shop.pulls.get(("ann", "ferry", 2)) else panic("it was just set aside")
+    shop.pulls.remove(("ann", "ferry", 2))
+    shop.pulls.put(each(("ann", "ferry", 3), ("ann", "moth", 2)), pull)
+  }) == rule
+
+  stray = Pull { delivery_id: "nowhere", set_aside_at: Moment.epoch() }
+  expect broken_by("sam", shop => shop.pulls.put(("bo", "ferry", 1), stray)) == rule
+  expect broken_by("sam", shop => shop.deliveries.remove("first")) == rule
+}
+
 test "every copy is counted once" {
   extra = Pull { delivery_id: "first", set_aside_at: Moment.epoch() }
   expect broken_by("sam", shop => shop.pulls.put(("bo", "ferry", 1), extra))

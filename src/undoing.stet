@@ -27,18 +27,25 @@ fn State.has_later_delivery(self, id: Str, delivery: Delivery) -> Bool {
 pub fn State.undo_delivery(edit self, clerk: Staff, id: Str) {
   if @undo_refusal(clerk, id) is some(reason) { fail calls.invalid(reason) }
 
-  for key in @pulls.all_with_key(it => it.delivery, id).keys() {
-    // Only this delivery's copies go, and none of them has been picked up.
+  @take_back(id)
+  @deliveries.remove(id)
+}
+
+// Takes all of a delivery's copies out of the folders, and no others.
+fn State.take_back(edit self, id: Str) {
+  claim @pulls.rows_with(it => it.delivery, id).size() == 0
+  claim every key: PullKey {
+    was = (old @pulls).row(key)
+    @pulls.row(key) == if was?.delivery_id == id { none } else { was }
+  }
+
+  keys = @pulls.all_with_key(it => it.delivery, id).keys()
+  for done, key in keys {
+    invariant @pulls.rows_with(it => it.delivery, id).size() == keys.size - done
     invariant every other: PullKey {
-      @pulls.row(other) == (old @pulls).row(other)
-        or (@pulls.row(other) is none
-          and (old @pulls).row(other) is some(was)
-          and was.delivery_id == id
-          and was.picked_up_at is none)
+      @pulls.row(other) == if keys[..done].has(other) { none } else { (old @pulls).row(other) }
     }
 
     @pulls.remove(key)
   }
-
-  @deliveries.remove(id)
 }
