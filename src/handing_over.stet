@@ -8,6 +8,12 @@ pub fn State.mark_picked_up(edit self, _clerk: Staff, keys: [PullKey], at: Momen
       (@pulls.row(other) is none) == ((old @pulls).row(other) is none)
     }
 
+    invariant every other: PullKey {
+      @pulls.row(other)?.delivery_id == (old @pulls).row(other)?.delivery_id
+    }
+
+    invariant every id: Text { @in_folders(id) == old @in_folders(id) }
+
     _ = @pulls.update(key, pull => { pull.picked_up_at = at })
   }
 }

@@ -58,6 +58,11 @@ pub State is saved_state.Stored {
       newest_is_undone_first(before, after),
     )
     proved require kept_undo
+
+    // The `if` leaves out the tests that break a rule on purpose.
+    if not tx.skips_proof {
+      proved require if before.is_valid() { after.is_valid() }
+    }
   }
 
   // A new release also tests this on the rows that it starts with.
@@ -68,6 +73,7 @@ pub State is saved_state.Stored {
     )
     proved require kept_sources
 
+    // That no mutation breaks this one is proved as a part of `is_valid`.
     adds_up = after.pulls.totals_match(
       before.pulls,
       key: pull => pull.delivery_id,

@@ -86,6 +86,10 @@ fn State.set_aside(edit self, series_id: Str, issue: Int, copies: Quantity, pull
           and any i in 0..served { key == (line[i].0.1, series_id, issue) })
     }
 
+    invariant every id: Text {
+      @in_folders(id) == old @in_folders(id) + if id == pull.delivery_id { served } else { 0 }
+    }
+
     (_, reader_id) = line[served].0
     @pulls.insert((reader_id, series_id, issue), pull)
     served += 1

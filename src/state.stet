@@ -5,6 +5,7 @@ part ordering
 part rules
 part setting_aside
 part undoing
+part validity
 
 import calls
 import unicode

@@ -175,7 +175,10 @@ test "a copy comes from a delivery of its own series and issue" {
 }
 
 test "every copy is counted once" {
+  rule = "every copy is counted once"
   extra = Pull { delivery_id: "first", set_aside_at: Moment.epoch() }
-  expect broken_by("sam", shop => shop.pulls.put(("bo", "ferry", 1), extra))
-    == "every copy is counted once"
+  expect broken_by("sam", shop => shop.pulls.put(("bo", "ferry", 1), extra)) == rule
+
+  // This delivery says that two copies went into folders, and only Bo's did.
+  expect broken_by_delivery(1, 2, ["bo", "bo"]) == rule
 }

@@ -34,6 +34,10 @@ pub fn State.undo_delivery(edit self, clerk: Staff, id: Str) {
 // Takes all of a delivery's copies out of the folders, and no others.
 fn State.take_back(edit self, id: Str) {
   claim @pulls.rows_with(it => it.delivery, id).size() == 0
+  claim every other: Text {
+    @in_folders(other) == if other == id { 0 } else { old @in_folders(other) }
+  }
+
   claim every key: PullKey {
     was = (old @pulls).row(key)
     @pulls.row(key) == if was?.delivery_id == id { none } else { was }
@@ -42,10 +46,13 @@ fn State.take_back(edit self, id: Str) {
   keys = @pulls.all_with_key(it => it.delivery, id).keys()
   for done, key in keys {
     invariant @pulls.rows_with(it => it.delivery, id).size() == keys.size - done
+    invariant every other: Text { other == id or @in_folders(other) == old @in_folders(other) }
     invariant every other: PullKey {
       @pulls.row(other) == if keys[..done].has(other) { none } else { (old @pulls).row(other) }
     }
 
     @pulls.remove(key)
   }
+
+  proof none_in_folders(self, id)
 }

@@ -1,0 +1,49 @@
+// How the tables agree with one another. It's proved here that a new shop is valid, and in
+// rules.stet that every change keeps it so. None of this runs: `State.invariants` tests the same
+// things, on the rows that change and on those that a new release starts with.
+part of state
+
+pub spec fn State.is_valid(self) -> Bool { @copies_match_deliveries() and @copies_add_up() }
+
+pub proof fn new_shop_is_valid() { claim State {}.is_valid() }
+
+spec fn State.copies_match_deliveries(self) -> Bool {
+  every key: PullKey {
+    if @pulls.row(key) is some(pull) {
+      @deliveries.row(pull.delivery_id) is some(delivery)
+        and delivery.series_id == key.1
+        and delivery.issue == key.2
+    }
+  }
+}
+
+spec fn State.copies_add_up(self) -> Bool {
+  every id: Text { @in_folders(id) == (@deliveries.row(id)?.pulled else 0) }
+}
+
+// How many of a delivery's copies are on record in folders, whether or not they've been picked up.
+spec fn State.in_folders(self, delivery_id: Str) -> Int {
+  @pulls.sum(pull => if pull.delivery_id == delivery_id { 1 } else { 0 })
+}
+
+// The folders never have more copies than arrived, and the slip sends just the rest to the shelf.
+pub proof fn no_copy_is_lost_or_invented(shop: State, id: Str) {
+  require shop.is_valid()
+
+  claim if shop.deliveries.row(id) is some(delivery) {
+    delivery.for_shelf() >= 0 and shop.in_folders(id) + delivery.for_shelf() == delivery.copies
+  } else {
+    shop.in_folders(id) == 0
+  }
+}
+
+proof fn none_in_folders(shop: State, id: Str) {
+  require every key: PullKey { shop.pulls.row(key)?.delivery_id != id }
+  claim shop.in_folders(id) == 0
+
+  prove every entry in shop.pulls.contents().entry_list() {
+    shop.pulls.row(entry.key) == entry.value
+  }
+
+  prove every entry in shop.pulls.contents().entry_list() { entry.value.delivery_id != id }
+}
