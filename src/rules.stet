@@ -67,6 +67,12 @@ pub State is saved_state.Stored {
 
   // A new release also tests this on the rows that it starts with.
   fn invariants(before: State, after: State, edit checks: saved_state.Checks) {
+    kept_series = checks.keeps_rule(
+      "a series with followers or deliveries is in the catalog",
+      series_are_carried(before, after),
+    )
+    proved require kept_series
+
     kept_sources = checks.keeps_rule(
       "a copy comes from a delivery of its own series and issue",
       pulls_have_deliveries(before, after),
@@ -157,7 +163,21 @@ fn newest_is_undone_first(before: State, after: State) -> Bool {
   })
 }
 
-// This could be broken from either end: by saving a copy, or by taking its delivery away.
+// A reference can be broken from either end, so this and the next look at both.
+fn series_are_carried(before: State, after: State) -> Bool {
+  after.orders.all_changes(before.orders, (key, was, _) => {
+    was is not none or after.catalog.has(key.0)
+  })
+    and after.deliveries.all_new_values(
+      before.deliveries,
+      delivery => delivery.series_id,
+      id => after.catalog.has(id),
+    )
+    and after.catalog.all_changes(before.catalog, (id, _, series) => {
+      series is not none or not after.is_in_use(id)
+    })
+}
+
 fn pulls_have_deliveries(before: State, after: State) -> Bool {
   after.pulls.all_changes(before.pulls, (key, was, pull) => {
     id = pull?.delivery_id else return true

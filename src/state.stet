@@ -112,8 +112,21 @@ pub fn State.series(self, id: Str) -> Series {
   @catalog.get(id) else fail calls.not_found("The shop doesn't carry that series.")
 }
 
+pub spec fn State.has_received(self, series_id: Str, issue: Int) -> Bool {
+  any id: Text {
+    @deliveries.row(id) is some(delivery)
+      and delivery.series_id == series_id
+      and delivery.issue == issue
+  }
+}
+
 // The highest number that the shop has received.
 pub fn State.latest_issue(self, series_id: Str) -> IssueNumber? {
+  claim if result is some(latest) { @has_received(series_id, latest) }
+  claim every issue: Int {
+    if @has_received(series_id, issue) { result is some(latest) and issue <= latest }
+  }
+
   highest = @deliveries.all_by(it => it.issue).under(series_id).reversed().limit(1).values()
   highest.first()?.issue
 }

@@ -155,6 +155,26 @@ test "a delivery never changes once it's entered" {
   }) == "a delivery never changes once it's entered"
 }
 
+test "a series with followers or deliveries is in the catalog" {
+  rule = "a series with followers or deliveries is in the catalog"
+  var before = State {}
+  expect broken_in(before, "sam", shop => force_delivery(edit shop, "first", 1, 1, [])) == rule
+  expect broken_in(before, "ann", shop => {
+    shop.last_ticket = 1
+    put_order(edit shop, "ann", 1)
+  }) == rule
+
+  before.catalog.insert("ferry", Series { title: "Night Ferry" })
+  expect broken_in(before, "sam", shop => shop.catalog.remove("ferry")) is none
+  if each(true, false) {
+    put_order(edit before, "ann", 1)
+  } else {
+    force_delivery(edit before, "first", 1, 1, [])
+  }
+
+  expect broken_in(before, "sam", shop => shop.catalog.remove("ferry")) == rule
+}
+
 test "a copy comes from a delivery of its own series and issue" {
   rule = "a copy comes from a delivery of its own series and issue"
   var before = sample_shop()

@@ -3,9 +3,18 @@
 // things, on the rows that change and on those that a new release starts with.
 part of state
 
-pub spec fn State.is_valid(self) -> Bool { @copies_match_deliveries() and @copies_add_up() }
+pub spec fn State.is_valid(self) -> Bool {
+  @carries_what_is_used() and @copies_match_deliveries() and @copies_add_up()
+}
 
 pub proof fn new_shop_is_valid() { claim State {}.is_valid() }
+
+spec fn State.carries_what_is_used(self) -> Bool {
+  (every key: OrderKey { @orders.row(key) is none or @catalog.row(key.0) is not none })
+    and (every id: Text {
+      if @deliveries.row(id) is some(delivery) { @catalog.row(delivery.series_id) is not none }
+    })
+}
 
 spec fn State.copies_match_deliveries(self) -> Bool {
   every key: PullKey {
