@@ -12,13 +12,31 @@ pub fn own_folder(user: User) -> Folder {
 }
 
 pub fn State.folder_of(self, _clerk: Staff, reader_id: Str) -> Folder {
+  claim if succeeds { result.reader_id == reader_id }
+
   if not @labels.has(reader_id) { fail calls.not_found("There's no such reader.") }
   Folder { reader_id }
 }
 
 // ## One folder
 
+// A reader's own rows. Each function below claims its whole answer in terms of these, so it can
+// neither take in someone else's row nor leave out one of theirs. Only a proof can call them.
+pub spec fn State.order_of(self, reader_id: Str, series_id: Str) -> Order? {
+  @orders.row((series_id, reader_id))
+}
+
+pub spec fn State.copy_of(self, reader_id: Str, series_id: Str, issue: Int) -> Pull? {
+  @pulls.row((reader_id, series_id, issue))
+}
+
+pub spec fn State.has_crossed_off(self, reader_id: Str, series_id: Str, issue: Int) -> Bool {
+  @finds.row((reader_id, series_id, issue)) is not none
+}
+
 pub fn State.order_in(self, folder: Folder, series_id: Str) -> Order? {
+  claim result == @order_of(folder.reader_id, series_id)
+
   @orders.get((series_id, folder.reader_id))
 }
 
@@ -28,24 +46,77 @@ pub fn State.order_count(self, folder: Folder) -> Int {
 
 // The ids of the series that the reader follows, or has been given issues of.
 pub fn State.series_in(self, folder: Folder) -> List<Text> {
+  claim every id: Text {
+    result.has(id)
+      == (@order_of(folder.reader_id, id) is not none
+        or any issue: Int { @copy_of(folder.reader_id, id, issue) is not none })
+  }
+
+  ordered = @orders.all_with_key(it => it.reader, folder.reader_id).keys()
+  given = @pulls.all().under(folder.reader_id).keys()
+  prove every id: Text {
+    ordered.has((id, folder.reader_id)) == (@order_of(folder.reader_id, id) is not none)
+  }
+
+  prove every key in given { @copy_of(folder.reader_id, key.1, key.2) is not none }
+
   var ids = Set<Text>()
-  for key in @orders.all_with_key(it => it.reader, folder.reader_id).keys() { ids.add(key.0) }
-  for key in @pulls.all().under(folder.reader_id).keys() { ids.add(key.1) }
+  for done, key in ordered {
+    invariant every id: Text {
+      ids.has(id) == any i in 0..done { ordered[i].0 == id }
+    }
+
+    ids.add(key.0)
+  }
+
+  for done, key in given {
+    invariant every id: Text {
+      ids.has(id)
+        == (@order_of(folder.reader_id, id) is not none or any i in 0..done { given[i].1 == id })
+    }
+
+    ids.add(key.1)
+  }
+
   ids.keys()
 }
 
 pub fn State.pulls_in(self, folder: Folder, series_id: Str) -> List<(PullKey, Pull)> {
-  claim every (key, _) in result { key.0 == folder.reader_id }
+  claim every (key, pull) in result {
+    key.0 == folder.reader_id and key.1 == series_id and @copy_of(key.0, key.1, key.2) == pull
+  }
+
+  claim every issue: Int {
+    if @copy_of(folder.reader_id, series_id, issue) is some(pull) {
+      result.has(((folder.reader_id, series_id, issue), pull))
+    }
+  }
 
   @pulls.all().under((folder.reader_id, series_id)).to_list()
 }
 
 pub fn State.found_issues(self, folder: Folder, series_id: Str) -> List<Int> {
+  claim every issue: Int {
+    result.has(issue) == @has_crossed_off(folder.reader_id, series_id, issue)
+  }
+
   @finds.all().under((folder.reader_id, series_id)).keys().map(key => key.2)
 }
 
 pub fn State.waiting_in(self, folder: Folder) -> List<(PullKey, Pull)> {
-  claim every (key, pull) in result { key.0 == folder.reader_id and pull.picked_up_at is none }
+  claim every (key, pull) in result {
+    key.0 == folder.reader_id
+      and @copy_of(key.0, key.1, key.2) == pull
+      and pull.picked_up_at is none
+  }
+
+  claim every key: PullKey {
+    if key.0 == folder.reader_id
+        and @copy_of(key.0, key.1, key.2) is some(pull)
+        and pull.picked_up_at is none {
+      result.has((key, pull))
+    }
+  }
 
   @pulls.all_with_key(it => it.waiting, folder.reader_id).to_list()
 }

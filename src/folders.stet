@@ -31,6 +31,9 @@ export query my_run(user: User, db: State, series_id: Text) -> Run {
 }
 
 pub fn contents_of(db: State, folder: Folder) -> Contents {
+  // No folder is ever refused for naming a series that the shop no longer carries.
+  claim if db.is_valid() { succeeds }
+
   var all_runs = db.series_in(folder).map(series_id => run_in(db, folder, series_id))
   text_order.sort_by(edit all_runs, run => run.series.title)
   all_runs.sort_by(run => run.standing is none)  // Those that were dropped go last.
