@@ -64,12 +64,84 @@ fn run_in(db: State, folder: Folder, series_id: Str) -> Run {
 }
 
 pub fn stretches_in(db: State, folder: Folder, series_id: Str) -> List<Stretch> {
+  claim draws_run(result, db, folder.reader_id, series_id)
+
+  span = db.order_in(folder, series_id)?.span
+  latest = db.latest_issue(series_id)
+  prove every issue: Int {
+    db.has_reached(series_id, issue) == (latest is some(it) and issue <= it)
+  }
+
+  facts = runs.Facts { span, held: held_in(db, folder, series_id), latest }
+  prove every issue: Int {
+    facts.status(issue) == true_status(db, folder.reader_id, series_id, issue)
+  }
+
+  facts.stretches()
+}
+
+// The issues that a reader has, at home or in their folder.
+fn held_in(db: State, folder: Folder, series_id: Str) -> Map<Int, Status> {
+  claim every issue: Int {
+    result.get(issue) == how_held(db, folder.reader_id, series_id, issue)
+  }
+
+  (found, pulls) = (db.found_issues(folder, series_id), db.pulls_in(folder, series_id))
   var held = Map<Int, Status>()
-  for issue in db.found_issues(folder, series_id) { held[issue] = :found }
-  for ((_, _, issue), pull) in db.pulls_in(folder, series_id) {
+  for done, issue in found {
+    invariant every other: Int {
+      held.get(other) == if found[..done].has(other) { some(Status.found) } else { none }
+    }
+
+    held[issue] = :found
+  }
+
+  spec crossed_off = held
+  for done, ((_, _, issue), pull) in pulls {
+    invariant every other: Int {
+      held.get(other)
+        == if any i in 0..done { pulls[i].0.2 == other } {
+          how_held(db, folder.reader_id, series_id, other)
+        } else {
+          crossed_off.get(other)
+        }
+    }
+
     held[issue] = if pull.picked_up_at is none { :waiting } else { :picked_up }
   }
 
-  span = db.order_in(folder, series_id)?.span
-  runs.Facts { span, held, latest: db.latest_issue(series_id) }.stretches()
+  held
+}
+
+// ## What a reader should be shown, which the claims above compare with the code
+
+pub spec fn how_held(db: State, reader_id: Str, series_id: Str, issue: Int) -> Status? {
+  if db.copy_of(reader_id, series_id, issue) is some(pull) {
+    return if pull.picked_up_at is none { :waiting } else { :picked_up }
+  }
+
+  if db.has_crossed_off(reader_id, series_id, issue) { :found } else { none }
+}
+
+// An issue's status, from the brief and the saved rows. It's none if it's no part of the run.
+pub spec fn true_status(db: State, reader_id: Str, series_id: Str, issue: Int) -> Status? {
+  if how_held(db, reader_id, series_id, issue) is some(status) { return status }
+  span = try db.order_of(reader_id, series_id)?.span
+  if issue < span.first or (span.last is some(last) and issue > last) { return none }
+  if db.has_reached(series_id, issue) { return :missing }
+  is_next = issue == span.first or db.has_reached(series_id, issue - 1)
+  if span.last is not none or is_next { :to_come } else { none }
+}
+
+// Each issue of the run is drawn once, with its true status, and no other issue is.
+pub spec fn draws_run(stretches: [Stretch], db: State, reader_id: Str, series_id: Str) -> Bool {
+  runs.are_tidy(stretches)
+    and (every stretch in stretches {
+      every issue in stretch.first..=stretch.last {
+        true_status(db, reader_id, series_id, issue) == stretch.status
+      }
+    })
+    and (every issue: Int {
+      true_status(db, reader_id, series_id, issue) is none or runs.is_drawn(stretches, issue)
+    })
 }

@@ -12,6 +12,22 @@ pub table Status | label: Str {
 // Issues in a row that have the same status. An old series can have a thousand of them.
 pub data Stretch { key first: Int, last: Int, status: Status }
 
+pub spec fn is_drawn(stretches: [Stretch], issue: Int) -> Bool {
+  any stretch in stretches { stretch.first <= issue <= stretch.last }
+}
+
+// They go up in order, draw no issue twice, and are as long as they can be.
+pub spec fn are_tidy(stretches: [Stretch]) -> Bool {
+  (every stretch in stretches { stretch.first <= stretch.last })
+    and (every j in 0..stretches.size {
+      every i in 0..j {
+        stretches[i].last < stretches[j].first
+          and (stretches[i].last + 1 < stretches[j].first
+            or stretches[i].status != stretches[j].status)
+      }
+    })
+}
+
 pub data Facts {
   span: Span?,             // none if they've dropped the series
   held: Map<Int, Status>,  // the issues that they have, at home or in their folder
@@ -19,7 +35,7 @@ pub data Facts {
 }
 
 // Returns none for an issue that's no part of the run.
-fn Facts.status(self, issue: Int) -> Status? {
+pub fn Facts.status(self, issue: Int) -> Status? {
   claim if @held.has(issue) { result == @held.get(issue) }
   claim if not @held.has(issue) {
     (result == :missing)
@@ -41,6 +57,8 @@ fn Facts.status(self, issue: Int) -> Status? {
 
 // No issue outside this range has a status.
 fn Facts.bounds(self) -> (Int, Int) {
+  claim every issue: Int { @status(issue) is none or result.0 <= issue <= result.1 }
+
   var ends = @held.keys()
   if @span is some(span) {
     ends.push(span.first)
@@ -51,9 +69,26 @@ fn Facts.bounds(self) -> (Int, Int) {
 }
 
 pub fn Facts.stretches(self) -> List<Stretch> {
+  claim are_tidy(result)
+  claim every stretch in result {
+    every issue in stretch.first..=stretch.last { @status(issue) == stretch.status }
+  }
+
+  claim every issue: Int { @status(issue) is none or is_drawn(result, issue) }
+
   (lowest, highest) = @bounds()
   var found = List<Stretch>()
-  for issue in lowest..=highest {
+  for issue in lowest..highest + 1 {
+    invariant are_tidy(found)
+    invariant every stretch in found { stretch.last < issue }
+    invariant every stretch in found {
+      every drawn in stretch.first..=stretch.last { @status(drawn) == stretch.status }
+    }
+
+    invariant every earlier in lowest..issue {
+      @status(earlier) is none or is_drawn(found, earlier)
+    }
+
     status = @status(issue) else continue
     if found.last() is some(previous) and previous.status == status and previous.last == issue - 1 {
       found[found.size - 1].last = issue

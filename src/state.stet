@@ -120,6 +120,11 @@ pub spec fn State.has_received(self, series_id: Str, issue: Int) -> Bool {
   }
 }
 
+// Whether the shop has received this issue or a later one.
+pub spec fn State.has_reached(self, series_id: Str, issue: Int) -> Bool {
+  any received: Int { received >= issue and @has_received(series_id, received) }
+}
+
 // The highest number that the shop has received.
 pub fn State.latest_issue(self, series_id: Str) -> IssueNumber? {
   claim if result is some(latest) { @has_received(series_id, latest) }
