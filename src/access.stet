@@ -34,6 +34,11 @@ pub spec fn State.has_crossed_off(self, reader_id: Str, series_id: Str, issue: I
   @finds.row((reader_id, series_id, issue)) is not none
 }
 
+pub spec fn State.has_run(self, reader_id: Str, series_id: Str) -> Bool {
+  @order_of(reader_id, series_id) is not none
+    or any issue: Int { @copy_of(reader_id, series_id, issue) is not none }
+}
+
 pub fn State.order_in(self, folder: Folder, series_id: Str) -> Order? {
   claim result == @order_of(folder.reader_id, series_id)
 
@@ -46,11 +51,7 @@ pub fn State.order_count(self, folder: Folder) -> Int {
 
 // The ids of the series that the reader follows, or has been given issues of.
 pub fn State.series_in(self, folder: Folder) -> List<Text> {
-  claim every id: Text {
-    result.has(id)
-      == (@order_of(folder.reader_id, id) is not none
-        or any issue: Int { @copy_of(folder.reader_id, id, issue) is not none })
-  }
+  claim every id: Text { result.has(id) == @has_run(folder.reader_id, id) }
 
   ordered = @orders.all_with_key(it => it.reader, folder.reader_id).keys()
   given = @pulls.all().under(folder.reader_id).keys()

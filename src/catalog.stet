@@ -3,7 +3,7 @@ import calls { Edit, Seen }
 import extra/text_order
 import server/backend { Staff, Tx, User }
 import ../share/comics { Series }
-import ./roles { is_clerk }
+import ./roles { is_clerk, Role }
 import ./state { own_folder, State }
 
 pub data Listing { key id: Text, series: Series }
@@ -18,6 +18,10 @@ pub data Entry {
 }
 
 fn Entry.new(db: State, user: User, id: Str) -> Entry {
+  // Neither of these may tell a reader that someone else follows the series.
+  claim if succeeds { result.is_followed == (db.order_of(user.id, id) is not none) }
+  claim if succeeds and result.may_remove { user.role >= Role.clerk.rank() }
+
   latest_issue = db.latest_issue(id)
   Entry {
     listing: Listing { id, series: db.series(id) },

@@ -3,7 +3,7 @@ import calls { Seen }
 import fields
 import server/backend { Staff, Tx }
 import ./folders { Comic, Contents, PulledCopy }
-import ./state { PullKey, State }
+import ./state { State }
 
 pub data FolderSummary {
   reader_id: Text,
@@ -59,16 +59,14 @@ export mutation pick_up(
 
   seen.check_unchanged(current)
   leaving = current.filter(it => ticked.has(it.delivery_id))
-  db.mark_picked_up(clerk, leaving.map(key_of), tx.now)
+  db.mark_picked_up(clerk, leaving.map(it => it.key()), tx.now)
 }
 
 export mutation put_back(clerk: Staff, edit db: State, seen: Seen<PulledCopy>) {
   seen.check_unchanged(as_saved(db, clerk, seen.value))
-  db.mark_picked_up(clerk, [key_of(seen.value)], none)
+  db.mark_picked_up(clerk, [seen.value.key()], none)
 }
 
-fn key_of(pulled: PulledCopy) -> PullKey { (pulled.reader_id, pulled.series_id, pulled.issue) }
-
 fn as_saved(db: State, clerk: Staff, shown: PulledCopy) -> PulledCopy {
-  PulledCopy(key_of(shown), db.pull(clerk, key_of(shown)))
+  PulledCopy(shown.key(), db.pull(clerk, shown.key()))
 }

@@ -1,4 +1,6 @@
 // What's in a reader's folder, and how each of their runs stands.
+part true_folder
+
 import extra/text_order
 import server/backend { User }
 import ../share/comics { Series }
@@ -24,22 +26,80 @@ pub data Comic { pulled: PulledCopy, name: Text, series: Series, set_aside_at: M
 
 pub data Contents { reader: Reader, waiting: List<Comic>, runs: List<Run> }
 
-export query mine(user: User, db: State) -> Contents { contents_of(db, own_folder(user)) }
+export query mine(user: User, db: State) -> Contents {
+  claim if db.is_valid() { succeeds and is_folder_of(result, db, user.id) }
+
+  contents_of(db, own_folder(user))
+}
 
 export query my_run(user: User, db: State, series_id: Text) -> Run {
+  claim succeeds == (db.catalog.row(series_id) is not none)
+  claim if succeeds {
+    result.series_id == series_id and is_run_of(result, db, user.id)
+  }
+
   run_in(db, own_folder(user), series_id)
 }
 
 pub fn contents_of(db: State, folder: Folder) -> Contents {
   // No folder is ever refused for naming a series that the shop no longer carries.
   claim if db.is_valid() { succeeds }
+  claim if succeeds { is_folder_of(result, db, folder.reader_id) }
 
-  var all_runs = db.series_in(folder).map(series_id => run_in(db, folder, series_id))
-  text_order.sort_by(edit all_runs, run => run.series.title)
-  all_runs.sort_by(run => run.standing is none)  // Those that were dropped go last.
-  var waiting = db.waiting_in(folder).map(((key, pull)) => Comic(db, key, pull))
+  Contents {
+    reader: Reader(db, folder.reader_id),
+    waiting: comics_in(db, folder),
+    runs: runs_in(db, folder),
+  }
+}
+
+fn comics_in(db: State, folder: Folder) -> List<Comic> {
+  claim if db.is_valid() { succeeds }
+  claim if succeeds { lists_waiting(result, db, folder.reader_id) }
+
+  pulls = db.waiting_in(folder)
+  prove if db.is_valid() {
+    every (key, _) in pulls { db.catalog.row(key.1) is not none }
+  }
+
+  var waiting = List<Comic>()
+  for done, (key, pull) in pulls {
+    invariant waiting.size == done and every i in 0..done { waiting[i].pulled.key() == pulls[i].0 }
+
+    waiting.push(Comic(db, key, pull))
+  }
+
+  prove lists_waiting(waiting, db, folder.reader_id)
+  spec unsorted = waiting
   text_order.sort_by(edit waiting, comic => comic.series.title)
-  Contents { reader: Reader(db, folder.reader_id), waiting, runs: all_runs }
+  prove every comic in waiting { unsorted.has(comic) }
+  prove every comic in unsorted { waiting.has(comic) }
+  waiting
+}
+
+fn runs_in(db: State, folder: Folder) -> List<Run> {
+  claim if db.is_valid() { succeeds }
+  claim if succeeds { lists_runs(result, db, folder.reader_id) }
+
+  ids = db.series_in(folder)
+  prove if db.is_valid() {
+    every id in ids { db.catalog.row(id) is not none }
+  }
+
+  var all_runs = List<Run>()
+  for done, id in ids {
+    invariant all_runs.size == done and every i in 0..done {
+      all_runs[i].series_id == ids[i] and is_run_of(all_runs[i], db, folder.reader_id)
+    }
+
+    all_runs.push(run_in(db, folder, id))
+  }
+
+  prove lists_runs(all_runs, db, folder.reader_id)
+  text_order.sort_by(edit all_runs, run => run.series.title)
+  prove lists_runs(all_runs, db, folder.reader_id)
+  all_runs.sort_by(run => run.standing is none)  // Those that were dropped go last.
+  all_runs
 }
 
 pub fn PulledCopy.new(key: PullKey, pull: Pull) -> PulledCopy {
@@ -48,13 +108,23 @@ pub fn PulledCopy.new(key: PullKey, pull: Pull) -> PulledCopy {
   PulledCopy { reader_id, series_id, issue, delivery_id, picked_up_at }
 }
 
+pub fn PulledCopy.key(self) -> PullKey { (@reader_id, @series_id, @issue) }
+
 pub fn Comic.new(db: State, key: PullKey, pull: Pull) -> Comic {
+  claim succeeds == (db.catalog.row(key.1) is not none)
+  claim if succeeds { result.pulled.key() == key }
+
   pulled = PulledCopy(key, pull)
   series = db.series(pulled.series_id)
   Comic { pulled, name: "{series.title} #{pulled.issue}", series, set_aside_at: pull.set_aside_at }
 }
 
 fn run_in(db: State, folder: Folder, series_id: Str) -> Run {
+  claim succeeds == (db.catalog.row(series_id) is not none)
+  claim if succeeds {
+    result.series_id == series_id and is_run_of(result, db, folder.reader_id)
+  }
+
   Run {
     series_id,
     series: db.series(series_id),
@@ -111,37 +181,4 @@ fn held_in(db: State, folder: Folder, series_id: Str) -> Map<Int, Status> {
   }
 
   held
-}
-
-// ## What a reader should be shown, which the claims above compare with the code
-
-pub spec fn how_held(db: State, reader_id: Str, series_id: Str, issue: Int) -> Status? {
-  if db.copy_of(reader_id, series_id, issue) is some(pull) {
-    return if pull.picked_up_at is none { :waiting } else { :picked_up }
-  }
-
-  if db.has_crossed_off(reader_id, series_id, issue) { :found } else { none }
-}
-
-// An issue's status, from the brief and the saved rows. It's none if it's no part of the run.
-pub spec fn true_status(db: State, reader_id: Str, series_id: Str, issue: Int) -> Status? {
-  if how_held(db, reader_id, series_id, issue) is some(status) { return status }
-  span = try db.order_of(reader_id, series_id)?.span
-  if issue < span.first or (span.last is some(last) and issue > last) { return none }
-  if db.has_reached(series_id, issue) { return :missing }
-  is_next = issue == span.first or db.has_reached(series_id, issue - 1)
-  if span.last is not none or is_next { :to_come } else { none }
-}
-
-// Each issue of the run is drawn once, with its true status, and no other issue is.
-pub spec fn draws_run(stretches: [Stretch], db: State, reader_id: Str, series_id: Str) -> Bool {
-  runs.are_tidy(stretches)
-    and (every stretch in stretches {
-      every issue in stretch.first..=stretch.last {
-        true_status(db, reader_id, series_id, issue) == stretch.status
-      }
-    })
-    and (every issue: Int {
-      true_status(db, reader_id, series_id, issue) is none or runs.is_drawn(stretches, issue)
-    })
 }
