@@ -1,12 +1,12 @@
 import server/access_test { Customer }
-import server/scenarios { anonymous }
+import server/scenarios { TestClient, anonymous }
 import server/two_worlds
 import ../share/comics { Span }
 import ./account { joined, signed_in }
 import ./main { play }
 import ./orders
 import ./people { invited }
-import ./shop { add_series, deliver, drop_series, follow, open_shop, picking_up_all }
+import ./shop { add_series, deliver, drop_series, follow, follower, open_shop, picking_up_all }
 
 // This fails if a user can see or change what's another's, or use what's only for staff. It finds
 // each export by itself. The catalog is everyone's, and so are its ids.
@@ -35,6 +35,7 @@ test "only staff can tell what a member's email address is" with scenarios {
       () => owner.post_call(Server.people.invite("Ann", "ann@example.com", :reader)),
       () => owner.post_call(Server.people.invite("Ann", "amy@example.com", :reader)),
     )
+    follow_and_drop(bo, add_series(owner, "Night Ferry"))
   })
 }
 
@@ -55,6 +56,74 @@ test "no reader can tell what's in another's order or folder" with scenarios {
     drop_series(bo, ferry)
     follow(bo, ferry, first: 1)
   })
+}
+
+// Bo lacks the same issues as Ann, and there are copies enough for both, so that what he's given
+// doesn't depend on her.
+test "no reader can tell what another has crossed off" with scenarios {
+  set_time_limit(5m)
+  two_worlds.run(play, worlds => {
+    (clerk, ferry) = open_shop()
+    (ann, bo, cy) = (follower("ann", ferry), follower("bo", ferry), joined("cy"))
+    _ = worlds.secretly(owner: ann, outsiders: [bo, cy], () => {
+      for issue in 1..=2 { ann.send(Server.orders.mark_found(ferry, issue)) }
+      ann.post_call(Server.orders.mark_found(ferry, 3))
+    })
+
+    _ = deliver(clerk, ferry, 3, 2)
+    for outsider in [bo, cy] {
+      _ = outsider.post_call(Server.orders.mark_found(ferry, 2))
+      _ = outsider.post_call(Server.orders.unmark_found(ferry, 1))
+    }
+
+    follow_and_drop(cy, ferry)
+  })
+}
+
+test "no reader can tell what another has picked up" with scenarios {
+  set_time_limit(5m)
+  two_worlds.run(play, worlds => {
+    (clerk, ferry) = open_shop()
+    (ann, bo, cy) = (follower("ann", ferry), follower("bo", ferry), joined("cy"))
+    _ = (deliver(clerk, ferry, 1, 2), deliver(clerk, ferry, 2, 1))
+    picking_up = picking_up_all(ann)
+    _ = worlds.secretly(owner: ann, outsiders: [bo, cy], () => clerk.post_call(picking_up))
+    for outsider in [bo, cy] {
+      for issue in 1..=2 {
+        _ = outsider.post_call(Server.orders.mark_found(ferry, issue))
+      }
+    }
+
+    follow_and_drop(cy, ferry)
+  })
+}
+
+// Ann is behind Bo in line for Night Ferry, and would be Moth's only follower. A reader who follows
+// a series is told their place in its line, so Bo doesn't try that.
+test "no reader can tell that someone follows a series, unless they're ahead in line"
+    with scenarios {
+  set_time_limit(5m)
+  two_worlds.run(
+    play,
+    worlds => {
+      (clerk, ferry) = open_shop()
+      (moth, ann, bo) = (add_series(clerk, "Moth"), joined("ann"), follower("bo", ferry))
+      _ = worlds.secretly(owner: ann, outsiders: [bo], () => {
+        follow(ann, ferry)
+        ann.post_call(Server.orders.follow(moth, Span { first: 1 }))
+      })
+
+      _ = deliver(clerk, ferry, 1, 2)
+      follow_and_drop(bo, add_series(clerk, "Ash"))
+    },
+    except: ["POST /_calls/orders/follow"],
+  )
+}
+
+// This shows two_worlds what a call to drop looks like, since it can't make one up.
+fn follow_and_drop(reader: TestClient, series_id: Str) {
+  follow(reader, series_id)
+  drop_series(reader, series_id)
 }
 
 // List what a lower role may use after `except`, so that a route that's added later is refused too.
