@@ -152,6 +152,8 @@ pub fn State.readers_served_by(self, _clerk: Staff, delivery_id: Str) -> List<Te
 }
 
 pub fn State.readers_in_line(self, _clerk: Staff, series_id: Str, issue: Int) -> List<Text> {
+  claim result.size == @count_lacking(series_id, issue)
+
   @line_for(series_id, issue).map(((key, _)) => key.1)
 }
 
@@ -172,6 +174,10 @@ pub fn State.deliveries_of_series(self, _clerk: Staff, series_id: Str) -> List<D
 
 // Each follower's id and order, with the longest-standing first.
 pub fn State.followers_of(self, _clerk: Staff, series_id: Str) -> List<(Text, Order)> {
+  claim every issue: Int {
+    result.count(((id, _)) => @is_owed(id, series_id, issue)) == @count_lacking(series_id, issue)
+  }
+
   @orders_for(series_id)
     .sorted_by(((_, order)) => order.ticket)
     .map(((key, order)) => (key.1, order))

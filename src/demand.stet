@@ -12,12 +12,28 @@ pub data Follower { reader: Reader, span: Span, since: Moment, stretches: List<S
 
 // The longest-standing come first.
 export query followers(clerk: Staff, db: State, series_id: Text) -> List<Follower> {
-  db.followers_of(clerk, series_id).map(((reader_id, order)) => Follower {
+  claim if succeeds {
+    every it in result { folders.draws_run(it.stretches, db, it.reader.id, series_id) }
+  }
+
+  claim if succeeds {
+    every issue: Int {
+      result.count(it => db.is_owed(it.reader.id, series_id, issue))
+        == db.count_lacking(series_id, issue)
+    }
+  }
+
+  line = db.followers_of(clerk, series_id)
+  shown = line.map(((reader_id, order)) => Follower {
     reader: Reader(db, reader_id),
     span: order.span,
     since: order.since,
     stretches: folders.stretches_in(db, db.folder_of(clerk, reader_id), series_id),
   })
+
+  prove every i in 0..line.size { shown[i].reader.id == line[i].0 }
+  prove shown.map(it => it.reader.id) == line.map(it => it.0)
+  shown
 }
 
 // Issues in a row, of each of which the shop needs the same number of copies. `shelved` is how many
@@ -41,21 +57,100 @@ fn Need.new(series_id: Str, series: Series, issue: Int, copies: Int, shelved: In
 
 pub data Needs { gaps: List<Need> = [], next_issues: List<Need> = [] }
 
+// How many copies of one issue these rows ask for.
+pub spec fn asked_for(rows: [Need], series_id: Str, issue: Int) -> Int {
+  rows.sum(row => if row.series_id == series_id and row.first <= issue <= row.last {
+    row.copies
+  } else {
+    0
+  })
+}
+
+// One copy for each follower who lacks the issue, once the shop has received it or a later one.
+pub spec fn true_gap(db: State, series_id: Str, issue: Int) -> Int {
+  if issue >= 0 and db.has_reached(series_id, issue) {
+    db.count_lacking(series_id, issue)
+  } else {
+    0
+  }
+}
+
 export query needs(clerk: Staff, db: State) -> Needs {
+  claim if succeeds {
+    every id: Text {
+      every issue: Int {
+        asked_for(result.gaps, id, issue)
+          == if db.catalog.row(id) is none { 0 } else { true_gap(db, id, issue) }
+      }
+    }
+  }
+
+  claim if succeeds {
+    every row in result.next_issues { is_for_next_issue(row, db) }
+  }
+
   var catalog = db.catalog.all().to_list(), found = Needs {}
   text_order.sort_by(edit catalog, ((_, series)) => series.title)
-  for (series_id, series) in catalog {
-    shelf = shelf_counts(db.deliveries_of_series(clerk, series_id))
-    for issue, copies in gap_counts(db, clerk, series_id) {
-      add_need(edit found.gaps, Need(series_id, series, issue, copies, shelf.get(issue) else 0))
+  prove every id: Text {
+    (db.catalog.row(id) is not none) == any i in 0..catalog.size { catalog[i].0 == id }
+  }
+
+  prove every j in 0..catalog.size {
+    every i in 0..j { catalog[i].0 != catalog[j].0 }
+  }
+
+  for done, (series_id, series) in catalog {
+    invariant every id: Text {
+      every issue: Int {
+        asked_for(found.gaps, id, issue)
+          == if any i in 0..done { catalog[i].0 == id } { true_gap(db, id, issue) } else { 0 }
+      }
     }
 
+    invariant every row in found.next_issues { is_for_next_issue(row, db) }
+
+    found.gaps.append(gap_rows(db, clerk, series_id, series))
     next = awaited_issue(db, clerk, series_id)
     copies = db.readers_in_line(clerk, series_id, next).size
-    add_need(edit found.next_issues, Need(series_id, series, next, copies))
+    if copies > 0 {
+      found.next_issues.push(Need(series_id, series, next, copies))
+    }
   }
 
   found
+}
+
+pub spec fn is_for_next_issue(row: Need, db: State) -> Bool {
+  row.first == row.last
+    and not db.has_reached(row.series_id, row.first)
+    and row.copies == db.count_lacking(row.series_id, row.first)
+}
+
+fn gap_rows(db: State, clerk: Staff, series_id: Str, series: Series) -> List<Need> {
+  claim if succeeds {
+    every id: Text {
+      every issue: Int {
+        asked_for(result, id, issue) == if id == series_id { true_gap(db, id, issue) } else { 0 }
+      }
+    }
+  }
+
+  shelf = shelf_counts(db.deliveries_of_series(clerk, series_id))
+  counts = gap_counts(db, clerk, series_id)
+  var rows = List<Need>()
+  for issue, copies in counts {
+    invariant every row in rows { row.first <= row.last }
+    invariant every id: Text {
+      every other: Int {
+        asked_for(rows, id, other)
+          == if id == series_id and 0 <= other < issue { counts[other] } else { 0 }
+      }
+    }
+
+    add_need(edit rows, Need(series_id, series, issue, copies, shelf.get(issue) else 0))
+  }
+
+  rows
 }
 
 // A series that's new to the shop needn't be at #1, so until a copy comes, this goes by the orders.
@@ -66,15 +161,78 @@ fn awaited_issue(db: State, clerk: Staff, series_id: Str) -> Int {
 
 // How many followers are missing each issue, by its number.
 fn gap_counts(db: State, clerk: Staff, series_id: Str) -> List<Int> {
+  claim if succeeds {
+    every issue: Size { (issue < result.size) == db.has_reached(series_id, issue) }
+  }
+
+  claim if succeeds {
+    every issue in 0..result.size { result[issue] == db.count_lacking(series_id, issue) }
+  }
+
   latest = db.latest_issue(series_id) else return []
+  line = followers(clerk, db, series_id)
   var counts = List.filled(latest + 1, 0)
-  for follower in followers(clerk, db, series_id) {
-    for gap in follower.stretches.filter(it => it.status is :missing) {
-      for issue in gap.first..=gap.last { counts[issue] += 1 }
+  for done, follower in line {
+    invariant counts.size == latest + 1
+    invariant every issue in 0..counts.size {
+      counts[issue] == line[..done].count(it => db.is_owed(it.reader.id, series_id, issue))
     }
+
+    prove every issue in 0..counts.size {
+      shows_missing(follower.stretches, issue) == db.is_owed(follower.reader.id, series_id, issue)
+    } by {
+      gaps_are_what_is_owed(follower.stretches, db, follower.reader.id, series_id, issue)
+    }
+
+    count_gaps(edit counts, follower.stretches)
   }
 
   counts
+}
+
+spec fn shows_missing(stretches: [Stretch], issue: Int) -> Bool {
+  any stretch in stretches {
+    stretch.status is :missing and stretch.first <= issue <= stretch.last
+  }
+}
+
+proof fn gaps_are_what_is_owed(
+  stretches: [Stretch],
+  db: State,
+  reader_id: Str,
+  series_id: Str,
+  issue: Size,
+) {
+  require folders.draws_run(stretches, db, reader_id, series_id)
+  claim shows_missing(stretches, issue)
+    == (db.is_owed(reader_id, series_id, issue) and db.has_reached(series_id, issue))
+}
+
+// Adds one to the count of each issue that's missing from this run.
+fn count_gaps(edit counts: List<Int>, run: [Stretch]) {
+  proved require runs.are_tidy(run)
+  claim counts.size == old counts.size
+  claim every issue in 0..counts.size {
+    counts[issue] == (old counts)[issue] + if shows_missing(run, issue) { 1 } else { 0 }
+  }
+
+  for done, gap in run {
+    invariant counts.size == old counts.size
+    invariant every issue in 0..counts.size {
+      counts[issue] == (old counts)[issue] + if shows_missing(run[..done], issue) { 1 } else { 0 }
+    }
+
+    if gap.status is not :missing { continue }
+    spec earlier = counts
+    for issue in gap.first..gap.last + 1 {
+      invariant counts.size == earlier.size
+      invariant every i in 0..counts.size {
+        counts[i] == earlier[i] + if gap.first <= i < issue { 1 } else { 0 }
+      }
+
+      counts[issue] += 1
+    }
+  }
 }
 
 // Copies that a clerk took from the shelf were counted when they went there, if the app knew of
@@ -92,6 +250,16 @@ fn shelf_counts(deliveries: [Delivery]) -> Map<Int, Int> {
 
 // Extends the last row instead, if that says the same of the issue before.
 fn add_need(edit rows: List<Need>, need: Need) {
+  proved require need.first == need.last and every row in rows { row.first <= row.last }
+  claim every row in rows { row.first <= row.last }
+  claim every id: Text {
+    every issue: Int {
+      asked_for(rows, id, issue)
+        == asked_for(old rows, id, issue)
+          + if id == need.series_id and issue == need.first { need.copies } else { 0 }
+    }
+  }
+
   if need.copies == 0 { return }
   if rows.last() is some(previous)
       and previous == Need { ..need, first: previous.first, last: need.first - 1 } {
