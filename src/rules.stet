@@ -59,6 +59,13 @@ pub State is saved_state.Stored {
     )
     proved require kept_undo
 
+    // That goes by ids. The store says that they sort by age, which a proof doesn't know.
+    is_newest = deliveries.all_changes(before.deliveries, (id, _, now) => {
+      if now is some(delivery) { not after.has_later_delivery(id, delivery) } else { true }
+    })
+
+    tx.guard_rule("a new delivery comes after its issue's others", is_newest)
+
     // The `if` leaves out the tests that break a rule on purpose.
     if not tx.skips_proof {
       proved require if before.is_valid() { after.is_valid() }

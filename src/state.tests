@@ -142,6 +142,12 @@ test "an issue's newest delivery is undone first" {
   expect broken_in(before, "sam", force_undo) == "an issue's newest delivery is undone first"
 }
 
+test "a new delivery comes after its issue's others" {
+  expect broken_by("sam", shop => force_delivery(edit shop, "earlier", 2, 1, ["ann"])) is none
+  expect broken_by("sam", shop => force_delivery(edit shop, "earlier", 1, 1, ["bo"]))
+    == "a new delivery comes after its issue's others"
+}
+
 test "a delivery never changes once it's entered" {
   expect broken_by("sam", shop => {
     _ = shop.deliveries.update("first", delivery => {

@@ -20,6 +20,14 @@ pub fn State.undo_refusal(self, clerk: Staff, id: Str) -> Str? {
 // A later delivery passed over the readers whom this one served. If they lost their copies now,
 // newer followers would have been served ahead of them. Ids sort in the order that they were made.
 fn State.has_later_delivery(self, id: Str, delivery: Delivery) -> Bool {
+  // The rules and the code both call this, so only this claim would notice a mistake in it.
+  claim result == any other_id: Text {
+    other_id > id
+      and @deliveries.row(other_id) is some(other)
+      and other.series_id == delivery.series_id
+      and other.issue == delivery.issue
+  }
+
   same_issue = @deliveries.all_with_key(it => it.issue, (delivery.series_id, delivery.issue))
   same_issue.keys().any(other_id => other_id > id)
 }
