@@ -3,17 +3,22 @@ part of state
 
 // With none, the copies are waiting again, for when a clerk has marked the wrong ones.
 pub fn State.mark_picked_up(edit self, _clerk: Staff, keys: [PullKey], at: Moment?) {
-  for key in keys {
-    invariant every other: PullKey {
-      (@pulls.row(other) is none) == ((old @pulls).row(other) is none)
-    }
+  // Just these copies are marked, and nothing else about them changes.
+  claim every key: PullKey {
+    @pulls.row(key) == marked((old @pulls).row(key), keys.has(key), at)
+  }
 
+  for done, key in keys {
     invariant every other: PullKey {
-      @pulls.row(other)?.delivery_id == (old @pulls).row(other)?.delivery_id
+      @pulls.row(other) == marked((old @pulls).row(other), keys[..done].has(other), at)
     }
 
     invariant every id: Text { @in_folders(id) == old @in_folders(id) }
 
     _ = @pulls.update(key, pull => { pull.picked_up_at = at })
   }
+}
+
+pub spec fn marked(row: Pull?, is_chosen: Bool, at: Moment?) -> Pull? {
+  if is_chosen and row is some(pull) { Pull { ..pull, picked_up_at: at } } else { row }
 }

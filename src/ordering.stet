@@ -2,6 +2,10 @@
 part of state
 
 pub fn State.follow(edit self, tx: Tx, series_id: Str, span: Span) {
+  claim succeeds
+    == ((old @catalog).row(series_id) is not none and old @order_of(tx.user_id, series_id) is none)
+  claim if succeeds { @order_of(tx.user_id, series_id)?.span == span }
+
   title = @series(series_id).title
   if @orders.has((series_id, tx.user_id)) { fail calls.invalid("You already follow {title}.") }
 
@@ -19,7 +23,19 @@ pub fn State.drop_order(edit self, tx: Tx, series_id: Str) {
 
 // For a reader who has left, so that scarce copies stop going to a folder that nobody will collect.
 pub fn State.drop_all_orders(edit self, _clerk: Staff, reader_id: Str) {
-  for key in @orders.all_with_key(it => it.reader, reader_id).keys() { @orders.remove(key) }
+  // The rules let a clerk end anyone's order, so they wouldn't notice if this ended the wrong ones.
+  claim every key: OrderKey {
+    @orders.row(key) == if key.1 == reader_id { none } else { (old @orders).row(key) }
+  }
+
+  keys = @orders.all_with_key(it => it.reader, reader_id).keys()
+  for done, key in keys {
+    invariant every other: OrderKey {
+      @orders.row(other) == if keys[..done].has(other) { none } else { (old @orders).row(other) }
+    }
+
+    @orders.remove(key)
+  }
 }
 
 // For an issue that the reader got somewhere else, so that they aren't given a second.

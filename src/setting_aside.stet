@@ -72,6 +72,16 @@ pub fn State.receive(
   copies: Quantity,
   source: Source,
 ) -> Text {
+  // A shop that refused every delivery, or saved some other one, would keep all the rules too.
+  claim succeeds == ((old @catalog).row(series_id) is not none)
+  claim if succeeds {
+    @deliveries.row(result) is some(saved)
+      and saved.series_id == series_id
+      and saved.issue == issue
+      and saved.copies == copies
+      and saved.source == source
+  }
+
   _ = @series(series_id)
   id = tx.new_id()
   pulled = @set_aside(series_id, issue, copies, Pull { delivery_id: id, set_aside_at: tx.now })

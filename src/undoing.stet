@@ -33,6 +33,17 @@ fn State.has_later_delivery(self, id: Str, delivery: Delivery) -> Bool {
 }
 
 pub fn State.undo_delivery(edit self, clerk: Staff, id: Str) {
+  claim succeeds
+    == ((old @deliveries).row(id) is some(delivery)
+      and not old @has_later_delivery(id, delivery)
+      and every key: PullKey {
+        if (old @pulls).row(key) is some(pull) and pull.delivery_id == id {
+          pull.picked_up_at is none
+        }
+      })
+
+  claim if succeeds { @deliveries.row(id) is none }
+
   if @undo_refusal(clerk, id) is some(reason) { fail calls.invalid(reason) }
 
   @take_back(id)
