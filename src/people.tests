@@ -1,6 +1,7 @@
 import test_tabs { open_tab }
 import server/scenarios { TestClient, anonymous, checkpoint }
 import ./account { mailed_code, signed_in }
+import ./counter
 import ./main { play }
 import ./people
 import ./reset
@@ -60,5 +61,15 @@ test "an owner can disable another, even the first, but not themselves" with sce
     ann.send(Server.people.set_disabled(id_of(ann, "owner"), true))
     expect first.send(Server.people.list()) fails e and e.kind is :signed_out
     expect ann.send(Server.people.set_disabled(ann_id, true)) fails e and e.kind is :forbidden
+  })
+}
+
+test "an invitation can be withdrawn, with its folder, until it's been accepted" with scenarios {
+  play(() => {
+    ((_, ann_id), owner) = (invited("ann"), signed_in("owner"))
+    owner.send(Server.people.invite("bo", "bo@example.com", :reader))
+    owner.send(Server.people.withdraw(id_of(owner, "bo")))
+    expect owner.send(Server.people.withdraw(ann_id)) fails e and e.code == "in_use"
+    expect owner.send(Server.counter.list()).map(it => it.name).sorted() == ["Shop Owner", "ann"]
   })
 }

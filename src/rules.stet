@@ -15,6 +15,9 @@ pub State is saved_state.Stored {
     only_own_name = labels.all_changes(before.labels, (id, _, _) => id == tx.user_id)
     tx.guard_rule("only a clerk can set someone else's name", is_clerk or only_own_name)
 
+    // Only an invitation that was never accepted can be withdrawn, which a proof can't see.
+    tx.guard_rule("a folder with orders or copies keeps its label", labels_are_kept(before, after))
+
     same_catalog = catalog.all_changes(before.catalog, (_, _, _) => false)
     kept_catalog = tx.keeps_rule("only a clerk can change the catalog", is_clerk or same_catalog)
     proved require kept_catalog
@@ -97,6 +100,13 @@ pub State is saved_state.Stored {
     )
     checks.guard_rule("every copy is counted once", adds_up)
   }
+}
+
+fn labels_are_kept(before: State, after: State) -> Bool {
+  after.labels.all_changes(before.labels, (id, _, label) => {
+    label is not none
+      or (after.orders.count_by(it => it.reader, id) == 0 and after.pulls.count_under(id) == 0)
+  })
 }
 
 // A clerk can only end someone's orders, which happens when they disable the account.

@@ -63,6 +63,15 @@ test "only a clerk can set someone else's name" {
     == "only a clerk can set someone else's name"
 }
 
+test "a folder with orders or copies keeps its label" {
+  var before = sample_shop()
+  before.drop_order(tx_for("ann"), "ferry")
+  for reader_id in ["ann", "bo", "di"] { before.set_name(reader_id, "A reader") }
+  expect broken_in(before, "sam", shop => shop.labels.remove("di")) is none
+  expect broken_in(before, "sam", shop => shop.labels.remove(each("ann", "bo")))
+    == "a folder with orders or copies keeps its label"
+}
+
 test "only a clerk can change the catalog" {
   renamed = Series { title: "Day Ferry" }
   expect broken_by("sam", shop => shop.catalog.put("ferry", renamed)) is none
