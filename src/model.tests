@@ -1,14 +1,17 @@
 // Plays made-up days at the shop on the real server and on a plain model of the brief, and compares
-// what every reader is shown after each step. The model shares no code with the server.
-import calls { Edit }
+// what the readers and the clerk are shown after each step. The model shares no code with the
+// server.
+import calls { Edit, Seen }
 import server/scenarios { TestClient, power_loss, start }
-import ../share/comics { Span }
+import ../share/comics { Source, Span }
 import ./account { joined }
-import ./deliveries
+import ./counter
+import ./deliveries { Arrival }
+import ./demand
 import ./folders
 import ./main { play }
 import ./orders
-import ./shop { deliver, drop_series, follow, open_shop, picking_up_all, standing }
+import ./shop { add_series, drop_series, follow, open_shop, picking_up_all, standing }
 
 with scenarios
 
@@ -16,91 +19,138 @@ type Who = ann | bo | cy
 type Issue = Int where 1 <= it <= 3
 type Copies = Int where 1 <= it <= 4
 
+// These are in the order of their titles.
+table Book | title: Str {
+  moth     | "Moth"
+  ferry    | "Night Ferry"
+}
+
+data Comic { book: Book, issue: Issue }
+
+fn all_comics() -> List<Comic> {
+  Book.all.flat_map(book => [1, 2, 3].map(issue => Comic { book, issue }))
+}
+
 type Step =
-  | order(Who, Issue, Issue?)  // follows the series, or changes the order
-  | drop(Who)
-  | find(Who, Issue)
-  | arrive(Issue, Copies)
+  | order(Who, Book, Issue, Issue?)  // follows the series, or changes the order
+  | drop(Who, Book)
+  | find(Who, Comic)
+  | lose(Who)  // takes back the first issue that they crossed off
+  | arrive(Comic, Copies, Source)
+  | arrive_again(Copies, Source)  // more of whatever came last
   | pick_up(Who)
+  | put_back(Who)
   | undo_latest
+  | undo_oldest
   | power_cut
 
-type Steps = List<Step> where 8 <= it.size <= 24
+type Steps = List<Step> where 16 <= it.size <= 40
 
-data Wish { who: Who, first: Int, last: Int }
-data Held { who: Who, issue: Int, status: Text, delivery_id: Text = "" }
+data Wish { who: Who, book: Book, first: Int, last: Int }
+data Held { who: Who, comic: Comic, status: Text, delivery_id: Text = "" }
+data Parcel { id: Text, comic: Comic, from_shelf: Int, to_shelf: Int }
 
 data Model {
-  line: List<Wish> = [],  // longest-standing first
+  wishes: List<Wish> = [],  // longest-standing first
   held: List<Held> = [],
-  arrived: List<(Text, Int)> = [],  // each delivery's id and issue
+  arrived: List<Parcel> = [],  // oldest first
 }
 
-fn Model.lacks(self, who: Who, issue: Int) -> Bool {
-  @line.any(it => it.who == who and it.first <= issue <= it.last)
-    and not @held.any(it => it.who == who and it.issue == issue)
+fn Model.followers(self, book: Book) -> List<Who> {
+  @wishes.filter(it => it.book == book).map(it => it.who)
 }
 
-fn Model.status(self, who: Who, issue: Int) -> Text {
-  if @held.first_where(it => it.who == who and it.issue == issue) is some(held) {
+fn Model.lacks(self, who: Who, comic: Comic) -> Bool {
+  @wishes.any(it => it.who == who and it.book == comic.book and it.first <= comic.issue <= it.last)
+    and not @held.any(it => it.who == who and it.comic == comic)
+}
+
+fn Model.line(self, comic: Comic) -> List<Who> {
+  @followers(comic.book).filter(who => @lacks(who, comic))
+}
+
+fn Model.status(self, who: Who, comic: Comic) -> Text {
+  if @held.first_where(it => it.who == who and it.comic == comic) is some(held) {
     return held.status
   }
 
-  if @lacks(who, issue) and @arrived.any(it => it.1 >= issue) { "missing" } else { "" }
+  is_out = @arrived.any(it => it.comic.book == comic.book and it.comic.issue >= comic.issue)
+  if is_out and @lacks(who, comic) { "missing" } else { "" }
+}
+
+fn Model.waiting(self, who: Who) -> List<Text> {
+  all_comics().filter(it => @status(who, it) == "waiting").map(it => "{it.book.title} #{it.issue}")
+}
+
+fn Model.on_shelf(self, comic: Comic) -> Int {
+  var count = 0
+  for parcel in @arrived {
+    if parcel.comic == comic { count += parcel.to_shelf - min(count, parcel.from_shelf) }
+  }
+
+  count
 }
 
 data Scene {
   clerk: TestClient,
-  series_id: Text,
+  series_ids: List<Text>,
   readers: List<TestClient>,
   model: Model = Model {},
 }
 
-fn Scene.shown_status(self, who: Who) -> List<Text> {
-  run = @readers[Int(who)].send(Server.folders.my_run(@series_id))
-  past = run.stretches.filter(it => it.status is not :to_come)
-  [1, 2, 3].map(
-    issue => Text(past.first_where(it => it.first <= issue <= it.last)?.status.name else "")
-  )
-}
+fn Scene.id_of(self, book: Book) -> Text { @series_ids[Int(book)] }
 
-fn Scene.order(edit self, who: Who, first: Issue, last: Issue?) {
+// ## Steps, each taken on both the server and the model
+
+fn Scene.order(edit self, who: Who, book: Book, first: Issue, last: Issue?) {
   span = Span { first, last: last.map(it => comics.IssueNumber(max(first, it))) }
-  wish = Wish { who, first, last: span.last else 99 }
-  reader = @readers[Int(who)]
-  if @model.line.find_where(it => it.who == who) is some(place) {
-    change = Edit.of(standing(reader, @series_id).order.span, span)
-    _ = reader.send(Server.orders.change(@series_id, change))
-    @model.line[place] = wish
+  wish = Wish { who, book, first, last: span.last else 99 }
+  (reader, series_id) = (@readers[Int(who)], @id_of(book))
+  if @model.wishes.find_where(it => it.who == who and it.book == book) is some(place) {
+    change = Edit.of(standing(reader, series_id).order.span, span)
+    _ = reader.send(Server.orders.change(series_id, change))
+    @model.wishes[place] = wish
   } else {
-    follow(reader, @series_id, span.first, span.last)
-    @model.line.push(wish)
+    follow(reader, series_id, span.first, span.last)
+    @model.wishes.push(wish)
   }
 }
 
-fn Scene.drop(edit self, who: Who) {
-  if @model.line.any(it => it.who == who) { drop_series(@readers[Int(who)], @series_id) }
-  @model.line.retain(it => it.who != who)
+fn Scene.drop(edit self, who: Who, book: Book) {
+  if @model.followers(book).has(who) { drop_series(@readers[Int(who)], @id_of(book)) }
+  @model.wishes.retain(it => it.who != who or it.book != book)
 }
 
-fn Scene.find(edit self, who: Who, issue: Issue) {
-  reply = @readers[Int(who)].post_call(Server.orders.mark_found(@series_id, issue))
-  if @model.lacks(who, issue) { @model.held.push(Held { who, issue, status: "found" }) }
-  expect reply.status() == if @model.status(who, issue) == "found" { 200 } else { 400 }
+fn Scene.find(edit self, who: Who, comic: Comic) {
+  reply = @readers[Int(who)].post_call(Server.orders.mark_found(@id_of(comic.book), comic.issue))
+  if @model.lacks(who, comic) { @model.held.push(Held { who, comic, status: "found" }) }
+  expect reply.status() == if @model.status(who, comic) == "found" { 200 } else { 400 }
 }
 
-fn Scene.arrive(edit self, issue: Issue, copies: Copies) {
-  delivery_id = deliver(@clerk, @series_id, issue, copies)
+fn Scene.lose(edit self, who: Who) {
+  at = @model.held.find_where(it => it.who == who and it.status == "found") else return
+  comic = @model.held.remove(at).comic
+  @readers[Int(who)].send(Server.orders.unmark_found(@id_of(comic.book), comic.issue))
+}
+
+fn Scene.arrive(edit self, comic: Comic, copies: Copies, source: Source) {
+  arrival = Arrival { series_id: @id_of(comic.book), issue: comic.issue, copies, source }
+  id = @clerk.send(Server.deliveries.receive(arrival))
   var left: Int = copies
-  for who in @model.line.map(it => it.who) {
-    if left > 0 and @model.lacks(who, issue) {
-      @model.held.push(Held { who, issue, status: "waiting", delivery_id })
+  for who in @model.line(comic) {
+    if left > 0 {
+      @model.held.push(Held { who, comic, status: "waiting", delivery_id: id })
       left -= 1
     }
   }
 
-  @model.arrived.push((delivery_id, issue))
-  expect @clerk.send(Server.deliveries.slip(delivery_id)).for_shelf == left
+  from_shelf = if source is :shelf { copies } else { 0 }
+  @model.arrived.push(Parcel { id, comic, from_shelf, to_shelf: left })
+}
+
+fn Scene.arrive_again(edit self, copies: Copies, source: Source) {
+  comic = copy (@model.arrived.last() else return).comic
+  @arrive(comic, copies, source)
 }
 
 fn Scene.pick_up(edit self, who: Who) {
@@ -110,40 +160,106 @@ fn Scene.pick_up(edit self, who: Who) {
   }
 }
 
-fn Scene.undo_latest(edit self) {
-  (id, _) = copy (@model.arrived.last() else return)
-  is_too_late = @model.held.any(it => it.delivery_id == id and it.status == "picked_up")
-  expect @clerk.post_call(Server.deliveries.undo(id)).status()
+fn Scene.put_back(edit self, who: Who) {
+  reader_id = @readers[Int(who)].send(Server.folders.mine()).reader.id
+  offered = @clerk.send(Server.counter.last_visit(reader_id))
+  expect offered.size == @model.held.count(it => it.who == who and it.status == "picked_up")
+  pulled = offered.first()?.pulled else return
+  @clerk.send(Server.counter.put_back(Seen.of(pulled)))
+  for edit held in @model.held {
+    if held.who == who and held.delivery_id == pulled.delivery_id { held.status = "waiting" }
+  }
+}
+
+fn Scene.undo(edit self, at: Int) {
+  parcel = copy (@model.arrived.get(at) else return)
+  is_too_late = @model.held.any(it => it.delivery_id == parcel.id and it.status == "picked_up")
+    or @model.arrived[at + 1..].any(it => it.comic == parcel.comic)
+  expect @clerk.post_call(Server.deliveries.undo(parcel.id)).status()
     == if is_too_late { 400 } else { 200 }
   if is_too_late { return }
 
-  @model.held.retain(it => it.delivery_id != id)
-  @model.arrived.retain(it => it.0 != id)
+  @model.held.retain(it => it.delivery_id != parcel.id)
+  @model.arrived.retain(it => it.id != parcel.id)
+}
+
+// ## What everyone is shown
+
+fn Scene.compare_folder(self, who: Who) {
+  reader = @readers[Int(who)]
+  expect reader.send(Server.folders.mine()).waiting.map(it => it.name) == @model.waiting(who)
+  for book in Book.all {
+    run = reader.send(Server.folders.my_run(@id_of(book)))
+    expect (run.standing?.place else 0) == (@model.followers(book).find(who) else -1) + 1
+    past = run.stretches.filter(it => it.status is not :to_come)
+    for issue in 1..=3 {
+      shown = past.first_where(it => it.first <= issue <= it.last)?.status.name else ""
+      expect shown == @model.status(who, Comic { book, issue })
+    }
+  }
+}
+
+fn Scene.compare_wanted(self) {
+  gaps = @clerk.send(Server.demand.needs()).gaps
+  for comic in all_comics() {
+    rows = gaps.filter(it => it.title == comic.book.title and it.first <= comic.issue <= it.last)
+    missing = Who.all.count(who => @model.status(who, comic) == "missing")
+    expect rows.size == min(missing, 1)
+    expect rows.all(it => it.copies == missing and it.shelved == @model.on_shelf(comic))
+  }
+}
+
+fn Scene.compare_slips(self) {
+  for parcel in @model.arrived {
+    slip = @clerk.send(Server.deliveries.slip(parcel.id))
+    served =
+      Who.all.filter(who => @model.held.any(it => it.who == who and it.delivery_id == parcel.id))
+    expect slip.folders.map(it => it.name).join(" ") == served.map(it => it.name).join(" ")
+    expect slip.for_shelf == parcel.to_shelf
+    expect slip.still_in_line.map(it => it.name).join(" ")
+      == @model.line(parcel.comic).map(it => it.name).join(" ")
+  }
+}
+
+fn Scene.compare_counter(self) {
+  listed = @clerk.send(Server.counter.list())
+  for who in Who.all {
+    folder = listed.first_where(it => it.name == who.name) else panic("they have no folder")
+    expect folder.waiting == @model.waiting(who).size
+    expect folder.following == @model.wishes.count(it => it.who == who)
+  }
 }
 
 test "the shop agrees with a plain model" (steps: Steps) {
   set_time_limit(5m)
   play(() => {
-    (clerk, series_id) = open_shop()
-    var scene = Scene { clerk, series_id, readers: Who.all.map(who => joined(who.name)) }
-    for who in [Who.cy, :ann, :bo] { scene.order(who, 1, none) }
+    (clerk, ferry) = open_shop()
+    series_ids = [add_series(clerk, "Moth"), ferry]
+    var scene = Scene { clerk, series_ids, readers: Who.all.map(who => joined(who.name)) }
+    for who in [Who.cy, :ann, :bo] { scene.order(who, :ferry, 1, none) }
+    for who in [Who.bo, :cy] { scene.order(who, :moth, 1, none) }
     for step in steps {
       match step {
-        :order(who, first, last) => scene.order(who, first, last)
-        :drop(who) => scene.drop(who)
-        :find(who, issue) => scene.find(who, issue)
-        :arrive(issue, copies) => scene.arrive(issue, copies)
+        :order(who, book, first, last) => scene.order(who, book, first, last)
+        :drop(who, book) => scene.drop(who, book)
+        :find(who, comic) => scene.find(who, comic)
+        :lose(who) => scene.lose(who)
+        :arrive(comic, copies, source) => scene.arrive(comic, copies, source)
+        :arrive_again(copies, source) => scene.arrive_again(copies, source)
         :pick_up(who) => scene.pick_up(who)
-        :undo_latest => scene.undo_latest()
+        :put_back(who) => scene.put_back(who)
+        :undo_latest => scene.undo(scene.model.arrived.size - 1)
+        :undo_oldest => scene.undo(0)
         :power_cut => {
           power_loss()
           start([])
         }
       }
 
-      for who in Who.all {
-        expect scene.shown_status(who) == [1, 2, 3].map(issue => scene.model.status(who, issue))
-      }
+      for who in Who.all { scene.compare_folder(who) }
+      scene.compare_wanted()
+      scene.compare_slips()
+      scene.compare_counter()
     }
   })
 }
