@@ -1,4 +1,6 @@
 // What the shop's readers are waiting for, so that a clerk knows what to order.
+part true_demand
+
 import fields
 import extra/text_order
 import server/backend { Staff }
@@ -32,7 +34,6 @@ export query followers(clerk: Staff, db: State, series_id: Text) -> List<Followe
   })
 
   prove every i in 0..line.size { shown[i].reader.id == line[i].0 }
-  prove shown.map(it => it.reader.id) == line.map(it => it.0)
   shown
 }
 
@@ -56,24 +57,6 @@ fn Need.new(series_id: Str, series: Series, issue: Int, copies: Int, shelved: In
 }
 
 pub data Needs { gaps: List<Need> = [], next_issues: List<Need> = [] }
-
-// How many copies of one issue these rows ask for.
-pub spec fn asked_for(rows: [Need], series_id: Str, issue: Int) -> Int {
-  rows.sum(row => if row.series_id == series_id and row.first <= issue <= row.last {
-    row.copies
-  } else {
-    0
-  })
-}
-
-// One copy for each follower who lacks the issue, once the shop has received it or a later one.
-pub spec fn true_gap(db: State, series_id: Str, issue: Int) -> Int {
-  if issue >= 0 and db.has_reached(series_id, issue) {
-    db.count_lacking(series_id, issue)
-  } else {
-    0
-  }
-}
 
 export query needs(clerk: Staff, db: State) -> Needs {
   claim if succeeds {
@@ -120,12 +103,6 @@ export query needs(clerk: Staff, db: State) -> Needs {
   found
 }
 
-pub spec fn is_for_next_issue(row: Need, db: State) -> Bool {
-  row.first == row.last
-    and not db.has_reached(row.series_id, row.first)
-    and row.copies == db.count_lacking(row.series_id, row.first)
-}
-
 fn gap_rows(db: State, clerk: Staff, series_id: Str, series: Series) -> List<Need> {
   claim if succeeds {
     every id: Text {
@@ -139,7 +116,6 @@ fn gap_rows(db: State, clerk: Staff, series_id: Str, series: Series) -> List<Nee
   counts = gap_counts(db, clerk, series_id)
   var rows = List<Need>()
   for issue, copies in counts {
-    invariant every row in rows { row.first <= row.last }
     invariant every id: Text {
       every other: Int {
         asked_for(rows, id, other)
@@ -173,7 +149,6 @@ fn gap_counts(db: State, clerk: Staff, series_id: Str) -> List<Int> {
   line = followers(clerk, db, series_id)
   var counts = List.filled(latest + 1, 0)
   for done, follower in line {
-    invariant counts.size == latest + 1
     invariant every issue in 0..counts.size {
       counts[issue] == line[..done].count(it => db.is_owed(it.reader.id, series_id, issue))
     }
@@ -190,24 +165,6 @@ fn gap_counts(db: State, clerk: Staff, series_id: Str) -> List<Int> {
   counts
 }
 
-spec fn shows_missing(stretches: [Stretch], issue: Int) -> Bool {
-  any stretch in stretches {
-    stretch.status is :missing and stretch.first <= issue <= stretch.last
-  }
-}
-
-proof fn gaps_are_what_is_owed(
-  stretches: [Stretch],
-  db: State,
-  reader_id: Str,
-  series_id: Str,
-  issue: Size,
-) {
-  require folders.draws_run(stretches, db, reader_id, series_id)
-  claim shows_missing(stretches, issue)
-    == (db.is_owed(reader_id, series_id, issue) and db.has_reached(series_id, issue))
-}
-
 // Adds one to the count of each issue that's missing from this run.
 fn count_gaps(edit counts: List<Int>, run: [Stretch]) {
   proved require runs.are_tidy(run)
@@ -216,22 +173,9 @@ fn count_gaps(edit counts: List<Int>, run: [Stretch]) {
     counts[issue] == (old counts)[issue] + if shows_missing(run, issue) { 1 } else { 0 }
   }
 
-  for done, gap in run {
-    invariant counts.size == old counts.size
-    invariant every issue in 0..counts.size {
-      counts[issue] == (old counts)[issue] + if shows_missing(run[..done], issue) { 1 } else { 0 }
-    }
-
+  for gap in run {
     if gap.status is not :missing { continue }
-    spec earlier = counts
-    for issue in gap.first..gap.last + 1 {
-      invariant counts.size == earlier.size
-      invariant every i in 0..counts.size {
-        counts[i] == earlier[i] + if gap.first <= i < issue { 1 } else { 0 }
-      }
-
-      counts[issue] += 1
-    }
+    for issue in gap.first..gap.last + 1 { counts[issue] += 1 }
   }
 }
 

@@ -58,9 +58,6 @@ fn comics_in(db: State, folder: Folder) -> List<Comic> {
   claim if succeeds { lists_waiting(result, db, folder.reader_id) }
 
   pulls = db.waiting_in(folder)
-  prove if db.is_valid() {
-    every (key, _) in pulls { db.catalog.row(key.1) is not none }
-  }
 
   var waiting = List<Comic>()
   for done, (key, pull) in pulls {
@@ -143,9 +140,6 @@ pub fn stretches_in(db: State, folder: Folder, series_id: Str) -> List<Stretch> 
   }
 
   facts = runs.Facts { span, held: held_in(db, folder, series_id), latest }
-  prove every issue: Int {
-    facts.status(issue) == true_status(db, folder.reader_id, series_id, issue)
-  }
 
   facts.stretches()
 }

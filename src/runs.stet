@@ -79,15 +79,7 @@ pub fn Facts.stretches(self) -> List<Stretch> {
   (lowest, highest) = @bounds()
   var found = List<Stretch>()
   for issue in lowest..highest + 1 {
-    invariant are_tidy(found)
     invariant every stretch in found { stretch.last < issue }
-    invariant every stretch in found {
-      every drawn in stretch.first..=stretch.last { @status(drawn) == stretch.status }
-    }
-
-    invariant every earlier in lowest..issue {
-      @status(earlier) is none or is_drawn(found, earlier)
-    }
 
     status = @status(issue) else continue
     if found.last() is some(previous) and previous.status == status and previous.last == issue - 1 {

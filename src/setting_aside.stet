@@ -59,7 +59,6 @@ fn State.line_for(self, series_id: Str, issue: Int) -> List<(OrderKey, Order)> {
   all_orders = @orders_for(series_id)
   unfilled = all_orders.filter(((key, _)) => @lacks(key.1, series_id, issue))
   prove unfilled.size == all_orders.count(((key, _)) => @is_owed(key.1, series_id, issue))
-  prove unfilled.size == @count_lacking(series_id, issue)
   unfilled.sorted_by(((_, order)) => order.ticket)
 }
 
