@@ -12,6 +12,9 @@ Copies
 - Scarce copies go to the longest-standing followers who still lack them.
 - No copy goes to the shelf while a follower still lacks that issue.
 - Every copy of a delivery is counted once, in a folder or for the shelf.
+- Each copy in a folder comes from a delivery of its own series and issue.
+- A delivery never changes once it's entered. It can only be undone.
+- A series with followers or deliveries is in the catalog, and can't be removed.
 - A reader who drops a series keeps the copies already set aside. A copy is only taken back when a clerk undoes the delivery that it came in, and never while it's marked as picked up.
 - An issue's deliveries are undone newest first, so that an undo never leaves a newer follower served ahead of an older one.
 - A new follower joins the back of the line, and nobody's place is changed afterward.
@@ -21,6 +24,7 @@ People
 - A reader sees the catalog, their own orders and their own folder. They can't see anyone else's folder, or who else follows a series.
 - Only a reader can start or change their own order.
 - Only a clerk can change the catalog, enter or undo a delivery, or mark a copy as picked up. A clerk sees every folder, and can invite readers and disable their accounts.
+- A folder with orders or copies is never removed.
 - The owner can do what a clerk can, and gives out the roles.
 
 ## Other rules
@@ -29,10 +33,11 @@ People
 - An issue is missing once the shop has received it or a later number. Until then it's still to come.
 - Clerks may follow series too, and wait in line like anyone else.
 - No two series have the same title, whatever its capitals or spacing.
-- A series can't be removed while it has followers or deliveries.
+- An invitation can be withdrawn, with its folder, until it's been accepted.
 - Disabling an account ends its orders, and enabling it doesn't bring them back.
 - A clerk can put back a copy that they marked as picked up by mistake. The page offers that for the reader's latest pickup, and any others from the 24 hours before it.
 - Each folder has a number, in the order that people joined, since two readers may have the same name.
 - A reader who says that they found an issue elsewhere no longer lacks it. They can take that back, but can't say it of a copy that's already set aside.
 - A reader's place in line counts every older order for that series, even one that's complete, so it says nothing of what others have.
 - The wanted list's count of copies that may be on the shelf is what was sent there, less what clerks have entered from it.
+- The wanted list's next issue is the one after the highest that the shop has received, or else the lowest that's been ordered. A series is left out if nobody lacks that one.

@@ -20,26 +20,38 @@ Open http://127.0.0.1:8081, sign in as that owner, and add a series. Readers cre
 
 ## What's proved
 
-These hold for every mutation, including any that's added later (src/rules.stet). The proofs take Stet's store and sign-in on trust.
+The proofs take Stet's store and sign-in on trust. They say nothing of a call that panics, and they stop at the server's replies, so all that the page does is only tested.
+
+**Saved data.** These hold for every mutation, including any that's added later (src/rules.stet and src/validity.stet).
 
 - A copy only goes to a reader whose order covers that issue, and who has neither been given it nor crossed it off. So nobody gets an issue twice.
 - When a reader is given a copy, nobody ahead of them in line is left lacking it. A new order joins the back of the line, and changing an order doesn't move it.
 - A delivery only has copies for the shelf if no follower is left lacking that issue.
+- Each copy in a folder comes from a delivery of its own series and issue. A delivery's copies in folders, and those for the shelf, add up to the number that arrived.
+- A delivery never changes once it's entered, and isn't undone while its issue has one with a later id.
 - A copy that's set aside stays the reader's, whatever happens to their order, unless its delivery is undone. That can't take back a copy that's marked as picked up.
+- A series with followers or deliveries is in the catalog, so a folder is never refused for lack of one.
 - Only a clerk can change the catalog, a delivery or a copy. Only a reader can start or change their own order, though a clerk can end it.
 
-It's also proved that the lists of copies that src/access.stet reads from a folder have only that reader's.
+**What's shown** (src/true_folder.stet and src/true_demand.stet).
+
+- A run's stretches give each of its issues once, in order, with the status that the saved rows call for. So an issue is missing just when the reader lacks it, and the shop has received it or a later one.
+- A reader's folder has just their own series, orders, waiting copies and crossed-off issues, and leaves out none of those for a series that they follow or have copies of. The proof doesn't cover their place in line, a copy's name and dates, the order of the lists, or that nothing is listed twice.
+- The catalog marks a series as followed just when that reader follows it, and only tells a clerk that one can be removed.
+- For each gap, the wanted list asks for one copy for each follower who lacks it, and it has no other gaps. The count in a row for a next issue is right too, but which of those rows there are is only tested.
+
+**Good requests are accepted.** A delivery or a new order for a series in the catalog is saved as it was given, and an undo is only refused for a pickup or a later delivery. Marking copies changes just those, and ending a leaver's orders ends all of theirs and no others. That's proved of the functions that edit the tables. What the mutations pass to them is only tested.
 
 ## What's only checked or tested
 
-- That a delivery's count of copies in folders matches the folders is checked on every change.
-- An issue's newest delivery is proved to be undone first, but finding which is newest is only tested.
-- That no reader can see another's folder is tested on every route, and by comparing all that they can read while someone else's order and folder differ. A reader does learn their own place in line, and so how many followers are ahead of them.
-- That a good request is accepted and saved as it was typed, the gaps, the wanted list and all that the page shows are tested. The tests include a plain model of the brief, stale screens, races, lost replies, crashes and a clock that's set back.
+- These are checked on every change: that only a clerk sets someone else's name, that a folder with orders or copies keeps its label, and that a new delivery's id is later than its issue's others.
+- The proofs about saved data begin with an empty shop. Rows that another release saved are checked when the server starts: that each series is in the catalog, each copy has its delivery, and the counts add up.
+- That a reader can't learn of another's folder by any route is tested. The tests compare every reply and refusal while someone else's order, copies, pickups, crossed-off issues or followed series differ. A reader does learn their own place in line, and so how many followers are ahead of them. Whether a scarce copy reaches them also depends on what those followers lack.
+- The rest is tested: slips, the counter, places in line, what may be on the shelf, changing and dropping an order, accounts and the page. The tests include a plain model of the brief, stale screens, races, lost replies, crashes and a clock that's set back.
 
 ## Finding your way
 
-Start at src/state.stet, which has the data, and then read its parts: rules, access and setting_aside. The files with `export` in them are what the screens in site/src call.
+Start at src/state.stet, which has the data, and then read its parts: rules, validity, access and setting_aside. The files with `export` in them are what the screens in site/src call.
 
 Orders and copies are in tables that are private to that module, so a query needs a `Folder` or a `Staff` to read them. They aren't `Private` rows, since those leave their keys open, and here a key is the secret: it says who has which issue.
 
