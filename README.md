@@ -38,7 +38,7 @@ The proofs take Stet's store and sign-in on trust. They say nothing of a call th
 - A run's stretches give each of its issues once, in order, with the status that the saved rows call for. So an issue is missing just when the reader lacks it, and the shop has received it or a later one.
 - A reader's folder has just their own series, orders, waiting copies and crossed-off issues, and leaves out none of those for a series that they follow or have copies of. The proof doesn't cover their place in line, a copy's name and dates, the order of the lists, or that nothing is listed twice.
 - The catalog marks a series as followed just when that reader follows it, and only tells a clerk that one can be removed.
-- For each gap, the wanted list asks for one copy for each follower who lacks it, and it has no other gaps. The count in a row for a next issue is right too, but which of those rows there are is only tested.
+- The wanted list's gaps ask for one copy of an issue for each follower who is missing it, and no more. The count in a row for a next issue is right too, but which of those rows there are is only tested.
 
 **Good requests are accepted.** A delivery or a new order for a series in the catalog is saved as it was given, and an undo is only refused for a pickup or a later delivery. Marking copies changes just those, and ending a leaver's orders ends all of theirs and no others. That's proved of the functions that edit the tables. What the mutations pass to them is only tested.
 
