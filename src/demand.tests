@@ -2,6 +2,7 @@ import test_tabs { css }
 import server/scenarios
 import ./deliveries { Arrival }
 import ./main { play }
+import ./orders
 import ./shop { add_series, deliver, drop_series, follow, follower, open_shop }
 
 with scenarios
@@ -45,6 +46,17 @@ test "a series that's new to the shop is wanted from the first issue that's been
     wanted = clerk.send(Server.demand.needs())
     expect wanted.gaps.is_empty()
       and wanted.next_issues.map(it => (it.first, it.copies)) == [(150, 1)]
+  })
+}
+
+test "a series is still wanted when nobody needs the very next number" {
+  play(() => {
+    (clerk, ferry) = open_shop()
+    moth = add_series(clerk, "Moth")
+    follower("ann", moth).send(Server.orders.mark_found(moth, 1))
+    _ = (follower("bo", ferry, first: 150), deliver(clerk, ferry, 1, 1))
+    expect clerk.send(Server.demand.needs()).next_issues.map(it => "{it.title} #{it.first}")
+      == ["Moth #2", "Night Ferry #150"]
   })
 }
 

@@ -2,6 +2,7 @@ import test_tabs { css }
 import server/scenarios { move_clock, wait }
 import ./account { joined }
 import ./catalog
+import ./demand
 import ./folders
 import ./main { play }
 import ./people { invited }
@@ -158,5 +159,31 @@ test "an issue that a reader found elsewhere goes to the next in line" with test
     expect tab.is_visible("Missing #1–2")
     _ = deliver(clerk, ferry, 2, 1)
     expect waiting_for(ann) == ["Night Ferry #2", "Night Ferry #3"]
+  })
+}
+
+test "an order with no end goes on after its next issue is crossed off" with test_tabs {
+  play(() => {
+    (clerk, ferry) = open_shop()
+    ann = follower("ann", ferry)
+    _ = deliver(clerk, ferry, 1, 1)
+    tab = ann.open_tab("/series/{ferry}")
+    for issue in [2, 3] {
+      tab.type("Issue that you found", "{issue}")
+      tab.click("I have this one")
+      expect tab.texts(css(".summary")) == ["From #1 on · 1st in line"]
+      expect tab.texts(css(".strip .to_come")) == ["{issue + 1}"]
+    }
+  })
+}
+
+test "nothing comes after #9,999" with test_tabs {
+  play(() => {
+    (clerk, ferry) = open_shop()
+    ann = follower("ann", ferry, first: 9_999)
+    _ = deliver(clerk, ferry, 9_999, 1)
+    expect shop.run_of(ann, ferry) == "9999-9999 waiting"
+    expect clerk.send(Server.demand.needs()).next_issues.is_empty()
+    expect clerk.open_tab("/series/{ferry}").value("From issue") == ""
   })
 }
