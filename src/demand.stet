@@ -72,6 +72,12 @@ export query needs(clerk: Staff, db: State) -> Needs {
     every row in result.next_issues { is_for_next_issue(row, db) }
   }
 
+  claim if succeeds {
+    every id: Text {
+      db.catalog.row(id) is none or lists_next_issue(result.next_issues, db, id)
+    }
+  }
+
   var catalog = db.catalog.all().to_list(), found = Needs {}
   text_order.sort_by(edit catalog, ((_, series)) => series.title)
   prove every id: Text {

@@ -133,6 +133,10 @@ fn run_in(db: State, folder: Folder, series_id: Str) -> Run {
 pub fn stretches_in(db: State, folder: Folder, series_id: Str) -> List<Stretch> {
   claim draws_run(result, db, folder.reader_id, series_id)
 
+  // A run only looks complete when the shop owes the reader nothing more.
+  claim (any stretch in result { stretch.status is :missing | :to_come })
+    == any issue in 0..=9_999 { db.is_owed(folder.reader_id, series_id, issue) }
+
   span = db.order_in(folder, series_id)?.span
   latest = db.latest_issue(series_id)
   prove every issue: Int {

@@ -10,6 +10,11 @@ pub spec fn State.is_owed(self, reader_id: Str, series_id: Str, issue: Int) -> B
     and @finds.row((reader_id, series_id, issue)) is none
 }
 
+// Whether the reader is owed this issue, and it's still to come.
+pub spec fn State.awaits(self, reader_id: Str, series_id: Str, issue: Int) -> Bool {
+  issue <= 9_999 and @is_owed(reader_id, series_id, issue) and not @has_reached(series_id, issue)
+}
+
 fn State.lacks(self, reader_id: Str, series_id: Str, issue: Int) -> Bool {
   // The rules and the code both call this, so only this claim would notice a mistake in it.
   claim result == @is_owed(reader_id, series_id, issue)

@@ -21,8 +21,21 @@ pub spec fn true_gap(db: State, series_id: Str, issue: Int) -> Int {
 
 pub spec fn is_for_next_issue(row: Need, db: State) -> Bool {
   row.first == row.last
+    and row.first <= 9_999
+    and row.copies > 0
     and not db.has_reached(row.series_id, row.first)
     and row.copies == db.count_lacking(row.series_id, row.first)
+}
+
+// Nobody is left out: whatever a reader awaits, there's a row for that issue or an earlier one.
+pub spec fn lists_next_issue(rows: [Need], db: State, series_id: Str) -> Bool {
+  every reader_id: Text {
+    every issue: Int {
+      if db.awaits(reader_id, series_id, issue) {
+        any row in rows { row.series_id == series_id and row.first <= issue }
+      }
+    }
+  }
 }
 
 spec fn shows_missing(stretches: [Stretch], issue: Int) -> Bool {
