@@ -40,4 +40,5 @@ People
 - A reader who says that they found an issue elsewhere no longer lacks it. They can take that back, but can't say it of a copy that's already set aside.
 - A reader's place in line counts every older order for that series, even one that's complete, so it says nothing of what others have.
 - The wanted list's count of copies that may be on the shelf is what was sent there, less what clerks have entered from it.
-- The wanted list's next issue is the one after the highest that the shop has received, or else the lowest that's been ordered. A series is left out if nobody lacks that one.
+- An order with no last issue shows one issue to come: the first that the reader hasn't crossed off.
+- The wanted list's next issue is the lowest that's still to come for any follower, however far ahead that is.

@@ -37,6 +37,10 @@ pub Series is Json
 
 pub type IssueNumber = Int where 0 <= it <= 9_999, "Enter an issue number from 0 to 9,999."
 
+pub const highest_issue: IssueNumber = 9_999
+
+expect IssueNumber.of(highest_issue + 1) is none
+
 // The issues that a reader has ordered. With no last issue, the order goes on until it's dropped.
 pub data Span { first: IssueNumber, last: IssueNumber? = none }
   where first <= (last else first), "The last issue can't come before the first."

@@ -2,7 +2,7 @@
 // can only get at their rows through these functions.
 part of state
 
-// The right to read one reader's rows. Only the two functions below make one.
+// The right to read one reader's rows. Only the two functions below give one out.
 pub check Folder { pub readonly reader_id: Text }
 
 pub fn own_folder(user: User) -> Folder {
@@ -104,6 +104,22 @@ pub fn State.found_issues(self, folder: Folder, series_id: Str) -> List<Int> {
   @finds.all().under((folder.reader_id, series_id)).keys().map(key => key.2)
 }
 
+// The first issue that's still to come for this reader, who may have crossed some off in advance.
+pub fn State.next_issue_in(self, folder: Folder, series_id: Str) -> Int? {
+  claim if result is some(next) { @awaits(folder.reader_id, series_id, next) }
+  claim every issue: Int {
+    if @awaits(folder.reader_id, series_id, issue) { result is some(next) and next <= issue }
+  }
+
+  span = try @order_in(folder, series_id)?.span
+  first = max(span.first, (@latest_issue(series_id) else -1) + 1)
+  for issue in first..=(span.last else comics.highest_issue) {
+    if @lacks(folder.reader_id, series_id, issue) { return issue }
+  }
+
+  none
+}
+
 pub fn State.waiting_in(self, folder: Folder) -> List<(PullKey, Pull)> {
   claim every (key, pull) in result {
     key.0 == folder.reader_id
@@ -155,6 +171,20 @@ pub fn State.readers_in_line(self, _clerk: Staff, series_id: Str, issue: Int) ->
   claim result.size == @count_lacking(series_id, issue)
 
   @line_for(series_id, issue).map(((key, _)) => key.1)
+}
+
+// The first issue that's still to come for any follower.
+pub fn State.awaited_issue(self, _clerk: Staff, series_id: Str) -> Int? {
+  claim if result is some(next) { any reader_id: Text { @awaits(reader_id, series_id, next) } }
+  claim every reader_id: Text {
+    every issue: Int {
+      if @awaits(reader_id, series_id, issue) { result is some(next) and next <= issue }
+    }
+  }
+
+  @orders_for(series_id)
+    .filter_map(((key, _)) => @next_issue_in(Folder { reader_id: key.1 }, series_id))
+    .min()
 }
 
 // Oldest first, with their ids.

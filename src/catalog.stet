@@ -2,7 +2,7 @@
 import calls { Edit, Seen }
 import extra/text_order
 import server/backend { Staff, Tx, User }
-import ../share/comics { Series }
+import ../share/comics { IssueNumber, Series }
 import ./roles { is_clerk, Role }
 import ./state { own_folder, State }
 
@@ -12,7 +12,7 @@ pub data Listing { key id: Text, series: Series }
 pub data Entry {
   listing: Listing,
   latest_issue: Int?,
-  next_issue: Int,
+  next_issue: IssueNumber?,
   is_followed: Bool,
   may_remove: Bool,
 }
@@ -26,7 +26,7 @@ fn Entry.new(db: State, user: User, id: Str) -> Entry {
   Entry {
     listing: Listing { id, series: db.series(id) },
     latest_issue,
-    next_issue: (latest_issue else 0) + 1,
+    next_issue: IssueNumber.of((latest_issue else 0) + 1),
     is_followed: db.order_in(own_folder(user), id) is not none,
     may_remove: is_clerk(user.role) and not db.is_in_use(id),
   }

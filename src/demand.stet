@@ -97,13 +97,10 @@ export query needs(clerk: Staff, db: State) -> Needs {
     }
 
     invariant every row in found.next_issues { is_for_next_issue(row, db) }
+    invariant every i in 0..done { lists_next_issue(found.next_issues, db, catalog[i].0) }
 
     found.gaps.append(gap_rows(db, clerk, series_id, series))
-    next = awaited_issue(db, clerk, series_id)
-    copies = db.readers_in_line(clerk, series_id, next).size
-    if copies > 0 {
-      found.next_issues.push(Need(series_id, series, next, copies))
-    }
+    if next_row(db, clerk, series_id, series) is some(row) { found.next_issues.push(row) }
   }
 
   found
@@ -135,10 +132,16 @@ fn gap_rows(db: State, clerk: Staff, series_id: Str, series: Series) -> List<Nee
   rows
 }
 
-// A series that's new to the shop needn't be at #1, so until a copy comes, this goes by the orders.
-fn awaited_issue(db: State, clerk: Staff, series_id: Str) -> Int {
-  if db.latest_issue(series_id) is some(latest) { return latest + 1 }
-  db.followers_of(clerk, series_id).map(((_, order)) => order.span.first).min() else 1
+fn next_row(db: State, clerk: Staff, series_id: Str, series: Series) -> Need? {
+  claim if result is some(row) { row.series_id == series_id and is_for_next_issue(row, db) }
+  claim every reader_id: Text {
+    every issue: Int {
+      if db.awaits(reader_id, series_id, issue) { result is some(row) and row.first <= issue }
+    }
+  }
+
+  next = try db.awaited_issue(clerk, series_id)
+  Need(series_id, series, next, db.readers_in_line(clerk, series_id, next).size)
 }
 
 // How many followers are missing each issue, by its number.

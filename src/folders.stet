@@ -143,7 +143,8 @@ pub fn stretches_in(db: State, folder: Folder, series_id: Str) -> List<Stretch> 
     db.has_reached(series_id, issue) == (latest is some(it) and issue <= it)
   }
 
-  facts = runs.Facts { span, held: held_in(db, folder, series_id), latest }
+  next = db.next_issue_in(folder, series_id)
+  facts = runs.Facts { span, held: held_in(db, folder, series_id), latest, next }
 
   facts.stretches()
 }

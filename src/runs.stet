@@ -32,6 +32,7 @@ pub data Facts {
   span: Span?,             // none if they've dropped the series
   held: Map<Int, Status>,  // the issues that they have, at home or in their folder
   latest: IssueNumber?,    // the highest number that the shop has received
+  next: Int?,              // the first issue after that which they're owed
 }
 
 // Returns none for an issue that's no part of the run.
@@ -48,11 +49,10 @@ pub fn Facts.status(self, issue: Int) -> Status? {
   if @held.get(issue) is some(status) { return status }
   ordered = try @span
   if not ordered.covers(issue) { return none }
-  next = (@latest else -1) + 1
-  if issue < next { return :missing }
+  if @latest is some(latest) and issue <= latest { return :missing }
 
   // An order with no end only shows its next issue.
-  if ordered.last is not none or issue == max(ordered.first, next) { :to_come } else { none }
+  if ordered.last is not none or @next == issue { :to_come } else { none }
 }
 
 // No issue outside this range has a status.
@@ -60,9 +60,10 @@ fn Facts.bounds(self) -> (Int, Int) {
   claim every issue: Int { @status(issue) is none or result.0 <= issue <= result.1 }
 
   var ends = @held.keys()
+  if @next is some(next) { ends.push(next) }
   if @span is some(span) {
     ends.push(span.first)
-    ends.push(span.last else ((@latest else -1) + 1))
+    ends.push(span.last else @latest else span.first)
   }
 
   (ends.min() else 0, ends.max() else 0)

@@ -1,17 +1,18 @@
-fn drawn(span: Span?, held: [Int], latest: IssueNumber?) -> Text {
-  facts = Facts { span, held: Map.of(held, issue => (issue, Status.waiting)), latest }
+fn drawn(span: Span?, held: [Int], latest: IssueNumber?, next: Int? = none) -> Text {
+  facts = Facts { span, held: Map.of(held, issue => (issue, Status.waiting)), latest, next }
   facts.stretches().map(it => "{it.first}-{it.last} {it.status.name}").join(", ")
 }
 
 test "a gap is any ordered issue up to the latest that the reader doesn't have" {
-  expect drawn(Span { first: 2 }, [3, 4], 7) == "2-2 missing, 3-4 waiting, 5-7 missing, 8-8 to_come"
+  expect drawn(Span { first: 2 }, [3, 4], 7, next: 8)
+    == "2-2 missing, 3-4 waiting, 5-7 missing, 8-8 to_come"
   expect drawn(Span { first: 2, last: 5 }, [2], 9) == "2-2 waiting, 3-5 missing"
 }
 
 test "nothing is missing before the shop has received it or a later issue" {
-  expect drawn(Span { first: 0 }, [], none) == "0-0 to_come"
-  expect drawn(Span { first: 9 }, [], 3) == "9-9 to_come"
-  expect drawn(Span { first: 3, last: 6 }, [], 3) == "3-3 missing, 4-6 to_come"
+  expect drawn(Span { first: 0 }, [], none, next: 0) == "0-0 to_come"
+  expect drawn(Span { first: 9 }, [], 3, next: 9) == "9-9 to_come"
+  expect drawn(Span { first: 3, last: 6 }, [], 3, next: 4) == "3-3 missing, 4-6 to_come"
 }
 
 test "copies stay in a run that's been dropped or narrowed, and its gaps don't" {
@@ -38,6 +39,7 @@ test "the gaps agree with a plain count" (
     span: Span { first, last },
     held: Map.of(held, issue => (Int(issue), Status.waiting)),
     latest,
+    next: none,
   }
 
   var found = List<Int>(), expected = List<Int>()

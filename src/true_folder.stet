@@ -16,8 +16,12 @@ pub spec fn true_status(db: State, reader_id: Str, series_id: Str, issue: Int) -
   span = try db.order_of(reader_id, series_id)?.span
   if issue < span.first or (span.last is some(last) and issue > last) { return none }
   if db.has_reached(series_id, issue) { return :missing }
-  is_next = issue == span.first or db.has_reached(series_id, issue - 1)
-  if span.last is not none or is_next { :to_come } else { none }
+  if span.last is not none or is_next(db, reader_id, series_id, issue) { :to_come } else { none }
+}
+
+pub spec fn is_next(db: State, reader_id: Str, series_id: Str, issue: Int) -> Bool {
+  db.awaits(reader_id, series_id, issue)
+    and every other: Int { other >= issue or not db.awaits(reader_id, series_id, other) }
 }
 
 // Each issue of the run is drawn once, with its true status, and no other issue is.

@@ -27,7 +27,7 @@ pub view ArrivalForm(
 
   fn pick(picked: Str) {
     @title = picked
-    if @chosen is some(entry) { @typed_issue = IssueNumber.of(entry.next_issue) }
+    if @chosen is some(entry) { @typed_issue = entry.next_issue }
   }
 
   fn receive(issue: IssueNumber, copies: Quantity, source: Source) {
@@ -86,5 +86,5 @@ pub view ArrivalForm(
 // With no series to go by, the field starts blank, since any number would be a guess.
 fn first_issue(suggested: Entry?, suggested_issue: Int?) -> IssueNumber? {
   entry = try suggested
-  IssueNumber.of(suggested_issue else entry.next_issue)
+  if suggested_issue is some(issue) { IssueNumber.of(issue) } else { entry.next_issue }
 }

@@ -3,12 +3,13 @@ import calls
 import editing { Draft }
 import locale
 import widgets/dialog
+import ../../share/comics { IssueNumber }
 import ../../src/folders { Run }
 import ../../src/orders { OwnOrder, Standing }
 import ./layout { Field }
 import ./run_list { is_filled, summary }
 
-pub view OrderPanel(run: Run, next_issue: Int) {
+pub view OrderPanel(run: Run, next_issue: IssueNumber?) {
   <section class="panel stack">
     if run.standing is some(standing) {
       <CurrentOrder run={run} standing={standing}/>
@@ -18,12 +19,12 @@ pub view OrderPanel(run: Run, next_issue: Int) {
   </section>
 }
 
-view FollowForm(series_id: Text, next_issue: Int) {
+view FollowForm(series_id: Text, next_issue: IssueNumber?) {
   // allow(unchecked-edit): It adds an order, and only suggests the first issue.
   <form on.submit={await Server.orders.follow(series_id, form)}>
     <h2>"Start a standing order"</h2>
     <div class="fields">
-      <Field label="From issue" name="first" inputmode="numeric" value="{next_issue}" required/>
+      <Field label="From issue" name="first" inputmode="numeric" value={next_issue} required/>
       <Field
         label="Last issue, if any"
         name="last"
