@@ -147,6 +147,17 @@ test "a clerk sees how far the copies will go, and then gets a slip" with test_t
   })
 }
 
+test "Enter keeps a title that's typed in full, though another contains it" with test_tabs {
+  play(() => {
+    (clerk, _) = open_shop()
+    _ = add_series(clerk, "Last Night Ferry")
+    tab = clerk.open_tab("/deliveries")
+    tab.type("Title", "Night Ferry")
+    tab.press("enter")
+    expect tab.value("Title") == "Night Ferry"
+  })
+}
+
 test "a clerk's mistakes are explained, and nothing is entered" with test_tabs {
   play(() => {
     (clerk, _) = open_shop()
