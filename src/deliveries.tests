@@ -3,6 +3,7 @@ import tasks
 import test_tabs { css }
 import server/scenarios { TestClient, kill, start, wait }
 import ./account { joined }
+import ./catalog
 import ./main { play }
 import ./shop { add_series, deliver, drop_series, follow, follower, open_shop, waiting_for }
 
@@ -155,6 +156,31 @@ test "Enter keeps a title that's typed in full, though another contains it" with
     tab.type("Title", "Night Ferry")
     tab.press("enter")
     expect tab.value("Title") == "Night Ferry"
+  })
+}
+
+// With so few letters, titles often contain each other, or differ only in case or accents.
+const letters: [Str] = ["a", "á", "i", "I", "ı", " i"]
+
+type Letter = Int where 0 <= it < letters.size
+type Spelling = List<Letter> where 1 <= it.size <= 2
+type Spellings = List<Spelling> where 4 <= it.size <= 8
+
+test "a title that's typed in full chooses its own series" (spellings: Spellings) with test_tabs {
+  set_time_limit(5m)
+  play(() => {
+    (clerk, _) = open_shop()
+    for spelling in spellings {
+      title = spelling.map(letter => letters[letter]).join("")
+      _ = add_series(clerk, title) catch e { expect e.message.contains("already carries") }
+    }
+
+    tab = clerk.open_tab("/deliveries")
+    for entry in clerk.send(Server.catalog.list()) {
+      tab.type("Title", entry.listing.series.title)
+      tab.press("enter")
+      expect tab.texts(css(".preview .masthead")) == [entry.listing.series.title.trim()]
+    }
   })
 }
 
