@@ -20,10 +20,8 @@ pub view ArrivalForm(
   var typed_issue: IssueNumber? = first_issue(suggested, suggested_issue)
   var typed_copies: Quantity? = none
 
-  live titles = entries.map(entry => Text(entry.listing.series.title))
-  live chosen = entries.first_where(
-    it => text_search.equals_no_case(it.listing.series.title.trim(), @title.trim())
-  )
+  live matches = best_matches(entries, @title.trim())
+  live chosen = @matches.first_where(it => text_search.equals_no_case(title_of(it), @title.trim()))
 
   fn pick(picked: Str) {
     @title = picked
@@ -44,7 +42,7 @@ pub view ArrivalForm(
         "Title"
         <Combobox
           text={@title}
-          options={@titles.filter(it => text_search.contains(it, @title.trim()))}
+          options={@matches.map(title_of)}
           mode={:auto_highlight}
           no_options="The catalog has no such series."
           placeholder="Start typing a title"
@@ -81,6 +79,14 @@ pub view ArrivalForm(
       <p class="empty wide-only">"Choose an issue to see who is in line for it."</p>
     }
   </div>
+}
+
+fn title_of(entry: Entry) -> Text { entry.listing.series.title.trim() }
+
+// Enter picks the first, so a title that's typed in full goes ahead of any that only contain it.
+fn best_matches(entries: [Entry], typed: Str) -> List<Entry> {
+  entries.filter(it => text_search.contains(title_of(it), typed))
+    .sorted_by(it => (title_of(it) != typed, not text_search.equals_no_case(title_of(it), typed)))
 }
 
 // With no series to go by, the field starts blank, since any number would be a guess.
