@@ -184,6 +184,28 @@ test "a title that's typed in full chooses its own series" (spellings: Spellings
   })
 }
 
+test "correcting the title keeps the issue that a clerk typed" with test_tabs {
+  play(() => {
+    (clerk, _) = open_shop()
+    tab = clerk.open_tab("/deliveries?series={add_series(clerk, "Moth")}")
+    tab.type("Issue", "12")
+    tab.type("Title", "ferry")
+    tab.press("enter")
+    expect tab.value("Issue") == "12"
+  })
+}
+
+test "one series' next issue isn't suggested for another" with test_tabs {
+  play(() => {
+    (clerk, ferry) = open_shop()
+    _ = (add_series(clerk, "Moth"), deliver(clerk, ferry, 40, 1))
+    tab = clerk.open_tab("/deliveries?series={ferry}")
+    tab.type("Title", "Moth")
+    tab.press("tab")
+    expect tab.value("Issue") == "1"
+  })
+}
+
 test "a clerk's mistakes are explained, and nothing is entered" with test_tabs {
   play(() => {
     (clerk, _) = open_shop()

@@ -123,6 +123,19 @@ test "a reader follows a series, changes the order, and drops it" with test_tabs
   })
 }
 
+test "an order starts from the issue that the reader was shown, though it has just come in"
+    with test_tabs {
+  play(() => {
+    (clerk, ferry) = open_shop()
+    tab = joined("ann").open_tab("/series/{ferry}")
+    tab.type("Last issue, if any", "6")
+    _ = deliver(clerk, ferry, 1, 1)
+    wait(5s)
+    tab.click("Follow")
+    expect tab.texts(css(".summary")) == ["From #1 to #6 · 1st in line"]
+  })
+}
+
 test "a lost reply doesn't make following fail" with test_tabs {
   play(() => {
     (_, ferry) = open_shop()
