@@ -206,6 +206,45 @@ test "one series' next issue isn't suggested for another" with test_tabs {
   })
 }
 
+type Doing =
+  | type_title(is_ferry: Bool, presses_enter: Bool)
+  | type_issue(IssueNumber)
+  | deliver_elsewhere
+
+type Doings = List<Doing> where 8 <= it.size <= 12
+
+test "the issue is the one that was typed, or else the series' next when it was chosen" (
+  doings: Doings,
+) with test_tabs {
+  set_time_limit(5m)
+  play(() => {
+    (clerk, ferry) = open_shop()
+    tab = clerk.open_tab("/deliveries?series={add_series(clerk, "Moth")}")
+    var typed: IssueNumber? = none, suggested = 1, latest_ferry: IssueNumber = 40
+    _ = deliver(clerk, ferry, latest_ferry, 1)
+    for doing in doings {
+      wait(2s)
+      match doing {
+        :type_title(is_ferry, presses_enter) => {
+          tab.type("Title", if is_ferry { "night ferry" } else { "moth" })
+          tab.press(if presses_enter { "enter" } else { "tab" })
+          suggested = if is_ferry { latest_ferry + 1 } else { 1 }
+        }
+        :type_issue(issue) => {
+          tab.type("Issue", "{issue}")
+          typed = issue
+        }
+        :deliver_elsewhere => {
+          latest_ferry += 1
+          _ = deliver(clerk, ferry, latest_ferry, 1)
+        }
+      }
+
+      expect tab.value("Issue") == "{typed else suggested}"
+    }
+  })
+}
+
 test "a clerk's mistakes are explained, and nothing is entered" with test_tabs {
   play(() => {
     (clerk, _) = open_shop()
