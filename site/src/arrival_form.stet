@@ -18,14 +18,18 @@ pub view ArrivalForm(
 ) {
   var title: Text = suggested?.listing.series.title else ""
   var typed_issue: IssueNumber? = first_issue(suggested, suggested_issue)
+  var has_own_issue = false
   var typed_copies: Quantity? = none
 
   live matches = best_matches(entries, @title.trim())
   live chosen = @matches.first_where(it => text_search.equals_no_case(title_of(it), @title.trim()))
 
-  fn pick(picked: Str) {
-    @title = picked
-    if @chosen is some(entry) { @typed_issue = entry.next_issue }
+  // The issue follows the series, until the clerk types one of their own.
+  fn set_title(text: Str) {
+    @title = text
+    if @has_own_issue { return }
+    is_linked = @chosen?.listing.id == suggested?.listing.id
+    @typed_issue = first_issue(@chosen, if is_linked { suggested_issue } else { none })
   }
 
   fn receive(issue: IssueNumber, copies: Quantity, source: Source) {
@@ -48,14 +52,14 @@ pub view ArrivalForm(
           placeholder="Start typing a title"
           required
           autofocus={suggested is none}
-          on.input={@title = value}
-          on.pick={pick(value)}
+          on.input={set_title(value)}
+          on.pick={set_title(value)}
         >
           view row(option) { {option} }
         </Combobox>
       </label>
       <div class="fields">
-        <Field label="Issue" name="issue" inputmode="numeric" value={edit @typed_issue} required/>
+        <Field label="Issue" name="issue" inputmode="numeric" value={edit @typed_issue} required on.input={@has_own_issue = true}/>
         <Field
           label="Copies"
           name="copies"

@@ -20,11 +20,14 @@ pub view OrderPanel(run: Run, next_issue: IssueNumber?) {
 }
 
 view FollowForm(series_id: Text, next_issue: IssueNumber?) {
+  // This stays put, so that a delivery can't move the order's start while it's being filled in.
+  var first = next_issue
+
   // allow(unchecked-edit): It adds an order, and only suggests the first issue.
   <form on.submit={await Server.orders.follow(series_id, form)}>
     <h2>"Start a standing order"</h2>
     <div class="fields">
-      <Field label="From issue" name="first" inputmode="numeric" value={next_issue} required/>
+      <Field label="From issue" name="first" inputmode="numeric" value={@first} required/>
       <Field
         label="Last issue, if any"
         name="last"
