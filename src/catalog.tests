@@ -53,6 +53,15 @@ test "a title is only carried once, however it's typed" {
   })
 }
 
+test "a title that's pasted with a no-break space isn't carried a second time" {
+  play(() => {
+    clerk = signed_in("owner")
+    _ = clerk.send(Server.catalog.add(Series { title: "Night Ferry" }))
+    expect clerk.send(Server.catalog.add(Series { title: "Night\u{a0}Ferry" })) fails e
+      and e.message == "The shop already carries Night Ferry."
+  })
+}
+
 test "a reader can't change the catalog, and a visitor can't see it" {
   play(() => {
     (ann, ferry, moth) = (joined("ann"), Series { title: "Night Ferry" }, Series { title: "Moth" })
