@@ -175,7 +175,10 @@ pub fn State.readers_in_line(self, _clerk: Staff, series_id: Str, issue: Int) ->
 
 // The first issue that's still to come for any follower.
 pub fn State.awaited_issue(self, _clerk: Staff, series_id: Str) -> Int? {
-  claim if result is some(next) { any reader_id: Text { @awaits(reader_id, series_id, next) } }
+  claim if result is some(next) {
+    any reader_id: Text { @awaits(reader_id, series_id, next) }
+  }
+
   claim every reader_id: Text {
     every issue: Int {
       if @awaits(reader_id, series_id, issue) { result is some(next) and next <= issue }
