@@ -79,6 +79,14 @@ test "only a clerk can change the catalog" {
     == "only a clerk can change the catalog"
 }
 
+test "no kind of space or invisible character makes a title a new one" {
+  for code in 0..=0xe0fff {
+    char = Char.of(code) else continue
+    is_unseen = "{char}".is_blank() or unicode.is_default_ignorable(char)
+    expect (title_key("Night{char}Ferry") == title_key("Night Ferry")) == is_unseen
+  }
+}
+
 test "only a reader can start or change their own order" {
   rule = "only a reader can start or change their own order"
   expect broken_by("ann", shop => put_order(edit shop, "ann", 1, first: 5)) is none
