@@ -32,7 +32,7 @@ People
 - Standing is for each series, and goes by who followed first, whatever the clock says. Dropping a series gives it up.
 - An issue is missing once the shop has received it or a later number. Until then it's still to come.
 - Clerks may follow series too, and wait in line like anyone else.
-- No two series have the same title, whatever its capitals or spacing.
+- A series can't be given another's title, whatever its capitals, spacing or invisible characters. Accents and punctuation do count.
 - An invitation can be withdrawn, with its folder, until it's been accepted.
 - Disabling an account ends its orders, and enabling it doesn't bring them back.
 - A clerk can put back a copy that they marked as picked up by mistake. The page offers that for the reader's latest pickup, and any others from the 24 hours before it.

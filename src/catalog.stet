@@ -69,8 +69,8 @@ export mutation remove(_: Staff, edit db: State, seen: Seen<Listing>) {
 }
 
 fn check_title_is_free(db: State, id: Str, title: Str) {
-  (other_id, other) = db.catalog.find(it => it.title, state.title_key(title)) else return
-  if other_id != id {
-    fail calls.invalid("The shop already carries {other.title}.", field: "title")
+  holders = db.catalog.all_with_key(it => it.title, state.title_key(title)).keys()
+  if holders.first() is some(other_id) and not holders.has(id) {
+    fail calls.invalid("The shop already carries {db.series(other_id).title}.", field: "title")
   }
 }

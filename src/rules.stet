@@ -22,6 +22,13 @@ pub State is saved_state.Stored {
     kept_catalog = tx.keeps_rule("only a clerk can change the catalog", is_clerk or same_catalog)
     proved require kept_catalog
 
+    has_new_titles = catalog.all_new_values(
+      before.catalog,
+      series => title_key(series.title),
+      key => catalog.count_by(it => it.title, key) == 1,
+    )
+    tx.guard_rule("no series is given another's title", has_new_titles)
+
     kept_own_orders = tx.keeps_rule(
       "only a reader can start or change their own order",
       only_own_orders(before, after, tx.user_id, is_clerk),

@@ -29,13 +29,22 @@ pub LabelIndexes is store.Indexes<Text, Label> {
   fn add_keys(edit self, _id: Text, label: Label) { @number.add_unique(label.number) }
 }
 
-// Titles that differ only in their capitals or spacing have the same key.
-pub fn title_key(title: Str) -> Text { unicode.name_key(title).replace(" ", "") }
+// Titles that differ only in their capitals, spacing or invisible characters have the same key.
+pub fn title_key(title: Str) -> Text {
+  var visible = ""
+  for char in title.chars {
+    if not (char.is_space() or unicode.is_default_ignorable(char)) { visible.push_char(char) }
+  }
 
+  unicode.name_key(visible)
+}
+
+// A rule keeps titles apart. With a unique index, the server wouldn't start on a catalog in which
+// an earlier release had let two in.
 pub data SeriesIndexes { title: store.Index<Text> }
 
 pub SeriesIndexes is store.Indexes<Text, Series> {
-  fn add_keys(edit self, _id: Text, series: Series) { @title.add_unique(title_key(series.title)) }
+  fn add_keys(edit self, _id: Text, series: Series) { @title.add(title_key(series.title)) }
 }
 
 // A standing order. As at a deli counter, the lowest ticket is served first. Going by `since` would

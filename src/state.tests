@@ -79,6 +79,18 @@ test "only a clerk can change the catalog" {
     == "only a clerk can change the catalog"
 }
 
+test "no series is given another's title" {
+  twin = Series { title: "NightFerry" }
+  expect broken_by("sam", shop => shop.catalog.put("twin", twin))
+    == "no series is given another's title"
+
+  // A twin that an earlier release let in can still be edited.
+  var before = sample_shop()
+  before.catalog.put("twin", twin)
+  edited = Series { ..twin, title: each("Night Ferry", "Day Ferry"), ink: :teal }
+  expect broken_in(before, "sam", shop => shop.catalog.put("twin", edited)) is none
+}
+
 test "no kind of space or invisible character makes a title a new one" {
   for code in 0..=0xe0fff {
     char = Char.of(code) else continue
