@@ -2,7 +2,7 @@ import test_tabs { css }
 import server/scenarios { move_clock }
 import ./deliveries
 import ./main { play }
-import ./shop { deliver, follower, open_shop, picking_up_all, run_of, waiting_for }
+import ./shop { deliver, drop_series, follower, open_shop, picking_up_all, run_of, waiting_for }
 
 with scenarios
 
@@ -18,6 +18,18 @@ test "undoing a mistyped issue takes its copies back, and the gaps that it made"
     tab.click("Undo it")
     expect run_of(ann, ferry) == "1-1 waiting, 2-2 to_come"
     expect tab.value("Title") == "Night Ferry" and tab.value("Issue") == "2"
+  })
+}
+
+test "a clerk is warned before an undo takes the copy of a reader who has dropped" with test_tabs {
+  play(() => {
+    (clerk, ferry) = open_shop()
+    (ann, _) = (follower("ann", ferry), follower("bo", ferry))
+    id = deliver(clerk, ferry, 1, 50)
+    drop_series(ann, ferry)
+    tab = clerk.open_tab("/deliveries/{id}")
+    tab.click("Undo this delivery")
+    expect tab.has_text(css("dialog"), "Entering it again won't give a copy back to ann (no. 3),")
   })
 }
 
