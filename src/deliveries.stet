@@ -24,6 +24,7 @@ pub data Slip {
   for_shelf: Int,
   still_in_line: List<Reader>,  // as of now, with whoever is next first
   undo_refusal: Text?,
+  no_longer_ordering: List<Reader> = [],  // those in `folders` who would lose their copy for good
 }
 
 // Returns the delivery's id.

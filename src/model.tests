@@ -215,6 +215,12 @@ fn Scene.compare_slips(self) {
     served =
       Who.all.filter(who => @model.held.any(it => it.who == who and it.delivery_id == parcel.id))
     expect slip.folders.map(it => it.name).join(" ") == served.map(it => it.name).join(" ")
+
+    // Those whom a second try at the delivery would pass over, however many copies it had.
+    undone = Model { ..@model, held: @model.held.filter(it => it.delivery_id != parcel.id) }
+    expect slip.no_longer_ordering.map(it => it.name).join(" ")
+      == served.filter(who => not undone.lacks(who, parcel.comic)).map(it => it.name).join(" ")
+
     expect slip.for_shelf == parcel.to_shelf
     expect slip.still_in_line.map(it => it.name).join(" ")
       == @model.line(parcel.comic).map(it => it.name).join(" ")
