@@ -1,6 +1,7 @@
 # Notes
 
 ## Open questions
+- **May an undo take the copy of a reader who has since dropped the series?** The brief says that they keep it. But a mistyped issue has to be undone whoever has dropped, so we allow it, and the clerk is first told who won't get theirs back if it's entered again. We could refuse such an undo, or let a clerk correct a delivery's count without one.
 - **Does changing an order cost a reader their place?** We say no, since they've followed the series just as long. So an old follower who adds back issues, or extends an order that had run out, goes ahead of newer followers who were already waiting.
 - **May the shop take back a copy that's never picked up?** The brief says that a reader keeps what's set aside, so it stays in their folder, even if their account is disabled.
 - **Should a new follower get copies that are already on the shelf?** The app can't see the till, so it doesn't know that they're still there. A clerk looks, and enters the ones they find.

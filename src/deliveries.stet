@@ -24,7 +24,7 @@ pub data Slip {
   for_shelf: Int,
   still_in_line: List<Reader>,  // as of now, with whoever is next first
   undo_refusal: Text?,
-  no_longer_ordering: List<Reader> = [],  // those in `folders` who would lose their copy for good
+  no_longer_ordering: List<Reader>,  // those in `folders` whose copy an undo would take for good
 }
 
 // Returns the delivery's id.
@@ -40,6 +40,11 @@ export query slip(clerk: Staff, db: State, id: Text) -> Slip {
   state.Delivery { series_id, issue, copies, source, .. } = delivery
   var folders = db.readers_served_by(clerk, id).map(reader_id => Reader(db, reader_id))
   folders.sort_by(reader => reader.folder_number)
+  no_longer_ordering = folders.filter(reader => {
+    order = db.order_in(db.folder_of(clerk, reader.id), series_id) else return true
+    not order.span.covers(issue)
+  })
+
   Slip {
     arrival: Arrival { series_id, issue, copies, source },
     series: db.series(series_id),
@@ -47,6 +52,7 @@ export query slip(clerk: Staff, db: State, id: Text) -> Slip {
     received_at: delivery.received_at,
     folders,
     undo_refusal: db.undo_refusal(clerk, id),
+    no_longer_ordering,
     for_shelf: delivery.for_shelf(),
     still_in_line: db.readers_in_line(clerk, series_id, issue)
       .map(reader_id => Reader(db, reader_id)),

@@ -72,7 +72,7 @@ view Folders(readers: [Reader]) {
 fn undo(id: Str, slip: Slip) {
   is_sure = await dialog.confirm(
     "Undo this delivery?",
-    detail: undo_advice(slip.folders),
+    detail: undo_advice(slip),
     accept: "Undo it",
     is_destructive: true,
   )
@@ -83,8 +83,14 @@ fn undo(id: Str, slip: Slip) {
   router.replace("/deliveries?series={slip.arrival.series_id}")
 }
 
-fn undo_advice(readers: [Reader]) -> Text {
-  if readers.is_empty() { return "None of its copies went into a folder." }
-  folders = readers.map(reader => "{reader.name} (no. {reader.folder_number})")
-  "If you've sorted its copies, take them back out of these folders: {locale.list(folders)}."
+fn undo_advice(slip: Slip) -> Text {
+  if slip.folders.is_empty() { return "None of its copies went into a folder." }
+  advice =
+    "If you've sorted its copies, take them back out of these folders: {names(slip.folders)}."
+  if slip.no_longer_ordering.is_empty() { return advice }
+  "{advice} Entering it again won't give a copy back to {names(slip.no_longer_ordering)}, since they no longer order this issue. If their copy did arrive, don't undo it."
+}
+
+fn names(readers: [Reader]) -> Text {
+  locale.list(readers.map(reader => "{reader.name} (no. {reader.folder_number})"))
 }
