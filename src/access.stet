@@ -139,7 +139,19 @@ pub fn State.waiting_in(self, folder: Folder) -> List<(PullKey, Pull)> {
 }
 
 pub fn State.picked_up_from(self, folder: Folder) -> List<(PullKey, Pull)> {
-  claim every (key, _) in result { key.0 == folder.reader_id }
+  claim every (key, pull) in result {
+    key.0 == folder.reader_id
+      and @copy_of(key.0, key.1, key.2) == pull
+      and pull.picked_up_at is not none
+  }
+
+  claim every key: PullKey {
+    if key.0 == folder.reader_id
+        and @copy_of(key.0, key.1, key.2) is some(pull)
+        and pull.picked_up_at is not none {
+      result.has((key, pull))
+    }
+  }
 
   @pulls.all()
     .under(folder.reader_id)
@@ -163,7 +175,15 @@ pub fn State.delivery(self, _clerk: Staff, id: Str) -> Delivery {
     else fail calls.not_found("There's no such delivery. It may have been undone.")
 }
 
+pub spec fn State.was_served(self, reader_id: Str, delivery_id: Str) -> Bool {
+  any key: PullKey {
+    key.0 == reader_id and @pulls.row(key)?.delivery_id == delivery_id
+  }
+}
+
 pub fn State.readers_served_by(self, _clerk: Staff, delivery_id: Str) -> List<Text> {
+  claim every reader_id: Text { result.has(reader_id) == @was_served(reader_id, delivery_id) }
+
   @pulls.all_with_key(it => it.delivery, delivery_id).keys().map(key => key.0)
 }
 

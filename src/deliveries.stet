@@ -36,6 +36,16 @@ export mutation receive(_: Staff, edit db: State, edit tx: Tx, arrival: Arrival)
 export mutation undo(clerk: Staff, edit db: State, id: Text) { db.undo_delivery(clerk, id) }
 
 export query slip(clerk: Staff, db: State, id: Text) -> Slip {
+  claim if succeeds {
+    every reader_id: Text {
+      (any reader in result.folders { reader.id == reader_id }) == db.was_served(reader_id, id)
+    }
+  }
+
+  claim if succeeds and db.is_valid() {
+    db.in_folders(id) + result.for_shelf == result.arrival.copies
+  }
+
   delivery = db.delivery(clerk, id)
   state.Delivery { series_id, issue, copies, source, .. } = delivery
   var folders = db.readers_served_by(clerk, id).map(reader_id => Reader(db, reader_id))

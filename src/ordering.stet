@@ -14,10 +14,25 @@ pub fn State.follow(edit self, tx: Tx, series_id: Str, span: Span) {
 }
 
 pub fn State.change_order(edit self, tx: Tx, series_id: Str, span: Span) {
+  claim every key: OrderKey {
+    was = (old @orders).row(key)
+    @orders.row(key)
+      == if key == (series_id, tx.user_id) and was is some(order) {
+        some(Order { ..order, span })
+      } else {
+        was
+      }
+  }
+
   _ = @orders.update((series_id, tx.user_id), order => { order.span = span })
 }
 
 pub fn State.drop_order(edit self, tx: Tx, series_id: Str) {
+  // The rules let a reader end any of their orders, so they wouldn't notice if this ended another.
+  claim every key: OrderKey {
+    @orders.row(key) == if key == (series_id, tx.user_id) { none } else { (old @orders).row(key) }
+  }
+
   @orders.remove((series_id, tx.user_id))
 }
 

@@ -17,6 +17,9 @@ pub fn with_rank(rank: Int) -> Role {
 
 pub fn is_clerk(rank: Int) -> Bool { rank >= Role.clerk.rank() }
 
+// Every rule about clerks calls that, so they would all still hold if it let a reader in.
+claim every role: Role { is_clerk(role.rank()) == (role is not :reader) }
+
 pub fn check_at_least(rank: Int, least: Role) {
   if rank < least.rank() { fail calls.forbidden("You aren't allowed to do that.") }
 }

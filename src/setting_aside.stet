@@ -86,6 +86,12 @@ pub fn State.receive(
       and saved.source == source
   }
 
+  // Whatever it adds to a folder is waiting there, and the other copies stay as they were.
+  claim every key: PullKey {
+    @pulls.row(key) == (old @pulls).row(key)
+      or ((old @pulls).row(key) is none and @pulls.row(key)?.picked_up_at is none)
+  }
+
   _ = @series(series_id)
   id = tx.new_id()
   pulled = @set_aside(series_id, issue, copies, Pull { delivery_id: id, set_aside_at: tx.now })

@@ -31,7 +31,7 @@ spec fn State.copies_add_up(self) -> Bool {
 }
 
 // How many of a delivery's copies are on record in folders, whether or not they've been picked up.
-spec fn State.in_folders(self, delivery_id: Str) -> Int {
+pub spec fn State.in_folders(self, delivery_id: Str) -> Int {
   @pulls.sum(pull => if pull.delivery_id == delivery_id { 1 } else { 0 })
 }
 

@@ -59,7 +59,14 @@ pub view ArrivalForm(
         </Combobox>
       </label>
       <div class="fields">
-        <Field label="Issue" name="issue" inputmode="numeric" value={edit @typed_issue} required on.input={@has_own_issue = true}/>
+        <Field
+          label="Issue"
+          name="issue"
+          inputmode="numeric"
+          value={edit @typed_issue}
+          required
+          on.input={@has_own_issue = true}
+        />
         <Field
           label="Copies"
           name="copies"
@@ -89,7 +96,8 @@ fn title_of(entry: Entry) -> Text { entry.listing.series.title.trim() }
 
 // Enter picks the first, so a title that's typed in full goes ahead of any that only contain it.
 fn best_matches(entries: [Entry], typed: Str) -> List<Entry> {
-  entries.filter(it => text_search.contains(title_of(it), typed))
+  entries
+    .filter(it => text_search.contains(title_of(it), typed))
     .sorted_by(it => (title_of(it) != typed, not text_search.equals_no_case(title_of(it), typed)))
 }
 
