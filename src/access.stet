@@ -20,8 +20,8 @@ pub fn State.folder_of(self, _clerk: Staff, reader_id: Str) -> Folder {
 
 // ## One folder
 
-// A reader's own rows. Each function below claims its whole answer in terms of these, so it can
-// neither take in someone else's row nor leave out one of theirs. Only a proof can call them.
+// A reader's own rows. Each function below that returns rows claims which, in terms of these, so it
+// can neither take in someone else's nor leave out one of theirs. Only a proof can call them.
 pub spec fn State.order_of(self, reader_id: Str, series_id: Str) -> Order? {
   @orders.row((series_id, reader_id))
 }
@@ -160,7 +160,8 @@ pub fn State.picked_up_from(self, folder: Folder) -> List<(PullKey, Pull)> {
 }
 
 // Counts from 1, for the longest-standing follower. This is all that a reader learns of the others.
-pub fn State.place_in_line(self, series_id: Str, order: Order) -> Int {
+pub fn State.place_in_line(self, folder: Folder, series_id: Str) -> Int? {
+  order = try @order_in(folder, series_id)
   @orders.all().under(series_id).values().count(other => other.ticket <= order.ticket)
 }
 

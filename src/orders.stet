@@ -15,7 +15,7 @@ pub data Standing { order: OwnOrder, place: Int }
 
 pub fn standing_in(db: State, folder: Folder, series_id: Str) -> Standing? {
   order = try db.order_in(folder, series_id)
-  Standing { order: OwnOrder(series_id, order), place: db.place_in_line(series_id, order) }
+  Standing { order: OwnOrder(series_id, order), place: try db.place_in_line(folder, series_id) }
 }
 
 export mutation follow(edit db: State, edit tx: Tx, series_id: Text, span: Span) {
