@@ -33,27 +33,28 @@ The proofs take Stet's store and sign-in on trust. They say nothing of a call th
 - A series with followers or deliveries is in the catalog, so a folder is never refused for lack of one.
 - Only a clerk can change the catalog, a delivery or a copy. Only a reader can start or change their own order, though a clerk can end it.
 
-**What's shown** (src/true_folder.stet and src/true_demand.stet).
+**What's shown** (src/true_folder.stet, src/true_demand.stet and src/deliveries.stet).
 
-- A run's stretches give each of its issues once, in order, with the status that the saved rows call for. So an issue is missing just when the reader lacks it, and the shop has received it or a later one.
+- A run's stretches give each of its issues once, in order, with the status that the saved rows call for. So an issue is missing just when the reader lacks it, and the shop has received it or a later one. A run has nothing missing or to come only when the reader is owed nothing more.
 - A reader's folder has just their own series, orders, waiting copies and crossed-off issues, and leaves out none of those for a series that they follow or have copies of. The proof doesn't cover their place in line, a copy's name and dates, the order of the lists, or that nothing is listed twice.
 - The catalog marks a series as followed just when that reader follows it, and only tells a clerk that one can be removed.
-- The wanted list's gaps ask for one copy of an issue for each follower who is missing it, and no more. The count in a row for a next issue is right too, but which of those rows there are is only tested.
+- The wanted list's gaps ask for one copy of an issue for each follower who is missing it, and no more. Each series has a row for the lowest issue that's still to come for anyone, with the right count. That it has no second such row is only tested.
+- A slip names just the readers who were given a copy from its delivery, and sends the rest of the copies to the shelf. That it names nobody twice is only tested, and so is that a clerk is never refused a slip or the wanted list.
 
-**Good requests are accepted.** A delivery or a new order for a series in the catalog is saved as it was given, and an undo is only refused for a pickup or a later delivery. Marking copies changes just those, and ending a leaver's orders ends all of theirs and no others. That's proved of the functions that edit the tables. What the mutations pass to them is only tested.
+**Good requests are accepted.** A delivery or a new order for a series in the catalog is saved as it was given, and an undo is only refused for a pickup or a later delivery. A new copy starts out waiting. Marking copies changes just those, changing or dropping an order touches just that one, and ending a leaver's orders ends all of theirs and no others. That's proved of the functions that edit the tables. What the mutations pass to them is only tested.
 
 ## What's only checked or tested
 
-- These are checked on every change: that only a clerk sets someone else's name, that a folder with orders or copies keeps its label, and that a new delivery's id is later than its issue's others.
+- These are checked on every change: that only a clerk sets someone else's name, that a folder with orders or copies keeps its label, that no series is given another's title, and that a new delivery's id is later than its issue's others.
 - The proofs about saved data begin with an empty shop. Rows that another release saved are checked when the server starts: that each series is in the catalog, each copy has its delivery, and the counts add up.
 - That a reader can't learn of another's folder by any route is tested. The tests compare every reply and refusal while someone else's order, copies, pickups, crossed-off issues or followed series differ. A reader does learn their own place in line, and so how many followers are ahead of them. Whether a scarce copy reaches them also depends on what those followers lack.
-- The rest is tested: slips, the counter, places in line, what may be on the shelf, changing and dropping an order, accounts and the page. The tests include a plain model of the brief, stale screens, races, lost replies, crashes and a clock that's set back.
+- The rest is tested: a slip's line and its warning before an undo, the counter, places in line, what may be on the shelf, crossing off, accounts and the page. The tests include a plain model of the brief, stale screens, races, lost replies, crashes and a clock that's set back.
 
 ## Finding your way
 
 Start at src/state.stet, which has the data, and then read its parts: rules, validity, access and setting_aside. The files with `export` in them are what the screens in site/src call.
 
-Orders and copies are in tables that are private to that module, so a query needs a `Folder` or a `Staff` to read them. They aren't `Private` rows, since those leave their keys open, and here a key is the secret: it says who has which issue.
+Orders and copies are in tables that are private to that module, so a query needs a `Folder` or a `Staff` to read them. Without one, code can only ask whether a series is in use, and for its latest issue. They aren't `Private` rows, since those leave their keys open, and here a key is the secret: it says who has which issue.
 
 The page uses Stet's look, data tables, combobox, dialogs, menus, tabs, toasts, tooltips, avatars and icons. It leaves out uploads, since covers are drawn so that nobody has to scan them, and shortcuts, since Tab and Enter already take a clerk through a delivery.
 
