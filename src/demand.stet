@@ -164,8 +164,6 @@ fn gap_counts(db: State, clerk: Staff, series_id: Str) -> List<Int> {
 
     prove every issue in 0..counts.size {
       shows_missing(follower.stretches, issue) == db.is_owed(follower.reader.id, series_id, issue)
-    } by {
-      gaps_are_what_is_owed(follower.stretches, db, follower.reader.id, series_id, issue)
     }
 
     count_gaps(edit counts, follower.stretches)

@@ -43,15 +43,3 @@ spec fn shows_missing(stretches: [Stretch], issue: Int) -> Bool {
     stretch.status is :missing and stretch.first <= issue <= stretch.last
   }
 }
-
-proof fn gaps_are_what_is_owed(
-  stretches: [Stretch],
-  db: State,
-  reader_id: Str,
-  series_id: Str,
-  issue: Size,
-) {
-  require folders.draws_run(stretches, db, reader_id, series_id)
-  claim shows_missing(stretches, issue)
-    == (db.is_owed(reader_id, series_id, issue) and db.has_reached(series_id, issue))
-}
