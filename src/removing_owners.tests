@@ -1,6 +1,7 @@
 // What happens to invitations when an owner is disabled, or given a lower role.
 import server/scenarios { TestClient, anonymous, checkpoint }
 import ./account { mailed_code, signed_in }
+import ./counter
 import ./main { play }
 import ./people { id_of, invited }
 import ./reset
@@ -50,5 +51,104 @@ test "an invitation outlasts a reader's disabling, but not an owner's demotion" 
     expect sam.send(Server.people.list()).any(it => it.email == "a@example.com")
     sam.send(Server.people.set_role(pat_id, each(Role.clerk, Role.reader)))
     expect accept("a", a) is none
+  })
+}
+
+// ## Drawn histories, on the server and on a plain model
+
+type Who = pat | lee | kim
+
+type Step = invite(Who, Role) | accept(Who) | set_role(Who, Role) | set_disabled(Who, Bool)
+
+type Steps = List<Step> where 8 <= it.size <= 20
+
+data Account {
+  role: Role,
+  code: Text,
+  is_pending: Bool = true,
+  is_disabled: Bool = false,
+  is_link_good: Bool = true,  // Disabling ends it.
+  has_outlasted_owner: Bool = false,
+}
+
+fn Account.is_active_owner(self) -> Bool {
+  @role is :owner and not @is_pending and not @is_disabled
+}
+
+data Office { sam: TestClient, accounts: Map<Who, Account> = Map() }
+
+fn Office.invite(edit self, who: Who, role: Role) {
+  if @accounts.get(who) is some(known) and (known.is_disabled or not known.is_pending) { return }
+  @accounts[who] = Account { role, code: invite(@sam, who.name, role) }
+}
+
+fn Office.accept(edit self, who: Who) {
+  edit invitee = @accounts.get(who) else return
+  if not invitee.is_pending { return }
+  role = accept(who.name, invitee.code)
+  expect role == if invitee.is_link_good { some(invitee.role) } else { none }
+  if invitee.has_outlasted_owner { expect role is none | some(:reader) }
+  invitee.is_pending = role is none
+}
+
+fn Office.set_role(edit self, who: Who, role: Role) {
+  was = copy (@accounts.get(who) else return)
+  reply = @sam.post_call(Server.people.set_role(id_of(@sam, who.name), role))
+  is_refused = was.is_pending and was.has_outlasted_owner and role is not :reader
+  expect reply.status() == if is_refused { 409 } else { 200 }
+  if not is_refused { @change(who, was, Account { ..was, role }) }
+}
+
+fn Office.set_disabled(edit self, who: Who, is_disabled: Bool) {
+  was = copy (@accounts.get(who) else return)
+  @sam.send(Server.people.set_disabled(id_of(@sam, who.name), is_disabled))
+  @change(who, was, Account {
+    ..was,
+    is_disabled,
+    is_link_good: was.is_link_good and not is_disabled,
+  })
+}
+
+fn Office.change(edit self, who: Who, was: Account, now: Account) {
+  @accounts[who] = now
+  if not was.is_active_owner() or now.is_active_owner() { return }
+  @accounts.retain((_, it) => not it.is_pending or it.role is :reader)
+  for _, edit other in @accounts { other.has_outlasted_owner = true }
+}
+
+fn Office.compare_people(self) {
+  listed = @sam.send(Server.people.list())
+  for who in Who.all {
+    shown = listed.first_where(it => it.email == "{who.name}@example.com")
+    expect shown.map(it => (it.role, it.is_invited))
+      == @accounts.get(who).map(it => (it.role, it.is_pending))
+  }
+
+  expect @sam.send(Server.counter.list()).size == listed.size
+}
+
+test "no invitation that was pending when an owner was removed makes a clerk or an owner" (
+  steps: Steps,
+) {
+  set_time_limit(5m)
+  play(() => {
+    var office = Office { sam: signed_in("owner") }
+    for (who, role) in [(Who.pat, Role.owner), (:lee, :owner), (:kim, :reader)] {
+      office.invite(who, role)
+    }
+
+    office.accept(:pat)
+    for step in steps {
+      match step {
+        :invite(who, role) => office.invite(who, role)
+        :accept(who) => office.accept(who)
+        :set_role(who, role) => office.set_role(who, role)
+        :set_disabled(who, is_disabled) => office.set_disabled(who, is_disabled)
+      }
+
+      office.compare_people()
+    }
+
+    for who in Who.all { office.accept(who) }
   })
 }
