@@ -39,6 +39,7 @@ People
 - Clerks may follow series too, and wait in line like anyone else.
 - A series can't be given another's title, whatever its capitals, spacing or invisible characters. Accents and punctuation do count.
 - An invitation can be withdrawn, with its folder, until it's been accepted.
+- When an active owner is disabled or given a lower role, every unaccepted invitation for a clerk or an owner is withdrawn for good, and the owner who did it is told which. An owner is active if they've accepted their own invitation, and aren't disabled.
 - Disabling an account ends its orders, and enabling it doesn't bring them back.
 - A clerk can put back a copy that they marked as picked up by mistake. The page offers that for the reader's latest pickup, and any others from the 24 hours before it. That goes by the server's clock, and putting those back brings up the ones before.
 - Each folder has a number, in the order that people joined, since two readers may have the same name.

@@ -74,7 +74,7 @@ test "a reader whose account is disabled leaves the line" {
     ((clerk, ferry), (ann, ann_id)) = (open_shop(), invited("ann"))
     shop.follow(ann, ferry)
     bo = follower("bo", ferry)
-    clerk.send(Server.people.set_disabled(ann_id, true))
+    _ = clerk.send(Server.people.set_disabled(ann_id, true))
     expect standing(bo, ferry).place == 1
   })
 }

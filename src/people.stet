@@ -5,7 +5,7 @@
 // Nothing here sets a password or an address, since whoever can do that can sign in as anyone, and
 // read what's private to them. People choose their own passwords, by a link that's mailed to them.
 import server/backend { After, Staff, Tx }
-import server/members
+import server/members { Member }
 import server/password_reset
 import ./account { UserName }
 import ./account_mail
@@ -69,13 +69,26 @@ Invitation is backend.Change {
 
 // Removes someone who hasn't accepted, which ends their link and frees their address.
 export mutation withdraw(staff: Staff, edit db: State, edit tx: Tx, id: Text) {
+  remove_invitee(staff, edit db, edit tx, id)
+}
+
+fn remove_invitee(staff: Staff, edit db: State, edit tx: Tx, id: Str) {
   members.withdraw_invitation(edit tx, id, members.as_staff(staff), database)
   db.labels.remove(id)
 }
 
-export mutation set_role(staff: Staff, edit _db: State, edit tx: Tx, id: Text, role: Role) {
+// This and the next return the addresses whose invitations were withdrawn.
+export mutation set_role(
+  staff: Staff,
+  edit db: State,
+  edit tx: Tx,
+  id: Text,
+  role: Role,
+) -> List<Text> {
   roles.check_at_least(staff.role, :owner)
+  was = tx.members.get(id)
   members.set_role(edit tx, id, role.rank(), members.as_staff(staff), database)
+  withdraw_if_owner_left(staff, edit db, edit tx, was, tx.members.get(id))
 }
 
 // For someone who has left. They can't sign in and their orders end, but their folder stays.
@@ -85,11 +98,33 @@ export mutation set_disabled(
   edit tx: Tx,
   id: Text,
   is_disabled: Bool,
-) {
+) -> List<Text> {
+  was = tx.members.get(id)
   if is_disabled {
     members.disable(edit tx, id, members.as_staff(staff), database)
     db.drop_all_orders(staff, id)
   } else {
     members.enable(edit tx, id, members.as_staff(staff), database)
   }
+
+  withdraw_if_owner_left(staff, edit db, edit tx, was, tx.members.get(id))
+}
+
+// Call this after any change to an account. A removed owner could have sent or raised any of the
+// invitations for clerks and owners, so they all go. Returns their addresses.
+fn withdraw_if_owner_left(
+  staff: Staff,
+  edit db: State,
+  edit tx: Tx,
+  was: Member?,
+  now: Member?,
+) -> List<Text> {
+  if not is_active_owner(was) or is_active_owner(now) { return [] }
+  for_staff = tx.members.list().items.filter(it => it.invited and roles.is_clerk(it.role))
+  for invitee in for_staff { remove_invitee(staff, edit db, edit tx, invitee.id) }
+  for_staff.map(invitee => invitee.name)
+}
+
+fn is_active_owner(member: Member?) -> Bool {
+  member is some(it) and it.role >= Role.owner.rank() and not it.disabled and not it.invited
 }

@@ -1,5 +1,7 @@
 // What happens to invitations when an owner is disabled, or given a lower role.
-import server/scenarios { TestClient, anonymous, checkpoint }
+import tasks
+import test_tabs { css }
+import server/scenarios { TestClient, anonymous, checkpoint, wait }
 import ./account { mailed_code, signed_in }
 import ./counter
 import ./main { play }
@@ -19,7 +21,7 @@ fn invite(staff: TestClient, name: Str, role: Role) -> Text {
 // Uses a link, and returns the role that it gave, or none if it was refused.
 fn accept(name: Str, code: Str) -> Role? {
   anonymous().send(Server.reset.set_password(code, "a-password")) catch e {
-    expect e.code == "bad_code"
+    expect e.code == "bad-link"
     return none
   }
 
@@ -31,10 +33,12 @@ test "disabling an owner withdraws the invitations for clerks and owners, for go
   play(() => {
     (sam, (pat, pat_id)) = (signed_in("owner"), invited("pat", :owner))
     (a, b, c) = (invite(pat, "a", :owner), invite(pat, "b", :reader), invite(pat, "c", :reader))
-    pat.send(Server.people.set_role(id_of(pat, "b"), :clerk))
+    _ = pat.send(Server.people.set_role(id_of(pat, "b"), :clerk))
     d = invite(sam, "d", :clerk)
     for is_disabled in [true, false] {
-      sam.send(Server.people.set_disabled(pat_id, is_disabled))
+      withdrawn = sam.send(Server.people.set_disabled(pat_id, is_disabled)).join(" ")
+      expect withdrawn == if is_disabled { "a@example.com b@example.com d@example.com" } else { "" }
+      expect sam.send(Server.people.list()).map(it => it.name) == ["Shop Owner", "pat", "c"]
       expect accept("a", a) is none and accept("b", b) is none and accept("d", d) is none
     }
 
@@ -47,10 +51,45 @@ test "an invitation outlasts a reader's disabling, but not an owner's demotion" 
   play(() => {
     (sam, (pat, pat_id), (_, ann_id)) = (signed_in("owner"), invited("pat", :owner), invited("ann"))
     a = invite(pat, "a", :owner)
-    sam.send(Server.people.set_disabled(ann_id, true))
+    expect sam.send(Server.people.set_disabled(ann_id, true)).is_empty()
     expect sam.send(Server.people.list()).any(it => it.email == "a@example.com")
-    sam.send(Server.people.set_role(pat_id, each(Role.clerk, Role.reader)))
+    demoting = Server.people.set_role(pat_id, each(Role.clerk, Role.reader))
+    expect sam.send(demoting) == ["a@example.com"]
     expect accept("a", a) is none
+  })
+}
+
+test "the owner who removes another is told which invitations went" with test_tabs {
+  play(() => {
+    (pat, _) = invited("pat", :owner)
+    _ = (invite(pat, "a", :owner), invite(pat, "b", :clerk), invite(pat, "c", :reader))
+    tab = signed_in("owner").open_tab("/people")
+    tab.click("Change pat@example.com")
+    choice = each("Disable", "Make clerk")
+    tab.click(choice)
+    if choice == "Disable" { tab.click("Disable it") }
+    wait(1m)
+    expect tab.screen().contains("Withdrawn: a@example.com and b@example.com.")
+    expect tab.texts(css(".list b")) == ["Shop Owner", "pat", "c"]
+  })
+}
+
+test "an owner can't slip in an invitation as they're being removed" {
+  play(() => {
+    (sam, (pat, pat_id)) = (signed_in("owner"), invited("pat", :owner))
+    _ = invite(pat, "b", :reader)
+    raising = Server.people.set_role(id_of(pat, "b"), :owner)
+    removing =
+      each(Server.people.set_disabled(pat_id, true), Server.people.set_role(pat_id, :clerk))
+    simulate(only: [], () => {
+      _ = tasks.all(
+        () => pat.post_call(Server.people.invite("a", "a@example.com", :owner)),
+        () => pat.post_call(raising),
+        () => sam.send(removing),
+      )
+    })
+
+    expect sam.send(Server.people.list()).all(it => not it.is_invited or it.role is :reader)
   })
 }
 
@@ -101,7 +140,7 @@ fn Office.set_role(edit self, who: Who, role: Role) {
 
 fn Office.set_disabled(edit self, who: Who, is_disabled: Bool) {
   was = copy (@accounts.get(who) else return)
-  @sam.send(Server.people.set_disabled(id_of(@sam, who.name), is_disabled))
+  _ = @sam.send(Server.people.set_disabled(id_of(@sam, who.name), is_disabled))
   @change(who, was, Account {
     ..was,
     is_disabled,

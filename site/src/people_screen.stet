@@ -1,8 +1,10 @@
 // The clerks' list of accounts. For anyone else the query is refused, and they get the error page.
 import avatar { Avatar }
 import icons { Icon }
+import locale
 import widgets/dialog
 import widgets/menus { Menu, MenuItem }
+import widgets/toasts
 import ../../src/account
 import ../../src/people { Person }
 import ../../src/roles { Role }
@@ -67,9 +69,7 @@ view PersonMenu(person: Person, is_owner: Bool) {
   <Menu class="icon ghost" aria-label="Change {person.email}">
     view label() { <Icon name={icons.ellipsis}/> }
     for role in Role.all.filter(it => is_owner and it != person.role) key role {
-      <MenuItem on.click={await Server.people.set_role(person.id, role)}>
-        "Make {role.name}"
-      </MenuItem>
+      <MenuItem on.click={await set_role(person, role)}>"Make {role.name}"</MenuItem>
     }
     <MenuItem on.click={await set_disabled(person, not person.is_disabled)}>
       if person.is_disabled { "Enable" } else { "Disable" }
@@ -80,6 +80,10 @@ view PersonMenu(person: Person, is_owner: Bool) {
       </MenuItem>
     }
   </Menu>
+}
+
+fn set_role(person: Person, role: Role) {
+  tell_of_withdrawn(await Server.people.set_role(person.id, role))
 }
 
 fn set_disabled(person: Person, is_disabled: Bool) {
@@ -93,5 +97,15 @@ fn set_disabled(person: Person, is_disabled: Bool) {
     if not is_sure { return }
   }
 
-  await Server.people.set_disabled(person.id, is_disabled)
+  tell_of_withdrawn(await Server.people.set_disabled(person.id, is_disabled))
+}
+
+// This stays until it's dismissed, since the addresses are no longer listed anywhere.
+fn tell_of_withdrawn(addresses: [Text]) {
+  if addresses.is_empty() { return }
+  toasts.show(
+    "Removing an owner withdraws the invitations for clerks and owners. Withdrawn: {locale.list(addresses)}.",
+    kind: :warning,
+    duration: 0s,
+  )
 }
