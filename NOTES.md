@@ -1,7 +1,7 @@
 # Notes
 
 ## Open questions
-There are none.
+- **May an owner raise a reader's invitation that was pending when another owner was removed?** Readers' invitations stay, and none from that time may make a clerk or an owner, so we refuse. The owner is told to invite the address again, which ends the old link. We could allow it, as the remaining owner's own choice.
 
 ## Rules that always hold
 Copies
@@ -26,6 +26,7 @@ People
 - Only a clerk can change the catalog, enter or undo a delivery, lower its count, or mark a copy as picked up. A clerk sees every folder, and can invite readers and disable their accounts.
 - A folder with orders or copies is never removed.
 - The owner can do what a clerk can, and gives out the roles.
+- No invitation that was pending when an owner was removed makes a clerk or an owner.
 
 ## Other rules
 - Issues are numbered from 0 to 9,999, and a delivery has 1 to 999 copies. A reprint is the same issue.

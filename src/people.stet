@@ -64,6 +64,7 @@ Invitation is backend.Change {
     member = password_reset.invite(edit tx, @email, members.as_staff(staff), database)
     members.set_role(edit tx, member.id, @role.rank(), members.as_staff(staff), database)
     db.set_name(member.id, @name)
+    db.leftover_invitations.remove(member.id)
   }
 }
 
@@ -75,6 +76,7 @@ export mutation withdraw(staff: Staff, edit db: State, edit tx: Tx, id: Text) {
 fn remove_invitee(staff: Staff, edit db: State, edit tx: Tx, id: Str) {
   members.withdraw_invitation(edit tx, id, members.as_staff(staff), database)
   db.labels.remove(id)
+  db.leftover_invitations.remove(id)
 }
 
 // This and the next return the addresses whose invitations were withdrawn.
@@ -111,7 +113,8 @@ export mutation set_disabled(
 }
 
 // Call this after any change to an account. A removed owner could have sent or raised any of the
-// invitations for clerks and owners, so they all go. Returns their addresses.
+// invitations for clerks and owners, so they all go, and a rule keeps the rest from being raised.
+// Returns the addresses of those that went.
 fn withdraw_if_owner_left(
   staff: Staff,
   edit db: State,
@@ -120,9 +123,17 @@ fn withdraw_if_owner_left(
   now: Member?,
 ) -> List<Text> {
   if not is_active_owner(was) or is_active_owner(now) { return [] }
-  for_staff = tx.members.list().items.filter(it => it.invited and roles.is_clerk(it.role))
-  for invitee in for_staff { remove_invitee(staff, edit db, edit tx, invitee.id) }
-  for_staff.map(invitee => invitee.name)
+  var withdrawn = List<Text>()
+  for invitee in tx.members.list().items.filter(member => member.invited) {
+    if roles.is_clerk(invitee.role) {
+      remove_invitee(staff, edit db, edit tx, invitee.id)
+      withdrawn.push(invitee.name)
+    } else {
+      db.leftover_invitations.put(invitee.id, tx.now)
+    }
+  }
+
+  withdrawn
 }
 
 fn is_active_owner(member: Member?) -> Bool {

@@ -1,7 +1,7 @@
 // What happens to invitations when an owner is disabled, or given a lower role.
 import tasks
 import test_tabs { css }
-import server/scenarios { TestClient, anonymous, checkpoint, wait }
+import server/scenarios { TestClient, anonymous, checkpoint, kill, start, wait }
 import ./account { mailed_code, signed_in }
 import ./counter
 import ./main { play }
@@ -56,6 +56,26 @@ test "an invitation outlasts a reader's disabling, but not an owner's demotion" 
     demoting = Server.people.set_role(pat_id, each(Role.clerk, Role.reader))
     expect sam.send(demoting) == ["a@example.com"]
     expect accept("a", a) is none
+  })
+}
+
+test "a reader's leftover invitation can't be raised until it's accepted or sent again"
+    with test_tabs {
+  play(() => {
+    (sam, (pat, pat_id)) = (signed_in("owner"), invited("pat", :owner))
+    (a, b) = (invite(pat, "a", :reader), invite(pat, "b", :reader))
+    _ = sam.send(Server.people.set_disabled(pat_id, true))
+    kill()
+    start([])
+    tab = sam.open_tab("/people")
+    tab.click("Change a@example.com")
+    tab.click("Make owner")
+    expect tab.screen().contains("so it can only make a reader")
+    expect accept("a", a) == Role.reader
+    _ = sam.send(Server.people.set_role(id_of(sam, "a"), :clerk))
+
+    new_link = invite(sam, "b", :clerk)
+    expect accept("b", b) is none and accept("b", new_link) == Role.clerk
   })
 }
 

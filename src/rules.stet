@@ -9,7 +9,17 @@ pub State is saved_state.Stored {
 
   fn rules(before: State, after: State, edit tx: Tx) {
     // A new table won't compile until it's listed here.
-    State { labels, catalog, orders: _, last_ticket: _, deliveries, pulls, finds: _ } = after
+    State {
+      labels,
+      catalog,
+      orders: _,
+      last_ticket: _,
+      deliveries,
+      pulls,
+      finds: _,
+      leftover_invitations,
+    } = after
+
     is_clerk = roles.is_clerk(tx.role)
 
     only_own_name = labels.all_changes(before.labels, (id, _, _) => id == tx.user_id)
@@ -17,6 +27,19 @@ pub State is saved_state.Stored {
 
     // Only an invitation that was never accepted can be withdrawn, which a proof can't see.
     tx.guard_rule("a folder with orders or copies keeps its label", labels_are_kept(before, after))
+
+    // The removed owner may have sent it to an address of their own.
+    raises_leftover = tx.members.new_roles().any(given => {
+      roles.is_clerk(given.role)
+        and leftover_invitations.has(given.id)
+        and tx.members.get(given.id)?.invited == true
+    })
+
+    tx.guard_rule(
+      "an invitation that has outlasted an owner only makes a reader",
+      not raises_leftover,
+      message: "This invitation was sent before an owner was removed, so it can only make a reader. If you trust the address, invite it again with the new role.",
+    )
 
     same_catalog = catalog.all_changes(before.catalog, (_, _, _) => false)
     kept_catalog = tx.keeps_rule("only a clerk can change the catalog", is_clerk or same_catalog)

@@ -106,6 +106,9 @@ pub type State {
   deliveries: store.Table<Text, Delivery, store.InMemory, DeliveryIndexes> = store.Table(),
   pulls: store.Table<PullKey, Pull, store.InMemory, PullIndexes> = store.Table(),
   finds: store.Table<PullKey, Moment> = store.Table(),  // issues that readers got somewhere else
+
+  // The readers whose latest invitation was pending when an owner was removed, and when that was.
+  pub leftover_invitations: store.Table<Text, Moment> = store.Table(),
 }
 
 pub State is store.Tables
