@@ -80,21 +80,35 @@ pub State is saved_state.Stored {
     kept_pulls = tx.keeps_rule("a reader keeps what's set aside", pulls_are_kept(before, after))
     proved require kept_pulls
 
+    kept_tickets =
+      tx.keeps_rule("a copy remembers its reader's place in line", tickets_are_kept(before, after))
+    proved require kept_tickets
+
+    kept_front = tx.keeps_rule(
+      "those furthest back in line lose their copies first",
+      last_lose_first(before, after),
+    )
+    proved require kept_front
+
     kept_deliveries = tx.keeps_rule(
-      "a delivery never changes once it's entered",
-      deliveries.all_changes(before.deliveries, (_, was, now) => was is none or now is none),
+      "a delivery only changes by having its count lowered",
+      only_counts_are_lowered(before, after),
     )
     proved require kept_deliveries
 
     kept_undo = tx.keeps_rule(
-      "an issue's newest delivery is undone first",
-      newest_is_undone_first(before, after),
+      "an issue's newest delivery is taken back first",
+      newest_is_taken_back_first(before, after),
     )
     proved require kept_undo
 
     // That goes by ids. The store says that they sort by age, which a proof doesn't know.
-    is_newest = deliveries.all_changes(before.deliveries, (id, _, now) => {
-      if now is some(delivery) { not after.has_later_delivery(id, delivery) } else { true }
+    is_newest = deliveries.all_changes(before.deliveries, (id, was, now) => {
+      if was is none and now is some(delivery) {
+        not after.has_later_delivery(id, delivery)
+      } else {
+        true
+      }
     })
 
     tx.guard_rule("a new delivery comes after its issue's others", is_newest)
@@ -181,7 +195,8 @@ fn nobody_is_skipped(before: State, after: State) -> Bool {
 }
 
 fn shelf_comes_last(before: State, after: State) -> Bool {
-  after.deliveries.all_changes(before.deliveries, (_, _, delivery) => {
+  after.deliveries.all_changes(before.deliveries, (_, was, delivery) => {
+    if was is not none { return true }
     Delivery { series_id, issue, copies, pulled, .. } = delivery else return true
     pulled == copies
       or after.orders.all()
@@ -191,22 +206,58 @@ fn shelf_comes_last(before: State, after: State) -> Bool {
   })
 }
 
-// A copy only leaves the record along with its delivery, and never once it's been picked up.
+// A copy only leaves the record if its delivery is undone, or has its count lowered until none is
+// for the shelf. It never does once it's been picked up.
 fn pulls_are_kept(before: State, after: State) -> Bool {
   after.pulls.all_changes(before.pulls, (_, was, pull) => {
     if pull is not none { return true }
     Pull { delivery_id, picked_up_at, .. } = was else return true
-    picked_up_at is none and not after.deliveries.has(delivery_id)
+    if picked_up_at is not none { return false }
+    delivery = after.deliveries.get(delivery_id) else return true
+    before.deliveries.get(delivery_id) is some(earlier)
+      and delivery.copies < earlier.copies
+      and delivery.for_shelf() == 0
   })
 }
 
-fn newest_is_undone_first(before: State, after: State) -> Bool {
+fn tickets_are_kept(before: State, after: State) -> Bool {
+  after.pulls.all_changes(before.pulls, (key, old_pull, new_pull) => match (old_pull, new_pull) {
+    (_, none) => true
+    (none, some(pull)) => pull.ticket == before.orders.get((key.1, key.0))?.ticket
+    (some(was), some(pull)) => pull.ticket == was.ticket
+  })
+}
+
+// Whoever keeps a copy from a delivery is known not to have stood behind anyone who loses theirs.
+fn last_lose_first(before: State, after: State) -> Bool {
+  after.pulls.all_changes(before.pulls, (_, was, pull) => {
+    if pull is not none { return true }
+    lost = was else return true
+    after.pulls.all_with_key(it => it.delivery, lost.delivery_id).values().all(kept => {
+      kept.ticket is some(ahead) and lost.ticket is some(behind) and ahead <= behind
+    })
+  })
+}
+
+// The shelf's share shrinks first.
+fn only_counts_are_lowered(before: State, after: State) -> Bool {
+  after.deliveries.all_changes(before.deliveries, (_, old_delivery, new_delivery) => {
+    (some(was), some(delivery)) = (old_delivery, new_delivery) else return true
+    delivery.copies < was.copies
+      and delivery == Delivery {
+        ..was,
+        copies: delivery.copies,
+        pulled: min(was.pulled, delivery.copies),
+        first_entered_as: was.first_entered_as else was.copies,
+      }
+  })
+}
+
+// This covers both undoing a delivery and taking some of its copies out of folders.
+fn newest_is_taken_back_first(before: State, after: State) -> Bool {
   after.deliveries.all_changes(before.deliveries, (id, was, delivery) => {
-    if delivery is none and was is some(undone) {
-      not before.has_later_delivery(id, undone)
-    } else {
-      true
-    }
+    earlier = was else return true
+    delivery?.pulled == earlier.pulled or not before.has_later_delivery(id, earlier)
   })
 }
 
@@ -233,7 +284,9 @@ fn pulls_have_deliveries(before: State, after: State) -> Bool {
         and delivery.series_id == key.1
         and delivery.issue == key.2)
   })
-    and after.deliveries.all_changes(before.deliveries, (id, was, _) => {
-      was is none or after.pulls.count_by(it => it.delivery, id) == 0
+    and after.deliveries.all_changes(before.deliveries, (id, was, delivery) => {
+      was is none
+        or (was?.series_id == delivery?.series_id and was?.issue == delivery?.issue)
+        or after.pulls.count_by(it => it.delivery, id) == 0
     })
 }

@@ -120,7 +120,7 @@ fn State.set_aside(edit self, series_id: Str, issue: Int, copies: Quantity, pull
     invariant every key: PullKey {
       @pulls.row(key) == (old @pulls).row(key)
         or ((old @pulls).row(key) is none
-          and @pulls.row(key) == pull
+          and @pulls.row(key) == Pull { ..pull, ticket: @order_of(key.0, series_id)?.ticket }
           and any i in 0..served { key == (line[i].0.1, series_id, issue) })
     }
 
@@ -128,8 +128,8 @@ fn State.set_aside(edit self, series_id: Str, issue: Int, copies: Quantity, pull
       @in_folders(id) == old @in_folders(id) + if id == pull.delivery_id { served } else { 0 }
     }
 
-    (_, reader_id) = line[served].0
-    @pulls.insert((reader_id, series_id, issue), pull)
+    ((_, reader_id), order) = line[served]
+    @pulls.insert((reader_id, series_id, issue), Pull { ..pull, ticket: order.ticket })
     served += 1
   }
 

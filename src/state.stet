@@ -68,6 +68,7 @@ pub data Delivery {
   pulled: Int,
   clerk_id: Text,
   received_at: Moment,
+  first_entered_as: Quantity? = none,  // once `copies` has been lowered
 } where 0 <= pulled <= copies
 
 pub fn Delivery.for_shelf(self) -> Int { @copies - @pulled }
@@ -82,7 +83,12 @@ pub DeliveryIndexes is store.Indexes<Text, Delivery> {
 
 // A copy that was set aside for a reader. It stays on record once it's picked up, so that they
 // aren't given that issue again.
-pub data Pull { delivery_id: Text, set_aside_at: Moment, picked_up_at: Moment? = none }
+pub data Pull {
+  delivery_id: Text,
+  set_aside_at: Moment,
+  picked_up_at: Moment? = none,
+  ticket: Int? = none,  // their order's, at that time. Early releases didn't save it.
+}
 
 pub type PullKey = (Text, Text, Int)  // the reader, the series and the issue
 

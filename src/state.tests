@@ -27,7 +27,8 @@ fn force_delivery(edit shop: State, id: Str, issue: IssueNumber, copies: Quantit
   })
 
   for reader_id in readers {
-    shop.pulls.put((reader_id, "ferry", issue), Pull { delivery_id: id, set_aside_at: now })
+    ticket = shop.orders.get(("ferry", reader_id))?.ticket
+    shop.pulls.put((reader_id, "ferry", issue), Pull { delivery_id: id, set_aside_at: now, ticket })
   }
 }
 
@@ -165,10 +166,78 @@ test "undoing a delivery can't take back a copy that's been picked up" {
   expect broken_in(before, "sam", force_undo) == "a reader keeps what's set aside"
 }
 
-test "an issue's newest delivery is undone first" {
+test "an issue's newest delivery is taken back first" {
   var before = sample_shop()
   force_delivery(edit before, "second", 1, 1, ["bo"])
-  expect broken_in(before, "sam", force_undo) == "an issue's newest delivery is undone first"
+  expect broken_in(before, "sam", force_undo) == "an issue's newest delivery is taken back first"
+}
+
+// All three have a copy of #2, and two more are for the shelf.
+fn well_stocked_shop() -> State {
+  var shop = sample_shop()
+  force_delivery(edit shop, "second", 2, 5, ["ann", "bo", "cy"])
+  shop
+}
+
+// Lowers that delivery's count, and takes these readers' copies whether or not it's their turn.
+fn broken_by_lowering(
+  before: State,
+  copies: Quantity,
+  losers: [Str],
+  user_id: Str = "sam",
+) -> Text? {
+  broken_in(before, user_id, shop => {
+    was = shop.deliveries.get("second") else panic("it's well stocked")
+    shop.deliveries.put("second", Delivery {
+      ..was,
+      copies,
+      pulled: 3 - losers.size,
+      first_entered_as: 5,
+    })
+
+    for reader_id in losers { shop.pulls.remove((reader_id, "ferry", 2)) }
+  })
+}
+
+test "only a clerk lowers a count, at the cost of the shelf and then of the back of the line" {
+  shop = well_stocked_shop()
+  expect broken_by_lowering(shop, 3, []) is none
+  expect broken_by_lowering(shop, 1, ["bo", "cy"]) is none
+  expect broken_by_lowering(shop, 4, [], user_id: "bo") == "only a clerk can handle copies"
+  expect broken_by_lowering(shop, 3, ["cy"]) == "a reader keeps what's set aside"
+  expect broken_by_lowering(shop, 2, [each("ann", "bo")])
+    == "those furthest back in line lose their copies first"
+}
+
+test "the shelf's share can shrink even when no folder may lose a copy" {
+  var shop = well_stocked_shop()
+  shop.follow(tx_for("di"), "ferry", Span { first: 1 })
+  rule = match each(0..3) {
+    0 => {
+      _ = shop.pulls.update(("cy", "ferry", 2), pull => { pull.picked_up_at = Moment.epoch() })
+      "a reader keeps what's set aside"
+    }
+    1 => {
+      force_delivery(edit shop, "third", 2, 1, ["di"])
+      "an issue's newest delivery is taken back first"
+    }
+    else => {
+      _ = shop.pulls.update((each("ann", "cy"), "ferry", 2), pull => { pull.ticket = none })
+      "those furthest back in line lose their copies first"
+    }
+  }
+
+  expect broken_by_lowering(shop, 4, []) is none
+  expect broken_by_lowering(shop, 2, ["cy"]) == rule
+}
+
+test "a copy remembers its reader's place in line" {
+  expect broken_by("sam", shop => {
+    force_delivery(edit shop, "second", 1, 1, ["bo"])
+    _ = shop.pulls.update((each("ann", "bo"), "ferry", 1), pull => {
+      pull.ticket = each(none, some(3))
+    })
+  }) == "a copy remembers its reader's place in line"
 }
 
 test "a new delivery comes after its issue's others" {
@@ -177,17 +246,24 @@ test "a new delivery comes after its issue's others" {
     == "a new delivery comes after its issue's others"
 }
 
-test "a delivery never changes once it's entered" {
-  expect broken_by("sam", shop => {
-    _ = shop.deliveries.update("first", delivery => {
-      match each(0..4) {
-        0 => delivery.issue = 2
+test "a delivery only changes by having its count lowered" {
+  expect broken_in(well_stocked_shop(), "sam", shop => {
+    _ = shop.deliveries.update("second", delivery => {
+      if each(true, false) {
+        delivery.copies = 4
+        delivery.first_entered_as = 5
+      }
+
+      match each(0..6) {
+        0 => delivery.issue = 3
         1 => delivery.series_id = "moth"
         2 => delivery.source = :shelf
+        3 => delivery.copies = 6
+        4 => delivery.first_entered_as = 9
         else => delivery.clerk_id = "ann"
       }
     })
-  }) == "a delivery never changes once it's entered"
+  }) == "a delivery only changes by having its count lowered"
 }
 
 test "a series with followers or deliveries is in the catalog" {
@@ -221,17 +297,18 @@ test "a copy comes from a delivery of its own series and issue" {
     force_delivery(edit shop, "second", 2, 1, ["ann"])
     pull = shop.pulls.get(("ann", "ferry", 2)) else panic("it was just set aside")
     shop.pulls.remove(("ann", "ferry", 2))
-    shop.pulls.put(each(("ann", "ferry", 3), ("ann", "moth", 2)), pull)
+    key: PullKey = each(("ann", "ferry", 3), ("ann", "moth", 2))
+    shop.pulls.put(key, Pull { ..pull, ticket: shop.orders.get((key.1, "ann"))?.ticket })
   }) == rule
 
-  stray = Pull { delivery_id: "nowhere", set_aside_at: Moment.epoch() }
+  stray = Pull { delivery_id: "nowhere", set_aside_at: Moment.epoch(), ticket: 2 }
   expect broken_by("sam", shop => shop.pulls.put(("bo", "ferry", 1), stray)) == rule
   expect broken_by("sam", shop => shop.deliveries.remove("first")) == rule
 }
 
 test "every copy is counted once" {
   rule = "every copy is counted once"
-  extra = Pull { delivery_id: "first", set_aside_at: Moment.epoch() }
+  extra = Pull { delivery_id: "first", set_aside_at: Moment.epoch(), ticket: 2 }
   expect broken_by("sam", shop => shop.pulls.put(("bo", "ferry", 1), extra)) == rule
 
   // This delivery says that two copies went into folders, and only Bo's did.
