@@ -1,4 +1,5 @@
 // Clerks enter copies as they arrive, and are told where each one goes.
+import calls { Seen }
 import fields
 import text_search
 import extra/data_table { Query, ServerPage }
@@ -17,6 +18,7 @@ pub data Arrival {
 // How to sort a delivery.
 pub data Slip {
   arrival: Arrival,
+  first_entered_as: Quantity?,  // if the count has been lowered
   series: Series,
   clerk: Text,
   received_at: Moment,
@@ -32,8 +34,32 @@ export mutation receive(_: Staff, edit db: State, edit tx: Tx, arrival: Arrival)
   db.receive(edit tx, arrival.series_id, arrival.issue, arrival.copies, arrival.source)
 }
 
-// A delivery never changes once it's entered, so its id is enough to say what the clerk saw.
 export mutation undo(clerk: Staff, edit db: State, id: Text) { db.undo_delivery(clerk, id) }
+
+// What a clerk is shown before they lower a count.
+pub data Lowering {
+  from: Quantity,
+  losing: List<Reader>,  // by number, as they stand in the shop
+}
+
+// This is refused whenever `lower` would be.
+export query lowering(clerk: Staff, db: State, id: Text, to: Quantity) -> Lowering {
+  losing = db.copies_beyond(clerk, id, to).map(key => Reader(db, key.0))
+  Lowering {
+    from: db.delivery(clerk, id).copies,
+    losing: losing.sorted_by(reader => reader.folder_number),
+  }
+}
+
+// Counts only go down, so if `from` is still the count, the same folders lose a copy as the clerk
+// was shown.
+export mutation lower(clerk: Staff, edit db: State, id: Text, from: Seen<Quantity>, to: Quantity) {
+  from.check_unchanged(
+    db.delivery(clerk, id).copies,
+    message: "Someone has changed this count meanwhile, so nothing was saved.",
+  )
+  db.lower_count(clerk, id, to)
+}
 
 export query slip(clerk: Staff, db: State, id: Text) -> Slip {
   claim if succeeds {
@@ -57,6 +83,7 @@ export query slip(clerk: Staff, db: State, id: Text) -> Slip {
 
   Slip {
     arrival: Arrival { series_id, issue, copies, source },
+    first_entered_as: delivery.first_entered_as,
     series: db.series(series_id),
     clerk: Reader(db, delivery.clerk_id).name,
     received_at: delivery.received_at,

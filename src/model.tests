@@ -11,7 +11,7 @@ import ./demand
 import ./folders
 import ./main { play }
 import ./orders
-import ./shop { add_series, drop_series, follow, open_shop, picking_up_all, standing }
+import ./shop { add_series, drop_series, follow, lowering, open_shop, picking_up_all, standing }
 
 with scenarios
 
@@ -42,13 +42,30 @@ type Step =
   | put_back(Who)
   | undo_latest
   | undo_oldest
+  | lower_latest(Copies)
+  | lower_oldest(Copies)
   | power_cut
 
 type Steps = List<Step> where 16 <= it.size <= 40
 
 data Wish { who: Who, book: Book, first: Int, last: Int }
 data Held { who: Who, comic: Comic, status: Text, delivery_id: Text = "" }
-data Parcel { id: Text, comic: Comic, from_shelf: Int, to_shelf: Int }
+
+data Parcel {
+  id: Text,
+  comic: Comic,
+  source: Source,
+  line: List<Who>,  // when it was entered
+  entered: Copies,
+  copies: Copies,
+}
+
+fn Parcel.served(self) -> List<Who> { @line[..min(@copies, @line.size)] }
+fn Parcel.to_shelf(self) -> Int { @copies - @served().size }
+
+fn Parcel.from_shelf(self) -> Int {
+  if @source is :shelf { @copies } else { 0 }
+}
 
 data Model {
   wishes: List<Wish> = [],  // longest-standing first
@@ -85,7 +102,7 @@ fn Model.waiting(self, who: Who) -> List<Text> {
 fn Model.on_shelf(self, comic: Comic) -> Int {
   var count = 0
   for parcel in @arrived {
-    if parcel.comic == comic { count += parcel.to_shelf - min(count, parcel.from_shelf) }
+    if parcel.comic == comic { count += parcel.to_shelf() - min(count, parcel.from_shelf()) }
   }
 
   count
@@ -136,16 +153,12 @@ fn Scene.lose(edit self, who: Who) {
 fn Scene.arrive(edit self, comic: Comic, copies: Copies, source: Source) {
   arrival = Arrival { series_id: @id_of(comic.book), issue: comic.issue, copies, source }
   id = @clerk.send(Server.deliveries.receive(arrival))
-  var left: Int = copies
-  for who in @model.line(comic) {
-    if left > 0 {
-      @model.held.push(Held { who, comic, status: "waiting", delivery_id: id })
-      left -= 1
-    }
+  parcel = Parcel { id, comic, source, line: @model.line(comic), entered: copies, copies }
+  for who in parcel.served() {
+    @model.held.push(Held { who, comic, status: "waiting", delivery_id: id })
   }
 
-  from_shelf = if source is :shelf { copies } else { 0 }
-  @model.arrived.push(Parcel { id, comic, from_shelf, to_shelf: left })
+  @model.arrived.push(parcel)
 }
 
 fn Scene.arrive_again(edit self, copies: Copies, source: Source) {
@@ -181,6 +194,28 @@ fn Scene.undo(edit self, at: Int) {
 
   @model.held.retain(it => it.delivery_id != parcel.id)
   @model.arrived.retain(it => it.id != parcel.id)
+}
+
+// The copies end up with whoever would have had them, if this count had been entered at first.
+fn Scene.lower(edit self, at: Int, copies: Copies) {
+  parcel = copy (@model.arrived.get(at) else return)
+  mended = Parcel { ..parcel, copies }
+  lost = @model.held.filter(it => it.delivery_id == parcel.id and not mended.served().has(it.who))
+  is_refused = copies >= parcel.copies
+    or lost.any(it => it.status == "picked_up")
+    or (not lost.is_empty() and @model.arrived[at + 1..].any(it => it.comic == parcel.comic))
+  (asking, saving) =
+    (Server.deliveries.lowering(parcel.id, copies), lowering(parcel.id, parcel.copies, copies))
+  if is_refused {
+    expect @clerk.post_call(asking).status() == 400 and @clerk.post_call(saving).status() == 400
+    return
+  }
+
+  expect @clerk.send(asking).losing.map(it => it.name).join(" ")
+    == lost.map(it => it.who.name).sorted().join(" ")
+  @clerk.send(saving)
+  @model.held.retain(it => not lost.has(it))
+  @model.arrived[at] = mended
 }
 
 // ## What everyone is shown
@@ -221,7 +256,9 @@ fn Scene.compare_slips(self) {
     expect slip.no_longer_ordering.map(it => it.name).join(" ")
       == served.filter(who => not undone.lacks(who, parcel.comic)).map(it => it.name).join(" ")
 
-    expect slip.for_shelf == parcel.to_shelf
+    expect slip.arrival.copies == parcel.copies and slip.for_shelf == parcel.to_shelf()
+    expect (slip.first_entered_as else 0)
+      == if parcel.copies < parcel.entered { parcel.entered } else { 0 }
     expect slip.still_in_line.map(it => it.name).join(" ")
       == @model.line(parcel.comic).map(it => it.name).join(" ")
   }
@@ -256,6 +293,8 @@ test "the shop agrees with a plain model" (steps: Steps) {
         :put_back(who) => scene.put_back(who)
         :undo_latest => scene.undo(scene.model.arrived.size - 1)
         :undo_oldest => scene.undo(0)
+        :lower_latest(copies) => scene.lower(scene.model.arrived.size - 1, copies)
+        :lower_oldest(copies) => scene.lower(0, copies)
         :power_cut => {
           power_loss()
           start([])

@@ -1,9 +1,127 @@
+import tasks
 import test_tabs { BrowserTab, css }
-import server/scenarios
+import extra/data_table { Query }
+import server/scenarios { TestClient, kill, start }
+import ./deliveries
+import ./demand
 import ./main { play }
-import ./shop { deliver, drop_series, follower, open_shop, waiting_for }
+import ./shop {
+  deliver, drop_series, follow, follower, lowering, open_shop, picking_up_all, run_of, waiting_for,
+}
 
 with scenarios
+
+fn three_followers(series_id: Str) -> (TestClient, TestClient, TestClient) {
+  (follower("ann", series_id), follower("bo", series_id), follower("cy", series_id))
+}
+
+fn slip_of(clerk: TestClient, id: Str) -> Text {
+  slip = clerk.send(Server.deliveries.slip(id))
+  folders = slip.folders.map(reader => reader.name).join(" ")
+  first = if slip.first_entered_as is some(count) { " of {count}" } else { "" }
+  "{slip.arrival.copies}{first}: folders [{folders}], shelf {slip.for_shelf}"
+}
+
+test "the shelf's share shrinks first, even after a drop and a pickup" {
+  play(() => {
+    (clerk, ferry) = open_shop()
+    (ann, bo, cy) = three_followers(ferry)
+    id = deliver(clerk, ferry, 1, 50)
+    drop_series(ann, ferry)
+    clerk.send(picking_up_all(bo))
+    clerk.send(lowering(id, 50, 5))
+    expect waiting_for(ann) == ["Night Ferry #1"] and waiting_for(cy) == ["Night Ferry #1"]
+    expect run_of(bo, ferry) == "1-1 picked_up, 2-2 to_come"
+
+    to_nothing = clerk.post("/_calls/deliveries/lower", "\{\"id\":\"{id}\",\"from\":5,\"to\":0}")
+    expect to_nothing.contains("Enter from 1 to 999 copies.")
+    expect clerk.send(lowering(id, 5, each(5, 6))) fails e and e.message.contains("fewer than 5")
+    expect bo.send(lowering(id, 5, 4)) fails e and e.kind is :forbidden
+    expect slip_of(clerk, id) == "5 of 50: folders [ann bo cy], shelf 2"
+  })
+}
+
+test "folders lose their copies by the line as it was when the delivery was entered" {
+  play(() => {
+    (clerk, ferry) = open_shop()
+    (ann, _, cy) = three_followers(ferry)
+    id = deliver(clerk, ferry, 1, 5)
+    drop_series(ann, ferry)
+    follow(ann, ferry)
+    kill()
+    start([])
+    expect clerk.send(Server.deliveries.lowering(id, 2)).losing.map(it => it.name) == ["cy"]
+    clerk.send(lowering(id, 5, 2))
+    expect slip_of(clerk, id) == "2 of 5: folders [ann bo], shelf 0"
+    expect run_of(cy, ferry) == "1-1 missing, 2-2 to_come"
+
+    gaps = clerk.send(Server.demand.needs()).gaps
+    expect gaps.map(it => (it.first, it.last, it.copies, it.shelved)) == [(1, 1, 1, 0)]
+    logged = clerk.send(Server.deliveries.log(Query {})).rows
+    expect logged.map(it => (it.copies, it.pulled, it.for_shelf)) == [(2, 2, 0)]
+    expect slip_of(clerk, deliver(clerk, ferry, 1, 1)) == "1: folders [cy], shelf 0"
+  })
+}
+
+test "lowering a count never takes back a copy that's been picked up" {
+  play(() => {
+    (clerk, ferry) = open_shop()
+    (_, bo, _) = three_followers(ferry)
+    id = deliver(clerk, ferry, 1, 5)
+    clerk.send(picking_up_all(bo))
+    expect clerk.send(lowering(id, 5, 1)) fails e and e.message.contains("picked up")
+    expect slip_of(clerk, id) == "5: folders [ann bo cy], shelf 2"
+    clerk.send(lowering(id, 5, 2))
+    expect slip_of(clerk, id) == "2 of 5: folders [ann bo], shelf 0"
+  })
+}
+
+test "once an issue has come in again, only the shelf's share can shrink" {
+  play(() => {
+    (clerk, ferry) = open_shop()
+    _ = three_followers(ferry)
+    first = deliver(clerk, ferry, 1, 2)
+    reprint = deliver(clerk, ferry, 1, 4, source: :reprint)
+    expect clerk.send(lowering(first, 2, 1)) fails e and e.message.contains("has come in again")
+    expect slip_of(clerk, deliver(clerk, ferry, 1, 1)) == "1: folders [], shelf 1"
+    clerk.send(lowering(reprint, 4, 1))
+    expect slip_of(clerk, reprint) == "1 of 4: folders [cy], shelf 0"
+  })
+}
+
+test "of two clerks who lower a count at once, only one is saved" {
+  play(() => {
+    (clerk, ferry) = open_shop()
+    id = deliver(clerk, ferry, 1, 5)
+    simulate(only: [], () => {
+      (four, two) = tasks.all(
+        () => clerk.post_call(lowering(id, 5, 4)).status() == 200,
+        () => clerk.post_call(lowering(id, 5, 2)).status() == 200,
+      )
+      expect four != two
+      expect slip_of(clerk, id).starts_with(if four { "4 of 5" } else { "2 of 5" })
+    })
+  })
+}
+
+test "a copy is either picked up or taken back, if both are tried at once" {
+  play(() => {
+    (clerk, ferry) = open_shop()
+    (_, bo) = (follower("ann", ferry), follower("bo", ferry))
+    id = deliver(clerk, ferry, 1, 2)
+    picking_up = picking_up_all(bo)
+    simulate(only: [], () => {
+      (is_picked_up, is_lowered) = tasks.all(
+        () => clerk.post_call(picking_up).status() == 200,
+        () => clerk.post_call(lowering(id, 2, 1)).status() == 200,
+      )
+      expect is_picked_up != is_lowered
+      expect run_of(bo, ferry).starts_with(if is_lowered { "1-1 missing" } else { "1-1 picked_up" })
+    })
+  })
+}
+
+// ## Through the page
 
 fn ask_to_lower(tab: BrowserTab, copies: Int) {
   tab.click("Lower the count")

@@ -1,7 +1,7 @@
 // Steps that many scenes take. Each calls the server as the page would.
 import calls { ExportCall, Seen }
 import server/scenarios { TestClient }
-import ../share/comics { IssueNumber, Quantity, Series, Span }
+import ../share/comics { IssueNumber, Quantity, Series, Source, Span }
 import ./account { joined }
 import ./catalog
 import ./counter
@@ -50,8 +50,19 @@ pub fn drop_series(reader: TestClient, series_id: Str) {
 }
 
 // Returns the delivery's id.
-pub fn deliver(clerk: TestClient, series_id: Str, issue: IssueNumber, copies: Quantity) -> Text {
-  clerk.send(Server.deliveries.receive(Arrival { series_id, issue, copies }))
+pub fn deliver(
+  clerk: TestClient,
+  series_id: Str,
+  issue: IssueNumber,
+  copies: Quantity,
+  source: Source = :shipment,
+) -> Text {
+  clerk.send(Server.deliveries.receive(Arrival { series_id, issue, copies, source }))
+}
+
+// The call with which a clerk who saw `from` copies would lower that count.
+pub fn lowering(id: Str, from: Quantity, to: Quantity) -> ExportCall<()> {
+  Server.deliveries.lower(id, Seen.of(from), to)
 }
 
 pub fn waiting_for(reader: TestClient) -> List<Text> {

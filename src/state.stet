@@ -1,6 +1,7 @@
 // What the server saves. rules.stet says how it may change, and access.stet who may see it.
 part access
 part handing_over
+part lowering
 part ordering
 part rules
 part setting_aside
