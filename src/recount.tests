@@ -1,7 +1,7 @@
 import tasks
 import test_tabs { BrowserTab, css }
 import extra/data_table { Query }
-import server/scenarios { TestClient, kill, start }
+import server/scenarios { TestClient, kill, start, wait }
 import ./deliveries
 import ./demand
 import ./main { play }
@@ -136,8 +136,53 @@ test "mending a count doesn't cost a reader who has dropped their copy" with tes
     tab = clerk.open_tab("/deliveries/{deliver(clerk, ferry, 1, 50)}")
     drop_series(ann, ferry)
     ask_to_lower(tab, 5)
+    expect tab.is_visible("Only the shelf's share shrinks. No folder loses a copy.")
     tab.click("Lower it")
+    expect tab.has_text(css("hgroup"), "5 copies, first entered as 50 · Shipment · Entered by sam")
     expect tab.texts(css(".figures dd")) == ["1", "4", "0"]
     expect waiting_for(ann) == ["Night Ferry #1"]
+  })
+}
+
+test "a clerk is first told whose folders lose a copy, or why none can" with test_tabs {
+  play(() => {
+    (clerk, ferry) = open_shop()
+    (_, bo, cy) = three_followers(ferry)
+    tab = clerk.open_tab("/deliveries/{deliver(clerk, ferry, 1, 5)}")
+    clerk.send(picking_up_all(bo))
+    ask_to_lower(tab, 1)
+    expect tab.has_text(css("dialog"), "that would take back a copy that's been picked up.")
+    tab.type("Copies that arrived", "2")
+    tab.click("Continue")
+    expect tab.screen().contains("These folders lose their copy: cy (no. 5).")
+    expect waiting_for(cy) == ["Night Ferry #1"]
+
+    tab.set_network(each(:ok, :lost_reply(1)))
+    tab.click("Lower it")
+    wait(45s)
+    expect tab.count(css("dialog")) == 0
+    expect tab.texts(css(".figures dd")) == ["2", "0", "1"]
+    expect tab.texts(css(".folders b")) == ["ann", "bo"]
+      and tab.is_visible("The next copies go to cy.")
+  })
+}
+
+test "nothing is saved if the count changes while the question is open" with test_tabs {
+  play(() => {
+    (clerk, ferry) = open_shop()
+    id = deliver(clerk, ferry, 1, 5)
+    tab = clerk.open_tab("/deliveries/{id}")
+    ask_to_lower(tab, 1)
+    clerk.send(lowering(id, 5, 4))
+    wait(5s)
+    tab.click("Lower it")
+    expect tab.has_text(css("dialog"), "Someone has changed this count meanwhile")
+    expect slip_of(clerk, id) == "4 of 5: folders [], shelf 4"
+
+    tab.click("Continue")
+    expect tab.is_visible("Lower the count from 4 to 1?")
+    tab.click("Lower it")
+    expect tab.has_text(css("hgroup"), "1 copy, first entered as 5")
+    expect not tab.is_visible("Lower the count")
   })
 }

@@ -8,12 +8,14 @@ import ../../src/account { Reader }
 import ../../src/deliveries { Slip }
 import ./cover { Cover }
 import ./layout { Shop }
+import ./lower_count_dialog { LowerCountDialog }
 import ./wording
 
 view SlipScreen(id: Text) at "/deliveries/{id}" in Shop {
   live slip = await Server.deliveries.slip(id)
   live arrival = @slip.arrival
   live comic = "{@slip.series.title} #{@arrival.issue}"
+  var is_lowering = false
 
   <title>"Sorting {@comic}"</title>
   <div class="with-cover">
@@ -22,7 +24,7 @@ view SlipScreen(id: Text) at "/deliveries/{id}" in Shop {
       <hgroup>
         <h1>{@comic}</h1>
         <p>
-          "{wording.copies(@arrival.copies)} · {@arrival.source.label} · Entered by {@slip.clerk}, {locale.date_time(@slip.received_at)}"
+          "{count_of(@slip)} · {@arrival.source.label} · Entered by {@slip.clerk}, {locale.date_time(@slip.received_at)}"
         </p>
       </hgroup>
     </header>
@@ -43,6 +45,11 @@ view SlipScreen(id: Text) at "/deliveries/{id}" in Shop {
       <div class="row buttons">
         <a class="button primary" href="/deliveries" autofocus>"Enter another"</a>
         <button on.click={Window.print()}><Icon name={icons.printer}/>"Print"</button>
+        if @arrival.copies > 1 {
+          <button on.click={@is_lowering = true}>
+            <Icon name={icons.package_minus}/>"Lower the count"
+          </button>
+        }
         if @slip.undo_refusal is some(reason) {
           <small class="muted end">{reason}</small>
         } else {
@@ -53,6 +60,14 @@ view SlipScreen(id: Text) at "/deliveries/{id}" in Shop {
       </div>
     </div>
   </div>
+  if @is_lowering {
+    <LowerCountDialog delivery_id={id} count={@arrival.copies} on.close={@is_lowering = false}/>
+  }
+}
+
+fn count_of(slip: Slip) -> Text {
+  count = wording.copies(slip.arrival.copies)
+  if slip.first_entered_as is some(first) { "{count}, first entered as {first}" } else { count }
 }
 
 view Folders(readers: [Reader]) {
@@ -85,12 +100,7 @@ fn undo(id: Str, slip: Slip) {
 
 fn undo_advice(slip: Slip) -> Text {
   if slip.folders.is_empty() { return "None of its copies went into a folder." }
-  advice =
-    "If you've sorted its copies, take them back out of these folders: {names(slip.folders)}."
+  advice = "If you've sorted its copies, take them back out of these folders: {wording.folders(slip.folders)}."
   if slip.no_longer_ordering.is_empty() { return advice }
-  "{advice} Entering it again won't give a copy back to {names(slip.no_longer_ordering)}, since they no longer order this issue. If their copy did arrive, don't undo it."
-}
-
-fn names(readers: [Reader]) -> Text {
-  locale.list(readers.map(reader => "{reader.name} (no. {reader.folder_number})"))
+  "{advice} Entering it again won't give a copy back to {wording.folders(slip.no_longer_ordering)}, since they no longer order this issue. If their copy did arrive, don't undo it."
 }

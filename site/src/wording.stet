@@ -1,7 +1,13 @@
 // Phrases that several screens use.
+import locale
 import ../../share/comics { Span }
+import ../../src/account { Reader }
 
 pub fn copies(count: Int) -> Text { count.with_noun("copy", "copies") }
+
+pub fn folders(readers: [Reader]) -> Text {
+  locale.list(readers.map(reader => "{reader.name} (no. {reader.folder_number})"))
+}
 
 pub fn numbers(first: Int, last: Int) -> Text {
   if first == last { "{first}" } else { "{first}–{last}" }
