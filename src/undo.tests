@@ -1,5 +1,5 @@
 import test_tabs { css }
-import server/scenarios { move_clock }
+import server/scenarios { move_clock, wait }
 import ./deliveries
 import ./main { play }
 import ./shop { deliver, drop_series, follower, open_shop, picking_up_all, run_of, waiting_for }
@@ -30,6 +30,23 @@ test "a clerk is warned before an undo takes the copy of a reader who has droppe
     tab = clerk.open_tab("/deliveries/{id}")
     tab.click("Undo this delivery")
     expect tab.has_text(css("dialog"), "Entering it again won't give a copy back to ann (no. 3),")
+  })
+}
+
+test "an undo is asked about again if a reader drops while the question is open" with test_tabs {
+  play(() => {
+    (clerk, ferry) = open_shop()
+    (ann, bo, _) = (follower("ann", ferry), follower("bo", ferry), follower("cy", ferry))
+    tab = clerk.open_tab("/deliveries/{deliver(clerk, ferry, 1, 3)}")
+    tab.click("Undo this delivery")
+    drop_series(ann, ferry)
+    wait(each(0s, 5s))
+    tab.click("Undo it")
+    expect waiting_for(ann) == ["Night Ferry #1"] and waiting_for(bo) == ["Night Ferry #1"]
+    expect tab.has_text(css("dialog"), "Nothing was undone")
+    expect tab.has_text(css("dialog"), "ann (no. 3) would lose their copy for good")
+    tab.click("Undo it")
+    expect waiting_for(ann).is_empty() and waiting_for(bo).is_empty()
   })
 }
 
