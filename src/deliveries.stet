@@ -34,7 +34,9 @@ export mutation receive(_: Staff, edit db: State, edit tx: Tx, arrival: Arrival)
   db.receive(edit tx, arrival.series_id, arrival.issue, arrival.copies, arrival.source)
 }
 
-export mutation undo(clerk: Staff, edit db: State, id: Text) { db.undo_delivery(clerk, id) }
+export mutation undo(clerk: Staff, edit db: State, id: Text, warned_of: List<Text>) {
+  db.undo_delivery(clerk, id, warned_of)
+}
 
 // What a clerk is shown before they lower a count.
 pub data Lowering {

@@ -188,7 +188,13 @@ fn Scene.undo(edit self, at: Int) {
   parcel = copy (@model.arrived.get(at) else return)
   is_too_late = @model.held.any(it => it.delivery_id == parcel.id and it.status == "picked_up")
     or @model.arrived[at + 1..].any(it => it.comic == parcel.comic)
-  expect @clerk.post_call(Server.deliveries.undo(parcel.id)).status()
+  warned_of = @clerk.send(Server.deliveries.slip(parcel.id)).no_longer_ordering.map(it => it.id)
+  for left_out in warned_of {
+    undoing = Server.deliveries.undo(parcel.id, warned_of.filter(id => id != left_out))
+    expect @clerk.post_call(undoing).status() == 400
+  }
+
+  expect @clerk.post_call(Server.deliveries.undo(parcel.id, warned_of)).status()
     == if is_too_late { 400 } else { 200 }
   if is_too_late { return }
 

@@ -54,9 +54,9 @@ test "an issue's deliveries are undone newest first, so that nobody is passed ov
   play(() => {
     (clerk, ferry) = open_shop()
     (ann, bo) = (follower("ann", ferry), follower("bo", ferry))
-    undoing_first = Server.deliveries.undo(deliver(clerk, ferry, 1, 1))
+    undoing_first = Server.deliveries.undo(deliver(clerk, ferry, 1, 1), [])
     move_clock(-1h)
-    undoing_second = Server.deliveries.undo(deliver(clerk, ferry, 1, 1))
+    undoing_second = Server.deliveries.undo(deliver(clerk, ferry, 1, 1), [])
     expect clerk.send(undoing_first) fails e and e.message.contains("undo the later one first")
     expect ann.send(undoing_second) fails e and e.kind is :forbidden
     clerk.send(undoing_second)
@@ -73,7 +73,7 @@ test "a delivery can't be undone once a copy has left the shop" with test_tabs {
     (ann, bo) = (follower("ann", ferry), follower("bo", ferry))
     id = deliver(clerk, ferry, 1, 2)
     clerk.send(picking_up_all(bo))
-    expect clerk.send(Server.deliveries.undo(id)) fails e and e.message.contains("picked up")
+    expect clerk.send(Server.deliveries.undo(id, [])) fails e and e.message.contains("picked up")
     expect waiting_for(ann) == ["Night Ferry #1"]
     tab = clerk.open_tab("/deliveries/{id}")
     expect tab.has_text(css("main"), "can't be undone") and not tab.is_visible("Undo this delivery")
@@ -86,7 +86,7 @@ test "a copy can't be picked up from a screen that hasn't heard of an undo" {
     ann = follower("ann", ferry)
     (_, id) = (deliver(clerk, ferry, 1, 1), deliver(clerk, ferry, 2, 1))
     late_call = picking_up_all(ann)
-    clerk.send(Server.deliveries.undo(id))
+    clerk.send(Server.deliveries.undo(id, []))
     expect clerk.send(late_call) fails e and e.message == "That copy is no longer in the folder."
     expect waiting_for(ann) == ["Night Ferry #1"]
     _ = deliver(clerk, ferry, 2, 1)

@@ -1,6 +1,12 @@
 // How a clerk takes back a delivery that was entered by mistake.
 part of state
 
+spec fn State.has_on_order(self, reader_id: Str, series_id: Str, issue: Int) -> Bool {
+  @order_of(reader_id, series_id) is some(order)
+    and order.span.first <= issue
+    and (if order.span.last is some(last) { issue <= last })
+}
+
 // Returns why this delivery can't be undone, or none if it can.
 pub fn State.undo_refusal(self, clerk: Staff, id: Str) -> Str? {
   if @pulls
@@ -32,7 +38,8 @@ fn State.has_later_delivery(self, id: Str, delivery: Delivery) -> Bool {
   same_issue.keys().any(other_id => other_id > id)
 }
 
-pub fn State.undo_delivery(edit self, clerk: Staff, id: Str) {
+// `warned_of` has the ids of the readers who, the clerk was told, would lose their copies for good.
+pub fn State.undo_delivery(edit self, clerk: Staff, id: Str, warned_of: [Text]) {
   claim succeeds
     == ((old @deliveries).row(id) is some(delivery)
       and not old @has_later_delivery(id, delivery)
@@ -43,6 +50,13 @@ pub fn State.undo_delivery(edit self, clerk: Staff, id: Str) {
       })
 
   claim if succeeds { @deliveries.row(id) is none }
+
+  // Anyone else who loses a copy still has that issue on order.
+  claim every key: PullKey {
+    if (old @pulls).row(key) is not none and @pulls.row(key) is none {
+      warned_of.has(key.0) or @has_on_order(key.0, key.1, key.2)
+    }
+  }
 
   if @undo_refusal(clerk, id) is some(reason) { fail calls.invalid(reason) }
 

@@ -93,7 +93,7 @@ fn undo(id: Str, slip: Slip) {
   )
   if not is_sure { return }
 
-  await Server.deliveries.undo(id)
+  await Server.deliveries.undo(id, slip.no_longer_ordering.map(reader => reader.id))
   toasts.show("{slip.series.title} #{slip.arrival.issue} has been undone.")
   router.replace("/deliveries?series={slip.arrival.series_id}")
 }
