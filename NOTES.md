@@ -15,7 +15,7 @@ Copies
 - After a count is lowered, the delivery's copies are with just the readers who would have had them if that count had been entered at first.
 - A series with followers or deliveries is in the catalog, and can't be removed.
 - A reader who drops a series keeps the copies already set aside. A copy is only taken back when a clerk undoes the delivery that it came in or lowers its count, and never while it's marked as picked up.
-- An undo may take a dropped reader's copy once the clerk is warned, since it says that the delivery never came.
+- An undo may take a dropped reader's copy once the clerk is warned, since it says that the delivery never came. If anyone whom the warning didn't name would lose theirs for good, nothing is undone, and the clerk is asked again.
 - Only an issue's newest delivery can be undone, or have copies taken out of folders, so that a newer follower is never left served ahead of an older one.
 - A new follower joins the back of the line, and nobody's place is changed afterward. Changing an order keeps its place, even if it was complete.
 

@@ -34,6 +34,7 @@ export mutation receive(_: Staff, edit db: State, edit tx: Tx, arrival: Arrival)
   db.receive(edit tx, arrival.series_id, arrival.issue, arrival.copies, arrival.source)
 }
 
+// `warned_of` has the ids of the readers whom the clerk's warning named.
 export mutation undo(clerk: Staff, edit db: State, id: Text, warned_of: List<Text>) {
   db.undo_delivery(clerk, id, warned_of)
 }
@@ -78,10 +79,8 @@ export query slip(clerk: Staff, db: State, id: Text) -> Slip {
   state.Delivery { series_id, issue, copies, source, .. } = delivery
   var folders = db.readers_served_by(clerk, id).map(reader_id => Reader(db, reader_id))
   folders.sort_by(reader => reader.folder_number)
-  no_longer_ordering = folders.filter(reader => {
-    order = db.order_in(db.folder_of(clerk, reader.id), series_id) else return true
-    not order.span.covers(issue)
-  })
+  at_risk = Set.of(db.no_longer_ordering(clerk, id))
+  no_longer_ordering = folders.filter(reader => at_risk.has(reader.id))
 
   Slip {
     arrival: Arrival { series_id, issue, copies, source },

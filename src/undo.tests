@@ -29,7 +29,8 @@ test "a clerk is warned before an undo takes the copy of a reader who has droppe
     drop_series(ann, ferry)
     tab = clerk.open_tab("/deliveries/{id}")
     tab.click("Undo this delivery")
-    expect tab.has_text(css("dialog"), "Entering it again won't give a copy back to ann (no. 3),")
+    expect tab.has_text(css("dialog"), "ann (no. 3) would lose their copy for good,")
+    expect tab.has_text(css("dialog"), "If you only entered too many, lower the count instead.")
   })
 }
 
@@ -46,6 +47,20 @@ test "an undo is asked about again if a reader drops while the question is open"
     expect tab.has_text(css("dialog"), "Nothing was undone")
     expect tab.has_text(css("dialog"), "ann (no. 3) would lose their copy for good")
     tab.click("Undo it")
+    expect waiting_for(ann).is_empty() and waiting_for(bo).is_empty()
+  })
+}
+
+test "a warning has to name everyone who would lose a copy for good, and may name more" {
+  play(() => {
+    (clerk, ferry) = open_shop()
+    (ann, bo) = (follower("ann", ferry), follower("bo", ferry))
+    id = deliver(clerk, ferry, 1, 2)
+    both = clerk.send(Server.deliveries.slip(id)).folders.map(reader => reader.id)
+    drop_series(bo, ferry)
+    expect clerk.send(Server.deliveries.undo(id, both[..1])) fails e
+      and e.message == "Nothing was undone, since bo would lose their copy for good."
+    clerk.send(Server.deliveries.undo(id, both))
     expect waiting_for(ann).is_empty() and waiting_for(bo).is_empty()
   })
 }

@@ -38,6 +38,18 @@ fn State.has_later_delivery(self, id: Str, delivery: Delivery) -> Bool {
   same_issue.keys().any(other_id => other_id > id)
 }
 
+// The readers who would lose their copies for good if this delivery were undone.
+pub fn State.no_longer_ordering(self, _clerk: Staff, id: Str) -> List<Text> {
+  @pulls
+    .all_with_key(it => it.delivery, id)
+    .keys()
+    .filter(((reader_id, series_id, issue)) => {
+      order = @orders.get((series_id, reader_id)) else return true
+      not order.span.covers(issue)
+    })
+    .map(key => key.0)
+}
+
 // `warned_of` has the ids of the readers who, the clerk was told, would lose their copies for good.
 pub fn State.undo_delivery(edit self, clerk: Staff, id: Str, warned_of: [Text]) {
   claim succeeds
@@ -46,6 +58,7 @@ pub fn State.undo_delivery(edit self, clerk: Staff, id: Str, warned_of: [Text]) 
       and every key: PullKey {
         if (old @pulls).row(key) is some(pull) and pull.delivery_id == id {
           pull.picked_up_at is none
+            and (warned_of.has(key.0) or old @has_on_order(key.0, key.1, key.2))
         }
       })
 
@@ -59,6 +72,13 @@ pub fn State.undo_delivery(edit self, clerk: Staff, id: Str, warned_of: [Text]) 
   }
 
   if @undo_refusal(clerk, id) is some(reason) { fail calls.invalid(reason) }
+
+  unnamed = @no_longer_ordering(clerk, id).filter(reader_id => not warned_of.has(reader_id))
+  if not unnamed.is_empty() {
+    names = unnamed.filter_map(reader_id => @labels.get(reader_id)?.name).join(", ")
+    fail calls.invalid("Nothing was undone, since {names} would lose their copy for good.")
+      .with_code("not_warned")
+  }
 
   @take_back(id)
   @deliveries.remove(id)

@@ -84,23 +84,45 @@ view Folders(readers: [Reader]) {
 }
 
 // Afterward, the form is ready for the clerk to enter it properly.
-fn undo(id: Str, slip: Slip) {
-  is_sure = await dialog.confirm(
+fn undo(id: Str, shown: Slip) {
+  var slip = copy shown, advice = undo_advice(shown)
+  while await dialog.confirm(
     "Undo this delivery?",
-    detail: undo_advice(slip),
+    detail: advice,
     accept: "Undo it",
     is_destructive: true,
-  )
-  if not is_sure { return }
+  ) {
+    await Server.deliveries.undo(id, slip.no_longer_ordering.map(reader => reader.id)) catch e {
+      if e.code != "not_warned" { fail e }
+      slip = await Server.deliveries.slip(id)
+      advice = "Nothing was undone, since an order has just changed. {undo_advice(slip)}"
+      continue
+    }
 
-  await Server.deliveries.undo(id, slip.no_longer_ordering.map(reader => reader.id))
-  toasts.show("{slip.series.title} #{slip.arrival.issue} has been undone.")
-  router.replace("/deliveries?series={slip.arrival.series_id}")
+    toasts.show("{slip.series.title} #{slip.arrival.issue} has been undone.")
+    return router.replace("/deliveries?series={slip.arrival.series_id}")
+  }
 }
 
 fn undo_advice(slip: Slip) -> Text {
-  if slip.folders.is_empty() { return "None of its copies went into a folder." }
-  advice = "If you've sorted its copies, take them back out of these folders: {wording.folders(slip.folders)}."
-  if slip.no_longer_ordering.is_empty() { return advice }
-  "{advice} Entering it again won't give a copy back to {wording.folders(slip.no_longer_ordering)}, since they no longer order this issue. If their copy did arrive, don't undo it."
+  var advice = List<Text>()
+  if not slip.no_longer_ordering.is_empty() {
+    advice.push(
+      "{wording.folders(slip.no_longer_ordering)} would lose their copy for good, since they no longer order this issue. If their copy did arrive, don't undo it."
+    )
+  }
+
+  advice.push(
+    if slip.folders.is_empty() {
+      "None of its copies went into a folder."
+    } else {
+      "If you've sorted its copies, take them back out of these folders: {wording.folders(slip.folders)}."
+    }
+  )
+
+  if slip.arrival.copies > 1 {
+    advice.push("If you only entered too many, lower the count instead.")
+  }
+
+  advice.join(" ")
 }
