@@ -1,10 +1,14 @@
-import test_tabs { css }
+import test_tabs { BrowserTab, css }
 import server/scenarios { move_clock, wait }
 import ./deliveries
 import ./main { play }
 import ./shop { deliver, drop_series, follower, open_shop, picking_up_all, run_of, waiting_for }
 
 with scenarios
+
+fn form_of(tab: BrowserTab) -> List<Text> {
+  [tab.value("Title"), tab.value("Issue"), tab.value("Source"), tab.value("Copies")]
+}
 
 test "undoing a mistyped issue takes its copies back, and the gaps that it made" with test_tabs {
   play(() => {
@@ -18,6 +22,17 @@ test "undoing a mistyped issue takes its copies back, and the gaps that it made"
     tab.click("Undo it")
     expect run_of(ann, ferry) == "1-1 waiting, 2-2 to_come"
     expect tab.value("Title") == "Night Ferry" and tab.value("Issue") == "2"
+  })
+}
+
+test "after an undo, the form offers the reprint that was undone" with test_tabs {
+  play(() => {
+    (clerk, ferry) = open_shop()
+    _ = deliver(clerk, ferry, 7, 3)
+    tab = clerk.open_tab("/deliveries/{deliver(clerk, ferry, 3, 2, source: :reprint)}")
+    tab.click("Undo this delivery")
+    tab.click("Undo it")
+    expect form_of(tab) == ["Night Ferry", "3", "reprint", ""]
   })
 }
 
