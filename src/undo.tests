@@ -1,8 +1,12 @@
 import test_tabs { BrowserTab, css }
+import extra/data_table { Query }
 import server/scenarios { move_clock, wait }
-import ./deliveries
+import ../share/comics { IssueNumber, Source }
+import ./deliveries { Arrival }
 import ./main { play }
-import ./shop { deliver, drop_series, follower, open_shop, picking_up_all, run_of, waiting_for }
+import ./shop {
+  add_series, deliver, drop_series, follower, open_shop, picking_up_all, run_of, waiting_for,
+}
 
 with scenarios
 
@@ -33,6 +37,26 @@ test "after an undo, the form offers the reprint that was undone" with test_tabs
     tab.click("Undo this delivery")
     tab.click("Undo it")
     expect form_of(tab) == ["Night Ferry", "3", "reprint", ""]
+  })
+}
+
+test "typing only a count after an undo enters the same series, issue and source" (
+  issue: IssueNumber,
+  source: Source,
+  other_issue: IssueNumber,
+) with test_tabs {
+  set_time_limit(5m)
+  play(() => {
+    (clerk, ferry) = open_shop()
+    _ = (add_series(clerk, "Last Night Ferry"), deliver(clerk, ferry, other_issue, 1))
+    tab = clerk.open_tab("/deliveries/{deliver(clerk, ferry, issue, 2, source: source)}")
+    tab.click("Undo this delivery")
+    tab.click("Undo it")
+    tab.type("Copies", "3")
+    tab.click("Sort into folders")
+    newest = copy clerk.send(Server.deliveries.log(Query {})).rows[0].id
+    expect clerk.send(Server.deliveries.slip(newest)).arrival
+      == Arrival { series_id: ferry, issue, copies: 3, source }
   })
 }
 
