@@ -47,6 +47,7 @@ People
 - A reader who says that they found an issue elsewhere no longer lacks it. They can take that back, but can't say it of a copy that's already set aside.
 - Readers are told their place in line. It counts every older order for that series, even one that's complete, so it says nothing of what others have.
 - A delivery's issue is suggested from its series until the clerk types one. A suggestion doesn't move when someone else enters a delivery.
+- After an undo, the form offers that delivery's series, issue and source, with the copies blank.
 - The wanted list's count of copies that may be on the shelf is what was sent there, less what clerks have entered from it.
 - An order with no last issue shows one issue to come: the first that the reader hasn't crossed off.
 - The wanted list's next issue is the lowest that's still to come for any follower, however far ahead that is.

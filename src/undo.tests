@@ -25,7 +25,7 @@ test "undoing a mistyped issue takes its copies back, and the gaps that it made"
     expect tab.has_text(css("dialog"), "take them back out of these folders: ann (no. 3).")
     tab.click("Undo it")
     expect run_of(ann, ferry) == "1-1 waiting, 2-2 to_come"
-    expect tab.value("Title") == "Night Ferry" and tab.value("Issue") == "2"
+    expect form_of(tab) == ["Night Ferry", "22", "shipment", ""]
   })
 }
 

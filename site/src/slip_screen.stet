@@ -5,7 +5,7 @@ import router
 import widgets/dialog
 import widgets/toasts
 import ../../src/account { Reader }
-import ../../src/deliveries { Slip }
+import ../../src/deliveries { Arrival, Slip }
 import ./cover { Cover }
 import ./layout { Shop }
 import ./lower_count_dialog { LowerCountDialog }
@@ -99,8 +99,9 @@ fn undo(id: Str, shown: Slip) {
       continue
     }
 
-    toasts.show("{slip.series.title} #{slip.arrival.issue} has been undone.")
-    return router.replace("/deliveries?series={slip.arrival.series_id}")
+    Arrival { series_id, issue, source, .. } = slip.arrival
+    toasts.show("{slip.series.title} #{issue} has been undone.")
+    return router.replace("/deliveries?series={series_id}&issue={issue}&source={source.name}")
   }
 }
 
