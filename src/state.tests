@@ -231,6 +231,13 @@ test "the shelf's share can shrink even when no folder may lose a copy" {
   expect broken_by_lowering(shop, 2, ["cy"]) == rule
 }
 
+test "a delivery's line can't be told unless each of its copies has a ticket" {
+  var shop = well_stocked_shop()
+  expect shop.back_of_line("second", 2)?.map(((key, _)) => key.0).join(" ") == "bo cy"
+  _ = shop.pulls.update((each("ann", "cy"), "ferry", 2), pull => { pull.ticket = none })
+  expect shop.back_of_line("second", 1) is none
+}
+
 test "a copy remembers its reader's place in line" {
   expect broken_by("sam", shop => {
     force_delivery(edit shop, "second", 1, 1, ["bo"])

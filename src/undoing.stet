@@ -40,6 +40,14 @@ fn State.has_later_delivery(self, id: Str, delivery: Delivery) -> Bool {
 
 // The readers who would lose their copies for good if this delivery were undone.
 pub fn State.no_longer_ordering(self, _clerk: Staff, id: Str) -> List<Text> {
+  claim every reader_id: Text {
+    result.has(reader_id) == any key: PullKey {
+      key.0 == reader_id
+        and @pulls.row(key)?.delivery_id == id
+        and not @has_on_order(key.0, key.1, key.2)
+    }
+  }
+
   @pulls
     .all_with_key(it => it.delivery, id)
     .keys()
