@@ -32,6 +32,7 @@ People
 - Issues are numbered from 0 to 9,999, and a delivery has 1 to 999 copies. A reprint is the same issue.
 - A count can be lowered to 1 or more. One that's too low is mended by entering the rest.
 - Lowering a count shrinks the shelf's share first, which is always allowed. Then those who were furthest back in line when it was entered lose their copies, whatever has happened to their orders since. The clerk first sees who, and nothing is saved if the count has changed meanwhile.
+- An undo goes ahead even if the count was lowered while its question was open.
 - Shelf copies are only given out once a clerk has looked and entered them.
 - An uncollected copy stays in its folder, even if the account is disabled.
 - Accounts have no limits, and crossed-off rows may stay saved after a drop, or after their series is removed.
