@@ -66,7 +66,7 @@ The page uses Stet's look, data tables, combobox, dialogs, menus, tabs, toasts, 
 
 ## Upgrading from a release that couldn't lower a count
 
-- A delivery that it saved can only be lowered by its shelf's share. It didn't save who stood where in line, and today's orders can't tell, since a reader may have dropped the series and followed it again. To go lower, undo the delivery and enter it again.
+- A delivery that it saved can only be lowered by its shelf's share. It didn't save who stood where in line, and today's orders can't tell, since a reader may have dropped the series and followed it again. To go lower, undo the delivery and enter it again, which takes the copy of any reader who has dropped the series.
 - If you removed an owner under that release, the invitations from then are still there. Withdraw them under People.
 - Take a backup first. Once this release has set a copy aside, lowered a count or marked an invitation, that one won't start on the data unless you let it drop those fields (`stet doc STORE-MIGRATIONS.back`).
 
