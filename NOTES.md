@@ -1,40 +1,52 @@
 # Notes
 
 ## Open questions
-- **May an owner raise a reader's invitation that was pending when another owner was removed?** Readers' invitations stay, and none from that time may make a clerk or an owner, so we refuse. The owner is told to invite the address again, which ends the old link. We could allow it, as the remaining owner's own choice.
+- **Which time zone should a last call's mail use?** The app doesn't know the shop's or the reader's, so the mail gives the deadline in UTC, and says so. The folder shows it in the reader's own time. A setting for the shop's zone would read better.
 
 ## Rules that always hold
 Copies
-- Nobody is given the same issue twice, even if they drop the series and follow it again.
+- Nobody is given the same issue twice, even if they drop the series and follow it again, or their copy was passed on.
 - A copy only goes to a reader whose order covers that issue, and who still lacks it.
 - Scarce copies go to the longest-standing followers who still lack them.
 - No copy goes to the shelf while a follower still lacks that issue.
 - Every copy of a delivery is counted once, in a folder or for the shelf.
 - Each copy in a folder comes from a delivery of its own series and issue.
-- A delivery can be undone, or have its count lowered. Nothing else about it changes, and it keeps the count that was first entered.
-- After a count is lowered, the delivery's copies are with just the readers who would have had them if that count had been entered at first.
+- A delivery can be undone, have its count lowered, or have its copies released. Nothing else about it changes, and it keeps the count that was first entered.
+- After a count is lowered, the delivery's copies are with just the readers who would have had them if that count had been entered at first, and the same copies released.
 - A series with followers or deliveries is in the catalog, and can't be removed.
-- A reader who drops a series keeps the copies already set aside. A copy is only taken back when a clerk undoes the delivery that it came in or lowers its count, and never while it's marked as picked up.
+- A reader who drops a series keeps the copies already set aside. A copy is only taken back when a clerk releases it, undoes the delivery that it came in or lowers its count, and never while it's marked as picked up.
 - An undo may take a dropped reader's copy once the clerk is warned, since it says that the delivery never came. If anyone whom the warning didn't name would lose theirs for good, nothing is undone, and the clerk is asked again.
-- Only an issue's newest delivery can be undone, or have copies taken out of folders, so that a newer follower is never left served ahead of an older one.
+- Only an issue's newest delivery can be undone, or lowered so as to take copies out of folders, so that a newer follower is never left served ahead of an older one. A release counts as the issue coming in again.
+- A copy is only released by a clerk, while it's waiting, and only if its reader marked it unwanted, its deadline has come, or their account is disabled.
+- A release never makes or loses a copy, skips a longer-standing follower who lacks it, or gives anyone an issue twice.
+- A release is final. The copy still belongs to its delivery, and lowering the count never removes one that was released to the shelf.
+- A deadline only comes from a last call, for a waiting copy that was set aside at least 28 days before. It's 7 days later, and is never moved. A day is 24 hours.
+- A pickup clears a copy's mark and deadline, and putting it back doesn't restore them. A copy that's new to a folder has that day's date, and neither.
 - A new follower joins the back of the line, and nobody's place is changed afterward. Changing an order keeps its place, even if it was complete.
 
 People
 - A visitor can only join, sign in or reset a password.
 - A reader sees the catalog, their own orders and their own folder. They can't see anyone else's folder, or who else follows a series.
-- Only a reader can start or change their own order.
-- Only a clerk can change the catalog, enter or undo a delivery, lower its count, or mark a copy as picked up. A clerk sees every folder, and can invite readers and disable their accounts.
-- A folder with orders or copies is never removed.
+- Neither reader in a release learns who the other is, and the old holder isn't told where the copy went.
+- Only a reader can start or change their own order, or mark their own waiting copy as unwanted and take that back.
+- Only a clerk can change the catalog, enter or undo a delivery, lower its count, send a last call, release a copy or mark one as picked up. A clerk sees every folder, and can invite readers and disable their accounts.
+- A folder with orders or copies, or that has passed a copy on, is never removed.
 - The owner can do what a clerk can, and gives out the roles.
-- No invitation that was pending when an owner was removed makes a clerk or an owner.
+- No invitation that was pending when an owner was removed makes a clerk or an owner. Raising a reader's is refused until the address is invited again.
 
 ## Other rules
 - Issues are numbered from 0 to 9,999, and a delivery has 1 to 999 copies. A reprint is the same issue.
 - A count can be lowered to 1 or more. One that's too low is mended by entering the rest.
-- Lowering a count shrinks the shelf's share first, which is always allowed. Then those who were furthest back in line when it was entered lose their copies, whatever has happened to their orders since. The clerk first sees who, and nothing is saved if the count has changed meanwhile.
+- Lowering a count shrinks the shelf's share first, which is always allowed, apart from copies that were released to it. Then those who were furthest back in line when it was entered lose their copies, whatever has happened to their orders since. The clerk first sees who, and nothing is saved if the count has changed meanwhile.
 - An undo goes ahead even if the count was lowered while its question was open.
 - Shelf copies are only given out once a clerk has looked and entered them.
-- An uncollected copy stays in its folder, even if the account is disabled.
+- Nothing is released by itself, and dropping a series is no ground. Until a clerk releases it, any waiting copy can be picked up.
+- An unwanted copy is labeled at the counter, and starts unticked. If a mark changes while the clerk is looking, their next pickup is stopped once.
+- A last call covers every copy that's due one, even if it's marked unwanted. It's refused if there's none. No copy is due one while the account is disabled.
+- A last call sends one mail, which names the copies as they were then. The deadline stands even if the mail fails, or isn't set up. A mail is tried for up to three days, unless the relay rejects it.
+- Taking back a mark, or disabling and enabling the account, leaves a deadline as it was.
+- A clerk releases copies from one folder at a time, and first sees where each will go. If any can no longer be released, or would now go elsewhere, none is.
+- An issue that was released shows as "Passed on" in the old holder's run, which stays in their folder even if they've dropped the series. They don't lack it, and can't cross it off. They're told so when they mark a copy, and in a last call.
 - Accounts have no limits, and crossed-off rows may stay saved after a drop, or after their series is removed.
 - Standing is for each series, and goes by who followed first, whatever the clock says. Dropping a series gives it up.
 - An issue is missing once the shop has received it or a later number. Until then it's still to come.
@@ -49,6 +61,6 @@ People
 - Readers are told their place in line. It counts every older order for that series, even one that's complete, so it says nothing of what others have.
 - A delivery's issue is suggested from its series until the clerk types one. A suggestion doesn't move when someone else enters a delivery.
 - After an undo, the form offers that delivery's series, issue and source, with the copies blank.
-- The wanted list's count of copies that may be on the shelf is what was sent there, less what clerks have entered from it.
+- The wanted list's count of copies that may be on the shelf is what was sent or released there, less what clerks have entered from it since.
 - An order with no last issue shows one issue to come: the first that the reader hasn't crossed off.
 - The wanted list's next issue is the lowest that's still to come for any follower, however far ahead that is.
