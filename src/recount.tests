@@ -186,3 +186,19 @@ test "nothing is saved if the count changes while the question is open" with tes
     expect not tab.is_visible("Lower the count")
   })
 }
+
+test "lowering a count shows one dialog at a time, and a no goes back to the form" with test_tabs {
+  play(() => {
+    (clerk, ferry) = open_shop()
+    id = deliver(clerk, ferry, 1, 5)
+    tab = clerk.open_tab("/deliveries/{id}")
+    ask_to_lower(tab, 3)
+    expect tab.texts(css("dialog h2")) == ["Lower the count from 5 to 3?"]
+    tab.click("Cancel")
+    expect tab.texts(css("dialog h2")) == ["How many really arrived?"]
+    expect tab.value("Copies that arrived") == "3" and tab.is_focused("Copies that arrived")
+    tab.click("Cancel")
+    expect tab.count(css("dialog")) == 0 and tab.is_focused("Lower the count")
+    expect slip_of(clerk, id) == "5: folders [], shelf 5"
+  })
+}
