@@ -57,3 +57,7 @@ pub table Source | label: Str {
   reprint        | "Reprint"
   shelf          | "From the shelf"
 }
+
+// A reader is told this before they can lose a copy.
+pub const passing_on_warning =
+  "Once a copy is released, your run shows that issue as passed on. It won't count as missing, and you'll never be given it again, even if you follow the series anew."

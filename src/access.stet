@@ -82,6 +82,12 @@ pub fn State.series_in(self, folder: Folder) -> List<Text> {
   ids.keys()
 }
 
+pub fn State.pull_in(self, folder: Folder, series_id: Str, issue: Int) -> Pull? {
+  claim result == @copy_of(folder.reader_id, series_id, issue)
+
+  @pulls.get((folder.reader_id, series_id, issue))
+}
+
 pub fn State.pulls_in(self, folder: Folder, series_id: Str) -> List<(PullKey, Pull)> {
   claim every (key, pull) in result {
     key.0 == folder.reader_id and key.1 == series_id and @copy_of(key.0, key.1, key.2) == pull

@@ -6,7 +6,9 @@ import ./account { joined, signed_in }
 import ./main { play }
 import ./orders
 import ./people { invited }
-import ./shop { add_series, deliver, drop_series, follow, follower, open_shop, picking_up_all }
+import ./shop {
+  add_series, deliver, drop_series, follow, follower, marking, open_shop, picking_up_all,
+}
 
 // This fails if a user can see or change what's another's, or use what's only for staff. It finds
 // each export by itself. The catalog is everyone's, and so are its ids.
@@ -86,12 +88,14 @@ test "no reader can tell what another has picked up" with scenarios {
     (clerk, ferry) = open_shop()
     (ann, bo, cy) = (follower("ann", ferry), follower("bo", ferry), joined("cy"))
     _ = (deliver(clerk, ferry, 1, 2), deliver(clerk, ferry, 2, 1))
-    picking_up = picking_up_all(ann)
+    (picking_up, marks) = (picking_up_all(ann), [marking(ann, 1), marking(ann, 2), marking(bo, 1)])
     _ = worlds.secretly(owner: ann, outsiders: [bo, cy], () => clerk.post_call(picking_up))
     for outsider in [bo, cy] {
       for issue in 1..=2 {
         _ = outsider.post_call(Server.orders.mark_found(ferry, issue))
       }
+
+      for mark in marks { _ = outsider.post_call(mark) }
     }
 
     follow_and_drop(cy, ferry)

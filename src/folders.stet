@@ -1,8 +1,9 @@
 // What's in a reader's folder, and how each of their runs stands.
 part true_folder
 
+import calls { Seen }
 import extra/text_order
-import server/backend { User }
+import server/backend { Tx, User }
 import ../share/comics { Series }
 import ./account { Reader }
 import ./orders { Standing }
@@ -12,13 +13,14 @@ import ./state { Folder, own_folder, Pull, PullKey, State }
 // A series that a reader follows, or has issues of.
 pub data Run { key series_id: Text, series: Series, standing: Standing?, stretches: List<Stretch> }
 
-// One reader's copy of an issue. A clerk's page sends this back to say which copy they saw.
+// One reader's copy of an issue. A page sends this back to say which copy was seen.
 pub data PulledCopy {
   reader_id: Text,
   series_id: Text,
   issue: Int,
   delivery_id: Text,
   picked_up_at: Moment?,
+  is_unwanted: Bool,
 }
 
 // A copy, with the rest of what's shown for it.
@@ -39,6 +41,21 @@ export query my_run(user: User, db: State, series_id: Text) -> Run {
   }
 
   run_in(db, own_folder(user), series_id)
+}
+
+// With false, this takes the mark back.
+export mutation mark_unwanted(
+  user: User,
+  edit db: State,
+  edit tx: Tx,
+  seen: Seen<PulledCopy>,
+  is_unwanted: Bool,
+) {
+  PulledCopy { series_id, issue, .. } = seen.value
+  pull = db.pull_in(own_folder(user), series_id, issue)
+    else fail calls.not_found("That copy is no longer in your folder.")
+  seen.check_unchanged(PulledCopy((user.id, series_id, issue), pull))
+  db.mark_unwanted(tx, series_id, issue, is_unwanted)
 }
 
 pub fn contents_of(db: State, folder: Folder) -> Contents {
@@ -101,8 +118,8 @@ fn runs_in(db: State, folder: Folder) -> List<Run> {
 
 pub fn PulledCopy.new(key: PullKey, pull: Pull) -> PulledCopy {
   (reader_id, series_id, issue) = key
-  Pull { delivery_id, picked_up_at, .. } = pull
-  PulledCopy { reader_id, series_id, issue, delivery_id, picked_up_at }
+  Pull { delivery_id, picked_up_at, is_unwanted, .. } = pull
+  PulledCopy { reader_id, series_id, issue, delivery_id, picked_up_at, is_unwanted }
 }
 
 pub fn PulledCopy.key(self) -> PullKey { (@reader_id, @series_id, @issue) }

@@ -3,7 +3,7 @@ part of state
 
 // With none, the copies are waiting again, for when a clerk has marked the wrong ones.
 pub fn State.mark_picked_up(edit self, _clerk: Staff, keys: [PullKey], at: Moment?) {
-  // Just these copies are marked, and nothing else about them changes.
+  // Just these copies are marked. A pickup clears what was said of them while they waited.
   claim every key: PullKey {
     @pulls.row(key) == marked((old @pulls).row(key), keys.has(key), at)
   }
@@ -15,10 +15,16 @@ pub fn State.mark_picked_up(edit self, _clerk: Staff, keys: [PullKey], at: Momen
 
     invariant every id: Text { @in_folders(id) == old @in_folders(id) }
 
-    _ = @pulls.update(key, pull => { pull.picked_up_at = at })
+    _ = @pulls.update(key, pull => {
+      pull.picked_up_at = at
+      if at is not none { pull.is_unwanted = false }
+    })
   }
 }
 
 pub spec fn marked(row: Pull?, is_chosen: Bool, at: Moment?) -> Pull? {
-  if is_chosen and row is some(pull) { Pull { ..pull, picked_up_at: at } } else { row }
+  pull = try row
+  if not is_chosen { return pull }
+  if at is none { return Pull { ..pull, picked_up_at: none } }
+  Pull { ..pull, picked_up_at: at, is_unwanted: false }
 }

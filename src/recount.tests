@@ -6,14 +6,11 @@ import ./deliveries
 import ./demand
 import ./main { play }
 import ./shop {
-  deliver, drop_series, follow, follower, lowering, open_shop, picking_up_all, run_of, waiting_for,
+  deliver, drop_series, follow, follower, lowering, open_shop, picking_up_all, run_of,
+  three_followers, waiting_for,
 }
 
 with scenarios
-
-fn three_followers(series_id: Str) -> (TestClient, TestClient, TestClient) {
-  (follower("ann", series_id), follower("bo", series_id), follower("cy", series_id))
-}
 
 fn slip_of(clerk: TestClient, id: Str) -> Text {
   slip = clerk.send(Server.deliveries.slip(id))

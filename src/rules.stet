@@ -15,7 +15,7 @@ pub State is saved_state.Stored {
       orders: _,
       last_ticket: _,
       deliveries,
-      pulls,
+      pulls: _,
       finds: _,
       leftover_invitations,
     } = after
@@ -62,9 +62,15 @@ pub State is saved_state.Stored {
     proved require kept_line
 
     same_stock = deliveries.all_changes(before.deliveries, (_, _, _) => false)
-      and pulls.all_changes(before.pulls, (_, _, _) => false)
+      and only_marks_change(before, after)
     kept_stock = tx.keeps_rule("only a clerk can handle copies", is_clerk or same_stock)
     proved require kept_stock
+
+    kept_marks = tx.keeps_rule(
+      "only its reader marks a copy as unwanted, and only while it waits",
+      only_own_marks(before, after, tx.user_id),
+    )
+    proved require kept_marks
 
     kept_lack =
       tx.keeps_rule("a copy only goes to a follower who lacks it", pulls_were_lacked(before, after))
@@ -159,6 +165,23 @@ fn only_own_orders(before: State, after: State, user_id: Str, is_clerk: Bool) ->
     before.orders,
     (key, _, order) => key.1 == user_id or (is_clerk and order is none),
   ) and after.finds.all_changes(before.finds, (key, _, _) => key.0 == user_id)
+}
+
+fn only_marks_change(before: State, after: State) -> Bool {
+  after.pulls.all_changes(before.pulls, (_, old_pull, new_pull) => {
+    (some(was), some(pull)) = (old_pull, new_pull) else return false
+    pull == Pull { ..was, is_unwanted: pull.is_unwanted }
+  })
+}
+
+// A copy starts out unmarked, and a pickup clears its mark.
+fn only_own_marks(before: State, after: State, user_id: Str) -> Bool {
+  after.pulls.all_changes(before.pulls, (key, old_pull, new_pull) => match (old_pull, new_pull) {
+    (_, none) => true
+    (some(was), some(pull)) if pull.picked_up_at is none =>
+      pull.is_unwanted == was.is_unwanted or key.0 == user_id
+    (_, some(pull)) => not pull.is_unwanted
+  })
 }
 
 // An order keeps its ticket, and a new one gets a ticket that's later than any before it.

@@ -6,7 +6,7 @@ import ./account { joined }
 import ./catalog
 import ./counter
 import ./deliveries { Arrival }
-import ./folders
+import ./folders { Comic }
 import ./orders { Standing }
 import ./people { invited }
 
@@ -67,6 +67,23 @@ pub fn lowering(id: Str, from: Quantity, to: Quantity) -> ExportCall<()> {
 
 pub fn waiting_for(reader: TestClient) -> List<Text> {
   reader.send(Server.folders.mine()).waiting.map(comic => comic.name)
+}
+
+// The reader's waiting copy of this issue, in a shop with one series.
+pub fn waiting_copy(reader: TestClient, issue: Int) -> Comic {
+  waiting = reader.send(Server.folders.mine()).waiting
+  copy (waiting.first_where(it => it.pulled.issue == issue) else panic("it isn't waiting"))
+}
+
+// The call with which the reader would mark that copy as unwanted, or take that back.
+pub fn marking(reader: TestClient, issue: Int, is_unwanted: Bool = true) -> ExportCall<()> {
+  Server.folders.mark_unwanted(Seen.of(waiting_copy(reader, issue).pulled), is_unwanted)
+}
+
+pub fn folder_id(reader: TestClient) -> Text { reader.send(Server.folders.mine()).reader.id }
+
+pub fn three_followers(series_id: Str) -> (TestClient, TestClient, TestClient) {
+  (follower("ann", series_id), follower("bo", series_id), follower("cy", series_id))
 }
 
 pub fn run_of(reader: TestClient, series_id: Str) -> Text {

@@ -5,6 +5,7 @@ part lowering
 part ordering
 part rules
 part setting_aside
+part uncollected
 part undoing
 part validity
 
@@ -88,7 +89,8 @@ pub data Pull {
   delivery_id: Text,
   set_aside_at: Moment,
   picked_up_at: Moment? = none,
-  ticket: Int? = none,  // their order's, at that time. Early releases didn't save it.
+  ticket: Int? = none,  // their order's, at that time. Early versions didn't save it.
+  is_unwanted: Bool = false,
 }
 
 pub type PullKey = (Text, Text, Int)  // the reader, the series and the issue

@@ -128,6 +128,38 @@ test "only a clerk can handle copies" {
   }) == rule
 }
 
+// Edits Ann's copy of #1.
+fn edit_copy(edit shop: State, make_edit: fn(edit Pull)) {
+  _ = shop.pulls.update(("ann", "ferry", 1), make_edit)
+}
+
+fn force_mark(edit shop: State) {
+  edit_copy(edit shop, pull => { pull.is_unwanted = true })
+}
+
+fn force_pickup(edit shop: State) {
+  edit_copy(edit shop, pull => { pull.picked_up_at = Moment.epoch() })
+}
+
+test "only its reader marks a copy as unwanted, and only while it waits" {
+  rule = "only its reader marks a copy as unwanted, and only while it waits"
+  expect broken_by("ann", force_mark) is none
+  expect broken_by(each("bo", "sam"), force_mark) == rule
+  expect broken_by("sam", shop => {
+    force_delivery(edit shop, "second", 2, 1, ["ann"])
+    _ = shop.pulls.update(("ann", "ferry", 2), pull => { pull.is_unwanted = true })
+  }) == rule
+
+  var marked = sample_shop(), picked_up = sample_shop()
+  force_mark(edit marked)
+  force_pickup(edit picked_up)
+  expect broken_in(marked, "sam", force_pickup) == rule
+  expect broken_in(picked_up, "ann", force_mark) == rule
+  expect broken_in(marked, "sam", shop => {
+    edit_copy(edit shop, pull => { pull.is_unwanted = false })
+  }) == rule
+}
+
 test "a copy only goes to a follower who lacks it" {
   rule = "a copy only goes to a follower who lacks it"
   expect broken_by_delivery(1, 1, ["bo"]) is none

@@ -26,6 +26,8 @@ section.folder { display: grid; gap: 0 }
 }
 
 ul.pocket { display: grid; grid-template-columns: repeat(auto-fill, minmax(8rem, 1fr)); gap: 1.25rem; list-style: none }
-.pocket li { display: grid; align-content: start; margin: 0; overflow-wrap: anywhere }
+.pocket li { display: flex; flex-direction: column; margin: 0; overflow-wrap: anywhere }
 .pocket b { margin-top: 0.6rem; line-height: 1.25 }
-.pocket small { color: inherit; opacity: 0.8 }
+.pocket small { margin-bottom: 0.4rem; color: inherit; opacity: 0.8 }
+.pocket .badge { align-self: start; margin-bottom: 0.4rem }
+.pocket button { margin-top: auto }

@@ -1,5 +1,8 @@
 // A reader's own folder: what's waiting for them, and what they're still missing.
+import calls
 import locale
+import widgets/dialog
+import ../../share/comics { passing_on_warning }
 import ../../src/folders { Comic }
 import ./cover { Cover }
 import ./layout { Shop }
@@ -46,9 +49,32 @@ view FolderScreen() at "/folder" in Shop {
 }
 
 view WaitingComic(comic: Comic) {
+  live decision = calls.deciding_on(comic.pulled)
+  live is_unwanted = comic.pulled.is_unwanted
+  live choice = if @is_unwanted { "I still want it" } else { "I don't want it" }
+
+  fn mark() {
+    is_sure = await dialog.confirm(
+      "Mark {comic.name} as unwanted?",
+      detail: "A clerk can then release it from your folder, and you can change your mind until they do. {passing_on_warning}",
+      accept: "Mark it",
+    )
+    if is_sure { await Server.folders.mark_unwanted(@decision.seen, true) }
+  }
+
+  fn take_back() { await Server.folders.mark_unwanted(@decision.seen, false) }
+
   <li>
     <Cover series={comic.series} issue={comic.pulled.issue}/>
     <b>{comic.name}</b>
     <small>"Since {locale.moment_date(comic.set_aside_at)}"</small>
+    if @is_unwanted { <span class="badge">"Unwanted"</span> }
+    <button
+      class="small"
+      aria-label="{@choice}: {comic.name}"
+      on.click={if @is_unwanted { await take_back() } else { await mark() }}
+    >
+      {@choice}
+    </button>
   </li>
 }

@@ -40,11 +40,13 @@ view PickupScreen(reader_id: Text) at "/counter/{reader_id}" in Shop {
   }
 }
 
-// Readers usually take everything, so each copy starts out ticked.
+// Readers usually take everything, so each copy starts out ticked, unless it's unwanted.
 view Waiting(comics: [Comic]) {
-  var unticked = List<Text>()
+  var clerks_ticks = Map<Text, Bool>()  // by delivery
   live decision = calls.deciding_on(comics.map(comic => comic.pulled))
-  live ticked = comics.map(comic => comic.pulled.delivery_id).filter(id => not @unticked.has(id))
+  live ticked = comics
+    .filter(comic => @clerks_ticks.get(comic.pulled.delivery_id) else (not comic.pulled.is_unwanted))
+    .map(comic => comic.pulled.delivery_id)
 
   <div class="panel stack" tabindex="-1">
     <h2>"In the folder"</h2>
@@ -60,12 +62,11 @@ view Waiting(comics: [Comic]) {
                 type="checkbox"
                 aria-label="Take {comic.name}"
                 checked={@ticked.has(id)}
-                on.change={
-                  if checked { @unticked.retain(other => other != id) } else { @unticked.push(id) }
-                }
+                on.change={@clerks_ticks[id] = checked}
               />
               <ComicLine comic={comic} note="Set aside {locale.moment_date(comic.set_aside_at)}"/>
             </label>
+            if comic.pulled.is_unwanted { <span class="badge">"Unwanted"</span> }
           </li>
         }
       </ul>
