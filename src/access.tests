@@ -158,6 +158,7 @@ fn set_up_users(name: Str) -> Customer {
       "/_calls/counter/*",
       "/_calls/deliveries/*",
       "/_calls/demand/*",
+      "/_calls/last_calls/*",
       "/_calls/catalog/* except /_calls/catalog/list /_calls/catalog/one",
     ],
     refused: [(signed_out, "/_calls/account/me"), (clerk, only_for_owners)],

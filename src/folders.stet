@@ -24,7 +24,13 @@ pub data PulledCopy {
 }
 
 // A copy, with the rest of what's shown for it.
-pub data Comic { pulled: PulledCopy, name: Text, series: Series, set_aside_at: Moment }
+pub data Comic {
+  pulled: PulledCopy,
+  name: Text,
+  series: Series,
+  set_aside_at: Moment,
+  deadline: Moment?,
+}
 
 pub data Contents { reader: Reader, waiting: List<Comic>, runs: List<Run> }
 
@@ -130,7 +136,8 @@ pub fn Comic.new(db: State, key: PullKey, pull: Pull) -> Comic {
 
   pulled = PulledCopy(key, pull)
   series = db.series(pulled.series_id)
-  Comic { pulled, name: "{series.title} #{pulled.issue}", series, set_aside_at: pull.set_aside_at }
+  Pull { set_aside_at, deadline, .. } = pull
+  Comic { pulled, name: "{series.title} #{pulled.issue}", series, set_aside_at, deadline }
 }
 
 fn run_in(db: State, folder: Folder, series_id: Str) -> Run {

@@ -8,6 +8,7 @@ import ./counter
 import ./deliveries
 import ./demand
 import ./folders
+import ./last_calls
 import ./orders
 import ./people
 import ./reset
@@ -28,12 +29,14 @@ pub fn add(edit router: backend.Router) {
   deliveries.add_routes(edit router)
   demand.add_routes(edit router)
   folders.add_routes(edit router)
+  last_calls.add_routes(edit router)
   orders.add_routes(edit router)
   people.add_routes(edit router)
   reset.add_routes(edit router)
   backend.add_sign_out(edit router, database)
   router.background(() => account_mail.send_codes(database))
   router.background(() => account_mail.send_links(database))
+  router.background(() => last_calls.send_mail())
 }
 
 // Says who sent each request.

@@ -72,6 +72,12 @@ pub State is saved_state.Stored {
     )
     proved require kept_marks
 
+    kept_deadlines = tx.keeps_rule(
+      "a reader has 28 days, and then 7 more from a last call",
+      deadlines_are_fair(before, after, tx.members, tx.now),
+    )
+    proved require kept_deadlines
+
     kept_lack =
       tx.keeps_rule("a copy only goes to a follower who lacks it", pulls_were_lacked(before, after))
     proved require kept_lack
@@ -181,6 +187,22 @@ fn only_own_marks(before: State, after: State, user_id: Str) -> Bool {
     (some(was), some(pull)) if pull.picked_up_at is none =>
       pull.is_unwanted == was.is_unwanted or key.0 == user_id
     (_, some(pull)) => not pull.is_unwanted
+  })
+}
+
+// A copy starts out waiting, with that day's date and no deadline. Only a pickup clears one.
+fn deadlines_are_fair(before: State, after: State, accounts: Members, now: Moment) -> Bool {
+  after.pulls.all_changes(before.pulls, (key, old_pull, new_pull) => {
+    pull = new_pull else return true
+    was = old_pull
+      else return pull.set_aside_at == now and pull.picked_up_at is none and pull.deadline is none
+    if pull.set_aside_at != was.set_aside_at { return false }
+    if pull.picked_up_at is not none { return pull.deadline is none }
+    pull.deadline == was.deadline
+      or (was.deadline is none
+        and was.set_aside_at <= now - 24h * 28
+        and pull.deadline == now + 24h * 7
+        and not is_disabled(accounts, key.0))
   })
 }
 

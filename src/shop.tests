@@ -1,6 +1,6 @@
 // Steps that many scenes take. Each calls the server as the page would.
 import calls { ExportCall, Seen }
-import server/scenarios { TestClient }
+import server/scenarios { TestClient, checkpoint, move_clock }
 import ../share/comics { IssueNumber, Quantity, Series, Source, Span }
 import ./account { joined }
 import ./catalog
@@ -79,6 +79,13 @@ pub fn waiting_copy(reader: TestClient, issue: Int) -> Comic {
 pub fn marking(reader: TestClient, issue: Int, is_unwanted: Bool = true) -> ExportCall<()> {
   Server.folders.mark_unwanted(Seen.of(waiting_copy(reader, issue).pulled), is_unwanted)
 }
+
+// Sets the clock to this long after `start`. After 30 days, everyone has to sign in again.
+pub fn go_to(start: Moment, later: Duration) { move_clock(start + later - shop_time()) }
+
+pub fn shop_time() -> Moment { Moment.checked_from_ms(checkpoint().at) else panic("it's 2027") }
+
+pub fn days(count: Int) -> Duration { 24h * count }
 
 pub fn folder_id(reader: TestClient) -> Text { reader.send(Server.folders.mine()).reader.id }
 

@@ -13,6 +13,7 @@ import calls
 import unicode
 import server/backend { Staff, User }
 import server/members
+import server/members { Members }
 import server/saved_state { Tx }
 import server/store
 import ../share/comics { IssueNumber, Quantity, Series, Source, Span }
@@ -91,6 +92,7 @@ pub data Pull {
   picked_up_at: Moment? = none,
   ticket: Int? = none,  // their order's, at that time. Early versions didn't save it.
   is_unwanted: Bool = false,
+  deadline: Moment? = none,  // from a last call
 }
 
 pub type PullKey = (Text, Text, Int)  // the reader, the series and the issue

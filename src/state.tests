@@ -33,9 +33,9 @@ fn force_delivery(edit shop: State, id: Str, issue: IssueNumber, copies: Quantit
 }
 
 // Sam is the clerk.
-fn tx_for(user_id: Str) -> Tx {
+fn tx_for(user_id: Str, now: Moment = Moment.epoch()) -> Tx {
   role = if user_id == "sam" { Role.clerk } else { Role.reader }
-  saved_state.fake_tx(user_id, Moment.epoch(), role.rank())
+  saved_state.fake_tx(user_id, now, role.rank())
 }
 
 fn put_order(edit shop: State, reader_id: Str, ticket: Int, first: IssueNumber = 1) {
@@ -51,8 +51,13 @@ fn broken_by(user_id: Str, make_edit: fn(edit State)) -> Text? {
 }
 
 // Returns the name of the first rule that `user_id` would break by making this edit.
-fn broken_in(before: State, user_id: Str, make_edit: fn(edit State)) -> Text? {
-  var after = copy before, tx = tx_for(user_id)
+fn broken_in(
+  before: State,
+  user_id: Str,
+  now: Moment = Moment.epoch(),
+  make_edit: fn(edit State),
+) -> Text? {
+  var after = copy before, tx = tx_for(user_id, now: now)
   make_edit(edit after)
   saved_state.run_rules(before, after, edit tx)
   tx.broken_rule.map(rule => Text("{rule.text()}"))
@@ -158,6 +163,33 @@ test "only its reader marks a copy as unwanted, and only while it waits" {
   expect broken_in(marked, "sam", shop => {
     edit_copy(edit shop, pull => { pull.is_unwanted = false })
   }) == rule
+}
+
+// Gives Ann's copy this deadline, on a day that's counted from when it was set aside.
+fn broken_by_deadline(before: State, after_waiting: Duration, deadline: Duration?) -> Text? {
+  broken_in(before, "sam", now: Moment.epoch() + after_waiting, shop => {
+    edit_copy(edit shop, pull => { pull.deadline = deadline.map(it => Moment.epoch() + it) })
+  })
+}
+
+test "a reader has 28 days, and then 7 more from a last call" {
+  rule = "a reader has 28 days, and then 7 more from a last call"
+  var shop = sample_shop()
+  expect broken_by_deadline(shop, day * 28, day * 35) is none
+  expect broken_by_deadline(shop, day * 28 - 1ms, day * 35 - 1ms) == rule
+  expect broken_by_deadline(shop, day * 28, day * 35 + each(-1ms, 1ms)) == rule
+  expect broken_by("sam", it => {
+    edit_copy(edit it, pull => { pull.set_aside_at = Moment.epoch() - day })
+  }) == rule
+
+  // A new copy that's dated a day early.
+  expect broken_in(shop, "sam", now: Moment.epoch() + day, it => {
+    force_delivery(edit it, "second", 2, 1, ["ann"])
+  }) == rule
+
+  edit_copy(edit shop, pull => { pull.deadline = Moment.epoch() + day * 35 })
+  expect broken_by_deadline(shop, day * 30, each(none, some(day * 37))) == rule
+  expect broken_in(shop, "sam", force_pickup) == rule
 }
 
 test "a copy only goes to a follower who lacks it" {

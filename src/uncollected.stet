@@ -1,5 +1,13 @@
-// What marks out a copy that nobody will collect.
+// How a copy that nobody will collect is marked as unwanted, or given a deadline.
 part of state
+
+const day = 24h
+const wait_before_last_call = day * 28
+const time_to_collect = day * 7
+
+pub fn is_disabled(accounts: Members, reader_id: Str) -> Bool {
+  accounts.get(reader_id)?.disabled == true
+}
 
 pub fn State.mark_unwanted(edit self, tx: Tx, series_id: Str, issue: Int, is_unwanted: Bool) {
   spec was = old @copy_of(tx.user_id, series_id, issue)
@@ -15,4 +23,38 @@ pub fn State.mark_unwanted(edit self, tx: Tx, series_id: Str, issue: Int, is_unw
   if saved.picked_up_at is not none { fail calls.invalid("That copy has already been picked up.") }
 
   @pulls.put(key, Pull { ..saved, is_unwanted })
+}
+
+pub fn Pull.is_due_last_call(self, now: Moment) -> Bool {
+  @picked_up_at is none and @deadline is none and @set_aside_at <= now - wait_before_last_call
+}
+
+// The copies that a last call would cover now.
+pub fn State.due_last_call(self, folder: Folder, accounts: Members, now: Moment) -> List<PullKey> {
+  if is_disabled(accounts, folder.reader_id) { return [] }
+  @waiting_in(folder).filter(((_, pull)) => pull.is_due_last_call(now)).map(((key, _)) => key)
+}
+
+// Returns the copies that it covers, and their deadline.
+pub fn State.give_last_call(
+  edit self,
+  tx: Tx,
+  clerk: Staff,
+  reader_id: Str,
+) -> (List<PullKey>, Moment) {
+  keys = @due_last_call(@folder_of(clerk, reader_id), tx.members, tx.now)
+  if is_disabled(tx.members, reader_id) {
+    fail calls.invalid("This account is disabled, so its copies can be released with no last call.")
+  }
+
+  if keys.is_empty() {
+    fail calls.invalid("No copy in this folder is due a last call.")
+  }
+
+  deadline = tx.now + time_to_collect
+  for key in keys {
+    _ = @pulls.update(key, pull => { pull.deadline = deadline })
+  }
+
+  (keys, deadline)
 }

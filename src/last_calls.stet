@@ -1,0 +1,74 @@
+// A clerk gives a reader a week to collect the copies that have waited too long.
+import error
+import json { Json }
+import smtp
+import time
+import server/backend { Staff, Tx }
+import server/jobs
+import server/mail
+import ../share/comics { passing_on_warning }
+import ./mail_settings
+import ./state { database, State }
+
+// The deadline is saved whether or not the mail can be sent.
+export mutation send(clerk: Staff, edit db: State, edit tx: Tx, reader_id: Text) {
+  (covered, deadline) = db.give_last_call(tx, clerk, reader_id)
+  names = covered.map(((_, series_id, issue)) => "{db.series(series_id).title} #{issue}")
+  Notices {}.add(edit tx, reader_id, Notice { reader_id, comics: names, deadline })
+}
+
+// This has all that the mail says, so that each try sends the same one.
+data Notice { reader_id: Text, comics: List<Text>, deadline: Moment }
+
+Notice is Json { is_saved = true }
+
+data Notices {}
+
+Notices is jobs.Queue {
+  name = "last_calls"
+  Value = Notice
+}
+
+// Sends the mail until the server stops.
+pub fn send_mail() { Notices {}.run_calls(database, :one_peer, mail_notice) }
+
+// If this fails, it's called again later. That goes for missing settings too, so that a notice is
+// given up after a few days, and isn't kept until mail is set up, long after its deadline.
+fn mail_notice(job: jobs.Job<Notice>) {
+  (mailer, site_url) = (mail_settings.mailer(), mail_settings.site_url())
+  email = database.members().get(job.value.reader_id)?.name else ""
+  address = smtp.Address.parse_international(email)
+    else fail jobs.give_up(error.other("a last call's reader has no address"))
+  message = smtp.Mail {
+    sender: smtp.Mailbox { name: "", address: mailer.sender },
+    to: [smtp.Mailbox { name: "", address }],
+    subject: "Last call for your comics",
+    text: job.value.text("{site_url}/folder"),
+  }
+
+  with mail.Transport = mailer.relay {
+    jobs.require_sent(mail.try_send(job.idempotency_key, message))
+  }
+}
+
+fn Notice.text(self, folder_link: Href) -> Text {
+  """
+    Please pick these up from your folder by {in_utc(@deadline)}:
+
+    {@comics.join("\n")}
+
+    After that, the shop may release them. {passing_on_warning}
+
+    Your folder shows the deadline in your own time: {folder_link}
+
+    """
+}
+
+// The server doesn't know the reader's time zone.
+fn in_utc(moment: Moment) -> Text {
+  (date, clock) = (time.date(moment), time.time_of_day(moment))
+  month = time.month_names[date.month - 1]
+  "{month} {date.day}, {date.year} at {clock.hour.zero_pad(2)}:{clock.minute.zero_pad(2)} UTC"
+}
+
+expect time.parse("2027-12-31T23:05:59Z").map(in_utc) == "December 31, 2027 at 23:05 UTC"
