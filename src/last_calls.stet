@@ -3,12 +3,21 @@ import error
 import json { Json }
 import smtp
 import time
-import server/backend { Staff, Tx }
+import server/backend { Now, Staff, Tx }
 import server/jobs
 import server/mail
 import ../share/comics { passing_on_warning }
+import ./folders { Comic }
 import ./mail_settings
 import ./state { database, State }
+
+// The copies that a last call would cover now. This reads the store itself, since a query that
+// takes `db` can't see the accounts.
+export query due(clerk: Staff, now: Now, reader_id: Text) -> List<Comic> {
+  db = database.state()
+  keys = db.due_last_call(db.folder_of(clerk, reader_id), database.members(), now)
+  keys.map(key => Comic(db, key, db.pull(clerk, key))).sorted_by(comic => comic.series.title)
+}
 
 // The deadline is saved whether or not the mail can be sent.
 export mutation send(clerk: Staff, edit db: State, edit tx: Tx, reader_id: Text) {

@@ -1,5 +1,6 @@
 import calls { Seen }
 import tasks
+import test_tabs { css }
 import server/scenarios {
   Checkpoint, TestClient, checkpoint, kill, move_clock, set_peer, start, wait,
 }
@@ -113,5 +114,34 @@ test "of two clerks who send a last call at once, only one is mailed" {
       expect tasks.map_index(2, _ => clerk.post_call(calling).status()).sorted() == [200, 400]
       expect mails_to("ann", since).size == 1
     })
+  })
+}
+
+// ## Through the page
+
+test "a clerk sends a last call, and both of them then see the deadline" with test_tabs {
+  play(() => {
+    (clerk, ferry) = open_shop()
+    ann = follower("ann", ferry)
+    _ = (deliver(clerk, ferry, 1, 1), deliver(clerk, ferry, 2, 1))
+    move_clock(days(28))
+    _ = deliver(clerk, ferry, 3, 1)
+    (tab, phone) = (clerk.open_tab("/counter/{folder_id(ann)}"), ann.open_tab("/folder"))
+    expect tab.texts(css(".last-call p"))
+      == ["2 copies set aside 28 days ago or more: Night Ferry #1 and Night Ferry #2."]
+    expect phone.count(css(".alert")) == 0
+
+    since = checkpoint()
+    tab.click("Send a last call")
+    tab.set_network(each(:ok, :lost_reply(1)))
+    tab.click("Send it")
+    wait(45s)
+    expect mails_to("ann", since).size == 1 and not tab.is_visible("Send a last call")
+    for screen in [tab, phone] {
+      expect screen.texts(css("li:has(.deadline) b")) == ["Night Ferry #1", "Night Ferry #2"]
+      expect screen.texts(css(".deadline"))[0] == "Last call: pick up by Apr 5, 2027, 9:00 AM"
+    }
+
+    expect phone.has_text(css(".alert"), "you'll never be given it again")
   })
 }

@@ -31,3 +31,5 @@ ul.pocket { display: grid; grid-template-columns: repeat(auto-fill, minmax(8rem,
 .pocket small { margin-bottom: 0.4rem; color: inherit; opacity: 0.8 }
 .pocket .badge { align-self: start; margin-bottom: 0.4rem }
 .pocket button { margin-top: auto }
+.pocket .deadline { font-weight: 700; opacity: 1 }
+.alert { max-width: none }

@@ -8,6 +8,7 @@ import ./cover { Cover }
 import ./layout { Shop }
 import ./run_list { RunList }
 import ./run_strip { Legend, missing_count }
+import ./wording
 
 view FolderScreen() at "/folder" in Shop {
   live folder = await Server.folders.mine()
@@ -21,6 +22,11 @@ view FolderScreen() at "/folder" in Shop {
       <div><dt>"Following"</dt><dd>{@folder.runs.count(run => run.standing is not none)}</dd></div>
     </dl>
   </header>
+  if @folder.waiting.any(comic => comic.deadline is not none) {
+    <p class="alert warning">
+      "The shop has sent you a last call, and may release a copy that's still here after its deadline. {passing_on_warning}"
+    </p>
+  }
   <section class="folder">
     <h2>"No. {@folder.reader.folder_number} · Waiting for {@folder.reader.name}"</h2>
     if @folder.waiting.is_empty() {
@@ -68,6 +74,7 @@ view WaitingComic(comic: Comic) {
     <Cover series={comic.series} issue={comic.pulled.issue}/>
     <b>{comic.name}</b>
     <small>"Since {locale.moment_date(comic.set_aside_at)}"</small>
+    if comic.deadline is some(at) { <small class="deadline">{wording.deadline(at)}</small> }
     if @is_unwanted { <span class="badge">"Unwanted"</span> }
     <button
       class="small"

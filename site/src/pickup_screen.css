@@ -2,3 +2,4 @@
 .line input { margin: 0 }
 .thumbnail { flex: 0 0 2.4rem }
 .words { display: grid; overflow-wrap: anywhere }
+.panels { gap: 1.5rem }

@@ -3,7 +3,9 @@ import calls
 import locale
 import ../../src/counter
 import ../../src/folders { Comic }
+import ../../src/last_calls
 import ./cover { Cover }
+import ./last_call_panel { LastCallPanel }
 import ./layout { Shop }
 import ./run_list { RunList }
 import ./run_strip { Legend }
@@ -12,6 +14,7 @@ import ./wording
 view PickupScreen(reader_id: Text) at "/counter/{reader_id}" in Shop {
   live folder = await Server.counter.open(reader_id)
   live last_visit = await Server.counter.last_visit(reader_id)
+  live due = await Server.last_calls.due(reader_id)
 
   <title>"{@folder.reader.name}'s folder"</title>
   <header>
@@ -22,7 +25,10 @@ view PickupScreen(reader_id: Text) at "/counter/{reader_id}" in Shop {
     <a class="button" href="/counter">"All folders"</a>
   </header>
   <div class="columns">
-    <div><Waiting comics={@folder.waiting}/></div>
+    <div class="stack panels">
+      <Waiting comics={@folder.waiting}/>
+      <LastCallPanel reader={@folder.reader} due={@due}/>
+    </div>
     if not @last_visit.is_empty() {
       <div class="stack">
         <h2>"Latest pickups"</h2>
@@ -100,5 +106,9 @@ view PickedUpRow(comic: Comic) {
 
 view ComicLine(comic: Comic, note: Str) {
   <div class="thumbnail"><Cover series={comic.series}/></div>
-  <div class="words"><b>{comic.name}</b><small class="muted">{note}</small></div>
+  <div class="words">
+    <b>{comic.name}</b>
+    <small class="muted">{note}</small>
+    if comic.deadline is some(at) { <small class="danger deadline">{wording.deadline(at)}</small> }
+  </div>
 }

@@ -9,6 +9,8 @@ pub fn folders(readers: [Reader]) -> Text {
   locale.list(readers.map(reader => "{reader.name} (no. {reader.folder_number})"))
 }
 
+pub fn deadline(at: Moment) -> Text { "Last call: pick up by {locale.date_time(at)}" }
+
 pub fn numbers(first: Int, last: Int) -> Text {
   if first == last { "{first}" } else { "{first}–{last}" }
 }
