@@ -59,5 +59,4 @@ pub table Source | label: Str {
 }
 
 // A reader is told this before they can lose a copy.
-pub const passing_on_warning =
-  "Once a copy is released, your run shows that issue as passed on. It won't count as missing, and you'll never be given it again, even if you follow the series anew."
+pub const passing_on_warning = "Once a copy is released, your run shows that issue as passed on. It won't count as missing, and you'll never be given it again, even if you follow the series anew."

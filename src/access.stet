@@ -34,9 +34,14 @@ pub spec fn State.has_crossed_off(self, reader_id: Str, series_id: Str, issue: I
   @finds.row((reader_id, series_id, issue)) is not none
 }
 
+pub spec fn State.has_passed_on(self, reader_id: Str, series_id: Str, issue: Int) -> Bool {
+  @releases.row((reader_id, series_id, issue)) is not none
+}
+
 pub spec fn State.has_run(self, reader_id: Str, series_id: Str) -> Bool {
-  @order_of(reader_id, series_id) is not none
-    or any issue: Int { @copy_of(reader_id, series_id, issue) is not none }
+  @order_of(reader_id, series_id) is not none or any issue: Int {
+    @copy_of(reader_id, series_id, issue) is not none or @has_passed_on(reader_id, series_id, issue)
+  }
 }
 
 pub fn State.order_in(self, folder: Folder, series_id: Str) -> Order? {
@@ -54,12 +59,16 @@ pub fn State.series_in(self, folder: Folder) -> List<Text> {
   claim every id: Text { result.has(id) == @has_run(folder.reader_id, id) }
 
   ordered = @orders.all_with_key(it => it.reader, folder.reader_id).keys()
-  given = @pulls.all().under(folder.reader_id).keys()
+  given =
+    @pulls.all().under(folder.reader_id).keys() + @releases.all().under(folder.reader_id).keys()
   prove every id: Text {
     ordered.has((id, folder.reader_id)) == (@order_of(folder.reader_id, id) is not none)
   }
 
-  prove every key in given { @copy_of(folder.reader_id, key.1, key.2) is not none }
+  prove every key in given {
+    @copy_of(folder.reader_id, key.1, key.2) is not none
+      or @has_passed_on(folder.reader_id, key.1, key.2)
+  }
 
   var ids = Set<Text>()
   for done, key in ordered {
@@ -108,6 +117,15 @@ pub fn State.found_issues(self, folder: Folder, series_id: Str) -> List<Int> {
   }
 
   @finds.all().under((folder.reader_id, series_id)).keys().map(key => key.2)
+}
+
+// Only the numbers, since the old holder isn't told where a copy went.
+pub fn State.passed_on_issues(self, folder: Folder, series_id: Str) -> List<Int> {
+  claim every issue: Int {
+    result.has(issue) == @has_passed_on(folder.reader_id, series_id, issue)
+  }
+
+  @releases.all().under((folder.reader_id, series_id)).keys().map(key => key.2)
 }
 
 // The first issue that's still to come for this reader, who may have crossed some off in advance.

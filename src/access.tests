@@ -7,7 +7,8 @@ import ./main { play }
 import ./orders
 import ./people { invited }
 import ./shop {
-  add_series, deliver, drop_series, follow, follower, marking, open_shop, picking_up_all,
+  add_series, deliver, drop_series, folder_id, follow, follower, lowering, marking, open_shop,
+  picking_up_all, releasing,
 }
 
 // This fails if a user can see or change what's another's, or use what's only for staff. It finds
@@ -37,7 +38,12 @@ test "only staff can tell what a member's email address is" with scenarios {
       () => owner.post_call(Server.people.invite("Ann", "ann@example.com", :reader)),
       () => owner.post_call(Server.people.invite("Ann", "amy@example.com", :reader)),
     )
-    follow_and_drop(bo, add_series(owner, "Night Ferry"))
+    ferry = add_series(owner, "Night Ferry")
+    follow(bo, ferry)
+    _ = bo.post_call(lowering(deliver(owner, ferry, 1, 2), 2, 1))
+    bo.send(marking(bo, 1))
+    _ = bo.post_call(releasing(owner, folder_id(bo), [1]))
+    drop_series(bo, ferry)
   })
 }
 
@@ -159,6 +165,7 @@ fn set_up_users(name: Str) -> Customer {
       "/_calls/deliveries/*",
       "/_calls/demand/*",
       "/_calls/last_calls/*",
+      "/_calls/releases/*",
       "/_calls/catalog/* except /_calls/catalog/list /_calls/catalog/one",
     ],
     refused: [(signed_out, "/_calls/account/me"), (clerk, only_for_owners)],

@@ -173,7 +173,7 @@ pub fn stretches_in(db: State, folder: Folder, series_id: Str) -> List<Stretch> 
   facts.stretches()
 }
 
-// The issues that a reader has, at home or in their folder.
+// The issues that a reader has, at home or in their folder, or has passed on.
 fn held_in(db: State, folder: Folder, series_id: Str) -> Map<Int, Status> {
   claim every issue: Int {
     result.get(issue) == how_held(db, folder.reader_id, series_id, issue)
@@ -190,13 +190,28 @@ fn held_in(db: State, folder: Folder, series_id: Str) -> Map<Int, Status> {
   }
 
   spec crossed_off = held
+  passed_on = db.passed_on_issues(folder, series_id)
+  for done, issue in passed_on {
+    invariant every other: Int {
+      held.get(other)
+        == if passed_on[..done].has(other) {
+          some(Status.passed_on)
+        } else {
+          crossed_off.get(other)
+        }
+    }
+
+    held[issue] = :passed_on
+  }
+
+  spec without_copy = held
   for done, ((_, _, issue), pull) in pulls {
     invariant every other: Int {
       held.get(other)
         == if any i in 0..done { pulls[i].0.2 == other } {
           how_held(db, folder.reader_id, series_id, other)
         } else {
-          crossed_off.get(other)
+          without_copy.get(other)
         }
     }
 

@@ -22,7 +22,7 @@ export query due(clerk: Staff, now: Now, reader_id: Text) -> List<Comic> {
 // The deadline is saved whether or not the mail can be sent.
 export mutation send(clerk: Staff, edit db: State, edit tx: Tx, reader_id: Text) {
   (covered, deadline) = db.give_last_call(tx, clerk, reader_id)
-  names = covered.map(((_, series_id, issue)) => "{db.series(series_id).title} #{issue}")
+  names = covered.map(((_, series_id, issue)) => db.comic_name(series_id, issue))
   Notices {}.add(edit tx, reader_id, Notice { reader_id, comics: names, deadline })
 }
 

@@ -11,7 +11,17 @@ pub fn State.copies_beyond(self, clerk: Staff, id: Str, copies: Quantity) -> Lis
     )
   }
 
-  if copies >= delivery.pulled { return [] }
+  if copies >= delivery.given_out() { return [] }
+  if delivery.released_to_shelf > 0 {
+    fail calls.invalid(
+      "The count can't go below {delivery.given_out()}, with {delivery.pulled} in folders and {delivery.released_to_shelf} released to the shelf."
+    )
+  }
+
+  if @has_later_release(id, delivery) {
+    fail too_low(delivery, "a copy of this issue has been released")
+  }
+
   if @has_later_delivery(id, delivery) { fail too_low(delivery, "this issue has come in again") }
 
   lost = @back_of_line(id, delivery.pulled - copies) else fail too_low(
@@ -90,7 +100,7 @@ fn State.back_of_line(self, id: Str, count: Int) -> List<(PullKey, Pull)>? {
 
 // Whether nothing stands in the way of taking any of the delivery's copies out of folders.
 spec fn State.is_untouched(self, id: Str, delivery: Delivery) -> Bool {
-  not @has_later_delivery(id, delivery) and every key: PullKey {
+  not @has_come_in_again(id, delivery) and delivery.released_to_shelf == 0 and every key: PullKey {
     if @pulls.row(key) is some(pull) and pull.delivery_id == id {
       pull.picked_up_at is none and pull.ticket is not none
     }
@@ -102,7 +112,7 @@ pub fn State.lower_count(edit self, clerk: Staff, id: Str, copies: Quantity) {
   // saved.
   claim if (old @deliveries).row(id) is some(entered)
       and copies < entered.copies
-      and (entered.pulled <= copies or old @is_untouched(id, entered)) {
+      and (entered.given_out() <= copies or old @is_untouched(id, entered)) {
     succeeds
   }
 

@@ -61,6 +61,7 @@ pub fn State.mark_found(edit self, tx: Tx, series_id: Str, issue: IssueNumber) {
     fail calls.invalid("The shop has already set #{issue} aside for you.")
   }
 
+  if @releases.has(key) { fail calls.invalid("Your copy of #{issue} was passed on.") }
   if not @lacks(tx.user_id, series_id, issue) {
     fail calls.invalid("#{issue} isn't part of your order.")
   }

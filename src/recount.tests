@@ -6,18 +6,11 @@ import ./deliveries
 import ./demand
 import ./main { play }
 import ./shop {
-  deliver, drop_series, follow, follower, lowering, open_shop, picking_up_all, run_of,
+  deliver, drop_series, follow, follower, lowering, open_shop, picking_up_all, run_of, slip_of,
   three_followers, waiting_for,
 }
 
 with scenarios
-
-fn slip_of(clerk: TestClient, id: Str) -> Text {
-  slip = clerk.send(Server.deliveries.slip(id))
-  folders = slip.folders.map(reader => reader.name).join(" ")
-  first = if slip.first_entered_as is some(count) { " of {count}" } else { "" }
-  "{slip.arrival.copies}{first}: folders [{folders}], shelf {slip.for_shelf}"
-}
 
 test "the shelf's share shrinks first, even after a drop and a pickup" {
   play(() => {

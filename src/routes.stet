@@ -11,6 +11,7 @@ import ./folders
 import ./last_calls
 import ./orders
 import ./people
+import ./releases
 import ./reset
 import ./state { database }
 
@@ -32,6 +33,7 @@ pub fn add(edit router: backend.Router) {
   last_calls.add_routes(edit router)
   orders.add_routes(edit router)
   people.add_routes(edit router)
+  releases.add_routes(edit router)
   reset.add_routes(edit router)
   backend.add_sign_out(edit router, database)
   router.background(() => account_mail.send_codes(database))

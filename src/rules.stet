@@ -17,6 +17,7 @@ pub State is saved_state.Stored {
       deliveries,
       pulls: _,
       finds: _,
+      releases,
       leftover_invitations,
     } = after
 
@@ -62,6 +63,7 @@ pub State is saved_state.Stored {
     proved require kept_line
 
     same_stock = deliveries.all_changes(before.deliveries, (_, _, _) => false)
+      and releases.all_changes(before.releases, (_, _, _) => false)
       and only_marks_change(before, after)
     kept_stock = tx.keeps_rule("only a clerk can handle copies", is_clerk or same_stock)
     proved require kept_stock
@@ -89,6 +91,22 @@ pub State is saved_state.Stored {
     kept_shelf = tx.keeps_rule("followers come before the shelf", shelf_comes_last(before, after))
     proved require kept_shelf
 
+    kept_releases =
+      tx.keeps_rule("a release is final", releases.all_old_rows(before.releases, _ => false))
+    proved require kept_releases
+
+    kept_grounds = tx.keeps_rule(
+      "a waiting copy is only released if it's unwanted, past its deadline or in a disabled account",
+      releases_have_grounds(before, after, tx.members, tx.now),
+    )
+    proved require kept_grounds
+
+    kept_moves = tx.keeps_rule(
+      "a released copy goes to a follower, or else to the shelf",
+      released_copies_move(before, after),
+    )
+    proved require kept_moves
+
     kept_pulls = tx.keeps_rule("a reader keeps what's set aside", pulls_are_kept(before, after))
     proved require kept_pulls
 
@@ -103,8 +121,8 @@ pub State is saved_state.Stored {
     proved require kept_front
 
     kept_deliveries = tx.keeps_rule(
-      "a delivery only changes by having its count lowered",
-      only_counts_are_lowered(before, after),
+      "a delivery only changes by having its count lowered, or copies released",
+      deliveries_are_kept(before, after),
     )
     proved require kept_deliveries
 
@@ -117,13 +135,20 @@ pub State is saved_state.Stored {
     // That goes by ids. The store says that they sort by age, which a proof doesn't know.
     is_newest = deliveries.all_changes(before.deliveries, (id, was, now) => {
       if was is none and now is some(delivery) {
-        not after.has_later_delivery(id, delivery)
+        not after.has_come_in_again(id, delivery)
       } else {
         true
       }
     })
 
     tx.guard_rule("a new delivery comes after its issue's others", is_newest)
+
+    is_latest = releases.all_changes(before.releases, (key, _, release) => {
+      same_issue = deliveries.all_with_key(it => it.issue, (key.1, key.2))
+      release is some(new) and same_issue.keys().all(id => id < new.id)
+    })
+
+    tx.guard_rule("a release comes after its issue's deliveries", is_latest)
 
     // The `if` leaves out the tests that break a rule on purpose.
     if not tx.skips_proof {
@@ -145,6 +170,12 @@ pub State is saved_state.Stored {
     )
     proved require kept_sources
 
+    kept_origins = checks.keeps_rule(
+      "a released copy still belongs to its delivery",
+      releases_have_deliveries(before, after),
+    )
+    proved require kept_origins
+
     // That no mutation breaks this one is proved as a part of `is_valid`.
     adds_up = after.pulls.totals_match(
       before.pulls,
@@ -161,7 +192,9 @@ pub State is saved_state.Stored {
 fn labels_are_kept(before: State, after: State) -> Bool {
   after.labels.all_changes(before.labels, (id, _, label) => {
     label is not none
-      or (after.orders.count_by(it => it.reader, id) == 0 and after.pulls.count_under(id) == 0)
+      or (after.orders.count_by(it => it.reader, id) == 0
+        and after.pulls.count_under(id) == 0
+        and after.releases.count_under(id) == 0)
   })
 }
 
@@ -243,19 +276,45 @@ fn shelf_comes_last(before: State, after: State) -> Bool {
   after.deliveries.all_changes(before.deliveries, (_, was, delivery) => {
     if was is not none { return true }
     Delivery { series_id, issue, copies, pulled, .. } = delivery else return true
-    pulled == copies
-      or after.orders.all()
-        .under(series_id)
-        .keys()
-        .all(key => not after.lacks(key.1, series_id, issue))
+    pulled == copies or after.nobody_lacks(series_id, issue)
   })
 }
 
-// A copy only leaves the record if its delivery is undone, or has its count lowered until none is
-// for the shelf. It never does once it's been picked up.
+fn State.nobody_lacks(self, series_id: Str, issue: Int) -> Bool {
+  @orders.all().under(series_id).keys().all(key => not @lacks(key.1, series_id, issue))
+}
+
+fn releases_have_grounds(before: State, after: State, accounts: Members, now: Moment) -> Bool {
+  after.releases.all_changes(before.releases, (key, _, _) => {
+    pull = before.pulls.get(key) else return false
+    pull.picked_up_at is none
+      and (pull.is_unwanted
+        or (pull.deadline is some(deadline) and deadline <= now)
+        or is_disabled(accounts, key.0))
+  })
+}
+
+// It leaves its folder, and turns up where the record says. The rules for any new copy then see
+// that its holder lacked it, and was next in line.
+fn released_copies_move(before: State, after: State) -> Bool {
+  after.releases.all_changes(before.releases, (key, _, new_release) => {
+    Release { delivery_id, to, .. } = new_release else return false
+    if before.pulls.get(key)?.delivery_id != delivery_id or after.pulls.has(key) { return false }
+    reader_id = to else return after.nobody_lacks(key.1, key.2)
+    new_key: PullKey = (reader_id, key.1, key.2)
+    not before.pulls.has(new_key) and after.pulls.get(new_key)?.delivery_id == delivery_id
+  })
+}
+
+fn is_released(before: State, after: State, key: PullKey) -> Bool {
+  after.releases.has(key) and not before.releases.has(key)
+}
+
+// Unless it's released, a copy only leaves a folder if its delivery is undone, or has its count
+// lowered until none is for the shelf. It never does once it's been picked up.
 fn pulls_are_kept(before: State, after: State) -> Bool {
-  after.pulls.all_changes(before.pulls, (_, was, pull) => {
-    if pull is not none { return true }
+  after.pulls.all_changes(before.pulls, (key, was, pull) => {
+    if pull is not none or is_released(before, after, key) { return true }
     Pull { delivery_id, picked_up_at, .. } = was else return true
     if picked_up_at is not none { return false }
     delivery = after.deliveries.get(delivery_id) else return true
@@ -275,8 +334,8 @@ fn tickets_are_kept(before: State, after: State) -> Bool {
 
 // Whoever keeps a copy from a delivery is known not to have stood behind anyone who loses theirs.
 fn last_lose_first(before: State, after: State) -> Bool {
-  after.pulls.all_changes(before.pulls, (_, was, pull) => {
-    if pull is not none { return true }
+  after.pulls.all_changes(before.pulls, (key, was, pull) => {
+    if pull is not none or is_released(before, after, key) { return true }
     lost = was else return true
     after.pulls.all_with_key(it => it.delivery, lost.delivery_id).values().all(kept => {
       kept.ticket is some(ahead) and lost.ticket is some(behind) and ahead <= behind
@@ -284,11 +343,21 @@ fn last_lose_first(before: State, after: State) -> Bool {
   })
 }
 
-// The shelf's share shrinks first.
-fn only_counts_are_lowered(before: State, after: State) -> Bool {
+// In a lowering, the shelf's share shrinks first, and what was released to the shelf stays.
+fn deliveries_are_kept(before: State, after: State) -> Bool {
   after.deliveries.all_changes(before.deliveries, (_, old_delivery, new_delivery) => {
     (some(was), some(delivery)) = (old_delivery, new_delivery) else return true
+    if delivery.released_to_shelf > was.released_to_shelf {
+      return delivery.given_out() == was.given_out()
+        and delivery == Delivery {
+          ..was,
+          pulled: delivery.pulled,
+          released_to_shelf: delivery.released_to_shelf,
+        }
+    }
+
     delivery.copies < was.copies
+      and (was.released_to_shelf == 0 or was.given_out() <= delivery.copies)
       and delivery == Delivery {
         ..was,
         copies: delivery.copies,
@@ -298,11 +367,11 @@ fn only_counts_are_lowered(before: State, after: State) -> Bool {
   })
 }
 
-// This covers both undoing a delivery and taking some of its copies out of folders.
+// This covers both undoing a delivery and lowering it so as to take copies out of folders.
 fn newest_is_taken_back_first(before: State, after: State) -> Bool {
   after.deliveries.all_changes(before.deliveries, (id, was, delivery) => {
     earlier = was else return true
-    delivery?.pulled == earlier.pulled or not before.has_later_delivery(id, earlier)
+    delivery?.given_out() == earlier.given_out() or not before.has_come_in_again(id, earlier)
   })
 }
 
@@ -333,5 +402,19 @@ fn pulls_have_deliveries(before: State, after: State) -> Bool {
       was is none
         or (was?.series_id == delivery?.series_id and was?.issue == delivery?.issue)
         or after.pulls.count_by(it => it.delivery, id) == 0
+    })
+}
+
+fn releases_have_deliveries(before: State, after: State) -> Bool {
+  after.releases.all_changes(before.releases, (key, _, release) => {
+    id = release?.delivery_id else return true
+    after.deliveries.get(id) is some(delivery)
+      and delivery.series_id == key.1
+      and delivery.issue == key.2
+  })
+    and after.deliveries.all_changes(before.deliveries, (id, was, delivery) => {
+      was is none
+        or (was?.series_id == delivery?.series_id and was?.issue == delivery?.issue)
+        or after.releases.count_by(it => it.delivery, id) == 0
     })
 }

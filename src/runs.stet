@@ -5,6 +5,7 @@ pub table Status | label: Str {
   picked_up      | "Picked up"
   found          | "Found elsewhere"
   waiting        | "Waiting"
+  passed_on      | "Passed on"
   missing        | "Missing"
   to_come        | "To come"
 }
@@ -30,7 +31,7 @@ pub spec fn are_tidy(stretches: [Stretch]) -> Bool {
 
 pub data Facts {
   span: Span?,             // none if they've dropped the series
-  held: Map<Int, Status>,  // the issues that they have, at home or in their folder
+  held: Map<Int, Status>,  // the issues that they have, or have passed on
   latest: IssueNumber?,    // the highest number that the shop has received
   next: Int?,              // the first issue after that which they're owed
 }

@@ -1,13 +1,14 @@
 // Who gets each copy that arrives.
 part of state
 
-// Whether this reader has ordered the issue, and has neither been given it nor found it.
+// Whether this reader has ordered the issue, and hasn't been given it, found it or passed it on.
 pub spec fn State.is_owed(self, reader_id: Str, series_id: Str, issue: Int) -> Bool {
   @orders.row((series_id, reader_id)) is some(order)
     and order.span.first <= issue
     and (if order.span.last is some(last) { issue <= last })
     and @pulls.row((reader_id, series_id, issue)) is none
     and @finds.row((reader_id, series_id, issue)) is none
+    and @releases.row((reader_id, series_id, issue)) is none
 }
 
 // Whether the reader is owed this issue, and it's still to come.
@@ -21,7 +22,10 @@ fn State.lacks(self, reader_id: Str, series_id: Str, issue: Int) -> Bool {
 
   order = @orders.get((series_id, reader_id)) else return false
   key: PullKey = (reader_id, series_id, issue)
-  order.span.covers(issue) and not @pulls.has(key) and not @finds.has(key)
+  order.span.covers(issue)
+    and not @pulls.has(key)
+    and not @finds.has(key)
+    and not @releases.has(key)
 }
 
 // How many followers lack an issue, counted over all of the shop's orders.

@@ -9,6 +9,8 @@ import ./deliveries { Arrival }
 import ./folders { Comic }
 import ./orders { Standing }
 import ./people { invited }
+import ./releases
+import ./state { Choice, Move }
 
 // Returns the clerk, and the id of Night Ferry, the shop's one series.
 pub fn open_shop() -> (TestClient, Text) {
@@ -80,10 +82,39 @@ pub fn marking(reader: TestClient, issue: Int, is_unwanted: Bool = true) -> Expo
   Server.folders.mark_unwanted(Seen.of(waiting_copy(reader, issue).pulled), is_unwanted)
 }
 
+// The folder's waiting copies of these issues, as a clerk would pick them.
+pub fn choices(clerk: TestClient, reader_id: Str, issues: [Int]) -> List<Choice> {
+  waiting = clerk.send(Server.counter.open(reader_id)).waiting.map(comic => comic.pulled)
+  waiting
+    .filter(it => issues.has(it.issue))
+    .map(it => Choice { series_id: it.series_id, issue: it.issue, delivery_id: it.delivery_id })
+}
+
+// The call with which a clerk would confirm what they're shown now.
+pub fn releasing(clerk: TestClient, reader_id: Str, issues: [Int]) -> ExportCall<Text> {
+  shown = clerk.send(Server.releases.preview(reader_id, choices(clerk, reader_id, issues)))
+  Server.releases.confirm(reader_id, shown.map(it => Move { choice: it.choice, to: it.to?.id }))
+}
+
+// Has the reader mark their copy as unwanted, and the clerk release it. Returns the release's id.
+pub fn pass_on(clerk: TestClient, reader: TestClient, issue: Int) -> Text {
+  reader.send(marking(reader, issue))
+  clerk.send(releasing(clerk, folder_id(reader), [issue]))
+}
+
+pub fn slip_of(clerk: TestClient, id: Str) -> Text {
+  slip = clerk.send(Server.deliveries.slip(id))
+  folders = slip.folders.map(reader => reader.name).join(" ")
+  first = if slip.first_entered_as is some(count) { " of {count}" } else { "" }
+  "{slip.arrival.copies}{first}: folders [{folders}], shelf {slip.for_shelf}"
+}
+
 // Sets the clock to this long after `start`. After 30 days, everyone has to sign in again.
 pub fn go_to(start: Moment, later: Duration) { move_clock(start + later - shop_time()) }
 
-pub fn shop_time() -> Moment { Moment.checked_from_ms(checkpoint().at) else panic("it's 2027") }
+pub fn shop_time() -> Moment {
+  Moment.checked_from_ms(checkpoint().at) else panic("it's 2027")
+}
 
 pub fn days(count: Int) -> Duration { 24h * count }
 

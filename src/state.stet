@@ -3,6 +3,7 @@ part access
 part handing_over
 part lowering
 part ordering
+part releasing
 part rules
 part setting_aside
 part uncollected
@@ -62,7 +63,7 @@ pub OrderIndexes is store.Indexes<OrderKey, Order> {
   fn add_keys(edit self, key: OrderKey, _order: Order) { @reader.add(key.1) }
 }
 
-// Copies of one issue that arrived together. `pulled` of them went into folders.
+// Copies of one issue that arrived together. `pulled` of them are in folders, or were picked up.
 pub data Delivery {
   series_id: Text,
   issue: IssueNumber,
@@ -72,9 +73,13 @@ pub data Delivery {
   clerk_id: Text,
   received_at: Moment,
   first_entered_as: Quantity? = none,  // once `copies` has been lowered
-} where 0 <= pulled <= copies
+  released_to_shelf: Int = 0,
+} where 0 <= pulled <= copies and 0 <= released_to_shelf <= copies - pulled
 
 pub fn Delivery.for_shelf(self) -> Int { @copies - @pulled }
+
+// The copies that the delivery put into folders, wherever they are now.
+pub fn Delivery.given_out(self) -> Int { @pulled + @released_to_shelf }
 
 pub data DeliveryIndexes { issue: store.Index<(Text, Int)> }
 
@@ -109,6 +114,30 @@ pub PullIndexes is store.Indexes<PullKey, Pull> {
   }
 }
 
+// A copy that a clerk took out of a folder, under the key that it had there. It stays on record, so
+// that the old holder isn't given that issue again.
+pub data Release {
+  id: Text,  // shared by the copies that left together. It sorts among the deliveries' ids by age.
+  delivery_id: Text,
+  to: Text?,  // a reader, or none for the shelf
+  clerk_id: Text,
+  released_at: Moment,
+}
+
+pub data ReleaseIndexes {
+  id: store.Index<Text>,
+  delivery: store.Index<Text>,
+  issue: store.Index<(Text, Int)>,
+}
+
+pub ReleaseIndexes is store.Indexes<PullKey, Release> {
+  fn add_keys(edit self, key: PullKey, release: Release) {
+    @id.add(release.id)
+    @delivery.add(release.delivery_id)
+    @issue.add((key.1, key.2))
+  }
+}
+
 pub type State {
   pub labels: store.Table<Text, Label, store.InMemory, LabelIndexes> = store.Table(),  // by reader
   pub catalog: store.Table<Text, Series, store.InMemory, SeriesIndexes> = store.Table(),
@@ -117,6 +146,7 @@ pub type State {
   deliveries: store.Table<Text, Delivery, store.InMemory, DeliveryIndexes> = store.Table(),
   pulls: store.Table<PullKey, Pull, store.InMemory, PullIndexes> = store.Table(),
   finds: store.Table<PullKey, Moment> = store.Table(),  // issues that readers got somewhere else
+  releases: store.Table<PullKey, Release, store.InMemory, ReleaseIndexes> = store.Table(),
 
   // The readers whose latest invitation was pending when an owner was removed, and when that was.
   pub leftover_invitations: store.Table<Text, Moment> = store.Table(),
@@ -133,6 +163,10 @@ pub fn State.set_name(edit self, reader_id: Str, name: UserName) {
 
 pub fn State.series(self, id: Str) -> Series {
   @catalog.get(id) else fail calls.not_found("The shop doesn't carry that series.")
+}
+
+pub fn State.comic_name(self, series_id: Str, issue: Int) -> Text {
+  "{@series(series_id).title} #{issue}"
 }
 
 pub spec fn State.has_received(self, series_id: Str, issue: Int) -> Bool {

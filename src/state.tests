@@ -317,7 +317,7 @@ test "a new delivery comes after its issue's others" {
     == "a new delivery comes after its issue's others"
 }
 
-test "a delivery only changes by having its count lowered" {
+test "a delivery only changes by having its count lowered, or copies released" {
   expect broken_in(well_stocked_shop(), "sam", shop => {
     _ = shop.deliveries.update("second", delivery => {
       if each(true, false) {
@@ -334,7 +334,7 @@ test "a delivery only changes by having its count lowered" {
         else => delivery.clerk_id = "ann"
       }
     })
-  }) == "a delivery only changes by having its count lowered"
+  }) == "a delivery only changes by having its count lowered, or copies released"
 }
 
 test "a series with followers or deliveries is in the catalog" {
@@ -384,4 +384,90 @@ test "every copy is counted once" {
 
   // This delivery says that two copies went into folders, and only Bo's did.
   expect broken_by_delivery(1, 2, ["bo", "bo"]) == rule
+}
+
+// ## Releases
+
+// Moves Ann's copy of #1, whether or not it may go there.
+fn force_release(edit shop: State, to: Text?, id: Str = "release", now: Moment = Moment.epoch()) {
+  release = Release { id, delivery_id: "first", to, clerk_id: "sam", released_at: now }
+  shop.pass_on(("ann", "ferry", 1), release)
+}
+
+fn shop_with_unwanted_copy() -> State {
+  var shop = sample_shop()
+  force_mark(edit shop)
+  shop
+}
+
+test "only a clerk releases a copy, while it's waiting, and with a ground" {
+  rule =
+    "a waiting copy is only released if it's unwanted, past its deadline or in a disabled account"
+  marked = shop_with_unwanted_copy()
+  expect broken_in(marked, "sam", shop => force_release(edit shop, "bo")) is none
+  expect broken_in(marked, each("ann", "bo"), shop => force_release(edit shop, "bo"))
+    == "only a clerk can handle copies"
+
+  var before = sample_shop()
+  before.drop_order(tx_for("ann"), "ferry")
+  expect broken_in(before, "sam", shop => force_release(edit shop, "bo")) == rule
+
+  deadline = Moment.epoch() + day * 35
+  edit_copy(edit before, pull => { pull.deadline = deadline })
+  now = deadline - each(0ms, 1ms)
+  broken = broken_in(before, "sam", now: now, shop => force_release(edit shop, "bo", now: now))
+  expect if now == deadline { broken is none } else { broken == rule }
+
+  force_pickup(edit before)
+  expect broken_in(before, "sam", now: now, shop => force_release(edit shop, "bo", now: now))
+    == rule
+}
+
+test "a release doesn't skip a follower, or make or lose a copy" {
+  rule = "a released copy goes to a follower, or else to the shelf"
+  before = shop_with_unwanted_copy()
+  expect broken_in(before, "sam", shop => force_release(edit shop, "cy"))
+    == "the longest-standing followers come first"
+  expect broken_in(before, "sam", shop => force_release(edit shop, "di"))
+    == "a copy only goes to a follower who lacks it"
+  expect broken_in(before, "sam", shop => force_release(edit shop, none)) == rule
+  expect broken_in(before, "sam", shop => {
+    pull = shop.pulls.get(("ann", "ferry", 1)) else panic("she has it")
+    force_release(edit shop, "bo")
+    if each(true, false) {
+      shop.pulls.put(("ann", "ferry", 1), pull)
+    } else {
+      shop.pulls.remove(("bo", "ferry", 1))
+    }
+  }) == rule
+
+  expect broken_in(before, "sam", shop => force_release(edit shop, "bo", id: "earlier"))
+    == "a release comes after its issue's deliveries"
+}
+
+test "a release is final, and its old holder isn't given the issue again" {
+  var before = shop_with_unwanted_copy()
+  force_release(edit before, "bo")
+  expect broken_in(before, "sam", shop => shop.releases.remove(("ann", "ferry", 1)))
+    == "a release is final"
+  expect broken_in(before, "sam", shop => force_delivery(edit shop, "second", 1, 1, ["ann"]))
+    == "a copy only goes to a follower who lacks it"
+  expect broken_in(before, "sam", shop => force_delivery(edit shop, "later", 1, 1, ["cy"]))
+    == "a new delivery comes after its issue's others"
+  expect broken_in(before, "sam", shop => {
+    shop.deliveries.remove("first")
+    shop.pulls.remove(("bo", "ferry", 1))
+  }) == "an issue's newest delivery is taken back first"
+}
+
+test "a copy that was released to the shelf stays in its delivery's count" {
+  var before = State {}
+  before.catalog.insert("ferry", Series { title: "Night Ferry" })
+  force_delivery(edit before, "first", 1, 3, ["ann", "bo"])
+  force_release(edit before, none)
+  expect broken_in(before, "sam", shop => {
+    _ = shop.deliveries.update("first", delivery => {
+      delivery = Delivery { ..delivery, copies: 1, released_to_shelf: 0, first_entered_as: 3 }
+    })
+  }) == "a delivery only changes by having its count lowered, or copies released"
 }

@@ -7,6 +7,7 @@ pub spec fn how_held(db: State, reader_id: Str, series_id: Str, issue: Int) -> S
     return if pull.picked_up_at is none { :waiting } else { :picked_up }
   }
 
+  if db.has_passed_on(reader_id, series_id, issue) { return :passed_on }
   if db.has_crossed_off(reader_id, series_id, issue) { :found } else { none }
 }
 

@@ -16,7 +16,12 @@ pub fn State.undo_refusal(self, clerk: Staff, id: Str) -> Str? {
     return "This delivery can't be undone, since one of its copies has been picked up."
   }
 
-  if @has_later_delivery(id, @delivery(clerk, id)) {
+  delivery = @delivery(clerk, id)
+  if @has_later_release(id, delivery) {
+    return "This delivery can't be undone, since a copy of its issue has been released."
+  }
+
+  if @has_later_delivery(id, delivery) {
     return "This issue has come in again since. To undo this delivery, undo the later one first."
   }
 
@@ -36,6 +41,23 @@ fn State.has_later_delivery(self, id: Str, delivery: Delivery) -> Bool {
 
   same_issue = @deliveries.all_with_key(it => it.issue, (delivery.series_id, delivery.issue))
   same_issue.keys().any(other_id => other_id > id)
+}
+
+// A release counts as the issue coming in again, since it passes over the same readers. It always
+// comes after its own delivery, which a proof can't tell from the ids.
+fn State.has_later_release(self, id: Str, delivery: Delivery) -> Bool {
+  // The rules and the code both call this, so only this claim would notice a mistake in it.
+  claim result == any reader_id: Text {
+    @releases.row((reader_id, delivery.series_id, delivery.issue)) is some(release)
+      and (release.id > id or release.delivery_id == id)
+  }
+
+  same_issue = @releases.all_with_key(it => it.issue, (delivery.series_id, delivery.issue))
+  same_issue.values().any(release => release.id > id or release.delivery_id == id)
+}
+
+fn State.has_come_in_again(self, id: Str, delivery: Delivery) -> Bool {
+  @has_later_delivery(id, delivery) or @has_later_release(id, delivery)
 }
 
 // The readers who would lose their copies for good if this delivery were undone.
@@ -62,7 +84,7 @@ pub fn State.no_longer_ordering(self, _clerk: Staff, id: Str) -> List<Text> {
 pub fn State.undo_delivery(edit self, clerk: Staff, id: Str, warned_of: [Text]) {
   claim succeeds
     == ((old @deliveries).row(id) is some(delivery)
-      and not old @has_later_delivery(id, delivery)
+      and not old @has_come_in_again(id, delivery)
       and every key: PullKey {
         if (old @pulls).row(key) is some(pull) and pull.delivery_id == id {
           pull.picked_up_at is none

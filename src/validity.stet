@@ -4,7 +4,10 @@
 part of state
 
 pub spec fn State.is_valid(self) -> Bool {
-  @carries_what_is_used() and @copies_match_deliveries() and @copies_add_up()
+  @carries_what_is_used()
+    and @copies_match_deliveries()
+    and @copies_add_up()
+    and @releases_match_deliveries()
 }
 
 pub proof fn new_shop_is_valid() { claim State {}.is_valid() }
@@ -20,6 +23,16 @@ spec fn State.copies_match_deliveries(self) -> Bool {
   every key: PullKey {
     if @pulls.row(key) is some(pull) {
       @deliveries.row(pull.delivery_id) is some(delivery)
+        and delivery.series_id == key.1
+        and delivery.issue == key.2
+    }
+  }
+}
+
+spec fn State.releases_match_deliveries(self) -> Bool {
+  every key: PullKey {
+    if @releases.row(key) is some(release) {
+      @deliveries.row(release.delivery_id) is some(delivery)
         and delivery.series_id == key.1
         and delivery.issue == key.2
     }

@@ -72,7 +72,16 @@ view CurrentOrder(run: Run, standing: Standing) {
 }
 
 fn prospects(run: Run, place: Int) -> Text {
-  if is_filled(run) { return "You have every issue that you ordered." }
+  if is_filled(run) {
+    but = if run.stretches.any(it => it.status is :passed_on) {
+      ", apart from any passed on"
+    } else {
+      ""
+    }
+
+    return "You have every issue that you ordered{but}."
+  }
+
   if place == 1 { return "You get the first copy of any issue that you need." }
   "Any delivery of {place} or more copies has one for you, if you need it."
 }

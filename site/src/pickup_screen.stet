@@ -51,7 +51,9 @@ view Waiting(comics: [Comic]) {
   var clerks_ticks = Map<Text, Bool>()  // by delivery
   live decision = calls.deciding_on(comics.map(comic => comic.pulled))
   live ticked = comics
-    .filter(comic => @clerks_ticks.get(comic.pulled.delivery_id) else (not comic.pulled.is_unwanted))
+    .filter(
+      comic => @clerks_ticks.get(comic.pulled.delivery_id) else (not comic.pulled.is_unwanted)
+    )
     .map(comic => comic.pulled.delivery_id)
 
   <div class="panel stack" tabindex="-1">
@@ -109,6 +111,8 @@ view ComicLine(comic: Comic, note: Str) {
   <div class="words">
     <b>{comic.name}</b>
     <small class="muted">{note}</small>
-    if comic.deadline is some(at) { <small class="danger deadline">{wording.deadline(at)}</small> }
+    if comic.deadline is some(at) {
+      <small class="danger deadline">{wording.deadline(at)}</small>
+    }
   </div>
 }
