@@ -245,9 +245,19 @@ pub fn State.deliveries_of(self, _clerk: Staff, series_id: Str, issue: Int) -> L
   @deliveries.all_with_key(it => it.issue, (series_id, issue)).values()
 }
 
-// By issue, and then oldest first.
-pub fn State.deliveries_of_series(self, _clerk: Staff, series_id: Str) -> List<Delivery> {
-  @deliveries.all_by(it => it.issue).under(series_id).values()
+// With their ids.
+pub fn State.deliveries_of_series(self, _clerk: Staff, series_id: Str) -> List<(Text, Delivery)> {
+  @deliveries.all_by(it => it.issue).under(series_id).to_list()
+}
+
+pub fn State.releases_of_series(self, _clerk: Staff, series_id: Str) -> List<(PullKey, Release)> {
+  @releases.all_by(it => it.issue).under(series_id).to_list()
+}
+
+// Oldest first.
+pub fn State.releases_from(self, _clerk: Staff, delivery_id: Str) -> List<(PullKey, Release)> {
+  found = @releases.all_with_key(it => it.delivery, delivery_id).to_list()
+  found.sorted_by(((_, release)) => release.id)
 }
 
 // Each follower's id and order, with the longest-standing first.

@@ -15,7 +15,10 @@ pub data Arrival {
   source: Source = :shipment,
 }
 
-// How to sort a delivery.
+// One of a delivery's copies that was released. With no reader in `to`, it went to the shelf.
+pub data Released { key id: Text, from: Reader, to: Reader?, clerk: Text, released_at: Moment }
+
+// How to sort a delivery, and where its copies are now.
 pub data Slip {
   arrival: Arrival,
   first_entered_as: Quantity?,  // if the count has been lowered
@@ -24,6 +27,7 @@ pub data Slip {
   received_at: Moment,
   folders: List<Reader>,  // by number, as they stand in the shop
   for_shelf: Int,
+  releases: List<Released>,  // oldest first
   still_in_line: List<Reader>,  // as of now, with whoever is next first
   undo_refusal: Text?,
   no_longer_ordering: List<Reader>,  // those in `folders` whose copy an undo would take for good
@@ -92,6 +96,13 @@ export query slip(clerk: Staff, db: State, id: Text) -> Slip {
     undo_refusal: db.undo_refusal(clerk, id),
     no_longer_ordering,
     for_shelf: delivery.for_shelf(),
+    releases: db.releases_from(clerk, id).map(((key, release)) => Released {
+      id: release.id,
+      from: Reader(db, key.0),
+      to: release.to.map(reader_id => Reader(db, reader_id)),
+      clerk: Reader(db, release.clerk_id).name,
+      released_at: release.released_at,
+    }),
     still_in_line: db.readers_in_line(clerk, series_id, issue)
       .map(reader_id => Reader(db, reader_id)),
   }

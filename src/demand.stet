@@ -8,7 +8,7 @@ import ../share/comics { Series, Span }
 import ./account { Reader }
 import ./folders
 import ./runs { Stretch }
-import ./state { Delivery, State }
+import ./state { State }
 
 pub data Follower { reader: Reader, span: Span, since: Moment, stretches: List<Stretch> }
 
@@ -115,7 +115,7 @@ fn gap_rows(db: State, clerk: Staff, series_id: Str, series: Series) -> List<Nee
     }
   }
 
-  shelf = shelf_counts(db.deliveries_of_series(clerk, series_id))
+  shelf = shelf_counts(shelf_changes(db, clerk, series_id))
   counts = gap_counts(db, clerk, series_id)
   var rows = List<Need>()
   for issue, copies in counts {
@@ -186,14 +186,34 @@ fn count_gaps(edit counts: List<Int>, run: [Stretch]) {
   }
 }
 
+// What a delivery or a release did to the shelf.
+data ShelfChange { id: Text, issue: Int, taken: Int = 0, added: Int }
+
+// Oldest first. A released copy only counts from its release, and not from its delivery.
+fn shelf_changes(db: State, clerk: Staff, series_id: Str) -> List<ShelfChange> {
+  var changes = db.deliveries_of_series(clerk, series_id).map(((id, delivery)) => ShelfChange {
+    id,
+    issue: delivery.issue,
+    taken: if delivery.source is :shelf { delivery.copies } else { 0 },
+    added: delivery.copies - delivery.given_out(),
+  })
+
+  for ((_, _, issue), release) in db.releases_of_series(clerk, series_id) {
+    if release.to is none {
+      changes.push(ShelfChange { id: release.id, issue, added: 1 })
+    }
+  }
+
+  changes.sorted_by(change => change.id)
+}
+
 // Copies that a clerk took from the shelf were counted when they went there, if the app knew of
 // them.
-fn shelf_counts(deliveries: [Delivery]) -> Map<Int, Int> {
+fn shelf_counts(changes: [ShelfChange]) -> Map<Int, Int> {
   var counts = Map<Int, Int>()
-  for delivery in deliveries {
-    taken = if delivery.source is :shelf { delivery.copies } else { 0 }
-    left = max(0, (counts.get(delivery.issue) else 0) - taken)
-    counts[delivery.issue] = left + delivery.for_shelf()
+  for change in changes {
+    left = max(0, (counts.get(change.issue) else 0) - change.taken)
+    counts[change.issue] = left + change.added
   }
 
   counts

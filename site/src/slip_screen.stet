@@ -5,7 +5,7 @@ import router
 import widgets/dialog
 import widgets/toasts
 import ../../src/account { Reader }
-import ../../src/deliveries { Arrival, Slip }
+import ../../src/deliveries { Arrival, Released, Slip }
 import ./cover { Cover }
 import ./layout { Shop }
 import ./lower_count_dialog { LowerCountDialog }
@@ -35,7 +35,8 @@ view SlipScreen(id: Text) at "/deliveries/{id}" in Shop {
           <div><dt>"For the shelf"</dt><dd>{@slip.for_shelf}</dd></div>
           <div><dt>"Still in line"</dt><dd>{@slip.still_in_line.size}</dd></div>
         </dl>
-        <Folders readers={@slip.folders}/>
+        <Folders readers={@slip.folders} has_releases={not @slip.releases.is_empty()}/>
+        if not @slip.releases.is_empty() { <Releases releases={@slip.releases}/> }
         if not @slip.still_in_line.is_empty() {
           <p class="alert warning">
             "The next copies go to {locale.list(@slip.still_in_line.map(reader => reader.name))}."
@@ -70,17 +71,33 @@ fn count_of(slip: Slip) -> Text {
   if slip.first_entered_as is some(first) { "{count}, first entered as {first}" } else { count }
 }
 
-view Folders(readers: [Reader]) {
-  if readers.is_empty() {
+view Folders(readers: [Reader], has_releases: Bool) {
+  if readers.is_empty() and has_releases {
+    <p>"None of its copies is in a folder now."</p>
+  } else if readers.is_empty() {
     <p>"No follower needed this issue, so it goes straight to the shelf."</p>
   } else {
-    <h2>"Put one copy in each of these folders"</h2>
+    <h2>if has_releases { "These folders now have a copy" } else { "Put one copy in each of these folders" }</h2>
     <ul class="folders">
       for reader in readers {
         <li><span>"No. {reader.folder_number}"</span><b>{reader.name}</b></li>
       }
     </ul>
   }
+}
+
+view Releases(releases: [Released]) {
+  <h2>"Released"</h2>
+  <ol class="list releases">
+    for release in releases {
+      <li>
+        <div>
+          <b>"From {wording.folder(release.from)} to {wording.folder_or_shelf(release.to)}"</b>
+          <small>"By {release.clerk}, {locale.date_time(release.released_at)}"</small>
+        </div>
+      </li>
+    }
+  </ol>
 }
 
 // Afterward, the form is ready for the clerk to enter it properly.

@@ -5,9 +5,9 @@ import ../../src/account { Reader }
 
 pub fn copies(count: Int) -> Text { count.with_noun("copy", "copies") }
 
-pub fn folders(readers: [Reader]) -> Text {
-  locale.list(readers.map(reader => "{reader.name} (no. {reader.folder_number})"))
-}
+pub fn folder(reader: Reader) -> Text { "{reader.name} (no. {reader.folder_number})" }
+pub fn folders(readers: [Reader]) -> Text { locale.list(readers.map(folder)) }
+pub fn folder_or_shelf(reader: Reader?) -> Text { reader.map(folder) else "the shelf" }
 
 pub fn deadline(at: Moment) -> Text { "Last call: pick up by {locale.date_time(at)}" }
 
