@@ -1,17 +1,21 @@
-import calls { ExportCall }
+import calls { ExportCall, Seen }
+import tasks
 import test_tabs { css }
 import extra/data_table { Query }
-import server/scenarios { TestClient, move_clock }
+import server/scenarios { TestClient, checkpoint, kill, move_clock, start }
 import ./account { signed_in }
+import ./counter
 import ./deliveries
 import ./demand
 import ./folders
+import ./last_calls { deadlines, mails_to }
 import ./main { play }
 import ./orders
 import ./people
 import ./shop {
-  choices, deliver, drop_series, folder_id, follow, follower, lowering, marking, open_shop, pass_on,
-  releasing, run_of, slip_of, three_followers, waiting_copy, waiting_for,
+  choices, days, deliver, drop_series, folder_id, follow, follower, go_to, lowering, marking,
+  open_shop, pass_on, picking_up_all, releasing, run_of, slip_of, three_followers, waiting_copy,
+  waiting_for,
 }
 import ./state { Move }
 
@@ -150,5 +154,169 @@ test "nothing is released if a copy would now go elsewhere, and the slip lists e
     expect tab.texts(css(".releases small"))
       == ["By sam, Mar 1, 2027, 9:00 AM", "By Shop Owner, Mar 1, 2027, 11:00 AM"]
     expect not tab.is_visible("Undo this delivery")
+  })
+}
+
+test "a copy can be released once its deadline has come, and its new holder starts afresh" {
+  play(() => {
+    (sam, ferry) = open_shop()
+    (ann, bo, _) = three_followers(ferry)
+    (ann_id, bo_id) = (folder_id(ann), folder_id(bo))
+    _ = deliver(sam, ferry, 1, 1)
+    day_0 = waiting_copy(ann, 1).set_aside_at
+    go_to(day_0, days(3))
+    _ = deliver(sam, ferry, 2, 1)
+
+    (calling, since) = (Server.last_calls.send(ann_id), checkpoint())
+    go_to(day_0, days(28) - 1m)
+    expect sam.send(calling) fails e and e.message.contains("No copy")
+    go_to(day_0, days(28))
+    sam.send(calling)
+    expect deadlines(ann, day_0) == "35 -"
+    expect mails_to("ann", since).map(mail => mail.contains("April 5, 2027 at 09:00")) == [true]
+    go_to(day_0, days(31) + 1s)
+    (clerk, ann_again, bo_again) = (signed_in("sam"), signed_in("ann"), signed_in("bo"))
+    clerk.send(calling)
+    expect deadlines(ann_again, day_0) == "35 38"
+
+    kill()
+    start([])
+    go_to(day_0, days(35) - 1m)
+    expect clerk.send(releasing_to(clerk, ann_id, [1], bo_id)) fails e
+      and e.message.ends_with(no_ground)
+    go_to(day_0, days(35) + 1s)
+    expect clerk.send(releasing_to(clerk, ann_id, [1, 2], bo_id)) fails e
+      and e.message == "Nothing was released, since Night Ferry #2 {no_ground}"
+    expect deadlines(ann_again, day_0) == "35 38" and waiting_for(bo_again).is_empty()
+    _ = clerk.send(releasing_to(clerk, ann_id, [1], bo_id))
+    expect deadlines(ann_again, day_0) == "38" and deadlines(bo_again, day_0) == "-"
+
+    go_to(day_0, days(63) - 1m)
+    expect signed_in("sam").send(Server.last_calls.due(bo_id)).is_empty()
+    go_to(day_0, days(63) + 2s)
+    expect signed_in("sam").send(Server.last_calls.due(bo_id)).map(it => it.name)
+      == ["Night Ferry #1"]
+  })
+}
+
+test "a pickup after the deadline clears it, and putting the copy back doesn't restore it" {
+  play(() => {
+    (sam, ferry) = open_shop()
+    readers = three_followers(ferry)
+    (ann_id, bo_id) = (folder_id(readers.0), folder_id(readers.1))
+    _ = deliver(sam, ferry, 1, 1)
+    day_0 = waiting_copy(readers.0, 1).set_aside_at
+    go_to(day_0, days(28))
+    sam.send(Server.last_calls.send(ann_id))
+
+    go_to(day_0, days(40))
+    (clerk, ann) = (signed_in("sam"), signed_in("ann"))
+    to_bo = releasing_to(clerk, ann_id, [1], bo_id)
+    expect waiting_for(ann) == ["Night Ferry #1"]
+    clerk.send(picking_up_all(ann))
+    expect clerk.send(to_bo) fails e and e.message.ends_with("has been picked up.")
+    taken = Seen.of(clerk.send(Server.counter.last_visit(ann_id))[0].pulled)
+    clerk.send(Server.counter.put_back(taken))
+    expect clerk.send(to_bo) fails e and e.message.ends_with(no_ground)
+    clerk.send(Server.last_calls.send(ann_id))
+    expect deadlines(ann, day_0) == "47"
+  })
+}
+
+test "a release is refused if it's empty, lists a copy twice, or the account is enabled again" {
+  play(() => {
+    (clerk, ferry) = open_shop()
+    (ann, bo, _) = three_followers(ferry)
+    (ann_id, id) = (folder_id(ann), deliver(clerk, ferry, 1, 1))
+    _ = clerk.send(Server.people.set_disabled(ann_id, true))
+    move = Move { choice: choices(clerk, ann_id, [1])[0], to: folder_id(bo) }
+    expect clerk.send(Server.releases.confirm(ann_id, [])) fails e and e.message.contains("Pick")
+    expect clerk.send(Server.releases.confirm(ann_id, [move, move])) fails e
+      and e.message.ends_with("is no longer in the folder.")
+    _ = clerk.send(Server.people.set_disabled(ann_id, false))
+    expect clerk.send(Server.releases.confirm(ann_id, [move])) fails e
+      and e.message.ends_with(no_ground)
+    expect slip_of(clerk, id) == "1: folders [ann], shelf 0"
+  })
+}
+
+test "after a release, only the shelf's share of an earlier delivery can shrink" {
+  play(() => {
+    (clerk, ferry) = open_shop()
+    (ann, _) = (follower("ann", ferry), follower("bo", ferry))
+    id = deliver(clerk, ferry, 1, 4)
+    _ = follower("cy", ferry)
+    _ = pass_on(clerk, ann, 1)
+    expect clerk.send(lowering(id, 4, 1)) fails e and e.message.contains("has been released")
+    clerk.send(lowering(id, 4, 2))
+    expect slip_of(clerk, id) == "2 of 4: folders [bo cy], shelf 0"
+
+    _ = (follower("di", ferry), follower("ed", ferry))
+    later = deliver(clerk, ferry, 1, 2)
+    clerk.send(lowering(later, 2, 1))
+    expect slip_of(clerk, later) == "1 of 2: folders [di], shelf 0"
+  })
+}
+
+// ## Several at once
+
+test "of two clerks who release a copy at once, only one is saved, and no reader can" {
+  play(() => {
+    (clerk, ferry) = open_shop()
+    (ann, bo, cy) = three_followers(ferry)
+    (clerks, id) = ([clerk, signed_in("owner")], deliver(clerk, ferry, 1, 1))
+    ann.send(marking(ann, 1))
+    (ann_id, bo_id) = (folder_id(ann), folder_id(bo))
+    call = releasing(clerk, ann_id, [1])
+    expect ann.send(call) fails e and e.kind is :forbidden
+    expect ann.send(Server.last_calls.send(ann_id)) fails e and e.kind is :forbidden
+    simulate(only: [], () => {
+      expect tasks.map_index(2, i => clerks[i].post_call(call).status()).sorted() == [200, 400]
+    })
+
+    expect clerk.send(Server.deliveries.slip(id)).releases.size == 1
+    expect waiting_for(bo) == ["Night Ferry #1"] and run_of(cy, ferry).starts_with("1-1 missing")
+    (to_ann, to_bo) = (ann.post_call(Server.folders.mine()), bo.post_call(Server.folders.mine()))
+    expect not to_ann.contains(bo_id) and not to_ann.contains(`"bo"`)
+    expect not to_bo.contains(ann_id) and not to_bo.contains(`"ann"`)
+  })
+}
+
+test "a copy is either released or kept, if a pickup, an undo or a change of mind comes at once" {
+  play(() => {
+    (clerk, ferry) = open_shop()
+    (ann, bo) = (follower("ann", ferry), follower("bo", ferry))
+    id = deliver(clerk, ferry, 1, 1)
+    ann.send(marking(ann, 1))
+    call = releasing(clerk, folder_id(ann), [1])
+    (rival, rivals_call) = match each(0..3) {
+      0 => (clerk, picking_up_all(ann))
+      1 => (clerk, Server.deliveries.undo(id, []))
+      else => (ann, marking(ann, 1, is_unwanted: false))
+    }
+
+    simulate(only: [], () => {
+      (is_released, rival_won) = tasks.all(
+        () => clerk.post_call(call).status() == 200,
+        () => rival.post_call(rivals_call).status() == 200,
+      )
+      expect is_released != rival_won and waiting_for(bo).is_empty() == rival_won
+    })
+  })
+}
+
+test "a release is saved whole and once, even if the server crashes or its disk fails" {
+  set_time_limit(5m)
+  play(() => {
+    (clerk, ferry) = open_shop()
+    (ann, bo, cy) = three_followers(ferry)
+    (_, second) = (deliver(clerk, ferry, 1, 1), deliver(clerk, ferry, 2, 3))
+    for issue in [1, 2] { ann.send(marking(ann, issue)) }
+    same_call = clerk.with_header("idempotency-key", "anns-folder")
+    call = releasing(clerk, folder_id(ann), [1, 2])
+    _ = simulate(() => same_call.post_call(call))
+    _ = same_call.send(call)
+    expect [ann, bo, cy].map(reader => waiting_for(reader).size) == [0, 2, 1]
+    expect slip_of(clerk, second) == "3: folders [bo cy], shelf 1"
   })
 }
