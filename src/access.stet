@@ -254,6 +254,11 @@ pub fn State.releases_of_series(self, _clerk: Staff, series_id: Str) -> List<(Pu
   @releases.all_by(it => it.issue).under(series_id).to_list()
 }
 
+// The copies that left a folder together.
+pub fn State.released_together(self, _clerk: Staff, id: Str) -> List<(PullKey, Release)> {
+  @releases.all_with_key(it => it.id, id).to_list()
+}
+
 // Oldest first.
 pub fn State.releases_from(self, _clerk: Staff, delivery_id: Str) -> List<(PullKey, Release)> {
   found = @releases.all_with_key(it => it.delivery, delivery_id).to_list()

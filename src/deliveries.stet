@@ -27,7 +27,7 @@ pub data Slip {
   received_at: Moment,
   folders: List<Reader>,  // by number, as they stand in the shop
   for_shelf: Int,
-  releases: List<Released>,  // oldest first
+  releases: List<Released>,     // oldest first
   still_in_line: List<Reader>,  // as of now, with whoever is next first
   undo_refusal: Text?,
   no_longer_ordering: List<Reader>,  // those in `folders` whose copy an undo would take for good

@@ -3,27 +3,31 @@ import error
 import json { Json }
 import smtp
 import time
+import extra/text_order
 import server/backend { Now, Staff, Tx }
 import server/jobs
 import server/mail
 import ../share/comics { passing_on_warning }
-import ./folders { Comic }
 import ./mail_settings
-import ./state { database, State }
+import ./state { database, PullKey, State }
 
-// The copies that a last call would cover now. This reads the store itself, since a query that
-// takes `db` can't see the accounts.
-export query due(clerk: Staff, now: Now, reader_id: Text) -> List<Comic> {
+// Names the copies that a last call would cover now. This reads the store itself, since a query
+// that takes `db` can't see the accounts.
+export query due(clerk: Staff, now: Now, reader_id: Text) -> List<Text> {
   db = database.state()
-  keys = db.due_last_call(db.folder_of(clerk, reader_id), database.members(), now)
-  keys.map(key => Comic(db, key, db.pull(clerk, key))).sorted_by(comic => comic.series.title)
+  names_of(db, db.due_last_call(db.folder_of(clerk, reader_id), database.members(), now))
+}
+
+// In the order that the folder has them.
+fn names_of(db: State, take keys: List<PullKey>) -> List<Text> {
+  text_order.sort_by(edit keys, key => db.title_of(key))
+  keys.map(((_, series_id, issue)) => db.comic_name(series_id, issue))
 }
 
 // The deadline is saved whether or not the mail can be sent.
 export mutation send(clerk: Staff, edit db: State, edit tx: Tx, reader_id: Text) {
   (covered, deadline) = db.give_last_call(tx, clerk, reader_id)
-  names = covered.map(((_, series_id, issue)) => db.comic_name(series_id, issue))
-  Notices {}.add(edit tx, reader_id, Notice { reader_id, comics: names, deadline })
+  Notices {}.add(edit tx, reader_id, Notice { reader_id, comics: names_of(db, covered), deadline })
 }
 
 // This has all that the mail says, so that each try sends the same one.

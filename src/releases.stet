@@ -1,13 +1,29 @@
 // A clerk passes on the copies that nobody will collect.
+import calls
+import extra/text_order
 import server/backend { Now, Staff, Tx }
 import ./account { Reader }
-import ./state { Choice, database, Move, State }
+import ./state { Choice, database, Ground, Move, State }
+
+pub data Candidate { choice: Choice, comic: Text, ground: Ground }
+
+// The copies that can be released from a folder. This and the next read the store themselves, since
+// a query that takes `db` can't see the accounts.
+export query candidates(clerk: Staff, now: Now, reader_id: Text) -> List<Candidate> {
+  db = database.state()
+  var found = db.releasable(db.folder_of(clerk, reader_id), database.members(), now)
+  text_order.sort_by(edit found, ((key, _)) => db.title_of(key))
+  found.map(((key, ground)) => Candidate {
+    choice: Choice { series_id: key.1, issue: key.2, delivery_id: db.pull(clerk, key).delivery_id },
+    comic: db.comic_name(key.1, key.2),
+    ground,
+  })
+}
 
 // Where a copy goes. With no reader, it's for the shelf.
 pub data Routing { choice: Choice, comic: Text, to: Reader? }
 
-// What a clerk is shown before they confirm. This reads the store itself, since a query that takes
-// `db` can't see the accounts.
+// What a clerk is shown before they confirm.
 export query preview(
   clerk: Staff,
   now: Now,
@@ -35,4 +51,21 @@ export mutation confirm(
   moves: List<Move>,
 ) -> Text {
   db.release(edit tx, clerk, reader_id, moves)
+}
+
+// The list to sort a release by.
+pub data Receipt { from: Reader, clerk: Text, released_at: Moment, routings: List<Routing> }
+
+export query receipt(clerk: Staff, db: State, id: Text) -> Receipt {
+  var released = db.released_together(clerk, id)
+  text_order.sort_by(edit released, ((key, _)) => db.title_of(key))
+  ((from, _, _), first) = released.first() else fail calls.not_found("There's no such release.")
+  Receipt {
+    from: Reader(db, from),
+    clerk: Reader(db, first.clerk_id).name,
+    released_at: first.released_at,
+    routings: released.map((((_, series_id, issue), release)) => {
+      Routing(db, Choice { series_id, issue, delivery_id: release.delivery_id }, release.to)
+    }),
+  }
 }

@@ -2,7 +2,7 @@ import calls { ExportCall, Seen }
 import tasks
 import test_tabs { css }
 import extra/data_table { Query }
-import server/scenarios { TestClient, checkpoint, kill, move_clock, start }
+import server/scenarios { TestClient, checkpoint, kill, move_clock, start, wait }
 import ./account { signed_in }
 import ./counter
 import ./deliveries
@@ -194,8 +194,7 @@ test "a copy can be released once its deadline has come, and its new holder star
     go_to(day_0, days(63) - 1m)
     expect signed_in("sam").send(Server.last_calls.due(bo_id)).is_empty()
     go_to(day_0, days(63) + 2s)
-    expect signed_in("sam").send(Server.last_calls.due(bo_id)).map(it => it.name)
-      == ["Night Ferry #1"]
+    expect signed_in("sam").send(Server.last_calls.due(bo_id)) == ["Night Ferry #1"]
   })
 }
 
@@ -318,5 +317,80 @@ test "a release is saved whole and once, even if the server crashes or its disk 
     _ = same_call.send(call)
     expect [ann, bo, cy].map(reader => waiting_for(reader).size) == [0, 2, 1]
     expect slip_of(clerk, second) == "3: folders [bo cy], shelf 1"
+  })
+}
+
+// ## Through the page
+
+test "a clerk picks copies, sees where each will go, and gets a list to print" with test_tabs {
+  play(() => {
+    (clerk, ferry) = open_shop()
+    (ann, bo, _) = three_followers(ferry)
+    (ann_id, first) = (folder_id(ann), deliver(clerk, ferry, 1, 1))
+    _ = (deliver(clerk, ferry, 2, 1), deliver(clerk, ferry, 3, 3))
+    ann.send(marking(ann, 3))
+    _ = clerk.send(Server.people.set_disabled(ann_id, true))
+    tab = clerk.open_tab("/counter/{ann_id}")
+    expect tab.texts(css(".to-release small"))
+      == ["The account is disabled", "The account is disabled", "Marked unwanted"]
+    expect tab.is_disabled("Release 0 copies…")
+    tab.click("Tick all")
+    tab.click("Release Night Ferry #2")
+    tab.click("Release 2 copies…")
+    expect tab.has_text(css("dialog"), "A release is final.") and waiting_for(bo).size == 1
+    moves: List<Text> = ["Night Ferry #1", "to bo (no. 4)", "Night Ferry #3", "to the shelf"]
+    expect tab.texts(css("dialog .moves li > *")) == moves
+
+    tab.set_network(each(:ok, :lost_reply(1)))
+    tab.click("Release for good")
+    wait(45s)
+    expect tab.texts(css("h1")) == ["Released from ann (no. 3)"] and tab.is_visible("Print")
+    expect tab.texts(css(".moves li > *")) == moves
+    tab.click("Back to the folder")
+    expect tab.texts(css(".to-collect b")) == ["Night Ferry #2"]
+    expect tab.texts(css(".strip .passed_on")) == ["1", "3"]
+    tab.visit("/deliveries/{first}")
+    tab.click("List of moves")
+    expect tab.texts(css(".moves li > *")) == moves
+  })
+}
+
+test "a clerk is told why nothing was released, and can ask again" with test_tabs {
+  play(() => {
+    (clerk, ferry) = open_shop()
+    (ann, bo, cy) = three_followers(ferry)
+    _ = deliver(clerk, ferry, 1, 1)
+    ann.send(marking(ann, 1))
+    tab = clerk.open_tab("/counter/{folder_id(ann)}")
+    tab.click("Release Night Ferry #1")
+    tab.click("Release 1 copy…")
+    bo.send(Server.orders.mark_found(ferry, 1))
+    wait(each(0s, 5s))
+    expect tab.texts(css("dialog .moves span")) == ["to bo (no. 4)"]
+    tab.click("Release for good")
+    expect tab.is_visible("Nothing was released, since Night Ferry #1 would now go to cy (no. 5).")
+
+    tab.click("Release 1 copy…")
+    expect tab.texts(css("dialog .moves span")) == ["to cy (no. 5)"]
+    ann.send(marking(ann, 1, is_unwanted: false))
+    wait(5s)
+    tab.click("Release for good")
+    expect tab.is_visible("Nothing was released, since Night Ferry #1 {no_ground}")
+    expect not tab.is_visible("Can be released") and waiting_for(cy).is_empty()
+  })
+}
+
+test "a reader whose copy was passed on sees that, and isn't told that they have it"
+    with test_tabs {
+  play(() => {
+    (clerk, ferry) = open_shop()
+    ann = follower("ann", ferry, last: 2)
+    _ = (deliver(clerk, ferry, 1, 1), deliver(clerk, ferry, 2, 1))
+    _ = pass_on(clerk, ann, 1)
+    phone = ann.open_tab("/folder")
+    expect phone.attribute(css(".strip .passed_on"), "aria-label") == "#1: Passed on"
+    expect phone.texts(css(".figures dd")) == ["1", "0", "1"]
+    phone.visit("/series/{ferry}")
+    expect phone.has_text(css(".standing"), "that you ordered, apart from any passed on.")
   })
 }

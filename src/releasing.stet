@@ -15,6 +15,17 @@ pub fn Pull.ground(self, is_account_disabled: Bool, now: Moment) -> Ground? {
   if is_account_disabled { :disabled } else { none }
 }
 
+// The copies that a clerk may release from a folder now, and why.
+pub fn State.releasable(
+  self,
+  folder: Folder,
+  accounts: Members,
+  now: Moment,
+) -> List<(PullKey, Ground)> {
+  is_account_disabled = is_disabled(accounts, folder.reader_id)
+  @waiting_in(folder).filter_map(((key, pull)) => (key, try pull.ground(is_account_disabled, now)))
+}
+
 // A copy that a clerk has picked from a folder.
 pub data Choice { series_id: Text, issue: Int, delivery_id: Text }
 

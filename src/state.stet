@@ -165,6 +165,11 @@ pub fn State.series(self, id: Str) -> Series {
   @catalog.get(id) else fail calls.not_found("The shop doesn't carry that series.")
 }
 
+// For sorting saved copies.
+pub fn State.title_of(self, key: PullKey) -> Text {
+  @catalog.get(key.1)?.title else panic("a series with deliveries is in the catalog")
+}
+
 pub fn State.comic_name(self, series_id: Str, issue: Int) -> Text {
   "{@series(series_id).title} #{issue}"
 }

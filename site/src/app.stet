@@ -11,6 +11,7 @@ import ./deliveries_screen
 import ./folder_screen
 import ./people_screen
 import ./pickup_screen
+import ./release_screen
 import ./reset_screens
 import ./series_screen
 import ./slip_screen

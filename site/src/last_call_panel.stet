@@ -4,11 +4,10 @@ import locale
 import widgets/dialog
 import widgets/toasts
 import ../../src/account { Reader }
-import ../../src/folders { Comic }
 import ../../src/last_calls
 import ./wording
 
-pub view LastCallPanel(reader: Reader, due: [Comic]) {
+pub view LastCallPanel(reader: Reader, due: [Text]) {
   fn send() {
     is_sure = await dialog.confirm(
       "Send {reader.name} a last call?",
@@ -25,9 +24,7 @@ pub view LastCallPanel(reader: Reader, due: [Comic]) {
 
   <section class="panel stack last-call">
     <h2>"Due a last call"</h2>
-    <p>
-      "{wording.copies(due.size)} set aside 28 days ago or more: {locale.list(due.map(it => it.name))}."
-    </p>
+    <p>"{wording.copies(due.size)} set aside 28 days ago or more: {locale.list(due)}."</p>
     <button on.click={await send()}><Icon name={icons.mail}/>"Send a last call"</button>
   </section>
 }

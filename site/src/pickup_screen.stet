@@ -4,9 +4,11 @@ import locale
 import ../../src/counter
 import ../../src/folders { Comic }
 import ../../src/last_calls
+import ../../src/releases
 import ./cover { Cover }
 import ./last_call_panel { LastCallPanel }
 import ./layout { Shop }
+import ./release_panel { ReleasePanel }
 import ./run_list { RunList }
 import ./run_strip { Legend }
 import ./wording
@@ -15,6 +17,7 @@ view PickupScreen(reader_id: Text) at "/counter/{reader_id}" in Shop {
   live folder = await Server.counter.open(reader_id)
   live last_visit = await Server.counter.last_visit(reader_id)
   live due = await Server.last_calls.due(reader_id)
+  live candidates = await Server.releases.candidates(reader_id)
 
   <title>"{@folder.reader.name}'s folder"</title>
   <header>
@@ -27,6 +30,7 @@ view PickupScreen(reader_id: Text) at "/counter/{reader_id}" in Shop {
   <div class="columns">
     <div class="stack panels">
       <Waiting comics={@folder.waiting}/>
+      <ReleasePanel reader={@folder.reader} candidates={@candidates}/>
       <LastCallPanel reader={@folder.reader} due={@due}/>
     </div>
     if not @last_visit.is_empty() {

@@ -77,7 +77,13 @@ view Folders(readers: [Reader], has_releases: Bool) {
   } else if readers.is_empty() {
     <p>"No follower needed this issue, so it goes straight to the shelf."</p>
   } else {
-    <h2>if has_releases { "These folders now have a copy" } else { "Put one copy in each of these folders" }</h2>
+    <h2>
+      if has_releases {
+        "These folders now have a copy"
+      } else {
+        "Put one copy in each of these folders"
+      }
+    </h2>
     <ul class="folders">
       for reader in readers {
         <li><span>"No. {reader.folder_number}"</span><b>{reader.name}</b></li>
@@ -95,6 +101,7 @@ view Releases(releases: [Released]) {
           <b>"From {wording.folder(release.from)} to {wording.folder_or_shelf(release.to)}"</b>
           <small>"By {release.clerk}, {locale.date_time(release.released_at)}"</small>
         </div>
+        <a class="button small buttons" href="/releases/{release.id}">"List of moves"</a>
       </li>
     }
   </ol>

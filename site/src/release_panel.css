@@ -1,0 +1,3 @@
+label { display: flex; flex: 1; gap: 0.9rem; align-items: center }
+label input { margin: 0 }
+label span { display: grid; overflow-wrap: anywhere }

@@ -1,0 +1,5 @@
+.panel { max-width: 40rem }
+
+@media print {
+  .buttons { display: none }
+}

@@ -1,0 +1,1 @@
+li { flex-wrap: wrap; justify-content: space-between; overflow-wrap: anywhere }
