@@ -1,9 +1,9 @@
 // At the counter, a clerk finds a reader's folder and hands over what's in it.
 import calls { Seen }
 import fields
-import server/backend { Staff, Tx }
+import server/backend { Now, Staff, Tx }
 import ./folders { Comic, Contents, PulledCopy }
-import ./state { State }
+import ./state { database, State }
 
 pub data FolderSummary {
   reader_id: Text,
@@ -11,12 +11,16 @@ pub data FolderSummary {
   number: Int,
   waiting: Int,
   waiting_since: Moment?,
+  releasable: Int,
+  due_last_call: Int,
   following: Int,
 }
 
 pub FolderSummary is fields.Fields
 
-export query list(clerk: Staff, db: State) -> List<FolderSummary> {
+// This reads the store itself, since a query that takes `db` can't see the accounts.
+export query list(clerk: Staff, now: Now) -> List<FolderSummary> {
+  (db, accounts) = (database.state(), database.members())
   db.labels.all().to_list().map(((reader_id, label)) => {
     folder = db.folder_of(clerk, reader_id)
     times = db.waiting_in(folder).map(((_, pull)) => pull.set_aside_at)
@@ -26,6 +30,8 @@ export query list(clerk: Staff, db: State) -> List<FolderSummary> {
       number: label.number,
       waiting: times.size,
       waiting_since: times.min(),
+      releasable: db.releasable(folder, accounts, now).size,
+      due_last_call: db.due_last_call(folder, accounts, now).size,
       following: db.order_count(folder),
     }
   })

@@ -2,10 +2,12 @@ import tasks
 import test_tabs { css }
 import server/scenarios { becomes_true, move_clock, wait }
 import ./account { joined }
+import ./last_calls
 import ./main { play }
+import ./people
 import ./shop {
-  add_series, deliver, drop_series, follow, follower, open_shop, picking_up_all, run_of,
-  waiting_for,
+  add_series, days, deliver, drop_series, folder_id, follow, follower, marking, open_shop,
+  picking_up_all, run_of, waiting_for,
 }
 
 with scenarios
@@ -129,5 +131,31 @@ test "a pickup is stopped once if a copy has just turned up in the list" with te
     expect tab.has_text(css("body"), "has changed since") and waiting_for(ann).size == 3
     tab.click("Mark 3 copies as picked up")
     expect waiting_for(ann).is_empty()
+  })
+}
+
+test "the folders sort by what can be released or is due a last call, on a phone too"
+    with test_tabs {
+  play(() => {
+    (clerk, ferry) = open_shop()
+    (ann, bo, cy) = (follower("ann", ferry), follower("bo", ferry), follower("cy", ferry))
+    _ = (deliver(clerk, ferry, 1, 1), deliver(clerk, ferry, 2, 2), deliver(clerk, ferry, 3, 3))
+    cy.send(marking(cy, 3))
+    move_clock(days(28))
+    _ = clerk.send(Server.people.set_disabled(folder_id(ann), true))
+    tab = clerk.open_tab("/counter")
+    expect tab.texts(css("td:nth-child(4)")) == ["3", "0", "1", "0", "0"]
+    expect tab.texts(css("td:nth-child(5)")) == ["0", "2", "1", "0", "0"]
+    for _ in 0..2 { tab.click("Can be released") }
+    expect tab.texts(css("td b"))[..2] == ["ann", "cy"]
+
+    tab.resize(390, 800)
+    tab.type("Sort by", "Due a last call, descending")
+    expect tab.texts(css("td b"))[..2] == ["bo", "cy"]
+    tab.type("Sort by", "Can be released, descending")
+    expect tab.texts(css("td b"))[..2] == ["ann", "cy"]
+
+    clerk.send(Server.last_calls.send(folder_id(bo)))
+    expect becomes_true(5s, () => tab.texts(css(".to-do")) == ["3", "1", "1"])
   })
 }

@@ -28,6 +28,8 @@ fn columns() -> List<data_table.Column> {
     column("name", "Reader"),
     column("number", "Folder"),
     column("waiting", "Waiting", searchable: false),
+    column("releasable", "Can be released", searchable: false),
+    column("due_last_call", "Due a last call", searchable: false),
     column(
       "waiting_since",
       "Oldest set aside",
@@ -46,6 +48,8 @@ view FolderCell(folder: FolderSummary, field: Text) {
     </a>
     "number" => "No. {folder.number}"
     "waiting" => <span class.waiting={folder.waiting > 0}>{folder.waiting}</span>
+    "releasable" => <span class.to-do={folder.releasable > 0}>{folder.releasable}</span>
+    "due_last_call" => <span class.to-do={folder.due_last_call > 0}>{folder.due_last_call}</span>
     "waiting_since" => if folder.waiting_since is some(since) {
       <RelativeTime at={since} is_past={true}/>
     } else {

@@ -3,3 +3,4 @@
 .thumbnail { flex: 0 0 2.4rem }
 .words { display: grid; overflow-wrap: anywhere }
 .panels { gap: 1.5rem }
+.words .deadline { color: var(--primary-text); white-space: normal }

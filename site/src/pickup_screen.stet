@@ -116,7 +116,7 @@ view ComicLine(comic: Comic, note: Str) {
     <b>{comic.name}</b>
     <small class="muted">{note}</small>
     if comic.deadline is some(at) {
-      <small class="danger deadline">{wording.deadline(at)}</small>
+      <small class="deadline">{wording.deadline(at)}</small>
     }
   </div>
 }

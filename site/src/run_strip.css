@@ -17,7 +17,7 @@
 .picked_up { background: light-dark(#3b3631, #cfc6bb); color: light-dark(#fff, var(--black)) }
 .found { background: light-dark(#ddd6cb, #4a443e) }
 .waiting { border-color: var(--black); background: var(--yellow); color: var(--black) }
-.passed_on { border: 1px solid var(--muted-foreground); color: var(--muted-foreground); font-weight: 400; text-decoration: line-through }
+.passed_on { border: 1px solid var(--muted-foreground); background: repeating-linear-gradient(135deg, light-dark(#d5cec3, #4a443e) 0 2px, #0000 2px 5px); font-weight: 400 }
 .missing { border: 2px dashed var(--primary-text); background: light-dark(#fff0ed, #3a1713); color: var(--primary-text) }
 .to_come { border: 1px dotted var(--muted-foreground); color: var(--muted-foreground); font-weight: 400 }
 .gaps { color: var(--primary-text); font-weight: 600 }

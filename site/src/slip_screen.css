@@ -13,6 +13,7 @@
 }
 
 .figures { padding-bottom: 1rem; border-bottom: 1px dashed var(--ink) }
+.releases small { white-space: normal }
 .alert { max-width: none }
 
 @media print {
