@@ -2,16 +2,23 @@
 // what the readers and the clerk are shown after each step. The model shares no code with the
 // server.
 import calls { Edit, Seen }
-import server/scenarios { TestClient, power_loss, start }
+import server/scenarios { TestClient, move_clock, power_loss, start }
 import ../share/comics { Source, Span }
-import ./account { joined }
+import ./account { joined, signed_in }
 import ./counter
 import ./deliveries { Arrival }
 import ./demand
 import ./folders
+import ./last_calls
 import ./main { play }
 import ./orders
-import ./shop { add_series, drop_series, follow, lowering, open_shop, picking_up_all, standing }
+import ./people
+import ./releases
+import ./shop {
+  add_series, days, drop_series, folder_id, follow, lowering, open_shop, picking_up_all, shop_time,
+  standing,
+}
+import ./state { Choice, Move }
 
 with scenarios
 
@@ -44,12 +51,29 @@ type Step =
   | undo_oldest
   | lower_latest(Copies)
   | lower_oldest(Copies)
+  | flip_mark(Who)  // on the first copy in their folder
+  | last_call(Who)
+  | release(Who)  // whatever can be
+  | leave(Who)    // is disabled, has their first copy released, and comes back
+  | pass_a_week
+  | pass_four_weeks
   | power_cut
 
-type Steps = List<Step> where 16 <= it.size <= 40
+type Steps = List<Step> where 24 <= it.size <= 56
 
 data Wish { who: Who, book: Book, first: Int, last: Int }
-data Held { who: Who, comic: Comic, status: Text, delivery_id: Text = "" }
+
+// Its times are in whole days.
+data Held {
+  who: Who,
+  comic: Comic,
+  status: Text,
+  delivery_id: Text = "",
+  since: Int = 0,
+  picked_up_on: Int = 0,
+  is_unwanted: Bool = false,
+  deadline: Int? = none,
+}
 
 data Parcel {
   id: Text,
@@ -58,10 +82,14 @@ data Parcel {
   line: List<Who>,  // when it was entered
   entered: Copies,
   copies: Copies,
+  releases: List<(Who, Who?)> = [],
+  is_settled: Bool = false,  // since a copy of its issue has been released
+  shelved_next: Int = 0,     // by releases, before its issue's next delivery
 }
 
 fn Parcel.served(self) -> List<Who> { @line[..min(@copies, @line.size)] }
 fn Parcel.to_shelf(self) -> Int { @copies - @served().size }
+fn Parcel.released_to_shelf(self) -> Int { @releases.count(((_, to)) => to is none) }
 
 fn Parcel.from_shelf(self) -> Int {
   if @source is :shelf { @copies } else { 0 }
@@ -71,6 +99,8 @@ data Model {
   wishes: List<Wish> = [],  // longest-standing first
   held: List<Held> = [],
   arrived: List<Parcel> = [],  // oldest first
+  today: Int = 0,
+  disabled: Who? = none,
 }
 
 fn Model.followers(self, book: Book) -> List<Who> {
@@ -99,10 +129,42 @@ fn Model.waiting(self, who: Who) -> List<Text> {
   all_comics().filter(it => @status(who, it) == "waiting").map(it => "{it.book.title} #{it.issue}")
 }
 
+fn Model.in_folder(self, who: Who) -> List<Held> {
+  @held
+    .filter(it => it.who == who and it.status == "waiting")
+    .sorted_by(it => (Int(it.comic.book), it.comic.issue))
+}
+
+fn Model.may_release(self, held: Held) -> Bool {
+  held.is_unwanted or (held.deadline is some(day) and day <= @today) or @disabled == held.who
+}
+
+fn Model.due(self, who: Who) -> List<Held> {
+  @in_folder(who).filter(it => it.deadline is none and @today - it.since >= 28 and @disabled != who)
+}
+
+fn Model.release(edit self, held: Held) {
+  Held { who, comic, delivery_id, .. } = held
+  to = copy @line(comic).first()
+  @held.retain(it => it != held)
+  @held.push(Held { who, comic, status: "passed_on" })
+  if to is some(next) {
+    @held.push(Held { who: next, comic, status: "waiting", delivery_id, since: @today })
+  } else if @arrived.find_last_where(it => it.comic == comic) is some(latest) {
+    @arrived[latest].shelved_next += 1
+  }
+
+  for edit parcel in @arrived {
+    if parcel.comic == comic { parcel.is_settled = true }
+    if parcel.id == delivery_id { parcel.releases.push((who, to)) }
+  }
+}
+
 fn Model.on_shelf(self, comic: Comic) -> Int {
   var count = 0
   for parcel in @arrived {
-    if parcel.comic == comic { count += parcel.to_shelf() - min(count, parcel.from_shelf()) }
+    if parcel.comic != comic { continue }
+    count += parcel.to_shelf() - min(count, parcel.from_shelf()) + parcel.shelved_next
   }
 
   count
@@ -112,6 +174,8 @@ data Scene {
   clerk: TestClient,
   series_ids: List<Text>,
   readers: List<TestClient>,
+  reader_ids: List<Text>,
+  day_0: Moment,
   model: Model = Model {},
 }
 
@@ -155,7 +219,7 @@ fn Scene.arrive(edit self, comic: Comic, copies: Copies, source: Source) {
   id = @clerk.send(Server.deliveries.receive(arrival))
   parcel = Parcel { id, comic, source, line: @model.line(comic), entered: copies, copies }
   for who in parcel.served() {
-    @model.held.push(Held { who, comic, status: "waiting", delivery_id: id })
+    @model.held.push(Held { who, comic, status: "waiting", delivery_id: id, since: @model.today })
   }
 
   @model.arrived.push(parcel)
@@ -168,15 +232,26 @@ fn Scene.arrive_again(edit self, copies: Copies, source: Source) {
 
 fn Scene.pick_up(edit self, who: Who) {
   @clerk.send(picking_up_all(@readers[Int(who)]))
+  today = copy @model.today
   for edit held in @model.held {
-    if held.who == who and held.status == "waiting" { held.status = "picked_up" }
+    if held.who == who and held.status == "waiting" {
+      held = Held {
+        ..held,
+        status: "picked_up",
+        picked_up_on: today,
+        is_unwanted: false,
+        deadline: none,
+      }
+    }
   }
 }
 
 fn Scene.put_back(edit self, who: Who) {
   reader_id = @readers[Int(who)].send(Server.folders.mine()).reader.id
   offered = @clerk.send(Server.counter.last_visit(reader_id))
-  expect offered.size == @model.held.count(it => it.who == who and it.status == "picked_up")
+  visits =
+    @model.held.filter(it => it.who == who and it.status == "picked_up").map(it => it.picked_up_on)
+  expect offered.size == visits.count(day => day == visits.max())
   pulled = offered.first()?.pulled else return
   @clerk.send(Server.counter.put_back(Seen.of(pulled)))
   for edit held in @model.held {
@@ -188,6 +263,7 @@ fn Scene.undo(edit self, at: Int) {
   parcel = copy (@model.arrived.get(at) else return)
   is_too_late = @model.held.any(it => it.delivery_id == parcel.id and it.status == "picked_up")
     or @model.arrived[at + 1..].any(it => it.comic == parcel.comic)
+    or parcel.is_settled
   warned_of = @clerk.send(Server.deliveries.slip(parcel.id)).no_longer_ordering.map(it => it.id)
   for left_out in warned_of {
     undoing = Server.deliveries.undo(parcel.id, warned_of.filter(id => id != left_out))
@@ -206,8 +282,10 @@ fn Scene.undo(edit self, at: Int) {
 fn Scene.lower(edit self, at: Int, copies: Copies) {
   parcel = copy (@model.arrived.get(at) else return)
   mended = Parcel { ..parcel, copies }
-  lost = @model.held.filter(it => it.delivery_id == parcel.id and not mended.served().has(it.who))
+  holders = @model.held.filter(it => it.delivery_id == parcel.id)
+  lost = holders.filter(it => not parcel.is_settled and not mended.served().has(it.who))
   is_refused = copies >= parcel.copies
+    or (parcel.is_settled and copies < holders.size + parcel.released_to_shelf())
     or lost.any(it => it.status == "picked_up")
     or (not lost.is_empty() and @model.arrived[at + 1..].any(it => it.comic == parcel.comic))
   (asking, saving) =
@@ -224,11 +302,84 @@ fn Scene.lower(edit self, at: Int, copies: Copies) {
   @model.arrived[at] = mended
 }
 
+fn Scene.flip_mark(edit self, who: Who) {
+  first = copy (@model.in_folder(who).first() else return)
+  reader = @readers[Int(who)]
+  seen = Seen.of(reader.send(Server.folders.mine()).waiting[0].pulled)
+  reader.send(Server.folders.mark_unwanted(seen, not first.is_unwanted))
+  for edit held in @model.held {
+    if held == first { held.is_unwanted = not first.is_unwanted }
+  }
+}
+
+fn Scene.last_call(edit self, who: Who) {
+  (due, deadline) = (@model.due(who), @model.today + 7)
+  expect @clerk.post_call(Server.last_calls.send(@reader_ids[Int(who)])).status()
+    == if due.is_empty() { 400 } else { 200 }
+  for edit held in @model.held {
+    if due.has(held) { held.deadline = deadline }
+  }
+}
+
+fn Scene.move_of(self, held: Held) -> Move {
+  Held { comic, delivery_id, .. } = held
+  Move {
+    choice: Choice { series_id: @id_of(comic.book), issue: comic.issue, delivery_id },
+    to: @model.line(comic).first().map(who => copy @reader_ids[Int(who)]),
+  }
+}
+
+fn Scene.try_release(edit self, who: Who, picked: [Held]) {
+  (reader_id, moves) = (@reader_ids[Int(who)], picked.map(held => @move_of(held)))
+  saving = Server.releases.confirm(reader_id, moves)
+  if picked.is_empty() or not picked.all(held => @model.may_release(held)) {
+    expect @clerk.post_call(saving).status() == 400
+    return
+  }
+
+  shown = @clerk.send(Server.releases.preview(reader_id, moves.map(it => it.choice)))
+  expect shown.map(it => Move { choice: it.choice, to: it.to?.id }) == moves
+  expect @clerk.send(Server.releases.receipt(@clerk.send(saving))).routings == shown
+  for held in picked { @model.release(held) }
+}
+
+// The clerk first tries the whole folder.
+fn Scene.release(edit self, who: Who) {
+  @try_release(who, @model.in_folder(who))
+  @try_release(who, @model.in_folder(who).filter(held => @model.may_release(held)))
+}
+
+fn Scene.leave(edit self, who: Who) {
+  _ = @clerk.send(Server.people.set_disabled(@reader_ids[Int(who)], true))
+  @model.wishes.retain(it => it.who != who)
+  @model.disabled = who
+  @compare_counter()
+  @last_call(who)
+  if @model.in_folder(who).first() is some(first) { @try_release(who, [first]) }
+  _ = @clerk.send(Server.people.set_disabled(@reader_ids[Int(who)], false))
+  @model.disabled = none
+  @readers[Int(who)] = signed_in(who.name)
+  @order(who, :ferry, 1, none)
+}
+
+fn Scene.pass_days(edit self, count: Int) {
+  move_clock(days(count))
+  @model.today += count
+  @clerk = signed_in("sam")
+  @readers = Who.all.map(who => signed_in(who.name))
+}
+
 // ## What everyone is shown
+
+fn Scene.day_of(self, moment: Moment) -> Int { (moment - @day_0).ms() / days(1).ms() }
 
 fn Scene.compare_folder(self, who: Who) {
   reader = @readers[Int(who)]
-  expect reader.send(Server.folders.mine()).waiting.map(it => it.name) == @model.waiting(who)
+  waiting = reader.send(Server.folders.mine()).waiting
+  expect waiting.map(it => it.name) == @model.waiting(who)
+  expect waiting.map(
+    it => (@day_of(it.set_aside_at), it.pulled.is_unwanted, it.deadline.map(at => @day_of(at)))
+  ) == @model.in_folder(who).map(it => (it.since, it.is_unwanted, it.deadline))
   for book in Book.all {
     run = reader.send(Server.folders.my_run(@id_of(book)))
     expect (run.standing?.place else 0) == (@model.followers(book).find(who) else -1) + 1
@@ -262,7 +413,10 @@ fn Scene.compare_slips(self) {
     expect slip.no_longer_ordering.map(it => it.name).join(" ")
       == served.filter(who => not undone.lacks(who, parcel.comic)).map(it => it.name).join(" ")
 
-    expect slip.arrival.copies == parcel.copies and slip.for_shelf == parcel.to_shelf()
+    expect slip.arrival.copies == parcel.copies
+      and slip.for_shelf == parcel.to_shelf() + parcel.released_to_shelf()
+    expect slip.releases.map(it => "{it.from.name} {it.to?.name else "shelf"}")
+      == parcel.releases.map(((from, to)) => "{from.name} {to?.name else "shelf"}")
     expect (slip.first_entered_as else 0)
       == if parcel.copies < parcel.entered { parcel.entered } else { 0 }
     expect slip.still_in_line.map(it => it.name).join(" ")
@@ -275,6 +429,8 @@ fn Scene.compare_counter(self) {
   for who in Who.all {
     folder = listed.first_where(it => it.name == who.name) else panic("they have no folder")
     expect folder.waiting == @model.waiting(who).size
+    expect folder.releasable == @model.in_folder(who).count(held => @model.may_release(held))
+    expect folder.due_last_call == @model.due(who).size
     expect folder.following == @model.wishes.count(it => it.who == who)
   }
 }
@@ -284,7 +440,9 @@ test "the shop agrees with a plain model" (steps: Steps) {
   play(() => {
     (clerk, ferry) = open_shop()
     series_ids = [add_series(clerk, "Moth"), ferry]
-    var scene = Scene { clerk, series_ids, readers: Who.all.map(who => joined(who.name)) }
+    readers = Who.all.map(who => joined(who.name))
+    reader_ids = readers.map(folder_id)
+    var scene = Scene { clerk, series_ids, readers, reader_ids, day_0: shop_time() }
     for who in [Who.cy, :ann, :bo] { scene.order(who, :ferry, 1, none) }
     for who in [Who.bo, :cy] { scene.order(who, :moth, 1, none) }
     for step in steps {
@@ -301,6 +459,12 @@ test "the shop agrees with a plain model" (steps: Steps) {
         :undo_oldest => scene.undo(0)
         :lower_latest(copies) => scene.lower(scene.model.arrived.size - 1, copies)
         :lower_oldest(copies) => scene.lower(0, copies)
+        :flip_mark(who) => scene.flip_mark(who)
+        :last_call(who) => scene.last_call(who)
+        :release(who) => scene.release(who)
+        :leave(who) => scene.leave(who)
+        :pass_a_week => scene.pass_days(7)
+        :pass_four_weeks => scene.pass_days(28)
         :power_cut => {
           power_loss()
           start([])
