@@ -8,7 +8,7 @@ import ./orders
 import ./people { invited }
 import ./shop {
   add_series, deliver, drop_series, folder_id, follow, follower, lowering, marking, open_shop,
-  picking_up_all, releasing,
+  pass_on, picking_up_all, releasing, waiting_for,
 }
 
 // This fails if a user can see or change what's another's, or use what's only for staff. It finds
@@ -43,6 +43,7 @@ test "only staff can tell what a member's email address is" with scenarios {
     _ = bo.post_call(lowering(deliver(owner, ferry, 1, 2), 2, 1))
     bo.send(marking(bo, 1))
     _ = bo.post_call(releasing(owner, folder_id(bo), [1]))
+    bo.send(Server.orders.mark_found(ferry, 2))
     drop_series(bo, ferry)
   })
 }
@@ -108,6 +109,70 @@ test "no reader can tell what another has picked up" with scenarios {
   })
 }
 
+test "no reader can tell what another has marked as unwanted" with scenarios {
+  set_time_limit(5m)
+  two_worlds.run(play, worlds => {
+    (clerk, ferry) = open_shop()
+    (ann, bo) = (follower("ann", ferry), follower("bo", ferry))
+    _ = (deliver(clerk, ferry, 1, 1), deliver(clerk, ferry, 2, 2))
+    marks = [marking(ann, 1), marking(ann, 2), marking(bo, 2)]
+    _ = worlds.secretly(owner: ann, outsiders: [bo], () => {
+      ann.send(marks[0])
+      ann.post_call(marks[1])
+    })
+
+    for mark in marks { _ = bo.post_call(mark) }
+    _ = bo.post_call(releasing(clerk, folder_id(bo), [2]))
+    drop_series(bo, ferry)
+  })
+}
+
+// Ann's copy goes to Bo if he has ordered #1, or else to the shelf.
+test "the old holder can't tell where a released copy went" with scenarios {
+  set_time_limit(5m)
+  two_worlds.run(play, worlds => {
+    (clerk, ferry) = open_shop()
+    (ann, bo) = (follower("ann", ferry), joined("bo"))
+    _ = (deliver(clerk, ferry, 1, 1), deliver(clerk, ferry, 2, 1))
+    _ = worlds.secretly_either(
+      owner: bo,
+      outsiders: [ann],
+      () => bo.post_call(Server.orders.follow(ferry, Span { first: 1 })),
+      () => bo.post_call(Server.orders.follow(ferry, Span { first: 3 })),
+    )
+    late_mark = marking(ann, 1)
+    _ = pass_on(clerk, ann, 1)
+    _ = (ann.post_call(late_mark), ann.post_call(marking(ann, 2)))
+    _ = ann.post_call(releasing(clerk, folder_id(ann), [2]))
+    for issue in 1..=3 { _ = ann.post_call(Server.orders.mark_found(ferry, issue)) }
+    drop_series(ann, ferry)
+  })
+}
+
+// The only copy went to Ann if she ordered #1, or else to Bo. Either way, Cy gets it.
+test "the new holder can't tell whose copy they were given" with scenarios {
+  set_time_limit(5m)
+  two_worlds.run(play, worlds => {
+    ((clerk, ferry), ann, bo) = (open_shop(), joined("ann"), joined("bo"))
+    cy = joined("cy")
+    _ = worlds.secretly_either(
+      owner: ann,
+      outsiders: [cy],
+      () => ann.post_call(Server.orders.follow(ferry, Span { first: 1 })),
+      () => ann.post_call(Server.orders.follow(ferry, Span { first: 2 })),
+    )
+    follow(bo, ferry)
+    _ = deliver(clerk, ferry, 1, 1)
+    for leaver in [ann, bo] { drop_series(leaver, ferry) }
+    follow(cy, ferry)
+    _ = pass_on(clerk, if waiting_for(ann).is_empty() { bo } else { ann }, 1)
+    cy.send(marking(cy, 1))
+    _ = cy.post_call(releasing(clerk, folder_id(cy), [1]))
+    cy.send(Server.orders.mark_found(ferry, 2))
+    drop_series(cy, ferry)
+  })
+}
+
 // Ann is behind Bo in line for Night Ferry, and would be Moth's only follower. A reader who follows
 // a series is told their place in its line, so Bo doesn't try that.
 test "no reader can tell that someone follows a series, unless they're ahead in line"
@@ -151,6 +216,8 @@ fn set_up_users(name: Str) -> Customer {
     (invited("clerk-{name}", :clerk), invited("left-{name}", :clerk))
   series_id = add_series(owner, "The {name}")
   follow(user, series_id)
+  _ = deliver(owner, series_id, 4, 1)
+  _ = pass_on(owner, user, 4)
   _ = deliver(owner, series_id, 1, 1)
   owner.send(picking_up_all(user))
   _ = deliver(owner, series_id, 3, 1)
