@@ -216,13 +216,14 @@ fn set_up_users(name: Str) -> Customer {
     (invited("clerk-{name}", :clerk), invited("left-{name}", :clerk))
   series_id = add_series(owner, "The {name}")
   follow(user, series_id)
-  _ = deliver(owner, series_id, 4, 1)
-  _ = pass_on(owner, user, 4)
   _ = deliver(owner, series_id, 1, 1)
-  owner.send(picking_up_all(user))
+  picking_up = picking_up_all(user)
   _ = deliver(owner, series_id, 3, 1)
   user.send(Server.orders.mark_found(series_id, 2))
   _ = add_series(owner, "A spare for {name}")
+  _ = deliver(owner, series_id, 4, 1)
+  _ = pass_on(owner, user, 4)
+  owner.send(picking_up)
   Customer {
     people: [user],
     staff: [copy owner, copy clerk],  // They may see every user's data.

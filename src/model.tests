@@ -401,6 +401,18 @@ fn Scene.compare_wanted(self) {
   }
 }
 
+// The wanted list only tells of the shelf where there's a gap, so this brings in a reader who lacks
+// every issue.
+fn Scene.compare_shelf(self) {
+  newcomer = joined("di")
+  for series_id in @series_ids { follow(newcomer, series_id) }
+  gaps = @clerk.send(Server.demand.needs()).gaps
+  for comic in all_comics() {
+    rows = gaps.filter(it => it.title == comic.book.title and it.first <= comic.issue <= it.last)
+    expect rows.sum(it => it.shelved) == @model.on_shelf(comic)
+  }
+}
+
 fn Scene.compare_slips(self) {
   for parcel in @model.arrived {
     slip = @clerk.send(Server.deliveries.slip(parcel.id))
@@ -476,5 +488,7 @@ test "the shop agrees with a plain model" (steps: Steps) {
       scene.compare_slips()
       scene.compare_counter()
     }
+
+    scene.compare_shelf()
   })
 }
