@@ -22,6 +22,11 @@ pub fn State.releasable(
   accounts: Members,
   now: Moment,
 ) -> List<(PullKey, Ground)> {
+  claim every key: PullKey {
+    (any found in result { found.0 == key })
+      == (key.0 == folder.reader_id and @may_release(key, accounts, now))
+  }
+
   is_account_disabled = is_disabled(accounts, folder.reader_id)
   @waiting_in(folder).filter_map(((key, pull)) => (key, try pull.ground(is_account_disabled, now)))
 }
@@ -41,6 +46,11 @@ pub fn State.destination(
   reader_id: Str,
   choice: Choice,
 ) -> Text? {
+  claim succeeds
+    == (@may_release((reader_id, choice.series_id, choice.issue), accounts, now)
+      and @copy_of(reader_id, choice.series_id, choice.issue)?.delivery_id == choice.delivery_id)
+  claim if succeeds { @is_first_in_line(result, choice.series_id, choice.issue) }
+
   Choice { series_id, issue, delivery_id } = choice
   pull = @pulls.get((reader_id, series_id, issue))
   if pull?.delivery_id != delivery_id { fail @refusal(choice, "is no longer in the folder") }
@@ -63,10 +73,51 @@ fn State.refusal(self, choice: Choice, reason: Str) -> calls.CallError {
 // Makes the moves that the clerk was shown, and returns the release's id. If one is refused, the
 // whole change fails, so none is saved.
 pub fn State.release(edit self, edit tx: Tx, clerk: Staff, reader_id: Str, moves: [Move]) -> Text {
+  // The rules wouldn't notice a copy going somewhere that the clerk wasn't shown, or one being
+  // released that they didn't pick.
+  claim if succeeds {
+    every move in moves {
+      @release_of(reader_id, move.choice) == Release {
+        id: result,
+        delivery_id: move.choice.delivery_id,
+        to: move.to,
+        clerk_id: tx.user_id,
+        released_at: tx.now,
+      }
+    }
+  }
+
+  claim every key: PullKey {
+    @releases.row(key) == (old @releases).row(key)
+      or any move in moves { key == (reader_id, move.choice.series_id, move.choice.issue) }
+  }
+
   if moves.is_empty() { fail calls.invalid("Pick at least one copy to release.") }
 
   id = tx.new_id()
-  for move in moves {
+  for done, move in moves {
+    invariant are_fair_releases(old self, self, reader_id, tx.members, tx.now)
+    invariant every key: PullKey {
+      @pulls.row(key) == copy_afterward(old self, self, reader_id, tx.now, key)
+    }
+
+    invariant every other: Text { keeps_its_copies(old self, self, other) }
+    invariant every made in moves[..done] {
+      @release_of(reader_id, made.choice) == Release {
+        id,
+        delivery_id: made.choice.delivery_id,
+        to: made.to,
+        clerk_id: tx.user_id,
+        released_at: tx.now,
+      }
+    }
+
+    invariant every key: PullKey {
+      @releases.row(key) == (old @releases).row(key) or any made in moves[..done] {
+        key == (reader_id, made.choice.series_id, made.choice.issue)
+      }
+    }
+
     Choice { series_id, issue, delivery_id } = move.choice
     to = @destination(clerk, tx.members, tx.now, reader_id, move.choice)
     if to != move.to {
@@ -87,6 +138,9 @@ fn State.place_name(self, reader_id: Text?) -> Text {
 
 fn State.pass_on(edit self, key: PullKey, release: Release) {
   (_, series_id, issue) = key
+  was = @deliveries.get(release.delivery_id) else panic("every copy has a delivery")
+  if was.series_id != series_id or was.issue != issue { panic("a copy is of its delivery's issue") }
+
   @pulls.remove(key)
   if release.to is some(reader_id) {
     @pulls.insert((reader_id, series_id, issue), Pull {
@@ -95,7 +149,6 @@ fn State.pass_on(edit self, key: PullKey, release: Release) {
       ticket: @orders.get((series_id, reader_id))?.ticket,
     })
   } else {
-    was = @deliveries.get(release.delivery_id) else panic("every copy has a delivery")
     @deliveries.put(release.delivery_id, Delivery {
       ..was,
       pulled: was.pulled - 1,

@@ -6,6 +6,7 @@ part ordering
 part releasing
 part rules
 part setting_aside
+part true_release
 part uncollected
 part undoing
 part validity

@@ -29,8 +29,21 @@ pub fn Pull.is_due_last_call(self, now: Moment) -> Bool {
   @picked_up_at is none and @deadline is none and @set_aside_at <= now - wait_before_last_call
 }
 
+// From the ticket, in its own numbers.
+pub spec fn State.is_overdue(self, key: PullKey, now: Moment) -> Bool {
+  @pulls.row(key) is some(pull)
+    and pull.picked_up_at is none
+    and pull.deadline is none
+    and pull.set_aside_at <= now - 672h
+}
+
 // The copies that a last call would cover now.
 pub fn State.due_last_call(self, folder: Folder, accounts: Members, now: Moment) -> List<PullKey> {
+  claim every key: PullKey {
+    result.has(key)
+      == (key.0 == folder.reader_id and @is_overdue(key, now) and not is_disabled(accounts, key.0))
+  }
+
   if is_disabled(accounts, folder.reader_id) { return [] }
   @waiting_in(folder).filter(((_, pull)) => pull.is_due_last_call(now)).map(((key, _)) => key)
 }
@@ -42,6 +55,19 @@ pub fn State.give_last_call(
   clerk: Staff,
   reader_id: Str,
 ) -> (List<PullKey>, Moment) {
+  // The rules say who may be given a deadline. They wouldn't notice a copy being left out.
+  claim succeeds
+    == ((old @labels).row(reader_id) is not none
+      and not is_disabled(tx.members, reader_id)
+      and any key: PullKey { key.0 == reader_id and old @is_overdue(key, tx.now) })
+
+  claim if succeeds {
+    result.1 == tx.now + 168h and every key: PullKey {
+      result.0.has(key) == (key.0 == reader_id and old @is_overdue(key, tx.now))
+        and @pulls.row(key) == with_deadline((old @pulls).row(key), result.0.has(key), result.1)
+    }
+  }
+
   keys = @due_last_call(@folder_of(clerk, reader_id), tx.members, tx.now)
   if is_disabled(tx.members, reader_id) {
     fail calls.invalid("This account is disabled, so its copies can be released with no last call.")
@@ -52,9 +78,19 @@ pub fn State.give_last_call(
   }
 
   deadline = tx.now + time_to_collect
-  for key in keys {
+  for done, key in keys {
+    invariant every other: PullKey {
+      @pulls.row(other) == with_deadline((old @pulls).row(other), keys[..done].has(other), deadline)
+    }
+
+    invariant every id: Text { @in_folders(id) == old @in_folders(id) }
+
     _ = @pulls.update(key, pull => { pull.deadline = deadline })
   }
 
   (keys, deadline)
+}
+
+pub spec fn with_deadline(row: Pull?, is_covered: Bool, deadline: Moment) -> Pull? {
+  if is_covered and row is some(pull) { Pull { ..pull, deadline } } else { row }
 }

@@ -47,13 +47,14 @@ fn State.has_later_delivery(self, id: Str, delivery: Delivery) -> Bool {
 // comes after its own delivery, which a proof can't tell from the ids.
 fn State.has_later_release(self, id: Str, delivery: Delivery) -> Bool {
   // The rules and the code both call this, so only this claim would notice a mistake in it.
-  claim result == any reader_id: Text {
-    @releases.row((reader_id, delivery.series_id, delivery.issue)) is some(release)
-      and (release.id > id or release.delivery_id == id)
+  claim result == any key: PullKey {
+    @releases.row(key) is some(release)
+      and (release.delivery_id == id
+        or (key.1 == delivery.series_id and key.2 == delivery.issue and release.id > id))
   }
 
   same_issue = @releases.all_with_key(it => it.issue, (delivery.series_id, delivery.issue))
-  same_issue.values().any(release => release.id > id or release.delivery_id == id)
+  @releases.count_by(it => it.delivery, id) > 0 or same_issue.values().any(it => it.id > id)
 }
 
 fn State.has_come_in_again(self, id: Str, delivery: Delivery) -> Bool {
