@@ -74,6 +74,7 @@ test "a folder with orders or copies keeps its label" {
   before.drop_order(tx_for("ann"), "ferry")
   for reader_id in ["ann", "bo", "di"] { before.set_name(reader_id, "A reader") }
   expect broken_in(before, "sam", shop => shop.labels.remove("di")) is none
+  if each(true, false) { force_release(edit before, "bo") }
   expect broken_in(before, "sam", shop => shop.labels.remove(each("ann", "bo")))
     == "a folder with orders or copies keeps its label"
 }
@@ -421,6 +422,21 @@ test "only a clerk releases a copy, while it's waiting, and with a ground" {
   force_pickup(edit before)
   expect broken_in(before, "sam", now: now, shop => force_release(edit shop, "bo", now: now))
     == rule
+}
+
+test "a released copy still belongs to its delivery" {
+  var before = shop_with_unwanted_copy()
+  force_release(edit before, "bo")
+  _ = before.releases.update(("ann", "ferry", 1), release => { release.delivery_id = "other" })
+  expect not releases_have_deliveries(State {}, before)
+  force_delivery(edit before, "other", 2, 1, [])
+  expect not releases_have_deliveries(State {}, before)
+  force_delivery(edit before, "other", 1, 1, [])
+  expect releases_have_deliveries(State {}, before)
+
+  var after = copy before
+  after.deliveries.remove("other")
+  expect not releases_have_deliveries(before, after)
 }
 
 test "a release doesn't skip a follower, or make or lose a copy" {

@@ -1,6 +1,6 @@
 // How the tables agree with one another. It's proved here that a new shop is valid, and in
-// rules.stet that every change keeps it so. None of this runs: `State.invariants` tests the same
-// things, on the rows that change and on those that a new release starts with.
+// rules.stet that every change keeps it so. None of this runs: `State.invariants` tests the
+// references and the counts, on the rows that change and on those that a new version starts with.
 part of state
 
 pub spec fn State.is_valid(self) -> Bool {
@@ -8,6 +8,8 @@ pub spec fn State.is_valid(self) -> Bool {
     and @copies_match_deliveries()
     and @copies_add_up()
     and @releases_match_deliveries()
+    and @passed_on_stays_gone()
+    and @deadlines_leave_time()
 }
 
 pub proof fn new_shop_is_valid() { claim State {}.is_valid() }
@@ -39,6 +41,18 @@ spec fn State.releases_match_deliveries(self) -> Bool {
   }
 }
 
+spec fn State.passed_on_stays_gone(self) -> Bool {
+  every key: PullKey { @releases.row(key) is none or @pulls.row(key) is none }
+}
+
+spec fn State.deadlines_leave_time(self) -> Bool {
+  every key: PullKey {
+    if @pulls.row(key) is some(pull) and pull.deadline is some(deadline) {
+      pull.set_aside_at + 24h * 35 <= deadline
+    }
+  }
+}
+
 spec fn State.copies_add_up(self) -> Bool {
   every id: Text { @in_folders(id) == (@deliveries.row(id)?.pulled else 0) }
 }
@@ -57,6 +71,14 @@ pub proof fn no_copy_is_lost_or_invented(shop: State, id: Str) {
   } else {
     shop.in_folders(id) == 0
   }
+}
+
+// A reader who is still a customer, and wants their copy, has at least five weeks to come for it.
+pub proof fn nobody_loses_a_copy_early(shop: State, key: PullKey, accounts: Members, now: Moment) {
+  require shop.is_valid() and shop.may_release(key, accounts, now)
+
+  claim shop.pulls.row(key) is some(pull)
+    and (pull.is_unwanted or is_disabled(accounts, key.0) or pull.set_aside_at + 24h * 35 <= now)
 }
 
 proof fn none_in_folders(shop: State, id: Str) {
