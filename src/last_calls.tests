@@ -7,10 +7,11 @@ import server/scenarios {
 import ./account { signed_in }
 import ./counter
 import ./folders
-import ./main { play }
+import ./main { play, play_with_relay }
 import ./people
 import ./shop {
-  days, deliver, folder_id, follower, go_to, marking, open_shop, picking_up_all, waiting_copy,
+  add_series, days, deliver, folder_id, follow, follower, go_to, marking, open_shop, picking_up_all,
+  waiting_copy,
 }
 
 with scenarios
@@ -102,6 +103,19 @@ test "a last call stands while the mail is down, and is mailed after a restart" 
     start([])
     wait(15m)
     expect mails_to("ann", since).size == 1
+  })
+}
+
+test "a last call stands even if mail isn't set up" {
+  play_with_relay("", () => {
+    owner = signed_in("owner")
+    ferry = add_series(owner, "Night Ferry")
+    follow(owner, ferry)
+    _ = deliver(owner, ferry, 1, 1)
+    move_clock(days(28))
+    owner.send(Server.last_calls.send(folder_id(owner)))
+    wait(10m)
+    expect waiting_copy(owner, 1).deadline is not none
   })
 }
 
