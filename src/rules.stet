@@ -156,7 +156,7 @@ pub State is saved_state.Stored {
     }
   }
 
-  // A new release also tests this on the rows that it starts with.
+  // A new version also tests this on the rows that it starts with.
   fn invariants(before: State, after: State, edit checks: saved_state.Checks) {
     kept_series = checks.keeps_rule(
       "a series with followers or deliveries is in the catalog",
@@ -272,11 +272,11 @@ fn nobody_is_skipped(before: State, after: State) -> Bool {
   })
 }
 
+// A delivery's shelf share starts out when it's entered, and grows by releases.
 fn shelf_comes_last(before: State, after: State) -> Bool {
   after.deliveries.all_changes(before.deliveries, (_, was, delivery) => {
-    if was is not none { return true }
-    Delivery { series_id, issue, copies, pulled, .. } = delivery else return true
-    pulled == copies or after.nobody_lacks(series_id, issue)
+    now = delivery else return true
+    now.for_shelf() <= (was?.for_shelf() else 0) or after.nobody_lacks(now.series_id, now.issue)
   })
 }
 

@@ -45,7 +45,7 @@ pub fn title_key(title: Str) -> Text {
 }
 
 // A rule keeps titles apart. With a unique index, the server wouldn't start on a catalog in which
-// an earlier release had let two in.
+// an earlier version had let two in.
 pub data SeriesIndexes { title: store.Index<Text> }
 
 pub SeriesIndexes is store.Indexes<Text, Series> {

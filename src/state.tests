@@ -446,7 +446,13 @@ test "a release doesn't skip a follower, or make or lose a copy" {
     == "the longest-standing followers come first"
   expect broken_in(before, "sam", shop => force_release(edit shop, "di"))
     == "a copy only goes to a follower who lacks it"
-  expect broken_in(before, "sam", shop => force_release(edit shop, none)) == rule
+  expect broken_in(before, "sam", shop => force_release(edit shop, none))
+    == "followers come before the shelf"
+  expect broken_in(before, "sam", shop => {
+    force_release(edit shop, "bo")
+    _ = shop.releases.update(("ann", "ferry", 1), release => { release.to = none })
+  }) == rule
+
   expect broken_in(before, "sam", shop => {
     pull = shop.pulls.get(("ann", "ferry", 1)) else panic("she has it")
     force_release(edit shop, "bo")

@@ -67,6 +67,7 @@ spec fn copy_afterward(before: State, after: State, from: Str, now: Moment, key:
 spec fn keeps_its_copies(before: State, after: State, id: Str) -> Bool {
   match (before.deliveries.row(id), after.deliveries.row(id)) {
     (some(was), some(now)) => now.pulled <= was.pulled
+      and (now.pulled == was.pulled or before.is_first_in_line(none, was.series_id, was.issue))
       and now.pulled + now.released_to_shelf == was.pulled + was.released_to_shelf
       and now == Delivery { ..was, pulled: now.pulled, released_to_shelf: now.released_to_shelf }
       and after.in_folders(id) - now.pulled == before.in_folders(id) - was.pulled
