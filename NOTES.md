@@ -45,6 +45,7 @@ People
 - A last call covers every copy that's due one, even if it's marked unwanted. It's refused if there's none. No copy is due one while the account is disabled.
 - A last call sends one mail, which names the copies as they were then. The deadline stands even if the mail fails, or isn't set up. A mail is tried for up to three days, unless the relay rejects it.
 - Taking back a mark, or disabling and enabling the account, leaves a deadline as it was.
+- An open screen doesn't change as a deadline comes or a copy falls due. It catches up at anyone's next save, or when it's opened again.
 - A clerk releases copies from one folder at a time, and first sees where each will go. If any can no longer be released, or would now go elsewhere, none is.
 - An issue that was released shows as "Passed on" in the old holder's run, which stays in their folder even if they've dropped the series. They don't lack it, and can't cross it off. They're told so when they mark a copy, and in a last call.
 - Accounts have no limits, and crossed-off rows may stay saved after a drop, or after their series is removed.

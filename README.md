@@ -2,8 +2,8 @@
 
 Standing orders for a comic shop, as a web app written in Stet.
 
-- **Readers** follow a series from any issue, and may name a last one. Their folder shows what's waiting, and draws each run with its gaps. They can cross off an issue that they've found elsewhere.
-- **Clerks** enter copies as they arrive, and get a slip that says which folders they go into and how many are for the shelf. They mark copies as picked up, lower a count that was too high, undo a delivery that never came, and see what to order.
+- **Readers** follow a series from any issue, and may name a last one. Their folder shows what's waiting, and draws each run with its gaps. They can cross off an issue that they've found elsewhere, and mark a waiting copy as unwanted.
+- **Clerks** enter copies as they arrive, and get a slip that says which folders they go into and how many are for the shelf. They mark copies as picked up, lower a count that was too high, undo a delivery that never came, and see what to order. For copies that nobody collects, they send a last call, and then release them to the next in line or the shelf.
 - **The owner** is a clerk who also gives out the roles, under People in the account menu. Removing another owner withdraws every invitation for a clerk or an owner.
 
 [NOTES.md](NOTES.md) has the shop's rules, and the open questions.
@@ -24,37 +24,46 @@ The proofs take Stet's store and sign-in on trust. They say nothing of a call th
 
 **Saved data.** These hold for every mutation, including any that's added later (src/rules.stet and src/validity.stet).
 
-- A copy only goes to a reader whose order covers that issue, and who has neither been given it nor crossed it off. So nobody gets an issue twice.
+- A copy only goes to a reader whose order covers that issue, and who hasn't been given it, crossed it off or passed it on. So nobody gets an issue twice.
 - When a reader is given a copy, nobody ahead of them in line is left lacking it. A new order joins the back of the line, and changing an order doesn't move it.
-- A new delivery only has copies for the shelf if no follower is left lacking that issue.
+- A delivery only sends copies to the shelf, when it's entered or by a release, if no follower is left lacking that issue.
 - Each copy in a folder comes from a delivery of its own series and issue. A delivery's copies in folders, and those for the shelf, add up to the number that arrived.
-- A delivery only changes by having its count lowered, and keeps the count that was first entered. The shelf's share shrinks first. Then nobody loses a copy while someone who was behind them, when it was entered, keeps one from it.
-- A delivery isn't undone, and none of its copies leaves a folder, while its issue has one with a later id.
-- A copy that's set aside stays the reader's, whatever happens to their order, unless its delivery is undone or its count is lowered. Neither can take back a copy that's marked as picked up.
+- A delivery only changes by having its count lowered or its copies released, and keeps the count that was first entered. In a lowering, the shelf's share shrinks first, and a copy that was released to the shelf stays. Then nobody loses a copy while someone who was behind them, when it was entered, keeps one from it.
+- A delivery isn't undone, or lowered so as to take a copy from a folder, if one of its copies was released, or its issue has a delivery or a release with a later id.
+- A copy that's set aside stays the reader's, whatever happens to their order, unless it's released, its delivery is undone or its count is lowered. None of those can take back a copy that's marked as picked up.
+- A copy is only released by a clerk, while it's waiting, and if it's marked unwanted, its deadline has come or the account is disabled. It goes to the longest-standing follower who lacks it, and only to the shelf if nobody does. It still belongs to its delivery, and a release is never changed or removed.
+- Only its reader can mark a waiting copy, or take that back. A copy is only given a deadline once it has waited 28 days, and never in a disabled account. That's 7 days ahead, and is never moved. So a copy that's still wanted isn't released from an enabled account in under 35 days, by the server's clock.
+- A copy that's new to a folder is waiting, with that day's date and no mark or deadline. A pickup clears both.
 - A series with followers or deliveries is in the catalog, so a folder is never refused for lack of one.
-- Only a clerk can change the catalog, a delivery or a copy. Only a reader can start or change their own order, though a clerk can end it.
+- Only a clerk can change the catalog, a delivery or a copy, apart from its mark. Only a reader can start or change their own order, though a clerk can end it.
 
 **What's shown** (src/true_folder.stet, src/true_demand.stet and src/deliveries.stet).
 
 - A run's stretches give each of its issues once, in order, with the status that the saved rows call for. So an issue is missing just when the reader lacks it, and the shop has received it or a later one. A run has nothing missing or to come only when the reader is owed nothing more.
-- A reader's folder has just their own series, orders, waiting copies and crossed-off issues, and leaves out none of those for a series that they follow or have copies of. The proof doesn't cover their place in line, a copy's name and dates, the order of the lists, or that nothing is listed twice.
+- A reader's folder has just their own series, orders, waiting copies, and crossed-off and passed-on issues. It leaves out none of those for a series that they follow, have copies of or have passed a copy on from. The proof doesn't cover their place in line, a copy's name, mark and dates, the order of the lists, or that nothing is listed twice.
 - The catalog marks a series as followed just when that reader follows it, and only tells a clerk that one can be removed.
 - The wanted list's gaps ask for one copy of an issue for each follower who is missing it, and no more. Each series has a row for the lowest issue that's still to come for anyone, with the right count. That it has no second such row is only tested.
-- A slip names just the readers who were given a copy from its delivery, and sends the rest of the copies to the shelf. That it names nobody twice is only tested, and so is that a clerk is never refused a slip or the wanted list.
+- A slip names just the readers who now have a copy from its delivery, and sends the rest of the copies to the shelf. That it names nobody twice is only tested, and so is that a clerk is never refused a slip or the wanted list.
 
-**Good requests are accepted.** A delivery or a new order for a series in the catalog is saved as it was given, and a new copy starts out waiting. Marking copies changes just those, changing or dropping an order touches just that one, and ending a leaver's orders ends all of theirs and no others. That's proved of the functions that edit the tables. What the mutations pass to them is only tested.
+**Good requests are accepted.** A delivery or a new order for a series in the catalog is saved as it was given, and a new copy starts out waiting. Marking copies as picked up or unwanted changes just those, changing or dropping an order touches just that one, and ending a leaver's orders ends all of theirs and no others. That's proved of the functions that edit the tables. What the mutations pass to them is only tested.
 
 **Mending a delivery** (src/undoing.stet and src/lowering.stet). These are also proved of the functions that edit the tables.
 
-- An undo only takes a copy from a reader who still orders that issue, or who is on the list that the clerk was warned of. It's only refused for a name that's missing from that list, a pickup or a later delivery. That the page sends the list that it showed is only tested.
-- Lowering saves the count that was given, changes no other delivery, and gives nobody a copy. It's never refused if only the shelf's share shrinks. Nor is it if the delivery is its issue's newest, its line was saved and none of its copies has been picked up. That a pickup only stands in the way if that very copy would be taken is only tested.
+- An undo only takes a copy from a reader who still orders that issue, or who is on the list that the clerk was warned of. It's only refused for a name that's missing from that list, a pickup, or a later delivery or release. That the page sends the list that it showed is only tested.
+- Lowering saves the count that was given, changes no other delivery, and gives nobody a copy. It's never refused if only the shelf's share shrinks, not counting copies that were released to it. Nor is it if nothing of its issue has come in or been released since, its line was saved and none of its copies has been picked up. That a pickup only stands in the way if that very copy would be taken is only tested.
+
+**Passing copies on** (src/uncollected.stet and src/releasing.stet). These too are proved of the functions that read and edit the tables.
+
+- A last call covers every copy in that folder that's due one, and no other. It's only refused if there's none, the account is disabled or there's no such folder. Its mail is only tested.
+- The copies that are found to be releasable are just those with a ground, and a clerk is never refused a look at where one would go.
+- A release that's saved has moved just the copies that it was given, each to the place that it was given, and records the clerk and the time. That a good one is accepted, that a refused one moves nothing, and that the page sends the moves that it showed are only tested.
 
 ## What's only checked or tested
 
-- These are checked on every change: that only a clerk sets someone else's name, that a folder with orders or copies keeps its label, that no series is given another's title, that a new delivery's id is later than its issue's others, and that an invitation which is marked as having outlasted an owner isn't raised. Marking those, and withdrawing the others, is only tested.
-- The proofs about saved data begin with an empty shop. Rows that another release saved are checked when the server starts: that each series is in the catalog, each copy has its delivery, and the counts add up.
-- That a reader can't learn of another's folder by any route is tested. The tests compare every reply and refusal while someone else's order, copies, pickups, crossed-off issues or followed series differ. A reader does learn their own place in line, and so how many followers are ahead of them. Whether a scarce copy reaches them also depends on what those followers lack.
-- The rest is tested: a slip's line, the folders that are named before an undo or a lowering, the counter, places in line, what may be on the shelf, crossing off, accounts and the page. The tests include plain models of the brief and of invitations, stale screens, races, lost replies, crashes and a clock that's set back.
+- These are checked on every change: that only a clerk sets someone else's name, that a folder with orders, copies or releases keeps its label, that no series is given another's title, that a new delivery's id is later than its issue's other deliveries and releases, and a release's later than its issue's deliveries, and that an invitation which is marked as having outlasted an owner isn't raised. Marking those, and withdrawing the others, is only tested.
+- The proofs about saved data begin with an empty shop. Rows that another version saved are checked when the server starts: that each series is in the catalog, each copy and each release has its delivery, and the counts add up.
+- That a reader can't learn of another's folder by any route is tested. The tests compare every reply and refusal while someone else's order, copies, pickups, marks, crossed-off issues or followed series differ, and while a released copy comes from or goes to someone else. A reader does learn their own place in line, and so how many followers are ahead of them. Whether a scarce copy reaches them also depends on what those followers lack.
+- The rest is tested: a slip's line and its list of releases, the folders that are named before an undo or a lowering, the list of moves, the counter and its counts, places in line, what may be on the shelf, crossing off, accounts and the page. The tests include plain models of the brief and of invitations, stale screens, races, lost replies, crashes and a clock that's set back.
 
 ## Finding your way
 
@@ -62,13 +71,17 @@ Start at src/state.stet, which has the data, and then read its parts: rules, val
 
 Orders and copies are in tables that are private to that module, so a query needs a `Folder` or a `Staff` to read them. Without one, code can only ask whether a series is in use, and for its latest issue. They aren't `Private` rows, since those leave their keys open, and here a key is the secret: it says who has which issue.
 
-The page uses Stet's look, data tables, combobox, dialogs, menus, tabs, toasts, tooltips, avatars and icons. It leaves out uploads, since covers are drawn so that nobody has to scan them, and shortcuts, since Tab and Enter already take a clerk through a delivery.
+The page uses Stet's look, data tables, combobox, dialogs, menus, tabs, toasts, tooltips, avatars and icons. It leaves out uploads, since covers are drawn so that nobody has to scan them, and shortcuts, since Tab and Enter already take a clerk through a delivery. The copies to release and their moves are plain lists, like the folder's other copies, since they have no columns to sort or search.
 
-## Upgrading from a release that couldn't lower a count
+## Upgrading from a version that couldn't pass copies on
+
+Copies that are already in folders can be marked, called in and released, and their 28 days count from when they were set aside. Take a backup first. Once any of that has been done, the old version won't start on the data. Don't force it to, since it would forget who has passed an issue on.
+
+## Upgrading from a version that couldn't lower a count
 
 - A delivery that it saved can only be lowered by its shelf's share. It didn't save who stood where in line, and today's orders can't tell, since a reader may have dropped the series and followed it again. To go lower, undo the delivery and enter it again, which takes the copy of any reader who has dropped the series.
-- If you removed an owner under that release, the invitations from then are still there. Withdraw them under People.
-- Take a backup first. Once this release has set a copy aside, lowered a count or marked an invitation, that one won't start on the data unless you let it drop those fields (`stet doc STORE-MIGRATIONS.back`).
+- If you removed an owner under that version, the invitations from then are still there. Withdraw them under People.
+- Take a backup first. Once this version has set a copy aside, lowered a count or marked an invitation, that one won't start on the data unless you let it drop those fields (`stet doc STORE-MIGRATIONS.back`).
 
 ## Putting it online
 For a hosting service, run `stet release --verify --target x86_64-linux-gnu` and then `stet deploy docker`, which adds a Dockerfile and out/backup. Ship everything in out/, and give it these settings. `stet doc DEPLOY BACKUPS` has the rest.
@@ -76,4 +89,4 @@ For a hosting service, run `stet release --verify --target x86_64-linux-gnu` and
 - STET_BEHIND_PROXY=https says that a proxy in front of it handles TLS. With no proxy, as on a local network, set it to `none`. Passwords and cookies then travel unencrypted.
 - DATA is the folder that it saves in, which has to be on a disk that lasts. After the first start, set DATA_THERE=1, so that it won't start empty if that disk is missing. Back it up with `out/backup --from FOLDER --to NEW_FOLDER`, and never with cp.
 - ADMIN_EMAIL and ADMIN_PASSWORD add an owner. Use an address that's yours, since its mail can reset the password. If no owner can sign in, a new address adds another. Owners can demote or disable each other.
-- SMTP is the mail relay's HOST:PORT, and SMTP_LOGIN is user:password@HOST if it needs a login. MAIL_FROM is the sender's address, and SITE_URL is where a mail's links lead. Without mail, nobody can join. To try a built server on your own machine, SMTP=log prints it instead.
+- SMTP is the mail relay's HOST:PORT, and SMTP_LOGIN is user:password@HOST if it needs a login. MAIL_FROM is the sender's address, and SITE_URL is where a mail's links lead. Without mail, nobody can join, and a last call only shows in the reader's folder. To try a built server on your own machine, SMTP=log prints it instead.
