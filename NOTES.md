@@ -1,7 +1,8 @@
 # Notes
 
 ## Open questions
-- **Which time zone should a last call's mail use?** The app doesn't know the shop's or the reader's, so the mail gives the deadline in UTC, and says so. The folder shows it in the reader's own time. A setting for the shop's zone would read better.
+- **May a correction break the rules on who gets a copy?** The ticket doesn't name them, so they stand, and a correction that would break one is refused, though the comics have already changed hands. The wrong number then stays until the cause is gone. Some causes can't be mended, such as a reader who has picked up the same issue from two deliveries.
+- **May a dropped reader's copy be corrected, if an earlier version set it aside?** That version didn't save what they had ordered, so nothing shows that their order covered the new number. It's refused until they follow the series again.
 
 ## Rules that always hold
 Copies
@@ -11,7 +12,9 @@ Copies
 - No copy goes to the shelf while a follower still lacks that issue.
 - Every copy of a delivery is counted once, in a folder or for the shelf.
 - Each copy in a folder comes from a delivery of its own series and issue.
-- A delivery can be undone, have its count lowered, or have its copies released. Nothing else about it changes, and it keeps the count that was first entered.
+- A delivery can be undone, have its count lowered, have its copies released, or have its issue number corrected. Nothing else about it changes, and it keeps the count and the number that were first entered.
+- A correction never makes or loses a copy, or changes who has it. Each copy keeps its dates, pickup, mark and deadline.
+- The rules on who gets a copy hold for a correction's new number too. Nor does a correction leave a newer follower served ahead of an older one, then or by a later undo or lowering.
 - After a count is lowered, the delivery's copies are with just the readers who would have had them if that count had been entered at first, and the same copies released.
 - A series with followers or deliveries is in the catalog, and can't be removed.
 - A reader who drops a series keeps the copies already set aside. A copy is only taken back when a clerk releases it, undoes the delivery that it came in or lowers its count, and never while it's marked as picked up.
@@ -19,7 +22,7 @@ Copies
 - Only an issue's newest delivery can be undone, or lowered so as to take copies out of folders, so that a newer follower is never left served ahead of an older one. A release counts as the issue coming in again.
 - A copy is only released by a clerk, while it's waiting, and only if its reader marked it unwanted, its deadline has come, or their account is disabled.
 - A release never makes or loses a copy, skips a longer-standing follower who lacks it, or gives anyone an issue twice.
-- A release is final. The copy still belongs to its delivery, and lowering the count never removes one that was released to the shelf.
+- A release is final. The copy still belongs to its delivery, whose number it follows, and lowering the count never removes one that was released to the shelf.
 - A deadline only comes from a last call, for a waiting copy that was set aside at least 28 days before. It's 7 days later, and is never moved. A day is 24 hours.
 - A pickup clears a copy's mark and deadline, and putting it back doesn't restore them. A copy that's new to a folder has that day's date, and neither.
 - A new follower joins the back of the line, and nobody's place is changed afterward. Changing an order keeps its place, even if it was complete.
@@ -29,7 +32,7 @@ People
 - A reader sees the catalog, their own orders and their own folder. They can't see anyone else's folder, or who else follows a series.
 - Neither reader in a release learns who the other is, and the old holder isn't told where the copy went.
 - Only a reader can start or change their own order, or mark their own waiting copy as unwanted and take that back.
-- Only a clerk can change the catalog, enter or undo a delivery, lower its count, send a last call, release a copy or mark one as picked up. A clerk sees every folder, and can invite readers and disable their accounts.
+- Only a clerk can change the catalog, enter or undo a delivery, lower its count, correct its number, send a last call, release a copy or mark one as picked up. A clerk sees every folder, and can invite readers and disable their accounts.
 - A folder with orders or copies, or that has passed a copy on, is never removed.
 - The owner can do what a clerk can, and gives out the roles.
 - No invitation that was pending when an owner was removed makes a clerk or an owner. Raising a reader's is refused until the address is invited again.
@@ -38,12 +41,19 @@ People
 - Issues are numbered from 0 to 9,999, and a delivery has 1 to 999 copies. A reprint is the same issue.
 - A count can be lowered to 1 or more. One that's too low is mended by entering the rest.
 - Lowering a count shrinks the shelf's share first, which is always allowed, apart from copies that were released to it. Then those who were furthest back in line when it was entered lose their copies, whatever has happened to their orders since. The clerk first sees who, and nothing is saved if the count has changed meanwhile.
-- An undo goes ahead even if the count was lowered while its question was open.
+- A number can be corrected to any other, also after a pickup or a release, and more than once. The clerk first sees both numbers, and nothing is saved if it has been corrected meanwhile, even back to the same one. No mail is sent. While the number differs from the one that was first entered, the slip shows both.
+- A correction is refused, with the reader's name, if:
+  - someone who has or passed on one of its copies has been given the new number by another delivery
+  - someone who has one has crossed off the new number, or their order neither covers it now nor did when the copy was set aside
+  - a follower would be left lacking the new number, while one of its copies is for the shelf, or with someone who stood behind them when it was set aside
+  - one of its readers would be left lacking the old number, and a newer follower has been given that since. Copies of it that have only gone to the shelf don't count.
+- A corrected delivery is as old as its entry, when it comes to which is an issue's newest. Even the newest can't take back a follower's copy, if another delivery has since been corrected to that issue, and a newer follower has a copy from it.
+- An undo goes ahead even if the count was lowered, or the number corrected, while its question was open. So does a lowering, if only the number was.
 - Shelf copies are only given out once a clerk has looked and entered them.
 - Nothing is released by itself, and dropping a series is no ground. Until a clerk releases it, any waiting copy can be picked up.
 - An unwanted copy is labeled at the counter, and starts unticked. If a mark changes while the clerk is looking, their next pickup is stopped once.
 - A last call covers every copy that's due one, even if it's marked unwanted. It's refused if there's none. No copy is due one while the account is disabled.
-- A last call sends one mail, which names the copies as they were then. The deadline stands even if the mail fails, or isn't set up. A mail is tried for up to three days, unless the relay rejects it.
+- A last call sends one mail, which names the copies as they were then, and gives the deadline in UTC. There's no setting for the time zone. The deadline stands even if the mail fails, or isn't set up. A mail is tried for up to three days, unless the relay rejects it.
 - Taking back a mark, or disabling and enabling the account, leaves a deadline as it was.
 - An open screen doesn't change as a deadline comes or a copy falls due. It catches up at anyone's next save, or when it's opened again.
 - A clerk releases copies from one folder at a time, and first sees where each will go. If any can no longer be released, or would now go elsewhere, none is.
