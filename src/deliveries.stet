@@ -22,6 +22,7 @@ pub data Released { key id: Text, from: Reader, to: Reader?, clerk: Text, releas
 pub data Slip {
   arrival: Arrival,
   first_entered_as: Quantity?,  // if the count has been lowered
+  first_issue: IssueNumber,     // as it was first entered
   series: Series,
   clerk: Text,
   received_at: Moment,
@@ -68,6 +69,35 @@ export mutation lower(clerk: Staff, edit db: State, id: Text, from: Seen<Quantit
   db.lower_count(clerk, id, to)
 }
 
+// A delivery's number, as a clerk is shown it before they correct it. It may be corrected and then
+// corrected back, which only the id tells.
+pub data Numbering { issue: IssueNumber, correction_id: Text? }
+
+fn Numbering.new(delivery: state.Delivery) -> Numbering {
+  Numbering { issue: delivery.issue, correction_id: delivery.correction?.id }
+}
+
+// This is refused whenever `correct` would be.
+export query correcting(clerk: Staff, db: State, id: Text, to: IssueNumber) -> Numbering {
+  db.check_correction(clerk, id, to)
+  Numbering(db.delivery(clerk, id))
+}
+
+export mutation correct(
+  clerk: Staff,
+  edit db: State,
+  edit tx: Tx,
+  id: Text,
+  from: Seen<Numbering>,
+  to: IssueNumber,
+) {
+  from.check_unchanged(
+    Numbering(db.delivery(clerk, id)),
+    message: "Someone has corrected this number meanwhile, so nothing was saved.",
+  )
+  db.correct_issue(edit tx, clerk, id, to)
+}
+
 export query slip(clerk: Staff, db: State, id: Text) -> Slip {
   claim if succeeds {
     every reader_id: Text {
@@ -89,6 +119,7 @@ export query slip(clerk: Staff, db: State, id: Text) -> Slip {
   Slip {
     arrival: Arrival { series_id, issue, copies, source },
     first_entered_as: delivery.first_entered_as,
+    first_issue: delivery.first_issue(),
     series: db.series(series_id),
     clerk: Reader(db, delivery.clerk_id).name,
     received_at: delivery.received_at,

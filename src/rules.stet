@@ -68,6 +68,12 @@ pub State is saved_state.Stored {
     kept_stock = tx.keeps_rule("only a clerk can handle copies", is_clerk or same_stock)
     proved require kept_stock
 
+    kept_corrections = tx.keeps_rule(
+      "a correction changes nothing about a copy but its number",
+      corrections_only_renumber(before, after),
+    )
+    proved require kept_corrections
+
     kept_marks = tx.keeps_rule(
       "only its reader marks a copy as unwanted, and only while it waits",
       only_own_marks(before, after, tx.user_id),
@@ -91,8 +97,7 @@ pub State is saved_state.Stored {
     kept_shelf = tx.keeps_rule("followers come before the shelf", shelf_comes_last(before, after))
     proved require kept_shelf
 
-    kept_releases =
-      tx.keeps_rule("a release is final", releases.all_old_rows(before.releases, _ => false))
+    kept_releases = tx.keeps_rule("a release is final", releases_are_kept(before, after))
     proved require kept_releases
 
     kept_grounds = tx.keeps_rule(
@@ -121,7 +126,7 @@ pub State is saved_state.Stored {
     proved require kept_front
 
     kept_deliveries = tx.keeps_rule(
-      "a delivery only changes by having its count lowered, or copies released",
+      "a delivery only changes by a lowering, a release or a correction",
       deliveries_are_kept(before, after),
     )
     proved require kept_deliveries
@@ -143,7 +148,7 @@ pub State is saved_state.Stored {
 
     tx.guard_rule("a new delivery comes after its issue's others", is_newest)
 
-    is_latest = releases.all_changes(before.releases, (key, _, release) => {
+    is_latest = all_release_changes(before, after, (key, _, release) => {
       same_issue = deliveries.all_with_key(it => it.issue, (key.1, key.2))
       release is some(new) and same_issue.keys().all(id => id < new.id)
     })
@@ -213,9 +218,60 @@ fn only_marks_change(before: State, after: State) -> Bool {
   })
 }
 
+// The delivery's old and new numbers, if this change corrects it.
+fn renumbering(before: State, after: State, delivery_id: Text?) -> (Int, Int)? {
+  id = try delivery_id
+  (from, to) = (try before.deliveries.get(id)?.issue, try after.deliveries.get(id)?.issue)
+  if from == to { none } else { (from, to) }
+}
+
+fn is_corrected(before: State, after: State, delivery_id: Text?) -> Bool {
+  renumbering(before, after, delivery_id) is not none
+}
+
+// Each of a corrected delivery's rows turns up unchanged under the same reader's new number, where
+// they had neither a copy nor a release.
+fn corrections_only_renumber(before: State, after: State) -> Bool {
+  after.pulls.all_changes(before.pulls, (key, was, pull) => {
+    if renumbering(before, after, was?.delivery_id) is some((_, to)) {
+      return pull is none and after.pulls.get((key.0, key.1, to)) == was
+    }
+
+    (from, _) = renumbering(before, after, pull?.delivery_id) else return true
+    not before.was_given(key) and before.pulls.get((key.0, key.1, from)) == pull
+  })
+    and after.releases.all_changes(before.releases, (key, was, release) => {
+      if renumbering(before, after, was?.delivery_id) is some((_, to)) {
+        return release is none and after.releases.get((key.0, key.1, to)) == was
+      }
+
+      (from, _) = renumbering(before, after, release?.delivery_id) else return true
+      not before.was_given(key) and before.releases.get((key.0, key.1, from)) == release
+    })
+}
+
+// This and the next leave out a corrected delivery's rows. Those seem to come and go, since their
+// keys change, but the rule above sees that they stay as they were.
+fn all_pull_changes(before: State, after: State, rule: fn(PullKey, Pull?, Pull?) -> Bool) -> Bool {
+  after.pulls.all_changes(before.pulls, (key, was, pull) => {
+    is_corrected(before, after, was?.delivery_id else pull?.delivery_id) or rule(key, was, pull)
+  })
+}
+
+fn all_release_changes(
+  before: State,
+  after: State,
+  rule: fn(PullKey, Release?, Release?) -> Bool,
+) -> Bool {
+  after.releases.all_changes(before.releases, (key, was, release) => {
+    is_corrected(before, after, was?.delivery_id else release?.delivery_id)
+      or rule(key, was, release)
+  })
+}
+
 // A copy starts out unmarked, and a pickup clears its mark.
 fn only_own_marks(before: State, after: State, user_id: Str) -> Bool {
-  after.pulls.all_changes(before.pulls, (key, old_pull, new_pull) => match (old_pull, new_pull) {
+  all_pull_changes(before, after, (key, old_pull, new_pull) => match (old_pull, new_pull) {
     (_, none) => true
     (some(was), some(pull)) if pull.picked_up_at is none =>
       pull.is_unwanted == was.is_unwanted or key.0 == user_id
@@ -225,7 +281,7 @@ fn only_own_marks(before: State, after: State, user_id: Str) -> Bool {
 
 // A copy starts out waiting, with that day's date and no deadline. Only a pickup clears one.
 fn deadlines_are_fair(before: State, after: State, accounts: Members, now: Moment) -> Bool {
-  after.pulls.all_changes(before.pulls, (key, old_pull, new_pull) => {
+  all_pull_changes(before, after, (key, old_pull, new_pull) => {
     pull = new_pull else return true
     was = old_pull
       else return pull.set_aside_at == now and pull.picked_up_at is none and pull.deadline is none
@@ -260,23 +316,35 @@ fn pulls_were_lacked(before: State, after: State) -> Bool {
   })
 }
 
-// Once a reader is given an issue, nobody with an earlier ticket still lacks it.
+// Once a reader is given an issue, nobody with an earlier ticket still lacks it. A corrected copy
+// goes by the ticket that it was set aside for.
 fn nobody_is_skipped(before: State, after: State) -> Bool {
-  after.pulls.all_changes(before.pulls, (key, was, _) => {
-    if was is not none { return true }
+  after.pulls.all_changes(before.pulls, (key, was, new_pull) => {
+    (none, some(pull)) = (was, new_pull) else return true
     (reader_id, series_id, issue) = key
-    served = after.orders.get((series_id, reader_id)) else return false
+    served = if is_corrected(before, after, pull.delivery_id) {
+      after.ticket_for(key, pull)
+    } else {
+      after.orders.get((series_id, reader_id))?.ticket else return false
+    }
+
     after.orders.all().under(series_id).to_list().all(((other, order)) => {
-      order.ticket >= served.ticket or not after.lacks(other.1, series_id, issue)
+      order.ticket >= served or not after.lacks(other.1, series_id, issue)
     })
   })
 }
 
-// A delivery's shelf share starts out when it's entered, and grows by releases.
+// A delivery's shelf share starts out when it's entered or corrected, and grows by releases.
 fn shelf_comes_last(before: State, after: State) -> Bool {
   after.deliveries.all_changes(before.deliveries, (_, was, delivery) => {
     now = delivery else return true
-    now.for_shelf() <= (was?.for_shelf() else 0) or after.nobody_lacks(now.series_id, now.issue)
+    shelved = if was is some(earlier) and earlier.issue == now.issue {
+      earlier.for_shelf()
+    } else {
+      0
+    }
+
+    now.for_shelf() <= shelved or after.nobody_lacks(now.series_id, now.issue)
   })
 }
 
@@ -284,8 +352,12 @@ fn State.nobody_lacks(self, series_id: Str, issue: Int) -> Bool {
   @orders.all().under(series_id).keys().all(key => not @lacks(key.1, series_id, issue))
 }
 
+fn releases_are_kept(before: State, after: State) -> Bool {
+  all_release_changes(before, after, (_, was, _) => was is none)
+}
+
 fn releases_have_grounds(before: State, after: State, accounts: Members, now: Moment) -> Bool {
-  after.releases.all_changes(before.releases, (key, _, _) => {
+  all_release_changes(before, after, (key, _, _) => {
     pull = before.pulls.get(key) else return false
     pull.picked_up_at is none
       and (pull.is_unwanted
@@ -297,7 +369,7 @@ fn releases_have_grounds(before: State, after: State, accounts: Members, now: Mo
 // It leaves its folder, and turns up where the record says. The rules for any new copy then see
 // that its holder lacked it, and was next in line.
 fn released_copies_move(before: State, after: State) -> Bool {
-  after.releases.all_changes(before.releases, (key, _, new_release) => {
+  all_release_changes(before, after, (key, _, new_release) => {
     Release { delivery_id, to, .. } = new_release else return false
     if before.pulls.get(key)?.delivery_id != delivery_id or after.pulls.has(key) { return false }
     reader_id = to else return after.nobody_lacks(key.1, key.2)
@@ -313,7 +385,7 @@ fn is_released(before: State, after: State, key: PullKey) -> Bool {
 // Unless it's released, a copy only leaves a folder if its delivery is undone, or has its count
 // lowered until none is for the shelf. It never does once it's been picked up.
 fn pulls_are_kept(before: State, after: State) -> Bool {
-  after.pulls.all_changes(before.pulls, (key, was, pull) => {
+  all_pull_changes(before, after, (key, was, pull) => {
     if pull is not none or is_released(before, after, key) { return true }
     Pull { delivery_id, picked_up_at, .. } = was else return true
     if picked_up_at is not none { return false }
@@ -325,7 +397,7 @@ fn pulls_are_kept(before: State, after: State) -> Bool {
 }
 
 fn tickets_are_kept(before: State, after: State) -> Bool {
-  after.pulls.all_changes(before.pulls, (key, old_pull, new_pull) => match (old_pull, new_pull) {
+  all_pull_changes(before, after, (key, old_pull, new_pull) => match (old_pull, new_pull) {
     (_, none) => true
     (none, some(pull)) => pull.ticket == before.orders.get((key.1, key.0))?.ticket
     (some(was), some(pull)) => pull.ticket == was.ticket
@@ -334,7 +406,7 @@ fn tickets_are_kept(before: State, after: State) -> Bool {
 
 // Whoever keeps a copy from a delivery is known not to have stood behind anyone who loses theirs.
 fn last_lose_first(before: State, after: State) -> Bool {
-  after.pulls.all_changes(before.pulls, (key, was, pull) => {
+  all_pull_changes(before, after, (key, was, pull) => {
     if pull is not none or is_released(before, after, key) { return true }
     lost = was else return true
     after.pulls.all_with_key(it => it.delivery, lost.delivery_id).values().all(kept => {
@@ -347,6 +419,11 @@ fn last_lose_first(before: State, after: State) -> Bool {
 fn deliveries_are_kept(before: State, after: State) -> Bool {
   after.deliveries.all_changes(before.deliveries, (_, old_delivery, new_delivery) => {
     (some(was), some(delivery)) = (old_delivery, new_delivery) else return true
+    if delivery.issue != was.issue {
+      return delivery.first_issue() == was.first_issue()
+        and delivery == Delivery { ..was, issue: delivery.issue, correction: delivery.correction }
+    }
+
     if delivery.released_to_shelf > was.released_to_shelf {
       return delivery.given_out() == was.given_out()
         and delivery == Delivery {
@@ -401,7 +478,10 @@ fn pulls_have_deliveries(before: State, after: State) -> Bool {
     and after.deliveries.all_changes(before.deliveries, (id, was, delivery) => {
       was is none
         or (was?.series_id == delivery?.series_id and was?.issue == delivery?.issue)
-        or after.pulls.count_by(it => it.delivery, id) == 0
+        or after.pulls
+          .all_with_key(it => it.delivery, id)
+          .keys()
+          .all(key => { delivery?.series_id == key.1 and delivery?.issue == key.2 })
     })
 }
 
@@ -415,6 +495,9 @@ fn releases_have_deliveries(before: State, after: State) -> Bool {
     and after.deliveries.all_changes(before.deliveries, (id, was, delivery) => {
       was is none
         or (was?.series_id == delivery?.series_id and was?.issue == delivery?.issue)
-        or after.releases.count_by(it => it.delivery, id) == 0
+        or after.releases
+          .all_with_key(it => it.delivery, id)
+          .keys()
+          .all(key => { delivery?.series_id == key.1 and delivery?.issue == key.2 })
     })
 }

@@ -1,5 +1,6 @@
 // What the server saves. rules.stet says how it may change, and access.stet who may see it.
 part access
+part correcting
 part handing_over
 part lowering
 part ordering
@@ -64,6 +65,9 @@ pub OrderIndexes is store.Indexes<OrderKey, Order> {
   fn add_keys(edit self, key: OrderKey, _order: Order) { @reader.add(key.1) }
 }
 
+// The latest correction of a delivery's number. Its id sorts among the deliveries' ids by age.
+pub data Correction { id: Text, first_issue: IssueNumber }
+
 // Copies of one issue that arrived together. `pulled` of them are in folders, or were picked up.
 pub data Delivery {
   series_id: Text,
@@ -75,9 +79,13 @@ pub data Delivery {
   received_at: Moment,
   first_entered_as: Quantity? = none,  // once `copies` has been lowered
   released_to_shelf: Int = 0,
+  correction: Correction? = none,
 } where 0 <= pulled <= copies and 0 <= released_to_shelf <= copies - pulled
 
 pub fn Delivery.for_shelf(self) -> Int { @copies - @pulled }
+
+// The number that was first entered.
+pub fn Delivery.first_issue(self) -> IssueNumber { @correction?.first_issue else @issue }
 
 // The copies that the delivery put into folders, wherever they are now.
 pub fn Delivery.given_out(self) -> Int { @pulled + @released_to_shelf }
@@ -115,8 +123,8 @@ pub PullIndexes is store.Indexes<PullKey, Pull> {
   }
 }
 
-// A copy that a clerk took out of a folder, under the key that it had there. It stays on record, so
-// that the old holder isn't given that issue again.
+// A copy that a clerk took out of a folder, under the key that it would have there. It stays on
+// record, so that the old holder isn't given that issue again.
 pub data Release {
   id: Text,  // shared by the copies that left together. It sorts among the deliveries' ids by age.
   delivery_id: Text,

@@ -318,7 +318,7 @@ test "a new delivery comes after its issue's others" {
     == "a new delivery comes after its issue's others"
 }
 
-test "a delivery only changes by having its count lowered, or copies released" {
+test "a delivery only changes by a lowering, a release or a correction" {
   expect broken_in(well_stocked_shop(), "sam", shop => {
     _ = shop.deliveries.update("second", delivery => {
       if each(true, false) {
@@ -327,7 +327,7 @@ test "a delivery only changes by having its count lowered, or copies released" {
       }
 
       match each(0..6) {
-        0 => delivery.issue = 3
+        0 => delivery.issue = 0  // which nobody lacks, but the first number isn't kept
         1 => delivery.series_id = "moth"
         2 => delivery.source = :shelf
         3 => delivery.copies = 6
@@ -335,7 +335,7 @@ test "a delivery only changes by having its count lowered, or copies released" {
         else => delivery.clerk_id = "ann"
       }
     })
-  }) == "a delivery only changes by having its count lowered, or copies released"
+  }) == "a delivery only changes by a lowering, a release or a correction"
 }
 
 test "a series with followers or deliveries is in the catalog" {
@@ -491,5 +491,93 @@ test "a copy that was released to the shelf stays in its delivery's count" {
     _ = shop.deliveries.update("first", delivery => {
       delivery = Delivery { ..delivery, copies: 1, released_to_shelf: 0, first_entered_as: 3 }
     })
-  }) == "a delivery only changes by having its count lowered, or copies released"
+  }) == "a delivery only changes by a lowering, a release or a correction"
+}
+
+// ## Corrections
+
+// Corrects Ann's #1, whether or not it may have that number.
+fn force_correction(edit shop: State, issue: IssueNumber = 5) {
+  shop.renumber("first", issue, "third")
+}
+
+test "only a clerk corrects a number, and the delivery keeps the rest" {
+  expect broken_by("sam", shop => force_correction(edit shop)) is none
+  expect broken_by("ann", shop => force_correction(edit shop)) == "only a clerk can handle copies"
+  expect broken_by("sam", shop => {
+    force_correction(edit shop)
+    _ = shop.deliveries.update("first", delivery => match each(0..4) {
+      0 => delivery.correction = Correction { id: "third", first_issue: 2 }
+      1 => delivery.source = :shelf
+      2 => delivery.received_at = Moment.epoch() + day
+      else => delivery.clerk_id = "ann"
+    })
+  }) == "a delivery only changes by a lowering, a release or a correction"
+}
+
+test "a correction changes nothing about a copy but its number" {
+  rule = "a correction changes nothing about a copy but its number"
+  expect broken_in(shop_with_unwanted_copy(), "sam", shop => {
+    force_correction(edit shop)
+    key: PullKey = ("ann", "ferry", 5)
+    pull = shop.pulls.get(key) else panic("it was just corrected")
+    match each(0..6) {
+      0 => shop.pulls.remove(key)
+      1 => shop.pulls.put(("bo", "ferry", 5), pull)
+      2 => {
+        shop.pulls.remove(key)
+        shop.pulls.put(("bo", "ferry", 5), pull)
+      }
+      3 => shop.pulls.put(key, Pull { ..pull, is_unwanted: false })
+      4 => shop.pulls.put(key, Pull { ..pull, deadline: Moment.epoch() })
+      else => shop.pulls.put(key, Pull { ..pull, picked_up_at: Moment.epoch() })
+    }
+  }) == rule
+
+  var released = shop_with_unwanted_copy()
+  force_release(edit released, "bo")
+  expect broken_in(released, "sam", shop => force_correction(edit shop)) is none
+  expect broken_in(released, "sam", shop => {
+    force_correction(edit shop)
+    if each(true, false) {
+      shop.releases.remove(("ann", "ferry", 5))
+    } else {
+      _ = shop.releases.update(("ann", "ferry", 5), release => { release.to = none })
+    }
+  }) == rule
+
+  // Ann passed on this delivery's copy, and has #5 from another.
+  force_delivery(edit released, "second", 5, 1, ["ann"])
+  expect broken_in(released, "sam", shop => force_correction(edit shop)) == rule
+}
+
+test "a correction leaves no copy or release under the old number" {
+  var before = shop_with_unwanted_copy()
+  force_release(edit before, "bo")
+  before.drop_order(tx_for("ann"), "ferry")
+  expect broken_in(before, "sam", shop => {
+    force_correction(edit shop)
+    shop.pulls.remove(("bo", "ferry", 5))
+    for (key, pull) in before.pulls.all().to_list() { shop.pulls.put(key, pull) }
+  }) == "a copy comes from a delivery of its own series and issue"
+
+  expect broken_in(before, "sam", shop => {
+    force_correction(edit shop)
+    shop.releases.remove(("ann", "ferry", 5))
+    for (key, release) in before.releases.all().to_list() { shop.releases.put(key, release) }
+  }) == "a released copy still belongs to its delivery"
+}
+
+test "the rules on who gets a copy hold for a correction" {
+  expect broken_by("sam", shop => force_correction(edit shop, issue: 0))
+    == "a copy only goes to a follower who lacks it"
+
+  var before = sample_shop()
+  force_delivery(edit before, "second", 1, 1, ["bo"])
+  expect broken_in(before, "sam", shop => shop.renumber("second", 5, "third"))
+    == "the longest-standing followers come first"
+
+  force_delivery(edit before, "spare", 0, 1, [])
+  expect broken_in(before, "sam", shop => shop.renumber("spare", 5, "third"))
+    == "followers come before the shelf"
 }
