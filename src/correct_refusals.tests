@@ -1,0 +1,139 @@
+// A correction can't move a copy, so it's refused where that would break a rule on who gets one.
+import calls { Seen }
+import server/scenarios { TestClient }
+import ../share/comics { IssueNumber }
+import ./deliveries { Numbering }
+import ./demand
+import ./main { play }
+import ./shop {
+  correct, deliver, drop_series, follow, follower, lowering, open_shop, pass_on, picking_up_all,
+  run_of, slip_of, three_followers, waiting_for,
+}
+import ./orders
+import ./releases
+
+with scenarios
+
+// Why a delivery's first correction is refused. The question and the save have to agree.
+fn refusal(clerk: TestClient, id: Str, to: IssueNumber) -> Text {
+  (slip, needs) = (clerk.send(Server.deliveries.slip(id)), clerk.send(Server.demand.needs()))
+  seen = Seen.of(Numbering { issue: slip.arrival.issue, correction_id: none })
+  _ = clerk.send(Server.deliveries.correcting(id, to)) catch asking {
+    expect clerk.send(Server.deliveries.correct(id, seen, to)) fails e
+      and e.message == asking.message
+    expect clerk.send(Server.deliveries.slip(id)) == slip
+    expect clerk.send(Server.demand.needs()) == needs
+    return asking.message
+  }
+
+  "It isn't refused."
+}
+
+test "a correction gives nobody an issue twice, even if either copy was passed on" {
+  play(() => {
+    (clerk, ferry) = open_shop()
+    ann = follower("ann", ferry)
+    (_, id) = (deliver(clerk, ferry, 2, 1), deliver(clerk, ferry, 12, 1))
+    for issue in [2, 12] {
+      if each(true, false) { _ = pass_on(clerk, ann, issue) }
+    }
+
+    if each(true, false) { clerk.send(picking_up_all(ann)) }
+    expect refusal(clerk, id, 2)
+      == "It can't be corrected to #2, since ann (no. 3) has already been given that issue by another delivery."
+  })
+}
+
+test "a correction gives nobody an issue that they haven't ordered" {
+  play(() => {
+    (clerk, ferry) = open_shop()
+    _ = (follower("ann", ferry), follower("bo", ferry, first: 10, last: 20))
+    id = deliver(clerk, ferry, 12, 2)
+    expect refusal(clerk, id, each(9, 21))
+      .ends_with("since bo (no. 4) has a copy, but no order for that issue.")
+    correct(clerk, id, each(10, 20))
+  })
+}
+
+test "a correction waits until a holder takes back crossing the issue off" {
+  play(() => {
+    (clerk, ferry) = open_shop()
+    ann = follower("ann", ferry)
+    id = deliver(clerk, ferry, 12, 1)
+    ann.send(Server.orders.mark_found(ferry, 2))
+    expect refusal(clerk, id, 2)
+      .ends_with("ann (no. 3) has a copy, but has crossed that issue off.")
+    ann.send(Server.orders.unmark_found(ferry, 2))
+    correct(clerk, id, 2)
+    expect waiting_for(ann) == ["Night Ferry #2"]
+  })
+}
+
+test "a correction waits until a longer-standing follower has the issue too" {
+  play(() => {
+    (clerk, ferry) = open_shop()
+    (ann, bo) = (follower("ann", ferry, last: 5), follower("bo", ferry))
+    id = deliver(clerk, ferry, 12, 1)
+    expect refusal(clerk, id, 2)
+      .ends_with("ann (no. 3) would lack that issue while a newer follower has it.")
+    _ = deliver(clerk, ferry, 2, 1)
+    correct(clerk, id, 2)
+    for reader in [ann, bo] { expect waiting_for(reader) == ["Night Ferry #2"] }
+  })
+}
+
+test "a holder keeps the place that they had when the copy was set aside" {
+  play(() => {
+    (clerk, ferry) = open_shop()
+    (ann, _, _) = three_followers(ferry)
+    id = deliver(clerk, ferry, 12, 1)
+    drop_series(ann, ferry)
+    follow(ann, ferry)
+    correct(clerk, id, 2)
+    expect waiting_for(ann) == ["Night Ferry #2"]
+  })
+}
+
+test "a correction puts no copy on the shelf while a follower lacks it" {
+  play(() => {
+    (clerk, ferry) = open_shop()
+    (_, bo) = (follower("ann", ferry), follower("bo", ferry, last: 5))
+    id = deliver(clerk, ferry, 12, 3)
+    expect refusal(clerk, id, 2)
+      .ends_with("bo (no. 4) would lack that issue while a copy goes to the shelf.")
+
+    // The shelf's share can be entered again under the right number.
+    clerk.send(lowering(id, 3, 1))
+    correct(clerk, id, 2)
+    expect slip_of(clerk, deliver(clerk, ferry, 2, 2)) == "2: folders [bo], shelf 1"
+    expect waiting_for(bo) == ["Night Ferry #2"]
+  })
+}
+
+// Ann already had #2, which is why she didn't want this copy.
+test "a release follows its delivery's number" {
+  play(() => {
+    (clerk, ferry) = open_shop()
+    (ann, bo, cy) = three_followers(ferry)
+    ann.send(Server.orders.mark_found(ferry, 2))
+    id = deliver(clerk, ferry, 12, 2)
+    (to_cy, to_shelf) = (pass_on(clerk, ann, 12), pass_on(clerk, bo, 12))
+    releases = clerk.send(Server.deliveries.slip(id)).releases
+
+    correct(clerk, id, 2)
+    for reader in [ann, bo] {
+      expect run_of(reader, ferry) == "1-1 missing, 2-2 passed_on, 3-3 to_come"
+    }
+
+    expect waiting_for(cy) == ["Night Ferry #2"]
+    expect clerk.send(Server.deliveries.slip(id)).releases == releases
+    for release in [to_cy, to_shelf] {
+      expect clerk.send(Server.releases.receipt(release)).routings.map(it => it.comic)
+        == ["Night Ferry #2"]
+    }
+
+    expect clerk.send(Server.deliveries.undo(id, [])) fails e and e.message.contains("released")
+    expect slip_of(clerk, deliver(clerk, ferry, 2, 1)) == "1: folders [], shelf 1"
+    expect slip_of(clerk, deliver(clerk, ferry, 12, 3)) == "3: folders [ann bo cy], shelf 0"
+  })
+}
