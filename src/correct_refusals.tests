@@ -6,8 +6,8 @@ import ./deliveries { Numbering }
 import ./demand
 import ./main { play }
 import ./shop {
-  correct, deliver, drop_series, follow, follower, lowering, open_shop, pass_on, picking_up_all,
-  run_of, slip_of, three_followers, waiting_for,
+  correct, deliver, drop_series, folder_id, follow, follower, lowering, open_shop, pass_on,
+  picking_up_all, run_of, slip_of, three_followers, waiting_for,
 }
 import ./orders
 import ./releases
@@ -135,5 +135,84 @@ test "a release follows its delivery's number" {
     expect clerk.send(Server.deliveries.undo(id, [])) fails e and e.message.contains("released")
     expect slip_of(clerk, deliver(clerk, ferry, 2, 1)) == "1: folders [], shelf 1"
     expect slip_of(clerk, deliver(clerk, ferry, 12, 3)) == "3: folders [ann bo cy], shelf 0"
+  })
+}
+
+// ## A newer follower is never left served ahead of an older one
+
+test "a correction is refused if the real issue has since passed over one of its readers" {
+  play(() => {
+    (clerk, ferry) = open_shop()
+    (ann, _, _) = three_followers(ferry)
+    id = deliver(clerk, ferry, 12, 1)
+    real = deliver(clerk, ferry, 12, 1)
+    expect refusal(clerk, id, 2)
+      .ends_with("ann (no. 3) would lack #12, which has since gone to a newer follower.")
+
+    clerk.send(Server.deliveries.undo(real, []))
+    correct(clerk, id, 2)
+    _ = deliver(clerk, ferry, 12, 1)
+    expect waiting_for(ann) == ["Night Ferry #2", "Night Ferry #12"]
+  })
+}
+
+test "a correction goes ahead if the real issue has only gone to the shelf" {
+  play(() => {
+    (clerk, ferry) = open_shop()
+    _ = three_followers(ferry)
+    id = deliver(clerk, ferry, 12, 3)
+    _ = deliver(clerk, ferry, 12, 4)
+    correct(clerk, id, 2)
+    expect clerk.send(Server.demand.needs()).gaps.map(it => (it.first, it.last, it.shelved))
+      == [(1, 1, 0), (3, 11, 0), (12, 12, 4)]
+  })
+}
+
+// Ann only lacks #12 once Bo has it.
+test "a newer follower's earlier copy only stands in the way if it has been released since" {
+  play(() => {
+    (clerk, ferry) = open_shop()
+    (ann, bo, _) = three_followers(ferry)
+    ann.send(Server.orders.mark_found(ferry, 12))
+    _ = deliver(clerk, ferry, 12, 1)
+    ann.send(Server.orders.unmark_found(ferry, 12))
+    id = deliver(clerk, ferry, 12, 1)
+    if each(true, false) { return correct(clerk, id, 2) }
+
+    _ = pass_on(clerk, bo, 12)
+    expect refusal(clerk, id, 2).contains("ann (no. 3) would lack #12")
+  })
+}
+
+test "a delivery can't be taken back from a follower whom a later correction counted on" {
+  play(() => {
+    (clerk, ferry) = open_shop()
+    (ann, _) = (follower("ann", ferry, last: 5), follower("bo", ferry))
+    (id, newest) = (deliver(clerk, ferry, 12, 1), deliver(clerk, ferry, 2, 1))
+    correct(clerk, id, 2)
+    expect clerk.send(Server.deliveries.undo(id, [])) fails e
+      and e.message.contains("come in again")
+    expect clerk.send(Server.deliveries.undo(newest, [])) fails e
+      and e.message.contains("a newer follower has this issue")
+
+    drop_series(ann, ferry)
+    clerk.send(Server.deliveries.undo(newest, [folder_id(ann)]))
+  })
+}
+
+// Cy crosses #2 off, so that the real one goes to the others.
+test "a count can be lowered as far as the follower whom a later correction served" {
+  play(() => {
+    (clerk, ferry) = open_shop()
+    _ = (follower("ann", ferry, last: 5), follower("bo", ferry, last: 5))
+    (cy, _) = (follower("cy", ferry), follower("di", ferry, last: 5))
+    cy.send(Server.orders.mark_found(ferry, 2))
+    (id, newest) = (deliver(clerk, ferry, 12, 1), deliver(clerk, ferry, 2, 3))
+    cy.send(Server.orders.unmark_found(ferry, 2))
+    correct(clerk, id, 2)
+    expect clerk.send(lowering(newest, 3, 1)) fails e
+      and e.message.contains("a newer follower has this issue")
+    clerk.send(lowering(newest, 3, 2))
+    expect slip_of(clerk, newest) == "2 of 3: folders [ann bo], shelf 0"
   })
 }

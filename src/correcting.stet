@@ -1,20 +1,13 @@
 // How a clerk mends a delivery that was entered under the wrong issue number.
 part of state
 
-// The readers who have one of the delivery's copies, or have passed one on.
-fn State.recipients(self, id: Str) -> List<Text> {
-  keys = @pulls.all_with_key(it => it.delivery, id).keys()
+// The delivery's copies that readers have, and those that they've passed on.
+fn State.given_by(self, id: Str) -> List<PullKey> {
+  @pulls.all_with_key(it => it.delivery, id).keys()
     + @releases.all_with_key(it => it.delivery, id).keys()
-  keys.map(key => key.0)
 }
 
 fn State.was_given(self, key: PullKey) -> Bool { @pulls.has(key) or @releases.has(key) }
-
-// Where a copy's reader stood in line when it was set aside. If that wasn't saved, today's order is
-// no further forward, and with no order either, they may have been behind anyone.
-fn State.ticket_for(self, key: PullKey, pull: Pull) -> Int {
-  pull.ticket else @orders.get((key.1, key.0))?.ticket else Int.max_value()
-}
 
 // Fails with the reason if the delivery can't be corrected to this issue. Its copies can't move, so
 // they have to be where the shop's rules would let copies of that issue go.
@@ -24,8 +17,8 @@ pub fn State.check_correction(self, clerk: Staff, id: Str, issue: IssueNumber) {
     fail calls.invalid("This delivery is already of #{issue}. Enter a different number.")
   }
 
-  (series_id, recipients) = (delivery.series_id, @recipients(id))
-  for reader_id in recipients {
+  (series_id, given) = (delivery.series_id, @given_by(id))
+  for (reader_id, _, _) in given {
     if @was_given((reader_id, series_id, issue)) {
       fail @clash(issue, reader_id, "has already been given that issue by another delivery")
     }
@@ -42,7 +35,7 @@ pub fn State.check_correction(self, clerk: Staff, id: Str, issue: IssueNumber) {
     }
   }
 
-  served = Set.of(recipients)
+  served = Set.of(given.map(key => key.0))
   if @line_for(series_id, issue).first_where(((key, _)) => not served.has(key.1)) is some(next) {
     ((_, next_id), order) = next
     if copies.any(((key, pull)) => order.ticket < @ticket_for(key, pull)) {
@@ -52,6 +45,11 @@ pub fn State.check_correction(self, clerk: Staff, id: Str, issue: IssueNumber) {
     if delivery.for_shelf() > 0 {
       fail @clash(issue, next_id, "would lack that issue while a copy goes to the shelf")
     }
+  }
+
+  if @passed_over(id, given) is some(reader_id) {
+    reason = "would lack #{delivery.issue}, which has since gone to a newer follower"
+    fail @clash(issue, reader_id, reason)
   }
 }
 

@@ -34,7 +34,14 @@ pub fn State.copies_beyond(self, clerk: Staff, id: Str, copies: Quantity) -> Lis
     )
   }
 
-  lost.map(((key, _)) => key)
+  keys = lost.map(((key, _)) => key)
+  if @passed_over(id, keys) is not none {
+    fail calls.invalid(
+      "The count can't go down to {copies}, since a newer follower has this issue from a delivery that was corrected to it."
+    )
+  }
+
+  keys
 }
 
 fn too_low(delivery: Delivery, reason: Str) -> calls.CallError {

@@ -137,7 +137,13 @@ pub State is saved_state.Stored {
     )
     proved require kept_undo
 
-    // That goes by ids. The store says that they sort by age, which a proof doesn't know.
+    kept_seniority = tx.keeps_rule(
+      "nobody loses an issue that a newer follower has been given since",
+      nobody_is_passed_over(before, after),
+    )
+    proved require kept_seniority
+
+    // Those go by ids. The store says that they sort by age, which a proof doesn't know.
     is_newest = deliveries.all_changes(before.deliveries, (id, was, now) => {
       if was is none and now is some(delivery) {
         not after.has_come_in_again(id, delivery)
@@ -450,6 +456,18 @@ fn newest_is_taken_back_first(before: State, after: State) -> Bool {
     earlier = was else return true
     delivery?.given_out() == earlier.given_out() or not before.has_come_in_again(id, earlier)
   })
+}
+
+// This covers an undo, a lowering and a correction's old number.
+fn nobody_is_passed_over(before: State, after: State) -> Bool {
+  after.pulls.all_changes(before.pulls, (key, was, _) => {
+    id = was?.delivery_id else return true
+    after.was_given(key) or before.passed_over(id, [key]) is none
+  })
+    and after.releases.all_changes(before.releases, (key, was, _) => {
+      id = was?.delivery_id else return true
+      after.was_given(key) or before.passed_over(id, [key]) is none
+    })
 }
 
 // A reference can be broken from either end, so this and the next look at both.

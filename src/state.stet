@@ -4,6 +4,7 @@ part correcting
 part handing_over
 part lowering
 part ordering
+part passing_over
 part releasing
 part rules
 part setting_aside
@@ -86,6 +87,9 @@ pub fn Delivery.for_shelf(self) -> Int { @copies - @pulled }
 
 // The number that was first entered.
 pub fn Delivery.first_issue(self) -> IssueNumber { @correction?.first_issue else @issue }
+
+// Since when the delivery with this id has had its present number, as an id.
+fn Delivery.numbered_since(self, id: Text) -> Text { @correction?.id else id }
 
 // The copies that the delivery put into folders, wherever they are now.
 pub fn Delivery.given_out(self) -> Int { @pulled + @released_to_shelf }

@@ -581,3 +581,26 @@ test "the rules on who gets a copy hold for a correction" {
   expect broken_in(before, "sam", shop => shop.renumber("spare", 5, "third"))
     == "followers come before the shelf"
 }
+
+test "nobody loses an issue that a newer follower has been given since" {
+  rule = "nobody loses an issue that a newer follower has been given since"
+  var before = shop_with_unwanted_copy()
+  if each(true, false) { force_release(edit before, "bo") }
+  force_delivery(edit before, "second", 1, 1, ["cy"])
+  expect broken_in(before, "sam", shop => force_correction(edit shop)) == rule
+
+  // Bo's copy came before Ann's, but it only became #1 afterward.
+  before = sample_shop()
+  force_delivery(edit before, "earlier", 7, 1, ["bo"])
+  before.renumber("earlier", 1, "second")
+  expect broken_in(before, "sam", force_undo) == rule
+}
+
+test "a copy with no saved ticket goes by today's order, or else as the last in line" {
+  var shop = sample_shop()
+  pull = Pull { delivery_id: "first", set_aside_at: Moment.epoch() }
+  expect shop.ticket_for(("bo", "ferry", 1), Pull { ..pull, ticket: 1 }) == 1
+  expect shop.ticket_for(("bo", "ferry", 1), pull) == 2
+  shop.drop_order(tx_for("bo"), "ferry")
+  expect shop.ticket_for(("bo", "ferry", 1), pull) > shop.last_ticket
+}

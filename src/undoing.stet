@@ -25,6 +25,10 @@ pub fn State.undo_refusal(self, clerk: Staff, id: Str) -> Str? {
     return "This issue has come in again since. To undo this delivery, undo the later one first."
   }
 
+  if @passed_over(id, @pulls.all_with_key(it => it.delivery, id).keys()) is not none {
+    return "This delivery can't be undone, since a newer follower has this issue from a delivery that was corrected to it."
+  }
+
   none
 }
 
