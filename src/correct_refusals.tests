@@ -1,7 +1,7 @@
 // A correction can't move a copy, so it's refused where that would break a rule on who gets one.
-import calls { Seen }
+import calls { Edit, Seen }
 import server/scenarios { TestClient }
-import ../share/comics { IssueNumber }
+import ../share/comics { IssueNumber, Span }
 import ./deliveries { Numbering }
 import ./demand
 import ./main { play }
@@ -47,11 +47,36 @@ test "a correction gives nobody an issue twice, even if either copy was passed o
 test "a correction gives nobody an issue that they haven't ordered" {
   play(() => {
     (clerk, ferry) = open_shop()
-    _ = (follower("ann", ferry), follower("bo", ferry, first: 10, last: 20))
+    (_, bo) = (follower("ann", ferry), follower("bo", ferry, first: 10, last: 20))
     id = deliver(clerk, ferry, 12, 2)
+    if each(true, false) { drop_series(bo, ferry) }
     expect refusal(clerk, id, each(9, 21))
       .ends_with("since bo (no. 4) has a copy, but no order for that issue.")
     correct(clerk, id, each(10, 20))
+  })
+}
+
+test "a reader who has dropped the series keeps their copy, under the right number" {
+  play(() => {
+    (clerk, ferry) = open_shop()
+    (ann, bo, cy) = three_followers(ferry)
+    id = deliver(clerk, ferry, 12, 2)
+    _ = pass_on(clerk, bo, 12)
+    for leaver in [ann, bo, cy] { drop_series(leaver, ferry) }
+    correct(clerk, id, 2)
+    expect [ann, bo, cy].map(reader => run_of(reader, ferry)).join("; ")
+      == "2-2 waiting; 2-2 passed_on; 2-2 waiting"
+  })
+}
+
+test "a correction goes ahead once the holder has ordered that issue" {
+  play(() => {
+    (clerk, ferry) = open_shop()
+    ann = follower("ann", ferry, first: 10)
+    id = deliver(clerk, ferry, 12, 1)
+    _ = ann.send(Server.orders.change(ferry, Edit.of(Span { first: 10 }, Span { first: 2 })))
+    correct(clerk, id, 2)
+    expect waiting_for(ann) == ["Night Ferry #2"]
   })
 }
 

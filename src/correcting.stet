@@ -25,12 +25,13 @@ pub fn State.check_correction(self, clerk: Staff, id: Str, issue: IssueNumber) {
   }
 
   copies = @pulls.all_with_key(it => it.delivery, id).to_list()
-  for ((reader_id, _, _), _) in copies {
+  for ((reader_id, _, _), pull) in copies {
     if @finds.has((reader_id, series_id, issue)) {
       fail @clash(issue, reader_id, "has a copy, but has crossed that issue off")
     }
 
-    if not @lacks(reader_id, series_id, issue) {
+    // A reader keeps what's set aside, so it's enough if they had ordered this issue then.
+    if not pull.was_ordered_with(issue) and not @lacks(reader_id, series_id, issue) {
       fail @clash(issue, reader_id, "has a copy, but no order for that issue")
     }
   }

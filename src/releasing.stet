@@ -143,10 +143,12 @@ fn State.pass_on(edit self, key: PullKey, release: Release) {
 
   @pulls.remove(key)
   if release.to is some(reader_id) {
+    order = @orders.get((series_id, reader_id))
     @pulls.insert((reader_id, series_id, issue), Pull {
       delivery_id: release.delivery_id,
       set_aside_at: release.released_at,
-      ticket: @orders.get((series_id, reader_id))?.ticket,
+      ticket: order?.ticket,
+      ordered: order?.span,
     })
   } else {
     @deliveries.put(release.delivery_id, Delivery {

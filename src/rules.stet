@@ -115,8 +115,10 @@ pub State is saved_state.Stored {
     kept_pulls = tx.keeps_rule("a reader keeps what's set aside", pulls_are_kept(before, after))
     proved require kept_pulls
 
-    kept_tickets =
-      tx.keeps_rule("a copy remembers its reader's place in line", tickets_are_kept(before, after))
+    kept_tickets = tx.keeps_rule(
+      "a copy remembers its reader's order and place in line",
+      tickets_are_kept(before, after),
+    )
     proved require kept_tickets
 
     kept_front = tx.keeps_rule(
@@ -315,10 +317,16 @@ fn line_is_kept(before: State, after: State) -> Bool {
 }
 
 // A folder has room for one copy of each issue, so a second could only replace the first. That
-// would change its delivery, which counts here as a new copy.
+// would change its delivery, which counts here as a new copy. So does a copy whose number is
+// corrected, but it may go by the order that it was set aside for.
 fn pulls_were_lacked(before: State, after: State) -> Bool {
-  after.pulls.all_changes(before.pulls, (key, was, pull) => {
-    pull is none or was?.delivery_id == pull?.delivery_id or before.lacks(key.0, key.1, key.2)
+  after.pulls.all_changes(before.pulls, (key, was, new_pull) => {
+    pull = new_pull else return true
+    if was?.delivery_id == pull.delivery_id or before.lacks(key.0, key.1, key.2) { return true }
+    is_corrected(before, after, pull.delivery_id)
+      and pull.was_ordered_with(key.2)
+      and not before.was_given(key)
+      and not before.finds.has(key)
   })
 }
 
@@ -405,8 +413,11 @@ fn pulls_are_kept(before: State, after: State) -> Bool {
 fn tickets_are_kept(before: State, after: State) -> Bool {
   all_pull_changes(before, after, (key, old_pull, new_pull) => match (old_pull, new_pull) {
     (_, none) => true
-    (none, some(pull)) => pull.ticket == before.orders.get((key.1, key.0))?.ticket
-    (some(was), some(pull)) => pull.ticket == was.ticket
+    (none, some(pull)) => {
+      order = before.orders.get((key.1, key.0))
+      pull.ticket == order?.ticket and pull.ordered == order?.span
+    }
+    (some(was), some(pull)) => pull.ticket == was.ticket and pull.ordered == was.ordered
   })
 }
 

@@ -124,7 +124,9 @@ fn State.set_aside(edit self, series_id: Str, issue: Int, copies: Quantity, pull
     invariant every key: PullKey {
       @pulls.row(key) == (old @pulls).row(key)
         or ((old @pulls).row(key) is none
-          and @pulls.row(key) == Pull { ..pull, ticket: @order_of(key.0, series_id)?.ticket }
+          and @order_of(key.0, series_id) is some(served_order)
+          and @pulls.row(key)
+            == Pull { ..pull, ticket: served_order.ticket, ordered: served_order.span }
           and any i in 0..served { key == (line[i].0.1, series_id, issue) })
     }
 
@@ -133,7 +135,12 @@ fn State.set_aside(edit self, series_id: Str, issue: Int, copies: Quantity, pull
     }
 
     ((_, reader_id), order) = line[served]
-    @pulls.insert((reader_id, series_id, issue), Pull { ..pull, ticket: order.ticket })
+    @pulls.insert((reader_id, series_id, issue), Pull {
+      ..pull,
+      ticket: order.ticket,
+      ordered: order.span,
+    })
+
     served += 1
   }
 

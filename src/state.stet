@@ -111,7 +111,10 @@ pub data Pull {
   ticket: Int? = none,  // their order's, at that time. Early versions didn't save it.
   is_unwanted: Bool = false,
   deadline: Moment? = none,  // from a last call
+  ordered: Span? = none,     // what their order covered at that time, if that was saved
 }
+
+fn Pull.was_ordered_with(self, issue: Int) -> Bool { @ordered is some(span) and span.covers(issue) }
 
 pub type PullKey = (Text, Text, Int)  // the reader, the series and the issue
 

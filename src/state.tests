@@ -15,7 +15,6 @@ fn sample_shop() -> State {
 
 // Records a delivery, and gives copies to these readers whether or not it's their turn.
 fn force_delivery(edit shop: State, id: Str, issue: IssueNumber, copies: Quantity, readers: [Str]) {
-  now = Moment.epoch()
   shop.deliveries.put(id, Delivery {
     series_id: "ferry",
     issue,
@@ -23,13 +22,17 @@ fn force_delivery(edit shop: State, id: Str, issue: IssueNumber, copies: Quantit
     source: :shipment,
     pulled: readers.size,
     clerk_id: "sam",
-    received_at: now,
+    received_at: Moment.epoch(),
   })
 
   for reader_id in readers {
-    ticket = shop.orders.get(("ferry", reader_id))?.ticket
-    shop.pulls.put((reader_id, "ferry", issue), Pull { delivery_id: id, set_aside_at: now, ticket })
+    shop.pulls.put((reader_id, "ferry", issue), new_copy(shop, reader_id, id))
   }
+}
+
+fn new_copy(shop: State, reader_id: Str, delivery_id: Str) -> Pull {
+  order = shop.orders.get(("ferry", reader_id))
+  Pull { delivery_id, set_aside_at: Moment.epoch(), ticket: order?.ticket, ordered: order?.span }
 }
 
 // Sam is the clerk.
@@ -303,13 +306,17 @@ test "a delivery's line can't be told unless each of its copies has a ticket" {
   expect shop.back_of_line("second", 1) is none
 }
 
-test "a copy remembers its reader's place in line" {
+test "a copy remembers its reader's order and place in line" {
   expect broken_by("sam", shop => {
     force_delivery(edit shop, "second", 1, 1, ["bo"])
     _ = shop.pulls.update((each("ann", "bo"), "ferry", 1), pull => {
-      pull.ticket = each(none, some(3))
+      if each(true, false) {
+        pull.ticket = each(none, some(3))
+      } else {
+        pull.ordered = each(none, some(Span { first: 0 }))
+      }
     })
-  }) == "a copy remembers its reader's place in line"
+  }) == "a copy remembers its reader's order and place in line"
 }
 
 test "a new delivery comes after its issue's others" {
@@ -373,14 +380,14 @@ test "a copy comes from a delivery of its own series and issue" {
     shop.pulls.put(key, Pull { ..pull, ticket: shop.orders.get((key.1, "ann"))?.ticket })
   }) == rule
 
-  stray = Pull { delivery_id: "nowhere", set_aside_at: Moment.epoch(), ticket: 2 }
+  stray = new_copy(sample_shop(), "bo", "nowhere")
   expect broken_by("sam", shop => shop.pulls.put(("bo", "ferry", 1), stray)) == rule
   expect broken_by("sam", shop => shop.deliveries.remove("first")) == rule
 }
 
 test "every copy is counted once" {
   rule = "every copy is counted once"
-  extra = Pull { delivery_id: "first", set_aside_at: Moment.epoch(), ticket: 2 }
+  extra = new_copy(sample_shop(), "bo", "first")
   expect broken_by("sam", shop => shop.pulls.put(("bo", "ferry", 1), extra)) == rule
 
   // This delivery says that two copies went into folders, and only Bo's did.
@@ -603,4 +610,26 @@ test "a copy with no saved ticket goes by today's order, or else as the last in 
   expect shop.ticket_for(("bo", "ferry", 1), pull) == 2
   shop.drop_order(tx_for("bo"), "ferry")
   expect shop.ticket_for(("bo", "ferry", 1), pull) > shop.last_ticket
+}
+
+test "a dropped reader's copy is only corrected to an issue that they're known to have ordered" {
+  rule = "a copy only goes to a follower who lacks it"
+  var before = sample_shop()
+  for reader_id in ["ann", "bo", "cy"] { before.drop_order(tx_for(reader_id), "ferry") }
+  expect broken_in(before, "sam", shop => force_correction(edit shop)) is none
+  expect broken_in(before, "sam", shop => force_correction(edit shop, issue: 0)) == rule
+
+  if each(true, false) {
+    before.finds.put(("ann", "ferry", 5), Moment.epoch())
+  } else {
+    edit_copy(edit before, pull => { pull.ordered = none })
+  }
+
+  expect broken_in(before, "sam", shop => force_correction(edit shop)) == rule
+}
+
+test "a copy that an early version saved goes by today's order" {
+  var before = sample_shop()
+  edit_copy(edit before, pull => { (pull.ticket, pull.ordered) = (none, none) })
+  expect broken_in(before, "sam", shop => force_correction(edit shop)) is none
 }

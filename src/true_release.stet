@@ -55,8 +55,9 @@ spec fn copy_afterward(before: State, after: State, from: Str, now: Moment, key:
   if before.releases.row(old_key) is none and after.releases.row(old_key) is some(release) {
     if key.0 == from { return none }
     if release.to == key.0 {
-      ticket = before.order_of(key.0, key.1)?.ticket
-      return Pull { delivery_id: release.delivery_id, set_aside_at: now, ticket }
+      order = before.order_of(key.0, key.1)
+      (ticket, ordered) = (order?.ticket, order?.span)
+      return Pull { delivery_id: release.delivery_id, set_aside_at: now, ticket, ordered }
     }
   }
 
