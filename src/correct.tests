@@ -1,12 +1,14 @@
 import calls { Seen }
+import test_tabs { BrowserTab, css }
 import extra/data_table { Query }
-import server/scenarios { TestClient, checkpoint, kill, start }
+import server/scenarios { TestClient, checkpoint, kill, start, wait }
 import ../share/comics { IssueNumber }
 import ./catalog
 import ./deliveries { Numbering }
 import ./demand
 import ./last_calls { mails_to }
 import ./main { play }
+import ./people { invited }
 import ./shop {
   add_series, correct, correcting, days, deliver, folder_id, follower, go_to, lowering, marking,
   open_shop, picking_up_all, releasing, run_of, slip_of, three_followers, waiting_copy, waiting_for,
@@ -157,5 +159,96 @@ test "copies for the shelf follow a correction" {
     expect clerk.send(Server.catalog.one(saga)).latest_issue == 16
     _ = follower("di", saga, first: 16)
     expect gaps(clerk) == "1 of 16-16, 5 shelved"
+  })
+}
+
+// ## Through the page
+
+fn ask_to_correct(tab: BrowserTab, issue: Int) {
+  tab.click("Correct the number")
+  tab.type("Right issue number", "{issue}")
+  tab.click("Continue")
+}
+
+test "a clerk sees both numbers, confirms, and the slip and the form follow" with test_tabs {
+  play(() => {
+    (clerk, ferry) = open_shop()
+    (ann, _, _) = three_followers(ferry)
+    (_, id) = (deliver(clerk, ferry, 1, 3), deliver(clerk, ferry, 12, 4))
+    clerk.send(picking_up_all(ann))
+    (tab, folder) = (clerk.open_tab("/deliveries/{id}"), ann.open_tab("/folder"))
+    expect not tab.screen().contains("First entered")
+    expect folder.texts(css(".figures dd")) == ["0", "10", "1"]
+    ask_to_correct(tab, 2)
+    expect tab.texts(css("dialog h2")) == ["Correct #12 to #2?"]
+    expect numbers_on(clerk, id) == (12, 12)
+
+    tab.set_network(each(:ok, :lost_reply(1)))
+    tab.click("Correct it")
+    wait(45s)
+    expect tab.count(css("dialog")) == 0
+    expect tab.texts(css("h1")) == ["Night Ferry #2"] and tab.is_visible("First entered as #12")
+    expect tab.texts(css(".figures dd")) == ["3", "1", "0"]
+    expect tab.texts(css(".folders b")) == ["ann", "bo", "cy"]
+    expect folder.texts(css(".figures dd")) == ["0", "0", "1"]
+    tab.visit("/deliveries?series={ferry}")
+    expect tab.value("Issue") == "3"
+  })
+}
+
+test "the slip shows the first number only while it differs" with test_tabs {
+  play(() => {
+    (clerk, ferry) = open_shop()
+    tab = clerk.open_tab("/deliveries/{deliver(clerk, ferry, 12, 3)}")
+    for issue in [3, 2, 12] {
+      ask_to_correct(tab, issue)
+      tab.click("Correct it")
+      expect tab.texts(css("h1")) == ["Night Ferry #{issue}"]
+      expect tab.is_visible("First entered as #12") == (issue != 12)
+    }
+  })
+}
+
+test "a clerk is told why a number is refused, and can back out" with test_tabs {
+  play(() => {
+    (clerk, ferry) = open_shop()
+    _ = follower("ann", ferry)
+    id = deliver(clerk, ferry, 12, 1)
+    tab = clerk.open_tab("/deliveries/{id}")
+    (typed, reason) = each(
+      (12, "This delivery is already of #12."),
+      (-1, "Enter an issue number from 0 to 9,999."),
+      (10_000, "Enter an issue number from 0 to 9,999."),
+      (0, "ann (no. 3) has a copy, but no order for that issue."),
+    )
+    ask_to_correct(tab, typed)
+    expect tab.has_text(css("dialog"), reason)
+
+    tab.type("Right issue number", "2")
+    tab.click("Continue")
+    tab.click("Cancel")
+    expect tab.value("Right issue number") == "2" and not tab.has_text(css("dialog"), reason)
+    tab.click("Cancel")
+    expect tab.count(css("dialog")) == 0 and tab.is_focused("Correct the number")
+    expect numbers_on(clerk, id) == (12, 12)
+  })
+}
+
+test "of two clerks who are asked to confirm, the second is told of the first" with test_tabs {
+  play(() => {
+    (clerk, ferry) = open_shop()
+    _ = three_followers(ferry)
+    (id, (other_clerk, _)) = (deliver(clerk, ferry, 12, 3), invited("tess", :clerk))
+    (first, second) = (clerk.open_tab("/deliveries/{id}"), other_clerk.open_tab("/deliveries/{id}"))
+    ask_to_correct(first, 2)
+    ask_to_correct(second, 3)
+    first.click("Correct it")
+    wait(5s)
+    second.click("Correct it")
+    expect second.has_text(css("dialog"), "Someone has corrected this number meanwhile")
+    expect second.is_visible("The slip says Night Ferry #2.") and numbers_on(clerk, id) == (2, 12)
+
+    second.click("Continue")
+    expect second.is_visible("Correct #2 to #3?")
   })
 }

@@ -6,6 +6,7 @@ import widgets/dialog
 import widgets/toasts
 import ../../src/account { Reader }
 import ../../src/deliveries { Arrival, Released, Slip }
+import ./correct_issue_dialog { CorrectIssueDialog }
 import ./cover { Cover }
 import ./layout { Shop }
 import ./lower_count_dialog { LowerCountDialog }
@@ -16,6 +17,7 @@ view SlipScreen(id: Text) at "/deliveries/{id}" in Shop {
   live arrival = @slip.arrival
   live comic = "{@slip.series.title} #{@arrival.issue}"
   var is_lowering = false
+  var is_correcting = false
 
   <title>"Sorting {@comic}"</title>
   <div class="with-cover">
@@ -23,6 +25,7 @@ view SlipScreen(id: Text) at "/deliveries/{id}" in Shop {
     <header>
       <hgroup>
         <h1>{@comic}</h1>
+        if @slip.first_issue != @arrival.issue { <p>"First entered as #{@slip.first_issue}"</p> }
         <p>
           "{count_of(@slip)} · {@arrival.source.label} · Entered by {@slip.clerk}, {locale.date_time(@slip.received_at)}"
         </p>
@@ -51,6 +54,9 @@ view SlipScreen(id: Text) at "/deliveries/{id}" in Shop {
             <Icon name={icons.package_minus}/>"Lower the count"
           </button>
         }
+        <button on.click={@is_correcting = true}>
+          <Icon name={icons.pencil}/>"Correct the number"
+        </button>
         if @slip.undo_refusal is some(reason) {
           <small class="muted end">{reason}</small>
         } else {
@@ -63,6 +69,9 @@ view SlipScreen(id: Text) at "/deliveries/{id}" in Shop {
   </div>
   if @is_lowering {
     <LowerCountDialog delivery_id={id} count={@arrival.copies} on.close={@is_lowering = false}/>
+  }
+  if @is_correcting {
+    <CorrectIssueDialog delivery_id={id} comic={@comic} on.close={@is_correcting = false}/>
   }
 }
 
