@@ -5,7 +5,8 @@ import ../share/comics { IssueNumber, Source }
 import ./deliveries { Arrival }
 import ./main { play }
 import ./shop {
-  add_series, deliver, drop_series, follower, open_shop, picking_up_all, run_of, waiting_for,
+  add_series, correct, deliver, drop_series, follower, open_shop, picking_up_all, run_of,
+  waiting_for,
 }
 
 with scenarios
@@ -37,6 +38,20 @@ test "after an undo, the form offers the reprint that was undone" with test_tabs
     tab.click("Undo this delivery")
     tab.click("Undo it")
     expect form_of(tab) == ["Night Ferry", "3", "reprint", ""]
+  })
+}
+
+test "the form offers the right number, if it was corrected while the undo was asked"
+    with test_tabs {
+  play(() => {
+    (clerk, ferry) = open_shop()
+    id = deliver(clerk, ferry, 12, 3)
+    tab = clerk.open_tab("/deliveries/{id}")
+    tab.click("Undo this delivery")
+    correct(clerk, id, 2)
+    wait(5s)
+    tab.click("Undo it")
+    expect form_of(tab) == ["Night Ferry", "2", "shipment", ""]
   })
 }
 

@@ -19,6 +19,29 @@ view SlipScreen(id: Text) at "/deliveries/{id}" in Shop {
   var is_lowering = false
   var is_correcting = false
 
+  // Afterward, the form is ready for the clerk to enter it properly.
+  fn undo() {
+    var shown = copy @slip, advice = undo_advice(@slip)
+    while await dialog.confirm(
+      "Undo this delivery?",
+      detail: advice,
+      accept: "Undo it",
+      is_destructive: true,
+    ) {
+      // The number may have been corrected while the question was open.
+      Arrival { series_id, issue, source, .. } = copy @arrival
+      await Server.deliveries.undo(id, shown.no_longer_ordering.map(reader => reader.id)) catch e {
+        if e.code != "not_warned" { fail e }
+        shown = await Server.deliveries.slip(id)
+        advice = "Nothing was undone, since an order has just changed. {undo_advice(shown)}"
+        continue
+      }
+
+      toasts.show("{shown.series.title} #{issue} has been undone.")
+      return router.replace("/deliveries?series={series_id}&issue={issue}&source={source.name}")
+    }
+  }
+
   <title>"Sorting {@comic}"</title>
   <div class="with-cover">
     <Cover series={@slip.series} issue={@arrival.issue}/>
@@ -60,7 +83,7 @@ view SlipScreen(id: Text) at "/deliveries/{id}" in Shop {
         if @slip.undo_refusal is some(reason) {
           <small class="muted end">{reason}</small>
         } else {
-          <button class="ghost end" on.click={await undo(id, @slip)}>
+          <button class="ghost end" on.click={await undo()}>
             <Icon name={icons.undo_2}/>"Undo this delivery"
           </button>
         }
@@ -114,28 +137,6 @@ view Releases(releases: [Released]) {
       </li>
     }
   </ol>
-}
-
-// Afterward, the form is ready for the clerk to enter it properly.
-fn undo(id: Str, shown: Slip) {
-  var slip = copy shown, advice = undo_advice(shown)
-  while await dialog.confirm(
-    "Undo this delivery?",
-    detail: advice,
-    accept: "Undo it",
-    is_destructive: true,
-  ) {
-    await Server.deliveries.undo(id, slip.no_longer_ordering.map(reader => reader.id)) catch e {
-      if e.code != "not_warned" { fail e }
-      slip = await Server.deliveries.slip(id)
-      advice = "Nothing was undone, since an order has just changed. {undo_advice(slip)}"
-      continue
-    }
-
-    Arrival { series_id, issue, source, .. } = slip.arrival
-    toasts.show("{slip.series.title} #{issue} has been undone.")
-    return router.replace("/deliveries?series={series_id}&issue={issue}&source={source.name}")
-  }
 }
 
 fn undo_advice(slip: Slip) -> Text {
