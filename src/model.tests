@@ -15,8 +15,8 @@ import ./orders
 import ./people
 import ./releases
 import ./shop {
-  add_series, days, drop_series, folder_id, follow, lowering, open_shop, picking_up_all, shop_time,
-  standing,
+  add_series, correct, days, drop_series, folder_id, follow, lowering, open_shop, picking_up_all,
+  shop_time, standing,
 }
 import ./state { Choice, Move }
 
@@ -51,6 +51,8 @@ type Step =
   | undo_oldest
   | lower_latest(Copies)
   | lower_oldest(Copies)
+  | correct_latest(Issue)
+  | correct_oldest(Issue)
   | flip_mark(Who)  // on the first copy in their folder
   | last_call(Who)
   | release(Who)  // whatever can be
@@ -61,7 +63,8 @@ type Step =
 
 type Steps = List<Step> where 24 <= it.size <= 56
 
-data Wish { who: Who, book: Book, first: Int, last: Int }
+// Turns count up as things happen. This one is when they began to follow the series.
+data Wish { who: Who, book: Book, first: Int, last: Int, turn: Int }
 
 // Its times are in whole days.
 data Held {
@@ -73,6 +76,8 @@ data Held {
   picked_up_on: Int = 0,
   is_unwanted: Bool = false,
   deadline: Int? = none,
+  given_for: Wish? = none,  // if it's a copy
+  turn: Int = 0,            // when they got it, or it got this number
 }
 
 data Parcel {
@@ -82,14 +87,17 @@ data Parcel {
   line: List<Who>,  // when it was entered
   entered: Copies,
   copies: Copies,
-  releases: List<(Who, Who?)> = [],
-  is_settled: Bool = false,  // since a copy of its issue has been released
-  shelved_next: Int = 0,     // by releases, before its issue's next delivery
+  first_issue: Issue,
+  turn: Int,
+  numbered_turn: Int,  // when it was entered or last corrected
+  releases: List<Passing> = [],
 }
+
+data Passing { from: Who, to: Who?, turn: Int }
 
 fn Parcel.served(self) -> List<Who> { @line[..min(@copies, @line.size)] }
 fn Parcel.to_shelf(self) -> Int { @copies - @served().size }
-fn Parcel.released_to_shelf(self) -> Int { @releases.count(((_, to)) => to is none) }
+fn Parcel.released_to_shelf(self) -> Int { @releases.count(it => it.to is none) }
 
 fn Parcel.from_shelf(self) -> Int {
   if @source is :shelf { @copies } else { 0 }
@@ -100,11 +108,16 @@ data Model {
   held: List<Held> = [],
   arrived: List<Parcel> = [],  // oldest first
   today: Int = 0,
+  turn: Int = 0,
   disabled: Who? = none,
 }
 
 fn Model.followers(self, book: Book) -> List<Who> {
   @wishes.filter(it => it.book == book).map(it => it.who)
+}
+
+fn Model.wish(self, who: Who, book: Book) -> Wish? {
+  copy @wishes.first_where(it => it.who == who and it.book == book)
 }
 
 fn Model.lacks(self, who: Who, comic: Comic) -> Bool {
@@ -117,9 +130,8 @@ fn Model.line(self, comic: Comic) -> List<Who> {
 }
 
 fn Model.status(self, who: Who, comic: Comic) -> Text {
-  if @held.first_where(it => it.who == who and it.comic == comic) is some(held) {
-    return held.status
-  }
+  own = @held.filter(it => it.who == who and it.comic == comic)
+  if own.min_by(it => it.status == "found") is some(held) { return held.status }
 
   is_out = @arrived.any(it => it.comic.book == comic.book and it.comic.issue >= comic.issue)
   if is_out and @lacks(who, comic) { "missing" } else { "" }
@@ -143,31 +155,105 @@ fn Model.due(self, who: Who) -> List<Held> {
   @in_folder(who).filter(it => it.deadline is none and @today - it.since >= 28 and @disabled != who)
 }
 
+fn Model.give(edit self, who: Who, comic: Comic, delivery_id: Text) {
+  @held.push(Held {
+    who,
+    comic,
+    status: "waiting",
+    delivery_id,
+    since: @today,
+    given_for: @wish(who, comic.book),
+    turn: @turn,
+  })
+}
+
 fn Model.release(edit self, held: Held) {
   Held { who, comic, delivery_id, .. } = held
   to = copy @line(comic).first()
   @held.retain(it => it != held)
   @held.push(Held { who, comic, status: "passed_on" })
-  if to is some(next) {
-    @held.push(Held { who: next, comic, status: "waiting", delivery_id, since: @today })
-  } else if @arrived.find_last_where(it => it.comic == comic) is some(latest) {
-    @arrived[latest].shelved_next += 1
-  }
+  if to is some(next) { @give(next, comic, delivery_id) }
 
+  passing = Passing { from: who, to, turn: @turn }
   for edit parcel in @arrived {
-    if parcel.comic == comic { parcel.is_settled = true }
-    if parcel.id == delivery_id { parcel.releases.push((who, to)) }
+    if parcel.id == delivery_id { parcel.releases.push(passing) }
   }
+}
+
+fn Model.releases_of(self, comic: Comic) -> List<Passing> {
+  @arrived.filter(it => it.comic == comic).flat_map(it => it.releases)
+}
+
+// Whether a copy of its issue has been released since it was entered.
+fn Model.is_settled(self, parcel: Parcel) -> Bool {
+  @releases_of(parcel.comic).any(it => it.turn > parcel.turn)
 }
 
 fn Model.on_shelf(self, comic: Comic) -> Int {
   var count = 0
-  for parcel in @arrived {
-    if parcel.comic != comic { continue }
-    count += parcel.to_shelf() - min(count, parcel.from_shelf()) + parcel.shelved_next
+  for turn in 0..=@turn {
+    for parcel in @arrived {
+      if parcel.comic != comic or parcel.turn != turn { continue }
+      count += parcel.to_shelf() - min(count, parcel.from_shelf())
+    }
+
+    count += @releases_of(comic).count(it => it.turn == turn and it.to is none)
   }
 
   count
+}
+
+// Whether the reader lacks this copy's issue, and stands ahead of where its holder stood.
+fn Model.is_skipped(self, who: Who, held: Held) -> Bool {
+  @lacks(who, held.comic)
+    and @wish(who, held.comic.book) is some(wish)
+    and held.given_for is some(served)
+    and wish.turn < served.turn
+}
+
+// Asked of the shop as it would be, once these readers no longer had the parcel's issue.
+fn Model.passes_over(self, parcel: Parcel, losers: [Who]) -> Bool {
+  later = @held.filter(it => it.comic == parcel.comic and it.turn > parcel.numbered_turn)
+  later.any(held => losers.any(who => @is_skipped(who, held)))
+}
+
+fn Model.may_take_back(self, parcel: Parcel, lost: [Held]) -> Bool {
+  rest = Model { ..self, held: @held.filter(it => not lost.has(it)) }
+  not rest.passes_over(parcel, lost.map(it => it.who))
+}
+
+// The shop with only the number changed, or none if that breaks one of its rules.
+fn Model.corrected(self, at: Int, issue: Issue) -> Model? {
+  parcel = @arrived[at]
+  comic = Comic { ..parcel.comic, issue }
+  if comic == parcel.comic { return none }
+
+  var after = copy self, readers = List<Who>()
+  after.arrived[at] = Parcel { ..parcel, comic, numbered_turn: @turn }
+  for edit held in after.held {
+    was_passed_on = held.status == "passed_on"
+      and held.comic == parcel.comic
+      and parcel.releases.any(it => it.from == held.who)
+    if held.delivery_id == parcel.id or was_passed_on {
+      (held.comic, held.turn) = (comic, @turn)
+      readers.push(held.who)
+    }
+  }
+
+  for who in Who.all {
+    own = after.held.filter(it => it.who == who and it.comic == comic)
+    if own.count(it => it.status != "found") > 1 { return none }
+    held = own.first_where(it => it.delivery_id == parcel.id) else continue
+    is_ordered = [held.given_for, @wish(who, comic.book)].any(
+      it => it is some(w) and w.first <= issue <= w.last
+    )
+    if own.size > 1 or not is_ordered { return none }
+    if Who.all.any(other => after.is_skipped(other, held)) { return none }
+  }
+
+  is_shelved = parcel.to_shelf() + parcel.released_to_shelf() > 0
+  if is_shelved and not after.line(comic).is_empty() { return none }
+  if after.passes_over(parcel, readers) { none } else { after }
 }
 
 data Scene {
@@ -185,7 +271,9 @@ fn Scene.id_of(self, book: Book) -> Text { @series_ids[Int(book)] }
 
 fn Scene.order(edit self, who: Who, book: Book, first: Issue, last: Issue?) {
   span = Span { first, last: last.map(it => comics.IssueNumber(max(first, it))) }
-  wish = Wish { who, book, first, last: span.last else 99 }
+  @model.turn += 1
+  turn = @model.wish(who, book)?.turn else @model.turn
+  wish = Wish { who, book, first, last: span.last else 99, turn }
   (reader, series_id) = (@readers[Int(who)], @id_of(book))
   if @model.wishes.find_where(it => it.who == who and it.book == book) is some(place) {
     change = Edit.of(standing(reader, series_id).order.span, span)
@@ -205,7 +293,8 @@ fn Scene.drop(edit self, who: Who, book: Book) {
 fn Scene.find(edit self, who: Who, comic: Comic) {
   reply = @readers[Int(who)].post_call(Server.orders.mark_found(@id_of(comic.book), comic.issue))
   if @model.lacks(who, comic) { @model.held.push(Held { who, comic, status: "found" }) }
-  expect reply.status() == if @model.status(who, comic) == "found" { 200 } else { 400 }
+  is_found = @model.held.has(Held { who, comic, status: "found" })
+  expect reply.status() == if is_found { 200 } else { 400 }
 }
 
 fn Scene.lose(edit self, who: Who) {
@@ -217,10 +306,19 @@ fn Scene.lose(edit self, who: Who) {
 fn Scene.arrive(edit self, comic: Comic, copies: Copies, source: Source) {
   arrival = Arrival { series_id: @id_of(comic.book), issue: comic.issue, copies, source }
   id = @clerk.send(Server.deliveries.receive(arrival))
-  parcel = Parcel { id, comic, source, line: @model.line(comic), entered: copies, copies }
-  for who in parcel.served() {
-    @model.held.push(Held { who, comic, status: "waiting", delivery_id: id, since: @model.today })
+  parcel = Parcel {
+    id,
+    comic,
+    source,
+    line: @model.line(comic),
+    entered: copies,
+    copies,
+    first_issue: comic.issue,
+    turn: @model.turn,
+    numbered_turn: @model.turn,
   }
+
+  for who in parcel.served() { @model.give(who, comic, id) }
 
   @model.arrived.push(parcel)
 }
@@ -263,7 +361,8 @@ fn Scene.undo(edit self, at: Int) {
   parcel = copy (@model.arrived.get(at) else return)
   is_too_late = @model.held.any(it => it.delivery_id == parcel.id and it.status == "picked_up")
     or @model.arrived[at + 1..].any(it => it.comic == parcel.comic)
-    or parcel.is_settled
+    or @model.is_settled(parcel)
+    or not @model.may_take_back(parcel, @model.held.filter(it => it.delivery_id == parcel.id))
   warned_of = @clerk.send(Server.deliveries.slip(parcel.id)).no_longer_ordering.map(it => it.id)
   for left_out in warned_of {
     undoing = Server.deliveries.undo(parcel.id, warned_of.filter(id => id != left_out))
@@ -283,10 +382,12 @@ fn Scene.lower(edit self, at: Int, copies: Copies) {
   parcel = copy (@model.arrived.get(at) else return)
   mended = Parcel { ..parcel, copies }
   holders = @model.held.filter(it => it.delivery_id == parcel.id)
-  lost = holders.filter(it => not parcel.is_settled and not mended.served().has(it.who))
+  is_settled = @model.is_settled(parcel)
+  lost = holders.filter(it => not is_settled and not mended.served().has(it.who))
   is_refused = copies >= parcel.copies
-    or (parcel.is_settled and copies < holders.size + parcel.released_to_shelf())
+    or (is_settled and copies < holders.size + parcel.released_to_shelf())
     or lost.any(it => it.status == "picked_up")
+    or not @model.may_take_back(parcel, lost)
     or (not lost.is_empty() and @model.arrived[at + 1..].any(it => it.comic == parcel.comic))
   (asking, saving) =
     (Server.deliveries.lowering(parcel.id, copies), lowering(parcel.id, parcel.copies, copies))
@@ -300,6 +401,16 @@ fn Scene.lower(edit self, at: Int, copies: Copies) {
   @clerk.send(saving)
   @model.held.retain(it => not lost.has(it))
   @model.arrived[at] = mended
+}
+
+fn Scene.correct(edit self, at: Int, issue: Issue) {
+  id = copy (@model.arrived.get(at) else return).id
+  @model = @model.corrected(at, issue) else {
+    expect @clerk.post_call(Server.deliveries.correcting(id, issue)).status() == 400
+    return
+  }
+
+  correct(@clerk, id, issue)
 }
 
 fn Scene.flip_mark(edit self, who: Who) {
@@ -428,7 +539,8 @@ fn Scene.compare_slips(self) {
     expect slip.arrival.copies == parcel.copies
       and slip.for_shelf == parcel.to_shelf() + parcel.released_to_shelf()
     expect slip.releases.map(it => "{it.from.name} {it.to?.name else "shelf"}")
-      == parcel.releases.map(((from, to)) => "{from.name} {to?.name else "shelf"}")
+      == parcel.releases.map(it => "{it.from.name} {it.to?.name else "shelf"}")
+    expect slip.arrival.issue == parcel.comic.issue and slip.first_issue == parcel.first_issue
     expect (slip.first_entered_as else 0)
       == if parcel.copies < parcel.entered { parcel.entered } else { 0 }
     expect slip.still_in_line.map(it => it.name).join(" ")
@@ -449,6 +561,37 @@ fn Scene.compare_counter(self) {
 
 test "the shop agrees with a plain model" (steps: Steps) {
   set_time_limit(5m)
+  play_steps(steps)
+}
+
+// In the test above, a correction seldom meets other copies of both its numbers.
+type BusyStep =
+  | order(Who, Issue, Issue?)
+  | arrive(Issue, is_scarce: Bool)
+  | correct_latest(Issue)
+  | correct_oldest(Issue)
+  | pass_on(Who)
+  | undo_latest
+  | lower_latest
+
+type BusySteps = List<BusyStep> where 12 <= it.size <= 24
+
+test "corrections in one busy series agree with the model" (steps: BusySteps) {
+  set_time_limit(5m)
+  play_steps(steps.flat_map(step => match step {
+    :order(who, first, last) => [Step.order(who, :ferry, first, last)]
+    :arrive(issue, is_scarce) => [
+      Step.arrive(Comic { book: :ferry, issue }, if is_scarce { 1 } else { 2 }, :shipment),
+    ]
+    :correct_latest(issue) => [Step.correct_latest(issue)]
+    :correct_oldest(issue) => [Step.correct_oldest(issue)]
+    :pass_on(who) => [Step.flip_mark(who), :release(who)]
+    :undo_latest => [Step.undo_latest]
+    :lower_latest => [Step.lower_latest(1)]
+  }))
+}
+
+fn play_steps(steps: [Step]) {
   play(() => {
     (clerk, ferry) = open_shop()
     series_ids = [add_series(clerk, "Moth"), ferry]
@@ -458,6 +601,7 @@ test "the shop agrees with a plain model" (steps: Steps) {
     for who in [Who.cy, :ann, :bo] { scene.order(who, :ferry, 1, none) }
     for who in [Who.bo, :cy] { scene.order(who, :moth, 1, none) }
     for step in steps {
+      scene.model.turn += 1
       match step {
         :order(who, book, first, last) => scene.order(who, book, first, last)
         :drop(who, book) => scene.drop(who, book)
@@ -471,6 +615,8 @@ test "the shop agrees with a plain model" (steps: Steps) {
         :undo_oldest => scene.undo(0)
         :lower_latest(copies) => scene.lower(scene.model.arrived.size - 1, copies)
         :lower_oldest(copies) => scene.lower(0, copies)
+        :correct_latest(issue) => scene.correct(scene.model.arrived.size - 1, issue)
+        :correct_oldest(issue) => scene.correct(0, issue)
         :flip_mark(who) => scene.flip_mark(who)
         :last_call(who) => scene.last_call(who)
         :release(who) => scene.release(who)
