@@ -7,8 +7,8 @@ import ./main { play }
 import ./orders
 import ./people { invited }
 import ./shop {
-  add_series, deliver, drop_series, folder_id, follow, follower, lowering, marking, open_shop,
-  pass_on, picking_up_all, releasing, waiting_for,
+  add_series, correcting, deliver, drop_series, folder_id, follow, follower, lowering, marking,
+  open_shop, pass_on, picking_up_all, releasing, waiting_for,
 }
 
 // This fails if a user can see or change what's another's, or use what's only for staff. It finds
@@ -40,7 +40,9 @@ test "only staff can tell what a member's email address is" with scenarios {
     )
     ferry = add_series(owner, "Night Ferry")
     follow(bo, ferry)
-    _ = bo.post_call(lowering(deliver(owner, ferry, 1, 2), 2, 1))
+    delivery_id = deliver(owner, ferry, 1, 2)
+    _ = bo.post_call(lowering(delivery_id, 2, 1))
+    _ = bo.post_call(correcting(owner, delivery_id, 3))
     bo.send(marking(bo, 1))
     _ = bo.post_call(releasing(owner, folder_id(bo), [1]))
     bo.send(Server.orders.mark_found(ferry, 2))

@@ -1,4 +1,5 @@
 import calls { Seen }
+import tasks
 import test_tabs { BrowserTab, css }
 import extra/data_table { Query }
 import server/scenarios { TestClient, checkpoint, kill, start, wait }
@@ -11,7 +12,8 @@ import ./main { play }
 import ./people { invited }
 import ./shop {
   add_series, correct, correcting, days, deliver, folder_id, follower, go_to, lowering, marking,
-  open_shop, picking_up_all, releasing, run_of, slip_of, three_followers, waiting_copy, waiting_for,
+  open_shop, pass_on, picking_up_all, releasing, run_of, slip_of, three_followers, waiting_copy,
+  waiting_for,
 }
 
 with scenarios
@@ -159,6 +161,69 @@ test "copies for the shelf follow a correction" {
     expect clerk.send(Server.catalog.one(saga)).latest_issue == 16
     _ = follower("di", saga, first: 16)
     expect gaps(clerk) == "1 of 16-16, 5 shelved"
+  })
+}
+
+test "of two clerks who correct a number at once, only one is saved" {
+  play(() => {
+    (clerk, ferry) = open_shop()
+    (ann, id) = (follower("ann", ferry), deliver(clerk, ferry, 12, 1))
+    (to_two, to_three) = (correcting(clerk, id, 2), correcting(clerk, id, 3))
+    simulate(only: [], () => {
+      (two, three) = tasks.all(
+        () => clerk.post_call(to_two).status() == 200,
+        () => clerk.post_call(to_three).status() == 200,
+      )
+      expect two != three and waiting_for(ann) == ["Night Ferry #{if two { 2 } else { 3 }}"]
+    })
+  })
+}
+
+test "nobody gets an issue twice, if it comes in as a delivery is corrected to it" {
+  play(() => {
+    (clerk, ferry) = open_shop()
+    (ann, id) = (follower("ann", ferry), deliver(clerk, ferry, 12, 1))
+    call = correcting(clerk, id, 2)
+    simulate(only: [], () => {
+      (is_corrected, reprint) =
+        tasks.all(() => clerk.post_call(call).status() == 200, () => deliver(clerk, ferry, 2, 1))
+      expect slip_of(clerk, reprint).ends_with("shelf 1") == is_corrected
+      expect waiting_for(ann).join(", ")
+        == if is_corrected { "Night Ferry #2" } else { "Night Ferry #2, Night Ferry #12" }
+    })
+  })
+}
+
+test "a screen that still shows the old number can't act on the real copy of it" {
+  play(() => {
+    (clerk, ferry) = open_shop()
+    (ann, id) = (follower("ann", ferry), deliver(clerk, ferry, 12, 1))
+    ann.send(marking(ann, 12))
+    (picking_up, release) = (picking_up_all(ann), releasing(clerk, folder_id(ann), [12]))
+    unmarking = marking(ann, 12, is_unwanted: false)
+    correct(clerk, id, 2)
+    _ = deliver(clerk, ferry, 12, 1)
+    ann.send(marking(ann, 12))
+    expect clerk.send(picking_up) fails e and e.code == "changed_elsewhere"
+    expect ann.send(unmarking) fails e and e.code == "changed_elsewhere"
+    expect clerk.send(release) fails e and e.message.contains("no longer in the folder")
+    expect waiting_copy(ann, 2).pulled.is_unwanted and waiting_copy(ann, 12).pulled.is_unwanted
+  })
+}
+
+test "a correction is saved whole and once, even if the server crashes or its disk fails" {
+  set_time_limit(5m)
+  play(() => {
+    (clerk, ferry) = open_shop()
+    (ann, bo, cy) = three_followers(ferry)
+    id = deliver(clerk, ferry, 12, 2)
+    _ = pass_on(clerk, ann, 12)
+    same_call = clerk.with_header("idempotency-key", "to-one")
+    call = correcting(clerk, id, 1)
+    _ = simulate(() => same_call.post_call(call))
+    same_call.send(call)
+    expect numbers_on(clerk, id) == (1, 12) and run_of(ann, ferry) == "1-1 passed_on, 2-2 to_come"
+    for reader in [bo, cy] { expect run_of(reader, ferry) == "1-1 waiting, 2-2 to_come" }
   })
 }
 
