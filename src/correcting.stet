@@ -2,9 +2,17 @@
 part of state
 
 // The delivery's copies that readers have, and those that they've passed on.
-fn State.given_by(self, id: Str) -> List<PullKey> {
-  @pulls.all_with_key(it => it.delivery, id).keys()
+fn State.given_by(self, id: Str, delivery: Delivery) -> List<PullKey> {
+  claim every key: PullKey { result.has(key) == @got_from(key, id) }
+  claim every key in result { key.1 == delivery.series_id and key.2 == delivery.issue }
+
+  keys = @pulls.all_with_key(it => it.delivery, id).keys()
     + @releases.all_with_key(it => it.delivery, id).keys()
+  if keys.any(key => key.1 != delivery.series_id or key.2 != delivery.issue) {
+    panic("a copy is of its delivery's issue")
+  }
+
+  keys
 }
 
 fn State.was_given(self, key: PullKey) -> Bool { @pulls.has(key) or @releases.has(key) }
@@ -12,18 +20,26 @@ fn State.was_given(self, key: PullKey) -> Bool { @pulls.has(key) or @releases.ha
 // Fails with the reason if the delivery can't be corrected to this issue. Its copies can't move, so
 // they have to be where the shop's rules would let copies of that issue go.
 pub fn State.check_correction(self, clerk: Staff, id: Str, issue: IssueNumber) {
+  claim succeeds == @may_correct(id, issue)
+  claim if succeeds and @deliveries.row(id) is some(saved) {
+    every key: PullKey {
+      if @got_from(key, id) { key.1 == saved.series_id and key.2 == saved.issue }
+    }
+  }
+
   delivery = @delivery(clerk, id)
   if issue == delivery.issue {
     fail calls.invalid("This delivery is already of #{issue}. Enter a different number.")
   }
 
-  (series_id, given) = (delivery.series_id, @given_by(id))
+  (series_id, given) = (delivery.series_id, @given_by(id, delivery))
   for (reader_id, _, _) in given {
     if @was_given((reader_id, series_id, issue)) {
       fail @clash(issue, reader_id, "has already been given that issue by another delivery")
     }
   }
 
+  prove @is_new_to_all(id, issue)
   copies = @pulls.all_with_key(it => it.delivery, id).to_list()
   for ((reader_id, _, _), pull) in copies {
     if @finds.has((reader_id, series_id, issue)) {
@@ -36,9 +52,8 @@ pub fn State.check_correction(self, clerk: Staff, id: Str, issue: IssueNumber) {
     }
   }
 
-  served = Set.of(given.map(key => key.0))
-  if @line_for(series_id, issue).first_where(((key, _)) => not served.has(key.1)) is some(next) {
-    ((_, next_id), order) = next
+  prove @is_ordered_by_all(id, issue)
+  if @first_left_out(id, delivery, issue) is some((next_id, order)) {
     if copies.any(((key, pull)) => order.ticket < @ticket_for(key, pull)) {
       fail @clash(issue, next_id, "would lack that issue while a newer follower has it")
     }
@@ -48,10 +63,35 @@ pub fn State.check_correction(self, clerk: Staff, id: Str, issue: IssueNumber) {
     }
   }
 
+  prove @skips_nobody(id, delivery, issue)
   if @passed_over(id, given) is some(reader_id) {
     reason = "would lack #{delivery.issue}, which has since gone to a newer follower"
     fail @clash(issue, reader_id, reason)
   }
+}
+
+// The longest-standing follower who would still lack the new number, and their order.
+fn State.first_left_out(self, id: Str, delivery: Delivery, issue: Int) -> (Text, Order)? {
+  claim if result is some((reader_id, order)) {
+    @is_left_out(reader_id, id, delivery, issue)
+      and @order_of(reader_id, delivery.series_id) == order
+  }
+
+  claim every reader_id: Text {
+    if @is_left_out(reader_id, id, delivery, issue)
+        and @order_of(reader_id, delivery.series_id) is some(order) {
+      result is some((_, first)) and first.ticket <= order.ticket
+    }
+  }
+
+  for ((_, reader_id), order) in @line_for(delivery.series_id, issue) {
+    key: PullKey = (reader_id, delivery.series_id, delivery.issue)
+    if @pulls.get(key)?.delivery_id != id and @releases.get(key)?.delivery_id != id {
+      return (reader_id, order)
+    }
+  }
+
+  none
 }
 
 fn State.clash(self, issue: Int, reader_id: Text, reason: Str) -> calls.CallError {
@@ -59,6 +99,46 @@ fn State.clash(self, issue: Int, reader_id: Text, reason: Str) -> calls.CallErro
 }
 
 pub fn State.correct_issue(edit self, edit tx: Tx, clerk: Staff, id: Str, issue: IssueNumber) {
+  claim succeeds == old @may_correct(id, issue)
+  claim if succeeds and (old @deliveries).row(id) is some(was) {
+    @deliveries.row(id)?.issue == issue and every key: PullKey {
+      @pulls.row(key) == old @corrected_copy(id, was.issue, issue, key)
+        and @releases.row(key) == old @corrected_release(id, was.issue, issue, key)
+    }
+  }
+
+  claim @deliveries.differs_only_at(old @deliveries, id)
+
+  // Nothing of the delivery is left under the old number.
+  claim if succeeds and @deliveries.row(id) is some(corrected) {
+    every key: PullKey {
+      if @got_from(key, id) { key.1 == corrected.series_id and key.2 == issue }
+    }
+  }
+
+  // Nobody is left lacking the new number while someone behind them has it from this delivery.
+  claim if succeeds {
+    every key: PullKey {
+      every reader_id: Text {
+        if @pulls.row(key) is some(pull)
+            and pull.delivery_id == id
+            and @is_owed(reader_id, key.1, key.2)
+            and @order_of(reader_id, key.1) is some(order) {
+          @ticket_for(key, pull) <= order.ticket
+        }
+      }
+    }
+  }
+
+  // Whatever the numbers are, each delivery has as many copies in folders, with the same readers.
+  claim every reader_id: Text {
+    every other: Text {
+      @was_served(reader_id, other) == old @was_served(reader_id, other)
+    }
+  }
+
+  claim every other: Text { @in_folders(other) == old @in_folders(other) }
+
   @check_correction(clerk, id, issue)
   @renumber(id, issue, tx.new_id())
 }
@@ -66,16 +146,63 @@ pub fn State.correct_issue(edit self, edit tx: Tx, clerk: Staff, id: Str, issue:
 // A copy's key has its issue, and so has a release's, so each is saved again under the new number.
 fn State.renumber(edit self, id: Str, issue: IssueNumber, correction_id: Text) {
   was = @deliveries.get(id) else panic("the delivery has been checked")
-  for (key, pull) in @pulls.all_with_key(it => it.delivery, id).to_list() {
-    @pulls.remove(key)
-    @pulls.insert((key.0, key.1, issue), pull)
-  }
-
-  for (key, release) in @releases.all_with_key(it => it.delivery, id).to_list() {
-    @releases.remove(key)
-    @releases.insert((key.0, key.1, issue), release)
-  }
-
+  @renumber_copies(id, was.issue, issue)
+  @renumber_releases(id, was.issue, issue)
   correction = Correction { id: correction_id, first_issue: was.first_issue() }
   @deliveries.put(id, Delivery { ..was, issue, correction })
+}
+
+fn State.renumber_copies(edit self, id: Str, from: Int, to: Int) {
+  require from != to
+  claim every key: PullKey { @pulls.row(key) == old @corrected_copy(id, from, to, key) }
+  claim every other: Text { @in_folders(other) == old @in_folders(other) }
+
+  keys = @pulls.all_with_key(it => it.delivery, id).keys()
+  if keys.any(key => key.2 != from) { panic("a copy is of its delivery's issue") }
+  for done, key in keys {
+    invariant every other: PullKey {
+      mistyped: PullKey = (other.0, other.1, from)
+      @pulls.row(other)
+        == if keys[..done].has(other) {
+          none
+        } else if other.2 == to and keys[..done].has(mistyped) {
+          (old @pulls).row(mistyped)
+        } else {
+          (old @pulls).row(other)
+        }
+    }
+
+    invariant every other: Text { @in_folders(other) == old @in_folders(other) }
+
+    pull = @pulls.get(key) else panic("it was just listed")
+    @pulls.remove(key)
+    @pulls.insert((key.0, key.1, to), pull)
+  }
+}
+
+fn State.renumber_releases(edit self, id: Str, from: Int, to: Int) {
+  require from != to
+  claim every key: PullKey {
+    @releases.row(key) == old @corrected_release(id, from, to, key)
+  }
+
+  keys = @releases.all_with_key(it => it.delivery, id).keys()
+  if keys.any(key => key.2 != from) { panic("a copy is of its delivery's issue") }
+  for done, key in keys {
+    invariant every other: PullKey {
+      mistyped: PullKey = (other.0, other.1, from)
+      @releases.row(other)
+        == if keys[..done].has(other) {
+          none
+        } else if other.2 == to and keys[..done].has(mistyped) {
+          (old @releases).row(mistyped)
+        } else {
+          (old @releases).row(other)
+        }
+    }
+
+    release = @releases.get(key) else panic("it was just listed")
+    @releases.remove(key)
+    @releases.insert((key.0, key.1, to), release)
+  }
 }

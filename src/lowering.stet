@@ -109,7 +109,7 @@ fn State.back_of_line(self, id: Str, count: Int) -> List<(PullKey, Pull)>? {
 spec fn State.is_untouched(self, id: Str, delivery: Delivery) -> Bool {
   not @has_come_in_again(id, delivery) and delivery.released_to_shelf == 0 and every key: PullKey {
     if @pulls.row(key) is some(pull) and pull.delivery_id == id {
-      pull.picked_up_at is none and pull.ticket is not none
+      pull.picked_up_at is none and pull.ticket is not none and not @is_passed_over(key, id)
     }
   }
 }

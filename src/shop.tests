@@ -72,7 +72,9 @@ pub fn correcting(clerk: TestClient, id: Str, to: IssueNumber) -> ExportCall<()>
   Server.deliveries.correct(id, Seen.of(clerk.send(Server.deliveries.correcting(id, to))), to)
 }
 
-pub fn correct(clerk: TestClient, id: Str, to: IssueNumber) { clerk.send(correcting(clerk, id, to)) }
+pub fn correct(clerk: TestClient, id: Str, to: IssueNumber) {
+  clerk.send(correcting(clerk, id, to))
+}
 
 pub fn waiting_for(reader: TestClient) -> List<Text> {
   reader.send(Server.folders.mine()).waiting.map(comic => comic.name)

@@ -9,10 +9,8 @@ spec fn State.has_on_order(self, reader_id: Str, series_id: Str, issue: Int) -> 
 
 // Returns why this delivery can't be undone, or none if it can.
 pub fn State.undo_refusal(self, clerk: Staff, id: Str) -> Str? {
-  if @pulls
-      .all_with_key(it => it.delivery, id)
-      .values()
-      .any(pull => pull.picked_up_at is not none) {
+  copies = @pulls.all_with_key(it => it.delivery, id).to_list()
+  if copies.any(((_, pull)) => pull.picked_up_at is not none) {
     return "This delivery can't be undone, since one of its copies has been picked up."
   }
 
@@ -25,7 +23,7 @@ pub fn State.undo_refusal(self, clerk: Staff, id: Str) -> Str? {
     return "This issue has come in again since. To undo this delivery, undo the later one first."
   }
 
-  if @passed_over(id, @pulls.all_with_key(it => it.delivery, id).keys()) is not none {
+  if @passed_over(id, copies.map(((key, _)) => key)) is not none {
     return "This delivery can't be undone, since a newer follower has this issue from a delivery that was corrected to it."
   }
 
@@ -93,6 +91,7 @@ pub fn State.undo_delivery(edit self, clerk: Staff, id: Str, warned_of: [Text]) 
       and every key: PullKey {
         if (old @pulls).row(key) is some(pull) and pull.delivery_id == id {
           pull.picked_up_at is none
+            and not old @is_passed_over(key, id)
             and (warned_of.has(key.0) or old @has_on_order(key.0, key.1, key.2))
         }
       })

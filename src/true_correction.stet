@@ -1,0 +1,105 @@
+// What a correction should do, written from the ticket and from the rules in NOTES.md. The claims
+// in correcting.stet and passing_over.stet compare the code with this.
+part of state
+
+// Whether the reader has this copy from the delivery, or had it and passed it on.
+spec fn State.got_from(self, key: PullKey, id: Str) -> Bool {
+  @pulls.row(key)?.delivery_id == id or @releases.row(key)?.delivery_id == id
+}
+
+// Whether this copy is of the delivery's issue, and reached its reader some other way, after the
+// delivery got that number.
+spec fn State.came_after(self, key: PullKey, id: Str) -> Bool {
+  @deliveries.row(id) is some(delivery)
+    and @pulls.row(key) is some(pull)
+    and pull.delivery_id != id
+    and @deliveries.row(pull.delivery_id) is some(other)
+    and other.series_id == delivery.series_id
+    and other.issue == delivery.issue
+    and (other.numbered_since(pull.delivery_id) > delivery.numbered_since(id)
+      or @was_released_to(key.0, pull.delivery_id, delivery.numbered_since(id)))
+}
+
+spec fn State.was_released_to(self, reader_id: Str, delivery_id: Str, since: Str) -> Bool {
+  any key: PullKey {
+    @releases.row(key) is some(release)
+      and release.delivery_id == delivery_id
+      and release.to == reader_id
+      and release.id > since
+  }
+}
+
+// Whether the reader would lack this issue without the delivery, while someone behind them in line
+// keeps a copy that came after it.
+spec fn State.is_passed_over(self, key: PullKey, id: Str) -> Bool {
+  @has_on_order(key.0, key.1, key.2)
+    and @finds.row(key) is none
+    and @order_of(key.0, key.1) is some(order)
+    and any other: PullKey {
+      @came_after(other, id)
+        and @pulls.row(other) is some(pull)
+        and order.ticket < @ticket_for(other, pull)
+    }
+}
+
+// Whether the reader would lack the new number, once the delivery was corrected to it.
+spec fn State.is_left_out(self, reader_id: Str, id: Str, delivery: Delivery, issue: Int) -> Bool {
+  @is_owed(reader_id, delivery.series_id, issue)
+    and not @got_from((reader_id, delivery.series_id, delivery.issue), id)
+}
+
+spec fn State.may_correct(self, id: Str, issue: Int) -> Bool {
+  @deliveries.row(id) is some(delivery)
+    and delivery.issue != issue
+    and @is_new_to_all(id, issue)
+    and @is_ordered_by_all(id, issue)
+    and @skips_nobody(id, delivery, issue)
+    and every key: PullKey { not (@got_from(key, id) and @is_passed_over(key, id)) }
+}
+
+// Nobody who got one of the delivery's copies has been given this issue.
+spec fn State.is_new_to_all(self, id: Str, issue: Int) -> Bool {
+  every key: PullKey {
+    if @got_from(key, id) {
+      @copy_of(key.0, key.1, issue) is none and not @has_passed_on(key.0, key.1, issue)
+    }
+  }
+}
+
+// Everyone who has one has ordered this issue, now or then, and hasn't crossed it off.
+spec fn State.is_ordered_by_all(self, id: Str, issue: Int) -> Bool {
+  every key: PullKey {
+    if @pulls.row(key) is some(pull) and pull.delivery_id == id {
+      not @has_crossed_off(key.0, key.1, issue)
+        and (@has_on_order(key.0, key.1, issue)
+          or (pull.ordered is some(span) and span.first <= issue <= (span.last else issue)))
+    }
+  }
+}
+
+// If a follower is left out, every copy is with someone who stood ahead of them.
+spec fn State.skips_nobody(self, id: Str, delivery: Delivery, issue: Int) -> Bool {
+  every reader_id: Text {
+    if @is_left_out(reader_id, id, delivery, issue)
+        and @order_of(reader_id, delivery.series_id) is some(order) {
+      delivery.pulled == delivery.copies and every key: PullKey {
+        if @pulls.row(key) is some(pull) and pull.delivery_id == id {
+          @ticket_for(key, pull) <= order.ticket
+        }
+      }
+    }
+  }
+}
+
+// What the folders have once the delivery is corrected. No other copy is touched.
+spec fn State.corrected_copy(self, id: Str, from: Int, to: Int, key: PullKey) -> Pull? {
+  if @pulls.row(key)?.delivery_id == id { return none }
+  mistyped = @pulls.row((key.0, key.1, from))
+  if key.2 == to and mistyped?.delivery_id == id { mistyped } else { @pulls.row(key) }
+}
+
+spec fn State.corrected_release(self, id: Str, from: Int, to: Int, key: PullKey) -> Release? {
+  if @releases.row(key)?.delivery_id == id { return none }
+  mistyped = @releases.row((key.0, key.1, from))
+  if key.2 == to and mistyped?.delivery_id == id { mistyped } else { @releases.row(key) }
+}
