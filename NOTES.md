@@ -1,7 +1,7 @@
 # Notes
 
 ## Open questions
-- **May a correction break the rules on who gets a copy?** The ticket doesn't name them, so they stand, and a correction that would break one is refused, though the comics have already changed hands. The wrong number then stays until the cause is gone. Some causes can't be mended, such as a reader who has picked up the same issue from two deliveries.
+- **May a correction break the rules on who gets a copy?** The ticket doesn't name them, so they stand, and a correction that would break one is refused, though the comics have already changed hands. The wrong number then stays until the cause is gone. Some causes can't be mended, such as a reader who has the same issue from two deliveries. And if two deliveries have the same wrong number, each can stand in the other's way, until the later one is undone.
 - **May a dropped reader's copy be corrected, if an earlier version set it aside?** That version didn't save what they had ordered, so nothing shows that their order covered the new number. It's refused until they follow the series again.
 
 ## Rules that always hold

@@ -3,7 +3,7 @@
 Standing orders for a comic shop, as a web app written in Stet.
 
 - **Readers** follow a series from any issue, and may name a last one. Their folder shows what's waiting, and draws each run with its gaps. They can cross off an issue that they've found elsewhere, and mark a waiting copy as unwanted.
-- **Clerks** enter copies as they arrive, and get a slip that says which folders they go into and how many are for the shelf. They mark copies as picked up, lower a count that was too high, undo a delivery that never came, and see what to order. For copies that nobody collects, they send a last call, and then release them to the next in line or the shelf.
+- **Clerks** enter copies as they arrive, and get a slip that says which folders they go into and how many are for the shelf. They mark copies as picked up, lower a count that was too high, correct a mistyped issue number, undo a delivery that never came, and see what to order. For copies that nobody collects, they send a last call, and then release them to the next in line or the shelf.
 - **The owner** is a clerk who also gives out the roles, under People in the account menu. Removing another owner withdraws every invitation for a clerk or an owner.
 
 [NOTES.md](NOTES.md) has the shop's rules, and the open questions.
@@ -24,14 +24,16 @@ The proofs take Stet's store and sign-in on trust. They say nothing of a call th
 
 **Saved data.** These hold for every mutation, including any that's added later (src/rules.stet and src/validity.stet).
 
-- A copy only goes to a reader whose order covers that issue, and who hasn't been given it, crossed it off or passed it on. So nobody gets an issue twice.
-- When a reader is given a copy, nobody ahead of them in line is left lacking it. A new order joins the back of the line, and changing an order doesn't move it.
-- A delivery only sends copies to the shelf, when it's entered or by a release, if no follower is left lacking that issue.
+- A copy only goes to a reader whose order covers that issue, and who hasn't been given it, crossed it off or passed it on. So nobody gets an issue twice. The same goes for a corrected number, though there it's enough if their order covered it when the copy was set aside.
+- When a reader is given a copy, nobody ahead of them in line is left lacking it. A corrected copy goes by where its reader stood when it was set aside. A new order joins the back of the line, and changing an order doesn't move it.
+- A delivery only sends copies to the shelf, when it's entered, by a release or under a corrected number, if no follower is left lacking that issue.
 - Each copy in a folder comes from a delivery of its own series and issue. A delivery's copies in folders, and those for the shelf, add up to the number that arrived.
-- A delivery only changes by having its count lowered or its copies released, and keeps the count that was first entered. In a lowering, the shelf's share shrinks first, and a copy that was released to the shelf stays. Then nobody loses a copy while someone who was behind them, when it was entered, keeps one from it.
+- A delivery only changes by having its count lowered, its copies released or its number corrected, and keeps the count and the number that were first entered. In a lowering, the shelf's share shrinks first, and a copy that was released to the shelf stays. Then nobody loses a copy while someone who was behind them, when it was entered, keeps one from it.
+- A correction never makes or loses a copy, or changes who has it. Its delivery's copies and releases change in nothing but their number, so each copy keeps its dates, pickup, mark and deadline.
+- No undo, lowering or correction leaves a follower lacking an issue that they had from that delivery, if someone behind them has been given it since. "Since" goes by ids.
 - A delivery isn't undone, or lowered so as to take a copy from a folder, if one of its copies was released, or its issue has a delivery or a release with a later id.
 - A copy that's set aside stays the reader's, whatever happens to their order, unless it's released, its delivery is undone or its count is lowered. None of those can take back a copy that's marked as picked up.
-- A copy is only released by a clerk, while it's waiting, and if it's marked unwanted, its deadline has come or the account is disabled. It goes to the longest-standing follower who lacks it, and only to the shelf if nobody does. It still belongs to its delivery, and a release is never changed or removed.
+- A copy is only released by a clerk, while it's waiting, and if it's marked unwanted, its deadline has come or the account is disabled. It goes to the longest-standing follower who lacks it, and only to the shelf if nobody does. It still belongs to its delivery, and a release is never removed, or changed except to follow that delivery's number.
 - Only its reader can mark a waiting copy, or take that back. A copy is only given a deadline once it has waited 28 days, and never in a disabled account. That's 7 days ahead, and is never moved. So a copy that's still wanted isn't released from an enabled account in under 35 days, by the server's clock.
 - A copy that's new to a folder is waiting, with that day's date and no mark or deadline. A pickup clears both.
 - A series with followers or deliveries is in the catalog, so a folder is never refused for lack of one.
@@ -47,10 +49,11 @@ The proofs take Stet's store and sign-in on trust. They say nothing of a call th
 
 **Good requests are accepted.** A delivery or a new order for a series in the catalog is saved as it was given, and a new copy starts out waiting. Marking copies as picked up or unwanted changes just those, changing or dropping an order touches just that one, and ending a leaver's orders ends all of theirs and no others. That's proved of the functions that edit the tables. What the mutations pass to them is only tested.
 
-**Mending a delivery** (src/undoing.stet and src/lowering.stet). These are also proved of the functions that edit the tables.
+**Mending a delivery** (src/undoing.stet, src/lowering.stet and src/correcting.stet). These are also proved of the functions that edit the tables.
 
-- An undo only takes a copy from a reader who still orders that issue, or who is on the list that the clerk was warned of. It's only refused for a name that's missing from that list, a pickup, or a later delivery or release. That the page sends the list that it showed is only tested.
-- Lowering saves the count that was given, changes no other delivery, and gives nobody a copy. It's never refused if only the shelf's share shrinks, not counting copies that were released to it. Nor is it if nothing of its issue has come in or been released since, its line was saved and none of its copies has been picked up. That a pickup only stands in the way if that very copy would be taken is only tested.
+- An undo only takes a copy from a reader who still orders that issue, or who is on the list that the clerk was warned of. It's only refused for a name that's missing from that list, a pickup, a later delivery or release, or a newer follower who would be left served first. That the page sends the list that it showed is only tested.
+- Lowering saves the count that was given, changes no other delivery, and gives nobody a copy. It's never refused if only the shelf's share shrinks, not counting copies that were released to it. Nor is it if nothing of its issue has come in or been released since, its line was saved, none of its copies has been picked up and no correction has served a newer follower. That those last two only stand in the way if that very copy would be taken is only tested.
+- A correction saves the number that was given, and changes no other delivery or copy. It's refused just when there's no such delivery, the number is the same, or one of the reasons in NOTES.md holds. That it's refused after someone else's, that it sends no mail, and that a refusal names the right reader are only tested. So are two helpers that the code and these claims share: since when a delivery has had its number, and where a reader stood if an early version didn't save that.
 
 **Passing copies on** (src/uncollected.stet and src/releasing.stet). These too are proved of the functions that read and edit the tables.
 
@@ -63,7 +66,7 @@ The proofs take Stet's store and sign-in on trust. They say nothing of a call th
 - These are checked on every change: that only a clerk sets someone else's name, that a folder with orders, copies or releases keeps its label, that no series is given another's title, that a new delivery's id is later than its issue's other deliveries and releases, and a release's later than its issue's deliveries, and that an invitation which is marked as having outlasted an owner isn't raised. Marking those, and withdrawing the others, is only tested.
 - The proofs about saved data begin with an empty shop. Rows that another version saved are checked when the server starts: that each series is in the catalog, each copy and each release has its delivery, and the counts add up.
 - That a reader can't learn of another's folder by any route is tested. The tests compare every reply and refusal while someone else's order, copies, pickups, marks, crossed-off issues or followed series differ, and while a released copy comes from or goes to someone else. A reader does learn their own place in line, and so how many followers are ahead of them. Whether a scarce copy reaches them also depends on what those followers lack.
-- The rest is tested: a slip's line and its list of releases, the folders that are named before an undo or a lowering, the list of moves, the counter and its counts, places in line, what may be on the shelf, crossing off, accounts and the page. The tests include plain models of the brief and of invitations, stale screens, races, lost replies, crashes and a clock that's set back.
+- The rest is tested: a slip's line, its first number and its list of releases, the folders that are named before an undo or a lowering, the list of moves, the counter and its counts, places in line, what may be on the shelf, crossing off, accounts and the page. The tests include plain models of the brief and of invitations, stale screens, races, lost replies, crashes and a clock that's set back.
 
 ## Finding your way
 
@@ -72,6 +75,10 @@ Start at src/state.stet, which has the data, and then read its parts: rules, val
 Orders and copies are in tables that are private to that module, so a query needs a `Folder` or a `Staff` to read them. Without one, code can only ask whether a series is in use, and for its latest issue. They aren't `Private` rows, since those leave their keys open, and here a key is the secret: it says who has which issue.
 
 The page uses Stet's look, data tables, combobox, dialogs, menus, tabs, toasts, tooltips, avatars and icons. It leaves out uploads, since covers are drawn so that nobody has to scan them, and shortcuts, since Tab and Enter already take a clerk through a delivery. The copies to release and their moves are plain lists, like the folder's other copies, since they have no columns to sort or search.
+
+## Upgrading from a version that couldn't correct a number
+
+Deliveries that are already saved can be corrected. That version didn't save what a reader had ordered when their copy was set aside, so those go by today's orders, and a reader who has dropped the series has to follow it again first. Take a backup first. Once this version has set a copy aside or corrected a number, that one won't start on the data.
 
 ## Upgrading from a version that couldn't pass copies on
 
