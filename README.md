@@ -30,7 +30,7 @@ The proofs take Stet's store and sign-in on trust. They say nothing of a call th
 - Each copy in a folder comes from a delivery of its own series and issue. A delivery's copies in folders, and those for the shelf, add up to the number that arrived.
 - A delivery only changes by having its count lowered, its copies released or its number corrected, and keeps the count and the number that were first entered. In a lowering, the shelf's share shrinks first, and a copy that was released to the shelf stays. Then nobody loses a copy while someone who was behind them, when it was entered, keeps one from it.
 - A correction never makes or loses a copy, or changes who has it. Its delivery's copies and releases change in nothing but their number, so each copy keeps its dates, pickup, mark and deadline.
-- No undo, lowering or correction leaves a follower lacking an issue that they had from that delivery, if someone behind them has been given it since. "Since" goes by ids.
+- No undo, lowering or correction leaves a follower lacking an issue that they had from that delivery, if someone behind them has got it from another since this one had that number. Which came first goes by ids.
 - A delivery isn't undone, or lowered so as to take a copy from a folder, if one of its copies was released, or its issue has a delivery or a release with a later id.
 - A copy that's set aside stays the reader's, whatever happens to their order, unless it's released, its delivery is undone or its count is lowered. None of those can take back a copy that's marked as picked up.
 - A copy is only released by a clerk, while it's waiting, and if it's marked unwanted, its deadline has come or the account is disabled. It goes to the longest-standing follower who lacks it, and only to the shelf if nobody does. It still belongs to its delivery, and a release is never removed, or changed except to follow that delivery's number.
