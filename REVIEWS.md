@@ -1,0 +1,28 @@
+# Reviews
+
+## 2027-01-08, after corrections were added
+
+**No bug was found that would hurt a user.** There are some gaps for the owner to decide, and two small mismatches with NOTES.md.
+
+### What was tried
+- About 1,300 random histories on the built server, with deliveries, corrections, undos, lowerings, releases and pickups. Half also had drops and crossing off. Slips always agreed with runs, and no copy was made or lost. In the half with fixed orders, no newer follower was left served first.
+- Corrections and counter calls from a reader and a visitor, six releases or corrections at once, odd titles, and data that the previous version saved.
+- 1,000 readers, 60 series and 2,160 deliveries, with a kill and a restart. Entering or correcting 999 copies took 0.4 s, as did releasing 396. The slowest reply that was timed was the counter's list, at 0.9 s.
+- On the page: a correction while a reader's question or the counter was open, an undo during a lowering, releasing 250 copies, and pressing again after a long outage, which didn't enter the delivery twice.
+
+### For the owner to decide
+Ann, Bo and Cy follow from #1, in that order. Each of these was seen, and the worst come first.
+
+1. **Should the clerk be told that a last call's mail wasn't sent?** With the relay down, the page says "ann has 7 days to collect". Eight days later her copy can be released for good, and the counter doesn't show that she was never mailed.
+2. **Should a correction be refused for what people did because of the wrong number?** #2 is entered as #12, and Ann picks hers up. Each of these then blocks correcting it to #2, so the real #12 would still pass her over:
+   - Ann sees #2 listed as missing, has it at home, and crosses it off. Only she can take that back.
+   - The wanted list asks for #2, so a reprint is entered, and gives her a second. It has to be undone first.
+   - There was 1 copy for the shelf, and Di has since followed from #1. Lowering the count by 1 gets past this, but the refusal doesn't say so. Entering that copy as #2 "From the shelf" makes it worse, since it goes to Ann.
+   - Another copy was entered as #12 too, and Bo picked it up. Each delivery blocks the other's correction, until Bo's copy is put back and its delivery undone.
+3. **Should a leaver block the correction of a delivery that the previous version saved?** If Bo has dropped the series, or Cy's account was disabled after her pickup, it's refused for "no order for that issue". Only that reader can mend it, by following again. The ticket asks for saved deliveries to be correctable.
+4. **Should the clerk be told of orders that began from the wrong number?** While the series is "up to #12", Di is offered #13 as her first issue, and takes it. After the correction to #2 her order is still from #13, so it skips #3 to #12, and nobody is told.
+5. **Should passing on a copy under the wrong number be final for the right one?** Ann marks "#12" as unwanted, it's released, and it's then corrected to #2. She can never be given #2, though she was only warned about #12. The ticket's third case comes close to asking for this.
+
+### Where NOTES.md says more than the program does
+- It says that a correction is refused if a newer follower "has been given" the old number since. Ann gets the mistyped #12, and Bo gets the real one and passes it on to the shelf. The correction then goes ahead, which seems fair.
+- It says that invisible characters don't make a title different. A clerk could add a second Night Ferry with a control character (U+0001) or a blank Braille cell (U+2800) in it. Zero-width and unusual spaces were refused.
