@@ -22,16 +22,22 @@ Open http://127.0.0.1:8081, sign in as that owner, and add a series. Readers cre
 
 The proofs take Stet's store and sign-in on trust. They say nothing of a call that panics, and they stop at the server's replies, so all that the page does is only tested.
 
+The rules below about what came later, and about who is served first after a correction, rely on three things that aren't proved:
+
+- that deliveries and releases are saved in the order that they happened, which is checked on every change
+- working out when a delivery got its present number, which is only tested
+- looking up where a copy's reader stood in line when it was set aside, which is only tested
+
 **Saved data.** These hold for every mutation, including any that's added later (src/rules.stet and src/validity.stet).
 
 - A copy only goes to a reader whose order covers that issue, and who hasn't been given it, crossed it off or passed it on. So nobody gets an issue twice. The same goes for a corrected number, though there it's enough if their order covered it when the copy was set aside.
-- When a reader is given a copy, nobody ahead of them in line is left lacking it. A corrected copy goes by where its reader stood when it was set aside. A new order joins the back of the line, and changing an order doesn't move it.
-- A delivery only sends copies to the shelf, when it's entered, by a release or under a corrected number, if no follower is left lacking that issue.
+- When a reader is given a copy, nobody ahead of them in line is left lacking it. For a corrected copy, that means ahead of where its reader stood when it was set aside. A new order joins the back of the line, and changing an order doesn't move it.
+- Entering a delivery, releasing a copy or correcting a number only sends copies to the shelf if no follower is left lacking that issue. A follower can still come to lack it while they're there, as when they've only just ordered it.
 - Each copy in a folder comes from a delivery of its own series and issue. A delivery's copies in folders, and those for the shelf, add up to the number that arrived.
 - A delivery only changes by having its count lowered, its copies released or its number corrected, and keeps the count and the number that were first entered. In a lowering, the shelf's share shrinks first, and a copy that was released to the shelf stays. Then nobody loses a copy while someone who was behind them, when it was entered, keeps one from it.
 - A correction never makes or loses a copy, or changes who has it. Its delivery's copies and releases change in nothing but their number, so each copy keeps its dates, pickup, mark and deadline.
-- No undo, lowering or correction leaves a follower lacking an issue that they had from that delivery, if someone behind them has got it from another since this one had that number. Which came first goes by ids.
-- A delivery isn't undone, or lowered so as to take a copy from a folder, if one of its copies was released, or its issue has a delivery or a release with a later id.
+- No undo, lowering or correction leaves a follower lacking an issue that they had, while someone behind them keeps a later copy of it from another delivery. A copy that has been passed on to the shelf doesn't count.
+- A delivery isn't undone, or lowered so as to take a copy from a folder, if one of its copies was released, or its issue has had a later delivery or release.
 - A copy that's set aside stays the reader's, whatever happens to their order, unless it's released, its delivery is undone or its count is lowered. None of those can take back a copy that's marked as picked up.
 - A copy is only released by a clerk, while it's waiting, and if it's marked unwanted, its deadline has come or the account is disabled. It goes to the longest-standing follower who lacks it, and only to the shelf if nobody does. It still belongs to its delivery, and a release is never removed, or changed except to follow that delivery's number.
 - Only its reader can mark a waiting copy, or take that back. A copy is only given a deadline once it has waited 28 days, and never in a disabled account. That's 7 days ahead, and is never moved. So a copy that's still wanted isn't released from an enabled account in under 35 days, by the server's clock.
@@ -43,7 +49,7 @@ The proofs take Stet's store and sign-in on trust. They say nothing of a call th
 
 - A run's stretches give each of its issues once, in order, with the status that the saved rows call for. So an issue is missing just when the reader lacks it, and the shop has received it or a later one. A run has nothing missing or to come only when the reader is owed nothing more.
 - A reader's folder has just their own series, orders, waiting copies, and crossed-off and passed-on issues. It leaves out none of those for a series that they follow, have copies of or have passed a copy on from. The proof doesn't cover their place in line, a copy's name, mark and dates, the order of the lists, or that nothing is listed twice.
-- The catalog marks a series as followed just when that reader follows it, and only tells a clerk that one can be removed.
+- The catalog marks a series as followed just when that reader follows it, and tells nobody but a clerk that one can be removed.
 - The wanted list's gaps ask for one copy of an issue for each follower who is missing it, and no more. Each series has a row for the lowest issue that's still to come for anyone, with the right count. That it has no second such row is only tested.
 - A slip names just the readers who now have a copy from its delivery, and sends the rest of the copies to the shelf. That it names nobody twice is only tested, and so is that a clerk is never refused a slip or the wanted list.
 
@@ -52,8 +58,8 @@ The proofs take Stet's store and sign-in on trust. They say nothing of a call th
 **Mending a delivery** (src/undoing.stet, src/lowering.stet and src/correcting.stet). These are also proved of the functions that edit the tables.
 
 - An undo only takes a copy from a reader who still orders that issue, or who is on the list that the clerk was warned of. It's only refused for a name that's missing from that list, a pickup, a later delivery or release, or a newer follower who would be left served first. That the page sends the list that it showed is only tested.
-- Lowering saves the count that was given, changes no other delivery, and gives nobody a copy. It's never refused if only the shelf's share shrinks, not counting copies that were released to it. Nor is it if nothing of its issue has come in or been released since, its line was saved, none of its copies has been picked up and no correction has served a newer follower. That those last two only stand in the way if that very copy would be taken is only tested.
-- A correction saves the number that was given, and changes no other delivery or copy. It's refused just when there's no such delivery, the number is the same, or one of the reasons in NOTES.md holds. That it's refused after someone else's, that it sends no mail, and that a refusal names the right reader are only tested. So are two helpers that the code and these claims share: since when a delivery has had its number, and where a reader stood if an early version didn't save that.
+- Lowering saves the count that was given, changes no other delivery, and gives nobody a copy. It's never refused if only the shelf's share shrinks, not counting copies that were released to it. Going lower is only refused for a later delivery or release, a pickup, a newer follower who would be left served first, or a delivery from before counts could be lowered. It's only tested that a pickup or a newer follower doesn't block taking back the other copies.
+- A correction saves the number that was given, and changes no other delivery or copy. It's refused just when there's no such delivery, the number is the same, or one of the reasons in NOTES.md holds. For the last of those, the newer follower must still have their copy. It's only tested that a correction is refused if someone else has made one meanwhile, that it sends no mail, and that a refusal names the right reader.
 
 **Passing copies on** (src/uncollected.stet and src/releasing.stet). These too are proved of the functions that read and edit the tables.
 
