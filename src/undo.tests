@@ -11,7 +11,7 @@ import ./shop {
 
 with scenarios
 
-fn form_of(tab: BrowserTab) -> List<Text> {
+pub fn form_of(tab: BrowserTab) -> List<Text> {
   [tab.value("Title"), tab.value("Issue"), tab.value("Source"), tab.value("Copies")]
 }
 
