@@ -1,6 +1,7 @@
 // A clerk leaves the delivery form partway, and comes back to it.
 import test_tabs { BrowserTab }
 import server/scenarios { TestClient, wait }
+import ../share/comics { IssueNumber, Quantity, Source }
 import ./main { play }
 import ./shop { add_series, deliver, open_shop, three_followers }
 import ./undo { form_of }
@@ -70,5 +71,68 @@ test "an issue that was typed for one title doesn't come back as another's first
     tab.click("Counter")
     tab.back()
     expect [fresh, left].has(form_of(tab))
+  })
+}
+
+// How a clerk leaves the form, and how they get back to it.
+type Trip = back | nav_link | reload | same_address | back_to_site
+
+type Doing =
+  | type_title(is_ferry: Bool)
+  | type_issue(Issue)
+  | type_copies(Quantity)
+  | pick_source(Source)
+  | travel(Trip, is_box_entered: Bool)
+
+// These are near the suggestions, so that what's typed is often what was there.
+type Issue = Int where 1 <= it <= 5
+type Doings = List<Doing> where 10 <= it.size <= 16
+
+test "however a clerk returns, the form is just as they left it, or as a new one would be" (
+  doings: Doings,
+  is_linked: Bool,
+) with test_tabs {
+  set_time_limit(5m)
+  play(() => {
+    (clerk, ferry) = shop_awaiting_third()
+    _ = add_series(clerk, "Saga")
+    tab = clerk.open_tab(if is_linked { "/deliveries?series={ferry}" } else { "/deliveries" })
+    var next: IssueNumber = 3
+    for doing in doings {
+      match doing {
+        :type_title(is_ferry) => {
+          tab.type("Title", if is_ferry { "Night Ferry" } else { "Saga" })
+          tab.press("tab")
+        }
+        :type_issue(issue) => tab.type("Issue", "{issue}")
+        :type_copies(copies) => tab.type("Copies", "{copies}")
+        :pick_source(source) => tab.type("Source", source.label)
+        :travel(trip, is_box_entered) => {
+          (left, address) = (form_of(tab), tab.address())
+          if trip is :back_to_site {
+            tab.visit("/counter")
+          } else if trip is not :reload {
+            tab.click("Counter")
+          }
+
+          if is_box_entered {
+            _ = deliver(clerk, ferry, next, 3)
+            next += 1
+          }
+
+          wait(2s)
+          match trip {
+            :back | :back_to_site => tab.back()
+            :nav_link => tab.click("Deliveries")
+            :reload => tab.reload()
+            :same_address => tab.visit(address)
+          }
+
+          linked: List<Text> = ["Night Ferry", "{next}", "shipment", ""]
+          new = if tab.address().contains(ferry) { linked } else { fresh }
+          expect [left, new].has(form_of(tab))
+        }
+      }
+    }
   })
 }
