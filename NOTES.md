@@ -26,6 +26,7 @@ Copies
 - A deadline only comes from a last call, for a waiting copy that was set aside at least 28 days before. It's 7 days later, and is never moved. A day is 24 hours.
 - A pickup clears a copy's mark and deadline, and putting it back doesn't restore them. A copy that's new to a folder has that day's date, and neither.
 - A new follower joins the back of the line, and nobody's place is changed afterward. Changing an order keeps its place, even if it was complete.
+- The delivery form never pairs a count that it kept with a different issue.
 
 People
 - A visitor can only join, sign in or reset a password.
@@ -71,6 +72,7 @@ People
 - A reader who says that they found an issue elsewhere no longer lacks it. They can take that back, but can't say it of a copy that's already set aside.
 - Readers are told their place in line. It counts every older order for that series, even one that's complete, so it says nothing of what others have.
 - A delivery's issue is suggested from its series until the clerk types one. A suggestion doesn't move when someone else enters a delivery.
+- A delivery form that's left starts afresh when the clerk comes back. A notice may quote what they had typed.
 - After an undo, the form offers that delivery's series, issue and source, with the copies blank.
 - The wanted list's count of copies that may be on the shelf is what was sent or released there, less what clerks have entered from it since.
 - An order with no last issue shows one issue to come: the first that the reader hasn't crossed off.

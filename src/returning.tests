@@ -1,7 +1,8 @@
 // A clerk leaves the delivery form partway, and comes back to it.
-import test_tabs { BrowserTab }
+import test_tabs { BrowserTab, css }
 import server/scenarios { TestClient, wait }
 import ../share/comics { IssueNumber, Quantity, Source }
+import ./account { joined }
 import ./main { play }
 import ./shop { add_series, deliver, open_shop, three_followers }
 import ./undo { form_of }
@@ -84,6 +85,8 @@ type Doing =
   | pick_source(Source)
   | travel(Trip, is_box_entered: Bool)
 
+fn linked_form(issue: Int) -> List<Text> { ["Night Ferry", "{issue}", "shipment", ""] }
+
 // These are near the suggestions, so that what's typed is often what was there.
 type Issue = Int where 1 <= it <= 5
 type Doings = List<Doing> where 10 <= it.size <= 16
@@ -108,7 +111,7 @@ test "however a clerk returns, the form is just as they left it, or as a new one
         :type_copies(copies) => tab.type("Copies", "{copies}")
         :pick_source(source) => tab.type("Source", source.label)
         :travel(trip, is_box_entered) => {
-          (left, address) = (form_of(tab), tab.address())
+          (left, address, next_then) = (form_of(tab), tab.address(), copy next)
           if trip is :back_to_site {
             tab.visit("/counter")
           } else if trip is not :reload {
@@ -128,11 +131,38 @@ test "however a clerk returns, the form is just as they left it, or as a new one
             :same_address => tab.visit(address)
           }
 
-          linked: List<Text> = ["Night Ferry", "{next}", "shipment", ""]
-          new = if tab.address().contains(ferry) { linked } else { fresh }
-          expect [left, new].has(form_of(tab))
+          // Back first draws a screen from its last results, so a new form may go by those.
+          suggestions = [next, if trip is :back { next_then } else { next }]
+          new_forms = suggestions.map(issue => {
+            if tab.address().contains(ferry) { linked_form(issue) } else { fresh }
+          })
+
+          expect form_of(tab) == left or new_forms.has(form_of(tab))
         }
       }
     }
+  })
+}
+
+test "an order form doesn't come back with another first issue either" with test_tabs {
+  play(() => {
+    (clerk, ferry) = shop_awaiting_third()
+    tab = joined("di").open_tab("/series/{ferry}")
+    if each(true, false) { tab.type("From issue", "3") }
+    tab.type("Last issue, if any", "6")
+    tab.click("My folder")
+    _ = deliver(clerk, ferry, 3, 3)
+    wait(5s)
+    match each(0..3) {
+      0 => tab.back()
+      1 => tab.visit("/series/{ferry}")
+      else => {
+        tab.click("Series")
+        tab.click(css("a[href='/series/{ferry}']"))
+      }
+    }
+
+    shown = "{tab.value("From issue")} to {tab.value("Last issue, if any")}"
+    expect shown == "3 to 6" or shown == "4 to "
   })
 }

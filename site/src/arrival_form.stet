@@ -21,6 +21,10 @@ pub view ArrivalForm(
   var has_own_issue = false
   var typed_copies: Quantity? = none
 
+  // Coming back to a form, the page puts back just what was typed, so the issue would be suggested
+  // anew beside the old count. With a key for each visit, the form starts afresh instead.
+  var visit = Random.below(Int.max_value())
+
   live matches = best_matches(entries, @title.trim())
   live chosen = @matches.first_where(it => text_search.equals_no_case(title_of(it), @title.trim()))
 
@@ -40,7 +44,7 @@ pub view ArrivalForm(
 
   <div class="panel arrival">
     // allow(unchecked-edit): It adds a delivery, and only suggests the issue.
-    <form data-never-store="" on.submit={await receive(form)}>
+    <form key={@visit} data-never-store="" on.submit={await receive(form)}>
       <h2>"What came in?"</h2>
       <label>
         "Title"

@@ -38,7 +38,7 @@ view DeliveriesScreen(
     </div>
   } else {
     <ArrivalForm
-      key={series}
+      key={(series, issue, source)}
       entries={@entries}
       suggested={@entries.first_where(it => it.listing.id == series)}
       suggested_issue={issue}
