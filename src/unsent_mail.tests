@@ -1,11 +1,14 @@
 // A clerk is told of a last call whose mail the relay hasn't accepted.
+import calls { Seen }
 import test_tabs { BrowserTab, css }
-import server/scenarios { checkpoint, kill, move_clock, set_peer, start, wait }
+import server/scenarios { PeerResponse, checkpoint, kill, move_clock, set_peer, start, wait }
 import ./account { signed_in }
+import ./counter
 import ./last_calls { mails_to }
 import ./main { play, play_with_relay }
 import ./shop {
-  add_series, days, deliver, folder_id, follow, marking, open_shop, three_followers, waiting_for,
+  add_series, correct, days, deliver, folder_id, follow, follower, marking, open_shop,
+  picking_up_all, three_followers, waiting_for,
 }
 
 with scenarios
@@ -83,5 +86,92 @@ test "a last call is shown as unsent if mail isn't set up" with test_tabs {
     owner.send(Server.last_calls.send(folder_id(owner)))
     wait(10m)
     expect warnings(owner.open_tab("/counter/{folder_id(owner)}")) == [true]
+  })
+}
+
+type Relay = accepting | down | rejecting
+
+// The relay may change before each of these.
+type Step = last_call | put_back | pick_up_first | correct_first | restart | pass_four_days
+type Steps = List<(Relay?, Step)> where 12 <= it.size <= 20
+
+type Mail = queued | accepted | given_up
+
+// One of Ann's copies, and the mail of the last call that covers it.
+data Copy { delivery_id: Text, is_waiting: Bool, mail: Mail? = none }
+
+table response(relay: Relay) -> PeerResponse {
+  :accepting => :ok
+  :down      => :down
+  :rejecting => :status(550)
+}
+
+// What comes of a queued mail, once the queue has had time to run.
+table tried(relay: Relay, step: Step) -> Mail {
+  :accepting | _               => :accepted
+  :rejecting | _               => :given_up
+  :down      | :pass_four_days => :given_up
+  :down      | _               => :queued
+}
+
+test "a copy has the warning just while its own last call's mail hasn't been accepted" (
+  steps: Steps,
+) with test_tabs {
+  set_time_limit(5m)
+  play(() => {
+    (sam, ferry) = open_shop()
+    ann = follower("ann", ferry)
+    var copies =
+      [1, 2, 3].map(issue => Copy { delivery_id: deliver(sam, ferry, issue, 1), is_waiting: false })
+
+    sam.send(picking_up_all(ann))
+    ann_id = folder_id(ann)
+    move_clock(days(28))
+    var relay = Relay.down, clerk = signed_in("sam")
+    for number, (change, step) in [(none, Step.put_back), (none, :last_call)] + steps {
+      relay = change else relay
+      set_peer("smtp", response(relay), optional: true)
+      match step {
+        :last_call => {
+          _ = clerk.post_call(Server.last_calls.send(ann_id))
+          for edit it in copies {
+            if it.is_waiting and it.mail is none { it.mail = :queued }
+          }
+        }
+        :put_back => if clerk.send(Server.counter.last_visit(ann_id)).first() is some(comic) {
+          clerk.send(Server.counter.put_back(Seen.of(comic.pulled)))
+          for edit it in copies {
+            if it.delivery_id == comic.pulled.delivery_id { it.is_waiting = true }
+          }
+        }
+        :pick_up_first => {
+          waiting = clerk.send(Server.counter.open(ann_id)).waiting.map(comic => comic.pulled)
+          clerk.send(Server.counter.pick_up(Seen.of(waiting), [copies[0].delivery_id]))
+          copies[0] = Copy { delivery_id: copies[0].delivery_id, is_waiting: false }
+        }
+        :correct_first => {
+          correct(clerk, copies[0].delivery_id, 10 + number)
+          copies.push(copies.remove(0))
+        }
+        :restart => {
+          kill()
+          start([])
+        }
+        :pass_four_days => {
+          move_clock(days(4))
+          clerk = signed_in("sam")
+        }
+      }
+
+      wait(15m)
+      for edit it in copies {
+        if it.mail == :queued { it.mail = tried(relay, step) }
+      }
+
+      tab = clerk.open_tab("/counter/{ann_id}")
+      expect warnings(tab)
+        == copies.filter(it => it.is_waiting).map(it => it.mail is some(:queued | :given_up))
+      tab.close()
+    }
   })
 }
