@@ -1,5 +1,6 @@
 // The form for copies that have just arrived, and beside it where they would go.
 import calls
+import page
 import router
 import text_search
 import widgets/combobox { Combobox }
@@ -23,7 +24,7 @@ pub view ArrivalForm(
 
   // Coming back to a form, the page puts back just what was typed, so the issue would be suggested
   // anew beside the old count. With a key for each visit, the form starts afresh instead.
-  var visit = Random.below(Int.max_value())
+  var visit = page.uuid()
 
   live matches = best_matches(entries, @title.trim())
   live chosen = @matches.first_where(it => text_search.equals_no_case(title_of(it), @title.trim()))
