@@ -24,6 +24,7 @@ Copies
 - A release never makes or loses a copy, skips a longer-standing follower who lacks it, or gives anyone an issue twice.
 - A release is final. The copy still belongs to its delivery, whose number it follows, and lowering the count never removes one that was released to the shelf.
 - A deadline only comes from a last call, for a waiting copy that was set aside at least 28 days before. It's 7 days later, and is never moved. A day is 24 hours.
+- A last call's mail is shown as unsent until the relay accepts it.
 - A pickup clears a copy's mark and deadline, and putting it back doesn't restore them. A copy that's new to a folder has that day's date, and neither.
 - A new follower joins the back of the line, and nobody's place is changed afterward. Changing an order keeps its place, even if it was complete.
 - The delivery form never pairs a count that it kept with a different issue.
@@ -55,6 +56,7 @@ People
 - An unwanted copy is labeled at the counter, and starts unticked. If a mark changes while the clerk is looking, their next pickup is stopped once.
 - A last call covers every copy that's due one, even if it's marked unwanted. It's refused if there's none. No copy is due one while the account is disabled.
 - A last call sends one mail, which names the copies as they were then, and gives the deadline in UTC. There's no setting for the time zone. The deadline stands even if the mail fails, or isn't set up. A mail is tried for up to three days, unless the relay rejects it.
+- While a last call's mail is unsent, the counter says so beside each waiting copy that it covers, and so does the question before a release, which can still go ahead. That includes mail that was rejected, given up or never set up, but not a last call from an earlier version. With SMTP=log, printing a mail counts as sending it.
 - Taking back a mark, or disabling and enabling the account, leaves a deadline as it was.
 - An open screen doesn't change as a deadline comes or a copy falls due. It catches up at anyone's next save, or when it's opened again.
 - A clerk releases copies from one folder at a time, and first sees where each will go. If any can no longer be released, or would now go elsewhere, none is.

@@ -30,6 +30,7 @@ pub data Comic {
   series: Series,
   set_aside_at: Moment,
   deadline: Moment?,
+  is_mail_unsent: Bool,  // that deadline's
 }
 
 pub data Contents { reader: Reader, waiting: List<Comic>, runs: List<Run> }
@@ -133,11 +134,19 @@ pub fn PulledCopy.key(self) -> PullKey { (@reader_id, @series_id, @issue) }
 pub fn Comic.new(db: State, key: PullKey, pull: Pull) -> Comic {
   claim succeeds == (db.catalog.row(key.1) is not none)
   claim if succeeds { result.pulled.key() == key }
+  claim if succeeds { result.is_mail_unsent == (pull.unsent_call is not none) }
 
   pulled = PulledCopy(key, pull)
   series = db.series(pulled.series_id)
   Pull { set_aside_at, deadline, .. } = pull
-  Comic { pulled, name: "{series.title} #{pulled.issue}", series, set_aside_at, deadline }
+  Comic {
+    pulled,
+    name: "{series.title} #{pulled.issue}",
+    series,
+    set_aside_at,
+    deadline,
+    is_mail_unsent: pull.is_mail_unsent(),
+  }
 }
 
 fn run_in(db: State, folder: Folder, series_id: Str) -> Run {

@@ -17,7 +17,9 @@ pub fn State.mark_picked_up(edit self, _clerk: Staff, keys: [PullKey], at: Momen
 
     _ = @pulls.update(key, pull => {
       pull.picked_up_at = at
-      if at is not none { (pull.is_unwanted, pull.deadline) = (false, none) }
+      if at is not none {
+        (pull.is_unwanted, pull.deadline, pull.unsent_call) = (false, none, none)
+      }
     })
   }
 }
@@ -26,5 +28,5 @@ pub spec fn marked(row: Pull?, is_chosen: Bool, at: Moment?) -> Pull? {
   pull = try row
   if not is_chosen { return pull }
   if at is none { return Pull { ..pull, picked_up_at: none } }
-  Pull { ..pull, picked_up_at: at, is_unwanted: false, deadline: none }
+  Pull { ..pull, picked_up_at: at, is_unwanted: false, deadline: none, unsent_call: none }
 }

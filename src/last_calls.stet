@@ -26,12 +26,19 @@ fn names_of(db: State, take keys: List<PullKey>) -> List<Text> {
 
 // The deadline is saved whether or not the mail can be sent.
 export mutation send(clerk: Staff, edit db: State, edit tx: Tx, reader_id: Text) {
-  (covered, deadline) = db.give_last_call(tx, clerk, reader_id)
-  Notices {}.add(edit tx, reader_id, Notice { reader_id, comics: names_of(db, covered), deadline })
+  call_id = tx.new_id()
+  (covered, deadline) = db.give_last_call(tx, clerk, reader_id, call_id)
+  notice = Notice { reader_id, comics: names_of(db, covered), deadline, call_id }
+  Notices {}.add(edit tx, reader_id, notice)
 }
 
 // This has all that the mail says, so that each try sends the same one.
-data Notice { reader_id: Text, comics: List<Text>, deadline: Moment }
+data Notice {
+  reader_id: Text,
+  comics: List<Text>,
+  deadline: Moment,
+  call_id: Text? = none,  // Early versions didn't save it.
+}
 
 Notice is Json { is_saved = true }
 
@@ -43,11 +50,20 @@ Notices is jobs.Queue {
 }
 
 // Sends the mail until the server stops.
-pub fn send_mail() { Notices {}.run_calls(database, :one_peer, mail_notice) }
+pub fn send_mail() {
+  Notices {}.run(database, :one_peer, mail_notice, record_sent)
+}
+
+// The queue only calls this once `mail_notice` has succeeded.
+fn record_sent(edit db: State, edit _tx: Tx, notice: Notice, _: ()) {
+  if notice.call_id is some(id) { db.mark_mailed(notice.reader_id, id) }
+}
 
 // If this fails, it's called again later. That goes for missing settings too, so that a notice is
 // given up after a few days, and isn't kept until mail is set up, long after its deadline.
 fn mail_notice(job: jobs.Job<Notice>) {
+  claim if succeeds { mail.try_send returned :done(_) }
+
   (mailer, site_url) = (mail_settings.mailer(), mail_settings.site_url())
   email = database.members().get(job.value.reader_id)?.name else ""
   address = smtp.Address.parse_international(email)

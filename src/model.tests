@@ -448,7 +448,7 @@ fn Scene.try_release(edit self, who: Who, picked: [Held]) {
     return
   }
 
-  shown = @clerk.send(Server.releases.preview(reader_id, moves.map(it => it.choice)))
+  shown = @clerk.send(Server.releases.preview(reader_id, moves.map(it => it.choice))).routings
   expect shown.map(it => Move { choice: it.choice, to: it.to?.id }) == moves
   expect @clerk.send(Server.releases.receipt(@clerk.send(saving))).routings == shown
   for held in picked { @model.release(held) }

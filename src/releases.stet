@@ -5,7 +5,7 @@ import server/backend { Now, Staff, Tx }
 import ./account { Reader }
 import ./state { Choice, database, Ground, Move, State }
 
-pub data Candidate { choice: Choice, comic: Text, ground: Ground }
+pub data Candidate { choice: Choice, comic: Text, ground: Ground, is_mail_unsent: Bool }
 
 // The copies that can be released from a folder. This and the next read the store themselves, since
 // a query that takes `db` can't see the accounts.
@@ -13,25 +13,35 @@ export query candidates(clerk: Staff, now: Now, reader_id: Text) -> List<Candida
   db = database.state()
   var found = db.releasable(db.folder_of(clerk, reader_id), database.members(), now)
   text_order.sort_by(edit found, ((key, _)) => db.title_of(key))
-  found.map(((key, ground)) => Candidate {
-    choice: Choice { series_id: key.1, issue: key.2, delivery_id: db.pull(clerk, key).delivery_id },
-    comic: db.comic_name(key.1, key.2),
-    ground,
+  found.map(((key, ground)) => {
+    pull = db.pull(clerk, key)
+    Candidate {
+      choice: Choice { series_id: key.1, issue: key.2, delivery_id: pull.delivery_id },
+      comic: db.comic_name(key.1, key.2),
+      ground,
+      is_mail_unsent: pull.is_mail_unsent(),
+    }
   })
 }
 
 // Where a copy goes. With no reader, it's for the shelf.
 pub data Routing { choice: Choice, comic: Text, to: Reader? }
 
-// What a clerk is shown before they confirm.
-export query preview(
-  clerk: Staff,
-  now: Now,
-  reader_id: Text,
-  chosen: List<Choice>,
-) -> List<Routing> {
+// What a clerk is shown before they confirm. `unmailed` names the copies whose last call is unsent.
+pub data Preview { routings: List<Routing>, unmailed: List<Text> }
+
+export query preview(clerk: Staff, now: Now, reader_id: Text, chosen: List<Choice>) -> Preview {
   (db, accounts) = (database.state(), database.members())
-  chosen.map(choice => Routing(db, choice, db.destination(clerk, accounts, now, reader_id, choice)))
+  routings = chosen.map(choice => {
+    Routing(db, choice, db.destination(clerk, accounts, now, reader_id, choice))
+  })
+
+  unmailed = routings
+    .filter(
+      it => db.pull(clerk, (reader_id, it.choice.series_id, it.choice.issue)).is_mail_unsent()
+    )
+    .map(it => it.comic)
+  Preview { routings, unmailed }
 }
 
 fn Routing.new(db: State, choice: Choice, to: Text?) -> Routing {

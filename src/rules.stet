@@ -86,6 +86,12 @@ pub State is saved_state.Stored {
     )
     proved require kept_deadlines
 
+    kept_warnings = tx.keeps_rule(
+      "a last call is unsent until a job says otherwise",
+      calls_start_unsent(before, after, tx.user_id),
+    )
+    proved require kept_warnings
+
     kept_lack =
       tx.keeps_rule("a copy only goes to a follower who lacks it", pulls_were_lacked(before, after))
     proved require kept_lack
@@ -219,10 +225,12 @@ fn only_own_orders(before: State, after: State, user_id: Str, is_clerk: Bool) ->
   ) and after.finds.all_changes(before.finds, (key, _, _) => key.0 == user_id)
 }
 
+// A reader marks a copy as unwanted, and a job marks its last call as mailed. Each has a rule
+// below.
 fn only_marks_change(before: State, after: State) -> Bool {
   after.pulls.all_changes(before.pulls, (_, old_pull, new_pull) => {
     (some(was), some(pull)) = (old_pull, new_pull) else return false
-    pull == Pull { ..was, is_unwanted: pull.is_unwanted }
+    pull == Pull { ..was, is_unwanted: pull.is_unwanted, unsent_call: pull.unsent_call }
   })
 }
 
@@ -300,6 +308,19 @@ fn deadlines_are_fair(before: State, after: State, accounts: Members, now: Momen
         and was.set_aside_at <= now - 24h * 28
         and pull.deadline == now + 24h * 7
         and not is_disabled(accounts, key.0))
+  })
+}
+
+// A new deadline's mail is unsent. No user can change that, except by a pickup, which clears both.
+fn calls_start_unsent(before: State, after: State, user_id: Str) -> Bool {
+  all_pull_changes(before, after, (_, old_pull, new_pull) => match (old_pull, new_pull) {
+    (_, none) => true
+    (some(was), some(pull)) if pull.picked_up_at is none => if pull.deadline != was.deadline {
+      pull.unsent_call is not none
+    } else {
+      pull.unsent_call == was.unsent_call or (pull.unsent_call is none and user_id == "")
+    }
+    (_, some(pull)) => pull.unsent_call is none
   })
 }
 

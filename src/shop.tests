@@ -101,7 +101,7 @@ pub fn choices(clerk: TestClient, reader_id: Str, issues: [Int]) -> List<Choice>
 
 // The call with which a clerk would confirm what they're shown now.
 pub fn releasing(clerk: TestClient, reader_id: Str, issues: [Int]) -> ExportCall<Text> {
-  shown = clerk.send(Server.releases.preview(reader_id, choices(clerk, reader_id, issues)))
+  shown = clerk.send(Server.releases.preview(reader_id, choices(clerk, reader_id, issues))).routings
   Server.releases.confirm(reader_id, shown.map(it => Move { choice: it.choice, to: it.to?.id }))
 }
 

@@ -111,9 +111,12 @@ pub data Pull {
   picked_up_at: Moment? = none,
   ticket: Int? = none,  // their order's, at that time. Early versions didn't save it.
   is_unwanted: Bool = false,
-  deadline: Moment? = none,  // from a last call
-  ordered: Span? = none,     // what their order covered at that time, if that was saved
+  deadline: Moment? = none,   // from a last call
+  unsent_call: Text? = none,  // that last call's id, until the relay has accepted its mail
+  ordered: Span? = none,      // what their order covered at that time, if that was saved
 }
+
+pub fn Pull.is_mail_unsent(self) -> Bool { @unsent_call is not none }
 
 fn Pull.was_ordered_with(self, issue: Int) -> Bool { @ordered is some(span) and span.covers(issue) }
 

@@ -172,7 +172,9 @@ test "only its reader marks a copy as unwanted, and only while it waits" {
 // Gives Ann's copy this deadline, on a day that's counted from when it was set aside.
 fn broken_by_deadline(before: State, after_waiting: Duration, deadline: Duration?) -> Text? {
   broken_in(before, "sam", now: Moment.epoch() + after_waiting, shop => {
-    edit_copy(edit shop, pull => { pull.deadline = deadline.map(it => Moment.epoch() + it) })
+    edit_copy(edit shop, pull => {
+      (pull.deadline, pull.unsent_call) = (deadline.map(it => Moment.epoch() + it), "call")
+    })
   })
 }
 
@@ -194,6 +196,26 @@ test "a reader has 28 days, and then 7 more from a last call" {
   edit_copy(edit shop, pull => { pull.deadline = Moment.epoch() + day * 35 })
   expect broken_by_deadline(shop, day * 30, each(none, some(day * 37))) == rule
   expect broken_in(shop, "sam", force_pickup) == rule
+}
+
+test "a last call is unsent until a job says otherwise" {
+  rule = "a last call is unsent until a job says otherwise"
+  (now, deadline) = (Moment.epoch() + day * 28, Moment.epoch() + day * 35)
+  var before = sample_shop()
+  expect broken_in(before, "sam", now: now, shop => {
+    edit_copy(edit shop, pull => { pull.deadline = deadline })
+  }) == rule
+
+  edit_copy(edit before, pull => { (pull.deadline, pull.unsent_call) = (deadline, "call") })
+  expect broken_in(before, "", shop => shop.mark_mailed("ann", "call")) is none
+  expect broken_in(before, each("ann", "sam"), shop => shop.mark_mailed("ann", "call")) == rule
+  expect broken_in(before, "", shop => {
+    edit_copy(edit shop, pull => { pull.unsent_call = "another" })
+  }) == rule
+
+  expect broken_in(before, "sam", shop => {
+    edit_copy(edit shop, pull => { (pull.picked_up_at, pull.deadline) = (now, none) })
+  }) == rule
 }
 
 test "a copy only goes to a follower who lacks it" {

@@ -54,6 +54,7 @@ pub fn State.give_last_call(
   tx: Tx,
   clerk: Staff,
   reader_id: Str,
+  call_id: Text,
 ) -> (List<PullKey>, Moment) {
   // The rules say who may be given a deadline. They wouldn't notice a copy being left out.
   claim succeeds
@@ -64,7 +65,8 @@ pub fn State.give_last_call(
   claim if succeeds {
     result.1 == tx.now + 168h and every key: PullKey {
       result.0.has(key) == (key.0 == reader_id and old @is_overdue(key, tx.now))
-        and @pulls.row(key) == with_deadline((old @pulls).row(key), result.0.has(key), result.1)
+        and @pulls.row(key)
+          == called_in((old @pulls).row(key), result.0.has(key), result.1, call_id)
     }
   }
 
@@ -80,17 +82,51 @@ pub fn State.give_last_call(
   deadline = tx.now + time_to_collect
   for done, key in keys {
     invariant every other: PullKey {
-      @pulls.row(other) == with_deadline((old @pulls).row(other), keys[..done].has(other), deadline)
+      @pulls.row(other)
+        == called_in((old @pulls).row(other), keys[..done].has(other), deadline, call_id)
     }
 
     invariant every id: Text { @in_folders(id) == old @in_folders(id) }
 
-    _ = @pulls.update(key, pull => { pull.deadline = deadline })
+    _ = @pulls.update(key, pull => { (pull.deadline, pull.unsent_call) = (deadline, call_id) })
   }
 
   (keys, deadline)
 }
 
-pub spec fn with_deadline(row: Pull?, is_covered: Bool, deadline: Moment) -> Pull? {
-  if is_covered and row is some(pull) { Pull { ..pull, deadline } } else { row }
+pub spec fn called_in(row: Pull?, is_covered: Bool, deadline: Moment, call_id: Text) -> Pull? {
+  if is_covered and row is some(pull) {
+    Pull { ..pull, deadline, unsent_call: call_id }
+  } else {
+    row
+  }
+}
+
+// A copy may have been corrected since its last call, or picked up, put back and given another. So
+// this goes by the call's id, and not by the issues that the mail names.
+pub fn State.mark_mailed(edit self, reader_id: Str, call_id: Str) {
+  claim every key: PullKey {
+    @pulls.row(key) == mailed((old @pulls).row(key), key.0 == reader_id, call_id)
+  }
+
+  keys = @pulls
+    .all_with_key(it => it.waiting, reader_id)
+    .to_list()
+    .filter(((_, pull)) => pull.unsent_call == call_id)
+    .map(((key, _)) => key)
+  for done, key in keys {
+    invariant every other: PullKey {
+      @pulls.row(other) == mailed((old @pulls).row(other), keys[..done].has(other), call_id)
+    }
+
+    invariant every id: Text { @in_folders(id) == old @in_folders(id) }
+
+    _ = @pulls.update(key, pull => { pull.unsent_call = none })
+  }
+}
+
+pub spec fn mailed(row: Pull?, is_chosen: Bool, call_id: Str) -> Pull? {
+  pull = try row
+  is_covered = is_chosen and pull.picked_up_at is none and pull.unsent_call == call_id
+  if is_covered { Pull { ..pull, unsent_call: none } } else { pull }
 }

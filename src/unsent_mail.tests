@@ -20,6 +20,13 @@ fn warnings(tab: BrowserTab, list: Str = ".to-collect") -> List<Bool> {
   tab.texts(css("{list} li")).map(row => row.contains(warning))
 }
 
+// A mail that has failed is tried again within ten minutes.
+fn let_queue_run() {
+  wait(5s)
+  move_clock(15m)
+  wait(30s)
+}
+
 test "the counter says that a last call wasn't mailed, until the relay is back" with test_tabs {
   play(() => {
     (clerk, ferry) = open_shop()
@@ -32,12 +39,14 @@ test "the counter says that a last call wasn't mailed, until the relay is back" 
     tab.click("Send a last call")
     tab.click("Send it")
     expect warnings(tab) == [true, false]
-    wait(1h)
+    wait(1m)
+    move_clock(1h)
+    wait(5s)
     expect warnings(tab) == [true, false]
 
     since = checkpoint()
     set_peer("smtp", :ok)
-    wait(15m)
+    let_queue_run()
     expect mails_to("ann", since).size == 1 and warnings(tab) == [false, false]
     expect tab.count(css(".deadline")) == 1
   })
@@ -57,7 +66,7 @@ test "a clerk is warned before releasing a copy whose reader was never mailed" w
     kill()
     start([])
     move_clock(days(8))
-    wait(15m)
+    let_queue_run()
 
     tab = signed_in("sam").open_tab("/counter/{ann_id}")
     expect warnings(tab) == [true, false] and warnings(tab, list: ".to-release") == [true, false]
@@ -163,7 +172,7 @@ test "a copy has the warning just while its own last call's mail hasn't been acc
         }
       }
 
-      wait(15m)
+      let_queue_run()
       for edit it in copies {
         if it.mail == :queued { it.mail = tried(relay, step) }
       }

@@ -1,8 +1,9 @@
 // Where a clerk picks the copies to release from a folder, and sees where each will go.
+import locale
 import router
 import widgets/dialog { AlertDialog }
 import ../../src/account { Reader }
-import ../../src/releases { Candidate, Routing }
+import ../../src/releases { Candidate, Preview, Routing }
 import ../../src/state { Move }
 import ./routing_list { RoutingList }
 import ./wording
@@ -10,7 +11,7 @@ import ./wording
 // A release is final, so nothing starts out ticked.
 pub view ReleasePanel(reader: Reader, candidates: [Candidate]) {
   var ticks = Map<Text, Bool>()  // by delivery
-  var question: List<Routing>? = none
+  var question: Preview? = none
   var refusal: Text? = none
   live picked = candidates.map(it => it.choice).filter(it => @ticks.get(it.delivery_id) == true)
 
@@ -65,15 +66,20 @@ pub view ReleasePanel(reader: Reader, candidates: [Candidate]) {
   if @question is some(shown) {
     <AlertDialog aria-label="Releasing copies" on.close={@question = none}>
       <div class="stack">
-        <h2>"Release {wording.copies(shown.size)} from {reader.name}'s folder?"</h2>
+        <h2>"Release {wording.copies(shown.routings.size)} from {reader.name}'s folder?"</h2>
         <p>
           "A release is final. It can't be undone, and {reader.name} is never given these issues again."
         </p>
-        <RoutingList routings={shown}/>
+        if not shown.unmailed.is_empty() {
+          <p class="alert warning">
+            "{wording.unsent_mail} for {locale.list(shown.unmailed)}, so {reader.name} may not know of the deadline."
+          </p>
+        }
+        <RoutingList routings={shown.routings}/>
       </div>
       <footer>
         <button autofocus on.click={@question = none}>"Cancel"</button>
-        <button class="danger" on.click={await release(shown)}>"Release for good"</button>
+        <button class="danger" on.click={await release(shown.routings)}>"Release for good"</button>
       </footer>
     </AlertDialog>
   }
@@ -88,7 +94,11 @@ view CandidateRow(candidate: Candidate, is_ticked: Bool, on.tick: Bool) {
         checked={is_ticked}
         on.change={on.tick(checked)}
       />
-      <span><b>{candidate.comic}</b><small class="muted">{candidate.ground.label}</small></span>
+      <span>
+        <b>{candidate.comic}</b>
+        <small class="muted">{candidate.ground.label}</small>
+        if candidate.is_mail_unsent { <small class="warning">{wording.unsent_mail}</small> }
+      </span>
     </label>
   </li>
 }

@@ -11,6 +11,8 @@ pub fn folder_or_shelf(reader: Reader?) -> Text { reader.map(folder) else "the s
 
 pub fn deadline(at: Moment) -> Text { "Last call: pick up by {locale.date_time(at)}" }
 
+pub const unsent_mail = "The last call's mail hasn't been sent"
+
 pub fn numbers(first: Int, last: Int) -> Text {
   if first == last { "{first}" } else { "{first}–{last}" }
 }
