@@ -24,7 +24,7 @@ fn numbers_on(clerk: TestClient, id: Str) -> (Int, Int) {
   (slip.arrival.issue, slip.first_issue)
 }
 
-fn gaps(clerk: TestClient) -> Text {
+pub fn gaps(clerk: TestClient) -> Text {
   rows = clerk.send(Server.demand.needs()).gaps
   rows.map(it => "{it.copies} of {it.first}-{it.last}, {it.shelved} shelved").join("; ")
 }
@@ -229,7 +229,7 @@ test "a correction is saved whole and once, even if the server crashes or its di
 
 // ## Through the page
 
-fn ask_to_correct(tab: BrowserTab, issue: Int) {
+pub fn ask_to_correct(tab: BrowserTab, issue: Int) {
   tab.click("Correct the number")
   tab.type("Right issue number", "{issue}")
   tab.click("Continue")

@@ -94,6 +94,23 @@ test "a correction waits until a holder takes back crossing the issue off" {
   })
 }
 
+test "crossing off doesn't block a correction once the copy is picked up, and later counts again" {
+  play(() => {
+    (clerk, ferry) = open_shop()
+    (ann, bo, _) = three_followers(ferry)
+    id = deliver(clerk, ferry, 12, 3)
+    clerk.send(picking_up_all(ann))
+    for reader in [ann, bo] { reader.send(Server.orders.mark_found(ferry, 2)) }
+    expect refusal(clerk, id, 2).contains("since bo (no. 4) has a")
+
+    bo.send(Server.orders.unmark_found(ferry, 2))
+    correct(clerk, id, 2)
+    expect run_of(ann, ferry) == "1-1 missing, 2-2 picked_up, 3-3 to_come"
+    correct(clerk, id, 3)
+    expect run_of(ann, ferry) == "1-1 missing, 2-2 found, 3-3 picked_up, 4-4 to_come"
+  })
+}
+
 test "a correction waits until a longer-standing follower has the issue too" {
   play(() => {
     (clerk, ferry) = open_shop()
