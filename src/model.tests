@@ -247,12 +247,11 @@ fn Model.corrected(self, at: Int, issue: Issue) -> Model? {
     is_ordered = [held.given_for, @wish(who, comic.book)].any(
       it => it is some(w) and w.first <= issue <= w.last
     )
-    if own.size > 1 or not is_ordered { return none }
+    is_crossed_off = own.any(it => it.status == "found")
+    if (is_crossed_off and held.status == "waiting") or not is_ordered { return none }
     if Who.all.any(other => after.is_skipped(other, held)) { return none }
   }
 
-  is_shelved = parcel.to_shelf() + parcel.released_to_shelf() > 0
-  if is_shelved and not after.line(comic).is_empty() { return none }
   if after.passes_over(parcel, readers) { none } else { after }
 }
 
@@ -531,8 +530,10 @@ fn Scene.compare_slips(self) {
       Who.all.filter(who => @model.held.any(it => it.who == who and it.delivery_id == parcel.id))
     expect slip.folders.map(it => it.name).join(" ") == served.map(it => it.name).join(" ")
 
-    // Those whom a second try at the delivery would pass over, however many copies it had.
-    undone = Model { ..@model, held: @model.held.filter(it => it.delivery_id != parcel.id) }
+    // Those whom a second try at the delivery would pass over, however many copies it had. A reader
+    // who has only crossed it off can take that back.
+    kept = @model.held.filter(it => it.delivery_id != parcel.id and it.status != "found")
+    undone = Model { ..@model, held: kept }
     expect slip.no_longer_ordering.map(it => it.name).join(" ")
       == served.filter(who => not undone.lacks(who, parcel.comic)).map(it => it.name).join(" ")
 
@@ -571,6 +572,8 @@ type BusyStep =
   | correct_latest(Issue)
   | correct_oldest(Issue)
   | pass_on(Who)
+  | pick_up_and_find(Who, Issue)
+  | put_back(Who)
   | undo_latest
   | lower_latest
 
@@ -586,6 +589,8 @@ test "corrections in one busy series agree with the model" (steps: BusySteps) {
     :correct_latest(issue) => [Step.correct_latest(issue)]
     :correct_oldest(issue) => [Step.correct_oldest(issue)]
     :pass_on(who) => [Step.flip_mark(who), :release(who)]
+    :pick_up_and_find(who, issue) => [Step.pick_up(who), :find(who, Comic { book: :ferry, issue })]
+    :put_back(who) => [Step.put_back(who)]
     :undo_latest => [Step.undo_latest]
     :lower_latest => [Step.lower_latest(1)]
   }))

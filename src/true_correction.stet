@@ -66,11 +66,12 @@ spec fn State.is_new_to_all(self, id: Str, issue: Int) -> Bool {
   }
 }
 
-// Everyone who has one has ordered this issue, now or then, and hasn't crossed it off.
+// Everyone who has one has ordered this issue, now or then. If theirs is still waiting, they
+// haven't crossed it off.
 spec fn State.is_ordered_by_all(self, id: Str, issue: Int) -> Bool {
   every key: PullKey {
     if @pulls.row(key) is some(pull) and pull.delivery_id == id {
-      not @has_crossed_off(key.0, key.1, issue)
+      (pull.picked_up_at is not none or not @has_crossed_off(key.0, key.1, issue))
         and (@has_on_order(key.0, key.1, issue)
           or (pull.ordered is some(span) and span.first <= issue <= (span.last else issue)))
     }
@@ -82,7 +83,7 @@ spec fn State.skips_nobody(self, id: Str, delivery: Delivery, issue: Int) -> Boo
   every reader_id: Text {
     if @is_left_out(reader_id, id, delivery, issue)
         and @order_of(reader_id, delivery.series_id) is some(order) {
-      delivery.pulled == delivery.copies and every key: PullKey {
+      every key: PullKey {
         if @pulls.row(key) is some(pull) and pull.delivery_id == id {
           @ticket_for(key, pull) <= order.ticket
         }
