@@ -1,20 +1,19 @@
 # Notes
 
 ## Open questions
-- **May a correction break the rules on who gets a copy?** The ticket doesn't name them, so they stand, and a correction that would break one is refused, though the comics have already changed hands. The wrong number then stays until the cause is gone. Some causes can't be mended, such as a reader who has the same issue from two deliveries. And if two deliveries have the same wrong number, each can stand in the other's way, until the later one is undone.
-- **May a dropped reader's copy be corrected, if an earlier version set it aside?** That version didn't save what they had ordered, so nothing shows that their order covered the new number. It's refused until they follow the series again.
+- **Should a crossed-off copy that's put back and then released show as found?** A crossing-off counts again when a copy is taken back, but a copy that was passed on stays passed on. It shows as passed on. Either way, its reader doesn't lack it.
 
 ## Rules that always hold
 Copies
 - Nobody is given the same issue twice, even if they drop the series and follow it again, or their copy was passed on.
 - A copy only goes to a reader whose order covers that issue, and who still lacks it.
 - Scarce copies go to the longest-standing followers who still lack them.
-- No copy goes to the shelf while a follower still lacks that issue.
+- No copy goes to the shelf while a follower still lacks that issue. A correction sends nothing there, so its delivery's shelf copies never block it.
 - Every copy of a delivery is counted once, in a folder or for the shelf.
 - Each copy in a folder comes from a delivery of its own series and issue.
 - A delivery can be undone, have its count lowered, have its copies released, or have its issue number corrected. Nothing else about it changes, and it keeps the count and the number that were first entered.
 - A correction never makes or loses a copy, or changes who has it. Each copy keeps its dates, pickup, mark and deadline.
-- The rules on who gets a copy hold for a correction's new number too. Nor does a correction leave a newer follower served ahead of an older one, then or by a later undo or lowering.
+- The rules on who gets a copy hold for a correction's new number too, except that a reader who has picked up their copy may have crossed it off. Nor does a correction leave a newer follower served ahead of an older one, then or by a later undo or lowering.
 - After a count is lowered, the delivery's copies are with just the readers who would have had them if that count had been entered at first, and the same copies released.
 - A series with followers or deliveries is in the catalog, and can't be removed.
 - A reader who drops a series keeps the copies already set aside. A copy is only taken back when a clerk releases it, undoes the delivery that it came in or lowers its count, and never while it's marked as picked up.
@@ -46,9 +45,12 @@ People
 - A number can be corrected to any other, also after a pickup or a release, and more than once. The clerk first sees both numbers, and nothing is saved if it has been corrected meanwhile, even back to the same one. No mail is sent. While the number differs from the one that was first entered, the slip shows both.
 - A correction is refused, with the reader's name, if:
   - someone who has or passed on one of its copies has been given the new number by another delivery
-  - someone who has one has crossed off the new number, or their order neither covers it now nor did when the copy was set aside
-  - a follower would be left lacking the new number, while one of its copies is for the shelf, or with someone who stood behind them when it was set aside
+  - someone whose copy is still waiting has crossed off the new number
+  - someone has a copy, and their order neither covers the new number now nor did when it was set aside. If an earlier version didn't save what they had ordered, only today's order counts.
+  - a follower would be left lacking the new number, while one of its copies is with someone who stood behind them when it was set aside
   - one of its readers would be left lacking the old number, and a newer follower has been given that since. Copies of it that have only gone to the shelf don't count.
+- If a delivery has copies for the shelf, even released ones, the question before its correction names the followers who will still lack the new number, with whoever is next first.
+- If a reader has a copy of an issue that they've crossed off, their run shows the copy. The crossing-off counts again if that's taken back or renumbered.
 - A corrected delivery is as old as its entry, when it comes to which is an issue's newest. Even the newest can't take back a follower's copy, if another delivery has since been corrected to that issue, and a newer follower has a copy from it.
 - An undo goes ahead even if the count was lowered, or the number corrected, while its question was open. So does a lowering, if only the number was.
 - Shelf copies are only given out once a clerk has looked and entered them.

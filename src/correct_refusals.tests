@@ -2,6 +2,7 @@
 import calls { Edit, Seen }
 import server/scenarios { TestClient }
 import ../share/comics { IssueNumber, Span }
+import ./counter
 import ./deliveries { Numbering }
 import ./demand
 import ./main { play }
@@ -111,6 +112,24 @@ test "crossing off doesn't block a correction once the copy is picked up, and la
   })
 }
 
+test "a crossing-off counts again if the corrected copy is put back and its delivery undone" {
+  play(() => {
+    (clerk, ferry) = open_shop()
+    ann = follower("ann", ferry, first: 10)
+    id = deliver(clerk, ferry, 12, 1)
+    clerk.send(picking_up_all(ann))
+    _ = ann.send(Server.orders.change(ferry, Edit.of(Span { first: 10 }, Span { first: 2 })))
+    ann.send(Server.orders.mark_found(ferry, 2))
+    correct(clerk, id, 2)
+    taken = clerk.send(Server.counter.last_visit(folder_id(ann)))[0].pulled
+    clerk.send(Server.counter.put_back(Seen.of(taken)))
+    expect run_of(ann, ferry) == "2-2 waiting, 3-3 to_come"
+    clerk.send(Server.deliveries.undo(id, []))
+    expect run_of(ann, ferry) == "2-2 found, 3-3 to_come"
+    expect slip_of(clerk, deliver(clerk, ferry, 2, 1)) == "1: folders [], shelf 1"
+  })
+}
+
 test "a correction waits until a longer-standing follower has the issue too" {
   play(() => {
     (clerk, ferry) = open_shop()
@@ -136,18 +155,14 @@ test "a holder keeps the place that they had when the copy was set aside" {
   })
 }
 
-test "a correction puts no copy on the shelf while a follower lacks it" {
+test "a correction leaves its shelf copies there, until a clerk enters them for a follower" {
   play(() => {
     (clerk, ferry) = open_shop()
     (_, bo) = (follower("ann", ferry), follower("bo", ferry, last: 5))
     id = deliver(clerk, ferry, 12, 3)
-    expect refusal(clerk, id, 2)
-      .ends_with("bo (no. 4) would lack that issue while a copy goes to the shelf.")
-
-    // The shelf's share can be entered again under the right number.
-    clerk.send(lowering(id, 3, 1))
     correct(clerk, id, 2)
-    expect slip_of(clerk, deliver(clerk, ferry, 2, 2)) == "2: folders [bo], shelf 1"
+    expect slip_of(clerk, id) == "3: folders [ann], shelf 2" and waiting_for(bo).is_empty()
+    expect slip_of(clerk, deliver(clerk, ferry, 2, 2, source: :shelf)) == "2: folders [bo], shelf 1"
     expect waiting_for(bo) == ["Night Ferry #2"]
   })
 }

@@ -3,7 +3,7 @@ import test_tabs { css }
 import server/scenarios
 import ./correct { ask_to_correct, gaps }
 import ./main { play }
-import ./shop { deliver, follower, open_shop, picking_up_all, slip_of, three_followers }
+import ./shop { deliver, follower, open_shop, pass_on, picking_up_all, slip_of, three_followers }
 
 with scenarios
 
@@ -22,5 +22,19 @@ test "shelf copies don't block a correction, whose question names who lacks one"
     expect slip_of(clerk, id) == "10: folders [ann bo cy], shelf 7"
     expect gaps(clerk) == "4 of 1-1, 0 shelved; 1 of 2-2, 7 shelved"
     expect slip_of(clerk, deliver(clerk, ferry, 2, 1, source: :shelf)) == "1: folders [di], shelf 0"
+  })
+}
+
+test "the question only names who will lack the number if there are shelf copies" with test_tabs {
+  play(() => {
+    (clerk, ferry) = open_shop()
+    (ann, id) = (follower("ann", ferry), deliver(clerk, ferry, 12, 1))
+    is_shelved = each(true, false)
+    if is_shelved { _ = pass_on(clerk, ann, 12) }
+    _ = (follower("bo", ferry), follower("cy", ferry, first: 3), follower("di", ferry))
+    tab = clerk.open_tab("/deliveries/{id}")
+    ask_to_correct(tab, 2)
+    expect tab.has_text(css("dialog"), "lack") == is_shelved
+    expect tab.has_text(css("dialog"), "sent. bo (no. 4) and di (no. 6) will still") == is_shelved
   })
 }

@@ -17,6 +17,12 @@ fn State.given_by(self, id: Str, delivery: Delivery) -> List<PullKey> {
 
 fn State.was_given(self, key: PullKey) -> Bool { @pulls.has(key) or @releases.has(key) }
 
+// A reader keeps what's set aside, so it's enough if they had ordered the key's issue then.
+fn State.was_ordered(self, key: PullKey, pull: Pull) -> Bool {
+  (pull.ordered is some(span) and span.covers(key.2))
+    or (@orders.get((key.1, key.0)) is some(order) and order.span.covers(key.2))
+}
+
 // Fails with the reason if the delivery can't be corrected to this issue. Its copies can't move, so
 // they have to be where the shop's rules would let copies of that issue go.
 pub fn State.check_correction(self, clerk: Staff, id: Str, issue: IssueNumber) {
@@ -42,25 +48,20 @@ pub fn State.check_correction(self, clerk: Staff, id: Str, issue: IssueNumber) {
   prove @is_new_to_all(id, issue)
   copies = @pulls.all_with_key(it => it.delivery, id).to_list()
   for ((reader_id, _, _), pull) in copies {
-    if @finds.has((reader_id, series_id, issue)) {
+    // Once they've picked it up, what they found at home may be this very copy.
+    if pull.picked_up_at is none and @finds.has((reader_id, series_id, issue)) {
       fail @clash(issue, reader_id, "has a copy, but has crossed that issue off")
     }
 
-    // A reader keeps what's set aside, so it's enough if they had ordered this issue then.
-    if not pull.was_ordered_with(issue) and not @lacks(reader_id, series_id, issue) {
+    if not @was_ordered((reader_id, series_id, issue), pull) {
       fail @clash(issue, reader_id, "has a copy, but no order for that issue")
     }
   }
 
   prove @is_ordered_by_all(id, issue)
-  if @first_left_out(id, delivery, issue) is some((next_id, order)) {
-    if copies.any(((key, pull)) => order.ticket < @ticket_for(key, pull)) {
-      fail @clash(issue, next_id, "would lack that issue while a newer follower has it")
-    }
-
-    if delivery.for_shelf() > 0 {
-      fail @clash(issue, next_id, "would lack that issue while a copy goes to the shelf")
-    }
+  if @left_out(id, delivery, issue).first() is some(((_, next_id), order))
+      and copies.any(((key, pull)) => order.ticket < @ticket_for(key, pull)) {
+    fail @clash(issue, next_id, "would lack that issue while a newer follower has it")
   }
 
   prove @skips_nobody(id, delivery, issue)
@@ -70,28 +71,37 @@ pub fn State.check_correction(self, clerk: Staff, id: Str, issue: IssueNumber) {
   }
 }
 
-// The longest-standing follower who would still lack the new number, and their order.
-fn State.first_left_out(self, id: Str, delivery: Delivery, issue: Int) -> (Text, Order)? {
-  claim if result is some((reader_id, order)) {
-    @is_left_out(reader_id, id, delivery, issue)
-      and @order_of(reader_id, delivery.series_id) == order
+// The orders of the followers who would still lack the new number, with the longest-standing first.
+fn State.left_out(self, id: Str, delivery: Delivery, issue: Int) -> List<(OrderKey, Order)> {
+  claim every (key, order) in result {
+    @is_left_out(key.1, id, delivery, issue) and @order_of(key.1, delivery.series_id) == order
   }
 
   claim every reader_id: Text {
     if @is_left_out(reader_id, id, delivery, issue)
         and @order_of(reader_id, delivery.series_id) is some(order) {
-      result is some((_, first)) and first.ticket <= order.ticket
+      result.has(((delivery.series_id, reader_id), order)) and result[0].1.ticket <= order.ticket
     }
   }
 
-  for ((_, reader_id), order) in @line_for(delivery.series_id, issue) {
+  @line_for(delivery.series_id, issue).filter((((_, reader_id), _)) => {
     key: PullKey = (reader_id, delivery.series_id, delivery.issue)
-    if @pulls.get(key)?.delivery_id != id and @releases.get(key)?.delivery_id != id {
-      return (reader_id, order)
+    @pulls.get(key)?.delivery_id != id and @releases.get(key)?.delivery_id != id
+  })
+}
+
+// The followers whom the delivery's copies on the shelf could serve, once it had this number.
+pub fn State.still_lacking(self, clerk: Staff, id: Str, issue: IssueNumber) -> List<Text> {
+  claim if @deliveries.row(id) is some(saved) {
+    succeeds and every reader_id: Text {
+      result.has(reader_id)
+        == (saved.pulled < saved.copies and @is_left_out(reader_id, id, saved, issue))
     }
   }
 
-  none
+  delivery = @delivery(clerk, id)
+  if delivery.for_shelf() == 0 { return [] }
+  @left_out(id, delivery, issue).map(((key, _)) => key.1)
 }
 
 fn State.clash(self, issue: Int, reader_id: Text, reason: Str) -> calls.CallError {

@@ -77,10 +77,20 @@ fn Numbering.new(delivery: state.Delivery) -> Numbering {
   Numbering { issue: delivery.issue, correction_id: delivery.correction?.id }
 }
 
+// What a clerk is shown before they correct a number. Only `from` is sent back, since the names
+// are just warnings.
+pub data Correcting {
+  from: Numbering,
+  still_lacking: List<Reader>,  // if there are copies for the shelf, with whoever is next first
+}
+
 // This is refused whenever `correct` would be.
-export query correcting(clerk: Staff, db: State, id: Text, to: IssueNumber) -> Numbering {
+export query correcting(clerk: Staff, db: State, id: Text, to: IssueNumber) -> Correcting {
   db.check_correction(clerk, id, to)
-  Numbering(db.delivery(clerk, id))
+  Correcting {
+    from: Numbering(db.delivery(clerk, id)),
+    still_lacking: db.still_lacking(clerk, id, to).map(reader_id => Reader(db, reader_id)),
+  }
 }
 
 export mutation correct(

@@ -409,6 +409,11 @@ fn Scene.correct(edit self, at: Int, issue: Issue) {
     return
   }
 
+  parcel = @model.arrived[at]
+  is_shelved = parcel.to_shelf() + parcel.released_to_shelf() > 0
+  shown = @clerk.send(Server.deliveries.correcting(id, issue))
+  expect shown.still_lacking.map(it => it.name).join(" ")
+    == if is_shelved { @model.line(parcel.comic).map(it => it.name).join(" ") } else { "" }
   correct(@clerk, id, issue)
 }
 

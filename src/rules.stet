@@ -339,15 +339,16 @@ fn line_is_kept(before: State, after: State) -> Bool {
 
 // A folder has room for one copy of each issue, so a second could only replace the first. That
 // would change its delivery, which counts here as a new copy. So does a copy whose number is
-// corrected, but it may go by the order that it was set aside for.
+// corrected, but it may go by the order that it was set aside for, and may have been crossed off if
+// it's been picked up.
 fn pulls_were_lacked(before: State, after: State) -> Bool {
   after.pulls.all_changes(before.pulls, (key, was, new_pull) => {
     pull = new_pull else return true
     if was?.delivery_id == pull.delivery_id or before.lacks(key.0, key.1, key.2) { return true }
     is_corrected(before, after, pull.delivery_id)
-      and pull.was_ordered_with(key.2)
+      and before.was_ordered(key, pull)
       and not before.was_given(key)
-      and not before.finds.has(key)
+      and (pull.picked_up_at is not none or not before.finds.has(key))
   })
 }
 
@@ -369,17 +370,12 @@ fn nobody_is_skipped(before: State, after: State) -> Bool {
   })
 }
 
-// A delivery's shelf share starts out when it's entered or corrected, and grows by releases.
+// A delivery's shelf share starts out when it's entered, and grows by releases. A correction leaves
+// it as it was.
 fn shelf_comes_last(before: State, after: State) -> Bool {
   after.deliveries.all_changes(before.deliveries, (_, was, delivery) => {
     now = delivery else return true
-    shelved = if was is some(earlier) and earlier.issue == now.issue {
-      earlier.for_shelf()
-    } else {
-      0
-    }
-
-    now.for_shelf() <= shelved or after.nobody_lacks(now.series_id, now.issue)
+    now.for_shelf() <= (was?.for_shelf() else 0) or after.nobody_lacks(now.series_id, now.issue)
   })
 }
 

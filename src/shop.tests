@@ -69,7 +69,7 @@ pub fn lowering(id: Str, from: Quantity, to: Quantity) -> ExportCall<()> {
 
 // The call with which a clerk would confirm this correction, if they were asked now.
 pub fn correcting(clerk: TestClient, id: Str, to: IssueNumber) -> ExportCall<()> {
-  Server.deliveries.correct(id, Seen.of(clerk.send(Server.deliveries.correcting(id, to))), to)
+  Server.deliveries.correct(id, Seen.of(clerk.send(Server.deliveries.correcting(id, to)).from), to)
 }
 
 pub fn correct(clerk: TestClient, id: Str, to: IssueNumber) {

@@ -118,8 +118,6 @@ pub data Pull {
 
 pub fn Pull.is_mail_unsent(self) -> Bool { @unsent_call is not none }
 
-fn Pull.was_ordered_with(self, issue: Int) -> Bool { @ordered is some(span) and span.covers(issue) }
-
 pub type PullKey = (Text, Text, Int)  // the reader, the series and the issue
 
 pub data PullIndexes {

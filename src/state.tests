@@ -606,9 +606,24 @@ test "the rules on who gets a copy hold for a correction" {
   expect broken_in(before, "sam", shop => shop.renumber("second", 5, "third"))
     == "the longest-standing followers come first"
 
+  // These copies were on the shelf already.
   force_delivery(edit before, "spare", 0, 1, [])
-  expect broken_in(before, "sam", shop => shop.renumber("spare", 5, "third"))
-    == "followers come before the shelf"
+  expect broken_in(before, "sam", shop => shop.renumber("spare", 5, "third")) is none
+}
+
+test "a crossed-off issue is only given by correcting a copy that's been picked up" {
+  var before = sample_shop()
+  before.mark_found(tx_for("ann"), "ferry", 5)
+  if each(true, false) {
+    edit_copy(edit before, pull => { pull.ordered = none })
+  }
+
+  expect broken_in(before, "sam", shop => force_correction(edit shop))
+    == "a copy only goes to a follower who lacks it"
+  force_pickup(edit before)
+  expect broken_in(before, "sam", shop => force_correction(edit shop)) is none
+  expect broken_in(before, "sam", shop => force_correction(edit shop, issue: 0))
+    == "a copy only goes to a follower who lacks it"
 }
 
 test "nobody loses an issue that a newer follower has been given since" {

@@ -3,8 +3,9 @@ import calls { Seen }
 import widgets/dialog { Dialog }
 import widgets/toasts
 import ../../share/comics { IssueNumber }
-import ../../src/deliveries { Numbering }
+import ../../src/deliveries { Correcting }
 import ./layout { Field }
+import ./wording
 
 pub view CorrectIssueDialog(delivery_id: Text, comic: Text, on.close) {
   var typed: IssueNumber? = none
@@ -15,18 +16,18 @@ pub view CorrectIssueDialog(delivery_id: Text, comic: Text, on.close) {
     confirm(await Server.deliveries.correcting(delivery_id, issue), issue)
   }
 
-  action confirm(shown: Numbering, issue: IssueNumber) {
+  action confirm(shown: Correcting, issue: IssueNumber) {
     skip if running
 
     is_sure = await dialog.confirm(
-      "Correct #{shown.issue} to #{issue}?",
-      detail: "Every copy stays where it is, and counts as #{issue} from now on. No mail is sent.",
+      "Correct #{shown.from.issue} to #{issue}?",
+      detail: advice(shown, issue),
       accept: "Correct it",
     )
     if not is_sure { return }
 
     // allow(unchecked-edit): This is the number that the question gave, and no refresh changes it.
-    await Server.deliveries.correct(delivery_id, Seen.of(shown), issue) catch e {
+    await Server.deliveries.correct(delivery_id, Seen.of(shown.from), issue) catch e {
       @refusal = e.message
       return
     }
@@ -58,4 +59,18 @@ pub view CorrectIssueDialog(delivery_id: Text, comic: Text, on.close) {
       </footer>
     </form>
   </Dialog>
+}
+
+fn advice(shown: Correcting, issue: Int) -> Text {
+  var sentences: List<Text> = [
+    "Every copy stays where it is, and counts as #{issue} from now on. No mail is sent.",
+  ]
+
+  if not shown.still_lacking.is_empty() {
+    sentences.push(
+      "{wording.folders(shown.still_lacking)} will still lack #{issue}. If this delivery's copies are still on the shelf, enter some from there."
+    )
+  }
+
+  sentences.join(" ")
 }
