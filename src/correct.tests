@@ -6,14 +6,13 @@ import server/scenarios { TestClient, checkpoint, kill, start, wait }
 import ../share/comics { IssueNumber }
 import ./catalog
 import ./deliveries { Numbering }
-import ./demand
 import ./last_calls { mails_to }
 import ./main { play }
 import ./people { invited }
 import ./shop {
-  add_series, correct, correcting, days, deliver, folder_id, follower, go_to, lowering, marking,
-  open_shop, pass_on, picking_up_all, releasing, run_of, slip_of, three_followers, waiting_copy,
-  waiting_for,
+  add_series, correct, correcting, days, deliver, folder_id, follower, gaps, go_to, lowering,
+  marking, open_shop, pass_on, picking_up_all, releasing, run_of, slip_of, three_followers,
+  waiting_copy, waiting_for,
 }
 
 with scenarios
@@ -22,11 +21,6 @@ with scenarios
 fn numbers_on(clerk: TestClient, id: Str) -> (Int, Int) {
   slip = clerk.send(Server.deliveries.slip(id))
   (slip.arrival.issue, slip.first_issue)
-}
-
-pub fn gaps(clerk: TestClient) -> Text {
-  rows = clerk.send(Server.demand.needs()).gaps
-  rows.map(it => "{it.copies} of {it.first}-{it.last}, {it.shelved} shelved").join("; ")
 }
 
 test "a number is corrected after a pickup, and the real issue then goes to the followers" {

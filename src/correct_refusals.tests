@@ -7,7 +7,7 @@ import ./deliveries { Numbering }
 import ./demand
 import ./main { play }
 import ./shop {
-  correct, deliver, drop_series, folder_id, follow, follower, lowering, open_shop, pass_on,
+  correct, deliver, drop_series, folder_id, follow, follower, gaps, lowering, open_shop, pass_on,
   picking_up_all, run_of, slip_of, three_followers, waiting_for,
 }
 import ./orders
@@ -191,6 +191,49 @@ test "a release follows its delivery's number" {
 
     expect clerk.send(Server.deliveries.undo(id, [])) fails e and e.message.contains("released")
     expect slip_of(clerk, deliver(clerk, ferry, 2, 1)) == "1: folders [], shelf 1"
+    expect slip_of(clerk, deliver(clerk, ferry, 12, 3)) == "3: folders [ann bo cy], shelf 0"
+  })
+}
+
+// ## The old number
+
+test "a correction goes ahead though a newer follower has the real old number" {
+  play(() => {
+    (clerk, ferry) = open_shop()
+    (ann, bo, cy) = three_followers(ferry)
+    id = deliver(clerk, ferry, 3, 3)
+    clerk.send(picking_up_all(ann))
+    di = follower("di", ferry, first: 3)
+    expect slip_of(clerk, deliver(clerk, ferry, 3, 4)) == "4: folders [di], shelf 3"
+
+    correct(clerk, id, 2)
+    expect run_of(ann, ferry) == "1-1 missing, 2-2 picked_up, 3-3 missing, 4-4 to_come"
+    for reader in [bo, cy] {
+      expect run_of(reader, ferry) == "1-1 missing, 2-2 waiting, 3-3 missing, 4-4 to_come"
+    }
+
+    expect waiting_for(di) == ["Night Ferry #3"]
+    expect gaps(clerk) == "3 of 1-1, 0 shelved; 3 of 3-3, 3 shelved"
+    expect slip_of(clerk, deliver(clerk, ferry, 3, 3, source: :shelf))
+      == "3: folders [ann bo cy], shelf 0"
+  })
+}
+
+test "two boxes with the same wrong number are corrected, the earlier one first" {
+  play(() => {
+    (clerk, ferry) = open_shop()
+    (ann, bo, cy) = three_followers(ferry)
+    (earlier, later) = (deliver(clerk, ferry, 12, 2), deliver(clerk, ferry, 12, 1))
+    for reader in [ann, cy] { clerk.send(picking_up_all(reader)) }
+    expect refusal(clerk, later, 2)
+      .ends_with("ann (no. 3) would lack that issue while a newer follower has it.")
+
+    for id in [earlier, later] { correct(clerk, id, 2) }
+    for reader in [ann, cy] {
+      expect run_of(reader, ferry) == "1-1 missing, 2-2 picked_up, 3-3 to_come"
+    }
+
+    expect waiting_for(bo) == ["Night Ferry #2"]
     expect slip_of(clerk, deliver(clerk, ferry, 12, 3)) == "3: folders [ann bo cy], shelf 0"
   })
 }

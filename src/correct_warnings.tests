@@ -1,9 +1,11 @@
 // The questions before a correction and an undo name the followers whom a clerk should see to.
 import test_tabs { css }
 import server/scenarios
-import ./correct { ask_to_correct, gaps }
+import ./correct { ask_to_correct }
 import ./main { play }
-import ./shop { deliver, follower, open_shop, pass_on, picking_up_all, slip_of, three_followers }
+import ./shop {
+  deliver, follower, gaps, open_shop, pass_on, picking_up_all, slip_of, three_followers,
+}
 
 with scenarios
 

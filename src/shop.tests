@@ -6,6 +6,7 @@ import ./account { joined }
 import ./catalog
 import ./counter
 import ./deliveries { Arrival }
+import ./demand
 import ./folders { Comic }
 import ./orders { Standing }
 import ./people { invited }
@@ -116,6 +117,11 @@ pub fn slip_of(clerk: TestClient, id: Str) -> Text {
   folders = slip.folders.map(reader => reader.name).join(" ")
   first = if slip.first_entered_as is some(count) { " of {count}" } else { "" }
   "{slip.arrival.copies}{first}: folders [{folders}], shelf {slip.for_shelf}"
+}
+
+pub fn gaps(clerk: TestClient) -> Text {
+  rows = clerk.send(Server.demand.needs()).gaps
+  rows.map(it => "{it.copies} of {it.first}-{it.last}, {it.shelved} shelved").join("; ")
 }
 
 // Sets the clock to this long after `start`. After 30 days, everyone has to sign in again.
