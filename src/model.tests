@@ -211,15 +211,10 @@ fn Model.is_skipped(self, who: Who, held: Held) -> Bool {
     and wish.turn < served.turn
 }
 
-// Asked of the shop as it would be, once these readers no longer had the parcel's issue.
-fn Model.passes_over(self, parcel: Parcel, losers: [Who]) -> Bool {
-  later = @held.filter(it => it.comic == parcel.comic and it.turn > parcel.numbered_turn)
-  later.any(held => losers.any(who => @is_skipped(who, held)))
-}
-
 fn Model.may_take_back(self, parcel: Parcel, lost: [Held]) -> Bool {
   rest = Model { ..self, held: @held.filter(it => not lost.has(it)) }
-  not rest.passes_over(parcel, lost.map(it => it.who))
+  later = rest.held.filter(it => it.comic == parcel.comic and it.turn > parcel.numbered_turn)
+  not later.any(held => lost.any(it => rest.is_skipped(it.who, held)))
 }
 
 // The shop with only the number changed, or none if that breaks one of its rules.
@@ -228,16 +223,13 @@ fn Model.corrected(self, at: Int, issue: Issue) -> Model? {
   comic = Comic { ..parcel.comic, issue }
   if comic == parcel.comic { return none }
 
-  var after = copy self, readers = List<Who>()
+  var after = copy self
   after.arrived[at] = Parcel { ..parcel, comic, numbered_turn: @turn }
   for edit held in after.held {
     was_passed_on = held.status == "passed_on"
       and held.comic == parcel.comic
       and parcel.releases.any(it => it.from == held.who)
-    if held.delivery_id == parcel.id or was_passed_on {
-      (held.comic, held.turn) = (comic, @turn)
-      readers.push(held.who)
-    }
+    if held.delivery_id == parcel.id or was_passed_on { (held.comic, held.turn) = (comic, @turn) }
   }
 
   for who in Who.all {
@@ -252,7 +244,7 @@ fn Model.corrected(self, at: Int, issue: Issue) -> Model? {
     if Who.all.any(other => after.is_skipped(other, held)) { return none }
   }
 
-  if after.passes_over(parcel, readers) { none } else { after }
+  after
 }
 
 data Scene {

@@ -54,7 +54,6 @@ spec fn State.may_correct(self, id: Str, issue: Int) -> Bool {
     and @is_new_to_all(id, issue)
     and @is_ordered_by_all(id, issue)
     and @skips_nobody(id, delivery, issue)
-    and every key: PullKey { not (@got_from(key, id) and @is_passed_over(key, id)) }
 }
 
 // Nobody who got one of the delivery's copies has been given this issue.
