@@ -13,7 +13,8 @@ Copies
 - Each copy in a folder comes from a delivery of its own series and issue.
 - A delivery can be undone, have its count lowered, have its copies released, or have its issue number corrected. Nothing else about it changes, and it keeps the count and the number that were first entered.
 - A correction never makes or loses a copy, or changes who has it. Each copy keeps its dates, pickup, mark and deadline.
-- The rules on who gets a copy hold for a correction's new number too, except that a reader who has picked up their copy may have crossed it off. Nor does a correction leave a newer follower served ahead of an older one, then or by a later undo or lowering.
+- The rules on who gets a copy hold for a correction's new number too, except that a reader who has picked up their copy may have crossed it off. A correction never leaves a follower lacking the new number while a newer one has it from that delivery, then or by a later undo or lowering.
+- Who has the old number never blocks a correction. Its readers lack that issue again, at their own places in line, even if a newer follower has it.
 - After a count is lowered, the delivery's copies are with just the readers who would have had them if that count had been entered at first, and the same copies released.
 - A series with followers or deliveries is in the catalog, and can't be removed.
 - A reader who drops a series keeps the copies already set aside. A copy is only taken back when a clerk releases it, undoes the delivery that it came in or lowers its count, and never while it's marked as picked up.
@@ -48,7 +49,6 @@ People
   - someone whose copy is still waiting has crossed off the new number
   - someone has a copy, and their order neither covers the new number now nor did when it was set aside. If an earlier version didn't save what they had ordered, only today's order counts.
   - a follower would be left lacking the new number, while one of its copies is with someone who stood behind them when it was set aside
-  - one of its readers would be left lacking the old number, and a newer follower has been given that since. Copies of it that have only gone to the shelf don't count.
 - If a delivery has copies for the shelf, even released ones, the question before its correction names the followers who will still lack the new number, with whoever is next first.
 - If a reader has a copy of an issue that they've crossed off, their run shows the copy. The crossing-off counts again if that's taken back or renumbered.
 - A corrected delivery is as old as its entry, when it comes to which is an issue's newest. Even the newest can't take back a follower's copy, if another delivery has since been corrected to that issue, and a newer follower has a copy from it.

@@ -238,21 +238,15 @@ test "two boxes with the same wrong number are corrected, the earlier one first"
   })
 }
 
-// ## A newer follower is never left served ahead of an older one
-
-test "a correction is refused if the real issue has since passed over one of its readers" {
+test "a correction's readers lack the old number again, at their own places in line" {
   play(() => {
     (clerk, ferry) = open_shop()
-    (ann, _, _) = three_followers(ferry)
-    id = deliver(clerk, ferry, 12, 1)
-    real = deliver(clerk, ferry, 12, 1)
-    expect refusal(clerk, id, 2)
-      .ends_with("ann (no. 3) would lack #12, which has since gone to a newer follower.")
-
-    clerk.send(Server.deliveries.undo(real, []))
+    (ann, bo, cy) = three_followers(ferry)
+    (id, _) = (deliver(clerk, ferry, 12, 1), deliver(clerk, ferry, 12, 1))
     correct(clerk, id, 2)
-    _ = deliver(clerk, ferry, 12, 1)
+    expect slip_of(clerk, deliver(clerk, ferry, 12, 1)) == "1: folders [ann], shelf 0"
     expect waiting_for(ann) == ["Night Ferry #2", "Night Ferry #12"]
+    expect waiting_for(bo) == ["Night Ferry #12"] and waiting_for(cy).is_empty()
   })
 }
 
@@ -269,7 +263,7 @@ test "a correction goes ahead if the real issue has only gone to the shelf" {
 }
 
 // Ann only lacks #12 once Bo has it.
-test "a newer follower's earlier copy only stands in the way if it has been released since" {
+test "a newer follower's earlier copy doesn't stand in the way, even if it's been released since" {
   play(() => {
     (clerk, ferry) = open_shop()
     (ann, bo, _) = three_followers(ferry)
@@ -277,12 +271,13 @@ test "a newer follower's earlier copy only stands in the way if it has been rele
     _ = deliver(clerk, ferry, 12, 1)
     ann.send(Server.orders.unmark_found(ferry, 12))
     id = deliver(clerk, ferry, 12, 1)
-    if each(true, false) { return correct(clerk, id, 2) }
-
-    _ = pass_on(clerk, bo, 12)
-    expect refusal(clerk, id, 2).contains("ann (no. 3) would lack #12")
+    if each(true, false) { _ = pass_on(clerk, bo, 12) }
+    correct(clerk, id, 2)
+    expect run_of(ann, ferry) == "1-1 missing, 2-2 waiting, 3-12 missing, 13-13 to_come"
   })
 }
+
+// ## No undo or lowering leaves a newer follower served ahead of an older one
 
 test "a delivery can't be taken back from a follower whom a later correction counted on" {
   play(() => {

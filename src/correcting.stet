@@ -38,8 +38,8 @@ pub fn State.check_correction(self, clerk: Staff, id: Str, issue: IssueNumber) {
     fail calls.invalid("This delivery is already of #{issue}. Enter a different number.")
   }
 
-  (series_id, given) = (delivery.series_id, @given_by(id, delivery))
-  for (reader_id, _, _) in given {
+  series_id = delivery.series_id
+  for (reader_id, _, _) in @given_by(id, delivery) {
     if @was_given((reader_id, series_id, issue)) {
       fail @clash(issue, reader_id, "has already been given that issue by another delivery")
     }
@@ -65,10 +65,6 @@ pub fn State.check_correction(self, clerk: Staff, id: Str, issue: IssueNumber) {
   }
 
   prove @skips_nobody(id, delivery, issue)
-  if @passed_over(id, given) is some(reader_id) {
-    reason = "would lack #{delivery.issue}, which has since gone to a newer follower"
-    fail @clash(issue, reader_id, reason)
-  }
 }
 
 // The orders of the followers who would still lack the new number, with the longest-standing first.

@@ -486,16 +486,12 @@ fn newest_is_taken_back_first(before: State, after: State) -> Bool {
   })
 }
 
-// This covers an undo, a lowering and a correction's old number.
+// This covers an undo and a lowering. After a correction, its readers never had the old number.
 fn nobody_is_passed_over(before: State, after: State) -> Bool {
-  after.pulls.all_changes(before.pulls, (key, was, _) => {
+  all_pull_changes(before, after, (key, was, _) => {
     id = was?.delivery_id else return true
     after.was_given(key) or before.passed_over(id, [key]) is none
   })
-    and after.releases.all_changes(before.releases, (key, was, _) => {
-      id = was?.delivery_id else return true
-      after.was_given(key) or before.passed_over(id, [key]) is none
-    })
 }
 
 // A reference can be broken from either end, so this and the next look at both.

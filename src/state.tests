@@ -626,12 +626,12 @@ test "a crossed-off issue is only given by correcting a copy that's been picked 
     == "a copy only goes to a follower who lacks it"
 }
 
-test "nobody loses an issue that a newer follower has been given since" {
+test "only by a correction does anyone lose an issue that a newer follower has been given since" {
   rule = "nobody loses an issue that a newer follower has been given since"
   var before = shop_with_unwanted_copy()
   if each(true, false) { force_release(edit before, "bo") }
   force_delivery(edit before, "second", 1, 1, ["cy"])
-  expect broken_in(before, "sam", shop => force_correction(edit shop)) == rule
+  expect broken_in(before, "sam", shop => force_correction(edit shop)) is none
 
   // Bo's copy came before Ann's, but it only became #1 afterward.
   before = sample_shop()
