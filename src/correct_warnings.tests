@@ -1,10 +1,13 @@
 // The questions before a correction and an undo name the followers whom a clerk should see to.
+import calls { Edit }
 import test_tabs { css }
 import server/scenarios
+import ../share/comics { Span }
 import ./correct { ask_to_correct }
 import ./main { play }
+import ./orders
 import ./shop {
-  deliver, follower, gaps, open_shop, pass_on, picking_up_all, slip_of, three_followers,
+  deliver, follower, gaps, open_shop, pass_on, picking_up_all, slip_of, standing, three_followers,
 }
 
 with scenarios
@@ -38,5 +41,27 @@ test "the question only names who will lack the number if there are shelf copies
     ask_to_correct(tab, 2)
     expect tab.has_text(css("dialog"), "lack") == is_shelved
     expect tab.has_text(css("dialog"), "sent. bo (no. 4) and di (no. 6) will still") == is_shelved
+  })
+}
+
+test "a correction and an undo name an order that began from the wrong number" with test_tabs {
+  play(() => {
+    (clerk, ferry) = open_shop()
+    _ = three_followers(ferry)
+    (_, id) = (deliver(clerk, ferry, 1, 3), deliver(clerk, ferry, 12, 3))
+    tab = clerk.open_tab("/deliveries/{id}")
+    (di, _) = (follower("di", ferry, first: 13), follower("ed", ferry, first: 20))
+    warning = "would then start past the series' next issue: di (no. 6), from #13. "
+    tab.click("Undo this delivery")
+    expect tab.has_text(css("dialog"), warning) and not tab.has_text(css("dialog"), "(no. 7)")
+    tab.click("Cancel")
+    ask_to_correct(tab, 2)
+    expect tab.has_text(css("dialog"), warning) and not tab.has_text(css("dialog"), "(no. 7)")
+    tab.click("Correct it")
+    expect tab.texts(css("h1")) == ["Night Ferry #2"]
+    expect standing(di, ferry).order.span == Span { first: 13 }
+
+    _ = di.send(Server.orders.change(ferry, Edit.of(Span { first: 13 }, Span { first: 3 })))
+    expect slip_of(clerk, deliver(clerk, ferry, 3, 4)) == "4: folders [ann bo cy di], shelf 0"
   })
 }
