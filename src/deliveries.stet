@@ -18,6 +18,15 @@ pub data Arrival {
 // One of a delivery's copies that was released. With no reader in `to`, it went to the shelf.
 pub data Released { key id: Text, from: Reader, to: Reader?, clerk: Text, released_at: Moment }
 
+// A follower whose order would start past the series' next issue, though it doesn't now.
+pub data LateStart { reader: Reader, first: Int }
+
+// If the delivery were corrected to this number, or with none, undone.
+fn late_starts(db: State, clerk: Staff, id: Str, to: Int?) -> List<LateStart> {
+  db.starting_late(clerk, id, to)
+    .map(((reader_id, first)) => LateStart { reader: Reader(db, reader_id), first })
+}
+
 // How to sort a delivery, and where its copies are now.
 pub data Slip {
   arrival: Arrival,
@@ -32,6 +41,7 @@ pub data Slip {
   still_in_line: List<Reader>,  // as of now, with whoever is next first
   undo_refusal: Text?,
   no_longer_ordering: List<Reader>,  // those in `folders` whose copy an undo would take for good
+  late_starts: List<LateStart>,      // after an undo
 }
 
 // Returns the delivery's id.
@@ -82,6 +92,7 @@ fn Numbering.new(delivery: state.Delivery) -> Numbering {
 pub data Correcting {
   from: Numbering,
   still_lacking: List<Reader>,  // if there are copies for the shelf, with whoever is next first
+  late_starts: List<LateStart>,
 }
 
 // This is refused whenever `correct` would be.
@@ -90,6 +101,7 @@ export query correcting(clerk: Staff, db: State, id: Text, to: IssueNumber) -> C
   Correcting {
     from: Numbering(db.delivery(clerk, id)),
     still_lacking: db.still_lacking(clerk, id, to).map(reader_id => Reader(db, reader_id)),
+    late_starts: late_starts(db, clerk, id, to),
   }
 }
 
@@ -136,6 +148,7 @@ export query slip(clerk: Staff, db: State, id: Text) -> Slip {
     folders,
     undo_refusal: db.undo_refusal(clerk, id),
     no_longer_ordering,
+    late_starts: late_starts(db, clerk, id, none),
     for_shelf: delivery.for_shelf(),
     releases: db.releases_from(clerk, id).map(((key, release)) => Released {
       id: release.id,

@@ -217,6 +217,17 @@ fn Model.may_take_back(self, parcel: Parcel, lost: [Held]) -> Bool {
   not later.any(held => lost.any(it => rest.is_skipped(it.who, held)))
 }
 
+fn Model.starts_late(self, wish: Wish) -> Bool {
+  latest = @arrived.filter(it => it.comic.book == wish.book).map(it => Int(it.comic.issue)).max()
+  wish.first > (latest else 0) + 1
+}
+
+// The orders that only start past their series' next issue once the shop is as in `after`.
+fn Model.late_starts(self, after: Model) -> List<Text> {
+  late = @wishes.filter(it => after.starts_late(it) and not @starts_late(it))
+  late.map(it => "{it.who.name} {it.first}")
+}
+
 // The shop with only the number changed, or none if that breaks one of its rules.
 fn Model.corrected(self, at: Int, issue: Issue) -> Model? {
   parcel = @arrived[at]
@@ -396,7 +407,8 @@ fn Scene.lower(edit self, at: Int, copies: Copies) {
 
 fn Scene.correct(edit self, at: Int, issue: Issue) {
   id = copy (@model.arrived.get(at) else return).id
-  @model = @model.corrected(at, issue) else {
+  before = copy @model
+  @model = before.corrected(at, issue) else {
     expect @clerk.post_call(Server.deliveries.correcting(id, issue)).status() == 400
     return
   }
@@ -406,6 +418,7 @@ fn Scene.correct(edit self, at: Int, issue: Issue) {
   shown = @clerk.send(Server.deliveries.correcting(id, issue))
   expect shown.still_lacking.map(it => it.name).join(" ")
     == if is_shelved { @model.line(parcel.comic).map(it => it.name).join(" ") } else { "" }
+  expect shown.late_starts.map(it => "{it.reader.name} {it.first}") == before.late_starts(@model)
   correct(@clerk, id, issue)
 }
 
@@ -530,10 +543,11 @@ fn Scene.compare_slips(self) {
     // Those whom a second try at the delivery would pass over, however many copies it had. A reader
     // who has only crossed it off can take that back.
     kept = @model.held.filter(it => it.delivery_id != parcel.id and it.status != "found")
-    undone = Model { ..@model, held: kept }
+    undone = Model { ..@model, held: kept, arrived: @model.arrived.filter(it => it != parcel) }
     expect slip.no_longer_ordering.map(it => it.name).join(" ")
       == served.filter(who => not undone.lacks(who, parcel.comic)).map(it => it.name).join(" ")
 
+    expect slip.late_starts.map(it => "{it.reader.name} {it.first}") == @model.late_starts(undone)
     expect slip.arrival.copies == parcel.copies
       and slip.for_shelf == parcel.to_shelf() + parcel.released_to_shelf()
     expect slip.releases.map(it => "{it.from.name} {it.to?.name else "shelf"}")

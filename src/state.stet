@@ -8,6 +8,7 @@ part passing_over
 part releasing
 part rules
 part setting_aside
+part starting_late
 part true_correction
 part true_release
 part uncollected
