@@ -51,6 +51,8 @@ People
   - a follower would be left lacking the new number, while one of its copies is with someone who stood behind them when it was set aside
 - If a delivery has copies for the shelf, even released ones, the question before its correction names the followers who will still lack the new number, with whoever is next first.
 - If a reader has a copy of an issue that they've crossed off, their run shows the copy. The crossing-off counts again if that's taken back or renumbered.
+- The questions before a correction and an undo name each follower whose order would then start past the series' next issue, though it doesn't now, with their first issue. The next issue is the one after the highest that has come, or #1 if none has. No order is changed for them.
+- Those names, and the names of who will still lack a number, are only warnings. They're as of when the question opened, and never cause a refusal.
 - A corrected delivery is as old as its entry, when it comes to which is an issue's newest. Even the newest can't take back a follower's copy, if another delivery has since been corrected to that issue, and a newer follower has a copy from it.
 - An undo goes ahead even if the count was lowered, or the number corrected, while its question was open. So does a lowering, if only the number was.
 - Shelf copies are only given out once a clerk has looked and entered them.

@@ -1,13 +1,16 @@
 // The questions before a correction and an undo name the followers whom a clerk should see to.
 import calls { Edit }
 import test_tabs { css }
-import server/scenarios
-import ../share/comics { Span }
+import server/scenarios { TestClient, wait }
+import ../share/comics { IssueNumber, Span }
+import ./catalog
 import ./correct { ask_to_correct }
+import ./deliveries
 import ./main { play }
 import ./orders
 import ./shop {
-  deliver, follower, gaps, open_shop, pass_on, picking_up_all, slip_of, standing, three_followers,
+  add_series, deliver, follower, gaps, open_shop, pass_on, picking_up_all, slip_of, standing,
+  three_followers,
 }
 
 with scenarios
@@ -63,5 +66,43 @@ test "a correction and an undo name an order that began from the wrong number" w
 
     _ = di.send(Server.orders.change(ferry, Edit.of(Span { first: 13 }, Span { first: 3 })))
     expect slip_of(clerk, deliver(clerk, ferry, 3, 4)) == "4: folders [ann bo cy di], shelf 0"
+  })
+}
+
+test "an order is named just if it doesn't start past the next issue now, and would then" {
+  play(() => {
+    (clerk, ferry) = open_shop()
+    (_, id) = (deliver(clerk, add_series(clerk, "Moth"), 50, 1), deliver(clerk, ferry, 12, 1))
+    for first in [IssueNumber(14), 13, 12, 4, 3, 2, 1, 0] {
+      _ = follower("from{first}", ferry, first: first)
+    }
+
+    expect late_firsts(clerk, id, none) == [13, 12, 4, 3, 2]
+    expect late_firsts(clerk, id, 0) == [13, 12, 4, 3, 2]
+    expect late_firsts(clerk, id, 11) == [13] and late_firsts(clerk, id, 13).is_empty()
+    _ = deliver(clerk, ferry, 2, 1)
+    expect late_firsts(clerk, id, each(none, some(1))) == [13, 12, 4]
+    _ = deliver(clerk, ferry, 12, 1)
+    expect late_firsts(clerk, id, each(none, some(1))).is_empty()
+  })
+}
+
+// The first issues that the question before this correction gives, or with none, an undo's.
+fn late_firsts(clerk: TestClient, id: Str, to: IssueNumber?) -> List<Int> {
+  issue = to else return clerk.send(Server.deliveries.slip(id)).late_starts.map(it => it.first)
+  clerk.send(Server.deliveries.correcting(id, issue)).late_starts.map(it => it.first)
+}
+
+test "a name that's missing from either question doesn't stop it being saved" with test_tabs {
+  play(() => {
+    (clerk, ferry) = open_shop()
+    (id, is_undo) = (deliver(clerk, ferry, 12, 3), each(true, false))
+    tab = clerk.open_tab("/deliveries/{id}")
+    if is_undo { tab.click("Undo this delivery") } else { ask_to_correct(tab, 2) }
+    expect not tab.has_text(css("dialog"), "next issue")
+    _ = (follower("di", ferry, first: 13), follower("ed", ferry))
+    wait(5s)
+    tab.click(if is_undo { "Undo it" } else { "Correct it" })
+    expect clerk.send(Server.catalog.one(ferry)).next_issue == if is_undo { 1 } else { 3 }
   })
 }

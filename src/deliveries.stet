@@ -22,7 +22,7 @@ pub data Released { key id: Text, from: Reader, to: Reader?, clerk: Text, releas
 pub data LateStart { reader: Reader, first: Int }
 
 // If the delivery were corrected to this number, or with none, undone.
-fn late_starts(db: State, clerk: Staff, id: Str, to: Int?) -> List<LateStart> {
+fn late_starts(db: State, clerk: Staff, id: Str, to: IssueNumber?) -> List<LateStart> {
   db.starting_late(clerk, id, to)
     .map(((reader_id, first)) => LateStart { reader: Reader(db, reader_id), first })
 }

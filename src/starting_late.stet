@@ -18,18 +18,62 @@ spec fn State.would_start_past_next(self, series_id: Str, first: Int, id: Str, t
   }
 }
 
-// The followers whom that would leave starting past the next issue, and their first issues.
-pub fn State.starting_late(self, _clerk: Staff, _id: Str, _to: Int?) -> List<(Text, Int)> {
-  claim if @deliveries.row(_id) is some(saved) {
+fn State.next_issue_then(self, series_id: Str, id: Str, to: IssueNumber?) -> Int {
+  claim every first: Int {
+    (first > result) == @would_start_past_next(series_id, first, id, to)
+  }
+
+  of_series = @deliveries.all_by(it => it.issue).under(series_id).to_list()
+  prove every (other_id, other) in of_series {
+    @deliveries.row(other_id) == other and other.series_id == series_id
+  }
+
+  prove every other_id: Text {
+    if @deliveries.row(other_id) is some(other) and other.series_id == series_id {
+      of_series.has((other_id, other))
+    }
+  }
+
+  var highest = to else 0
+  for done, (other_id, other) in of_series {
+    invariant highest >= (to else 0)
+    invariant every i in 0..done { of_series[i].0 == id or of_series[i].1.issue <= highest }
+    invariant highest == (to else 0)
+      or any i in 0..done { of_series[i].0 != id and of_series[i].1.issue == highest }
+
+    if other_id != id { highest = max(highest, other.issue) }
+  }
+
+  highest + 1
+}
+
+// The followers whom that would leave starting past the next issue, and their first issues. The
+// longest-standing come first.
+pub fn State.starting_late(self, clerk: Staff, id: Str, to: IssueNumber?) -> List<(Text, Int)> {
+  claim if @deliveries.row(id) is some(saved) {
     succeeds and every reader_id: Text {
       every first: Int {
         result.has((reader_id, first))
           == (@order_of(reader_id, saved.series_id)?.span.first == first
             and not @starts_past_next(saved.series_id, first)
-            and @would_start_past_next(saved.series_id, first, _id, _to))
+            and @would_start_past_next(saved.series_id, first, id, to))
       }
     }
   }
 
-  []
+  series_id = @delivery(clerk, id).series_id
+  next_now = (@latest_issue(series_id) else 0) + 1
+  next_then = @next_issue_then(series_id, id, to)
+  prove every first: Int { (first > next_now) == @starts_past_next(series_id, first) }
+
+  late = @orders_for(series_id)
+    .filter(((_, order)) => next_then < order.span.first <= next_now)
+    .sorted_by(((_, order)) => order.ticket)
+  prove every reader_id: Text {
+    if @order_of(reader_id, series_id) is some(order) and next_then < order.span.first <= next_now {
+      late.has(((series_id, reader_id), order))
+    }
+  }
+
+  late.map(((key, order)) => (key.1, Int(order.span.first)))
 }

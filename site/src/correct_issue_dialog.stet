@@ -72,5 +72,6 @@ fn advice(shown: Correcting, issue: Int) -> Text {
     )
   }
 
+  if not shown.late_starts.is_empty() { sentences.push(wording.late_starts(shown.late_starts)) }
   sentences.join(" ")
 }

@@ -21,7 +21,9 @@ view SlipScreen(id: Text) at "/deliveries/{id}" in Shop {
 
   // Afterward, the form is ready for the clerk to enter it properly.
   fn undo() {
-    var shown = copy @slip, advice = undo_advice(@slip)
+    // The screen may not have heard of an order yet, and the server won't refuse for a late start.
+    var shown = await Server.deliveries.slip(id)
+    var advice = undo_advice(shown)
     while await dialog.confirm(
       "Undo this delivery?",
       detail: advice,
@@ -155,6 +157,7 @@ fn undo_advice(slip: Slip) -> Text {
     }
   )
 
+  if not slip.late_starts.is_empty() { advice.push(wording.late_starts(slip.late_starts)) }
   if slip.arrival.copies > 1 {
     advice.push("If you only entered too many, lower the count instead.")
   }

@@ -2,6 +2,7 @@
 import locale
 import ../../share/comics { Span }
 import ../../src/account { Reader }
+import ../../src/deliveries { LateStart }
 
 pub fn copies(count: Int) -> Text { count.with_noun("copy", "copies") }
 
@@ -10,6 +11,12 @@ pub fn folders(readers: [Reader]) -> Text { locale.list(readers.map(folder)) }
 pub fn folder_or_shelf(reader: Reader?) -> Text { reader.map(folder) else "the shelf" }
 
 pub fn deadline(at: Moment) -> Text { "Last call: pick up by {locale.date_time(at)}" }
+
+pub fn late_starts(orders: [LateStart]) -> Text {
+  subject = if orders.size == 1 { "This order" } else { "These orders" }
+  listed = orders.map(it => "{folder(it.reader)}, from #{it.first}").join("; ")
+  "{subject} would then start past the series' next issue: {listed}. Only a reader can change their order."
+}
 
 pub const unsent_mail = "The last call's mail hasn't been sent"
 
