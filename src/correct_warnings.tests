@@ -54,7 +54,7 @@ test "a correction and an undo name an order that began from the wrong number" w
     (_, id) = (deliver(clerk, ferry, 1, 3), deliver(clerk, ferry, 12, 3))
     tab = clerk.open_tab("/deliveries/{id}")
     (di, _) = (follower("di", ferry, first: 13), follower("ed", ferry, first: 20))
-    warning = "would then start past the series' next issue: di (no. 6), from #13. "
+    warning = "would be left starting past the series' next issue: di (no. 6), from #13. "
     tab.click("Undo this delivery")
     expect tab.has_text(css("dialog"), warning) and not tab.has_text(css("dialog"), "(no. 7)")
     tab.click("Cancel")

@@ -4,4 +4,4 @@
 .words { display: grid; overflow-wrap: anywhere }
 .panels { gap: 1.5rem }
 .words .deadline { color: var(--primary-text); white-space: normal }
-.words .warning { white-space: normal }
+.words .badge { justify-self: start; white-space: normal }

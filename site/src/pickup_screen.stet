@@ -118,6 +118,6 @@ view ComicLine(comic: Comic, note: Str) {
     if comic.deadline is some(at) {
       <small class="deadline">{wording.deadline(at)}</small>
     }
-    if comic.is_mail_unsent { <small class="warning">{wording.unsent_mail}</small> }
+    if comic.is_mail_unsent { <span class="badge warning">{wording.unsent_mail}</span> }
   </div>
 }

@@ -97,7 +97,7 @@ view CandidateRow(candidate: Candidate, is_ticked: Bool, on.tick: Bool) {
       <span>
         <b>{candidate.comic}</b>
         <small class="muted">{candidate.ground.label}</small>
-        if candidate.is_mail_unsent { <small class="warning">{wording.unsent_mail}</small> }
+        if candidate.is_mail_unsent { <span class="badge warning">{wording.unsent_mail}</span> }
       </span>
     </label>
   </li>

@@ -15,7 +15,7 @@ pub fn deadline(at: Moment) -> Text { "Last call: pick up by {locale.date_time(a
 pub fn late_starts(orders: [LateStart]) -> Text {
   subject = if orders.size == 1 { "This order" } else { "These orders" }
   listed = orders.map(it => "{folder(it.reader)}, from #{it.first}").join("; ")
-  "{subject} would then start past the series' next issue: {listed}. Only a reader can change their order."
+  "{subject} would be left starting past the series' next issue: {listed}. Only a reader can change their order."
 }
 
 pub const unsent_mail = "The last call's mail hasn't been sent"
