@@ -61,6 +61,7 @@ pub fn State.check_correction(self, clerk: Staff, id: Str, issue: IssueNumber) {
   prove @is_ordered_by_all(id, issue)
   if @left_out(id, delivery, issue).first() is some(((_, next_id), order))
       and copies.any(((key, pull)) => order.ticket < @ticket_for(key, pull)) {
+    prove @is_left_out(next_id, id, delivery, issue) and @order_of(next_id, series_id) == order
     fail @clash(issue, next_id, "would lack that issue while a newer follower has it")
   }
 

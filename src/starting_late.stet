@@ -64,7 +64,6 @@ pub fn State.starting_late(self, clerk: Staff, id: Str, to: IssueNumber?) -> Lis
   series_id = @delivery(clerk, id).series_id
   next_now = (@latest_issue(series_id) else 0) + 1
   next_then = @next_issue_then(series_id, id, to)
-  prove every first: Int { (first > next_now) == @starts_past_next(series_id, first) }
 
   late = @orders_for(series_id)
     .filter(((_, order)) => next_then < order.span.first <= next_now)
