@@ -89,7 +89,7 @@ test "an order is named just if it doesn't start past the next issue now, and wo
 
 // The first issues that the question before this correction gives, or with none, an undo's.
 fn late_firsts(clerk: TestClient, id: Str, to: IssueNumber?) -> List<Int> {
-  issue = to else return clerk.send(Server.deliveries.slip(id)).late_starts.map(it => it.first)
+  issue = to else return clerk.send(Server.deliveries.undoing(id)).late_starts.map(it => it.first)
   clerk.send(Server.deliveries.correcting(id, issue)).late_starts.map(it => it.first)
 }
 

@@ -41,12 +41,18 @@ pub data Slip {
   still_in_line: List<Reader>,  // as of now, with whoever is next first
   undo_refusal: Text?,
   no_longer_ordering: List<Reader>,  // those in `folders` whose copy an undo would take for good
-  late_starts: List<LateStart>,      // after an undo
 }
 
 // Returns the delivery's id.
 export mutation receive(_: Staff, edit db: State, edit tx: Tx, arrival: Arrival) -> Text {
   db.receive(edit tx, arrival.series_id, arrival.issue, arrival.copies, arrival.source)
+}
+
+// What a clerk is shown before they undo a delivery.
+pub data Undoing { slip: Slip, late_starts: List<LateStart> }
+
+export query undoing(clerk: Staff, db: State, id: Text) -> Undoing {
+  Undoing { slip: slip(clerk, db, id), late_starts: late_starts(db, clerk, id, none) }
 }
 
 // `warned_of` has the ids of the readers whom the clerk's warning named.
@@ -148,7 +154,6 @@ export query slip(clerk: Staff, db: State, id: Text) -> Slip {
     folders,
     undo_refusal: db.undo_refusal(clerk, id),
     no_longer_ordering,
-    late_starts: late_starts(db, clerk, id, none),
     for_shelf: delivery.for_shelf(),
     releases: db.releases_from(clerk, id).map(((key, release)) => Released {
       id: release.id,

@@ -547,7 +547,8 @@ fn Scene.compare_slips(self) {
     expect slip.no_longer_ordering.map(it => it.name).join(" ")
       == served.filter(who => not undone.lacks(who, parcel.comic)).map(it => it.name).join(" ")
 
-    expect slip.late_starts.map(it => "{it.reader.name} {it.first}") == @model.late_starts(undone)
+    late_starts = @clerk.send(Server.deliveries.undoing(parcel.id)).late_starts
+    expect late_starts.map(it => "{it.reader.name} {it.first}") == @model.late_starts(undone)
     expect slip.arrival.copies == parcel.copies
       and slip.for_shelf == parcel.to_shelf() + parcel.released_to_shelf()
     expect slip.releases.map(it => "{it.from.name} {it.to?.name else "shelf"}")

@@ -5,7 +5,7 @@ import router
 import widgets/dialog
 import widgets/toasts
 import ../../src/account { Reader }
-import ../../src/deliveries { Arrival, Released, Slip }
+import ../../src/deliveries { Arrival, Released, Slip, Undoing }
 import ./correct_issue_dialog { CorrectIssueDialog }
 import ./cover { Cover }
 import ./layout { Shop }
@@ -21,8 +21,7 @@ view SlipScreen(id: Text) at "/deliveries/{id}" in Shop {
 
   // Afterward, the form is ready for the clerk to enter it properly.
   fn undo() {
-    // The screen may not have heard of an order yet, and the server won't refuse for a late start.
-    var shown = await Server.deliveries.slip(id)
+    var shown = await Server.deliveries.undoing(id)
     var advice = undo_advice(shown)
     while await dialog.confirm(
       "Undo this delivery?",
@@ -32,14 +31,15 @@ view SlipScreen(id: Text) at "/deliveries/{id}" in Shop {
     ) {
       // The number may have been corrected while the question was open.
       Arrival { series_id, issue, source, .. } = copy @arrival
-      await Server.deliveries.undo(id, shown.no_longer_ordering.map(reader => reader.id)) catch e {
+      warned_of = shown.slip.no_longer_ordering.map(reader => reader.id)
+      await Server.deliveries.undo(id, warned_of) catch e {
         if e.code != "not_warned" { fail e }
-        shown = await Server.deliveries.slip(id)
+        shown = await Server.deliveries.undoing(id)
         advice = "Nothing was undone, since an order has just changed. {undo_advice(shown)}"
         continue
       }
 
-      toasts.show("{shown.series.title} #{issue} has been undone.")
+      toasts.show("{shown.slip.series.title} #{issue} has been undone.")
       return router.replace("/deliveries?series={series_id}&issue={issue}&source={source.name}")
     }
   }
@@ -141,7 +141,8 @@ view Releases(releases: [Released]) {
   </ol>
 }
 
-fn undo_advice(slip: Slip) -> Text {
+fn undo_advice(shown: Undoing) -> Text {
+  Undoing { slip, late_starts } = shown
   var advice = List<Text>()
   if not slip.no_longer_ordering.is_empty() {
     advice.push(
@@ -157,7 +158,7 @@ fn undo_advice(slip: Slip) -> Text {
     }
   )
 
-  if not slip.late_starts.is_empty() { advice.push(wording.late_starts(slip.late_starts)) }
+  if not late_starts.is_empty() { advice.push(wording.late_starts(late_starts)) }
   if slip.arrival.copies > 1 {
     advice.push("If you only entered too many, lower the count instead.")
   }
