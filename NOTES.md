@@ -2,6 +2,7 @@
 
 ## Open questions
 - **Should a crossed-off copy that's put back and then released show as found?** A crossing-off counts again when a copy is taken back, but a copy that was passed on stays passed on. It shows as passed on. Either way, its reader doesn't lack it.
+- **Should two boxes be correctable together?** If one went to Ann and Cy and the other to Bo, all under the same wrong number, correcting either alone leaves an older follower lacking the new number while a newer one has it. So both are refused, as the rule below requires.
 
 ## Rules that always hold
 Copies

@@ -1,5 +1,7 @@
 # Reviews
 
+The delivery form's bug has since been fixed, and the owner has answered the five questions. NOTES.md has today's rules.
+
 ## 2027-01-08, after corrections were added
 
 **No bug was found that would hurt a user.** There are some gaps for the owner to decide, and two small mismatches with NOTES.md.
