@@ -62,6 +62,13 @@ pub fn State.check_correction(self, clerk: Staff, id: Str, issue: IssueNumber) {
   if @left_out(id, delivery, issue).first() is some(((_, next_id), order))
       and copies.any(((key, pull)) => order.ticket < @ticket_for(key, pull)) {
     prove @is_left_out(next_id, id, delivery, issue) and @order_of(next_id, series_id) == order
+    prove any key: PullKey {
+      @pulls.row(key) is some(pull)
+        and pull.delivery_id == id
+        and order.ticket < @ticket_for(key, pull)
+    }
+
+    prove not @skips_nobody(id, delivery, issue)
     fail @clash(issue, next_id, "would lack that issue while a newer follower has it")
   }
 
