@@ -6,13 +6,14 @@ import server/scenarios { TestClient, checkpoint, kill, start, wait }
 import ../share/comics { IssueNumber }
 import ./catalog
 import ./deliveries { Numbering }
-import ./last_calls { mails_to }
+import ./last_calls
 import ./main { play }
 import ./people { invited }
+import ./screens { ask_to_correct }
 import ./shop {
   add_series, correct, correcting, days, deliver, folder_id, follower, gaps, go_to, lowering,
-  marking, open_shop, pass_on, picking_up_all, releasing, run_of, slip_of, three_followers,
-  waiting_copy, waiting_for,
+  mails_to, marking, open_shop, pass_on, picking_up_all, releasing, run_of, slip_of,
+  three_followers, waiting_copy, waiting_for,
 }
 
 with scenarios
@@ -222,12 +223,6 @@ test "a correction is saved whole and once, even if the server crashes or its di
 }
 
 // ## Through the page
-
-pub fn ask_to_correct(tab: BrowserTab, issue: Int) {
-  tab.click("Correct the number")
-  tab.type("Right issue number", "{issue}")
-  tab.click("Continue")
-}
 
 test "a clerk sees both numbers, confirms, and the slip and the form follow" with test_tabs {
   play(() => {

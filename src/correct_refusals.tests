@@ -2,16 +2,15 @@
 import calls { Edit, Seen }
 import server/scenarios { TestClient }
 import ../share/comics { IssueNumber, Span }
-import ./counter
 import ./deliveries { Numbering }
 import ./demand
 import ./main { play }
-import ./shop {
-  correct, deliver, drop_series, folder_id, follow, follower, gaps, lowering, open_shop, pass_on,
-  picking_up_all, run_of, slip_of, three_followers, waiting_for,
-}
 import ./orders
 import ./releases
+import ./shop {
+  correct, deliver, drop_series, folder_id, follow, follower, gaps, last_pickup, lowering,
+  open_shop, pass_on, picking_up_all, putting_back, run_of, slip_of, three_followers, waiting_for,
+}
 
 with scenarios
 
@@ -121,8 +120,7 @@ test "a crossing-off counts again if the corrected copy is put back and its deli
     _ = ann.send(Server.orders.change(ferry, Edit.of(Span { first: 10 }, Span { first: 2 })))
     ann.send(Server.orders.mark_found(ferry, 2))
     correct(clerk, id, 2)
-    taken = clerk.send(Server.counter.last_visit(folder_id(ann)))[0].pulled
-    clerk.send(Server.counter.put_back(Seen.of(taken)))
+    clerk.send(putting_back(last_pickup(clerk, folder_id(ann))))
     expect run_of(ann, ferry) == "2-2 waiting, 3-3 to_come"
     clerk.send(Server.deliveries.undo(id, []))
     expect run_of(ann, ferry) == "2-2 found, 3-3 to_come"
@@ -257,8 +255,7 @@ test "a correction goes ahead if the real issue has only gone to the shelf" {
     id = deliver(clerk, ferry, 12, 3)
     _ = deliver(clerk, ferry, 12, 4)
     correct(clerk, id, 2)
-    expect clerk.send(Server.demand.needs()).gaps.map(it => (it.first, it.last, it.shelved))
-      == [(1, 1, 0), (3, 11, 0), (12, 12, 4)]
+    expect gaps(clerk) == "3 of 1-1, 0 shelved; 3 of 3-11, 0 shelved; 3 of 12-12, 4 shelved"
   })
 }
 

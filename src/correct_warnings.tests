@@ -4,10 +4,10 @@ import test_tabs { css }
 import server/scenarios { TestClient, wait }
 import ../share/comics { IssueNumber, Span }
 import ./catalog
-import ./correct { ask_to_correct }
 import ./deliveries
 import ./main { play }
 import ./orders
+import ./screens { ask_to_correct }
 import ./shop {
   add_series, deliver, follower, gaps, open_shop, pass_on, picking_up_all, slip_of, standing,
   three_followers,

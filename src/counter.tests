@@ -6,8 +6,8 @@ import ./last_calls
 import ./main { play }
 import ./people
 import ./shop {
-  add_series, days, deliver, drop_series, folder_id, follow, follower, marking, open_shop,
-  picking_up_all, run_of, waiting_for,
+  add_series, days, deliver, drop_series, folder_id, follow, follower, last_pickup, marking,
+  open_shop, picking_up_all, putting_back, run_of, three_followers, waiting_copy, waiting_for,
 }
 
 with scenarios
@@ -54,12 +54,12 @@ test "a reader can't open a folder, or mark even their own copies" {
     (clerk, ferry) = open_shop()
     (ann, bo) = (follower("ann", ferry), joined("bo"))
     _ = deliver(clerk, ferry, 1, 1)
-    pulled = copy ann.send(Server.folders.mine()).waiting[0].pulled
+    pulled = waiting_copy(ann, 1).pulled
     expect bo.send(Server.counter.list()) fails e and e.kind is :forbidden
     expect bo.send(Server.counter.open(pulled.reader_id)) fails e and e.kind is :forbidden
     expect bo.send(Server.counter.last_visit(pulled.reader_id)) fails e and e.kind is :forbidden
     expect ann.send(picking_up_all(ann)) fails e and e.kind is :forbidden
-    expect ann.send(Server.counter.put_back(Seen.of(pulled))) fails e and e.kind is :forbidden
+    expect ann.send(putting_back(pulled)) fails e and e.kind is :forbidden
   })
 }
 
@@ -67,7 +67,7 @@ test "a late Put back doesn't undo a newer pickup, and earlier visits aren't lis
   play(() => {
     (clerk, ferry) = open_shop()
     ann = follower("ann", ferry)
-    listing = Server.counter.last_visit(ann.send(Server.folders.mine()).reader.id)
+    listing = Server.counter.last_visit(folder_id(ann))
     for issue in [1, 2] {
       move_clock(25h)
       _ = deliver(clerk, ferry, issue, 1)
@@ -75,11 +75,11 @@ test "a late Put back doesn't undo a newer pickup, and earlier visits aren't lis
     }
 
     expect clerk.send(listing).map(comic => comic.name) == ["Night Ferry #2"]
-    putting_back = Server.counter.put_back(Seen.of(clerk.send(listing)[0].pulled))
-    clerk.send(putting_back)
+    late_call = putting_back(last_pickup(clerk, folder_id(ann)))
+    clerk.send(late_call)
     wait(1s)
     clerk.send(picking_up_all(ann))
-    expect clerk.send(putting_back) fails e and e.code == "changed_elsewhere"
+    expect clerk.send(late_call) fails e and e.code == "changed_elsewhere"
   })
 }
 
@@ -124,7 +124,7 @@ test "a pickup is stopped once if a copy has just turned up in the list" with te
     (clerk, ferry) = open_shop()
     ann = follower("ann", ferry)
     _ = (deliver(clerk, ferry, 1, 1), deliver(clerk, ferry, 2, 1))
-    tab = clerk.open_tab("/counter/{ann.send(Server.folders.mine()).reader.id}")
+    tab = clerk.open_tab("/counter/{folder_id(ann)}")
     _ = deliver(clerk, ferry, 3, 1)
     wait(5s)
     tab.click("Mark 3 copies as picked up")
@@ -138,7 +138,7 @@ test "the folders sort by what can be released or is due a last call, on a phone
     with test_tabs {
   play(() => {
     (clerk, ferry) = open_shop()
-    (ann, bo, cy) = (follower("ann", ferry), follower("bo", ferry), follower("cy", ferry))
+    (ann, bo, cy) = three_followers(ferry)
     _ = (deliver(clerk, ferry, 1, 1), deliver(clerk, ferry, 2, 2), deliver(clerk, ferry, 3, 3))
     cy.send(marking(cy, 3))
     move_clock(days(28))

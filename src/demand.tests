@@ -1,9 +1,8 @@
 import test_tabs { css }
 import server/scenarios
-import ./deliveries { Arrival }
 import ./main { play }
 import ./orders
-import ./shop { add_series, deliver, drop_series, follow, follower, open_shop }
+import ./shop { add_series, deliver, drop_series, follow, follower, gaps, open_shop }
 
 with scenarios
 
@@ -64,15 +63,9 @@ test "copies that are taken from the shelf aren't counted there twice" {
   play(() => {
     (clerk, ferry) = open_shop()
     _ = (deliver(clerk, ferry, 1, 2), deliver(clerk, ferry, 1, 3), follower("ann", ferry))
-    _ = clerk.send(Server.deliveries.receive(Arrival {
-      series_id: ferry,
-      issue: 1,
-      copies: 2,
-      source: :shelf,
-    }))
-
+    _ = deliver(clerk, ferry, 1, 2, source: :shelf)
     _ = follower("bo", ferry)
-    expect clerk.send(Server.demand.needs()).gaps.map(it => (it.copies, it.shelved)) == [(1, 4)]
+    expect gaps(clerk) == "1 of 1-1, 4 shelved"
   })
 }
 

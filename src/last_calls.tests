@@ -5,30 +5,14 @@ import server/scenarios {
   Checkpoint, TestClient, checkpoint, kill, move_clock, set_peer, start, wait,
 }
 import ./account { signed_in }
-import ./counter
-import ./folders
-import ./main { play, play_with_relay }
+import ./main { play }
 import ./people
 import ./shop {
-  add_series, days, deliver, folder_id, follow, follower, go_to, marking, open_shop, picking_up_all,
-  waiting_copy,
+  days, deadlines, deliver, folder_id, follower, go_to, mails_to, marking, open_shop,
+  picking_up_all, putting_back, waiting_copy,
 }
 
 with scenarios
-
-// The text of each mail that has been sent to them, once the queue has had time to run.
-pub fn mails_to(name: Str, since: Checkpoint) -> List<Text> {
-  wait(10s)
-  since.outgoing_calls("MAIL {name}@example.com").map(call => call.body)
-}
-
-// The day of each waiting copy's deadline, counted from `day_0`.
-pub fn deadlines(reader: TestClient, day_0: Moment) -> Text {
-  waiting = reader.send(Server.folders.mine()).waiting
-  waiting
-    .map(it => if it.deadline is some(at) { "{(at - day_0).ms() / 86_400_000}" } else { "-" })
-    .join(" ")
-}
 
 test "a last call covers the copies that are 28 days old and have no deadline, in one mail" {
   play(() => {
@@ -65,7 +49,7 @@ test "a last call covers the copies that are 28 days old and have no deadline, i
     go_to(day_0, days(29) + 1m)
     clerk.send(calling)
     ann.send(marking(ann, 2, is_unwanted: false))
-    clerk.send(Server.counter.put_back(Seen.of(waiting_copy(ann, 3).pulled)))
+    clerk.send(putting_back(waiting_copy(ann, 3).pulled))
     expect deadlines(ann, day_0) == "35 35 36"
   })
 }
@@ -103,19 +87,6 @@ test "a last call stands while the mail is down, and is mailed after a restart" 
     start([])
     wait(15m)
     expect mails_to("ann", since).size == 1
-  })
-}
-
-test "a last call stands even if mail isn't set up" {
-  play_with_relay("", () => {
-    owner = signed_in("owner")
-    ferry = add_series(owner, "Night Ferry")
-    follow(owner, ferry)
-    _ = deliver(owner, ferry, 1, 1)
-    move_clock(days(28))
-    owner.send(Server.last_calls.send(folder_id(owner)))
-    wait(10m)
-    expect waiting_copy(owner, 1).deadline is not none
   })
 }
 

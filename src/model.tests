@@ -15,8 +15,8 @@ import ./orders
 import ./people
 import ./releases
 import ./shop {
-  add_series, correct, days, drop_series, folder_id, follow, lowering, open_shop, picking_up_all,
-  shop_time, standing,
+  add_series, correct, days, drop_series, folder_id, follow, lowering, open_shop, pass_on,
+  picking_up_all, putting_back, shop_time, standing,
 }
 import ./state { Choice, Move }
 
@@ -347,13 +347,12 @@ fn Scene.pick_up(edit self, who: Who) {
 }
 
 fn Scene.put_back(edit self, who: Who) {
-  reader_id = @readers[Int(who)].send(Server.folders.mine()).reader.id
-  offered = @clerk.send(Server.counter.last_visit(reader_id))
+  offered = @clerk.send(Server.counter.last_visit(@reader_ids[Int(who)]))
   visits =
     @model.held.filter(it => it.who == who and it.status == "picked_up").map(it => it.picked_up_on)
   expect offered.size == visits.count(day => day == visits.max())
   pulled = offered.first()?.pulled else return
-  @clerk.send(Server.counter.put_back(Seen.of(pulled)))
+  @clerk.send(putting_back(pulled))
   for edit held in @model.held {
     if held.who == who and held.delivery_id == pulled.delivery_id { held.status = "waiting" }
   }

@@ -3,11 +3,11 @@ import test_tabs { BrowserTab, css }
 import extra/data_table { Query }
 import server/scenarios { TestClient, kill, start, wait }
 import ./deliveries
-import ./demand
 import ./main { play }
+import ./screens { ask_to_lower }
 import ./shop {
-  deliver, drop_series, follow, follower, lowering, open_shop, picking_up_all, run_of, slip_of,
-  three_followers, waiting_for,
+  deliver, drop_series, follow, follower, gaps, lowering, open_shop, picking_up_all, run_of,
+  slip_of, three_followers, waiting_for,
 }
 
 with scenarios
@@ -45,8 +45,7 @@ test "folders lose their copies by the line as it was when the delivery was ente
     expect slip_of(clerk, id) == "2 of 5: folders [ann bo], shelf 0"
     expect run_of(cy, ferry) == "1-1 missing, 2-2 to_come"
 
-    gaps = clerk.send(Server.demand.needs()).gaps
-    expect gaps.map(it => (it.first, it.last, it.copies, it.shelved)) == [(1, 1, 1, 0)]
+    expect gaps(clerk) == "1 of 1-1, 0 shelved"
     logged = clerk.send(Server.deliveries.log(Query {})).rows
     expect logged.map(it => (it.copies, it.pulled, it.for_shelf)) == [(2, 2, 0)]
     expect slip_of(clerk, deliver(clerk, ferry, 1, 1)) == "1: folders [cy], shelf 0"
@@ -112,12 +111,6 @@ test "a copy is either picked up or taken back, if both are tried at once" {
 }
 
 // ## Through the page
-
-fn ask_to_lower(tab: BrowserTab, copies: Int) {
-  tab.click("Lower the count")
-  tab.type("Copies that arrived", "{copies}")
-  tab.click("Continue")
-}
 
 test "mending a count doesn't cost a reader who has dropped their copy" with test_tabs {
   play(() => {

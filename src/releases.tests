@@ -4,18 +4,16 @@ import test_tabs { css }
 import extra/data_table { Query }
 import server/scenarios { TestClient, checkpoint, kill, move_clock, start, wait }
 import ./account { signed_in }
-import ./counter
 import ./deliveries
-import ./demand
 import ./folders
-import ./last_calls { deadlines, mails_to }
+import ./last_calls
 import ./main { play }
 import ./orders
 import ./people
 import ./shop {
-  choices, days, deliver, drop_series, folder_id, follow, follower, go_to, lowering, marking,
-  open_shop, pass_on, picking_up_all, releasing, run_of, slip_of, three_followers, waiting_copy,
-  waiting_for,
+  choices, days, deadlines, deliver, drop_series, folder_id, follow, follower, gaps, go_to,
+  last_pickup, lowering, mails_to, marking, open_shop, pass_on, picking_up_all, putting_back,
+  releasing, run_of, slip_of, three_followers, waiting_copy, waiting_for,
 }
 import ./state { Move }
 
@@ -27,11 +25,6 @@ const no_ground = "isn't marked unwanted or past a deadline, and the account isn
 fn releasing_to(clerk: TestClient, from: Str, issues: [Int], to: Str) -> ExportCall<Text> {
   moves = choices(clerk, from, issues).map(choice => Move { choice, to: Text(to) })
   Server.releases.confirm(from, moves)
-}
-
-// Each gap's first and last issue, the copies that it needs, and how many may be on the shelf.
-fn wanted(clerk: TestClient) -> List<(Int, Int, Int, Int)> {
-  clerk.send(Server.demand.needs()).gaps.map(it => (it.first, it.last, it.copies, it.shelved))
 }
 
 test "an unwanted copy is passed on, and its old holder is never given that issue again" {
@@ -55,7 +48,8 @@ test "an unwanted copy is passed on, and its old holder is never given that issu
 
     follow(ann, ferry)
     expect ann.send(Server.orders.mark_found(ferry, 1)) fails e and e.message.contains("passed on")
-    expect run_of(ann, ferry) == "1-1 passed_on, 2-2 to_come" and wanted(clerk) == [(1, 1, 1, 0)]
+    expect run_of(ann, ferry) == "1-1 passed_on, 2-2 to_come"
+      and gaps(clerk) == "1 of 1-1, 0 shelved"
     expect slip_of(clerk, deliver(clerk, ferry, 1, 3, source: :reprint))
       == "3: folders [cy], shelf 2"
   })
@@ -110,7 +104,7 @@ test "a disabled account's copies are released together, and the slips and lists
       == [(3, 2, 1), (1, 1, 0), (1, 1, 0)]
 
     _ = follower("di", ferry, first: 3)
-    expect wanted(clerk) == [(1, 2, 1, 0), (3, 3, 1, 1)]
+    expect gaps(clerk) == "1 of 1-2, 0 shelved; 1 of 3-3, 1 shelved"
   })
 }
 
@@ -122,10 +116,10 @@ test "a released copy counts as on the shelf from its release, whatever the cloc
     move_clock(-1h)
     _ = pass_on(clerk, ann, 1)
     _ = (follower("cy", ferry), follower("di", ferry))
-    expect wanted(clerk) == [(1, 1, 2, 1)]
+    expect gaps(clerk) == "2 of 1-1, 1 shelved"
     move_clock(-1h)
     _ = deliver(clerk, ferry, 1, 1, source: :shelf)
-    expect wanted(clerk) == [(1, 1, 1, 0)]
+    expect gaps(clerk) == "1 of 1-1, 0 shelved"
   })
 }
 
@@ -214,8 +208,7 @@ test "a pickup after the deadline clears it, and putting the copy back doesn't r
     expect waiting_for(ann) == ["Night Ferry #1"]
     clerk.send(picking_up_all(ann))
     expect clerk.send(to_bo) fails e and e.message.ends_with("has been picked up.")
-    taken = Seen.of(clerk.send(Server.counter.last_visit(ann_id))[0].pulled)
-    clerk.send(Server.counter.put_back(taken))
+    clerk.send(putting_back(last_pickup(clerk, ann_id)))
     expect clerk.send(to_bo) fails e and e.message.ends_with(no_ground)
     clerk.send(Server.last_calls.send(ann_id))
     expect deadlines(ann, day_0) == "47"

@@ -4,8 +4,8 @@ import server/scenarios { TestClient, wait }
 import ../share/comics { IssueNumber, Quantity, Source }
 import ./account { joined }
 import ./main { play }
+import ./screens { form_of }
 import ./shop { add_series, deliver, open_shop, three_followers }
-import ./undo { form_of }
 
 with scenarios
 

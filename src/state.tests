@@ -35,6 +35,19 @@ fn new_copy(shop: State, reader_id: Str, delivery_id: Str) -> Pull {
   Pull { delivery_id, set_aside_at: Moment.epoch(), ticket: order?.ticket, ordered: order?.span }
 }
 
+// Edits Ann's copy of #1.
+fn edit_copy(edit shop: State, make_edit: fn(edit Pull)) {
+  _ = shop.pulls.update(("ann", "ferry", 1), make_edit)
+}
+
+fn force_mark(edit shop: State) {
+  edit_copy(edit shop, pull => { pull.is_unwanted = true })
+}
+
+fn force_pickup(edit shop: State) {
+  edit_copy(edit shop, pull => { pull.picked_up_at = Moment.epoch() })
+}
+
 // Sam is the clerk.
 fn tx_for(user_id: Str, now: Moment = Moment.epoch()) -> Tx {
   role = if user_id == "sam" { Role.clerk } else { Role.reader }
@@ -132,22 +145,7 @@ fn broken_by_delivery(issue: IssueNumber, copies: Quantity, readers: [Str]) -> T
 test "only a clerk can handle copies" {
   rule = "only a clerk can handle copies"
   expect broken_by("bo", shop => force_delivery(edit shop, "second", 0, 1, [])) == rule
-  expect broken_by("ann", shop => {
-    _ = shop.pulls.update(("ann", "ferry", 1), pull => { pull.picked_up_at = Moment.epoch() })
-  }) == rule
-}
-
-// Edits Ann's copy of #1.
-fn edit_copy(edit shop: State, make_edit: fn(edit Pull)) {
-  _ = shop.pulls.update(("ann", "ferry", 1), make_edit)
-}
-
-fn force_mark(edit shop: State) {
-  edit_copy(edit shop, pull => { pull.is_unwanted = true })
-}
-
-fn force_pickup(edit shop: State) {
-  edit_copy(edit shop, pull => { pull.picked_up_at = Moment.epoch() })
+  expect broken_by("ann", force_pickup) == rule
 }
 
 test "only its reader marks a copy as unwanted, and only while it waits" {
@@ -252,7 +250,7 @@ fn force_undo(edit shop: State) {
 test "undoing a delivery can't take back a copy that's been picked up" {
   expect broken_by("sam", force_undo) is none
   var before = sample_shop()
-  _ = before.pulls.update(("ann", "ferry", 1), pull => { pull.picked_up_at = Moment.epoch() })
+  force_pickup(edit before)
   expect broken_in(before, "sam", force_undo) == "a reader keeps what's set aside"
 }
 

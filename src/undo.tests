@@ -4,16 +4,13 @@ import server/scenarios { move_clock, wait }
 import ../share/comics { IssueNumber, Source }
 import ./deliveries { Arrival }
 import ./main { play }
+import ./screens { form_of }
 import ./shop {
   add_series, correct, deliver, drop_series, follower, open_shop, picking_up_all, run_of,
-  waiting_for,
+  three_followers, waiting_for,
 }
 
 with scenarios
-
-pub fn form_of(tab: BrowserTab) -> List<Text> {
-  [tab.value("Title"), tab.value("Issue"), tab.value("Source"), tab.value("Copies")]
-}
 
 test "undoing a mistyped issue takes its copies back, and the gaps that it made" with test_tabs {
   play(() => {
@@ -91,7 +88,7 @@ test "a clerk is warned before an undo takes the copy of a reader who has droppe
 test "an undo is asked about again if a reader drops while the question is open" with test_tabs {
   play(() => {
     (clerk, ferry) = open_shop()
-    (ann, bo, _) = (follower("ann", ferry), follower("bo", ferry), follower("cy", ferry))
+    (ann, bo, _) = three_followers(ferry)
     tab = clerk.open_tab("/deliveries/{deliver(clerk, ferry, 1, 3)}")
     tab.click("Undo this delivery")
     drop_series(ann, ferry)

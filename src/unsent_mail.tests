@@ -4,11 +4,11 @@ import test_tabs { BrowserTab, css }
 import server/scenarios { PeerResponse, checkpoint, kill, move_clock, set_peer, start, wait }
 import ./account { signed_in }
 import ./counter
-import ./last_calls { mails_to }
+import ./last_calls
 import ./main { play, play_with_relay }
 import ./shop {
-  add_series, correct, days, deliver, folder_id, follow, follower, marking, open_shop,
-  picking_up_all, three_followers, waiting_for,
+  add_series, correct, days, deliver, folder_id, follow, follower, mails_to, marking, open_shop,
+  picking_up_all, putting_back, three_followers, waiting_copy, waiting_for,
 }
 
 with scenarios
@@ -85,7 +85,7 @@ test "a clerk is warned before releasing a copy whose reader was never mailed" w
   })
 }
 
-test "a last call is shown as unsent if mail isn't set up" with test_tabs {
+test "a last call stands, and is shown as unsent, if mail isn't set up" with test_tabs {
   play_with_relay("", () => {
     owner = signed_in("owner")
     ferry = add_series(owner, "Night Ferry")
@@ -94,6 +94,7 @@ test "a last call is shown as unsent if mail isn't set up" with test_tabs {
     move_clock(days(28))
     owner.send(Server.last_calls.send(folder_id(owner)))
     wait(10m)
+    expect waiting_copy(owner, 1).deadline is not none
     expect warnings(owner.open_tab("/counter/{folder_id(owner)}")) == [true]
   })
 }
@@ -148,7 +149,7 @@ test "a copy has the warning just while its own last call's mail hasn't been acc
           }
         }
         :put_back => if clerk.send(Server.counter.last_visit(ann_id)).first() is some(comic) {
-          clerk.send(Server.counter.put_back(Seen.of(comic.pulled)))
+          clerk.send(putting_back(comic.pulled))
           for edit it in copies {
             if it.delivery_id == comic.pulled.delivery_id { it.is_waiting = true }
           }

@@ -1,13 +1,12 @@
 import calls { Seen }
 import test_tabs { css }
 import server/scenarios { wait }
-import ./counter
 import ./deliveries
 import ./folders
 import ./main { play }
 import ./shop {
-  deliver, folder_id, follower, marking, open_shop, picking_up_all, run_of, three_followers,
-  waiting_copy,
+  deliver, folder_id, follower, last_pickup, marking, open_shop, picking_up_all, putting_back,
+  run_of, three_followers, waiting_copy,
 }
 
 with scenarios
@@ -30,14 +29,14 @@ test "a pickup clears a mark, and putting the copy back doesn't restore it" {
     ann = follower("ann", ferry)
     _ = deliver(clerk, ferry, 1, 1)
     ann.send(marking(ann, 1))
-    clerk.send(Server.counter.put_back(Seen.of(waiting_copy(ann, 1).pulled)))
+    clerk.send(putting_back(waiting_copy(ann, 1).pulled))
     expect waiting_copy(ann, 1).pulled.is_unwanted
 
     clerk.send(picking_up_all(ann))
-    taken = Seen.of(clerk.send(Server.counter.last_visit(folder_id(ann)))[0].pulled)
-    expect ann.send(Server.folders.mark_unwanted(taken, true)) fails e
+    taken = last_pickup(clerk, folder_id(ann))
+    expect ann.send(Server.folders.mark_unwanted(Seen.of(taken), true)) fails e
       and e.message == "That copy has already been picked up."
-    clerk.send(Server.counter.put_back(taken))
+    clerk.send(putting_back(taken))
     expect not waiting_copy(ann, 1).pulled.is_unwanted
   })
 }
