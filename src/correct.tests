@@ -1,3 +1,5 @@
+// A clerk corrects a mistyped issue number. correct_allowed.tests and correct_refusals.tests say
+// when they may, and correct_warnings.tests what they're told first.
 import calls { Seen }
 import tasks
 import test_tabs { BrowserTab, css }

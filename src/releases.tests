@@ -12,8 +12,8 @@ import ./orders
 import ./people
 import ./shop {
   choices, days, deadlines, deliver, drop_series, folder_id, follow, follower, gaps, go_to,
-  last_pickup, lowering, mails_to, marking, open_shop, pass_on, picking_up_all, putting_back,
-  releasing, run_of, slip_of, three_followers, waiting_copy, waiting_for,
+  last_pickup, mails_to, marking, open_shop, pass_on, picking_up_all, putting_back, releasing,
+  run_of, slip_of, three_followers, waiting_copy, waiting_for,
 }
 import ./state { Move }
 
@@ -52,39 +52,6 @@ test "an unwanted copy is passed on, and its old holder is never given that issu
       and gaps(clerk) == "1 of 1-1, 0 shelved"
     expect slip_of(clerk, deliver(clerk, ferry, 1, 3, source: :reprint))
       == "3: folders [cy], shelf 2"
-  })
-}
-
-test "once a copy is released, its issue's earlier deliveries stay, and later ones can be undone" {
-  play(() => {
-    (clerk, ferry) = open_shop()
-    (ann, _, cy) = three_followers(ferry)
-    (first, reprint) = (deliver(clerk, ferry, 1, 1), deliver(clerk, ferry, 1, 1, source: :reprint))
-    other_issue = deliver(clerk, ferry, 2, 1)
-    _ = pass_on(clerk, ann, 1)
-    expect waiting_for(cy) == ["Night Ferry #1"]
-    expect clerk.send(Server.deliveries.undo(each(first, reprint), [])) fails e
-      and e.message.contains("has been released")
-
-    third = deliver(clerk, ferry, 1, 2)
-    expect slip_of(clerk, third) == "2: folders [], shelf 2"
-    for id in [third, other_issue] { clerk.send(Server.deliveries.undo(id, [])) }
-    expect clerk.send(Server.deliveries.undo(reprint, [])) fails e
-      and e.message.contains("has been released")
-  })
-}
-
-test "lowering a count can't remove a copy that was released to the shelf" {
-  play(() => {
-    (clerk, ferry) = open_shop()
-    (ann, _, _) = three_followers(ferry)
-    id = deliver(clerk, ferry, 1, 5)
-    _ = pass_on(clerk, ann, 1)
-    expect slip_of(clerk, id) == "5: folders [bo cy], shelf 3"
-    expect clerk.send(lowering(id, 5, 2)) fails e
-      and e.message == "The count can't go below 3, with 2 in folders and 1 released to the shelf."
-    clerk.send(lowering(id, 5, 3))
-    expect slip_of(clerk, id) == "3 of 5: folders [bo cy], shelf 1"
   })
 }
 
@@ -229,24 +196,6 @@ test "a release is refused if it's empty, lists a copy twice, or the account is 
     expect clerk.send(Server.releases.confirm(ann_id, [move])) fails e
       and e.message.ends_with(no_ground)
     expect slip_of(clerk, id) == "1: folders [ann], shelf 0"
-  })
-}
-
-test "after a release, only the shelf's share of an earlier delivery can shrink" {
-  play(() => {
-    (clerk, ferry) = open_shop()
-    (ann, _) = (follower("ann", ferry), follower("bo", ferry))
-    id = deliver(clerk, ferry, 1, 4)
-    _ = follower("cy", ferry)
-    _ = pass_on(clerk, ann, 1)
-    expect clerk.send(lowering(id, 4, 1)) fails e and e.message.contains("has been released")
-    clerk.send(lowering(id, 4, 2))
-    expect slip_of(clerk, id) == "2 of 4: folders [bo cy], shelf 0"
-
-    _ = (follower("di", ferry), follower("ed", ferry))
-    later = deliver(clerk, ferry, 1, 2)
-    clerk.send(lowering(later, 2, 1))
-    expect slip_of(clerk, later) == "1 of 2: folders [di], shelf 0"
   })
 }
 

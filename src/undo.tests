@@ -1,3 +1,4 @@
+// A clerk undoes a delivery that never came.
 import test_tabs { BrowserTab, css }
 import extra/data_table { Query }
 import server/scenarios { move_clock, wait }
@@ -6,8 +7,8 @@ import ./deliveries { Arrival }
 import ./main { play }
 import ./screens { form_of }
 import ./shop {
-  add_series, correct, deliver, drop_series, follower, open_shop, picking_up_all, run_of,
-  three_followers, waiting_for,
+  add_series, correct, deliver, drop_series, folder_id, follower, open_shop, pass_on,
+  picking_up_all, run_of, slip_of, three_followers, waiting_for,
 }
 
 with scenarios
@@ -130,6 +131,41 @@ test "an issue's deliveries are undone newest first, so that nobody is passed ov
     expect clerk.send(undoing_second) fails e and e.message.contains("It may have been undone.")
     clerk.send(undoing_first)
     expect waiting_for(ann).is_empty()
+  })
+}
+
+test "once a copy is released, its issue's earlier deliveries stay, and later ones can be undone" {
+  play(() => {
+    (clerk, ferry) = open_shop()
+    (ann, _, cy) = three_followers(ferry)
+    (first, reprint) = (deliver(clerk, ferry, 1, 1), deliver(clerk, ferry, 1, 1, source: :reprint))
+    other_issue = deliver(clerk, ferry, 2, 1)
+    _ = pass_on(clerk, ann, 1)
+    expect waiting_for(cy) == ["Night Ferry #1"]
+    expect clerk.send(Server.deliveries.undo(each(first, reprint), [])) fails e
+      and e.message.contains("has been released")
+
+    third = deliver(clerk, ferry, 1, 2)
+    expect slip_of(clerk, third) == "2: folders [], shelf 2"
+    for id in [third, other_issue] { clerk.send(Server.deliveries.undo(id, [])) }
+    expect clerk.send(Server.deliveries.undo(reprint, [])) fails e
+      and e.message.contains("has been released")
+  })
+}
+
+test "a delivery can't be taken back from a follower whom a later correction counted on" {
+  play(() => {
+    (clerk, ferry) = open_shop()
+    (ann, _) = (follower("ann", ferry, last: 5), follower("bo", ferry))
+    (id, newest) = (deliver(clerk, ferry, 12, 1), deliver(clerk, ferry, 2, 1))
+    correct(clerk, id, 2)
+    expect clerk.send(Server.deliveries.undo(id, [])) fails e
+      and e.message.contains("come in again")
+    expect clerk.send(Server.deliveries.undo(newest, [])) fails e
+      and e.message.contains("a newer follower has this issue")
+
+    drop_series(ann, ferry)
+    clerk.send(Server.deliveries.undo(newest, [folder_id(ann)]))
   })
 }
 

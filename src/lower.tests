@@ -1,3 +1,4 @@
+// A clerk lowers a count that was too high.
 import tasks
 import test_tabs { BrowserTab, css }
 import extra/data_table { Query }
@@ -6,9 +7,10 @@ import ./deliveries
 import ./main { play }
 import ./screens { ask_to_lower }
 import ./shop {
-  deliver, drop_series, follow, follower, gaps, lowering, open_shop, picking_up_all, run_of,
-  slip_of, three_followers, waiting_for,
+  correct, deliver, drop_series, follow, follower, gaps, lowering, open_shop, pass_on,
+  picking_up_all, run_of, slip_of, three_followers, waiting_for,
 }
+import ./orders
 
 with scenarios
 
@@ -75,6 +77,55 @@ test "once an issue has come in again, only the shelf's share can shrink" {
     expect slip_of(clerk, deliver(clerk, ferry, 1, 1)) == "1: folders [], shelf 1"
     clerk.send(lowering(reprint, 4, 1))
     expect slip_of(clerk, reprint) == "1 of 4: folders [cy], shelf 0"
+  })
+}
+
+test "lowering a count can't remove a copy that was released to the shelf" {
+  play(() => {
+    (clerk, ferry) = open_shop()
+    (ann, _, _) = three_followers(ferry)
+    id = deliver(clerk, ferry, 1, 5)
+    _ = pass_on(clerk, ann, 1)
+    expect slip_of(clerk, id) == "5: folders [bo cy], shelf 3"
+    expect clerk.send(lowering(id, 5, 2)) fails e
+      and e.message == "The count can't go below 3, with 2 in folders and 1 released to the shelf."
+    clerk.send(lowering(id, 5, 3))
+    expect slip_of(clerk, id) == "3 of 5: folders [bo cy], shelf 1"
+  })
+}
+
+test "after a release, only the shelf's share of an earlier delivery can shrink" {
+  play(() => {
+    (clerk, ferry) = open_shop()
+    (ann, _) = (follower("ann", ferry), follower("bo", ferry))
+    id = deliver(clerk, ferry, 1, 4)
+    _ = follower("cy", ferry)
+    _ = pass_on(clerk, ann, 1)
+    expect clerk.send(lowering(id, 4, 1)) fails e and e.message.contains("has been released")
+    clerk.send(lowering(id, 4, 2))
+    expect slip_of(clerk, id) == "2 of 4: folders [bo cy], shelf 0"
+
+    _ = (follower("di", ferry), follower("ed", ferry))
+    later = deliver(clerk, ferry, 1, 2)
+    clerk.send(lowering(later, 2, 1))
+    expect slip_of(clerk, later) == "1 of 2: folders [di], shelf 0"
+  })
+}
+
+// Cy crosses #2 off, so that the real one goes to the others.
+test "a count can be lowered as far as the follower whom a later correction served" {
+  play(() => {
+    (clerk, ferry) = open_shop()
+    _ = (follower("ann", ferry, last: 5), follower("bo", ferry, last: 5))
+    (cy, _) = (follower("cy", ferry), follower("di", ferry, last: 5))
+    cy.send(Server.orders.mark_found(ferry, 2))
+    (id, newest) = (deliver(clerk, ferry, 12, 1), deliver(clerk, ferry, 2, 3))
+    cy.send(Server.orders.unmark_found(ferry, 2))
+    correct(clerk, id, 2)
+    expect clerk.send(lowering(newest, 3, 1)) fails e
+      and e.message.contains("a newer follower has this issue")
+    clerk.send(lowering(newest, 3, 2))
+    expect slip_of(clerk, newest) == "2 of 3: folders [ann bo], shelf 0"
   })
 }
 
