@@ -2,7 +2,7 @@
 // when they may, and correct_warnings.tests what they're told first.
 import calls { Seen }
 import tasks
-import test_tabs { BrowserTab, css }
+import test_tabs { css }
 import extra/data_table { Query }
 import server/scenarios { TestClient, checkpoint, kill, start, wait }
 import ../share/comics { IssueNumber }

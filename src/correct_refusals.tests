@@ -1,13 +1,12 @@
 // A correction can't move a copy, so it's refused where that would break a rule on who gets one.
 // Each test has a refusal, and some go on to remove its cause.
-import calls { Edit, Seen }
+import calls { Seen }
 import server/scenarios { TestClient }
-import ../share/comics { IssueNumber, Span }
+import ../share/comics { IssueNumber }
 import ./deliveries { Numbering }
 import ./demand
 import ./main { play }
 import ./orders
-import ./releases
 import ./shop {
   correct, deliver, drop_series, follower, open_shop, pass_on, picking_up_all, run_of, slip_of,
   three_followers, waiting_for,

@@ -1,9 +1,9 @@
+// Who gets a delivery's copies, and its slip and the log. delivery_form.tests has the form.
 import calls { Edit }
 import tasks
 import test_tabs { css }
 import server/scenarios { TestClient, kill, start, wait }
 import ./account { joined }
-import ./catalog
 import ./main { play }
 import ./shop {
   add_series, deliver, drop_series, follow, follower, names, open_shop, slip_of, waiting_for,
@@ -106,172 +106,6 @@ test "a reader can't enter a delivery, or read its slip" {
 }
 
 // ## Through the page
-
-test "a clerk sees how far the copies will go, and then gets a slip" with test_tabs {
-  play(() => {
-    (clerk, ferry) = open_shop()
-    for name in ["cy", "bo", "ann"] { _ = follower(name, ferry) }
-    _ = deliver(clerk, ferry, 6, 9)
-    tab = clerk.open_tab("/deliveries")
-    tab.type("Title", "ferry")
-    tab.press("enter")
-    expect tab.value("Issue") == "7"
-    tab.type("Copies", "2")
-    expect tab.texts(css(".preview li div")) == ["1. cy", "2. bo", "3. ann"]
-    expect tab.texts(css(".preview .badge")) == ["Gets one", "Gets one", "Has to wait"]
-    expect tab.texts(css(".outcome")) == ["1 copy short"]
-    tab.click("Sort into folders")
-    expect tab.texts(css(".figures dd")) == ["2", "0", "1"]
-    expect tab.texts(css(".folders b")) == ["cy", "bo"]
-    expect tab.is_visible("The next copies go to ann.")
-
-    tab.click("Enter another")
-    expect tab.value("Title") == "" and tab.value("Copies") == ""
-    tab.type("Title", "night ferry")
-    tab.type("Issue", "7")
-    tab.type("Copies", "5")
-    tab.type("Source", "Reprint")
-    expect tab.has_text(css(".preview"), "This issue was already entered")
-    expect tab.texts(css(".outcome")) == ["4 copies left for the shelf"]
-    tab.click("Sort into folders")
-    expect tab.is_visible("5 copies · Reprint · Entered by sam, Mar 1, 2027, 9:00 AM")
-    expect tab.texts(css(".figures dd")) == ["1", "4", "0"]
-      and tab.texts(css(".folders b")) == ["ann"]
-
-    tab.click("Enter another")
-    expect tab.texts(css("td a")) == ["Night Ferry #7", "Night Ferry #7", "Night Ferry #6"]
-    expect tab.texts(css("td"))[2..6] == ["Reprint", "5", "1", "4"]
-    tab.visit("/deliveries?search=6")
-    expect tab.texts(css("td a")) == ["Night Ferry #6"]
-  })
-}
-
-test "Enter keeps a title that's typed in full, though another contains it" with test_tabs {
-  play(() => {
-    (clerk, _) = open_shop()
-    _ = add_series(clerk, "Last Night Ferry")
-    tab = clerk.open_tab("/deliveries")
-    tab.type("Title", "Night Ferry")
-    tab.press("enter")
-    expect tab.value("Title") == "Night Ferry"
-  })
-}
-
-// With so few letters, titles often contain each other, or differ only in case or accents.
-const letters: [Str] = ["a", "á", "i", "I", "ı", " i"]
-
-type Letter = Int where 0 <= it < letters.size
-type Spelling = List<Letter> where 1 <= it.size <= 2
-type Spellings = List<Spelling> where 4 <= it.size <= 8
-
-test "a title that's typed in full chooses its own series" (spellings: Spellings) with test_tabs {
-  set_time_limit(5m)
-  play(() => {
-    (clerk, _) = open_shop()
-    for spelling in spellings {
-      title = spelling.map(letter => letters[letter]).join("")
-      _ = add_series(clerk, title) catch e { expect e.message.contains("already carries") }
-    }
-
-    tab = clerk.open_tab("/deliveries")
-    for entry in clerk.send(Server.catalog.list()) {
-      tab.type("Title", entry.listing.series.title)
-      tab.press("enter")
-      expect tab.texts(css(".preview .masthead")) == [entry.listing.series.title.trim()]
-    }
-  })
-}
-
-test "correcting the title keeps the issue that a clerk typed" with test_tabs {
-  play(() => {
-    (clerk, _) = open_shop()
-    tab = clerk.open_tab("/deliveries?series={add_series(clerk, "Moth")}")
-    tab.type("Issue", "12")
-    tab.type("Title", "ferry")
-    tab.press("enter")
-    expect tab.value("Issue") == "12"
-  })
-}
-
-test "one series' next issue isn't suggested for another" with test_tabs {
-  play(() => {
-    (clerk, ferry) = open_shop()
-    _ = (add_series(clerk, "Moth"), deliver(clerk, ferry, 40, 1))
-    tab = clerk.open_tab("/deliveries?series={ferry}")
-    tab.type("Title", "Moth")
-    tab.press("tab")
-    expect tab.value("Issue") == "1"
-  })
-}
-
-type Doing =
-  | type_title(is_ferry: Bool, presses_enter: Bool)
-  | type_issue(IssueNumber)
-  | deliver_elsewhere
-
-type Doings = List<Doing> where 8 <= it.size <= 12
-
-test "the issue is the one that was typed, or else the series' next when it was chosen" (
-  doings: Doings,
-) with test_tabs {
-  set_time_limit(5m)
-  play(() => {
-    (clerk, ferry) = open_shop()
-    tab = clerk.open_tab("/deliveries?series={add_series(clerk, "Moth")}")
-    var typed: IssueNumber? = none, suggested = 1, latest_ferry: IssueNumber = 40
-    _ = deliver(clerk, ferry, latest_ferry, 1)
-    for doing in doings {
-      wait(2s)
-      match doing {
-        :type_title(is_ferry, presses_enter) => {
-          tab.type("Title", if is_ferry { "night ferry" } else { "moth" })
-          tab.press(if presses_enter { "enter" } else { "tab" })
-          suggested = if is_ferry { latest_ferry + 1 } else { 1 }
-        }
-        :type_issue(issue) => {
-          tab.type("Issue", "{issue}")
-          typed = issue
-        }
-        :deliver_elsewhere => {
-          latest_ferry += 1
-          _ = deliver(clerk, ferry, latest_ferry, 1)
-        }
-      }
-
-      expect tab.value("Issue") == "{typed else suggested}"
-    }
-  })
-}
-
-test "a clerk's mistakes are explained, and nothing is entered" with test_tabs {
-  play(() => {
-    (clerk, _) = open_shop()
-    tab = clerk.open_tab("/deliveries")
-    tab.type("Title", "Moth")
-    expect tab.value("Issue") == ""
-    tab.type("Issue", "1")
-    tab.type("Copies", "0")
-    tab.click("Sort into folders")
-    expect tab.is_visible("Enter from 1 to 999 copies.")
-    tab.type("Copies", "3")
-    tab.click("Sort into folders")
-    expect tab.is_visible("Choose a series from the catalog.")
-    expect clerk.send(Server.deliveries.log(Query {})).total == 0
-  })
-}
-
-test "a delivery is entered once, whatever the network does" with test_tabs {
-  play(() => {
-    (clerk, ferry) = open_shop()
-    for name in ["ann", "bo"] { _ = follower(name, ferry) }
-    tab = clerk.open_tab("/deliveries?series={ferry}")
-    tab.type("Copies", "1")
-    tab.set_network(each(:lost_request(1), :lost_reply(1), :repeat(5s)))
-    tab.click("Sort into folders")
-    wait(45s)
-    expect tab.texts(css(".folders b")) == ["ann"] and tab.is_visible("The next copies go to bo.")
-  })
-}
 
 test "two readers with one name have different folders, which a slip lists by number"
     with test_tabs {

@@ -1,9 +1,6 @@
-import calls { Seen }
 import tasks
 import test_tabs { css }
-import server/scenarios {
-  Checkpoint, TestClient, checkpoint, kill, move_clock, set_peer, start, wait,
-}
+import server/scenarios { TestClient, checkpoint, kill, move_clock, set_peer, start, wait }
 import ./account { signed_in }
 import ./main { play }
 import ./people

@@ -1,8 +1,8 @@
 // A clerk lowers a count that was too high.
 import tasks
-import test_tabs { BrowserTab, css }
+import test_tabs { css }
 import extra/data_table { Query }
-import server/scenarios { TestClient, kill, start, wait }
+import server/scenarios { kill, start, wait }
 import ./deliveries
 import ./main { play }
 import ./screens { ask_to_lower }

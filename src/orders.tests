@@ -6,7 +6,9 @@ import ./demand
 import ./folders
 import ./main { play }
 import ./people { invited }
-import ./shop { add_series, deliver, drop_series, follower, open_shop, standing, waiting_for }
+import ./shop {
+  add_series, deliver, drop_series, follower, open_shop, standing, three_followers, waiting_for,
+}
 
 with scenarios
 
@@ -198,5 +200,29 @@ test "nothing comes after #9,999" with test_tabs {
     expect shop.run_of(ann, ferry) == "9999-9999 waiting"
     expect clerk.send(Server.demand.needs()).next_issues.is_empty()
     expect clerk.open_tab("/series/{ferry}").value("From issue") == ""
+  })
+}
+
+test "an order form that's left doesn't come back with another first issue" with test_tabs {
+  play(() => {
+    (clerk, ferry) = open_shop()
+    _ = (three_followers(ferry), deliver(clerk, ferry, 1, 3), deliver(clerk, ferry, 2, 3))
+    tab = joined("di").open_tab("/series/{ferry}")
+    if each(true, false) { tab.type("From issue", "3") }
+    tab.type("Last issue, if any", "6")
+    tab.click("My folder")
+    _ = deliver(clerk, ferry, 3, 3)
+    wait(5s)
+    match each(0..3) {
+      0 => tab.back()
+      1 => tab.visit("/series/{ferry}")
+      else => {
+        tab.click("Series")
+        tab.click(css("a[href='/series/{ferry}']"))
+      }
+    }
+
+    shown = "{tab.value("From issue")} to {tab.value("Last issue, if any")}"
+    expect shown == "3 to 6" or shown == "4 to "
   })
 }

@@ -1,14 +1,12 @@
 // A clerk undoes a delivery that never came.
-import test_tabs { BrowserTab, css }
-import extra/data_table { Query }
+import test_tabs { css }
 import server/scenarios { move_clock, wait }
-import ../share/comics { IssueNumber, Source }
-import ./deliveries { Arrival }
+import ./deliveries
 import ./main { play }
 import ./screens { form_of }
 import ./shop {
-  add_series, correct, deliver, drop_series, folder_id, follower, open_shop, pass_on,
-  picking_up_all, run_of, slip_of, three_followers, waiting_for,
+  correct, deliver, drop_series, folder_id, follower, open_shop, pass_on, picking_up_all, run_of,
+  slip_of, three_followers, waiting_for,
 }
 
 with scenarios
@@ -25,51 +23,6 @@ test "undoing a mistyped issue takes its copies back, and the gaps that it made"
     tab.click("Undo it")
     expect run_of(ann, ferry) == "1-1 waiting, 2-2 to_come"
     expect form_of(tab) == ["Night Ferry", "22", "shipment", ""]
-  })
-}
-
-test "after an undo, the form offers the reprint that was undone" with test_tabs {
-  play(() => {
-    (clerk, ferry) = open_shop()
-    _ = deliver(clerk, ferry, 7, 3)
-    tab = clerk.open_tab("/deliveries/{deliver(clerk, ferry, 3, 2, source: :reprint)}")
-    tab.click("Undo this delivery")
-    tab.click("Undo it")
-    expect form_of(tab) == ["Night Ferry", "3", "reprint", ""]
-  })
-}
-
-test "the form offers the right number, if it was corrected while the undo was asked"
-    with test_tabs {
-  play(() => {
-    (clerk, ferry) = open_shop()
-    id = deliver(clerk, ferry, 12, 3)
-    tab = clerk.open_tab("/deliveries/{id}")
-    tab.click("Undo this delivery")
-    correct(clerk, id, 2)
-    wait(5s)
-    tab.click("Undo it")
-    expect form_of(tab) == ["Night Ferry", "2", "shipment", ""]
-  })
-}
-
-test "typing only a count after an undo enters the same series, issue and source" (
-  issue: IssueNumber,
-  source: Source,
-  other_issue: IssueNumber,
-) with test_tabs {
-  set_time_limit(5m)
-  play(() => {
-    (clerk, ferry) = open_shop()
-    _ = (add_series(clerk, "Last Night Ferry"), deliver(clerk, ferry, other_issue, 1))
-    tab = clerk.open_tab("/deliveries/{deliver(clerk, ferry, issue, 2, source: source)}")
-    tab.click("Undo this delivery")
-    tab.click("Undo it")
-    tab.type("Copies", "3")
-    tab.click("Sort into folders")
-    newest = copy clerk.send(Server.deliveries.log(Query {})).rows[0].id
-    expect clerk.send(Server.deliveries.slip(newest)).arrival
-      == Arrival { series_id: ferry, issue, copies: 3, source }
   })
 }
 
