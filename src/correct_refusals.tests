@@ -118,3 +118,20 @@ test "two boxes with the same wrong number are corrected, the earlier one first"
     expect slip_of(clerk, deliver(clerk, ferry, 12, 3)) == "3: folders [ann bo cy], shelf 0"
   })
 }
+
+test "two boxes whose readers alternate in line each block the other's correction" {
+  play(() => {
+    (clerk, ferry) = open_shop()
+    (_, bo, _) = three_followers(ferry)
+    bo.send(Server.orders.mark_found(ferry, 12))
+    first = deliver(clerk, ferry, 12, 2)
+    bo.send(Server.orders.unmark_found(ferry, 12))
+    second = deliver(clerk, ferry, 12, 1)
+    expect slip_of(clerk, first) == "2: folders [ann cy], shelf 0"
+    expect slip_of(clerk, second) == "1: folders [bo], shelf 0"
+    for (id, reader) in [(first, "bo (no. 4)"), (second, "ann (no. 3)")] {
+      expect refusal(clerk, id, 2)
+        == "It can't be corrected to #2, since {reader} would lack that issue while a newer follower has it."
+    }
+  })
+}

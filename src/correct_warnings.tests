@@ -69,6 +69,26 @@ test "a correction and an undo name an order that began from the wrong number" w
   })
 }
 
+test "a question names who will lack the number, and then the late orders in line" with test_tabs {
+  play(() => {
+    (clerk, ferry) = open_shop()
+    _ = three_followers(ferry)
+    id = deliver(clerk, ferry, 12, 5)
+    _ = (follower("di", ferry, first: 13), follower("ed", ferry, first: 5))
+    _ = follower("flo", ferry, first: 2)
+    tab = clerk.open_tab("/deliveries/{id}")
+    ask_to_correct(tab, 2)
+    sentences = [
+      "No mail is sent.",
+      "flo (no. 8) will still lack #2.",
+      "If this delivery's copies are still on the shelf, enter some from there.",
+      "These orders would be left starting past the series' next issue:",
+      "di (no. 6), from #13; ed (no. 7), from #5.",
+    ]
+    expect tab.has_text(css("dialog"), sentences.join(" "))
+  })
+}
+
 test "an order is named just if it doesn't start past the next issue now, and would then" {
   play(() => {
     (clerk, ferry) = open_shop()

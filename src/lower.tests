@@ -5,12 +5,12 @@ import extra/data_table { Query }
 import server/scenarios { kill, start, wait }
 import ./deliveries
 import ./main { play }
+import ./orders
 import ./screens { ask_to_lower }
 import ./shop {
   correct, deliver, drop_series, follow, follower, gaps, lowering, open_shop, pass_on,
   picking_up_all, run_of, slip_of, three_followers, waiting_for,
 }
-import ./orders
 
 with scenarios
 
@@ -218,6 +218,25 @@ test "nothing is saved if the count changes while the question is open" with tes
     tab.click("Lower it")
     expect tab.has_text(css("hgroup"), "1 copy, first entered as 5")
     expect not tab.is_visible("Lower the count")
+  })
+}
+
+test "a count is still lowered if the number is corrected while the question is open"
+    with test_tabs {
+  play(() => {
+    (clerk, ferry) = open_shop()
+    (ann, bo, cy) = three_followers(ferry)
+    id = deliver(clerk, ferry, 12, 3)
+    tab = clerk.open_tab("/deliveries/{id}")
+    ask_to_lower(tab, 2)
+    correct(clerk, id, 2)
+    wait(each(0s, 5s))
+    tab.click("Lower it")
+    expect tab.count(css("dialog")) == 0 and tab.is_visible("The count is now 2.")
+    expect tab.texts(css("h1")) == ["Night Ferry #2"] and tab.is_visible("First entered as #12")
+    expect tab.has_text(css("hgroup"), "2 copies, first entered as 3")
+    for reader in [ann, bo] { expect waiting_for(reader) == ["Night Ferry #2"] }
+    expect run_of(cy, ferry) == "1-2 missing, 3-3 to_come"
   })
 }
 

@@ -192,6 +192,23 @@ test "an order with no end goes on after its next issue is crossed off" with tes
   })
 }
 
+test "a crossing-off outlasts a drop, and doesn't keep its series in the catalog" with test_tabs {
+  play(() => {
+    (clerk, ferry) = open_shop()
+    _ = three_followers(ferry)
+    saga = add_series(clerk, "Saga")
+    di = follower("di", saga)
+    di.send(Server.orders.mark_found(saga, 1))
+    drop_series(di, saga)
+    shop.follow(di, saga)
+    expect shop.run_of(di, saga) == "1-1 found, 2-2 to_come"
+
+    drop_series(di, saga)
+    clerk.send(Server.catalog.remove(Seen.of(clerk.send(Server.catalog.one(saga)).listing)))
+    expect di.open_tab("/folder").is_visible("You don't follow any series yet.")
+  })
+}
+
 test "nothing comes after #9,999" with test_tabs {
   play(() => {
     (clerk, ferry) = open_shop()

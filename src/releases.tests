@@ -11,7 +11,7 @@ import ./main { play }
 import ./orders
 import ./people
 import ./shop {
-  choices, days, deadlines, deliver, drop_series, folder_id, follow, follower, gaps, go_to,
+  choices, correct, days, deadlines, deliver, drop_series, folder_id, follow, follower, gaps, go_to,
   last_pickup, mails_to, marking, open_shop, pass_on, picking_up_all, putting_back, releasing,
   run_of, slip_of, three_followers, waiting_copy, waiting_for,
 }
@@ -196,6 +196,21 @@ test "a release is refused if it's empty, lists a copy twice, or the account is 
     expect clerk.send(Server.releases.confirm(ann_id, [move])) fails e
       and e.message.ends_with(no_ground)
     expect slip_of(clerk, id) == "1: folders [ann], shelf 0"
+  })
+}
+
+test "a crossed-off copy that's put back and released shows as passed on" {
+  play(() => {
+    (clerk, ferry) = open_shop()
+    (ann, bo, _) = three_followers(ferry)
+    id = deliver(clerk, ferry, 12, 1)
+    clerk.send(picking_up_all(ann))
+    ann.send(Server.orders.mark_found(ferry, 2))
+    correct(clerk, id, 2)
+    clerk.send(putting_back(last_pickup(clerk, folder_id(ann))))
+    _ = pass_on(clerk, ann, 2)
+    expect run_of(ann, ferry) == "1-1 missing, 2-2 passed_on, 3-3 to_come"
+    expect waiting_for(bo) == ["Night Ferry #2"]
   })
 }
 

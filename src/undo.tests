@@ -5,8 +5,8 @@ import ./deliveries
 import ./main { play }
 import ./screens { form_of }
 import ./shop {
-  correct, deliver, drop_series, folder_id, follower, open_shop, pass_on, picking_up_all, run_of,
-  slip_of, three_followers, waiting_for,
+  correct, deliver, drop_series, folder_id, follower, lowering, open_shop, pass_on, picking_up_all,
+  run_of, slip_of, three_followers, waiting_for,
 }
 
 with scenarios
@@ -53,6 +53,34 @@ test "an undo is asked about again if a reader drops while the question is open"
     expect tab.has_text(css("dialog"), "ann (no. 3) would lose their copy for good")
     tab.click("Undo it")
     expect waiting_for(ann).is_empty() and waiting_for(bo).is_empty()
+  })
+}
+
+test "an undo goes ahead if the count is lowered while the question is open" with test_tabs {
+  play(() => {
+    (clerk, ferry) = open_shop()
+    (ann, bo, cy) = three_followers(ferry)
+    id = deliver(clerk, ferry, 1, 5)
+    tab = clerk.open_tab("/deliveries/{id}")
+    tab.click("Undo this delivery")
+    clerk.send(lowering(id, 5, 2))
+    wait(each(0s, 5s))
+    tab.click("Undo it")
+    expect tab.is_visible("Night Ferry #1 has been undone.")
+    for reader in [ann, bo, cy] { expect run_of(reader, ferry) == "1-1 to_come" }
+    expect form_of(tab) == ["Night Ferry", "1", "shipment", ""]
+  })
+}
+
+test "an undo's refusal names each reader whom its warning left out" {
+  play(() => {
+    (clerk, ferry) = open_shop()
+    (ann, bo, _) = three_followers(ferry)
+    id = deliver(clerk, ferry, 1, 3)
+    for leaver in [ann, bo] { drop_series(leaver, ferry) }
+    expect clerk.send(Server.deliveries.undo(id, [])) fails e
+      and e.message == "Nothing was undone, since ann, bo would lose their copy for good."
+    expect slip_of(clerk, id) == "3: folders [ann bo cy], shelf 0"
   })
 }
 

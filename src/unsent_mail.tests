@@ -85,6 +85,29 @@ test "a clerk is warned before releasing a copy whose reader was never mailed" w
   })
 }
 
+test "a corrected copy is unsent until its mail goes, which names the old number" with test_tabs {
+  play(() => {
+    (clerk, ferry) = open_shop()
+    (ann, _, _) = three_followers(ferry)
+    id = deliver(clerk, ferry, 12, 1)
+    move_clock(days(28))
+    set_peer("smtp", :down)
+    clerk.send(Server.last_calls.send(folder_id(ann)))
+    deadline = waiting_copy(ann, 12).deadline else panic("she has had a last call")
+    correct(clerk, id, 2)
+    tab = clerk.open_tab("/counter/{folder_id(ann)}")
+    wait(1m)
+    expect tab.texts(css(".to-collect b")) == ["Night Ferry #2"] and warnings(tab) == [true]
+
+    since = checkpoint()
+    set_peer("smtp", :ok)
+    let_queue_run()
+    [mail] = mails_to("ann", since) else panic("she should get one mail")
+    expect mail.lines().filter(line => line.contains("#")) == ["Night Ferry #12"]
+    expect warnings(tab) == [false] and waiting_copy(ann, 2).deadline == deadline
+  })
+}
+
 test "a last call stands, and is shown as unsent, if mail isn't set up" with test_tabs {
   play_with_relay("", () => {
     owner = signed_in("owner")
