@@ -6,7 +6,7 @@ import server/scenarios { TestClient, move_clock, power_loss, start }
 import ../share/comics { Source, Span }
 import ./account { joined, signed_in }
 import ./counter
-import ./deliveries { Arrival }
+import ./deliveries
 import ./demand
 import ./folders
 import ./last_calls
@@ -15,8 +15,8 @@ import ./orders
 import ./people
 import ./releases
 import ./shop {
-  add_series, correct, days, drop_series, folder_id, follow, lowering, open_shop, pass_on,
-  picking_up_all, putting_back, shop_time, standing,
+  add_series, correct, days, deliver, drop_series, folder_id, follow, lowering, names, open_shop,
+  pass_on, picking_up_all, putting_back, shop_time, standing,
 }
 import ./state { Choice, Move }
 
@@ -167,6 +167,83 @@ fn Model.give(edit self, who: Who, comic: Comic, delivery_id: Text) {
   })
 }
 
+fn Model.order(edit self, who: Who, book: Book, first: Int, last: Int?) {
+  @turn += 1
+  wish = Wish { who, book, first, last: last else 99, turn: @wish(who, book)?.turn else @turn }
+  if @wishes.find_where(it => it.who == who and it.book == book) is some(place) {
+    @wishes[place] = wish
+  } else {
+    @wishes.push(wish)
+  }
+}
+
+// Returns whether they now have it crossed off.
+fn Model.find(edit self, who: Who, comic: Comic) -> Bool {
+  if @lacks(who, comic) { @held.push(Held { who, comic, status: "found" }) }
+  @held.has(Held { who, comic, status: "found" })
+}
+
+fn Model.arrive(edit self, id: Text, comic: Comic, copies: Copies, source: Source) {
+  parcel = Parcel {
+    id,
+    comic,
+    source,
+    line: @line(comic),
+    entered: copies,
+    copies,
+    first_issue: comic.issue,
+    turn: @turn,
+    numbered_turn: @turn,
+  }
+
+  for who in parcel.served() { @give(who, comic, id) }
+
+  @arrived.push(parcel)
+}
+
+fn Model.pick_up(edit self, who: Who) {
+  today = copy @today
+  for edit held in @held {
+    if held.who == who and held.status == "waiting" {
+      held = Held {
+        ..held,
+        status: "picked_up",
+        picked_up_on: today,
+        is_unwanted: false,
+        deadline: none,
+      }
+    }
+  }
+}
+
+// How many copies they took on the last day that they took any.
+fn Model.last_visit_size(self, who: Who) -> Int {
+  visits = @held.filter(it => it.who == who and it.status == "picked_up").map(it => it.picked_up_on)
+  visits.count(day => day == visits.max())
+}
+
+fn Model.put_back(edit self, who: Who, delivery_id: Str) {
+  for edit held in @held {
+    if held.who == who and held.delivery_id == delivery_id { held.status = "waiting" }
+  }
+}
+
+fn Model.flip_mark(edit self, chosen: Held) {
+  for edit held in @held {
+    if held == chosen { held.is_unwanted = not chosen.is_unwanted }
+  }
+}
+
+// Returns false if no copy is due one.
+fn Model.last_call(edit self, who: Who) -> Bool {
+  (due, deadline) = (@due(who), @today + 7)
+  for edit held in @held {
+    if due.has(held) { held.deadline = deadline }
+  }
+
+  not due.is_empty()
+}
+
 fn Model.release(edit self, held: Held) {
   Held { who, comic, delivery_id, .. } = held
   to = copy @line(comic).first()
@@ -258,6 +335,56 @@ fn Model.corrected(self, at: Int, issue: Issue) -> Model? {
   after
 }
 
+// The shop without this delivery. A reader who has only crossed an issue off can take that back, so
+// this leaves out what they've found too.
+fn Model.without(self, parcel: Parcel) -> Model {
+  kept = @held.filter(it => it.delivery_id != parcel.id and it.status != "found")
+  Model { ..self, held: kept, arrived: @arrived.filter(it => it != parcel) }
+}
+
+fn Model.copies_of(self, parcel: Parcel) -> List<Held> {
+  @held.filter(it => it.delivery_id == parcel.id)
+}
+
+fn Model.has_later_parcel(self, at: Int) -> Bool {
+  @arrived[at + 1..].any(it => it.comic == @arrived[at].comic)
+}
+
+// Returns false if it's too late.
+fn Model.undo(edit self, at: Int) -> Bool {
+  parcel = copy @arrived[at]
+  lost = @copies_of(parcel)
+  is_too_late = lost.any(it => it.status == "picked_up")
+    or @has_later_parcel(at)
+    or @is_settled(parcel)
+    or not @may_take_back(parcel, lost)
+  if is_too_late { return false }
+
+  @held.retain(it => it.delivery_id != parcel.id)
+  @arrived.retain(it => it.id != parcel.id)
+  true
+}
+
+// The copies end up with whoever would have had them, if this count had been entered at first.
+// Returns who loses one, or none if it's refused.
+fn Model.lower(edit self, at: Int, copies: Copies) -> List<Who>? {
+  parcel = copy @arrived[at]
+  mended = Parcel { ..parcel, copies }
+  holders = @copies_of(parcel)
+  is_settled = @is_settled(parcel)
+  lost = holders.filter(it => not is_settled and not mended.served().has(it.who))
+  is_refused = copies >= parcel.copies
+    or (is_settled and copies < holders.size + parcel.released_to_shelf())
+    or lost.any(it => it.status == "picked_up")
+    or not @may_take_back(parcel, lost)
+    or (not lost.is_empty() and @has_later_parcel(at))
+  if is_refused { return none }
+
+  @held.retain(it => not lost.has(it))
+  @arrived[at] = mended
+  lost.map(it => it.who)
+}
+
 data Scene {
   clerk: TestClient,
   series_ids: List<Text>,
@@ -273,18 +400,15 @@ fn Scene.id_of(self, book: Book) -> Text { @series_ids[Int(book)] }
 
 fn Scene.order(edit self, who: Who, book: Book, first: Issue, last: Issue?) {
   span = Span { first, last: last.map(it => comics.IssueNumber(max(first, it))) }
-  @model.turn += 1
-  turn = @model.wish(who, book)?.turn else @model.turn
-  wish = Wish { who, book, first, last: span.last else 99, turn }
   (reader, series_id) = (@readers[Int(who)], @id_of(book))
-  if @model.wishes.find_where(it => it.who == who and it.book == book) is some(place) {
+  if @model.followers(book).has(who) {
     change = Edit.of(standing(reader, series_id).order.span, span)
     _ = reader.send(Server.orders.change(series_id, change))
-    @model.wishes[place] = wish
   } else {
     follow(reader, series_id, span.first, span.last)
-    @model.wishes.push(wish)
   }
+
+  @model.order(who, book, first, span.last)
 }
 
 fn Scene.drop(edit self, who: Who, book: Book) {
@@ -294,8 +418,7 @@ fn Scene.drop(edit self, who: Who, book: Book) {
 
 fn Scene.find(edit self, who: Who, comic: Comic) {
   reply = @readers[Int(who)].post_call(Server.orders.mark_found(@id_of(comic.book), comic.issue))
-  if @model.lacks(who, comic) { @model.held.push(Held { who, comic, status: "found" }) }
-  is_found = @model.held.has(Held { who, comic, status: "found" })
+  is_found = @model.find(who, comic)
   expect reply.status() == if is_found { 200 } else { 400 }
 }
 
@@ -306,23 +429,8 @@ fn Scene.lose(edit self, who: Who) {
 }
 
 fn Scene.arrive(edit self, comic: Comic, copies: Copies, source: Source) {
-  arrival = Arrival { series_id: @id_of(comic.book), issue: comic.issue, copies, source }
-  id = @clerk.send(Server.deliveries.receive(arrival))
-  parcel = Parcel {
-    id,
-    comic,
-    source,
-    line: @model.line(comic),
-    entered: copies,
-    copies,
-    first_issue: comic.issue,
-    turn: @model.turn,
-    numbered_turn: @model.turn,
-  }
-
-  for who in parcel.served() { @model.give(who, comic, id) }
-
-  @model.arrived.push(parcel)
+  id = deliver(@clerk, @id_of(comic.book), comic.issue, copies, source: source)
+  @model.arrive(id, comic, copies, source)
 }
 
 fn Scene.arrive_again(edit self, copies: Copies, source: Source) {
@@ -332,76 +440,41 @@ fn Scene.arrive_again(edit self, copies: Copies, source: Source) {
 
 fn Scene.pick_up(edit self, who: Who) {
   @clerk.send(picking_up_all(@readers[Int(who)]))
-  today = copy @model.today
-  for edit held in @model.held {
-    if held.who == who and held.status == "waiting" {
-      held = Held {
-        ..held,
-        status: "picked_up",
-        picked_up_on: today,
-        is_unwanted: false,
-        deadline: none,
-      }
-    }
-  }
+  @model.pick_up(who)
 }
 
 fn Scene.put_back(edit self, who: Who) {
   offered = @clerk.send(Server.counter.last_visit(@reader_ids[Int(who)]))
-  visits =
-    @model.held.filter(it => it.who == who and it.status == "picked_up").map(it => it.picked_up_on)
-  expect offered.size == visits.count(day => day == visits.max())
+  expect offered.size == @model.last_visit_size(who)
   pulled = offered.first()?.pulled else return
   @clerk.send(putting_back(pulled))
-  for edit held in @model.held {
-    if held.who == who and held.delivery_id == pulled.delivery_id { held.status = "waiting" }
-  }
+  @model.put_back(who, pulled.delivery_id)
 }
 
 fn Scene.undo(edit self, at: Int) {
-  parcel = copy (@model.arrived.get(at) else return)
-  is_too_late = @model.held.any(it => it.delivery_id == parcel.id and it.status == "picked_up")
-    or @model.arrived[at + 1..].any(it => it.comic == parcel.comic)
-    or @model.is_settled(parcel)
-    or not @model.may_take_back(parcel, @model.held.filter(it => it.delivery_id == parcel.id))
-  warned_of = @clerk.send(Server.deliveries.slip(parcel.id)).no_longer_ordering.map(it => it.id)
+  id = copy (@model.arrived.get(at) else return).id
+  warned_of = @clerk.send(Server.deliveries.slip(id)).no_longer_ordering.map(it => it.id)
   for left_out in warned_of {
-    undoing = Server.deliveries.undo(parcel.id, warned_of.filter(id => id != left_out))
+    undoing = Server.deliveries.undo(id, warned_of.filter(it => it != left_out))
     expect @clerk.post_call(undoing).status() == 400
   }
 
-  expect @clerk.post_call(Server.deliveries.undo(parcel.id, warned_of)).status()
-    == if is_too_late { 400 } else { 200 }
-  if is_too_late { return }
-
-  @model.held.retain(it => it.delivery_id != parcel.id)
-  @model.arrived.retain(it => it.id != parcel.id)
+  is_undone = @model.undo(at)
+  expect @clerk.post_call(Server.deliveries.undo(id, warned_of)).status()
+    == if is_undone { 200 } else { 400 }
 }
 
-// The copies end up with whoever would have had them, if this count had been entered at first.
 fn Scene.lower(edit self, at: Int, copies: Copies) {
   parcel = copy (@model.arrived.get(at) else return)
-  mended = Parcel { ..parcel, copies }
-  holders = @model.held.filter(it => it.delivery_id == parcel.id)
-  is_settled = @model.is_settled(parcel)
-  lost = holders.filter(it => not is_settled and not mended.served().has(it.who))
-  is_refused = copies >= parcel.copies
-    or (is_settled and copies < holders.size + parcel.released_to_shelf())
-    or lost.any(it => it.status == "picked_up")
-    or not @model.may_take_back(parcel, lost)
-    or (not lost.is_empty() and @model.arrived[at + 1..].any(it => it.comic == parcel.comic))
   (asking, saving) =
     (Server.deliveries.lowering(parcel.id, copies), lowering(parcel.id, parcel.copies, copies))
-  if is_refused {
+  losers = @model.lower(at, copies) else {
     expect @clerk.post_call(asking).status() == 400 and @clerk.post_call(saving).status() == 400
     return
   }
 
-  expect @clerk.send(asking).losing.map(it => it.name).join(" ")
-    == lost.map(it => it.who.name).sorted().join(" ")
+  expect names(@clerk.send(asking).losing) == losers.map(it => it.name).sorted().join(" ")
   @clerk.send(saving)
-  @model.held.retain(it => not lost.has(it))
-  @model.arrived[at] = mended
 }
 
 fn Scene.correct(edit self, at: Int, issue: Issue) {
@@ -415,7 +488,7 @@ fn Scene.correct(edit self, at: Int, issue: Issue) {
   parcel = @model.arrived[at]
   is_shelved = parcel.to_shelf() + parcel.released_to_shelf() > 0
   shown = @clerk.send(Server.deliveries.correcting(id, issue))
-  expect shown.still_lacking.map(it => it.name).join(" ")
+  expect names(shown.still_lacking)
     == if is_shelved { @model.line(parcel.comic).map(it => it.name).join(" ") } else { "" }
   expect shown.late_starts.map(it => "{it.reader.name} {it.first}") == before.late_starts(@model)
   correct(@clerk, id, issue)
@@ -426,18 +499,13 @@ fn Scene.flip_mark(edit self, who: Who) {
   reader = @readers[Int(who)]
   seen = Seen.of(reader.send(Server.folders.mine()).waiting[0].pulled)
   reader.send(Server.folders.mark_unwanted(seen, not first.is_unwanted))
-  for edit held in @model.held {
-    if held == first { held.is_unwanted = not first.is_unwanted }
-  }
+  @model.flip_mark(first)
 }
 
 fn Scene.last_call(edit self, who: Who) {
-  (due, deadline) = (@model.due(who), @model.today + 7)
+  is_sent = @model.last_call(who)
   expect @clerk.post_call(Server.last_calls.send(@reader_ids[Int(who)])).status()
-    == if due.is_empty() { 400 } else { 200 }
-  for edit held in @model.held {
-    if due.has(held) { held.deadline = deadline }
-  }
+    == if is_sent { 200 } else { 400 }
 }
 
 fn Scene.move_of(self, held: Held) -> Move {
@@ -537,13 +605,11 @@ fn Scene.compare_slips(self) {
     slip = @clerk.send(Server.deliveries.slip(parcel.id))
     served =
       Who.all.filter(who => @model.held.any(it => it.who == who and it.delivery_id == parcel.id))
-    expect slip.folders.map(it => it.name).join(" ") == served.map(it => it.name).join(" ")
+    expect names(slip.folders) == served.map(it => it.name).join(" ")
 
-    // Those whom a second try at the delivery would pass over, however many copies it had. A reader
-    // who has only crossed it off can take that back.
-    kept = @model.held.filter(it => it.delivery_id != parcel.id and it.status != "found")
-    undone = Model { ..@model, held: kept, arrived: @model.arrived.filter(it => it != parcel) }
-    expect slip.no_longer_ordering.map(it => it.name).join(" ")
+    // Those whom a second try at the delivery would pass over, however many copies it had.
+    undone = @model.without(parcel)
+    expect names(slip.no_longer_ordering)
       == served.filter(who => not undone.lacks(who, parcel.comic)).map(it => it.name).join(" ")
 
     late_starts = @clerk.send(Server.deliveries.undoing(parcel.id)).late_starts
@@ -555,8 +621,7 @@ fn Scene.compare_slips(self) {
     expect slip.arrival.issue == parcel.comic.issue and slip.first_issue == parcel.first_issue
     expect (slip.first_entered_as else 0)
       == if parcel.copies < parcel.entered { parcel.entered } else { 0 }
-    expect slip.still_in_line.map(it => it.name).join(" ")
-      == @model.line(parcel.comic).map(it => it.name).join(" ")
+    expect names(slip.still_in_line) == @model.line(parcel.comic).map(it => it.name).join(" ")
   }
 }
 
