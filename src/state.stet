@@ -7,6 +7,17 @@ part ordering
 part passing_over
 part releasing
 part rules
+part rules/accounts
+part rules/ages
+part rules/catalog
+part rules/corrections
+part rules/handling
+part rules/orders
+part rules/references
+part rules/releases
+part rules/serving
+part rules/taking_back
+part rules/waiting
 part setting_aside
 part starting_late
 part true_correction
