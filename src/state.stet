@@ -168,6 +168,14 @@ pub ReleaseIndexes is store.Indexes<PullKey, Release> {
   }
 }
 
+// Copies and releases are both saved under a reader and an issue, and both belong to a delivery.
+trait CopyRow: Copy + Owned + Equal { delivery(self) -> Text }
+
+Pull is CopyRow { fn delivery(self) -> Text { @delivery_id } }
+Release is CopyRow { fn delivery(self) -> Text { @delivery_id } }
+
+type CopyTable<Row, By: store.Indexes<PullKey, Row>> = store.Table<PullKey, Row, store.InMemory, By>
+
 pub type State {
   pub labels: store.Table<Text, Label, store.InMemory, LabelIndexes> = store.Table(),  // by reader
   pub catalog: store.Table<Text, Series, store.InMemory, SeriesIndexes> = store.Table(),

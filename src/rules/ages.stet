@@ -13,7 +13,7 @@ fn age_rules(before: State, after: State, edit tx: Tx) {
 
   tx.guard_rule("a new delivery comes after its issue's others", is_newest)
 
-  is_latest = all_release_changes(before, after, (key, _, release) => {
+  is_latest = all_uncorrected_releases(before, after, (key, _, release) => {
     same_issue = after.deliveries.all_with_key(it => it.issue, (key.1, key.2))
     release is some(new) and same_issue.keys().all(id => id < new.id)
   })

@@ -9,25 +9,27 @@ fn correction_rules(before: State, after: State, edit tx: Tx) {
   proved require kept_corrections
 }
 
+fn corrections_only_renumber(before: State, after: State) -> Bool {
+  only_renumbered(before, after, before.pulls, after.pulls)
+    and only_renumbered(before, after, before.releases, after.releases)
+}
+
 // Each of a corrected delivery's rows turns up unchanged under the same reader's new number, where
 // they had neither a copy nor a release.
-fn corrections_only_renumber(before: State, after: State) -> Bool {
-  after.pulls.all_changes(before.pulls, (key, was, pull) => {
-    if renumbering(before, after, was?.delivery_id) is some((_, to)) {
-      return pull is none and after.pulls.get((key.0, key.1, to)) == was
+fn only_renumbered<Row: CopyRow, By: store.Indexes<PullKey, Row>>(
+  before: State,
+  after: State,
+  old_rows: CopyTable<Row, By>,
+  new_rows: CopyTable<Row, By>,
+) -> Bool {
+  new_rows.all_changes(old_rows, (key, was, row) => {
+    if renumbering(before, after, was?.delivery()) is some((_, to)) {
+      return row is none and new_rows.get((key.0, key.1, to)) == was
     }
 
-    (from, _) = renumbering(before, after, pull?.delivery_id) else return true
-    not before.was_given(key) and before.pulls.get((key.0, key.1, from)) == pull
+    (from, _) = renumbering(before, after, row?.delivery()) else return true
+    not before.was_given(key) and old_rows.get((key.0, key.1, from)) == row
   })
-    and after.releases.all_changes(before.releases, (key, was, release) => {
-      if renumbering(before, after, was?.delivery_id) is some((_, to)) {
-        return release is none and after.releases.get((key.0, key.1, to)) == was
-      }
-
-      (from, _) = renumbering(before, after, release?.delivery_id) else return true
-      not before.was_given(key) and before.releases.get((key.0, key.1, from)) == release
-    })
 }
 
 // The delivery's old and new numbers, if this change corrects it.
@@ -41,15 +43,15 @@ fn is_corrected(before: State, after: State, delivery_id: Text?) -> Bool {
   renumbering(before, after, delivery_id) is not none
 }
 
-// This and the next leave out a corrected delivery's rows. Those seem to come and go, since their
-// keys change, but the rule above sees that they stay as they were.
-fn all_pull_changes(before: State, after: State, rule: fn(PullKey, Pull?, Pull?) -> Bool) -> Bool {
+// This and the next test each row that changed, apart from a corrected delivery's. Those seem to
+// come and go, since their keys change, but the rule above sees that they stay as they were.
+fn all_uncorrected_pulls(before: State, after: State, rule: fn(PullKey, Pull?, Pull?) -> Bool) -> Bool {
   after.pulls.all_changes(before.pulls, (key, was, pull) => {
     is_corrected(before, after, was?.delivery_id else pull?.delivery_id) or rule(key, was, pull)
   })
 }
 
-fn all_release_changes(
+fn all_uncorrected_releases(
   before: State,
   after: State,
   rule: fn(PullKey, Release?, Release?) -> Bool,

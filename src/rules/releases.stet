@@ -19,11 +19,11 @@ fn release_rules(before: State, after: State, edit tx: Tx) {
 }
 
 fn releases_are_kept(before: State, after: State) -> Bool {
-  all_release_changes(before, after, (_, was, _) => was is none)
+  all_uncorrected_releases(before, after, (_, was, _) => was is none)
 }
 
 fn releases_have_grounds(before: State, after: State, accounts: Members, now: Moment) -> Bool {
-  all_release_changes(before, after, (key, _, _) => {
+  all_uncorrected_releases(before, after, (key, _, _) => {
     pull = before.pulls.get(key) else return false
     pull.picked_up_at is none
       and (pull.is_unwanted
@@ -35,7 +35,7 @@ fn releases_have_grounds(before: State, after: State, accounts: Members, now: Mo
 // It leaves its folder, and turns up where the record says. The rules for any new copy then see
 // that its holder lacked it, and was next in line.
 fn released_copies_move(before: State, after: State) -> Bool {
-  all_release_changes(before, after, (key, _, new_release) => {
+  all_uncorrected_releases(before, after, (key, _, new_release) => {
     Release { delivery_id, to, .. } = new_release else return false
     if before.pulls.get(key)?.delivery_id != delivery_id or after.pulls.has(key) { return false }
     reader_id = to else return after.nobody_lacks(key.1, key.2)

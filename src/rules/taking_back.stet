@@ -39,7 +39,7 @@ fn taking_back_rules(before: State, after: State, edit tx: Tx) {
 // Unless it's released, a copy only leaves a folder if its delivery is undone, or has its count
 // lowered until none is for the shelf. It never does once it's been picked up.
 fn pulls_are_kept(before: State, after: State) -> Bool {
-  all_pull_changes(before, after, (key, was, pull) => {
+  all_uncorrected_pulls(before, after, (key, was, pull) => {
     if pull is not none or is_released(before, after, key) { return true }
     Pull { delivery_id, picked_up_at, .. } = was else return true
     if picked_up_at is not none { return false }
@@ -55,7 +55,7 @@ fn is_released(before: State, after: State, key: PullKey) -> Bool {
 }
 
 fn tickets_are_kept(before: State, after: State) -> Bool {
-  all_pull_changes(before, after, (key, old_pull, new_pull) => match (old_pull, new_pull) {
+  all_uncorrected_pulls(before, after, (key, old_pull, new_pull) => match (old_pull, new_pull) {
     (_, none) => true
     (none, some(pull)) => {
       order = before.orders.get((key.1, key.0))
@@ -67,7 +67,7 @@ fn tickets_are_kept(before: State, after: State) -> Bool {
 
 // Whoever keeps a copy from a delivery is known not to have stood behind anyone who loses theirs.
 fn last_lose_first(before: State, after: State) -> Bool {
-  all_pull_changes(before, after, (key, was, pull) => {
+  all_uncorrected_pulls(before, after, (key, was, pull) => {
     if pull is not none or is_released(before, after, key) { return true }
     lost = was else return true
     after.pulls.all_with_key(it => it.delivery, lost.delivery_id).values().all(kept => {
@@ -115,7 +115,7 @@ fn newest_is_taken_back_first(before: State, after: State) -> Bool {
 
 // This covers an undo and a lowering. After a correction, its readers never had the old number.
 fn nobody_is_passed_over(before: State, after: State) -> Bool {
-  all_pull_changes(before, after, (key, was, _) => {
+  all_uncorrected_pulls(before, after, (key, was, _) => {
     id = was?.delivery_id else return true
     after.was_given(key) or before.passed_over(id, [key]) is none
   })
