@@ -15,14 +15,6 @@ fn State.given_by(self, id: Str, delivery: Delivery) -> List<PullKey> {
   keys
 }
 
-fn State.was_given(self, key: PullKey) -> Bool { @pulls.has(key) or @releases.has(key) }
-
-// A reader keeps what's set aside, so it's enough if they had ordered the key's issue then.
-fn State.was_ordered(self, key: PullKey, pull: Pull) -> Bool {
-  (pull.ordered is some(span) and span.covers(key.2))
-    or (@orders.get((key.1, key.0)) is some(order) and order.span.covers(key.2))
-}
-
 // Fails with the reason if the delivery can't be corrected to this issue. Its copies can't move, so
 // they have to be where the shop's rules would let copies of that issue go.
 pub fn State.check_correction(self, clerk: Staff, id: Str, issue: IssueNumber) {

@@ -3,10 +3,37 @@
 // being of the newest delivery, but a correction brings in copies out of that order.
 part of state
 
-// Where a copy's reader stood in line when it was set aside. If that wasn't saved, today's order is
-// no further forward, and with no order either, they may have been behind anyone.
-fn State.ticket_for(self, key: PullKey, pull: Pull) -> Int {
-  pull.ticket else @orders.get((key.1, key.0))?.ticket else Int.max_value()
+fn State.has_come_in_again(self, id: Str, delivery: Delivery) -> Bool {
+  @has_later_delivery(id, delivery) or @has_later_release(id, delivery)
+}
+
+// A later delivery passed over the readers whom this one served. If they lost their copies now,
+// newer followers would have been served ahead of them. Ids sort in the order that they were made.
+fn State.has_later_delivery(self, id: Str, delivery: Delivery) -> Bool {
+  // The rules and the code both call this, so only this claim would notice a mistake in it.
+  claim result == any other_id: Text {
+    other_id > id
+      and @deliveries.row(other_id) is some(other)
+      and other.series_id == delivery.series_id
+      and other.issue == delivery.issue
+  }
+
+  same_issue = @deliveries.all_with_key(it => it.issue, (delivery.series_id, delivery.issue))
+  same_issue.keys().any(other_id => other_id > id)
+}
+
+// A release counts as the issue coming in again, since it passes over the same readers. It always
+// comes after its own delivery, which a proof can't tell from the ids.
+fn State.has_later_release(self, id: Str, delivery: Delivery) -> Bool {
+  // The rules and the code both call this, so only this claim would notice a mistake in it.
+  claim result == any key: PullKey {
+    @releases.row(key) is some(release)
+      and (release.delivery_id == id
+        or (key.1 == delivery.series_id and key.2 == delivery.issue and release.id > id))
+  }
+
+  same_issue = @releases.all_with_key(it => it.issue, (delivery.series_id, delivery.issue))
+  @releases.count_by(it => it.delivery, id) > 0 or same_issue.values().any(it => it.id > id)
 }
 
 // The other copies of this delivery's issue that readers have been given since it has had that

@@ -131,11 +131,6 @@ pub fn State.release(edit self, edit tx: Tx, clerk: Staff, reader_id: Str, moves
   id
 }
 
-fn State.place_name(self, reader_id: Text?) -> Text {
-  label = @labels.get(reader_id else return "the shelf") else panic("every account has a folder")
-  "{label.name} (no. {label.number})"
-}
-
 fn State.pass_on(edit self, key: PullKey, release: Release) {
   (_, series_id, issue) = key
   was = @deliveries.get(release.delivery_id) else panic("every copy has a delivery")

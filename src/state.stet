@@ -2,9 +2,11 @@
 part access
 part correcting
 part handing_over
+part line
 part lowering
 part ordering
 part passing_over
+part readers
 part releasing
 part rules
 part rules/accounts
@@ -21,6 +23,7 @@ part rules/waiting
 part setting_aside
 part starting_late
 part true_correction
+part true_passing_over
 part true_release
 part uncollected
 part undoing
@@ -191,13 +194,6 @@ pub type State {
 }
 
 pub State is store.Tables
-
-// A newcomer's folder gets the next number.
-pub fn State.set_name(edit self, reader_id: Str, name: UserName) {
-  highest = @labels.all_by(it => it.number).reversed().limit(1).values().first()?.number else 0
-  number = @labels.get(reader_id)?.number else (highest + 1)
-  @labels.put(reader_id, Label { name, number })
-}
 
 pub fn State.series(self, id: Str) -> Series {
   @catalog.get(id) else fail calls.not_found("The shop doesn't carry that series.")

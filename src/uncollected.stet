@@ -5,10 +5,6 @@ const day = 24h
 const wait_before_last_call = day * 28
 const time_to_collect = day * 7
 
-pub fn is_disabled(accounts: Members, reader_id: Str) -> Bool {
-  accounts.get(reader_id)?.disabled == true
-}
-
 pub fn State.mark_unwanted(edit self, tx: Tx, series_id: Str, issue: Int, is_unwanted: Bool) {
   spec was = old @copy_of(tx.user_id, series_id, issue)
   claim succeeds == (was is some(pull) and pull.picked_up_at is none)

@@ -1,12 +1,6 @@
 // How a clerk takes back a delivery that was entered by mistake.
 part of state
 
-spec fn State.has_on_order(self, reader_id: Str, series_id: Str, issue: Int) -> Bool {
-  @order_of(reader_id, series_id) is some(order)
-    and order.span.first <= issue
-    and (if order.span.last is some(last) { issue <= last })
-}
-
 // Returns why this delivery can't be undone, or none if it can.
 pub fn State.undo_refusal(self, clerk: Staff, id: Str) -> Str? {
   copies = @pulls.all_with_key(it => it.delivery, id).to_list()
@@ -28,39 +22,6 @@ pub fn State.undo_refusal(self, clerk: Staff, id: Str) -> Str? {
   }
 
   none
-}
-
-// A later delivery passed over the readers whom this one served. If they lost their copies now,
-// newer followers would have been served ahead of them. Ids sort in the order that they were made.
-fn State.has_later_delivery(self, id: Str, delivery: Delivery) -> Bool {
-  // The rules and the code both call this, so only this claim would notice a mistake in it.
-  claim result == any other_id: Text {
-    other_id > id
-      and @deliveries.row(other_id) is some(other)
-      and other.series_id == delivery.series_id
-      and other.issue == delivery.issue
-  }
-
-  same_issue = @deliveries.all_with_key(it => it.issue, (delivery.series_id, delivery.issue))
-  same_issue.keys().any(other_id => other_id > id)
-}
-
-// A release counts as the issue coming in again, since it passes over the same readers. It always
-// comes after its own delivery, which a proof can't tell from the ids.
-fn State.has_later_release(self, id: Str, delivery: Delivery) -> Bool {
-  // The rules and the code both call this, so only this claim would notice a mistake in it.
-  claim result == any key: PullKey {
-    @releases.row(key) is some(release)
-      and (release.delivery_id == id
-        or (key.1 == delivery.series_id and key.2 == delivery.issue and release.id > id))
-  }
-
-  same_issue = @releases.all_with_key(it => it.issue, (delivery.series_id, delivery.issue))
-  @releases.count_by(it => it.delivery, id) > 0 or same_issue.values().any(it => it.id > id)
-}
-
-fn State.has_come_in_again(self, id: Str, delivery: Delivery) -> Bool {
-  @has_later_delivery(id, delivery) or @has_later_release(id, delivery)
 }
 
 // The readers who would lose their copies for good if this delivery were undone.
