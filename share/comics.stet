@@ -35,6 +35,8 @@ pub data Series {
 // A series is saved just as it's shown, so don't give it a field that readers shouldn't see.
 pub Series is Json
 
+pub fn Series.comic_name(self, issue: Int) -> Text { "{@title} #{issue}" }
+
 pub type IssueNumber = Int where 0 <= it <= 9_999, "Enter an issue number from 0 to 9,999."
 
 pub const highest_issue: IssueNumber = 9_999

@@ -108,8 +108,8 @@ pub fn State.correct_issue(edit self, edit tx: Tx, clerk: Staff, id: Str, issue:
   claim succeeds == old @may_correct(id, issue)
   claim if succeeds and (old @deliveries).row(id) is some(was) {
     @deliveries.row(id)?.issue == issue and every key: PullKey {
-      @pulls.row(key) == old @corrected_copy(id, was.issue, issue, key)
-        and @releases.row(key) == old @corrected_release(id, was.issue, issue, key)
+      @pulls.row(key) == corrected_row(old @pulls, id, was.issue, issue, key)
+        and @releases.row(key) == corrected_row(old @releases, id, was.issue, issue, key)
     }
   }
 
@@ -152,63 +152,42 @@ pub fn State.correct_issue(edit self, edit tx: Tx, clerk: Staff, id: Str, issue:
 // A copy's key has its issue, and so has a release's, so each is saved again under the new number.
 fn State.renumber(edit self, id: Str, issue: IssueNumber, correction_id: Text) {
   was = @deliveries.get(id) else panic("the delivery has been checked")
-  @renumber_copies(id, was.issue, issue)
-  @renumber_releases(id, was.issue, issue)
+  renumber_rows(edit @pulls, it => it.delivery, id, was.issue, issue)
+  renumber_rows(edit @releases, it => it.delivery, id, was.issue, issue)
   correction = Correction { id: correction_id, first_issue: was.first_issue() }
   @deliveries.put(id, Delivery { ..was, issue, correction })
 }
 
-fn State.renumber_copies(edit self, id: Str, from: Int, to: Int) {
+fn renumber_rows<Row: CopyRow, By: store.Indexes<PullKey, Row>>(
+  edit rows: CopyTable<Row, By>,
+  by_delivery: pure fn(By) -> store.Index<Text>,
+  id: Str,
+  from: Int,
+  to: Int,
+) {
   require from != to
-  claim every key: PullKey { @pulls.row(key) == old @corrected_copy(id, from, to, key) }
-  claim every other: Text { @in_folders(other) == old @in_folders(other) }
+  claim every key: PullKey { rows.row(key) == corrected_row(old rows, id, from, to, key) }
+  claim every other: Text { count_from(rows, other) == count_from(old rows, other) }
 
-  keys = @pulls.all_with_key(it => it.delivery, id).keys()
+  keys = rows.all_with_key(by_delivery, id).keys()
   if keys.any(key => key.2 != from) { panic("a copy is of its delivery's issue") }
   for done, key in keys {
     invariant every other: PullKey {
       mistyped: PullKey = (other.0, other.1, from)
-      @pulls.row(other)
+      rows.row(other)
         == if keys[..done].has(other) {
           none
         } else if other.2 == to and keys[..done].has(mistyped) {
-          (old @pulls).row(mistyped)
+          (old rows).row(mistyped)
         } else {
-          (old @pulls).row(other)
+          (old rows).row(other)
         }
     }
 
-    invariant every other: Text { @in_folders(other) == old @in_folders(other) }
+    invariant every other: Text { count_from(rows, other) == count_from(old rows, other) }
 
-    pull = @pulls.get(key) else panic("it was just listed")
-    @pulls.remove(key)
-    @pulls.insert((key.0, key.1, to), pull)
-  }
-}
-
-fn State.renumber_releases(edit self, id: Str, from: Int, to: Int) {
-  require from != to
-  claim every key: PullKey {
-    @releases.row(key) == old @corrected_release(id, from, to, key)
-  }
-
-  keys = @releases.all_with_key(it => it.delivery, id).keys()
-  if keys.any(key => key.2 != from) { panic("a copy is of its delivery's issue") }
-  for done, key in keys {
-    invariant every other: PullKey {
-      mistyped: PullKey = (other.0, other.1, from)
-      @releases.row(other)
-        == if keys[..done].has(other) {
-          none
-        } else if other.2 == to and keys[..done].has(mistyped) {
-          (old @releases).row(mistyped)
-        } else {
-          (old @releases).row(other)
-        }
-    }
-
-    release = @releases.get(key) else panic("it was just listed")
-    @releases.remove(key)
-    @releases.insert((key.0, key.1, to), release)
+    row = rows.get(key) else panic("it was just listed")
+    rows.remove(key)
+    rows.insert((key.0, key.1, to), row)
   }
 }

@@ -194,7 +194,7 @@ export query log(clerk: Staff, db: State, query: Query) -> ServerPage<Logged> {
   var rows = List<Logged>()
   for (id, delivery) in reverse db.all_deliveries(clerk) {
     state.Delivery { series_id, issue, received_at, source, copies, pulled, .. } = delivery
-    comic = "{db.series(series_id).title} #{issue}"
+    comic = db.comic_name(series_id, issue)
     if words.all(word => text_search.contains(comic, word)) {
       rows.push(Logged {
         id,

@@ -141,7 +141,7 @@ pub fn Comic.new(db: State, key: PullKey, pull: Pull) -> Comic {
   Pull { set_aside_at, deadline, .. } = pull
   Comic {
     pulled,
-    name: "{series.title} #{pulled.issue}",
+    name: series.comic_name(pulled.issue),
     series,
     set_aside_at,
     deadline,

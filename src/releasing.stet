@@ -138,13 +138,8 @@ fn State.pass_on(edit self, key: PullKey, release: Release) {
 
   @pulls.remove(key)
   if release.to is some(reader_id) {
-    order = @orders.get((series_id, reader_id))
-    @pulls.insert((reader_id, series_id, issue), Pull {
-      delivery_id: release.delivery_id,
-      set_aside_at: release.released_at,
-      ticket: order?.ticket,
-      ordered: order?.span,
-    })
+    pull = Pull(release.delivery_id, release.released_at, @orders.get((series_id, reader_id)))
+    @pulls.insert((reader_id, series_id, issue), pull)
   } else {
     @deliveries.put(release.delivery_id, Delivery {
       ..was,

@@ -28,7 +28,7 @@ pub fn State.receive(
 
   _ = @series(series_id)
   id = tx.new_id()
-  pulled = @set_aside(series_id, issue, copies, Pull { delivery_id: id, set_aside_at: tx.now })
+  pulled = @set_aside(series_id, issue, copies, id, tx.now)
   @deliveries.insert(id, Delivery {
     series_id,
     issue,
@@ -43,7 +43,7 @@ pub fn State.receive(
 }
 
 // Gives each reader in line a copy until they run out, and returns how many that took.
-fn State.set_aside(edit self, series_id: Str, issue: Int, copies: Quantity, pull: Pull) -> Int {
+fn State.set_aside(edit self, series_id: Str, issue: Int, copies: Quantity, delivery_id: Str, now: Moment) -> Int {
   claim @pulls.size() == (old @pulls).size() + result and result <= copies
 
   line = @line_for(series_id, issue)
@@ -55,22 +55,16 @@ fn State.set_aside(edit self, series_id: Str, issue: Int, copies: Quantity, pull
       @pulls.row(key) == (old @pulls).row(key)
         or ((old @pulls).row(key) is none
           and @order_of(key.0, series_id) is some(served_order)
-          and @pulls.row(key)
-            == Pull { ..pull, ticket: served_order.ticket, ordered: served_order.span }
+          and @pulls.row(key) == Pull(delivery_id, now, served_order)
           and any i in 0..served { key == (line[i].0.1, series_id, issue) })
     }
 
     invariant every id: Text {
-      @in_folders(id) == old @in_folders(id) + if id == pull.delivery_id { served } else { 0 }
+      @in_folders(id) == old @in_folders(id) + if id == delivery_id { served } else { 0 }
     }
 
     ((_, reader_id), order) = line[served]
-    @pulls.insert((reader_id, series_id, issue), Pull {
-      ..pull,
-      ticket: order.ticket,
-      ordered: order.span,
-    })
-
+    @pulls.insert((reader_id, series_id, issue), Pull(delivery_id, now, order))
     served += 1
   }
 

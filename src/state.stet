@@ -131,6 +131,11 @@ pub data Pull {
   ordered: Span? = none,      // what their order covered at that time, if that was saved
 }
 
+// A copy that's new to a folder, and remembers its reader's order.
+fn Pull.new(delivery_id: Str, set_aside_at: Moment, order: Order?) -> Pull {
+  Pull { delivery_id, set_aside_at, ticket: order?.ticket, ordered: order?.span }
+}
+
 pub fn Pull.is_mail_unsent(self) -> Bool { @unsent_call is not none }
 
 pub type PullKey = (Text, Text, Int)  // the reader, the series and the issue
@@ -205,7 +210,7 @@ pub fn State.title_of(self, key: PullKey) -> Text {
 }
 
 pub fn State.comic_name(self, series_id: Str, issue: Int) -> Text {
-  "{@series(series_id).title} #{issue}"
+  @series(series_id).comic_name(issue)
 }
 
 pub spec fn State.has_received(self, series_id: Str, issue: Int) -> Bool {

@@ -56,15 +56,15 @@ spec fn State.skips_nobody(self, id: Str, delivery: Delivery, issue: Int) -> Boo
   }
 }
 
-// What the folders have once the delivery is corrected. No other copy is touched.
-spec fn State.corrected_copy(self, id: Str, from: Int, to: Int, key: PullKey) -> Pull? {
-  if @pulls.row(key)?.delivery_id == id { return none }
-  mistyped = @pulls.row((key.0, key.1, from))
-  if key.2 == to and mistyped?.delivery_id == id { mistyped } else { @pulls.row(key) }
-}
-
-spec fn State.corrected_release(self, id: Str, from: Int, to: Int, key: PullKey) -> Release? {
-  if @releases.row(key)?.delivery_id == id { return none }
-  mistyped = @releases.row((key.0, key.1, from))
-  if key.2 == to and mistyped?.delivery_id == id { mistyped } else { @releases.row(key) }
+// What the table of copies or of releases has once the delivery is corrected. No other row is touched.
+spec fn corrected_row<Row: CopyRow, By: store.Indexes<PullKey, Row>>(
+  rows: CopyTable<Row, By>,
+  id: Str,
+  from: Int,
+  to: Int,
+  key: PullKey,
+) -> Row? {
+  if rows.row(key)?.delivery() == id { return none }
+  mistyped = rows.row((key.0, key.1, from))
+  if key.2 == to and mistyped?.delivery() == id { mistyped } else { rows.row(key) }
 }

@@ -59,7 +59,14 @@ spec fn State.copies_add_up(self) -> Bool {
 
 // How many of a delivery's copies are on record in folders, whether or not they've been picked up.
 pub spec fn State.in_folders(self, delivery_id: Str) -> Int {
-  @pulls.sum(pull => if pull.delivery_id == delivery_id { 1 } else { 0 })
+  count_from(@pulls, delivery_id)
+}
+
+spec fn count_from<Row: CopyRow, By: store.Indexes<PullKey, Row>>(
+  rows: CopyTable<Row, By>,
+  delivery_id: Str,
+) -> Int {
+  rows.sum(row => if row.delivery() == delivery_id { 1 } else { 0 })
 }
 
 // The folders never have more copies than arrived, and the slip sends just the rest to the shelf.

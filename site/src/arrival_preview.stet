@@ -11,7 +11,7 @@ pub view ArrivalPreview(listing: Listing, issue: Int, copies: Int?) {
   <div class="preview">
     <Cover series={listing.series} issue={issue}/>
     <div class="stack">
-      <h3>"In line for {listing.series.title} #{issue}"</h3>
+      <h3>"In line for {listing.series.comic_name(issue)}"</h3>
       if @line is some(line) { <Forecast line={line} copies={copies}/> }
     </div>
   </div>

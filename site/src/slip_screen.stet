@@ -15,7 +15,7 @@ import ./wording
 view SlipScreen(id: Text) at "/deliveries/{id}" in Shop {
   live slip = await Server.deliveries.slip(id)
   live arrival = @slip.arrival
-  live comic = "{@slip.series.title} #{@arrival.issue}"
+  live comic = @slip.series.comic_name(@arrival.issue)
   var is_lowering = false
   var is_correcting = false
 
@@ -39,7 +39,7 @@ view SlipScreen(id: Text) at "/deliveries/{id}" in Shop {
         continue
       }
 
-      toasts.show("{shown.slip.series.title} #{issue} has been undone.")
+      toasts.show("{shown.slip.series.comic_name(issue)} has been undone.")
       return router.replace("/deliveries?series={series_id}&issue={issue}&source={source.name}")
     }
   }
