@@ -33,7 +33,11 @@ pub fn State.check_correction(self, clerk: Staff, id: Str, issue: IssueNumber) {
   series_id = delivery.series_id
   for (reader_id, _, _) in @given_by(id, delivery) {
     if @was_given((reader_id, series_id, issue)) {
-      fail @clash(issue, reader_id, "has already been given that issue by another delivery")
+      fail @correction_refusal(
+        issue,
+        reader_id,
+        "has already been given that issue by another delivery",
+      )
     }
   }
 
@@ -42,11 +46,11 @@ pub fn State.check_correction(self, clerk: Staff, id: Str, issue: IssueNumber) {
   for ((reader_id, _, _), pull) in copies {
     // Once they've picked it up, what they found at home may be this very copy.
     if pull.picked_up_at is none and @finds.has((reader_id, series_id, issue)) {
-      fail @clash(issue, reader_id, "has a copy, but has crossed that issue off")
+      fail @correction_refusal(issue, reader_id, "has a copy, but has crossed that issue off")
     }
 
     if not @was_ordered((reader_id, series_id, issue), pull) {
-      fail @clash(issue, reader_id, "has a copy, but no order for that issue")
+      fail @correction_refusal(issue, reader_id, "has a copy, but no order for that issue")
     }
   }
 
@@ -61,7 +65,7 @@ pub fn State.check_correction(self, clerk: Staff, id: Str, issue: IssueNumber) {
     }
 
     prove not @skips_nobody(id, delivery, issue)
-    fail @clash(issue, next_id, "would lack that issue while a newer follower has it")
+    fail @correction_refusal(issue, next_id, "would lack that issue while a newer follower has it")
   }
 
   prove @skips_nobody(id, delivery, issue)
@@ -100,7 +104,7 @@ pub fn State.still_lacking(self, clerk: Staff, id: Str, issue: IssueNumber) -> L
   @left_out(id, delivery, issue).map(((key, _)) => key.1)
 }
 
-fn State.clash(self, issue: Int, reader_id: Text, reason: Str) -> calls.CallError {
+fn State.correction_refusal(self, issue: Int, reader_id: Text, reason: Str) -> calls.CallError {
   calls.invalid("It can't be corrected to #{issue}, since {@place_name(reader_id)} {reason}.")
 }
 

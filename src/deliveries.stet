@@ -27,11 +27,12 @@ fn late_starts(db: State, clerk: Staff, id: Str, to: IssueNumber?) -> List<LateS
     .map(((reader_id, first)) => LateStart { reader: Reader(db, reader_id), first })
 }
 
-// How to sort a delivery, and where its copies are now.
+// How to sort a delivery, and where its copies are now. The two fields that begin with `first` are
+// easily mixed up, and keep their names since they're part of the reply.
 pub data Slip {
   arrival: Arrival,
-  first_entered_as: Quantity?,  // if the count has been lowered
-  first_issue: IssueNumber,     // as it was first entered
+  first_entered_as: Quantity?,  // a count, if it's been lowered: "2 copies, first entered as 3"
+  first_issue: IssueNumber,     // a number: "First entered as #12"
   series: Series,
   clerk: Text,
   received_at: Moment,

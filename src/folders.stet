@@ -13,7 +13,8 @@ import ./state { Folder, own_folder, Pull, PullKey, State }
 // A series that a reader follows, or has issues of.
 pub data Run { key series_id: Text, series: Series, standing: Standing?, stretches: List<Stretch> }
 
-// One reader's copy of an issue. A page sends this back to say which copy was seen.
+// The part of a saved `Pull` that a pickup or a mark depends on. The page sends it back to say
+// which copy was seen, and is refused if any of it has changed.
 pub data PulledCopy {
   reader_id: Text,
   series_id: Text,
@@ -23,7 +24,7 @@ pub data PulledCopy {
   is_unwanted: Bool,
 }
 
-// A copy, with the rest of what's shown for it.
+// A copy as it's shown. What's outside `pulled` can change without stopping a pickup or a mark.
 pub data Comic {
   pulled: PulledCopy,
   name: Text,

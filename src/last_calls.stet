@@ -1,4 +1,5 @@
-// A clerk gives a reader a week to collect the copies that have waited too long.
+// What the page calls for a clerk to give a reader a week to collect their copies, and the mail
+// that tells them. calling_in.stet edits the tables.
 import error
 import json { Json }
 import smtp
@@ -51,12 +52,12 @@ Notices is jobs.Queue {
 
 // Sends the mail until the server stops.
 pub fn send_mail() {
-  Notices {}.run(database, :one_peer, mail_notice, record_sent)
+  Notices {}.run(database, :one_peer, mail_notice, clear_unsent_call)
 }
 
 // The queue only calls this once `mail_notice` has succeeded.
-fn record_sent(edit db: State, edit _tx: Tx, notice: Notice, _: ()) {
-  if notice.call_id is some(id) { db.mark_mailed(notice.reader_id, id) }
+fn clear_unsent_call(edit db: State, edit _tx: Tx, notice: Notice, _: ()) {
+  if notice.call_id is some(id) { db.clear_unsent_call(notice.reader_id, id) }
 }
 
 // If this fails, it's called again later. That goes for missing settings too, so that a notice is

@@ -52,7 +52,7 @@ test "a last call covers the copies that are 28 days old and have no deadline, i
 }
 
 // Returns the clerk, and Ann, whose copy of #1 has waited for 28 days.
-fn overdue_folder() -> (TestClient, TestClient) {
+fn folder_due_last_call() -> (TestClient, TestClient) {
   (clerk, ferry) = open_shop()
   ann = follower("ann", ferry)
   _ = deliver(clerk, ferry, 1, 1)
@@ -62,7 +62,7 @@ fn overdue_folder() -> (TestClient, TestClient) {
 
 test "a disabled account gets no last call" {
   play(() => {
-    (clerk, ann) = overdue_folder()
+    (clerk, ann) = folder_due_last_call()
     (ann_id, since) = (folder_id(ann), checkpoint())
     _ = clerk.send(Server.people.set_disabled(ann_id, true))
     expect clerk.send(Server.last_calls.send(ann_id)) fails e and e.message.contains("is disabled")
@@ -73,7 +73,7 @@ test "a disabled account gets no last call" {
 
 test "a last call stands while the mail is down, and is mailed after a restart" {
   play(() => {
-    (clerk, ann) = overdue_folder()
+    (clerk, ann) = folder_due_last_call()
     set_peer("smtp", :down)
     clerk.send(Server.last_calls.send(folder_id(ann)))
     wait(1m)
@@ -89,7 +89,7 @@ test "a last call stands while the mail is down, and is mailed after a restart" 
 
 test "of two clerks who send a last call at once, only one is mailed" {
   play(() => {
-    (clerk, ann) = overdue_folder()
+    (clerk, ann) = folder_due_last_call()
     calling = Server.last_calls.send(folder_id(ann))
     simulate(only: [], () => {
       since = checkpoint()

@@ -1,5 +1,5 @@
-// Who lacks an issue, and where they stand in line for it. Deliveries, releases, corrections and the
-// rules all go by this.
+// Who lacks an issue, and where they stand in line for it. Deliveries, releases, corrections and
+// the rules all go by this.
 part of state
 
 spec fn State.has_on_order(self, reader_id: Str, series_id: Str, issue: Int) -> Bool {

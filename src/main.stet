@@ -17,7 +17,7 @@ import ./routes
 import ./state { database }
 
 // Nothing but the mail's queue can say that a last call was sent.
-claim never uses state.State.mark_mailed except [last_calls.send_mail]
+claim never uses state.State.clear_unsent_call except [last_calls.send_mail]
 
 fn main() {
   system.private_file_modes()  // so that this machine's other users can't read what it saves

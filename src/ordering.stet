@@ -1,4 +1,4 @@
-// How standing orders begin, change and end.
+// How standing orders begin, change and end. orders.stet has what the page calls.
 part of state
 
 pub fn State.follow(edit self, tx: Tx, series_id: Str, span: Span) {

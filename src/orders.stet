@@ -1,4 +1,4 @@
-// A reader's own standing orders.
+// What the page calls for a reader's own standing orders. ordering.stet edits the tables.
 import calls { Edit, Seen }
 import server/backend { Tx, User }
 import ../share/comics { IssueNumber, Span }

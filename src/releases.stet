@@ -1,4 +1,5 @@
-// A clerk passes on the copies that nobody will collect.
+// What the page calls for a clerk to pass on the copies that nobody will collect. releasing.stet
+// edits the tables.
 import calls
 import extra/text_order
 import server/backend { Now, Staff, Tx }
@@ -27,7 +28,8 @@ export query candidates(clerk: Staff, now: Now, reader_id: Text) -> List<Candida
 // Where a copy goes. With no reader, it's for the shelf.
 pub data Routing { choice: Choice, comic: Text, to: Reader? }
 
-// What a clerk is shown before they confirm. `unmailed` names the copies whose last call is unsent.
+// What a clerk is shown before they confirm. `unmailed` names the copies for which `is_mail_unsent`
+// is true. It keeps that name since it's part of the reply.
 pub data Preview { routings: List<Routing>, unmailed: List<Text> }
 
 export query preview(clerk: Staff, now: Now, reader_id: Text, chosen: List<Choice>) -> Preview {

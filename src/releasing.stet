@@ -1,4 +1,5 @@
 // How a copy that nobody will collect goes to the next in line, or else to the shelf.
+// releases.stet has what the page calls.
 part of state
 
 pub table Ground | label: Str {
@@ -31,7 +32,8 @@ pub fn State.releasable(
   @waiting_in(folder).filter_map(((key, pull)) => (key, try pull.ground(is_account_disabled, now)))
 }
 
-// A copy that a clerk has picked from a folder.
+// A copy that a clerk has picked from a folder, to release. Unlike a `PulledCopy`, it only says
+// which copy, since whether that may be released is judged afresh.
 pub data Choice { series_id: Text, issue: Int, delivery_id: Text }
 
 // `to` is the reader who will get the copy, or none for the shelf.
@@ -53,10 +55,13 @@ pub fn State.destination(
 
   Choice { series_id, issue, delivery_id } = choice
   pull = @pulls.get((reader_id, series_id, issue))
-  if pull?.delivery_id != delivery_id { fail @refusal(choice, "is no longer in the folder") }
-  if pull?.picked_up_at is not none { fail @refusal(choice, "has been picked up") }
+  if pull?.delivery_id != delivery_id {
+    fail @release_refusal(choice, "is no longer in the folder")
+  }
+
+  if pull?.picked_up_at is not none { fail @release_refusal(choice, "has been picked up") }
   if pull?.ground(is_disabled(accounts, reader_id), now) is none {
-    fail @refusal(
+    fail @release_refusal(
       choice,
       "isn't marked unwanted or past a deadline, and the account isn't disabled",
     )
@@ -65,7 +70,7 @@ pub fn State.destination(
   @line_for(series_id, issue).first().map(((key, _)) => key.1)
 }
 
-fn State.refusal(self, choice: Choice, reason: Str) -> calls.CallError {
+fn State.release_refusal(self, choice: Choice, reason: Str) -> calls.CallError {
   name = @comic_name(choice.series_id, choice.issue)
   calls.invalid("Nothing was released, since {name} {reason}.")
 }
@@ -121,7 +126,7 @@ pub fn State.release(edit self, edit tx: Tx, clerk: Staff, reader_id: Str, moves
     Choice { series_id, issue, delivery_id } = move.choice
     to = @destination(clerk, tx.members, tx.now, reader_id, move.choice)
     if to != move.to {
-      fail @refusal(move.choice, "would now go to {@place_name(to)}")
+      fail @release_refusal(move.choice, "would now go to {@place_name(to)}")
     }
 
     release = Release { id, delivery_id, to, clerk_id: tx.user_id, released_at: tx.now }

@@ -43,7 +43,14 @@ pub fn State.receive(
 }
 
 // Gives each reader in line a copy until they run out, and returns how many that took.
-fn State.set_aside(edit self, series_id: Str, issue: Int, copies: Quantity, delivery_id: Str, now: Moment) -> Int {
+fn State.set_aside(
+  edit self,
+  series_id: Str,
+  issue: Int,
+  copies: Quantity,
+  delivery_id: Str,
+  now: Moment,
+) -> Int {
   claim @pulls.size() == (old @pulls).size() + result and result <= copies
 
   line = @line_for(series_id, issue)

@@ -1,9 +1,14 @@
 // What the server saves. rules.stet says how it may change, and access.stet who may see it.
+//
+// Only this module's parts can touch the tables about readers, so a feature has two halves: a part
+// that edits them, such as releasing.stet, and a module that the page calls, such as releases.stet.
 part access
+part calling_in
 part correcting
 part handing_over
 part line
 part lowering
+part marking_unwanted
 part ordering
 part passing_over
 part readers
@@ -25,7 +30,6 @@ part starting_late
 part true_correction
 part true_passing_over
 part true_release
-part uncollected
 part undoing
 part validity
 
@@ -94,14 +98,15 @@ pub data Delivery {
   pulled: Int,
   clerk_id: Text,
   received_at: Moment,
-  first_entered_as: Quantity? = none,  // once `copies` has been lowered
+  first_entered_as: Quantity? = none,  // the first count, once `copies` has been lowered
   released_to_shelf: Int = 0,
   correction: Correction? = none,
 } where 0 <= pulled <= copies and 0 <= released_to_shelf <= copies - pulled
 
 pub fn Delivery.for_shelf(self) -> Int { @copies - @pulled }
 
-// The number that was first entered.
+// The issue number that was first entered. `first_entered_as` is only a count, and keeps its name
+// since saved rows and the slip's reply both have it.
 pub fn Delivery.first_issue(self) -> IssueNumber { @correction?.first_issue else @issue }
 
 // Since when the delivery with this id has had its present number, as an id.
@@ -120,6 +125,9 @@ pub DeliveryIndexes is store.Indexes<Text, Delivery> {
 
 // A copy that was set aside for a reader. It stays on record once it's picked up, so that they
 // aren't given that issue again.
+//
+// The page never sees a Pull. It's shown a `folders.Comic`, and says which copy it means by a
+// `folders.PulledCopy`, or for a release, by a `Choice`.
 pub data Pull {
   delivery_id: Text,
   set_aside_at: Moment,
@@ -136,6 +144,7 @@ fn Pull.new(delivery_id: Str, set_aside_at: Moment, order: Order?) -> Pull {
   Pull { delivery_id, set_aside_at, ticket: order?.ticket, ordered: order?.span }
 }
 
+// All that the page is told of `unsent_call`. The replies' fields have this name too.
 pub fn Pull.is_mail_unsent(self) -> Bool { @unsent_call is not none }
 
 pub type PullKey = (Text, Text, Int)  // the reader, the series and the issue
@@ -179,8 +188,13 @@ pub ReleaseIndexes is store.Indexes<PullKey, Release> {
 // Copies and releases are both saved under a reader and an issue, and both belong to a delivery.
 trait CopyRow: Copy + Owned + Equal { delivery(self) -> Text }
 
-Pull is CopyRow { fn delivery(self) -> Text { @delivery_id } }
-Release is CopyRow { fn delivery(self) -> Text { @delivery_id } }
+Pull is CopyRow {
+  fn delivery(self) -> Text { @delivery_id }
+}
+
+Release is CopyRow {
+  fn delivery(self) -> Text { @delivery_id }
+}
 
 type CopyTable<Row, By: store.Indexes<PullKey, Row>> = store.Table<PullKey, Row, store.InMemory, By>
 

@@ -205,8 +205,9 @@ test "a last call is unsent until a job says otherwise" {
   }) == rule
 
   edit_copy(edit before, pull => { (pull.deadline, pull.unsent_call) = (deadline, "call") })
-  expect broken_in(before, "", shop => shop.mark_mailed("ann", "call")) is none
-  expect broken_in(before, each("ann", "sam"), shop => shop.mark_mailed("ann", "call")) == rule
+  expect broken_in(before, "", shop => shop.clear_unsent_call("ann", "call")) is none
+  expect broken_in(before, each("ann", "sam"), shop => shop.clear_unsent_call("ann", "call"))
+    == rule
   expect broken_in(before, "", shop => {
     edit_copy(edit shop, pull => { pull.unsent_call = "another" })
   }) == rule

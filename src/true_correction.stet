@@ -1,5 +1,5 @@
-// What a correction should do, written from NOTES.md. The claims in correcting.stet compare the code
-// with this.
+// What a correction should do, written from NOTES.md. The claims in correcting.stet compare the
+// code with this.
 part of state
 
 // Whether the reader has this copy from the delivery, or had it and passed it on.
@@ -56,7 +56,8 @@ spec fn State.skips_nobody(self, id: Str, delivery: Delivery, issue: Int) -> Boo
   }
 }
 
-// What the table of copies or of releases has once the delivery is corrected. No other row is touched.
+// What the table of copies or of releases has once the delivery is corrected. No other row is
+// touched.
 spec fn corrected_row<Row: CopyRow, By: store.Indexes<PullKey, Row>>(
   rows: CopyTable<Row, By>,
   id: Str,

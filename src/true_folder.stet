@@ -1,4 +1,4 @@
-// What a reader should be shown, written from the brief. The claims in folders.stet compare the
+// What a reader should be shown, written from SPEC.md. The claims in folders.stet compare the
 // code with this. It reads nobody's orders, copies or crossed-off issues but that reader's.
 part of folders
 
@@ -11,7 +11,7 @@ pub spec fn how_held(db: State, reader_id: Str, series_id: Str, issue: Int) -> S
   if db.has_crossed_off(reader_id, series_id, issue) { :found } else { none }
 }
 
-// An issue's status, from the brief and the saved rows. It's none if it's no part of the run.
+// An issue's status, from SPEC.md and the saved rows. It's none if it's no part of the run.
 pub spec fn true_status(db: State, reader_id: Str, series_id: Str, issue: Int) -> Status? {
   if how_held(db, reader_id, series_id, issue) is some(status) { return status }
   span = try db.order_of(reader_id, series_id)?.span

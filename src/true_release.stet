@@ -1,4 +1,4 @@
-// What a release should do, written from the ticket. The claims in releasing.stet compare the code
+// What a release should do, written from NOTES.md. The claims in releasing.stet compare the code
 // with this.
 part of state
 

@@ -58,9 +58,7 @@ spec fn State.copies_add_up(self) -> Bool {
 }
 
 // How many of a delivery's copies are on record in folders, whether or not they've been picked up.
-pub spec fn State.in_folders(self, delivery_id: Str) -> Int {
-  count_from(@pulls, delivery_id)
-}
+pub spec fn State.in_folders(self, delivery_id: Str) -> Int { count_from(@pulls, delivery_id) }
 
 spec fn count_from<Row: CopyRow, By: store.Indexes<PullKey, Row>>(
   rows: CopyTable<Row, By>,

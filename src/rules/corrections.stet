@@ -45,7 +45,11 @@ fn is_corrected(before: State, after: State, delivery_id: Text?) -> Bool {
 
 // This and the next test each row that changed, apart from a corrected delivery's. Those seem to
 // come and go, since their keys change, but the rule above sees that they stay as they were.
-fn all_uncorrected_pulls(before: State, after: State, rule: fn(PullKey, Pull?, Pull?) -> Bool) -> Bool {
+fn all_uncorrected_pulls(
+  before: State,
+  after: State,
+  rule: fn(PullKey, Pull?, Pull?) -> Bool,
+) -> Bool {
   after.pulls.all_changes(before.pulls, (key, was, pull) => {
     is_corrected(before, after, was?.delivery_id else pull?.delivery_id) or rule(key, was, pull)
   })
