@@ -1,15 +1,12 @@
 // A delivery's sorting slip: whose folder each copy goes into, and how many are left for the shelf.
 import icons { Icon }
 import locale
-import router
-import widgets/dialog
-import widgets/toasts
 import ../../src/account { Reader }
-import ../../src/deliveries { Arrival, Released, Slip, Undoing }
-import ./correct_issue_dialog { CorrectIssueDialog }
+import ../../src/deliveries { Released, Slip }
 import ./cover { Cover }
 import ./layout { Shop }
-import ./lower_count_dialog { LowerCountDialog }
+import ./mend_dialog { MendDialog }
+import ./undo_button { UndoButton }
 import ./wording
 
 view SlipScreen(id: Text) at "/deliveries/{id}" in Shop {
@@ -18,31 +15,6 @@ view SlipScreen(id: Text) at "/deliveries/{id}" in Shop {
   live comic = @slip.series.comic_name(@arrival.issue)
   var is_lowering = false
   var is_correcting = false
-
-  // Afterward, the form is ready for the clerk to enter it properly.
-  fn undo() {
-    var shown = await Server.deliveries.undoing(id)
-    var advice = undo_advice(shown)
-    while await dialog.confirm(
-      "Undo this delivery?",
-      detail: advice,
-      accept: "Undo it",
-      is_destructive: true,
-    ) {
-      // The number may have been corrected while the question was open.
-      Arrival { series_id, issue, source, .. } = copy @arrival
-      warned_of = shown.slip.no_longer_ordering.map(reader => reader.id)
-      await Server.deliveries.undo(id, warned_of) catch e {
-        if e.code != "not_warned" { fail e }
-        shown = await Server.deliveries.undoing(id)
-        advice = "Nothing was undone, since an order has just changed. {undo_advice(shown)}"
-        continue
-      }
-
-      toasts.show("{shown.slip.series.comic_name(issue)} has been undone.")
-      return router.replace("/deliveries?series={series_id}&issue={issue}&source={source.name}")
-    }
-  }
 
   <title>"Sorting {@comic}"</title>
   <div class="with-cover">
@@ -82,21 +54,15 @@ view SlipScreen(id: Text) at "/deliveries/{id}" in Shop {
         <button on.click={@is_correcting = true}>
           <Icon name={icons.pencil}/>"Correct the number"
         </button>
-        if @slip.undo_refusal is some(reason) {
-          <small class="muted end">{reason}</small>
-        } else {
-          <button class="ghost end" on.click={await undo()}>
-            <Icon name={icons.undo_2}/>"Undo this delivery"
-          </button>
-        }
+        <UndoButton delivery_id={id} refusal={@slip.undo_refusal} arrival_now={() => @arrival}/>
       </div>
     </div>
   </div>
   if @is_lowering {
-    <LowerCountDialog delivery_id={id} count={@arrival.copies} on.close={@is_lowering = false}/>
+    <MendDialog mend={:copies} delivery_id={id} slip={@slip} on.close={@is_lowering = false}/>
   }
   if @is_correcting {
-    <CorrectIssueDialog delivery_id={id} comic={@comic} on.close={@is_correcting = false}/>
+    <MendDialog mend={:issue} delivery_id={id} slip={@slip} on.close={@is_correcting = false}/>
   }
 }
 
@@ -139,29 +105,4 @@ view Releases(releases: [Released]) {
       </li>
     }
   </ol>
-}
-
-fn undo_advice(shown: Undoing) -> Text {
-  Undoing { slip, late_starts } = shown
-  var advice = List<Text>()
-  if not slip.no_longer_ordering.is_empty() {
-    advice.push(
-      "{wording.folders(slip.no_longer_ordering)} would lose their copy for good, since they no longer order this issue. If their copy did arrive, don't undo it."
-    )
-  }
-
-  advice.push(
-    if slip.folders.is_empty() {
-      "None of its copies went into a folder."
-    } else {
-      "If you've sorted its copies, take them back out of these folders: {wording.folders(slip.folders)}."
-    }
-  )
-
-  if not late_starts.is_empty() { advice.push(wording.late_starts(late_starts)) }
-  if slip.arrival.copies > 1 {
-    advice.push("If you only entered too many, lower the count instead.")
-  }
-
-  advice.join(" ")
 }
