@@ -247,6 +247,17 @@ test "an issue that was typed for one title doesn't come back as another's first
   })
 }
 
+test "the form starts afresh when only its address's suggestions change" with test_tabs {
+  play(() => {
+    (clerk, ferry) = shop_awaiting_third()
+    tab = clerk.open_tab("/deliveries?series={ferry}&issue=1&source=reprint")
+    tab.type("Copies", "3")
+    expect form_of(tab) == ["Night Ferry", "1", "reprint", "3"]
+    tab.click("Deliveries")
+    expect form_of(tab) == fresh
+  })
+}
+
 // How a clerk leaves the form, and how they get back to it.
 type Trip = back | nav_link | reload | same_address | back_to_site
 

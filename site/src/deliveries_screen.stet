@@ -16,9 +16,8 @@ view DeliveriesScreen(
   edit page_size: Int = 10,
 ) at "/deliveries" in Shop {
   live entries = await Server.catalog.list()
-  live log =
-    await Server.deliveries.log(Query { search: @search, page: @page, page_size: @page_size })
-  live query = Query { search: @search, page: @page, page_size: @page_size }
+  live log = await Server.deliveries.log(log_query(@search, @page, @page_size))
+  live query = log_query(@search, @page, @page_size)
   live table = data_table.table(
     @log.rows,
     row => row.id,
@@ -37,6 +36,8 @@ view DeliveriesScreen(
       <a class="button primary" href="/series">"Open the catalog"</a>
     </div>
   } else {
+    // A screen stays when only its query string changes, and the form only reads its suggestions as
+    // it starts. So this key restarts it for new ones, and the form's own key for a new visit.
     <ArrivalForm
       key={(series, issue, source)}
       entries={@entries}
@@ -59,6 +60,9 @@ view DeliveriesScreen(
     </div>
   }
 }
+
+// An awaited call can only use the screen's parameters, so it can't share the table's `@query`.
+fn log_query(search: Text, page: Int, page_size: Int) -> Query { Query { search, page, page_size } }
 
 // The log always has the newest first.
 fn log_columns() -> List<data_table.Column> {
