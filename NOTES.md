@@ -8,14 +8,14 @@ There are no open questions.
 - Nobody is given the same issue twice, even if they drop the series and follow it again, or their copy was passed on.
 - A copy only goes to a reader who lacks it: their order covers that issue, and they haven't been given it or crossed it off.
 - Whether a copy is delivered or released, it goes to the longest-standing follower who lacks it, and only to the shelf if nobody does.
-- A new follower joins the back of that series' line, whatever the clock says. Changing an order keeps its place, even if it was complete, and dropping it gives that up.
+- A new follower joins the back of that series' line, whatever the clock says, and nobody's place is changed afterward. Changing an order keeps its place, even if it was complete, and dropping it gives that up.
 - Every copy is counted once, in a folder or for the shelf, and belongs to a delivery of its own series and issue.
 - A reader keeps what's set aside, even if they drop the series. A copy is only taken back by a release, an undo or a lowering, and never while it's marked as picked up.
 - A series with followers or deliveries stays in the catalog.
 
 ### Mending a delivery
 - A delivery can be undone, have its count lowered, have its number corrected or have its copies released. Nothing else about it changes, and it keeps the count and the number that were first entered.
-- An undo or a lowering never leaves a newer follower served ahead of an older one. So an undo, or a lowering that takes copies out of folders, is refused if the issue has come in again since the delivery was entered, by another delivery or by a release. It's also refused if a follower would be left lacking the issue, while a newer one has it from a delivery that has since been corrected to it.
+- An undo or a lowering never leaves a newer follower served ahead of an older one. So an undo, or a lowering that takes copies out of folders, is refused if the issue has come in again since the delivery was entered, by another delivery or by a release. A corrected delivery is as old as its entry, so they're also refused if a follower would be left lacking the issue, while a newer one has it from a delivery that has since been corrected to it.
 - An undo only takes a copy from a reader who no longer orders that issue if the clerk's warning named them. Otherwise nothing is undone, and the clerk is asked again.
 - A lowering leaves the copies with just the readers who would have had them if that count had been entered at first. So the shelf's share shrinks first, which is always allowed, apart from copies that were released to it. Then those who were furthest back in line at the time lose theirs.
 - A correction changes nothing about a copy but its number, even after a pickup or a release. Its readers lack the old number again, at their own places in line. It's refused, with the reader's name, just if:
